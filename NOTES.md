@@ -1,0 +1,34 @@
+# Notes
+
+## Open questions about the spec
+- **Who is "the builder" who sets the layout and crossing times?** We took it both ways. The app comes with a ten-lane plaza, and an admin can change it on the Plaza screen.
+- **How many breaks does a collector get?** The spec doesn't say. Each gets two 15-minute rests and a 30-minute meal in a shift, in any order.
+- **What are the shifts?** Morning is 06:00 to 14:00, afternoon is 14:00 to 22:00, and night is 22:00 to 06:00, by the plaza's clock. Each has its own sheet.
+- **What if a new cap is lower than what's already confirmed?** The cap is refused, and the supervisor is told when. They move or cancel a break first, so no break disappears unnoticed.
+
+## Rules that must always hold
+1. Every confirmed break has one named relief, who has signed up for that time and can get there. That counts crossing every lane in between, and a drawer swap at each end of the break.
+2. A relief's hours begin and end at the office, so they're never still out when their hours end.
+3. No more collectors are away at once than a cap allows.
+4. A lane has one collector, a collector has one lane, and neither has two breaks at once.
+5. If two people claim the last opening, one gets it, and the other keeps whatever they already held.
+6. Collectors change only their own breaks and their own lane. Reliefs change only their own hours.
+7. A relief can't withdraw from promised cover until the supervisor reassigns it.
+8. Only a supervisor sets caps, reassigns cover or acts for someone else. Only an admin changes the plaza.
+9. Once the drawer swap has begun, a break can't be moved or given back. Only a supervisor can cancel it, as when it never happened.
+10. Nobody sees a sheet without signing in, and only supervisors and admins see email addresses.
+
+### Who may do what
+| Role | Sees | Does |
+|-|-|-|
+| Collector | Every sheet, and the plaza | Takes a lane, and claims, moves and gives back their own breaks |
+| Relief | The same | Signs up for hours, withdraws those that aren't promised, and asks to hand over a break |
+| Supervisor | Also the list of people | Sets caps, reassigns cover, does all of the above for anyone, and invites collectors and reliefs |
+| Admin | The same | Whatever a supervisor does. Also changes the plaza, and appoints supervisors and admins |
+
+## Other rules
+- Nobody joins by themselves. A supervisor or an admin invites them.
+- Breaks start on a five-minute mark, and are claimed up to 14 days ahead. A sheet can't be changed once its shift has ended.
+- The sheet picks the relief for whom a break adds the least walking. A tie goes to the one who has fewer breaks to cover.
+- A relief who is between breaks right now could be anywhere, so a new break has to leave them time to walk from the farthest point of the plaza.
+- A collector counts as away from the start of a break to its end. They're still in the booth during the drawer swaps.
