@@ -1,0 +1,51 @@
+// The plaza's lanes, and how long it takes to walk between them. They lie in one line, which begins
+// at the office, so a walk crosses every lane between its two ends.
+
+// A form shows the message that follows each `where`.
+pub type Crossing = Int where 1 <= it <= 15, "Enter 1 to 15 minutes."
+pub type SwapMinutes = Int where 1 <= it <= 10, "Enter 1 to 10 minutes."
+pub type LaneLabel = Text where it.char_count() <= 20, "Keep it to 20 characters."
+
+// `crossing` is the walk to this booth from the one before it, or from the office for the first.
+pub data Lane { label: LaneLabel = "", crossing: Crossing = 1 }
+
+pub type Lanes = List<Lane> where 1 <= it.size <= 30, "A plaza has 1 to 30 lanes."
+
+// `swap` is how long it takes to swap cash drawers, which is done at both ends of a break.
+pub data Layout { lanes: Lanes, swap: SwapMinutes }
+
+// A lane's number, counting from 1, or else the office.
+pub type Place = Int where 0 <= it <= 30
+
+pub const office: Place = 0
+
+pub fn Layout.has_lane(self, place: Place) -> Bool { 1 <= place <= @lanes.size }
+
+// Returns the minutes that it takes to walk from one place to another.
+pub fn Layout.walk(self, from: Place, to: Place) -> Int {
+  // The sheet's rules and its code both call this, so only these would notice a mistake in it.
+  claim if from <= to <= @lanes.size { result == @lanes[from..to].sum(crossing_of) }
+  claim if to <= from <= @lanes.size { result == @lanes[to..from].sum(crossing_of) }
+
+  (@distance_from_office(to) - @distance_from_office(from)).abs()
+}
+
+fn Layout.distance_from_office(self, place: Place) -> Int {
+  @lanes[..min(place, @lanes.size)].sum(crossing_of)
+}
+
+fn crossing_of(lane: Lane) -> Int { lane.crossing }
+
+// Five lanes run each way, with a tunnel under the median between them.
+pub fn usual_layout() -> Layout {
+  north = [2, 1, 1, 1, 1].map(crossing => Lane { label: "Northbound", crossing })
+  south = [4, 1, 1, 1, 1].map(crossing => Lane { label: "Southbound", crossing })
+  Layout { lanes: north + south, swap: 2 }
+}
+
+test "a walk crosses every lane in between, in either direction" {
+  layout = usual_layout()
+  expect layout.walk(3, 3) == 0 and layout.walk(3, 4) == 1
+  expect layout.walk(5, 6) == 4 and layout.walk(6, 5) == 4
+  expect layout.walk(office, 1) == 2 and layout.walk(10, office) == 14
+}
