@@ -1,11 +1,14 @@
 // The plaza's layout, which decides how long each walk takes.
 import icons { Icon }
+import ../../src/account
 import ../../src/layout { Layout }
 import ../../src/plaza
 import ./frames { Shell }
+import ./plaza_form { PlazaForm }
 
 view PlazaScreen() at "/plaza" in Shell {
   live plaza = await Server.plaza.show()
+  live me = await Server.account.me()
   live swap = @plaza.layout.swap.with_noun("minute", "minutes")
 
   <title>"Plaza"</title>
@@ -17,6 +20,7 @@ view PlazaScreen() at "/plaza" in Shell {
       </p>
     </hgroup>
     <PlazaMap layout={@plaza.layout}/>
+    if @me.is_admin { <PlazaForm plaza={@plaza}/> }
   </main>
 }
 
