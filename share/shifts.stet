@@ -1,0 +1,61 @@
+// Shifts, and time within one. A sheet counts minutes from the start of its shift, so a night needs
+// no special case at midnight, or when the clocks change.
+import time
+
+pub table Shift | title: Str  | first_hour: Int {
+  morning       | "Morning"   | 6
+  afternoon     | "Afternoon" | 14
+  night         | "Night"     | 22
+}
+
+// A night's sheet has the date on which it begins.
+pub data SheetId { day: time.Date, shift: Shift }
+
+pub fn SheetId.next(self) -> SheetId? {
+  match @shift {
+    :morning => SheetId { day: @day, shift: :afternoon }
+    :afternoon => SheetId { day: @day, shift: :night }
+    :night => SheetId { day: try @day.plus_days(1), shift: :morning }
+  }
+}
+
+pub fn SheetId.previous(self) -> SheetId? {
+  match @shift {
+    :morning => SheetId { day: try @day.plus_days(-1), shift: :night }
+    :afternoon => SheetId { day: @day, shift: :morning }
+    :night => SheetId { day: @day, shift: :afternoon }
+  }
+}
+
+// A shift is eight hours long, or up to ten on the night when the clocks go back.
+pub type Minute = Int where 0 <= it <= 600
+
+// The width of the grid's columns, in minutes.
+pub const step = 5
+
+// It includes the minute `from`, and ends as the minute `to` begins.
+pub data Span { from: Minute, to: Minute } where from < to, "The end has to come after the start."
+
+pub fn Span.has(self, minute: Int) -> Bool { @from <= minute < @to }
+pub fn Span.length(self) -> Int { @to - @from }
+
+// At the minute `at`, the clocks jump forward by `by` minutes, or back if that's negative.
+pub data ClockChange { at: Int, by: Int }
+
+// What the plaza's clocks show during one shift.
+pub data Timeline { shift: Shift, length: Minute, change: ClockChange? = none }
+
+pub fn Timeline.clock(self, minute: Int) -> Text {
+  jump = if @change is some(change) and minute >= change.at { change.by } else { 0 }
+  of_day = (@shift.first_hour * 60 + minute + jump).floor_mod(24 * 60)
+  "{(of_day / 60).zero_pad(2)}:{(of_day % 60).zero_pad(2)}"
+}
+
+pub fn Timeline.times(self, span: Span) -> Text { "{@clock(span.from)}–{@clock(span.to)}" }
+
+// Returns the start of the shift, and a minute every `apart` after it, short of the shift's end.
+pub fn Timeline.marks(self, apart: Int) -> List<Minute> {
+  var marks = List<Minute>()
+  for i in 0..@length.ceil_div(apart) { marks.push(i * apart) }
+  marks
+}

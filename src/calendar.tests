@@ -1,0 +1,43 @@
+fn at(text: Str) -> Moment { time.parse(text) else panic("not a time") }
+
+pub fn sheet_of(day: Str, shift: Shift) -> SheetId {
+  SheetId { day: time.Date.parse(day) else panic("not a date"), shift }
+}
+
+test "the small hours belong to the night that began the day before" {
+  expect shift_at("UTC", at("2027-03-01T05:59:59Z")) == sheet_of("2027-02-28", :night)
+  expect shift_at("UTC", at("2027-03-01T06:00:00Z")) == sheet_of("2027-03-01", :morning)
+  expect shift_at("UTC", at("2027-03-01T14:00:00Z")) == sheet_of("2027-03-01", :afternoon)
+  expect shift_at("America/Chicago", at("2027-03-01T09:00:00Z")) == sheet_of("2027-02-28", :night)
+}
+
+test "a shift opens 14 days ahead, and ends on the minute" {
+  morning = sheet_of("2027-03-15", :morning)
+  expect shift_time("UTC", morning, at("2027-03-01T05:59:59Z")).stage() is :too_far_ahead
+  expect shift_time("UTC", morning, at("2027-03-01T06:00:00Z")).stage() is :coming
+  expect shift_time("UTC", morning, at("2027-03-15T05:59:30Z")).now == -1
+  expect shift_time("UTC", morning, at("2027-03-15T13:59:59Z")).stage() is :under_way
+  expect shift_time("UTC", morning, at("2027-03-15T14:00:00Z")).stage() is :ended
+}
+
+test "a night is an hour shorter or longer when the clocks change" {
+  now = at("2027-03-01T09:00:00Z")
+  spring = shift_time("America/Chicago", sheet_of("2027-03-13", :night), now).timeline
+  expect spring.marks(60).map(minute => spring.clock(minute)).join(" ")
+    == "22:00 23:00 00:00 01:00 03:00 04:00 05:00"
+
+  fall = shift_time("America/Chicago", sheet_of("2027-11-06", :night), now).timeline
+  expect fall.marks(60).map(minute => fall.clock(minute)).join(" ")
+    == "22:00 23:00 00:00 01:00 01:00 02:00 03:00 04:00 05:00"
+}
+
+test "any moment falls in the shift that's said to be under way" (minutes: u32) {
+  zone_name = each("UTC", "America/Chicago", "Australia/Lord_Howe", "Asia/Kathmandu")
+  now = at("2027-01-01T00:00:00Z") + 1m * (Int(minutes) % 2_000_000)
+  expect shift_time(zone_name, shift_at(zone_name, now), now).stage() is :under_way
+}
+
+test "the calendar's first and last shifts can be looked at" {
+  id = each(sheet_of("0000-01-01", :morning), sheet_of("9999-12-31", :night))
+  expect shift_time("Pacific/Apia", id, at("2027-03-01T09:00:00Z")).timeline.length == 480
+}
