@@ -1,0 +1,139 @@
+// One shift's sheet. Only this module can change one, and the claims under its type are proved of
+// every function here, so no other code can confirm a break that its relief can't reach.
+part sheet_rules
+
+import server/store
+import ../share/allowance { BreakId, Cap }
+import ../share/shifts { Span }
+import ./layout { Layout, office, Place }
+
+// The collector is away for `span`. Their relief is also in the booth just before and after that,
+// while they swap drawers.
+pub data Break { lane: Place, span: Span, relief: Text }
+
+// Why a sheet won't take a change.
+pub type Refusal =
+  | no_such_lane
+  | off_duty
+  | relief_busy(BreakId)
+  | overlaps(BreakId)
+  | capped(Cap)
+  | promised(BreakId)
+
+// A sheet has at most a few hundred breaks, so testing each pair of them is cheap.
+pub type Sheet {
+  pub readonly layout: Layout,
+  pub readonly hours: Map<Text, List<Span>> = Map(),  // by relief
+  pub readonly caps: List<Cap> = [],
+  pub readonly breaks: Map<BreakId, Break> = Map(),
+}
+  // allow(slow-guard): A sheet is small.
+  claim every _, held in @breaks { is_reachable(@layout, @hours, held) }
+  // allow(slow-guard): A sheet is small.
+  claim every a, first in @breaks {
+    every b, second in @breaks {
+      a == b or (is_walkable(@layout, first, second) and take_turns(@layout, a, first, b, second))
+    }
+  }
+  // allow(slow-guard): A sheet is small.
+  claim every cap in @caps {
+    every minute in cap.span.from..cap.span.to { away_count(@breaks, minute) <= cap.limit }
+  }
+
+pub Sheet is store.Row
+
+pub fn Sheet.new(layout: Layout) -> Sheet { Sheet { layout } }
+
+// The minute by which its relief has to be at the booth.
+pub fn Break.arrival(self, layout: Layout) -> Int { @span.from - layout.swap }
+
+// The minute at which its relief may leave the booth.
+pub fn Break.release(self, layout: Layout) -> Int { @span.to + layout.swap }
+
+pub fn Sheet.hours_of(self, relief: Str) -> List<Span> { @hours.get(relief) else [] }
+
+pub fn Sheet.away_at(self, minute: Int) -> Int {
+  claim result == away_count(@breaks, minute)
+
+  @breaks.values().count(held => held.span.has(minute))
+}
+
+// Confirms a break. If the collector held that one at another time, it moves.
+pub fn Sheet.book(edit self, id: BreakId, wanted: Break) {
+  claim succeeds == (has_room(old self, id, wanted) and has_cover(old self, id, wanted))
+  claim if fails { identical(self, old self) } else { @breaks.get(id) == wanted }
+  claim every other: BreakId {
+    other == id or @breaks.get(other) == (old @breaks).get(other)
+  }
+
+  @check_room(id, wanted)
+  @check_cover(id, wanted)
+  @breaks[id] = wanted
+}
+
+pub fn Sheet.cancel(edit self, id: BreakId) { @breaks.swap_remove(id) }
+
+// Fails unless the collector could be away from this lane then, whoever covered it.
+pub fn Sheet.check_room(self, id: BreakId, wanted: Break) {
+  claim succeeds == has_room(self, id, wanted)
+
+  for other, held in @breaks {
+    is_shared = other != id and (held.lane == wanted.lane or other.collector == id.collector)
+    gap = max(wanted.span.from - held.span.to, held.span.from - wanted.span.to)
+    if is_shared and gap < 2 * @layout.swap { fail Refusal.overlaps(other) }
+  }
+
+  @check_caps(id, wanted.span)
+}
+
+fn Sheet.check_caps(self, id: BreakId, span: Span) {
+  claim succeeds == has_room_under_caps(self, id, span)
+
+  held = @breaks.get(id)?.span
+  for cap in @caps {
+    for minute in max(cap.span.from, span.from)..min(cap.span.to, span.to) {
+      // A break that's being moved doesn't count against itself.
+      own = if held is some(old_span) and old_span.has(minute) { 1 } else { 0 }
+      if @away_at(minute) - own >= cap.limit { fail Refusal.capped(cap) }
+    }
+  }
+}
+
+// Fails unless the break's relief could fit it into their hours, among their other breaks.
+pub fn Sheet.check_cover(self, id: BreakId, wanted: Break) {
+  claim succeeds == has_cover(self, id, wanted)
+
+  if not @layout.has_lane(wanted.lane) { fail Refusal.no_such_lane }
+  spans = @hours.get(wanted.relief) else fail Refusal.off_duty
+  if not fits_hours(@layout, spans, wanted) { fail Refusal.off_duty }
+
+  for other, held in @breaks {
+    if other != id and held.relief == wanted.relief and not leaves_time(@layout, held, wanted) {
+      fail Refusal.relief_busy(other)
+    }
+  }
+}
+
+// Replaces a relief's hours, unless that would leave a break of theirs without cover.
+pub fn Sheet.set_hours(edit self, relief: Str, spans: List<Span>) {
+  claim if fails { identical(self, old self) } else { identical(@breaks, old @breaks) }
+
+  for id, held in @breaks {
+    if held.relief == relief and not fits_hours(@layout, spans, held) { fail Refusal.promised(id) }
+  }
+
+  if spans.is_empty() { @hours.swap_remove(relief) } else { @hours[relief] = spans }
+}
+
+fn fits_hours(layout: Layout, spans: [Span], wanted: Break) -> Bool {
+  claim result == spans.any(span => is_within(layout, span, wanted))
+
+  walk = layout.walk(office, wanted.lane)
+  (sets_out, is_back) = (wanted.arrival(layout) - walk, wanted.release(layout) + walk)
+  spans.any(span => span.from <= sets_out and is_back <= span.to)
+}
+
+fn leaves_time(layout: Layout, a: Break, b: Break) -> Bool {
+  gap = max(b.arrival(layout) - a.release(layout), a.arrival(layout) - b.release(layout))
+  gap >= layout.walk(a.lane, b.lane)
+}

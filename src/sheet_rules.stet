@@ -1,0 +1,71 @@
+// What has to be true of every sheet, in the words of NOTES.md. The sheet's claims are made of
+// these. Its code doesn't call them, so that one slip can't change both.
+part of sheet
+
+// The lane exists, and the whole trip is within hours that the relief signed up for.
+fn is_reachable(layout: Layout, hours: Map<Text, List<Span>>, held: Break) -> Bool {
+  1 <= held.lane <= layout.lanes.size
+    and hours.get(held.relief) is some(spans)
+    and spans.any(span => is_within(layout, span, held))
+}
+
+// In this span, the relief can walk out from the office, swap drawers, cover the break, swap again
+// and walk back.
+fn is_within(layout: Layout, span: Span, held: Break) -> Bool {
+  span.from + layout.walk(office, held.lane) + layout.swap <= held.span.from
+    and held.span.to + layout.swap + layout.walk(held.lane, office) <= span.to
+}
+
+// If the two breaks have the same relief, there's time between them to swap, walk and swap.
+fn is_walkable(layout: Layout, first: Break, second: Break) -> Bool {
+  first.relief != second.relief
+    or are_apart(first, second, layout.swap + layout.walk(first.lane, second.lane) + layout.swap)
+}
+
+// If they're in the same lane, or the same collector's, not even their drawer swaps overlap.
+fn take_turns(layout: Layout, a: BreakId, first: Break, b: BreakId, second: Break) -> Bool {
+  (first.lane != second.lane and a.collector != b.collector)
+    or are_apart(first, second, layout.swap + layout.swap)
+}
+
+fn are_apart(first: Break, second: Break, minutes: Int) -> Bool {
+  first.span.to + minutes <= second.span.from or second.span.to + minutes <= first.span.from
+}
+
+fn away_count(breaks: Map<BreakId, Break>, minute: Int) -> Int {
+  breaks.values().count(held => held.span.from <= minute < held.span.to)
+}
+
+// The rules would all hold if every break were refused. So `book` claims to accept each one that
+// has both room and cover.
+spec fn has_room(sheet: Sheet, id: BreakId, wanted: Break) -> Bool {
+  has_room_under_caps(sheet, id, wanted.span) and every other, held in sheet.breaks {
+    other == id or take_turns(sheet.layout, other, held, id, wanted)
+  }
+}
+
+spec fn has_cover(sheet: Sheet, id: BreakId, wanted: Break) -> Bool {
+  is_reachable(sheet.layout, sheet.hours, wanted)
+    and every other, held in sheet.breaks { other == id or is_walkable(sheet.layout, held, wanted) }
+}
+
+spec fn has_room_under_caps(sheet: Sheet, id: BreakId, span: Span) -> Bool {
+  every cap in sheet.caps {
+    every minute in cap.span.from..cap.span.to {
+      if span.from <= minute < span.to { others_away(sheet, id, minute) < cap.limit }
+    }
+  }
+}
+
+spec fn others_away(sheet: Sheet, id: BreakId, minute: Int) -> Int {
+  is_away = sheet.breaks.get(id) is some(held) and held.span.from <= minute < held.span.to
+  away_count(sheet.breaks, minute) - (if is_away { 1 } else { 0 })
+}
+
+// The harm that the rules are there to prevent: a collector leaves a booth whose relief is still in
+// another, so that one of the two stands empty.
+pub proof fn no_relief_is_in_two_booths(sheet: Sheet, a: BreakId, b: BreakId, minute: Int) {
+  claim if a != b and sheet.breaks.get(a) is some(first) and sheet.breaks.get(b) is some(second) {
+    first.relief != second.relief or not (first.span.has(minute) and second.span.has(minute))
+  }
+}
