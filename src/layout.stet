@@ -19,6 +19,7 @@ pub type Place = Int where 0 <= it <= 30
 
 pub const office: Place = 0
 
+pub fn Layout.last_lane(self) -> Place { @lanes.size }
 pub fn Layout.has_lane(self, place: Place) -> Bool { 1 <= place <= @lanes.size }
 
 // Returns the minutes that it takes to walk from one place to another.

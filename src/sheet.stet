@@ -14,6 +14,8 @@ pub data Break { lane: Place, span: Span, relief: Text }
 // Why a sheet won't take a change.
 pub type Refusal =
   | no_such_lane
+  | too_soon
+  | nobody_on_duty
   | off_duty
   | relief_busy(BreakId)
   | overlaps(BreakId)

@@ -1,0 +1,97 @@
+import ../share/shifts { Minute }
+import ./sheet { rest, rest_of, sample_sheet, span }
+
+const long_before = -1_000
+
+fn offer_at(sheet: Sheet, lane: Place, start: Minute, now: Int = long_before) -> Offer {
+  best_offer(sheet, rest_of("bo"), lane, span(start, start + 15), now)
+}
+
+test "a lane that's on the relief's way costs no extra walking" {
+  var sheet = sample_sheet()
+  sheet.book(rest_of("jo"), rest(10, 180))
+  expect offer_at(sheet, 5, 120).extra_walk == 0
+  expect offer_at(sheet, 5, 30).extra_walk == 4
+  expect offer_at(sheet, 1, 120).extra_walk == 4
+}
+
+test "the relief who walks least is picked, and then the one who has less to do" {
+  var sheet = sample_sheet()
+  sheet.set_hours("zoe", [span(0, 240)])
+  expect offer_at(sheet, 4, 120) == Offer { relief: "raj", extra_walk: 2 }
+  expect offer_at(sheet, 4, 60) == Offer { relief: "zoe", extra_walk: 10 }
+
+  sheet.book(rest_of("cy"), rest(2, 30))
+  sheet.book(rest_of("di"), rest(3, 200, relief: "zoe"))
+  expect offer_at(sheet, 4, 120) == Offer { relief: "zoe", extra_walk: 2 }
+}
+
+test "a time with no cover says why" {
+  expect offer_at(sample_sheet(), 10, 80) fails Refusal.relief_busy(_)
+  expect offer_at(sample_sheet(), 10, 300) fails Refusal.nobody_on_duty
+  expect offer_at(sample_sheet(), 10, 120, now: 130) fails Refusal.too_soon
+}
+
+test "a relief who is free right now gets time to come from anywhere" {
+  // Lane 4 is 9 minutes from lane 10, and the relief has to be there 2 minutes early.
+  expect offer_at(sample_sheet(), 4, 100, now: 89) fails Refusal.too_soon
+  expect offer_at(sample_sheet(), 4, 100, now: 88).relief == "raj"
+}
+
+test "a relief who is still in the next booth needs no such notice" {
+  expect offer_at(sample_sheet(), 4, 80, now: 76).relief == "raj"
+  expect offer_at(sample_sheet(), 4, 80, now: 77) fails Refusal.too_soon
+}
+
+// ## Against a plain model
+
+type Wish { collector: Int, lane: Int, column: Int }
+  where 0 <= collector <= 7, 1 <= lane <= 10, 0 <= column <= 40
+
+// Walks a relief through their breaks a lane at a time, with no help from the code under test.
+// Returns the minutes that they walk, or none if they'd be late for anything.
+fn walk_through(hours: Span, breaks: [Break]) -> Int? {
+  crossings = [2, 1, 1, 1, 1, 4, 1, 1, 1, 1]
+  var clock: Int = hours.from, place = 0, walked = 0
+  for held in breaks.sorted_by(held => held.span.from) {
+    for lane in min(place, held.lane)..max(place, held.lane) {
+      clock += crossings[lane]
+      walked += crossings[lane]
+    }
+
+    if clock + 2 > held.span.from { return none }
+    (clock, place) = (held.span.to + 2, held.lane)
+  }
+
+  back = crossings[..place].sum()
+  if clock + back > hours.to { none } else { walked + back }
+}
+
+fn least_extra_walk(sheet: Sheet, id: BreakId, lane: Place, time: Span) -> Int? {
+  costs = sheet.hours.filter_map((relief, spans) => {
+    others = sheet.breaks.filter((other, held) => other != id and held.relief == relief).values()
+    with_it = try walk_through(spans[0], others + [Break { lane, span: time, relief }])
+    with_it - (try walk_through(spans[0], others))
+  })
+
+  costs.min()
+}
+
+test "a time is offered exactly when someone could walk to it, at the least cost" (
+  wishes: List<Wish>,
+) {
+  var sheet = Sheet(layout.usual_layout())
+  sheet.set_hours("raj", [span(0, 200)])
+  sheet.set_hours("mia", [span(45, 240)])
+  for wish in wishes {
+    (id, time) = (rest_of("{wish.collector}"), span(wish.column * 5, wish.column * 5 + 15))
+    expected = least_extra_walk(sheet, id, wish.lane, time)
+    found = best_offer(sheet, id, wish.lane, time, long_before) catch refusal {
+      expect expected is none or refusal is :overlaps(_)
+      continue
+    }
+
+    expect expected == found.extra_walk
+    sheet.book(id, Break { lane: wish.lane, span: time, relief: found.relief })
+  }
+}
