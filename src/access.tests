@@ -2,8 +2,10 @@ import server/access_test { Customer }
 import server/scenarios { anonymous }
 import server/two_worlds
 import ./account { joined, signed_in }
+import ./crew { morning }
 import ./main { play }
 import ./people { invited }
+import ./lanes
 
 // This fails if a user can see or change what's another's, or use what's only for staff. It finds
 // each export by itself, so whatever is meant to be shared is listed here.
@@ -13,6 +15,10 @@ test "each route keeps users apart" with scenarios {
     :shared("/_calls/account/join"),
     :shared("/_calls/reset/*"),
     :shared("/_calls/plaza/*"),
+    :shared("/_calls/board/*"),
+
+    // A refusal names whoever is in the way, as the sheet itself does.
+    :shared_reply("/_calls/lanes/take_lane"),
   ])
 }
 
@@ -44,6 +50,9 @@ fn set_up_users(name: Str) -> Customer {
   expect signed_out.post("/_calls/sign_out", "").status() == 204
   ((supervisor, _), (leaver, leaver_id)) =
     (invited("supervisor-{name}", :supervisor), invited("left-{name}", :supervisor))
+  (user_id, lane) =
+    (user.send(Server.account.me()).id, if name == access_test.names[0] { 3 } else { 4 })
+  user.send(Server.lanes.take_lane(morning(), user_id, lane))
   Customer {
     people: [user],
     staff: [copy admin, copy supervisor],  // They may see every user's data.

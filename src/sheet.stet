@@ -14,6 +14,7 @@ pub data Break { lane: Place, span: Span, relief: Text }
 // Why a sheet won't take a change.
 pub type Refusal =
   | no_such_lane
+  | lane_taken(Text)
   | too_soon
   | nobody_on_duty
   | off_duty
@@ -25,10 +26,16 @@ pub type Refusal =
 // A sheet has at most a few hundred breaks, so testing each pair of them is cheap.
 pub type Sheet {
   pub readonly layout: Layout,
+  pub readonly posts: Map<Text, Place> = Map(),       // each collector's lane
   pub readonly hours: Map<Text, List<Span>> = Map(),  // by relief
   pub readonly caps: List<Cap> = [],
   pub readonly breaks: Map<BreakId, Break> = Map(),
 }
+  claim every _, lane in @posts { 1 <= lane <= @layout.lanes.size }
+  // allow(slow-guard): A sheet is small.
+  claim every a, first in @posts {
+    every b, second in @posts { a == b or first != second }
+  }
   // allow(slow-guard): A sheet is small.
   claim every _, held in @breaks { is_reachable(@layout, @hours, held) }
   // allow(slow-guard): A sheet is small.
@@ -59,6 +66,22 @@ pub fn Sheet.away_at(self, minute: Int) -> Int {
 
   @breaks.values().count(held => held.span.has(minute))
 }
+
+pub fn Sheet.collector_in(self, lane: Place) -> Text? {
+  @posts.filter_map((collector, post) => if post == lane { some(collector) } else { none }).first()
+}
+
+// Puts a collector in a lane, and takes them out of any other.
+pub fn Sheet.post(edit self, collector: Str, lane: Place) {
+  if not @layout.has_lane(lane) { fail Refusal.no_such_lane }
+  for other, post in @posts {
+    if other != collector and post == lane { fail Refusal.lane_taken(other) }
+  }
+
+  @posts[collector] = lane
+}
+
+pub fn Sheet.unpost(edit self, collector: Str) { @posts.swap_remove(collector) }
 
 // Confirms a break. If the collector held that one at another time, it moves.
 pub fn Sheet.book(edit self, id: BreakId, wanted: Break) {

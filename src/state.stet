@@ -1,10 +1,12 @@
 // What the server saves, and the rules that it follows. Rows are held in memory, and each change is
 // synced to a log on disk before the reply is sent.
+import time
 import server/members
 import server/saved_state
 import server/store
 import ./layout { Layout }
 import ./roles { Role }
+import ./sheet { Sheet }
 
 // A form shows the message that follows each `where`.
 pub type UserName = Text
@@ -16,11 +18,17 @@ pub type PlazaName = Text
 // `zone` is the name of the time zone that its shifts go by, such as America/Chicago.
 pub data Plaza { name: PlazaName, zone: Text, layout: Layout }
 
+// The day, and the shift's place in it.
+pub type SheetKey = (time.Date, Int)
+
 // Everyone who works at the plaza may see all of these rows.
 pub type State {
   // By user id. Show these to others, and not email addresses.
   pub names: store.Table<Text, UserName> = store.Table(),
   pub plaza: Plaza = Plaza { name: "Toll plaza", zone: "UTC", layout: layout.usual_layout() },
+
+  // A sheet is saved once somebody writes on it.
+  pub sheets: store.Table<SheetKey, Sheet> = store.Table(),
 }
 
 pub State is store.Tables
@@ -44,12 +52,25 @@ pub State is saved_state.Stored {
   // This runs after every change, whichever mutation, job or sign-up made it. If a rule is broken,
   // nothing is saved.
   fn rules(before: State, after: State, edit tx: saved_state.Tx) {
-    State { names, plaza } = after
+    State { names, plaza, sheets } = after
     is_supervisor = tx.role >= Role.supervisor.rank()
     is_admin = tx.role >= Role.admin.rank()
 
     only_own_name = names.all_changes(before.names, (member_id, _, _) => member_id == tx.user_id)
     tx.guard_rule("only a supervisor can set someone else's name", only_own_name or is_supervisor)
     tx.guard_rule("only an admin changes the plaza", plaza == before.plaza or is_admin)
+
+    only_own_lane = sheets.all_changes(before.sheets, (_, old_sheet, new_sheet) => {
+      is_supervisor
+        or are_same_except(tx.user_id, old_sheet?.posts else Map(), new_sheet?.posts else Map())
+    })
+
+    tx.guard_rule("collectors change only their own lane", only_own_lane)
   }
+}
+
+// Whether the two maps agree about everyone but this person.
+fn are_same_except<T: Equal>(person: Str, a: Map<Text, T>, b: Map<Text, T>) -> Bool {
+  a.all((id, value) => id == person or b.get(id) == value)
+    and b.all((id, _) => id == person or a.has(id))
 }

@@ -1,8 +1,14 @@
 // These tests break each rule in `State.rules` on purpose. The mutations never do, so nothing else
 // would notice if a rule were weakened or removed.
+import ./sheet { Refusal, sample_sheet }
 
+const today: SheetKey = (time.date(Moment.epoch()), 0)
+
+// The State begins with the sample sheet, on which Ann has lane 3.
 fn is_allowed(user_id: Str, role: Role, make_edit: fn(edit State)) -> Bool {
-  before = State {}
+  var before = State {}, sheet = sample_sheet()
+  sheet.post("ann", 3)
+  before.sheets.put(today, sheet)
   var after = copy before, tx = saved_state.fake_tx(user_id, Moment.epoch(), role.rank())
   make_edit(edit after)
   saved_state.run_rules(before, after, edit tx)
@@ -18,4 +24,18 @@ test "only a supervisor can set someone else's name" {
 test "only an admin changes the plaza" {
   expect is_allowed("admin", :admin, current => { current.plaza.layout.swap = 5 })
   expect not is_allowed("sue", :supervisor, current => { current.plaza.layout.swap = 5 })
+}
+
+fn may_edit_sheet(user_id: Str, role: Role, make_edit: fn(edit Sheet) fails Refusal) -> Bool {
+  is_allowed(user_id, role, current => {
+    _ = current.sheets.update(today, make_edit) catch _ { panic("the sheet itself refused") }
+  })
+}
+
+test "collectors change only their own lane" {
+  expect may_edit_sheet("bo", :collector, sheet => sheet.post("bo", 4))
+  other = each("ann", "cy")
+  expect not may_edit_sheet("bo", :collector, sheet => sheet.post(other, 4))
+  expect not may_edit_sheet("bo", :collector, sheet => sheet.unpost("ann"))
+  expect may_edit_sheet("sue", :supervisor, sheet => sheet.unpost("ann"))
 }

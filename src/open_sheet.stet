@@ -1,0 +1,27 @@
+// A sheet that has been taken out of the store, together with the time at the plaza.
+import calls
+import ../share/shifts { SheetId }
+import ./calendar { ShiftTime }
+import ./sheet { Sheet }
+import ./state { SheetKey, State }
+
+pub data OpenSheet { id: SheetId, time: ShiftTime, sheet: Sheet }
+
+pub fn to_read(db: State, id: SheetId, now: Moment) -> OpenSheet {
+  sheet = db.sheets.get(key_of(id)) else Sheet(db.plaza.layout)
+  OpenSheet { id, time: calendar.shift_time(db.plaza.zone, id, now), sheet }
+}
+
+pub fn to_change(db: State, id: SheetId, now: Moment) -> OpenSheet {
+  open = to_read(db, id, now)
+  match open.time.stage() {
+    :ended => fail calls.invalid("That shift has ended, so its sheet can't be changed.")
+    :too_far_ahead =>
+      fail calls.invalid("A sheet opens {calendar.days_ahead} days before its shift.")
+    :coming | :under_way => open
+  }
+}
+
+pub fn OpenSheet.save(self, edit db: State) { db.sheets.put(key_of(@id), @sheet) }
+
+fn key_of(id: SheetId) -> SheetKey { (id.day, Int(id.shift)) }

@@ -1,0 +1,37 @@
+// Puts a sheet's refusals into words, with people's names and the times on the plaza's clock.
+import calls { CallError }
+import ../share/allowance { BreakId }
+import ./account { name_of }
+import ./open_sheet { OpenSheet }
+import ./sheet { Refusal }
+import ./state { State }
+
+pub fn refused(db: State, open: OpenSheet, refusal: Refusal) -> CallError {
+  calls.invalid(explain(db, open, refusal))
+}
+
+pub fn explain(db: State, open: OpenSheet, refusal: Refusal) -> Text {
+  match refusal {
+    :no_such_lane => "The plaza has no such lane."
+    :lane_taken(collector) => "{name_of(db, collector)} already has that lane."
+    :too_soon => "That's too soon for a relief to get there."
+    :nobody_on_duty => "No relief has signed up for that time, counting the walk there and back."
+    :off_duty => "That's outside the relief's hours, counting the walk there and back."
+    :relief_busy(id) =>
+      "{relief_of(db, open, id)} can't make both this and {describe(db, open, id)}."
+    :overlaps(id) => "That would run into {describe(db, open, id)}."
+    :capped(cap) if cap.limit == 0 => "Nobody may be away {open.time.timeline.times(cap.span)}."
+    :capped(cap) => "Only {cap.limit} may be away at once {open.time.timeline.times(cap.span)}, and that time is full."
+    :promised(id) => "{relief_of(db, open, id)} has promised to cover {describe(db, open, id)}. The supervisor has to reassign it first."
+  }
+}
+
+// As in "Ann's 09:15 break in lane 3".
+pub fn describe(db: State, open: OpenSheet, id: BreakId) -> Text {
+  held = open.sheet.breaks[id]
+  "{name_of(db, id.collector)}'s {open.time.timeline.clock(held.span.from)} break in lane {held.lane}"
+}
+
+fn relief_of(db: State, open: OpenSheet, id: BreakId) -> Text {
+  name_of(db, open.sheet.breaks[id].relief)
+}
