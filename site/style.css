@@ -12,3 +12,7 @@
 .sign-in-again > .row { order: -1 }
 .sign-in-again::backdrop { background: var(--background) }
 fieldset[name=code] { display: contents }
+
+/* The card above the grid, which has what this person can do. */
+.panel { display: grid; grid-template-columns: minmax(0, 1fr); gap: .75rem; padding: 1rem }
+.panel h2 { margin: 0; font-size: 1rem }

@@ -1,6 +1,7 @@
 // The people in a scene, and the calls that they make most. A scene starts just after 09:00 on
 // Monday 2027-03-01, three hours into the morning shift, at a plaza with the usual layout.
 import calls { ExportCall }
+import test_tabs { BrowserTab }
 import server/scenarios { TestClient }
 import ../share/shifts { Minute, SheetId }
 import ./board { Board }
@@ -31,4 +32,5 @@ pub fn collector(name: Str, lane: Place) -> Worker {
 }
 
 pub fn Worker.send<T: Owned>(self, call: ExportCall<T>) -> T { @client.send(call) }
+pub fn Worker.open(self) -> BrowserTab { @client.open_tab("/") }
 pub fn Worker.board(self) -> Board { @send(Server.board.show(morning())) }

@@ -1,3 +1,4 @@
+import test_tabs { css }
 import server/scenarios { anonymous, wait }
 import ./calendar { sheet_of }
 import ./crew { collector, morning, supervisor, worker, Worker }
@@ -47,5 +48,35 @@ test "a sheet can be changed from 14 days before its shift until that ends" {
     expect ann.send(Server.lanes.leave(morning(), ann.id)) fails e
       and e.message == "That shift has ended, so its sheet can't be changed."
     expect ann.send(Server.board.show(none)).id == sheet_of("2027-03-01", :afternoon)
+  })
+}
+
+// ## Through the page
+
+test "a collector picks from the empty lanes, and others see it" with test_tabs {
+  play(() => {
+    (other, tab) = (collector("Bo", 4).open(), worker("Ann", :collector).open())
+    expect not tab.is_visible("Lane 4")
+    tab.click("Lane 2")
+    wait(2s)
+    expect other.texts(css(".lane .name"))[..5] == ["Empty", "Ann", "Empty", "Bo", "Empty"]
+    expect tab.texts(css(".own .name")) == ["Ann"]
+  })
+}
+
+test "the sheet follows the clock, and leads to other shifts" with test_tabs {
+  play(() => {
+    tab = collector("Ann", 3).open()
+    expect tab.texts(css(".hour")).join(" ") == "06:00 07:00 08:00 09:00 10:00 11:00 12:00 13:00"
+    wait(10m + 30s)
+    expect tab.is_visible("Now 09:10")
+
+    tab.click("Previous shift")
+    expect tab.address() == "/sheets/2027-02-28/night" and tab.is_visible("Ended")
+    expect tab.count(css(".panel")) == 0
+    tab.type("Day", "2027-03-04")
+    expect tab.address() == "/sheets/2027-03-04/night" and tab.is_visible("Not started")
+    tab.click("Back to now")
+    expect tab.texts(css(".own .name")) == ["Ann"]
   })
 }

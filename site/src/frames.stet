@@ -34,6 +34,9 @@ pub view Shell(children: view()) in Layout {
     <header>
       <a class="brand" href="/"><Icon name={icons.coffee}/>"Break sheet"</a>
       <nav>
+        <NavLink href="/" sections={["", "sheets"]}>
+          <Icon name={icons.chart_gantt}/>"Sheet"
+        </NavLink>
         <NavLink href="/plaza" sections={["plaza"]}>
           <Icon name={icons.traffic_cone}/>"Plaza"
         </NavLink>
@@ -46,7 +49,7 @@ pub view Shell(children: view()) in Layout {
       </nav>
       <div class="row">
         <Avatar name={@me.name}/>
-        <span class="wide-only">{@me.name} <small class="muted">" · {@me.role.name}"</small></span>
+        <span class="wide-only">{@me.name} <small class="muted">{@me.role.name}</small></span>
         <button class="ghost small" on.click={Server.sign_out("/")}>"Sign out"</button>
       </div>
     </header>

@@ -1,3 +1,4 @@
+form { max-width: none }
 .lanes { columns: 19rem; column-gap: 2.5rem }
 
 .lane {
@@ -8,3 +9,5 @@
   padding-bottom: .5rem;
   break-inside: avoid;
 }
+
+.lane input { width: 100% }

@@ -65,7 +65,7 @@ view LaneFields(number: Int, edit lane: Draft<Lane>) {
           inputmode="numeric"
           value={edit @lane.crossing}
         />
-        "min"
+        <span>"min"</span>
       </div>
     </div>
   </div>

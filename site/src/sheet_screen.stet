@@ -1,4 +1,45 @@
-// The first screen, which will have the break sheet.
+// The break sheet: the grid, with a panel above it for whatever this person does.
+import time
+import ../../share/shifts { SheetId, Shift }
+import ../../src/account { Me }
+import ../../src/board { Board, BoardLane }
+import ../../src/lanes
+import ./collector_panel { CollectorPanel }
 import ./frames { Shell }
+import ./grid { Grid }
+import ./sheet_header { SheetHeader }
 
-view CurrentSheet() at "/" in Shell { <main class="flow"><h1>"Break sheet"</h1></main> }
+// This moves on to the next shift by itself.
+view CurrentSheet() at "/" in Shell {
+  live me = await Server.account.me()
+  live board = await Server.board.show(none)
+
+  <SheetPage key={@board.id} board={@board} me={@me}/>
+}
+
+view ChosenSheet(day: time.Date, shift: Shift) at "/sheets/{day}/{shift}" in Shell {
+  live me = await Server.account.me()
+  live board = await Server.board.show(SheetId { day, shift })
+
+  <SheetPage board={@board} me={@me}/>
+}
+
+view SheetPage(board: Board, me: Me) {
+  live my_lane = board.lanes.first_where(lane => lane.collector?.id == me.id)
+
+  // Times go out of reach as the clock moves, even if nobody changes anything.
+  task follow_the_clock {
+    loop {
+      await sleep(20s)
+      Server.refresh()
+    }
+  }
+
+  <main class="sheet-page">
+    <SheetHeader board={board}/>
+    if board.is_open and me.role is :collector {
+      <CollectorPanel board={board} collector={me.id} lane={@my_lane}/>
+    }
+    <Grid board={board} own_lane={@my_lane?.number}/>
+  </main>
+}

@@ -1,0 +1,67 @@
+.sheet {
+  --label-width: 10.5rem;
+  --line-height: 2.25rem;
+  --minute-width: 2.1px;
+  --faint-rule: color-mix(in srgb, var(--border) 40%, transparent);
+
+  overflow-x: auto;
+  isolation: isolate;
+  border: 1px solid var(--border);
+  border-radius: var(--radius);
+  scroll-padding-inline: calc(var(--label-width) + 3rem) 5rem;
+}
+
+/* A finger needs wider columns than a mouse does, so the grid scrolls sideways. */
+@media (max-width: 48rem) {
+  .sheet { --label-width: 6.75rem; --minute-width: 3.6px }
+}
+
+.lines {
+  position: relative;
+  min-width: calc(var(--label-width) + var(--length) * var(--minute-width));
+}
+
+.plaza { position: relative }
+.overlay { position: absolute; inset: 0 0 0 var(--label-width); z-index: 4; pointer-events: none }
+
+.past {
+  border-right: 2px solid var(--destructive);
+  background: color-mix(in srgb, var(--background) 40%, transparent);
+}
+
+.ruler { --line-height: 1.75rem; --line-color: var(--muted); border-top: 0; font-weight: 600 }
+.hour { padding: .3rem .375rem; font-size: .75rem; font-variant-numeric: tabular-nums }
+.office { color: var(--muted-foreground) }
+
+/* A long crossing is painted like a road's center line. */
+.far { border-top: 2px dashed #d9a514 }
+.own { --line-color: color-mix(in srgb, var(--primary) 7%, var(--card)) }
+
+.crossing {
+  position: absolute;
+  top: -.55rem;
+  right: .3rem;
+  padding-inline: .25rem;
+  border-radius: .25rem;
+  background: #f5c542;
+  color: #2b2100;
+  font-size: .625rem;
+  line-height: 1rem;
+}
+
+.number {
+  flex: none;
+  width: 1.5rem;
+  border-radius: .3rem;
+  background: #0a6b47;
+  color: #fff;
+  line-height: 1.5rem;
+  text-align: center;
+}
+
+.who { display: grid; line-height: 1.15; text-align: start }
+.who > * { overflow: hidden; text-overflow: ellipsis; white-space: nowrap }
+.who small { color: var(--muted-foreground); font-size: .6875rem }
+.own .name { font-weight: 700 }
+.vacant .name { color: var(--muted-foreground) }
+.vacant .number { background: var(--muted); color: var(--muted-foreground) }

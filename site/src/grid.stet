@@ -1,0 +1,58 @@
+// The grid of lanes against time. Its lines are in walking order, starting from the office.
+import icons { Icon }
+import ../../src/board { Board, BoardLane }
+import ./grid_parts { Line, Placed }
+
+pub view Grid(board: Board, own_lane: Int?) {
+  <div class="sheet" role="region" aria-label="Lanes against time" tabindex="0">
+    <div class="lines" style.--length="{board.timeline.length}">
+      <Ruler board={board}/>
+      <div class="plaza">
+        <Line class="office">
+          view label() {
+            <Icon name={icons.building}/>
+            "Office"
+          }
+        </Line>
+        for lane in board.lanes {
+          <LaneLine board={board} lane={lane} is_own={own_lane == lane.number}/>
+        }
+      </div>
+      if board.stage is :under_way {
+        <div class="overlay"><Placed class="past" from={0} to={board.now}></Placed></div>
+      }
+    </div>
+  </div>
+}
+
+view Ruler(board: Board) {
+  <Line class="ruler">
+    view label() { "Lane" }
+    for minute in board.timeline.marks(60) {
+      <Placed class="hour" from={minute} to={min(minute + 60, board.timeline.length)}>
+        {board.timeline.clock(minute)}
+      </Placed>
+    }
+  </Line>
+}
+
+view LaneLine(board: Board, lane: BoardLane, is_own: Bool) {
+  live is_far = lane.crossing > 1
+
+  <Line
+    class="lane"
+    class.own={is_own}
+    class.vacant={lane.collector is none}
+    class.far={@is_far}
+    data-lane="{lane.number}"
+  >
+    view label() {
+      <b class="number">"{lane.number}"</b>
+      <span class="who">
+        <span class="name">{lane.collector?.name else "Empty"}</span>
+        <small>{lane.label}</small>
+      </span>
+      if @is_far { <small class="crossing">"{lane.crossing} min"</small> }
+    }
+  </Line>
+}
