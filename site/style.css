@@ -16,3 +16,35 @@ fieldset[name=code] { display: contents }
 /* The card above the grid, which has what this person can do. */
 .panel { display: grid; grid-template-columns: minmax(0, 1fr); gap: .75rem; padding: 1rem }
 .panel h2 { margin: 0; font-size: 1rem }
+
+/* A form on one line, with each label beside its field. */
+form.inline { --gap: .5rem; max-width: none; align-items: center }
+form.inline label { display: flex; flex: none; align-items: center; gap: .375rem }
+form.inline :is(select, input) { width: auto }
+
+.chips { display: flex; flex-wrap: wrap; gap: .375rem; margin: 0; padding: 0; list-style: none }
+
+.chips li {
+  display: flex;
+  align-items: center;
+  min-height: 2rem;
+  margin: 0;
+  padding-inline: .75rem;
+  border-radius: 1rem;
+  background: var(--muted);
+}
+
+.chips li:has(button) { padding-inline-end: .125rem }
+
+/* A name with a note under it, at the start of one of the grid's lines. */
+.who { display: grid; line-height: 1.15; text-align: start }
+.who > * { overflow: hidden; text-overflow: ellipsis; white-space: nowrap }
+.who small { color: var(--muted-foreground); font-size: .6875rem }
+
+/* Each relief has a color. None is green or amber, which stand for openings and caps. */
+.relief-1 { --relief: light-dark(#1d5fd0, #86b4ff) }
+.relief-2 { --relief: light-dark(#b8287a, #f79ccb) }
+.relief-3 { --relief: light-dark(#6d3fc8, #c0a6ff) }
+.relief-4 { --relief: light-dark(#b4470d, #ffa776) }
+.relief-5 { --relief: light-dark(#0b6f8a, #74d3ec) }
+.relief-6 { --relief: light-dark(#4d5868, #b9c3d1) }

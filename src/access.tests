@@ -2,9 +2,10 @@ import server/access_test { Customer }
 import server/scenarios { anonymous }
 import server/two_worlds
 import ./account { joined, signed_in }
-import ./crew { morning }
+import ./crew { at, morning, relief }
 import ./main { play }
 import ./people { invited }
+import ./sheet { span }
 import ./lanes
 
 // This fails if a user can see or change what's another's, or use what's only for staff. It finds
@@ -53,8 +54,9 @@ fn set_up_users(name: Str) -> Customer {
   (user_id, lane) =
     (user.send(Server.account.me()).id, if name == access_test.names[0] { 3 } else { 4 })
   user.send(Server.lanes.take_lane(morning(), user_id, lane))
+  cover = relief("relief-{name}", span(at(10), at(14)))
   Customer {
-    people: [user],
+    people: [user, cover.client],
     staff: [copy admin, copy supervisor],  // They may see every user's data.
     staff_only: ["/_calls/people/*", "/_calls/plaza/change"],
     refused: [(signed_out, "/_calls/account/me"), (supervisor, only_for_admins)],

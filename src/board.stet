@@ -1,10 +1,11 @@
 // A sheet as the page draws it. Everyone who is signed in sees the same one.
 import server/backend { Now, User }
-import ../share/shifts { SheetId, Timeline }
+import ../share/shifts { SheetId, Span, Timeline }
 import ./account
 import ./calendar { Stage }
 import ./layout { Place }
 import ./open_sheet
+import ./rounds
 import ./sheet { Sheet }
 import ./state { State }
 
@@ -21,10 +22,14 @@ pub data Board {
   is_open: Bool,
   swap: Int,
   lanes: List<BoardLane>,
+  rounds: List<Round>,
 }
 
 pub data Named { id: Text, name: Text }
 pub data BoardLane { key number: Place, label: Text, crossing: Int, collector: Named? }
+
+// One relief's shift. `walking` is in minutes.
+pub data Round { relief: Named, hours: List<Span>, walking: Int }
 
 // With no `sheet_id`, this shows the shift that's under way.
 export query show(_user: User, db: State, now: Now, sheet_id: SheetId?) -> Board {
@@ -41,6 +46,7 @@ export query show(_user: User, db: State, now: Now, sheet_id: SheetId?) -> Board
     is_open: open.time.stage() is :coming | :under_way,
     swap: open.sheet.layout.swap,
     lanes: lanes_of(db, open.sheet),
+    rounds: open.sheet.hours.keys().map(relief => round_of(db, open.sheet, relief)),
   }
 }
 
@@ -54,4 +60,12 @@ fn lanes_of(db: State, sheet: Sheet) -> List<BoardLane> {
   }
 
   lanes
+}
+
+fn round_of(db: State, sheet: Sheet, relief: Str) -> Round {
+  Round {
+    relief: named(db, relief),
+    hours: sheet.hours_of(relief),
+    walking: rounds.walking(sheet, relief),
+  }
 }

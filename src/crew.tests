@@ -3,9 +3,10 @@
 import calls { ExportCall }
 import test_tabs { BrowserTab }
 import server/scenarios { TestClient }
-import ../share/shifts { Minute, SheetId }
+import ../share/shifts { Minute, SheetId, Span }
 import ./board { Board }
 import ./calendar { sheet_of }
+import ./hours
 import ./lanes
 import ./layout { Place }
 import ./people { invited }
@@ -28,6 +29,12 @@ pub fn supervisor() -> Worker { worker("Sue", :supervisor) }
 pub fn collector(name: Str, lane: Place) -> Worker {
   hired = worker(name, :collector)
   hired.send(Server.lanes.take_lane(morning(), hired.id, lane))
+  hired
+}
+
+pub fn relief(name: Str, span: Span) -> Worker {
+  hired = worker(name, :relief)
+  hired.send(Server.hours.sign_up(morning(), hired.id, span))
   hired
 }
 

@@ -59,6 +59,9 @@ pub fn Break.arrival(self, layout: Layout) -> Int { @span.from - layout.swap }
 // The minute at which its relief may leave the booth.
 pub fn Break.release(self, layout: Layout) -> Int { @span.to + layout.swap }
 
+// A break begins with its first drawer swap.
+pub fn Break.has_begun(self, layout: Layout, now: Int) -> Bool { @arrival(layout) <= now }
+
 pub fn Sheet.hours_of(self, relief: Str) -> List<Span> { @hours.get(relief) else [] }
 
 pub fn Sheet.away_at(self, minute: Int) -> Int {

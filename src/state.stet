@@ -66,6 +66,13 @@ pub State is saved_state.Stored {
     })
 
     tx.guard_rule("collectors change only their own lane", only_own_lane)
+
+    only_own_hours = sheets.all_changes(before.sheets, (_, old_sheet, new_sheet) => {
+      is_supervisor
+        or are_same_except(tx.user_id, old_sheet?.hours else Map(), new_sheet?.hours else Map())
+    })
+
+    tx.guard_rule("reliefs change only their own hours", only_own_hours)
   }
 }
 

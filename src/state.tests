@@ -1,6 +1,6 @@
 // These tests break each rule in `State.rules` on purpose. The mutations never do, so nothing else
 // would notice if a rule were weakened or removed.
-import ./sheet { Refusal, sample_sheet }
+import ./sheet { Refusal, sample_sheet, span }
 
 const today: SheetKey = (time.date(Moment.epoch()), 0)
 
@@ -38,4 +38,10 @@ test "collectors change only their own lane" {
   expect not may_edit_sheet("bo", :collector, sheet => sheet.post(other, 4))
   expect not may_edit_sheet("bo", :collector, sheet => sheet.unpost("ann"))
   expect may_edit_sheet("sue", :supervisor, sheet => sheet.unpost("ann"))
+}
+
+test "reliefs change only their own hours" {
+  expect may_edit_sheet("raj", :relief, sheet => sheet.set_hours("raj", [span(0, 120)]))
+  expect not may_edit_sheet("mia", :relief, sheet => sheet.set_hours("raj", [span(0, 120)]))
+  expect may_edit_sheet("sue", :supervisor, sheet => sheet.set_hours("mia", [span(0, 120)]))
 }

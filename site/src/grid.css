@@ -59,9 +59,6 @@
   text-align: center;
 }
 
-.who { display: grid; line-height: 1.15; text-align: start }
-.who > * { overflow: hidden; text-overflow: ellipsis; white-space: nowrap }
-.who small { color: var(--muted-foreground); font-size: .6875rem }
 .own .name { font-weight: 700 }
 .vacant .name { color: var(--muted-foreground) }
 .vacant .number { background: var(--muted); color: var(--muted-foreground) }

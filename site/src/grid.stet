@@ -2,6 +2,7 @@
 import icons { Icon }
 import ../../src/board { Board, BoardLane }
 import ./grid_parts { Line, Placed }
+import ./grid_rounds { ReliefLines }
 
 pub view Grid(board: Board, own_lane: Int?) {
   <div class="sheet" role="region" aria-label="Lanes against time" tabindex="0">
@@ -18,6 +19,7 @@ pub view Grid(board: Board, own_lane: Int?) {
           <LaneLine board={board} lane={lane} is_own={own_lane == lane.number}/>
         }
       </div>
+      <ReliefLines board={board}/>
       if board.stage is :under_way {
         <div class="overlay"><Placed class="past" from={0} to={board.now}></Placed></div>
       }

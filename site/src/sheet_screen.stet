@@ -7,6 +7,7 @@ import ../../src/lanes
 import ./collector_panel { CollectorPanel }
 import ./frames { Shell }
 import ./grid { Grid }
+import ./relief_panel { ReliefPanel }
 import ./sheet_header { SheetHeader }
 
 // This moves on to the next shift by itself.
@@ -40,6 +41,7 @@ view SheetPage(board: Board, me: Me) {
     if board.is_open and me.role is :collector {
       <CollectorPanel board={board} collector={me.id} lane={@my_lane}/>
     }
+    if board.is_open and me.role is :relief { <ReliefPanel board={board} relief={me.id}/> }
     <Grid board={board} own_lane={@my_lane?.number}/>
   </main>
 }

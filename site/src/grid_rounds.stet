@@ -1,0 +1,41 @@
+// The reliefs' part of the grid.
+import ../../src/board { Board, Round }
+import ./grid_parts { Line, Placed }
+
+// Each relief keeps one color on a sheet, which style.css gives to this class.
+pub fn color_of(board: Board, relief: Str) -> Int {
+  (board.rounds.find_where(round => round.relief.id == relief) else 0) % 6 + 1
+}
+
+pub view ReliefLines(board: Board) {
+  for round in board.rounds key round.relief.id { <ReliefLine board={board} round={round}/> }
+  if board.rounds.is_empty() {
+    <Line class="reliefs">
+      view label() { "Reliefs" }
+      <p class="nobody">
+        "No relief has signed up for this shift, so there are no breaks to claim."
+      </p>
+    </Line>
+  }
+}
+
+view ReliefLine(board: Board, round: Round) {
+  <Line class="reliefs relief-{color_of(board, round.relief.id)}">
+    view label() {
+      <span class="swatch"></span>
+      <span class="who">
+        <span class="name">{round.relief.name}</span>
+        <small>"Walks {round.walking} min"</small>
+      </span>
+    }
+    for span in round.hours key span.from {
+      <Placed
+        class="duty"
+        from={span.from}
+        to={span.to}
+        role="img"
+        aria-label="{round.relief.name} is on duty {board.timeline.times(span)}"
+      ></Placed>
+    }
+  </Line>
+}
