@@ -1,12 +1,15 @@
+import calls { Seen }
 import server/access_test { Customer }
 import server/scenarios { anonymous }
 import server/two_worlds
+import ../share/allowance { BreakId }
 import ./account { joined, signed_in }
 import ./crew { at, morning, relief }
 import ./main { play }
 import ./people { invited }
 import ./sheet { span }
 import ./lanes
+import ./breaks
 
 // This fails if a user can see or change what's another's, or use what's only for staff. It finds
 // each export by itself, so whatever is meant to be shared is listed here.
@@ -19,7 +22,7 @@ test "each route keeps users apart" with scenarios {
     :shared("/_calls/board/*"),
 
     // A refusal names whoever is in the way, as the sheet itself does.
-    :shared_reply("/_calls/lanes/take_lane"),
+    :shared_reply("/_calls/lanes/take_lane /_calls/breaks/* /_calls/hours/withdraw"),
   ])
 }
 
@@ -55,6 +58,8 @@ fn set_up_users(name: Str) -> Customer {
     (user.send(Server.account.me()).id, if name == access_test.names[0] { 3 } else { 4 })
   user.send(Server.lanes.take_lane(morning(), user_id, lane))
   cover = relief("relief-{name}", span(at(10), at(14)))
+  own_break = BreakId { collector: user_id, kind: :meal }
+  _ = user.send(Server.breaks.book(morning(), own_break, Seen.of(none), at(11)))
   Customer {
     people: [user, cover.client],
     staff: [copy admin, copy supervisor],  // They may see every user's data.

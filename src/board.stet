@@ -1,12 +1,14 @@
 // A sheet as the page draws it. Everyone who is signed in sees the same one.
 import server/backend { Now, User }
+import ../share/allowance { BreakId }
 import ../share/shifts { SheetId, Span, Timeline }
 import ./account
 import ./calendar { Stage }
 import ./layout { Place }
 import ./open_sheet
+import ./open_sheet { OpenSheet }
 import ./rounds
-import ./sheet { Sheet }
+import ./sheet { Break, Sheet }
 import ./state { State }
 
 // `now` is the minute of the shift by the server's clock, since a booth's own may be wrong.
@@ -23,6 +25,7 @@ pub data Board {
   swap: Int,
   lanes: List<BoardLane>,
   rounds: List<Round>,
+  breaks: List<BoardBreak>,  // earliest first
 }
 
 pub data Named { id: Text, name: Text }
@@ -30,6 +33,18 @@ pub data BoardLane { key number: Place, label: Text, crossing: Int, collector: N
 
 // One relief's shift. `walking` is in minutes.
 pub data Round { relief: Named, hours: List<Span>, walking: Int }
+
+// A break as someone saw it when they chose to cancel or reassign it.
+pub data Booking { id: BreakId, lane: Place, span: Span, relief: Text }
+
+pub fn Booking.new(id: BreakId, held: Break) -> Booking {
+  Booking { id, lane: held.lane, span: held.span, relief: held.relief }
+}
+
+// A break is under way from the start of one drawer swap to the end of the other.
+pub type Progress = ahead | under_way | over
+
+pub data BoardBreak { booking: Booking, collector: Text, relief: Text, progress: Progress }
 
 // With no `sheet_id`, this shows the shift that's under way.
 export query show(_user: User, db: State, now: Now, sheet_id: SheetId?) -> Board {
@@ -47,6 +62,7 @@ export query show(_user: User, db: State, now: Now, sheet_id: SheetId?) -> Board
     swap: open.sheet.layout.swap,
     lanes: lanes_of(db, open.sheet),
     rounds: open.sheet.hours.keys().map(relief => round_of(db, open.sheet, relief)),
+    breaks: breaks_of(db, open),
   }
 }
 
@@ -68,4 +84,21 @@ fn round_of(db: State, sheet: Sheet, relief: Str) -> Round {
     hours: sheet.hours_of(relief),
     walking: rounds.walking(sheet, relief),
   }
+}
+
+fn breaks_of(db: State, open: OpenSheet) -> List<BoardBreak> {
+  shown = open.sheet.breaks.map((id, held) => BoardBreak {
+    booking: Booking(id, held),
+    collector: account.name_of(db, id.collector),
+    relief: account.name_of(db, held.relief),
+    progress: progress_of(open, held),
+  })
+
+  shown.sorted_by(it => (it.booking.span.from, it.booking.lane))
+}
+
+fn progress_of(open: OpenSheet, held: Break) -> Progress {
+  (layout, now) = (open.sheet.layout, open.time.now)
+  if held.release(layout) <= now { return :over }
+  if held.has_begun(layout, now) { :under_way } else { :ahead }
 }

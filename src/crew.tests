@@ -1,10 +1,12 @@
 // The people in a scene, and the calls that they make most. A scene starts just after 09:00 on
 // Monday 2027-03-01, three hours into the morning shift, at a plaza with the usual layout.
-import calls { ExportCall }
+import calls { ExportCall, Seen }
 import test_tabs { BrowserTab }
 import server/scenarios { TestClient }
+import ../share/allowance { BreakId, BreakKind }
 import ../share/shifts { Minute, SheetId, Span }
-import ./board { Board }
+import ./board { Board, Booking }
+import ./breaks
 import ./calendar { sheet_of }
 import ./hours
 import ./lanes
@@ -41,3 +43,27 @@ pub fn relief(name: Str, span: Span) -> Worker {
 pub fn Worker.send<T: Owned>(self, call: ExportCall<T>) -> T { @client.send(call) }
 pub fn Worker.open(self) -> BrowserTab { @client.open_tab("/") }
 pub fn Worker.board(self) -> Board { @send(Server.board.show(morning())) }
+
+pub fn Worker.own(self, kind: BreakKind) -> BreakId { BreakId { collector: @id, kind } }
+
+pub fn Worker.booking(self, kind: BreakKind = :first_rest) -> Booking? {
+  @board().breaks.first_where(it => it.booking.id == @own(kind))?.booking
+}
+
+// The call that claims or moves their break, from a screen that's up to date.
+pub fn Worker.claiming(self, start: Minute, kind: BreakKind = :first_rest) -> ExportCall<Text> {
+  Server.breaks.book(morning(), @own(kind), Seen.of(@booking(kind)?.span), start)
+}
+
+pub fn Worker.book(self, start: Minute, kind: BreakKind = :first_rest) -> Booking {
+  _ = @send(@claiming(start, kind: kind))
+  @booking(kind) else panic("it wasn't booked")
+}
+
+// Lists every break on the morning's sheet, as in "10:00 Ann lane 3 by Raj".
+pub fn Worker.breaks(self) -> List<Text> {
+  board = @board()
+  board.breaks.map(
+    it => "{board.timeline.clock(it.booking.span.from)} {it.collector} lane {it.booking.lane} by {it.relief}"
+  )
+}

@@ -1,9 +1,10 @@
 // A sheet that has been taken out of the store, together with the time at the plaza.
 import calls
+import ../share/allowance { BreakId }
 import ../share/shifts { SheetId }
 import ./calendar { ShiftTime }
 import ./sheet { Sheet }
-import ./state { SheetKey, State }
+import ./state { key_of, State }
 
 pub data OpenSheet { id: SheetId, time: ShiftTime, sheet: Sheet }
 
@@ -22,6 +23,8 @@ pub fn to_change(db: State, id: SheetId, now: Moment) -> OpenSheet {
   }
 }
 
-pub fn OpenSheet.save(self, edit db: State) { db.sheets.put(key_of(@id), @sheet) }
+pub fn OpenSheet.has_begun(self, id: BreakId) -> Bool {
+  @sheet.breaks.get(id) is some(held) and held.has_begun(@sheet.layout, @time.now)
+}
 
-fn key_of(id: SheetId) -> SheetKey { (id.day, Int(id.shift)) }
+pub fn OpenSheet.save(self, edit db: State) { db.sheets.put(key_of(@id), @sheet) }

@@ -4,9 +4,12 @@ import time
 import server/members
 import server/saved_state
 import server/store
+import ../share/shifts { SheetId, Shift }
+import ./calendar
 import ./layout { Layout }
 import ./roles { Role }
 import ./sheet { Sheet }
+import ./sheet_changes
 
 // A form shows the message that follows each `where`.
 pub type UserName = Text
@@ -20,6 +23,9 @@ pub data Plaza { name: PlazaName, zone: Text, layout: Layout }
 
 // The day, and the shift's place in it.
 pub type SheetKey = (time.Date, Int)
+
+pub fn key_of(id: SheetId) -> SheetKey { (id.day, Int(id.shift)) }
+pub fn id_of(key: SheetKey) -> SheetId { SheetId { day: key.0, shift: Shift.all[key.1] } }
 
 // Everyone who works at the plaza may see all of these rows.
 pub type State {
@@ -60,24 +66,31 @@ pub State is saved_state.Stored {
     tx.guard_rule("only a supervisor can set someone else's name", only_own_name or is_supervisor)
     tx.guard_rule("only an admin changes the plaza", plaza == before.plaza or is_admin)
 
-    only_own_lane = sheets.all_changes(before.sheets, (_, old_sheet, new_sheet) => {
-      is_supervisor
-        or are_same_except(tx.user_id, old_sheet?.posts else Map(), new_sheet?.posts else Map())
+    only_own_lane = sheets.all_changes(before.sheets, (_, was, now) => {
+      is_supervisor or sheet_changes.keeps_others_lanes(tx.user_id, was, now)
     })
 
     tx.guard_rule("collectors change only their own lane", only_own_lane)
 
-    only_own_hours = sheets.all_changes(before.sheets, (_, old_sheet, new_sheet) => {
-      is_supervisor
-        or are_same_except(tx.user_id, old_sheet?.hours else Map(), new_sheet?.hours else Map())
+    only_own_hours = sheets.all_changes(before.sheets, (_, was, now) => {
+      is_supervisor or sheet_changes.keeps_others_hours(tx.user_id, was, now)
     })
 
     tx.guard_rule("reliefs change only their own hours", only_own_hours)
-  }
-}
 
-// Whether the two maps agree about everyone but this person.
-fn are_same_except<T: Equal>(person: Str, a: Map<Text, T>, b: Map<Text, T>) -> Bool {
-  a.all((id, value) => id == person or b.get(id) == value)
-    and b.all((id, _) => id == person or a.has(id))
+    // A sheet never has a break without cover, so this also holds a relief to what they've
+    // promised.
+    only_own_breaks = sheets.all_changes(before.sheets, (_, was, now) => {
+      is_supervisor or sheet_changes.keeps_others_breaks(tx.user_id, was, now)
+    })
+
+    tx.guard_rule("collectors change only their own breaks", only_own_breaks)
+
+    begun_stay = sheets.all_changes(before.sheets, (key, was, now) => {
+      minute = calendar.shift_time(before.plaza.zone, id_of(key), tx.now).now
+      sheet_changes.keeps_begun_breaks(minute, was, now, may_cancel: is_supervisor)
+    })
+
+    tx.guard_rule("a break that has begun can only be canceled, by a supervisor", begun_stay)
+  }
 }

@@ -1,15 +1,16 @@
 // These tests break each rule in `State.rules` on purpose. The mutations never do, so nothing else
 // would notice if a rule were weakened or removed.
-import ./sheet { Refusal, sample_sheet, span }
+import ./sheet { Refusal, rest, rest_of, sample_sheet, span }
 
 const today: SheetKey = (time.date(Moment.epoch()), 0)
 
 // The State begins with the sample sheet, on which Ann has lane 3.
-fn is_allowed(user_id: Str, role: Role, make_edit: fn(edit State)) -> Bool {
+fn is_allowed(user_id: Str, role: Role, minute: Int = 0, make_edit: fn(edit State)) -> Bool {
   var before = State {}, sheet = sample_sheet()
   sheet.post("ann", 3)
   before.sheets.put(today, sheet)
-  var after = copy before, tx = saved_state.fake_tx(user_id, Moment.epoch(), role.rank())
+  var after = copy before
+  var tx = saved_state.fake_tx(user_id, Moment.epoch() + 6h + 1m * minute, role.rank())
   make_edit(edit after)
   saved_state.run_rules(before, after, edit tx)
   tx.broken_rule is none
@@ -26,8 +27,13 @@ test "only an admin changes the plaza" {
   expect not is_allowed("sue", :supervisor, current => { current.plaza.layout.swap = 5 })
 }
 
-fn may_edit_sheet(user_id: Str, role: Role, make_edit: fn(edit Sheet) fails Refusal) -> Bool {
-  is_allowed(user_id, role, current => {
+fn may_edit_sheet(
+  user_id: Str,
+  role: Role,
+  minute: Int = 0,
+  make_edit: fn(edit Sheet) fails Refusal,
+) -> Bool {
+  is_allowed(user_id, role, minute: minute, current => {
     _ = current.sheets.update(today, make_edit) catch _ { panic("the sheet itself refused") }
   })
 }
@@ -44,4 +50,20 @@ test "reliefs change only their own hours" {
   expect may_edit_sheet("raj", :relief, sheet => sheet.set_hours("raj", [span(0, 120)]))
   expect not may_edit_sheet("mia", :relief, sheet => sheet.set_hours("raj", [span(0, 120)]))
   expect may_edit_sheet("sue", :supervisor, sheet => sheet.set_hours("mia", [span(0, 120)]))
+}
+
+test "collectors change only their own breaks" {
+  expect may_edit_sheet("ann", :collector, sheet => sheet.book(rest_of("ann"), rest(3, 90)))
+  expect not may_edit_sheet("bo", :collector, sheet => sheet.book(rest_of("ann"), rest(3, 90)))
+  expect not may_edit_sheet("bo", :collector, sheet => sheet.book(rest_of("cy"), rest(5, 120)))
+  expect not may_edit_sheet("raj", :relief, sheet => sheet.cancel(rest_of("ann")))
+  expect may_edit_sheet("sue", :supervisor, sheet => sheet.cancel(rest_of("ann")))
+}
+
+test "a break that has begun can only be canceled, by a supervisor" {
+  id = rest_of("ann")
+  expect may_edit_sheet("ann", :collector, minute: 57, sheet => sheet.cancel(id))
+  expect not may_edit_sheet("ann", :collector, minute: 58, sheet => sheet.cancel(id))
+  expect may_edit_sheet("sue", :supervisor, minute: 58, sheet => sheet.cancel(id))
+  expect not may_edit_sheet("sue", :supervisor, minute: 58, sheet => sheet.book(id, rest(3, 90)))
 }

@@ -26,6 +26,12 @@ pub fn explain(db: State, open: OpenSheet, refusal: Refusal) -> Text {
   }
 }
 
+// Follows the refusal of a move, so that nobody thinks that they've lost the break.
+pub fn what_is_kept(open: OpenSheet, id: BreakId) -> Text {
+  held = open.sheet.breaks.get(id) else return ""
+  " The break is still at {open.time.timeline.clock(held.span.from)}."
+}
+
 // As in "Ann's 09:15 break in lane 3".
 pub fn describe(db: State, open: OpenSheet, id: BreakId) -> Text {
   held = open.sheet.breaks[id]

@@ -1,0 +1,117 @@
+// Claiming, moving and giving back breaks.
+import calls { Seen }
+import server/backend { Now, Tx, User }
+import ../share/allowance { BreakId }
+import ../share/shifts { Minute, SheetId, Span, step }
+import ./access
+import ./account { name_of }
+import ./board { Booking }
+import ./cover
+import ./layout { Place }
+import ./open_sheet
+import ./open_sheet { OpenSheet }
+import ./sheet { Break }
+import ./state { State }
+import ./wording
+
+const not_yours = "You can only change your own breaks."
+const has_begun = "That break has already begun, so it can't be changed."
+
+// A time at which a break might start. It has either an offer, or the reason why there's none.
+pub data Opening { key start: Minute, offer: ShownOffer? = none, reason: Text = "" }
+
+// `is_best` marks the offers that waste the least walking, of all that are open.
+pub data ShownOffer { relief: Text, extra_walk: Int, is_best: Bool = false }
+
+// Tries this break at each of the grid's columns. There are none if the collector has no lane.
+export query openings(
+  user: User,
+  db: State,
+  now: Now,
+  sheet_id: SheetId,
+  id: BreakId,
+) -> List<Opening> {
+  access.check_acts_for(user, id.collector, not_yours)
+  open = open_sheet.to_read(db, sheet_id, now)
+  lane = open.sheet.posts.get(id.collector) else return []
+  spans = open.time.timeline.marks(step).filter_map(start => span_from(open, id, start))
+  var found = spans.map(span => opening(db, open, id, lane, span))
+
+  least = found.filter_map(it => it.offer?.extra_walk).min()
+  for edit it in found {
+    if edit it.offer is some(offer) { offer.is_best = least == offer.extra_walk }
+  }
+
+  found
+}
+
+fn opening(db: State, open: OpenSheet, id: BreakId, lane: Place, span: Span) -> Opening {
+  offer = cover.best_offer(open.sheet, id, lane, span, open.time.now) catch refusal {
+    return Opening { start: span.from, reason: wording.explain(db, open, refusal) }
+  }
+
+  shown = ShownOffer { relief: name_of(db, offer.relief), extra_walk: offer.extra_walk }
+  Opening { start: span.from, offer: shown }
+}
+
+// Claims a break, or moves it if it's already held. `held` is the time that it had on this person's
+// screen. It's all one transaction, so whoever loses a race for an opening keeps what they had.
+// Returns the relief's name.
+export mutation book(
+  user: User,
+  edit db: State,
+  edit tx: Tx,
+  sheet_id: SheetId,
+  id: BreakId,
+  held: Seen<Span?>,
+  start: Minute,
+) -> Text {
+  access.check_acts_for(user, id.collector, not_yours)
+  var open = open_sheet.to_change(db, sheet_id, tx.now)
+  lane = open.sheet.posts.get(id.collector) else fail calls.invalid("Pick a lane first.")
+  span = span_from(open, id, start)
+    else fail calls.invalid("A break starts on a five-minute mark, and ends within the shift.")
+
+  held.check_unchanged(open.sheet.breaks.get(id)?.span)
+  if open.has_begun(id) { fail calls.invalid(has_begun) }
+
+  relief = confirm(edit open, id, lane, span) catch refusal {
+    fail calls.invalid(wording.explain(db, open, refusal) + wording.what_is_kept(open, id))
+  }
+
+  open.save(edit db)
+  name_of(db, relief)
+}
+
+// Books the break with whichever relief walks least for it, and returns their id.
+pub fn confirm(edit open: OpenSheet, id: BreakId, lane: Place, span: Span) -> Text {
+  offer = cover.best_offer(open.sheet, id, lane, span, open.time.now)
+  open.sheet.book(id, Break { lane, span, relief: offer.relief })
+  offer.relief
+}
+
+// A supervisor can cancel a break even after it has begun, so that one which never happened can be
+// claimed again.
+export mutation cancel(
+  user: User,
+  edit db: State,
+  edit tx: Tx,
+  sheet_id: SheetId,
+  seen: Seen<Booking>,
+) {
+  id = seen.value.id
+  access.check_acts_for(user, id.collector, not_yours)
+  var open = open_sheet.to_change(db, sheet_id, tx.now)
+  held = open.sheet.breaks.get(id) else return
+  seen.check_unchanged(Booking(id, held))
+  if open.has_begun(id) and not access.is_supervisor(user) { fail calls.invalid(has_begun) }
+
+  open.sheet.cancel(id)
+  open.save(edit db)
+}
+
+fn span_from(open: OpenSheet, id: BreakId, start: Minute) -> Span? {
+  end = start + id.kind.minutes
+  if start % step != 0 or end > open.time.timeline.length { return none }
+  Span { from: start, to: end }
+}

@@ -1,0 +1,33 @@
+// Tests of how a sheet has changed, for `State.rules`. A sheet is none until it's first saved.
+import ../share/allowance { BreakId }
+import ./sheet { Break, Sheet }
+
+pub fn keeps_others_lanes(person: Str, was: Sheet?, now: Sheet?) -> Bool {
+  agree_except(person, was?.posts else Map(), now?.posts else Map())
+}
+
+pub fn keeps_others_hours(person: Str, was: Sheet?, now: Sheet?) -> Bool {
+  agree_except(person, was?.hours else Map(), now?.hours else Map())
+}
+
+pub fn keeps_others_breaks(person: Str, was: Sheet?, now: Sheet?) -> Bool {
+  (before, after) = (breaks_of(was), breaks_of(now))
+  before.all((id, held) => id.collector == person or after.get(id) == held)
+    and after.all((id, _) => id.collector == person or before.has(id))
+}
+
+pub fn keeps_begun_breaks(minute: Int, was: Sheet?, now: Sheet?, may_cancel: Bool) -> Bool {
+  (before, after) = (was else return true, breaks_of(now))
+  before.breaks.all((id, held) => {
+    minute < held.span.from - before.layout.swap
+      or after.get(id) == held
+      or (may_cancel and not after.has(id))
+  })
+}
+
+fn breaks_of(sheet: Sheet?) -> Map<BreakId, Break> { sheet?.breaks else Map() }
+
+fn agree_except<T: Equal>(person: Str, before: Map<Text, T>, after: Map<Text, T>) -> Bool {
+  before.all((id, value) => id == person or after.get(id) == value)
+    and after.all((id, _) => id == person or before.has(id))
+}
