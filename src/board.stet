@@ -8,6 +8,7 @@ import ./layout { Place }
 import ./open_sheet
 import ./open_sheet { OpenSheet }
 import ./rounds
+import ./rounds { Leg }
 import ./sheet { Break, Sheet }
 import ./state { State }
 
@@ -32,7 +33,7 @@ pub data Named { id: Text, name: Text }
 pub data BoardLane { key number: Place, label: Text, crossing: Int, collector: Named? }
 
 // One relief's shift. `walking` is in minutes.
-pub data Round { relief: Named, hours: List<Span>, walking: Int }
+pub data Round { relief: Named, hours: List<Span>, legs: List<Leg>, walking: Int }
 
 // A break as someone saw it when they chose to cancel or reassign it.
 pub data Booking { id: BreakId, lane: Place, span: Span, relief: Text }
@@ -82,6 +83,7 @@ fn round_of(db: State, sheet: Sheet, relief: Str) -> Round {
   Round {
     relief: named(db, relief),
     hours: sheet.hours_of(relief),
+    legs: rounds.legs(sheet, relief),
     walking: rounds.walking(sheet, relief),
   }
 }

@@ -17,7 +17,11 @@ pub fn stops(sheet: Sheet, relief: Str, hours: Span) -> List<Stop> {
     .sorted_by(stop => stop.held.span.from)
 }
 
-pub fn legs(sheet: Sheet, relief: Str, hours: Span) -> List<Leg> {
+pub fn legs(sheet: Sheet, relief: Str) -> List<Leg> {
+  sheet.hours_of(relief).flat_map(hours => legs_during(sheet, relief, hours))
+}
+
+fn legs_during(sheet: Sheet, relief: Str, hours: Span) -> List<Leg> {
   layout = sheet.layout
   var route = List<Leg>(), place = office, is_free = 0
   for stop in stops(sheet, relief, hours) {
@@ -37,6 +41,5 @@ pub fn legs(sheet: Sheet, relief: Str, hours: Span) -> List<Leg> {
 
 // The minutes that a relief spends walking in the whole shift.
 pub fn walking(sheet: Sheet, relief: Str) -> Int {
-  route = sheet.hours_of(relief).flat_map(hours => legs(sheet, relief, hours))
-  route.sum(leg => leg.arrives - leg.leaves)
+  legs(sheet, relief).sum(leg => leg.arrives - leg.leaves)
 }

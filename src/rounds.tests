@@ -3,7 +3,7 @@ import ./sheet { rest, rest_of, sample_sheet, span }
 test "a route leaves each place just in time, and ends at the office" {
   var sheet = sample_sheet()
   sheet.book(rest_of("jo"), rest(10, 25))
-  expect legs(sheet, "raj", span(0, 240)) == [
+  expect legs(sheet, "raj") == [
     Leg { from: office, to: 10, leaves: 9, arrives: 23, stop: rest_of("jo") },
     Leg { from: 10, to: 3, leaves: 48, arrives: 58, stop: rest_of("ann") },
     Leg { from: 3, to: office, leaves: 77, arrives: 81, stop: none },

@@ -1,8 +1,9 @@
 // The grid of lanes against time. Its lines are in walking order, starting from the office.
 import icons { Icon }
 import ../../src/board { Board, BoardLane }
+import ./grid_breaks { BreakBlock, initials }
 import ./grid_parts { Line, Placed }
-import ./grid_rounds { ReliefLines }
+import ./grid_rounds { ReliefLines, Routes }
 
 pub view Grid(board: Board, own_lane: Int?) {
   <div class="sheet" role="region" aria-label="Lanes against time" tabindex="0">
@@ -18,6 +19,7 @@ pub view Grid(board: Board, own_lane: Int?) {
         for lane in board.lanes {
           <LaneLine board={board} lane={lane} is_own={own_lane == lane.number}/>
         }
+        <Routes board={board}/>
       </div>
       <ReliefLines board={board}/>
       if board.stage is :under_way {
@@ -55,6 +57,9 @@ view LaneLine(board: Board, lane: BoardLane, is_own: Bool) {
         <small>{lane.label}</small>
       </span>
       if @is_far { <small class="crossing">"{lane.crossing} min"</small> }
+    }
+    for shown in board.breaks if shown.booking.lane == lane.number key shown.booking.id {
+      <BreakBlock board={board} shown={shown} text={initials(shown.relief)}/>
     }
   </Line>
 }

@@ -1,0 +1,43 @@
+// A confirmed break, as it's drawn in its lane and in its relief's line.
+import ../../src/board { Board, BoardBreak }
+import ./grid_parts { Placed }
+import ./grid_rounds { color_of }
+
+pub fn summary(board: Board, shown: BoardBreak) -> Text {
+  booking = shown.booking
+  "{shown.collector}, lane {booking.lane}, {board.timeline.times(booking.span)}, covered by {shown.relief}"
+}
+
+// The pale ends are the drawer swaps, when both people are in the booth.
+pub view BreakBlock(board: Board, shown: BoardBreak, text: Str) {
+  live span = shown.booking.span
+
+  <div class="break relief-{color_of(board, shown.booking.relief)}">
+    <Placed class="swaps" from={@span.from - board.swap} to={@span.to + board.swap}></Placed>
+    <Placed class="away" from={@span.from} to={@span.to}>
+      <button class="plain" aria-label={summary(board, shown)} data-tip={summary(board, shown)}>
+        {text}
+      </button>
+    </Placed>
+  </div>
+}
+
+// Gives "RP" for Raj Patel, and "Ra" for Raj.
+pub fn initials(name: Str) -> Text {
+  words = name.words().list()
+  match words {
+    [first, .., last] => first_letters(first, 1) + first_letters(last, 1)
+    else => first_letters(name.trim(), 2)
+  }
+}
+
+fn first_letters(word: Str, count: Int) -> Text {
+  var letters = ""
+  for letter in word.chars {
+    if letters.char_count() < count { letters.push_char(letter) }
+  }
+
+  letters
+}
+
+expect initials("Raj Kumar Patel") == "RP" and initials(" Émile") == "Ém"
