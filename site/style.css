@@ -3,6 +3,15 @@
 /* The green of a highway sign. The build works out the page's other colors from it. */
 @palette { color: #0a6b47; gray: neutral }
 
+:root {
+  --best: light-dark(#17a05f, #3ccf8a);
+  --open: light-dark(#e2f6ea, #12301f);
+  --gutter: clamp(.75rem, 2vw, 1.75rem);
+}
+
+/* The grid needs the whole window, so the bar above it takes that too. */
+.shell > header { padding-inline: var(--gutter) }
+
 .doorway { padding-top: 12vh }
 
 .sign-in { width: 100%; max-width: 24rem; margin-inline: auto }

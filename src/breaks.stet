@@ -23,14 +23,16 @@ pub data Opening { key start: Minute, offer: ShownOffer? = none, reason: Text = 
 // `is_best` marks the offers that waste the least walking, of all that are open.
 pub data ShownOffer { relief: Text, extra_walk: Int, is_best: Bool = false }
 
-// Tries this break at each of the grid's columns. There are none if the collector has no lane.
+// Tries this break at each of the grid's columns. There are none if no break is being chosen, or if
+// its collector has no lane.
 export query openings(
   user: User,
   db: State,
   now: Now,
   sheet_id: SheetId,
-  id: BreakId,
+  break_id: BreakId?,
 ) -> List<Opening> {
+  id = break_id else return []
   access.check_acts_for(user, id.collector, not_yours)
   open = open_sheet.to_read(db, sheet_id, now)
   lane = open.sheet.posts.get(id.collector) else return []

@@ -1,4 +1,5 @@
 import tasks
+import test_tabs { BrowserTab, css }
 import server/scenarios { kill, start, wait }
 import ./crew { at, collector, morning, relief, supervisor, worker, Worker }
 import ./hours { hours_shown }
@@ -124,5 +125,111 @@ test "a move is saved whole and once, even if the server crashes or its disk fai
     kill()
     start([])
     expect ann.breaks() == ["13:00 Ann lane 3 by Raj"]
+  })
+}
+
+// ## Through the page
+
+// Gives the first and the last of each unbroken run of columns that the selector matches.
+fn runs(tab: BrowserTab, selector: Str) -> List<Text> {
+  var found = List<(Text, Text)>(), was_matched = false
+  for column in 1..=tab.count(css(".opening")) {
+    cell = css(".own .track > {selector}:nth-child({column}) button")
+    is_matched = tab.count(cell) == 1
+    if is_matched {
+      clock = Text(tab.name_of(cell).first_bytes(5))
+      first = if was_matched and found.pop() is some(run) { run.0 } else { copy clock }
+      found.push((first, clock))
+    }
+
+    was_matched = is_matched
+  }
+
+  found.map(((first, last)) => "{first}–{last}")
+}
+
+test "the grid offers the times that a relief can reach, and highlights the least walking"
+    with test_tabs {
+  play(() => {
+    _ = relief("Raj", span(at(9), at(13)))
+    _ = collector("Ann", 3).book(at(10))
+    _ = collector("Cy", 9).book(at(12))
+
+    // Lane 4 is next to Ann's, and on Raj's way from her to Cy, and from Cy to the office.
+    near = collector("Bo", 4).open()
+    expect runs(near, ".best") == ["10:20–11:30", "12:30–12:35"]
+    expect runs(near, ".open") == ["09:15–09:40"]
+
+    // Lane 10 is 10 minutes from Ann's, and 1 from Cy's.
+    far = collector("Jo", 10).open()
+    expect runs(far, ".best") == ["10:30–11:40", "12:20–12:25"]
+    expect runs(far, ".open") == ["09:20–09:30"]
+    far.click("10:20, not open")
+    expect far.is_visible("Raj can't make both this and Ann's 10:00 break in lane 3.")
+  })
+}
+
+test "a collector claims the suggested time, picks another, moves one and gives it back"
+    with test_tabs {
+  play(() => {
+    (_, ann) = (raj_on_duty(), collector("Ann", 3))
+    tab = ann.open()
+    tab.click("Claim 09:15")
+    expect tab.is_visible("Rest 1 is confirmed for 09:15. Raj will cover it.")
+    tab.click("11:30, no extra walking")
+    expect tab.has_text(css(".bar"), "Raj can cover 11:30–12:00.")
+    tab.click("Claim 11:30")
+
+    tab.click("Move Rest 1")
+    tab.type("Start time", "{at(10)}")
+    tab.click("Move to 10:00")
+    expect tab.texts(css(".ticket b"))
+      == ["Rest 1, 10:00–10:15", "Meal, 11:30–12:00", "Rest 2, 15 min"]
+    expect tab.is_visible("Claim 12:15")
+
+    tab.click("Give back Meal")
+    tab.click("Give it back")
+    expect ann.breaks() == ["10:00 Ann lane 3 by Raj"]
+  })
+}
+
+test "the loser of a race is told so, and still has their break" with test_tabs {
+  play(() => {
+    (_, ann, bo) = (raj_on_duty(), collector("Ann", 3), collector("Bo", 4))
+    _ = bo.book(at(12))
+    tab = bo.open()
+    tab.click("Move Rest 1")
+    tab.type("Start time", "{at(10)}")
+    tab.set_network(:late_request(2s))
+    tab.click("Move to 10:00")
+    _ = ann.book(at(10))
+    wait(10s)
+    expect tab.is_visible(
+      "Raj can't make both this and Ann's 10:00 break in lane 3. The break is still at 12:00."
+    )
+    expect tab.is_visible("Rest 1, 12:00–12:15")
+  })
+}
+
+test "a claim is made once, whatever the network does" with test_tabs {
+  play(() => {
+    (_, ann) = (raj_on_duty(), collector("Ann", 3))
+    tab = ann.open()
+    tab.set_network(each(:lost_request(1), :lost_reply(1), :repeat(5s)), only: "breaks/book")
+    tab.click("Claim 09:15")
+    wait(45s)
+    expect ann.breaks() == ["09:15 Ann lane 3 by Raj"] and tab.is_visible("Rest 1, 09:15–09:30")
+  })
+}
+
+test "a page that's left open stops offering a time once it's too late" with test_tabs {
+  play(() => {
+    tab = collector("Ann", 3).open()
+    expect tab.has_text(css(".bar"), "No relief can get to this lane for 15 minutes.")
+    _ = raj_on_duty()
+    wait(4m)
+    expect tab.is_visible("That's too soon for a relief to get there.")
+    tab.click("Suggest a time")
+    expect tab.is_visible("Claim 09:20")
   })
 }

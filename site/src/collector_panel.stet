@@ -1,21 +1,106 @@
 // What a collector does on a sheet.
-import ../../src/board { Board, BoardLane }
+import calls
+import icons { Icon }
+import widgets/dialog
+import ../../share/allowance { BreakKind }
+import ../../src/board { Board, BoardBreak }
+import ../../src/breaks
 import ../../src/lanes
+import ./claim_bar { ClaimBar }
+import ./grid_rounds { color_of }
+import ./picking { held_by, picker }
 
-pub view CollectorPanel(board: Board, collector: Str, lane: BoardLane?) {
+pub view CollectorPanel(board: Board, collector: Str, picker: picker) {
   <section class="card panel" aria-label="Breaks">
-    if lane is some(own) {
-      <div class="row">
-        <h2>"Lane {own.number}"</h2>
-        <button class="ghost small end" on.click={await Server.lanes.leave(board.id, collector)}>
-          "Leave the lane"
-        </button>
+    if picker.lane is some(lane) {
+      <div class="tickets">
+        <div class="post">
+          <h2>"Lane {lane.number}"</h2>
+          <button class="link" on.click={await Server.lanes.leave(board.id, collector)}>
+            "Leave the lane"
+          </button>
+        </div>
+        for kind in BreakKind.all key kind {
+          <Ticket board={board} kind={kind} held={held_by(board, collector, kind)} picker={picker}/>
+        }
       </div>
+      if picker.id is some(id) {
+        <ClaimBar key={id} board={board} id={id} picker={picker}/>
+      }
     } else {
       <h2>"Which lane are you working?"</h2>
       <LaneButtons board={board} collector={collector}/>
     }
   </section>
+}
+
+view Ticket(board: Board, kind: BreakKind, held: BoardBreak?, picker: picker) {
+  live is_picking = picker.kind == kind
+
+  <div class="ticket" class.picking={@is_picking}>
+    <Icon name={if kind is :meal { icons.sandwich } else { icons.coffee }}/>
+    <div class="facts">
+      if held is some(shown) {
+        <b>"{kind.title}, {board.timeline.times(shown.booking.span)}"</b>
+        <small class="relief relief-{color_of(board, shown.booking.relief)}">
+          "Covered by {shown.relief}"
+        </small>
+      } else {
+        <b>"{kind.title}, {kind.minutes} min"</b>
+        <small>"Not claimed"</small>
+      }
+    </div>
+    if held is some(shown) {
+      <HeldButtons board={board} shown={shown} picker={picker}/>
+    } else if not @is_picking {
+      <button
+        class="small"
+        aria-label="Pick a time for {kind.title}"
+        on.click={picker.ask_for(kind)}
+      >
+        "Pick a time"
+      </button>
+    }
+  </div>
+}
+
+view HeldButtons(board: Board, shown: BoardBreak, picker: picker) {
+  live kind = shown.booking.id.kind
+  live decision = calls.deciding_on(shown.booking)
+
+  action give_back() {
+    skip if running
+
+    question = "Give back {@kind.title} at {board.timeline.clock(shown.booking.span.from)}?"
+    if await dialog.confirm(
+      question,
+      detail: "Someone else may then take that time.",
+      accept: "Give it back",
+    ) {
+      await Server.breaks.cancel(board.id, @decision.seen)
+    }
+  }
+
+  match shown.progress {
+    :over => <span class="badge">"Taken"</span>
+    :under_way => <span class="badge success">"Now"</span>
+    :ahead if picker.kind == @kind => <button class="small" on.click={picker.ask_for(none)}>
+      "Keep it"
+    </button>
+    :ahead => {
+      <button class="small" aria-label="Move {@kind.title}" on.click={picker.ask_for(@kind)}>
+        "Move"
+      </button>
+      <button
+        class="ghost icon small"
+        aria-label="Give back {@kind.title}"
+        data-tip="Give it back"
+        on.click={give_back()}
+      >
+        <Icon name={icons.x}/>
+      </button>
+    }
+  }
 }
 
 view LaneButtons(board: Board, collector: Str) {

@@ -2,10 +2,12 @@
 import icons { Icon }
 import ../../src/board { Board, BoardLane }
 import ./grid_breaks { BreakBlock, initials }
+import ./grid_openings { Openings }
 import ./grid_parts { Line, Placed }
 import ./grid_rounds { ReliefLines, Routes }
+import ./picking { picker }
 
-pub view Grid(board: Board, own_lane: Int?) {
+pub view Grid(board: Board, picker: picker) {
   <div class="sheet" role="region" aria-label="Lanes against time" tabindex="0">
     <div class="lines" style.--length="{board.timeline.length}">
       <Ruler board={board}/>
@@ -17,7 +19,7 @@ pub view Grid(board: Board, own_lane: Int?) {
           }
         </Line>
         for lane in board.lanes {
-          <LaneLine board={board} lane={lane} is_own={own_lane == lane.number}/>
+          <LaneLine board={board} lane={lane} picker={picker}/>
         }
         <Routes board={board}/>
       </div>
@@ -40,12 +42,13 @@ view Ruler(board: Board) {
   </Line>
 }
 
-view LaneLine(board: Board, lane: BoardLane, is_own: Bool) {
+view LaneLine(board: Board, lane: BoardLane, picker: picker) {
+  live is_own = picker.lane?.number == lane.number
   live is_far = lane.crossing > 1
 
   <Line
     class="lane"
-    class.own={is_own}
+    class.own={@is_own}
     class.vacant={lane.collector is none}
     class.far={@is_far}
     data-lane="{lane.number}"
@@ -58,6 +61,7 @@ view LaneLine(board: Board, lane: BoardLane, is_own: Bool) {
       </span>
       if @is_far { <small class="crossing">"{lane.crossing} min"</small> }
     }
+    if @is_own { <Openings board={board} picker={picker}/> }
     for shown in board.breaks if shown.booking.lane == lane.number key shown.booking.id {
       <BreakBlock board={board} shown={shown} text={initials(shown.relief)}/>
     }

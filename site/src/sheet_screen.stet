@@ -7,6 +7,8 @@ import ../../src/lanes
 import ./collector_panel { CollectorPanel }
 import ./frames { Shell }
 import ./grid { Grid }
+import ./legend { Legend }
+import ./picking
 import ./relief_panel { ReliefPanel }
 import ./sheet_header { SheetHeader }
 
@@ -26,7 +28,7 @@ view ChosenSheet(day: time.Date, shift: Shift) at "/sheets/{day}/{shift}" in She
 }
 
 view SheetPage(board: Board, me: Me) {
-  live my_lane = board.lanes.first_where(lane => lane.collector?.id == me.id)
+  live picker = picking.picker(board, me.id)
 
   // Times go out of reach as the clock moves, even if nobody changes anything.
   task follow_the_clock {
@@ -39,9 +41,10 @@ view SheetPage(board: Board, me: Me) {
   <main class="sheet-page">
     <SheetHeader board={board}/>
     if board.is_open and me.role is :collector {
-      <CollectorPanel board={board} collector={me.id} lane={@my_lane}/>
+      <CollectorPanel board={board} collector={me.id} picker={@picker}/>
     }
     if board.is_open and me.role is :relief { <ReliefPanel board={board} relief={me.id}/> }
-    <Grid board={board} own_lane={@my_lane?.number}/>
+    <Grid board={board} picker={@picker}/>
+    <Legend swap={board.swap} has_openings={@picker.kind is not none}/>
   </main>
 }

@@ -1,0 +1,18 @@
+.opening { --inset: .25rem; z-index: 1; padding-inline: .5px }
+
+button { display: block; width: 100%; height: 100%; min-height: 0; padding: 0; border-radius: 2px }
+button:hover { outline: 2px solid var(--foreground) }
+.best button { background: var(--best) }
+.open button { background: var(--open); box-shadow: inset 0 0 0 1px var(--best) }
+
+.selection {
+  --inset: .0625rem;
+
+  z-index: 4;
+  border: 2.5px solid var(--foreground);
+  border-radius: .35rem;
+  box-shadow: inset 0 0 0 1.5px var(--background);
+  pointer-events: none;
+}
+
+.refused { border-color: var(--destructive); border-style: dashed }

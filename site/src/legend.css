@@ -1,0 +1,18 @@
+ul {
+  display: flex;
+  flex-wrap: wrap;
+  gap: .25rem 1.25rem;
+  margin: -.375rem 0 0;
+  padding: 0;
+  color: var(--muted-foreground);
+  font-size: .75rem;
+  list-style: none;
+}
+
+li { display: flex; align-items: center; gap: .375rem; margin: 0 }
+i { flex: none; width: .625rem; height: 1rem; border-radius: 2px }
+.best { background: var(--best) }
+.open { background: var(--open); box-shadow: inset 0 0 0 1px var(--best) }
+.held { width: 1.75rem; border-inline: 4px solid var(--border); background: var(--muted-foreground) }
+.walk { width: 1.25rem; height: 0; border-top: 2px solid }
+.wait { width: 1.25rem; height: 0; border-top: 2px dotted }

@@ -1,0 +1,74 @@
+// Choosing a time for a break. The collector's panel and the grid share one of these.
+import ../../share/allowance { BreakId, BreakKind }
+import ../../share/shifts { Minute }
+import ../../src/board { Board, BoardBreak }
+import ../../src/breaks { Opening }
+
+pub fn held_by(board: Board, collector: Str, kind: BreakKind) -> BoardBreak? {
+  board.breaks.first_where(it => it.booking.id == BreakId { collector, kind })
+}
+
+// `collector` is whose breaks are being chosen, or "" for nobody's.
+pub helper picker(board: Board, collector: Text) {
+  var asked_for: BreakKind? = none
+
+  // The time that's selected. It never changes by itself, so a press claims the time that was read.
+  pub var start: Minute? = none
+
+  pub live lane = board.lanes.first_where(lane => lane.collector?.id == collector)
+
+  // Unless they ask for another, it's the first break that they haven't claimed.
+  pub live kind: BreakKind? = if board.is_open and @lane is not none {
+    movable(board, collector, @asked_for)
+      else BreakKind.all.first_where(kind => held_by(board, collector, kind) is none)
+  } else {
+    none
+  }
+
+  pub live id = @kind.map(kind => BreakId { collector, kind })
+  pub live held = if @kind is some(kind) { held_by(board, collector, kind) } else { none }
+
+  // This is none while it loads.
+  pub live openings = Server.breaks.openings(board.id, @id)
+  pub live open = (@openings else []).filter(it => it.offer is not none)
+  pub live selected = (@openings else []).first_where(it => @start == it.start)
+
+  // Of the times that waste the least walking, this is the nearest to when that break is usually
+  // taken.
+  pub live suggestion = @open
+    .filter(it => @held?.booking.span.from != it.start)
+    .min_by(
+      it => (it.offer?.extra_walk else 0, (it.start - (@kind?.usual_start else 0)).abs())
+    )?.start
+
+  task forget_the_time {
+    restart on @id
+
+    @start = none
+  }
+
+  task suggest {
+    run while @start is none and @suggestion is not none
+
+    @start = @suggestion
+  }
+
+  pub fn ask_for(kind: BreakKind?) { @asked_for = kind }
+  pub fn select(start: Minute?) { @start = start }
+}
+
+fn movable(board: Board, collector: Str, asked_for: BreakKind?) -> BreakKind? {
+  kind = try asked_for
+  if held_by(board, collector, kind)?.progress is some(:under_way | :over) { none } else { kind }
+}
+
+pub fn cost_of(extra_walk: Int) -> Text {
+  if extra_walk == 0 { "no extra walking" } else { "{extra_walk} min of extra walking" }
+}
+
+// As in "10:15, no extra walking".
+pub fn label_of(board: Board, opening: Opening) -> Text {
+  clock = board.timeline.clock(opening.start)
+  offer = opening.offer else return "{clock}, not open"
+  "{clock}, {cost_of(offer.extra_walk)}"
+}
