@@ -31,4 +31,5 @@
 - Breaks start on a five-minute mark, and are claimed up to 14 days ahead. A sheet can't be changed once its shift has ended.
 - The sheet picks the relief for whom a break adds the least walking. A tie goes to the one who has fewer breaks to cover.
 - A relief who is between breaks right now could be anywhere, so a new break has to leave them time to walk from the farthest point of the plaza.
+- Coming breaks follow a collector to a new lane, with the same relief where possible. If one can't be covered there, the move is refused. Leaving a lane gives them back.
 - A collector counts as away from the start of a break to its end. They're still in the booth during the drawer swaps.

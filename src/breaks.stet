@@ -77,7 +77,7 @@ export mutation book(
   held.check_unchanged(open.sheet.breaks.get(id)?.span)
   if open.has_begun(id) { fail calls.invalid(has_begun) }
 
-  relief = confirm(edit open, id, lane, span) catch refusal {
+  relief = book_best(edit open, id, lane, span) catch refusal {
     fail calls.invalid(wording.explain(db, open, refusal) + wording.what_is_kept(open, id))
   }
 
@@ -86,7 +86,7 @@ export mutation book(
 }
 
 // Books the break with whichever relief walks least for it, and returns their id.
-pub fn confirm(edit open: OpenSheet, id: BreakId, lane: Place, span: Span) -> Text {
+fn book_best(edit open: OpenSheet, id: BreakId, lane: Place, span: Span) -> Text {
   offer = cover.best_offer(open.sheet, id, lane, span, open.time.now)
   open.sheet.book(id, Break { lane, span, relief: offer.relief })
   offer.relief

@@ -1,8 +1,9 @@
 import test_tabs { css }
 import server/scenarios { anonymous, wait }
 import ./calendar { sheet_of }
-import ./crew { collector, morning, supervisor, worker, Worker }
+import ./crew { at, collector, morning, relief, supervisor, worker, Worker }
 import ./main { play }
+import ./sheet { span }
 import ./board
 
 with scenarios
@@ -51,6 +52,21 @@ test "a sheet can be changed from 14 days before its shift until that ends" {
   })
 }
 
+test "breaks follow a collector to a new lane, unless one can't be covered there" {
+  play(() => {
+    (_, ann, bo) = (relief("Raj", span(at(9), at(14))), collector("Ann", 3), collector("Bo", 4))
+    _ = (ann.book(at(10)), bo.book(at(12), kind: :meal), bo.book(at(10, minute: 20)))
+    expect bo.send(Server.lanes.take_lane(morning(), bo.id, 10)) fails e
+      and e.message.starts_with("The 10:20 break can't be covered in lane 10")
+    expect staffing(bo) == ["3 Ann", "4 Bo"] and bo.booking(kind: :meal)?.lane == 4
+
+    _ = relief("Mia", span(at(10), at(14)))
+    bo.send(Server.lanes.take_lane(morning(), bo.id, 10))
+    expect bo.breaks()
+      == ["10:00 Ann lane 3 by Raj", "10:20 Bo lane 10 by Mia", "12:00 Bo lane 10 by Raj"]
+  })
+}
+
 // ## Through the page
 
 test "a collector picks from the empty lanes, and others see it" with test_tabs {
@@ -78,5 +94,23 @@ test "the sheet follows the clock, and leads to other shifts" with test_tabs {
     expect tab.address() == "/sheets/2027-03-04/night" and tab.is_visible("Not started")
     tab.click("Back to now")
     expect tab.texts(css(".own .name")) == ["Ann"]
+  })
+}
+
+test "a collector moves to another lane and then leaves, which keeps only the break they took"
+    with test_tabs {
+  play(() => {
+    (_, ann) = (relief("Raj", span(at(9), at(14))), collector("Ann", 3))
+    _ = (ann.book(at(9, minute: 15)), ann.book(at(12), kind: :meal))
+    wait(40m)
+    tab = ann.open()
+    tab.click("Lane 3, change")
+    tab.click("Move to lane 5")
+    expect ann.breaks() == ["09:15 Ann lane 3 by Raj", "12:00 Ann lane 5 by Raj"]
+
+    tab.click("Lane 5, change")
+    tab.click("Leave the lane")
+    tab.click("Leave it")
+    expect ann.breaks() == ["09:15 Ann lane 3 by Raj"] and staffing(ann).is_empty()
   })
 }

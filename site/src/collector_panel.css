@@ -1,5 +1,5 @@
 .tickets { display: flex; flex-wrap: wrap; gap: .5rem }
-.post { display: grid; align-content: center; justify-items: start; width: 8.9rem }
+.tickets > :global(.lane-menu) { width: 9rem; height: auto; font-size: 1rem; font-weight: 700 }
 
 .ticket {
   display: flex;
@@ -20,7 +20,3 @@
 .facts { display: grid; flex: 1; line-height: 1.25 }
 .facts small { color: var(--muted-foreground) }
 .facts .relief { color: var(--relief); font-weight: 600 }
-
-@media (max-width: 48rem) {
-  .post { display: flex; align-items: center; justify-content: space-between; width: 100% }
-}

@@ -5,21 +5,16 @@ import widgets/dialog
 import ../../share/allowance { BreakKind }
 import ../../src/board { Board, BoardBreak }
 import ../../src/breaks
-import ../../src/lanes
 import ./claim_bar { ClaimBar }
 import ./grid_rounds { color_of }
+import ./lane_choice { LaneButtons, LaneMenu }
 import ./picking { held_by, picker }
 
 pub view CollectorPanel(board: Board, collector: Str, picker: picker) {
   <section class="card panel" aria-label="Breaks">
     if picker.lane is some(lane) {
       <div class="tickets">
-        <div class="post">
-          <h2>"Lane {lane.number}"</h2>
-          <button class="link" on.click={await Server.lanes.leave(board.id, collector)}>
-            "Leave the lane"
-          </button>
-        </div>
+        <LaneMenu board={board} collector={collector} lane={lane}/>
         for kind in BreakKind.all key kind {
           <Ticket board={board} kind={kind} held={held_by(board, collector, kind)} picker={picker}/>
         }
@@ -101,19 +96,4 @@ view HeldButtons(board: Board, shown: BoardBreak, picker: picker) {
       </button>
     }
   }
-}
-
-view LaneButtons(board: Board, collector: Str) {
-  live empty_lanes = board.lanes.filter(lane => lane.collector is none)
-
-  <div class="row">
-    for lane in @empty_lanes {
-      <button on.click={await Server.lanes.take_lane(board.id, collector, lane.number)}>
-        "Lane {lane.number}"
-      </button>
-    }
-    if @empty_lanes.is_empty() {
-      <p class="muted">"Every lane has a collector. If one is wrong, tell the supervisor."</p>
-    }
-  </div>
 }
