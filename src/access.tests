@@ -10,6 +10,8 @@ import ./people { invited }
 import ./sheet { span }
 import ./lanes
 import ./breaks
+import ./board
+import ./handovers
 
 // This fails if a user can see or change what's another's, or use what's only for staff. It finds
 // each export by itself, so whatever is meant to be shared is listed here.
@@ -60,10 +62,18 @@ fn set_up_users(name: Str) -> Customer {
   cover = relief("relief-{name}", span(at(10), at(14)))
   own_break = BreakId { collector: user_id, kind: :meal }
   _ = user.send(Server.breaks.book(morning(), own_break, Seen.of(none), at(11)))
+  booking = user.send(Server.board.show(morning())).breaks
+      .first_where(it => it.booking.id == own_break)?.booking
+    else panic("it's booked")
+  cover.send(Server.handovers.set_asked(morning(), Seen.of(booking), true))
   Customer {
     people: [user, cover.client],
     staff: [copy admin, copy supervisor],  // They may see every user's data.
-    staff_only: ["/_calls/people/*", "/_calls/plaza/change"],
+    staff_only: [
+      "/_calls/people/*",
+      "/_calls/plaza/change",
+      "/_calls/handovers/candidates /_calls/handovers/reassign",
+    ],
     refused: [(signed_out, "/_calls/account/me"), (supervisor, only_for_admins)],
     leavers: [(leaver, admin.new_call(Server.people.set_disabled(leaver_id, true)))],
   }

@@ -45,7 +45,13 @@ pub fn Booking.new(id: BreakId, held: Break) -> Booking {
 // A break is under way from the start of one drawer swap to the end of the other.
 pub type Progress = ahead | under_way | over
 
-pub data BoardBreak { booking: Booking, collector: Text, relief: Text, progress: Progress }
+pub data BoardBreak {
+  booking: Booking,
+  collector: Text,
+  relief: Text,
+  progress: Progress,
+  is_handover_asked: Bool,
+}
 
 // With no `sheet_id`, this shows the shift that's under way.
 export query show(_user: User, db: State, now: Now, sheet_id: SheetId?) -> Board {
@@ -94,6 +100,7 @@ fn breaks_of(db: State, open: OpenSheet) -> List<BoardBreak> {
     collector: account.name_of(db, id.collector),
     relief: account.name_of(db, held.relief),
     progress: progress_of(open, held),
+    is_handover_asked: held.is_handover_asked and not open.has_begun(id),
   })
 
   shown.sorted_by(it => (it.booking.span.from, it.booking.lane))

@@ -15,7 +15,6 @@ import ./state { State }
 import ./wording
 
 const not_yours = "You can only change your own breaks."
-const has_begun = "That break has already begun, so it can't be changed."
 
 // A time at which a break might start. It has either an offer, or the reason why there's none.
 pub data Opening { key start: Minute, offer: ShownOffer? = none, reason: Text = "" }
@@ -75,7 +74,7 @@ export mutation book(
     else fail calls.invalid("A break starts on a five-minute mark, and ends within the shift.")
 
   held.check_unchanged(open.sheet.breaks.get(id)?.span)
-  if open.has_begun(id) { fail calls.invalid(has_begun) }
+  if open.has_begun(id) { fail calls.invalid(wording.has_begun) }
 
   relief = book_best(edit open, id, lane, span) catch refusal {
     fail calls.invalid(wording.explain(db, open, refusal) + wording.what_is_kept(open, id))
@@ -106,7 +105,7 @@ export mutation cancel(
   var open = open_sheet.to_change(db, sheet_id, tx.now)
   held = open.sheet.breaks.get(id) else return
   seen.check_unchanged(Booking(id, held))
-  if open.has_begun(id) and not access.is_supervisor(user) { fail calls.invalid(has_begun) }
+  if open.has_begun(id) and not access.is_supervisor(user) { fail calls.invalid(wording.has_begun) }
 
   open.sheet.cancel(id)
   open.save(edit db)

@@ -66,13 +66,8 @@ fn rebook(edit open: OpenSheet, id: BreakId, wanted: Break) {
     cover.best_offer(open.sheet, id, wanted.lane, wanted.span, open.time.now)
   }
 
-  is_kept = offer.relief == wanted.relief
   open.sheet.book(
     id,
-    if is_kept {
-      wanted
-    } else {
-      Break { lane: wanted.lane, span: wanted.span, relief: offer.relief }
-    },
+    if offer.relief == wanted.relief { wanted } else { wanted.given_to(offer.relief) },
   )
 }

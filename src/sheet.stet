@@ -9,7 +9,7 @@ import ./layout { Layout, office, Place }
 
 // The collector is away for `span`. Their relief is also in the booth just before and after that,
 // while they swap drawers.
-pub data Break { lane: Place, span: Span, relief: Text }
+pub data Break { lane: Place, span: Span, relief: Text, is_handover_asked: Bool = false }
 
 // Why a sheet won't take a change.
 pub type Refusal =
@@ -52,6 +52,9 @@ pub type Sheet {
 pub Sheet is store.Row
 
 pub fn Sheet.new(layout: Layout) -> Sheet { Sheet { layout } }
+
+// Any request for a handover was the old relief's, so it's dropped.
+pub fn Break.given_to(self, relief: Str) -> Break { Break { lane: @lane, span: @span, relief } }
 
 // The minute by which its relief has to be at the booth.
 pub fn Break.arrival(self, layout: Layout) -> Int { @span.from - layout.swap }

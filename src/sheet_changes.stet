@@ -12,8 +12,16 @@ pub fn keeps_others_hours(person: Str, was: Sheet?, now: Sheet?) -> Bool {
 
 pub fn keeps_others_breaks(person: Str, was: Sheet?, now: Sheet?) -> Bool {
   (before, after) = (breaks_of(was), breaks_of(now))
-  before.all((id, held) => id.collector == person or after.get(id) == held)
+  before.all((id, held) => id.collector == person or is_kept(person, held, after.get(id)))
     and after.all((id, _) => id.collector == person or before.has(id))
+}
+
+// All that its relief may do to a break is ask to hand it over.
+fn is_kept(person: Str, held: Break, after: Break?) -> Bool {
+  kept = after else return false
+  kept == held
+    or (held.relief == person
+      and kept == Break { ..held, is_handover_asked: kept.is_handover_asked })
 }
 
 pub fn keeps_begun_breaks(minute: Int, was: Sheet?, now: Sheet?, may_cancel: Bool) -> Bool {

@@ -1,13 +1,14 @@
 // These tests break each rule in `State.rules` on purpose. The mutations never do, so nothing else
 // would notice if a rule were weakened or removed.
-import ./sheet { Refusal, rest, rest_of, sample_sheet, span }
+import ./sheet { Break, Refusal, rest, rest_of, sample_sheet, span }
 
 const today: SheetKey = (time.date(Moment.epoch()), 0)
 
-// The State begins with the sample sheet, on which Ann has lane 3.
+// The State begins with the sample sheet, on which Ann has lane 3 and Mia is a second relief.
 fn is_allowed(user_id: Str, role: Role, minute: Int = 0, make_edit: fn(edit State)) -> Bool {
   var before = State {}, sheet = sample_sheet()
   sheet.post("ann", 3)
+  sheet.set_hours("mia", [span(0, 240)])
   before.sheets.put(today, sheet)
   var after = copy before
   var tx = saved_state.fake_tx(user_id, Moment.epoch() + 6h + 1m * minute, role.rank())
@@ -58,6 +59,17 @@ test "collectors change only their own breaks" {
   expect not may_edit_sheet("bo", :collector, sheet => sheet.book(rest_of("cy"), rest(5, 120)))
   expect not may_edit_sheet("raj", :relief, sheet => sheet.cancel(rest_of("ann")))
   expect may_edit_sheet("sue", :supervisor, sheet => sheet.cancel(rest_of("ann")))
+}
+
+test "a relief can ask to hand over their own cover, but can't pass it on" {
+  (id, asked) = (rest_of("ann"), Break { ..rest(3, 60), is_handover_asked: true })
+  expect may_edit_sheet("raj", :relief, sheet => sheet.book(id, asked))
+  expect not may_edit_sheet("mia", :relief, sheet => sheet.book(id, asked))
+  expect not may_edit_sheet(
+    each("raj", "mia"),
+    :relief,
+    sheet => sheet.book(id, asked.given_to("mia")),
+  )
 }
 
 test "a break that has begun can only be canceled, by a supervisor" {

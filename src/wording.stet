@@ -6,6 +6,8 @@ import ./open_sheet { OpenSheet }
 import ./sheet { Refusal }
 import ./state { State }
 
+pub const has_begun = "That break has already begun, so it can't be changed."
+
 pub fn refused(db: State, open: OpenSheet, refusal: Refusal) -> CallError {
   calls.invalid(explain(db, open, refusal))
 }

@@ -24,3 +24,4 @@ button {
 }
 
 button:hover { background: var(--relief); filter: brightness(1.15) }
+.asked { box-shadow: 0 0 0 1.5px var(--card), 0 0 0 4px #f0a800 }

@@ -1,11 +1,14 @@
 // A confirmed break, as it's drawn in its lane and in its relief's line.
 import ../../src/board { Board, BoardBreak }
+import ./break_dialog
 import ./grid_parts { Placed }
 import ./grid_rounds { color_of }
 
-pub fn summary(board: Board, shown: BoardBreak) -> Text {
+fn summary(board: Board, shown: BoardBreak) -> Text {
   booking = shown.booking
-  "{shown.collector}, lane {booking.lane}, {board.timeline.times(booking.span)}, covered by {shown.relief}"
+  request = if shown.is_handover_asked { ", who has asked to hand it over" } else { "" }
+  times = board.timeline.times(booking.span)
+  "{shown.collector}, lane {booking.lane}, {times}, covered by {shown.relief}{request}"
 }
 
 // The pale ends are the drawer swaps, when both people are in the booth.
@@ -15,7 +18,13 @@ pub view BreakBlock(board: Board, shown: BoardBreak, text: Str) {
   <div class="break relief-{color_of(board, shown.booking.relief)}">
     <Placed class="swaps" from={@span.from - board.swap} to={@span.to + board.swap}></Placed>
     <Placed class="away" from={@span.from} to={@span.to}>
-      <button class="plain" aria-label={summary(board, shown)} data-tip={summary(board, shown)}>
+      <button
+        class="plain"
+        aria-label={summary(board, shown)}
+        data-tip={summary(board, shown)}
+        class.asked={shown.is_handover_asked}
+        on.click={break_dialog.open(board, shown.booking.id)}
+      >
         {text}
       </button>
     </Placed>

@@ -4,6 +4,7 @@ import ../../share/shifts { SheetId, Shift }
 import ../../src/account { Me }
 import ../../src/board { Board, BoardLane }
 import ../../src/lanes
+import ./break_dialog { BreakDialog }
 import ./collector_panel { CollectorPanel }
 import ./frames { Shell }
 import ./grid { Grid }
@@ -46,5 +47,6 @@ view SheetPage(board: Board, me: Me) {
     if board.is_open and me.role is :relief { <ReliefPanel board={board} relief={me.id}/> }
     <Grid board={board} picker={@picker}/>
     <Legend swap={board.swap} has_openings={@picker.kind is not none}/>
+    <BreakDialog board={board} me={me}/>
   </main>
 }
