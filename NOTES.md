@@ -33,4 +33,5 @@
 - A relief who is between breaks right now could be anywhere, so a new break has to leave them time to walk from the farthest point of the plaza.
 - Coming breaks follow a collector to a new lane, with the same relief where possible. If one can't be covered there, the move is refused. Leaving a lane gives them back.
 - A relief who wants out of a break asks to hand it over. It stays theirs until a supervisor reassigns or cancels it, and the supervisor may decline.
+- A shift has up to eight caps. Where they overlap, the lowest applies.
 - A collector counts as away from the start of a break to its end. They're still in the booth during the drawer swaps.

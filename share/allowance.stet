@@ -15,3 +15,7 @@ pub type Limit = Int where 0 <= it <= 30, "Enter a number from 0 to 30."
 
 // No more than `limit` collectors may be away at any minute of `span`.
 pub data Cap { span: Span, limit: Limit }
+
+pub fn Cap.text(self) -> Text {
+  if @limit == 0 { "Nobody away" } else { "At most {@limit} away" }
+}

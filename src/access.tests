@@ -72,6 +72,7 @@ fn set_up_users(name: Str) -> Customer {
     staff_only: [
       "/_calls/people/*",
       "/_calls/plaza/change",
+      "/_calls/caps/*",
       "/_calls/handovers/candidates /_calls/handovers/reassign",
     ],
     refused: [(signed_out, "/_calls/account/me"), (supervisor, only_for_admins)],

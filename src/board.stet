@@ -1,7 +1,7 @@
 // A sheet as the page draws it. Everyone who is signed in sees the same one.
 import server/backend { Now, User }
-import ../share/allowance { BreakId }
-import ../share/shifts { SheetId, Span, Timeline }
+import ../share/allowance { BreakId, Cap }
+import ../share/shifts { SheetId, Span, step, Timeline }
 import ./account
 import ./calendar { Stage }
 import ./layout { Place }
@@ -27,6 +27,8 @@ pub data Board {
   lanes: List<BoardLane>,
   rounds: List<Round>,
   breaks: List<BoardBreak>,  // earliest first
+  caps: List<Cap>,
+  away: List<AwayRun>,
 }
 
 pub data Named { id: Text, name: Text }
@@ -53,6 +55,9 @@ pub data BoardBreak {
   is_handover_asked: Bool,
 }
 
+// A stretch of time in which the same number are away. `is_full` means that a cap allows no more.
+pub data AwayRun { span: Span, count: Int, is_full: Bool }
+
 // With no `sheet_id`, this shows the shift that's under way.
 export query show(_user: User, db: State, now: Now, sheet_id: SheetId?) -> Board {
   current = calendar.shift_at(db.plaza.zone, now)
@@ -70,6 +75,8 @@ export query show(_user: User, db: State, now: Now, sheet_id: SheetId?) -> Board
     lanes: lanes_of(db, open.sheet),
     rounds: open.sheet.hours.keys().map(relief => round_of(db, open.sheet, relief)),
     breaks: breaks_of(db, open),
+    caps: open.sheet.caps,
+    away: away_runs(open),
   }
 }
 
@@ -110,4 +117,20 @@ fn progress_of(open: OpenSheet, held: Break) -> Progress {
   (layout, now) = (open.sheet.layout, open.time.now)
   if held.release(layout) <= now { return :over }
   if held.has_begun(layout, now) { :under_way } else { :ahead }
+}
+
+fn away_runs(open: OpenSheet) -> List<AwayRun> {
+  var runs = List<AwayRun>()
+  for minute in open.time.timeline.marks(step) {
+    count = open.sheet.away_at(minute)
+    if count == 0 { continue }
+
+    is_full = open.sheet.caps.any(cap => cap.span.has(minute) and count >= cap.limit)
+    goes_on = runs.last() is some(last)
+      and (last.span.to, last.count, last.is_full) == (minute, count, is_full)
+    from = if goes_on and runs.pop() is some(last) { last.span.from } else { minute }
+    runs.push(AwayRun { span: Span { from, to: minute + step }, count, is_full })
+  }
+
+  runs
 }

@@ -5,6 +5,7 @@ import ./account
 import ./account_mail
 import ./board
 import ./breaks
+import ./caps
 import ./handovers
 import ./hours
 import ./lanes
@@ -25,6 +26,7 @@ pub fn add(edit router: backend.Router) {
   account.add_routes(edit router)
   board.add_routes(edit router)
   breaks.add_routes(edit router)
+  caps.add_routes(edit router)
   handovers.add_routes(edit router)
   hours.add_routes(edit router)
   lanes.add_routes(edit router)

@@ -21,6 +21,7 @@ pub type Refusal =
   | relief_busy(BreakId)
   | overlaps(BreakId)
   | capped(Cap)
+  | too_many_at(Int)
   | promised(BreakId)
 
 // A sheet has at most a few hundred breaks, so testing each pair of them is cheap.
@@ -154,6 +155,19 @@ pub fn Sheet.set_hours(edit self, relief: Str, spans: List<Span>) {
   }
 
   if spans.is_empty() { @hours.swap_remove(relief) } else { @hours[relief] = spans }
+}
+
+// Replaces the caps, unless more breaks are already confirmed than one of them allows.
+pub fn Sheet.set_caps(edit self, caps: List<Cap>) {
+  claim identical(@breaks, old @breaks)
+
+  for cap in caps {
+    for minute in cap.span.from..cap.span.to {
+      if @away_at(minute) > cap.limit { fail Refusal.too_many_at(minute) }
+    }
+  }
+
+  @caps = caps
 }
 
 fn fits_hours(layout: Layout, spans: [Span], wanted: Break) -> Bool {

@@ -86,6 +86,12 @@ pub State is saved_state.Stored {
 
     tx.guard_rule("collectors change only their own breaks", only_own_breaks)
 
+    same_caps = sheets.all_changes(before.sheets, (_, was, now) => {
+      is_supervisor or now?.caps == (was?.caps else [])
+    })
+
+    tx.guard_rule("only a supervisor changes the caps", same_caps)
+
     begun_stay = sheets.all_changes(before.sheets, (key, was, now) => {
       minute = calendar.shift_time(before.plaza.zone, id_of(key), tx.now).now
       sheet_changes.keeps_begun_breaks(minute, was, now, may_cancel: is_supervisor)

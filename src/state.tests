@@ -1,5 +1,6 @@
 // These tests break each rule in `State.rules` on purpose. The mutations never do, so nothing else
 // would notice if a rule were weakened or removed.
+import ../share/allowance { Cap }
 import ./sheet { Break, Refusal, rest, rest_of, sample_sheet, span }
 
 const today: SheetKey = (time.date(Moment.epoch()), 0)
@@ -78,4 +79,10 @@ test "a break that has begun can only be canceled, by a supervisor" {
   expect not may_edit_sheet("ann", :collector, minute: 58, sheet => sheet.cancel(id))
   expect may_edit_sheet("sue", :supervisor, minute: 58, sheet => sheet.cancel(id))
   expect not may_edit_sheet("sue", :supervisor, minute: 58, sheet => sheet.book(id, rest(3, 90)))
+}
+
+test "only a supervisor changes the caps" {
+  caps: List<Cap> = [Cap { span: span(0, 120), limit: 1 }]
+  expect may_edit_sheet("sue", :supervisor, sheet => sheet.set_caps(caps))
+  expect not may_edit_sheet("ann", :collector, sheet => sheet.set_caps(caps))
 }

@@ -24,6 +24,7 @@ pub fn explain(db: State, open: OpenSheet, refusal: Refusal) -> Text {
     :overlaps(id) => "That would run into {describe(db, open, id)}."
     :capped(cap) if cap.limit == 0 => "Nobody may be away {open.time.timeline.times(cap.span)}."
     :capped(cap) => "Only {cap.limit} may be away at once {open.time.timeline.times(cap.span)}, and that time is full."
+    :too_many_at(minute) => "That's lower than the {open.sheet.away_at(minute)} already confirmed for {open.time.timeline.clock(minute)}. Move or cancel a break first."
     :promised(id) => "{relief_of(db, open, id)} has promised to cover {describe(db, open, id)}. The supervisor has to reassign it first."
   }
 }

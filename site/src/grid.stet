@@ -1,6 +1,7 @@
 // The grid of lanes against time. Its lines are in walking order, starting from the office.
 import icons { Icon }
 import ../../src/board { Board, BoardLane }
+import ./grid_away { AwayLine, CapBands }
 import ./grid_breaks { BreakBlock, initials }
 import ./grid_openings { Openings }
 import ./grid_parts { Line, Placed }
@@ -21,8 +22,10 @@ pub view Grid(board: Board, picker: picker) {
         for lane in board.lanes {
           <LaneLine board={board} lane={lane} picker={picker}/>
         }
+        <CapBands board={board}/>
         <Routes board={board}/>
       </div>
+      <AwayLine board={board}/>
       <ReliefLines board={board}/>
       if board.stage is :under_way {
         <div class="overlay"><Placed class="past" from={0} to={board.now}></Placed></div>

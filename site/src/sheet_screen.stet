@@ -5,6 +5,7 @@ import ../../src/account { Me }
 import ../../src/board { Board, BoardLane }
 import ../../src/lanes
 import ./break_dialog { BreakDialog }
+import ./caps_card { CapsCard }
 import ./collector_panel { CollectorPanel }
 import ./frames { Shell }
 import ./grid { Grid }
@@ -47,6 +48,7 @@ view SheetPage(board: Board, me: Me) {
     if board.is_open and me.role is :relief { <ReliefPanel board={board} relief={me.id}/> }
     <Grid board={board} picker={@picker}/>
     <Legend swap={board.swap} has_openings={@picker.kind is not none}/>
+    if board.is_open and me.is_supervisor { <CapsCard board={board}/> }
     <BreakDialog board={board} me={me}/>
   </main>
 }

@@ -1,0 +1,57 @@
+// Where a supervisor caps how many may be away during the rush.
+import icons { Icon }
+import ../../share/allowance { Cap }
+import ../../src/board { Board }
+import ../../src/caps
+import ./span_fields { SpanFields }
+
+pub view CapsCard(board: Board) {
+  <section class="card panel" aria-label="Rush caps">
+    <h2>"Rush caps"</h2>
+    if board.caps.is_empty() {
+      <p class="muted">"There's no cap, so breaks are only limited by the reliefs on duty."</p>
+    } else {
+      <ul class="list caps">
+        for cap in board.caps key cap.span { <CapRow board={board} cap={cap}/> }
+      </ul>
+    }
+    <form class="row inline" on.submit={await Server.caps.set(board.id, form)}>
+      <SpanFields board={board}/>
+      <label>
+        "Most away" <input name="limit" type="number" min="0" max="30" value="1" required/>
+      </label>
+      <button>"Set cap"</button>
+    </form>
+  </section>
+}
+
+view CapRow(board: Board, cap: Cap) {
+  live times = board.timeline.times(cap.span)
+
+  <li>
+    <div><b>{@times}</b> <small>{cap.text()}</small></div>
+    <button
+      class="icon small"
+      aria-label="Allow one fewer {@times}"
+      disabled={cap.limit == 0}
+      on.click={await Server.caps.set(board.id, cap.span, cap.limit - 1)}
+    >
+      <Icon name={icons.minus}/>
+    </button>
+    <button
+      class="icon small"
+      aria-label="Allow one more {@times}"
+      disabled={cap.limit == 30}
+      on.click={await Server.caps.set(board.id, cap.span, cap.limit + 1)}
+    >
+      <Icon name={icons.plus}/>
+    </button>
+    <button
+      class="ghost small"
+      aria-label="Lift the cap {@times}"
+      on.click={await Server.caps.lift(board.id, cap)}
+    >
+      "Lift"
+    </button>
+  </li>
+}

@@ -1,0 +1,44 @@
+// The supervisor's caps on how many collectors may be away at once.
+import calls
+import server/backend { Staff, Tx }
+import ../share/allowance { Cap, Limit }
+import ../share/shifts { SheetId, Span }
+import ./open_sheet
+import ./state { State }
+import ./wording
+
+const most_caps = 8
+
+// This replaces a cap that has the same span. Where two caps overlap, both apply.
+export mutation set(
+  _: Staff,
+  edit db: State,
+  edit tx: Tx,
+  sheet_id: SheetId,
+  span: Span,
+  limit: Limit,
+) {
+  var open = open_sheet.to_change(db, sheet_id, tx.now)
+  if span.to > open.time.timeline.length { fail calls.invalid("The shift ends before that.") }
+
+  var caps = open.sheet.caps.filter(cap => cap.span != span)
+  if caps.size >= most_caps {
+    fail calls.invalid("A shift can have up to {most_caps} caps.")
+  }
+
+  caps.push(Cap { span, limit })
+  caps.sort_by(cap => cap.span.from)
+  open.sheet.set_caps(caps) catch refusal { fail wording.refused(db, open, refusal) }
+  open.save(edit db)
+}
+
+export mutation lift(_: Staff, edit db: State, edit tx: Tx, sheet_id: SheetId, seen: Cap) {
+  var open = open_sheet.to_change(db, sheet_id, tx.now)
+  if not open.sheet.caps.has(seen) {
+    fail calls.invalid("That cap has just been changed or lifted.")
+  }
+
+  caps = open.sheet.caps.filter(cap => cap != seen)
+  open.sheet.set_caps(caps) catch refusal { fail wording.refused(db, open, refusal) }
+  open.save(edit db)
+}

@@ -1,0 +1,77 @@
+import tasks
+import test_tabs { css }
+import server/scenarios
+import ./crew { at, collector, morning, relief, supervisor, Worker }
+import ./main { play }
+import ./sheet { span }
+
+with scenarios
+
+fn two_reliefs() -> List<Worker> {
+  ["Raj", "Mia"].map(name => relief(name, span(at(9), at(14))))
+}
+
+test "a cap holds for every minute of the rush, and for none outside it" {
+  play(() => {
+    (_, ann, bo) = (two_reliefs(), collector("Ann", 3), collector("Bo", 4))
+    supervisor().send(Server.caps.set(morning(), span(at(10), at(11)), 1))
+    _ = ann.book(at(10, minute: 50), kind: :meal)
+    expect bo.book(each(at(10, minute: 40), at(10, minute: 55))) fails e
+      and e.message == "Only 1 may be away at once 10:00–11:00, and that time is full."
+    _ = bo.book(each(at(10, minute: 35), at(11)))
+
+    // Her own break doesn't count against her when she moves it.
+    _ = ann.book(at(10, minute: 55), kind: :meal)
+  })
+}
+
+test "of two who race for the last place under a cap, one gets it" {
+  play(() => {
+    simulate(only: [], () => {
+      (_, racers) = (two_reliefs(), [collector("Ann", 3), collector("Bo", 4)])
+      supervisor().send(Server.caps.set(morning(), span(at(10), at(11)), 1))
+      claims = racers.map(racer => racer.claiming(at(10)))
+      replies = tasks.map_index(2, i => racers[i].client.post_call(claims[i]))
+      expect replies.count(reply => reply.status() == 200) == 1 and racers[0].breaks().size == 1
+    })
+  })
+}
+
+test "only a supervisor sets or lifts a cap" {
+  play(() => {
+    (sue, cap) = (supervisor(), Cap { span: span(at(10), at(11)), limit: 0 })
+    sue.send(Server.caps.set(morning(), cap.span, 0))
+    for other in [collector("Ann", 3), relief("Raj", span(at(9), at(14)))] {
+      expect other.send(Server.caps.set(morning(), cap.span, 5)) fails e and e.kind is :forbidden
+      expect other.send(Server.caps.lift(morning(), cap)) fails e and e.kind is :forbidden
+    }
+
+    expect sue.send(Server.caps.lift(morning(), Cap { ..cap, limit: 1 })) fails e
+      and e.message == "That cap has just been changed or lifted."
+  })
+}
+
+test "a supervisor sets a cap, and can't lower it below what's confirmed" with test_tabs {
+  play(() => {
+    (_, ann, bo) = (two_reliefs(), collector("Ann", 3), collector("Bo", 4))
+    _ = (ann.book(at(10), kind: :meal), bo.book(at(10, minute: 10)))
+    tab = supervisor().open()
+    tab.type("From", "{at(10)}")
+    tab.type("Until", "{at(11)}")
+    tab.type("Most away", "2")
+    tab.click("Set cap")
+    expect tab.texts(css(".band")) == ["At most 2 away"]
+    expect tab.attribute(css(".band"), "style") == "--from: 240; --to: 300;"
+    expect tab.texts(css(".count")) == ["1", "2", "1"]
+    expect tab.attribute(css(".count.full"), "style") == "--from: 250; --to: 265;"
+
+    tab.click("Allow one fewer 10:00–11:00")
+    expect tab.is_visible(
+      "That's lower than the 2 already confirmed for 10:10. Move or cancel a break first."
+    )
+    tab.click("Allow one more 10:00–11:00")
+    expect tab.texts(css(".band")) == ["At most 3 away"] and tab.count(css(".count.full")) == 0
+    tab.click("Lift the cap 10:00–11:00")
+    expect tab.count(css(".band")) == 0
+  })
+}
