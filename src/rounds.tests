@@ -1,3 +1,7 @@
+import test_tabs { css, in_row }
+import server/scenarios { wait }
+import ./crew { at, collector, relief }
+import ./main { play }
 import ./sheet { rest, rest_of, sample_sheet, span }
 
 test "a route leaves each place just in time, and ends at the office" {
@@ -16,4 +20,26 @@ test "a relief goes back to the office between two spans of hours" {
   sheet.set_hours("raj", [span(0, 120), span(180, 240)])
   sheet.book(rest_of("bo"), rest(4, 200))
   expect walking(sheet, "raj") == 4 + 4 + 5 + 5
+}
+
+test "a relief's page says where to be next, and lists the whole route" with scenarios, test_tabs {
+  play(() => {
+    (raj, ann, jo) = (relief("Raj", span(at(9), at(14))), collector("Ann", 3), collector("Jo", 10))
+    tab = raj.open()
+    expect tab.is_visible("Nothing to cover for now")
+    _ = (jo.book(at(11), kind: :meal), ann.book(at(9, minute: 30)))
+    wait(2s)
+    expect tab.texts(css(".stop b")) == ["Lane 3 by 09:28", "Lane 10 by 10:58"]
+    expect tab.texts(css(".stop small"))
+      == ["For Ann. Leave the office by 09:24.", "For Jo. Leave lane 3 by 10:48."]
+
+    tab.click(in_row("Lane 10, Jo", "Ask to hand over"))
+    expect jo.board().breaks.map(it => it.is_handover_asked) == [false, true]
+    wait(30m)
+    expect tab.texts(css(".stop b")) == ["In lane 3 until 09:47", "Lane 10 by 10:58"]
+    wait(20m)
+    expect tab.texts(css(".stop b")) == ["Lane 10 by 10:58"]
+    expect tab.texts(css(".route td"))[..9].join(" | ")
+      == "Lane 3, Ann | 09:24 | 4 min | 09:30–09:45 | Done | Lane 10, Jo | 10:48 | 10 min | 11:00–11:30"
+  })
 }

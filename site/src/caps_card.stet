@@ -15,6 +15,7 @@ pub view CapsCard(board: Board) {
         for cap in board.caps key cap.span { <CapRow board={board} cap={cap}/> }
       </ul>
     }
+    // allow(unchecked-edit): The fields only suggest the rest of the shift.
     <form class="row inline" on.submit={await Server.caps.set(board.id, form)}>
       <SpanFields board={board}/>
       <label>

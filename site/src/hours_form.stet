@@ -8,6 +8,7 @@ import ./span_fields { SpanFields }
 
 pub view HoursForm(board: Board, relief: Str, hours: [Span]) {
   <div class="row">
+    // allow(unchecked-edit): The fields only suggest the rest of the shift.
     <form class="row inline" on.submit={await Server.hours.sign_up(board.id, relief, form)}>
       <SpanFields board={board}/>
       <button class.primary={hours.is_empty()}>"Sign up"</button>

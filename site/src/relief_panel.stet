@@ -1,14 +1,71 @@
-// What a relief does on a sheet.
-import ../../src/board { Board }
+// What a relief does on a sheet, and where they have to be next.
+import icons { Icon }
+import ../../src/board { Board, BoardBreak, Round }
+import ../../src/rounds { Leg }
+import ./grid_rounds { color_of }
 import ./hours_form { HoursForm }
 
-pub view ReliefPanel(board: Board, relief: Str) {
-  live round = board.rounds.first_where(round => round.relief.id == relief)
+pub fn round_of(board: Board, relief: Str) -> Round? {
+  board.rounds.first_where(round => round.relief.id == relief)
+}
 
+// Pairs each break on a route with the walk that leads to it.
+pub fn stops_of(board: Board, round: Round) -> List<(Leg, BoardBreak)> {
+  round.legs.filter_map(leg => (leg, try board.breaks.first_where(it => leg.stop == it.booking.id)))
+}
+
+fn place_name(place: Int) -> Text {
+  if place == 0 { "the office" } else { "lane {place}" }
+}
+
+pub view ReliefPanel(board: Board, relief: Str) {
   <section class="card panel" aria-label="Cover">
-    <h2>
-      if @round is none { "Which hours can you cover?" } else { "Hours" }
-    </h2>
-    <HoursForm board={board} relief={relief} hours={@round?.hours else []}/>
+    if round_of(board, relief) is some(round) {
+      <NextStop board={board} round={round}/>
+      <HoursForm board={board} relief={relief} hours={round.hours}/>
+    } else {
+      <h2>"Which hours can you cover?"</h2>
+      <HoursForm board={board} relief={relief} hours={[]}/>
+    }
   </section>
+}
+
+view NextStop(board: Board, round: Round) {
+  live coming = stops_of(board, round).filter(((_, shown)) => shown.progress is not :over)
+  live timeline = board.timeline
+
+  <div class="next relief-{color_of(board, round.relief.id)}">
+    for (leg, shown) in @coming[..min(2, @coming.size)] key shown.booking.id {
+      <div class="stop">
+        if shown.progress is :under_way {
+          <Icon name={icons.map_pin}/>
+          <div>
+            <b>"In lane {leg.to} until {@timeline.clock(shown.booking.span.to + board.swap)}"</b>
+            <small>"{shown.collector} is back at {@timeline.clock(shown.booking.span.to)}"</small>
+          </div>
+        } else {
+          <Icon name={icons.footprints}/>
+          <div>
+            <b>"Lane {leg.to} by {@timeline.clock(leg.arrives)}"</b>
+            <small>
+              "For {shown.collector}. "
+              if leg.from == leg.to {
+                "Stay in the lane."
+              } else {
+                "Leave {place_name(leg.from)} by {@timeline.clock(leg.leaves)}."
+              }
+            </small>
+          </div>
+        }
+      </div>
+    }
+    if @coming.is_empty() {
+      <div class="stop">
+        <Icon name={icons.armchair}/>
+        <div>
+          <b>"Nothing to cover for now"</b><small>"Breaks show here as they're claimed."</small>
+        </div>
+      </div>
+    }
+  </div>
 }

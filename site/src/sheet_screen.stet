@@ -11,7 +11,8 @@ import ./frames { Shell }
 import ./grid { Grid }
 import ./legend { Legend }
 import ./picking
-import ./relief_panel { ReliefPanel }
+import ./relief_panel { ReliefPanel, round_of }
+import ./route_card { RouteCard }
 import ./sheet_header { SheetHeader }
 
 // This moves on to the next shift by itself.
@@ -48,7 +49,10 @@ view SheetPage(board: Board, me: Me) {
     if board.is_open and me.role is :relief { <ReliefPanel board={board} relief={me.id}/> }
     <Grid board={board} picker={@picker}/>
     <Legend swap={board.swap} has_openings={@picker.kind is not none}/>
-    if board.is_open and me.is_supervisor { <CapsCard board={board}/> }
+    <div class="columns">
+      if round_of(board, me.id) is some(round) { <RouteCard board={board} round={round}/> }
+      if board.is_open and me.is_supervisor { <CapsCard board={board}/> }
+    </div>
     <BreakDialog board={board} me={me}/>
   </main>
 }
