@@ -1,9 +1,12 @@
-// What the grid draws, compared with answers that were worked out by hand.
+// What the sheet shows, compared with answers that were worked out by hand.
+import calls { Seen }
 import test_tabs { css }
-import server/scenarios
-import ./crew { at, collector, relief }
+import server/scenarios { wait }
+import ./crew { at, collector, morning, relief, supervisor, worker }
 import ./main { play }
 import ./sheet { span }
+import ./handovers
+import ./caps
 
 with scenarios, test_tabs
 
@@ -29,5 +32,47 @@ test "the grid has each break in its lane, and the route that joins them" {
       == "234,5 238,35 288,35 298,105 332,105 346,5"
     expect tab.texts(css(".reliefs .who small")) == ["Walks 28 min", "Walks 10 min"]
     expect tab.texts(css(".reliefs .break")) == ["3", "10", "4"]
+  })
+}
+
+test "a supervisor's figures add up, and a request leads to its break" {
+  play(() => {
+    (raj, ann, jo) = (relief("Raj", span(at(9), at(14))), collector("Ann", 3), collector("Jo", 10))
+    _ = (
+      collector("Bo", 4),
+      collector("Cy", 7),
+      ann.book(at(9, minute: 15)),
+      ann.book(at(12), kind: :meal),
+    )
+    raj.send(Server.handovers.set_asked(morning(), Seen.of(jo.book(at(11))), true))
+    sue = supervisor()
+    sue.send(Server.caps.set(morning(), span(at(9), at(10)), 2))
+    wait(15m)
+
+    tab = sue.open()
+    expect tab.texts(css(".stats dd")) == [
+      "1 of 2 allowed", "From lane 3", "4 of 10", "1 relief signed up",
+      "3 of 12", "None yet in lanes 4, 7", "28 min", "For 3 breaks",
+    ]
+    expect tab.texts(css(".request p")) == ["Raj asks to hand over Jo's 11:00 break in lane 10."]
+    tab.click("Find cover for Jo's 11:00 break")
+    expect tab.is_visible("Jo, lane 10")
+  })
+}
+
+test "a supervisor sets up a shift for people who radio in" {
+  play(() => {
+    tab = supervisor().open()
+    expect tab.is_visible("Invite collectors and reliefs")
+    (ann, raj) = (worker("Ann", :collector), worker("Raj", :relief))
+    wait(5s)
+
+    tab.type("Act for", raj.id)
+    tab.click("Sign up")
+    tab.type("Act for", ann.id)
+    tab.click("Lane 3")
+    tab.click("Claim 09:15")
+    expect ann.breaks() == ["09:15 Ann lane 3 by Raj"]
+    expect not ann.open().is_visible("Act for") and not raj.open().is_visible("Set cap")
   })
 }

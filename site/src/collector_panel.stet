@@ -23,7 +23,7 @@ pub view CollectorPanel(board: Board, collector: Str, picker: picker) {
         <ClaimBar key={id} board={board} id={id} picker={picker}/>
       }
     } else {
-      <h2>"Which lane are you working?"</h2>
+      <h2>"Pick a lane for this shift"</h2>
       <LaneButtons board={board} collector={collector}/>
     }
   </section>

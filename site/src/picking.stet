@@ -8,7 +8,7 @@ pub fn held_by(board: Board, collector: Str, kind: BreakKind) -> BoardBreak? {
   board.breaks.first_where(it => it.booking.id == BreakId { collector, kind })
 }
 
-// `collector` is whose breaks are being chosen, or "" for nobody's.
+// `collector` is whose breaks are being chosen.
 pub helper picker(board: Board, collector: Text) {
   var asked_for: BreakKind? = none
 
@@ -40,6 +40,12 @@ pub helper picker(board: Board, collector: Text) {
     .min_by(
       it => (it.offer?.extra_walk else 0, (it.start - (@kind?.usual_start else 0)).abs())
     )?.start
+
+  task forget_the_break {
+    restart on collector
+
+    @asked_for = none
+  }
 
   task forget_the_time {
     restart on @id

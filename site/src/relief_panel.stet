@@ -24,7 +24,7 @@ pub view ReliefPanel(board: Board, relief: Str) {
       <NextStop board={board} round={round}/>
       <HoursForm board={board} relief={relief} hours={round.hours}/>
     } else {
-      <h2>"Which hours can you cover?"</h2>
+      <h2>"Sign up for hours to cover"</h2>
       <HoursForm board={board} relief={relief} hours={[]}/>
     }
   </section>

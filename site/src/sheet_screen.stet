@@ -2,8 +2,8 @@
 import time
 import ../../share/shifts { SheetId, Shift }
 import ../../src/account { Me }
-import ../../src/board { Board, BoardLane }
-import ../../src/lanes
+import ../../src/board { Board }
+import ./acting_for { ActingFor, Subject }
 import ./break_dialog { BreakDialog }
 import ./caps_card { CapsCard }
 import ./collector_panel { CollectorPanel }
@@ -14,6 +14,7 @@ import ./picking
 import ./relief_panel { ReliefPanel, round_of }
 import ./route_card { RouteCard }
 import ./sheet_header { SheetHeader }
+import ./supervisor_panel { SupervisorPanel }
 
 // This moves on to the next shift by itself.
 view CurrentSheet() at "/" in Shell {
@@ -31,7 +32,11 @@ view ChosenSheet(day: time.Date, shift: Shift) at "/sheets/{day}/{shift}" in She
 }
 
 view SheetPage(board: Board, me: Me) {
-  live picker = picking.picker(board, me.id)
+  var acting_for: Subject? = none
+  live own = Subject { id: me.id, role: me.role }
+  live subject = if me.is_supervisor { @acting_for else @own } else { @own }
+  live picker = picking.picker(board, @subject.id)
+  live is_supervising = me.is_supervisor and board.is_open
 
   // Times go out of reach as the clock moves, even if nobody changes anything.
   task follow_the_clock {
@@ -43,15 +48,21 @@ view SheetPage(board: Board, me: Me) {
 
   <main class="sheet-page">
     <SheetHeader board={board}/>
-    if board.is_open and me.role is :collector {
-      <CollectorPanel board={board} collector={me.id} picker={@picker}/>
+    if @is_supervising {
+      <SupervisorPanel board={board}/>
+      <ActingFor subject={@acting_for} on.choose={@acting_for = value}/>
     }
-    if board.is_open and me.role is :relief { <ReliefPanel board={board} relief={me.id}/> }
+    if board.is_open and @subject.role is :collector {
+      <CollectorPanel key={@subject.id} board={board} collector={@subject.id} picker={@picker}/>
+    }
+    if board.is_open and @subject.role is :relief {
+      <ReliefPanel key={@subject.id} board={board} relief={@subject.id}/>
+    }
     <Grid board={board} picker={@picker}/>
     <Legend swap={board.swap} has_openings={@picker.kind is not none}/>
     <div class="columns">
-      if round_of(board, me.id) is some(round) { <RouteCard board={board} round={round}/> }
-      if board.is_open and me.is_supervisor { <CapsCard board={board}/> }
+      if round_of(board, @subject.id) is some(round) { <RouteCard board={board} round={round}/> }
+      if @is_supervising { <CapsCard board={board}/> }
     </div>
     <BreakDialog board={board} me={me}/>
   </main>

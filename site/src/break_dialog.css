@@ -1,0 +1,2 @@
+.candidates { margin-block: 0 }
+.candidates small { white-space: normal }
