@@ -34,4 +34,5 @@
 - Coming breaks follow a collector to a new lane, with the same relief where possible. If one can't be covered there, the move is refused. Leaving a lane gives them back.
 - A relief who wants out of a break asks to hand it over. It stays theirs until a supervisor reassigns or cancels it, and the supervisor may decline.
 - A shift has up to eight caps. Where they overlap, the lowest applies.
+- Everyone can read a sheet's latest 40 changes, and who made each. If a supervisor changes your lane, hours or break, or if cover of yours is reassigned or canceled, a notice stays on your sheet until you dismiss it or that shift ends.
 - A collector counts as away from the start of a break to its end. They're still in the booth during the drawer swaps.

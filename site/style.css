@@ -57,3 +57,17 @@ form.inline :is(select, input) { width: auto }
 .relief-4 { --relief: light-dark(#b4470d, #ffa776) }
 .relief-5 { --relief: light-dark(#0b6f8a, #74d3ec) }
 .relief-6 { --relief: light-dark(#4d5868, #b9c3d1) }
+
+/* Something that needs this person's attention, with a button at its end. */
+.callout {
+  display: flex;
+  align-items: center;
+  justify-content: space-between;
+  gap: .75rem;
+  padding: .5rem .75rem;
+  border: 1px solid #e0ad1f;
+  border-radius: var(--radius);
+  background: rgb(245 197 66 / .17);
+}
+
+.callout p { max-width: none; margin: 0 }

@@ -21,7 +21,7 @@ test "each route keeps users apart" with scenarios {
     :shared("/_calls/account/join"),
     :shared("/_calls/reset/*"),
     :shared("/_calls/plaza/*"),
-    :shared("/_calls/board/*"),
+    :shared("/_calls/board/* /_calls/history/recent"),
 
     // A refusal names whoever is in the way, as the sheet itself does.
     :shared_reply("/_calls/lanes/take_lane /_calls/breaks/* /_calls/hours/withdraw"),

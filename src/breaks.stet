@@ -80,7 +80,14 @@ export mutation book(
     fail calls.invalid(wording.explain(db, open, refusal) + wording.what_is_kept(open, id))
   }
 
-  open.save(edit db)
+  how = if held.value is some(was) {
+    "moved from {open.time.timeline.clock(was.from)}"
+  } else {
+    "confirmed"
+  }
+
+  news = "{wording.describe(db, open, id)} was {how}, and is covered by {name_of(db, relief)}."
+  open.save(edit db, edit tx, news, tell: [id.collector])
   name_of(db, relief)
 }
 
@@ -107,8 +114,9 @@ export mutation cancel(
   seen.check_unchanged(Booking(id, held))
   if open.has_begun(id) and not access.is_supervisor(user) { fail calls.invalid(wording.has_begun) }
 
+  news = "{wording.describe(db, open, id)} was canceled."
   open.sheet.cancel(id)
-  open.save(edit db)
+  open.save(edit db, edit tx, news, tell: [id.collector, seen.value.relief])
 }
 
 fn span_from(open: OpenSheet, id: BreakId, start: Minute) -> Span? {

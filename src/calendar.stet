@@ -39,6 +39,9 @@ pub fn shift_at(zone_name: Str, now: Moment) -> SheetId {
   }
 }
 
+// As in "Mon 09:05".
+pub fn stamp(zone_name: Str, at: Moment) -> Text { load(zone_name).format("%a %H:%M", at) }
+
 fn load(zone_name: Str) -> Zone {
   tzdata.load(zone_name) else panic("a zone is checked before it's saved")
 }

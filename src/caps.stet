@@ -26,10 +26,11 @@ export mutation set(
     fail calls.invalid("A shift can have up to {most_caps} caps.")
   }
 
-  caps.push(Cap { span, limit })
+  added = Cap { span, limit }
+  caps.push(added)
   caps.sort_by(cap => cap.span.from)
   open.sheet.set_caps(caps) catch refusal { fail wording.refused(db, open, refusal) }
-  open.save(edit db)
+  open.save(edit db, edit tx, "{added.text()} {open.time.timeline.times(span)}.")
 }
 
 export mutation lift(_: Staff, edit db: State, edit tx: Tx, sheet_id: SheetId, seen: Cap) {
@@ -40,5 +41,5 @@ export mutation lift(_: Staff, edit db: State, edit tx: Tx, sheet_id: SheetId, s
 
   caps = open.sheet.caps.filter(cap => cap != seen)
   open.sheet.set_caps(caps) catch refusal { fail wording.refused(db, open, refusal) }
-  open.save(edit db)
+  open.save(edit db, edit tx, "The cap for {open.time.timeline.times(seen.span)} was lifted.")
 }

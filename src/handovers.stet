@@ -5,6 +5,7 @@ import server/backend { Now, Staff, Tx, User }
 import ../share/allowance { BreakId }
 import ../share/shifts { SheetId }
 import ./access
+import ./account { name_of }
 import ./board { Booking, Named }
 import ./cover
 import ./open_sheet
@@ -61,7 +62,9 @@ export mutation set_asked(
     fail wording.refused(db, open, refusal)
   }
 
-  open.save(edit db)
+  verb = if is_asked { "asked to hand over" } else { "is still covering" }
+  news = "{name_of(db, held.relief)} {verb} {wording.describe(db, open, seen.value.id)}."
+  open.save(edit db, edit tx, news, tell: [held.relief])
 }
 
 export mutation reassign(
@@ -73,12 +76,14 @@ export mutation reassign(
   relief: Text,
 ) {
   var open = open_sheet.to_change(db, sheet_id, tx.now)
-  wanted = coming_break(open, seen).given_to(relief)
-  hand_over(edit open, seen.value.id, wanted) catch refusal {
+  (id, held) = (seen.value.id, coming_break(open, seen))
+  hand_over(edit open, id, held.given_to(relief)) catch refusal {
     fail wording.refused(db, open, refusal)
   }
 
-  open.save(edit db)
+  change = "from {name_of(db, held.relief)} to {name_of(db, relief)}"
+  news = "{wording.describe(db, open, id)} was reassigned {change}."
+  open.save(edit db, edit tx, news, tell: [id.collector, held.relief, relief])
 }
 
 fn hand_over(edit open: OpenSheet, id: BreakId, wanted: Break) {

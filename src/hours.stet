@@ -3,6 +3,7 @@ import calls
 import server/backend { Tx, User }
 import ../share/shifts { SheetId, Span }
 import ./access
+import ./account { name_of }
 import ./layout { office }
 import ./open_sheet
 import ./open_sheet { OpenSheet }
@@ -10,7 +11,6 @@ import ./state { State }
 import ./wording
 
 const not_yours = "You can only change your own hours."
-const have_passed = "Those hours have already passed."
 
 // Any part of the span that has passed is left out.
 export mutation sign_up(
@@ -26,10 +26,11 @@ export mutation sign_up(
   var open = open_sheet.to_change(db, sheet_id, tx.now)
   if span.to > open.time.timeline.length { fail calls.invalid("The shift ends before that.") }
 
-  added = part_from(span, open.time.now) else fail calls.invalid(have_passed)
+  added = part_from(span, open.time.now) else fail calls.invalid("Those hours have already passed.")
   spans = joined(open.sheet.hours_of(relief), added)
   open.sheet.set_hours(relief, spans) catch refusal { fail wording.refused(db, open, refusal) }
-  open.save(edit db)
+  news = "{name_of(db, relief)} signed up for {open.time.timeline.times(added)}."
+  open.save(edit db, edit tx, news, tell: [relief])
 }
 
 export mutation withdraw(
@@ -42,25 +43,27 @@ export mutation withdraw(
 ) {
   access.check_acts_for(user, relief, not_yours)
   var open = open_sheet.to_change(db, sheet_id, tx.now)
-  if span.to <= open.time.now { fail calls.invalid(have_passed) }
+  removed = part_from(span, free_from(open, relief))
+    else fail calls.invalid("Those hours have passed, or are needed to finish a break.")
 
-  give_up(edit open, relief, span) catch refusal { fail wording.refused(db, open, refusal) }
-  open.save(edit db)
+  spans = without(open.sheet.hours_of(relief), removed)
+  open.sheet.set_hours(relief, spans) catch refusal { fail wording.refused(db, open, refusal) }
+  news = "{name_of(db, relief)} withdrew from {open.time.timeline.times(removed)}."
+  open.save(edit db, edit tx, news, tell: [relief])
 }
 
-// Takes a span out of a relief's hours. What has passed stays, and so does the time that they need
-// to finish a break that has begun and walk back to the office.
-pub fn give_up(edit open: OpenSheet, relief: Str, span: Span) {
-  (layout, now) = (copy open.sheet.layout, open.time.now)
-  var is_back = now
-  for _, held in open.sheet.breaks {
-    if held.relief == relief and held.has_begun(layout, now) {
+// The first minute at which a relief's hours could end. If a break of theirs has begun, they have
+// to finish it and walk back to the office.
+fn free_from(open: OpenSheet, relief: Str) -> Int {
+  layout = open.sheet.layout
+  var is_back = open.time.now
+  for id, held in open.sheet.breaks {
+    if held.relief == relief and open.has_begun(id) {
       is_back = max(is_back, held.release(layout) + layout.walk(held.lane, office))
     }
   }
 
-  removed = part_from(span, is_back) else return
-  open.sheet.set_hours(relief, without(open.sheet.hours_of(relief), removed))
+  is_back
 }
 
 fn part_from(span: Span, minute: Int) -> Span? {

@@ -4,6 +4,7 @@ import server/backend { Tx, User }
 import ../share/allowance { BreakId }
 import ../share/shifts { SheetId }
 import ./access
+import ./account { name_of }
 import ./cover
 import ./layout { Place }
 import ./open_sheet
@@ -40,14 +41,16 @@ export mutation take_lane(
     }
   }
 
-  open.save(edit db)
+  open.save(edit db, edit tx, "{name_of(db, collector)} took lane {lane}.", tell: [collector])
 }
 
 export mutation leave(user: User, edit db: State, edit tx: Tx, sheet_id: SheetId, collector: Text) {
   access.check_acts_for(user, collector, not_yours)
   var open = open_sheet.to_change(db, sheet_id, tx.now)
+  lane = copy (open.sheet.posts.get(collector) else return)
   take_off(edit open, collector)
-  open.save(edit db)
+  news = "{name_of(db, collector)} left lane {lane}, and has no more breaks there."
+  open.save(edit db, edit tx, news, tell: [collector])
 }
 
 // Frees the collector's lane, and gives back their breaks that haven't begun.

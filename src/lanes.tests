@@ -89,7 +89,7 @@ test "the sheet follows the clock, and leads to other shifts" with test_tabs {
 
     tab.click("Previous shift")
     expect tab.address() == "/sheets/2027-02-28/night" and tab.is_visible("Ended")
-    expect tab.count(css(".panel")) == 0
+    expect tab.count(css("[aria-label=Breaks]")) == 0
     tab.type("Day", "2027-03-04")
     expect tab.address() == "/sheets/2027-03-04/night" and tab.is_visible("Not started")
     tab.click("Back to now")

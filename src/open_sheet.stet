@@ -1,8 +1,10 @@
 // A sheet that has been taken out of the store, together with the time at the plaza.
 import calls
+import server/backend { Tx }
 import ../share/allowance { BreakId }
 import ../share/shifts { SheetId }
 import ./calendar { ShiftTime }
+import ./history
 import ./sheet { Sheet }
 import ./state { key_of, State }
 
@@ -27,4 +29,10 @@ pub fn OpenSheet.has_begun(self, id: BreakId) -> Bool {
   @sheet.breaks.get(id) is some(held) and held.has_begun(@sheet.layout, @time.now)
 }
 
-pub fn OpenSheet.save(self, edit db: State) { db.sheets.put(key_of(@id), @sheet) }
+// `news` says what was done, for the sheet's history and for the people in `tell`. If nothing has
+// changed, nothing is said.
+pub fn OpenSheet.save(self, edit db: State, edit tx: Tx, news: Str, tell: [Text] = []) {
+  if @sheet == to_read(db, @id, tx.now).sheet { return }
+  db.sheets.put(key_of(@id), @sheet)
+  history.record(edit db, edit tx, @id, news, tell)
+}

@@ -7,6 +7,7 @@ import ./board
 import ./breaks
 import ./caps
 import ./handovers
+import ./history
 import ./hours
 import ./lanes
 import ./people
@@ -28,6 +29,7 @@ pub fn add(edit router: backend.Router) {
   breaks.add_routes(edit router)
   caps.add_routes(edit router)
   handovers.add_routes(edit router)
+  history.add_routes(edit router)
   hours.add_routes(edit router)
   lanes.add_routes(edit router)
   people.add_routes(edit router)

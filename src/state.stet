@@ -27,7 +27,13 @@ pub type SheetKey = (time.Date, Int)
 pub fn key_of(id: SheetId) -> SheetKey { (id.day, Int(id.shift)) }
 pub fn id_of(key: SheetKey) -> SheetId { SheetId { day: key.0, shift: Shift.all[key.1] } }
 
-// Everyone who works at the plaza may see all of these rows.
+// Something that was done on a sheet. `by` is a user's id.
+pub data Entry { text: Text, by: Text, at: Moment }
+
+// The same words, kept for someone they affect until they've read them.
+pub data Notice { sheet_id: SheetId, text: Text, by: Text }
+
+// Everyone who works at the plaza may see what's in these rows.
 pub type State {
   // By user id. Show these to others, and not email addresses.
   pub names: store.Table<Text, UserName> = store.Table(),
@@ -35,6 +41,8 @@ pub type State {
 
   // A sheet is saved once somebody writes on it.
   pub sheets: store.Table<SheetKey, Sheet> = store.Table(),
+  pub history: store.Table<(time.Date, Int, Text), Entry> = store.Table(),  // by sheet, then id
+  pub notices: store.Table<(Text, Text), Notice> = store.Table(),           // by user, then id
 }
 
 pub State is store.Tables
@@ -58,7 +66,7 @@ pub State is saved_state.Stored {
   // This runs after every change, whichever mutation, job or sign-up made it. If a rule is broken,
   // nothing is saved.
   fn rules(before: State, after: State, edit tx: saved_state.Tx) {
-    State { names, plaza, sheets } = after
+    State { names, plaza, sheets, history, notices } = after
     is_supervisor = tx.role >= Role.supervisor.rank()
     is_admin = tx.role >= Role.admin.rank()
 
@@ -98,5 +106,13 @@ pub State is saved_state.Stored {
     })
 
     tx.guard_rule("a break that has begun can only be canceled, by a supervisor", begun_stay)
+
+    tx.guard_rule(
+      "the history is never rewritten",
+      history.all_old_rows(before.history, _ => false),
+    )
+    only_own_notices =
+      notices.all_changes(before.notices, (key, was, _) => was is none or key.0 == tx.user_id)
+    tx.guard_rule("only its reader dismisses a notice", only_own_notices)
   }
 }

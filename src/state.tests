@@ -11,6 +11,18 @@ fn is_allowed(user_id: Str, role: Role, minute: Int = 0, make_edit: fn(edit Stat
   sheet.post("ann", 3)
   sheet.set_hours("mia", [span(0, 240)])
   before.sheets.put(today, sheet)
+  before.history.put((today.0, 0, "1"), Entry {
+    text: "Ann took lane 3.",
+    by: "sue",
+    at: Moment.epoch(),
+  })
+
+  before.notices.put(("ann", "1"), Notice {
+    sheet_id: id_of(today),
+    text: "Ann took lane 3.",
+    by: "sue",
+  })
+
   var after = copy before
   var tx = saved_state.fake_tx(user_id, Moment.epoch() + 6h + 1m * minute, role.rank())
   make_edit(edit after)
@@ -85,4 +97,10 @@ test "only a supervisor changes the caps" {
   caps: List<Cap> = [Cap { span: span(0, 120), limit: 1 }]
   expect may_edit_sheet("sue", :supervisor, sheet => sheet.set_caps(caps))
   expect not may_edit_sheet("ann", :collector, sheet => sheet.set_caps(caps))
+}
+
+test "the history is never rewritten, and only its reader dismisses a notice" {
+  expect not is_allowed("admin", :admin, current => current.history.remove((today.0, 0, "1")))
+  expect not is_allowed("sue", :supervisor, current => current.notices.remove(("ann", "1")))
+  expect is_allowed("ann", :collector, current => current.notices.remove(("ann", "1")))
 }

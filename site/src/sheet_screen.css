@@ -6,3 +6,5 @@
   width: 100%;
   padding: 1rem var(--gutter) 3rem;
 }
+
+.columns { --gap: 1rem; align-items: start }

@@ -9,6 +9,7 @@ import ./caps_card { CapsCard }
 import ./collector_panel { CollectorPanel }
 import ./frames { Shell }
 import ./grid { Grid }
+import ./history_views { HistoryCard, Notices }
 import ./legend { Legend }
 import ./picking
 import ./relief_panel { ReliefPanel, round_of }
@@ -48,6 +49,7 @@ view SheetPage(board: Board, me: Me) {
 
   <main class="sheet-page">
     <SheetHeader board={board}/>
+    <Notices sheet_id={board.id}/>
     if @is_supervising {
       <SupervisorPanel board={board}/>
       <ActingFor subject={@acting_for} on.choose={@acting_for = value}/>
@@ -63,6 +65,7 @@ view SheetPage(board: Board, me: Me) {
     <div class="columns">
       if round_of(board, @subject.id) is some(round) { <RouteCard board={board} round={round}/> }
       if @is_supervising { <CapsCard board={board}/> }
+      <HistoryCard sheet_id={board.id}/>
     </div>
     <BreakDialog board={board} me={me}/>
   </main>

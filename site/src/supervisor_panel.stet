@@ -67,7 +67,7 @@ view AwayNow(board: Board) {
 view Request(board: Board, shown: BoardBreak) {
   live what = "{shown.collector}'s {board.timeline.clock(shown.booking.span.from)} break"
 
-  <div class="request">
+  <div class="callout request">
     <p>"{shown.relief} asks to hand over {@what} in lane {shown.booking.lane}."</p>
     <button
       class="small"
