@@ -23,7 +23,7 @@
 |-|-|-|
 | Collector | Every sheet, and the plaza | Takes a lane, and claims, moves and gives back their own breaks |
 | Relief | The same | Signs up for hours, withdraws those that aren't promised, and asks to hand over a break |
-| Supervisor | Also the list of people | Sets caps, reassigns cover, does all of the above for anyone, and invites collectors and reliefs |
+| Supervisor | Also the list of people | Sets caps, reassigns cover, does all of the above for anyone, and invites and manages collectors and reliefs |
 | Admin | The same | Whatever a supervisor does. Also changes the plaza, and appoints supervisors and admins |
 
 ## Other rules
@@ -35,4 +35,5 @@
 - A relief who wants out of a break asks to hand it over. It stays theirs until a supervisor reassigns or cancels it, and the supervisor may decline.
 - A shift has up to eight caps. Where they overlap, the lowest applies.
 - Everyone can read a sheet's latest 40 changes, and who made each. If a supervisor changes your lane, hours or break, or if cover of yours is reassigned or canceled, a notice stays on your sheet until you dismiss it or that shift ends.
+- Someone who is disabled or given another role is taken off every sheet that hasn't ended. That's refused while they have promised cover.
 - A collector counts as away from the start of a break to its end. They're still in the booth during the drawer swaps.

@@ -28,7 +28,9 @@ pub fn SheetId.previous(self) -> SheetId? {
 }
 
 // A shift is eight hours long, or up to ten on the night when the clocks go back.
-pub type Minute = Int where 0 <= it <= 600
+pub const longest_shift = 600
+
+pub type Minute = Int where 0 <= it <= longest_shift
 
 // The width of the grid's columns, in minutes.
 pub const step = 5

@@ -1,7 +1,7 @@
 // The hours that reliefs sign up to cover.
 import calls
 import server/backend { Tx, User }
-import ../share/shifts { SheetId, Span }
+import ../share/shifts { longest_shift, SheetId, Span }
 import ./access
 import ./account { name_of }
 import ./layout { office }
@@ -50,6 +50,13 @@ export mutation withdraw(
   open.sheet.set_hours(relief, spans) catch refusal { fail wording.refused(db, open, refusal) }
   news = "{name_of(db, relief)} withdrew from {open.time.timeline.times(removed)}."
   open.save(edit db, edit tx, news, tell: [relief])
+}
+
+// Withdraws from all that's left of a relief's hours.
+pub fn end_hours(edit open: OpenSheet, relief: Str) {
+  whole_shift = Span { from: 0, to: longest_shift }
+  removed = part_from(whole_shift, free_from(open, relief)) else return
+  open.sheet.set_hours(relief, without(open.sheet.hours_of(relief), removed))
 }
 
 // The first minute at which a relief's hours could end. If a break of theirs has begun, they have

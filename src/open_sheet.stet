@@ -6,7 +6,7 @@ import ../share/shifts { SheetId }
 import ./calendar { ShiftTime }
 import ./history
 import ./sheet { Sheet }
-import ./state { key_of, State }
+import ./state { id_of, key_of, State }
 
 pub data OpenSheet { id: SheetId, time: ShiftTime, sheet: Sheet }
 
@@ -23,6 +23,12 @@ pub fn to_change(db: State, id: SheetId, now: Moment) -> OpenSheet {
       fail calls.invalid("A sheet opens {calendar.days_ahead} days before its shift.")
     :coming | :under_way => open
   }
+}
+
+// Lists the saved sheets whose shifts haven't ended, earliest first.
+pub fn unfinished(db: State, now: Moment) -> List<SheetId> {
+  current = calendar.shift_at(db.plaza.zone, now)
+  db.sheets.all().from(key_of(current)).keys().map(key => id_of(key))
 }
 
 pub fn OpenSheet.has_begun(self, id: BreakId) -> Bool {

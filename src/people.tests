@@ -31,9 +31,13 @@ test "an admin invites a supervisor, demotes them, and disables them" with scena
 
     ann = signed_in("ann")
     expect ann.send(Server.people.list()).size == 2
-    office.click("Make ann@example.com collector")
+    office.click("Change ann@example.com")
+    office.click("Make collector")
+    office.click("Change it")
     expect ann.send(Server.people.list()) fails e and e.kind is :forbidden
-    office.click("Disable ann@example.com")
+    office.click("Change ann@example.com")
+    office.click("Disable")
+    office.click("Disable them")
     expect ann.send(Server.people.list()) fails e and e.kind is :signed_out
   })
 }
@@ -44,6 +48,7 @@ test "a supervisor can't appoint another, or change their equals or an admin" wi
     inviting = Server.people.invite("cy", "cy@example.com", :supervisor)
     expect ann.send(inviting) fails e and e.kind is :forbidden
     for person in ann.send(Server.people.list()) {
+      expect ann.send(Server.people.set_role(person.id, :relief)) fails e and e.kind is :forbidden
       expect ann.send(Server.people.set_disabled(person.id, true)) fails e and e.kind is :forbidden
     }
   })
@@ -55,5 +60,15 @@ test "an admin can disable another, even the first, but not themselves" with sce
     ann.send(Server.people.set_disabled(id_of(ann, "admin"), true))
     expect first.send(Server.people.list()) fails e and e.kind is :signed_out
     expect ann.send(Server.people.set_disabled(ann_id, true)) fails e and e.kind is :forbidden
+  })
+}
+
+test "a supervisor makes a collector a relief, but not a supervisor" with scenarios {
+  play(() => {
+    ((sue, _), (ann, ann_id)) = (invited("sue", :supervisor), invited("ann"))
+    expect sue.send(Server.people.set_role(ann_id, :supervisor)) fails e and e.kind is :forbidden
+    expect ann.send(Server.people.set_role(ann_id, :relief)) fails e and e.kind is :forbidden
+    sue.send(Server.people.set_role(ann_id, :relief))
+    expect ann.send(Server.account.me()).role is :relief
   })
 }

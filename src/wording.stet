@@ -1,6 +1,7 @@
 // Puts a sheet's refusals into words, with people's names and the times on the plaza's clock.
 import calls { CallError }
 import ../share/allowance { BreakId }
+import ../share/shifts { SheetId }
 import ./account { name_of }
 import ./open_sheet { OpenSheet }
 import ./sheet { Refusal }
@@ -34,6 +35,8 @@ pub fn what_is_kept(open: OpenSheet, id: BreakId) -> Text {
   held = open.sheet.breaks.get(id) else return ""
   " The break is still at {open.time.timeline.clock(held.span.from)}."
 }
+
+pub fn shift_name(id: SheetId) -> Text { "{id.shift.title} of {id.day}" }
 
 // As in "Ann's 09:15 break in lane 3".
 pub fn describe(db: State, open: OpenSheet, id: BreakId) -> Text {

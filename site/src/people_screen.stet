@@ -1,24 +1,73 @@
-// The staff's list of accounts. For anyone else the query is refused, and they get the error page.
+// The list of accounts. For anyone but a supervisor the query is refused, and they get the error
+// page.
+import fields
+import icons { Icon }
+import extra/data_table { DataTable }
+import widgets/dialog
+import widgets/menus
+import widgets/toasts
 import ../../src/account
 import ../../src/people { Person }
 import ../../src/roles { Role }
-import ./frames { Field, FormShell }
+import ./frames { Field, Shell }
 
-view PeopleScreen() at "/people" in FormShell {
+data Row { id: Text, name: Text, email: Text, role: Role, status: Text }
+
+Row is fields.Fields
+
+fn row_of(person: Person) -> Row {
+  status = if person.is_disabled {
+    "Disabled"
+  } else if person.is_invited {
+    "Invited"
+  } else {
+    "Active"
+  }
+
+  Row { id: person.id, name: person.name, email: person.email, role: person.role, status }
+}
+
+view PeopleScreen() at "/people" in Shell {
   live everyone = await Server.people.list()
   live me = await Server.account.me()
+  live roles = Role.all.filter(role => @me.is_admin or role is :collector | :relief)
+  live columns = [
+    data_table.column("name", "Name"),
+    data_table.column("email", "Email"),
+    data_table.column("role", "Role", filter: true),
+    data_table.column("status", "Status"),
+    data_table.actions_column("Change"),
+  ]
+  live table =
+    data_table.table(@everyone.map(row_of), row => row.id, @columns, default_sort: "name")
 
   <title>"People"</title>
-  <h1>"People"</h1>
-  <ul class="list">
-    for person in @everyone { <PersonRow person={person} is_admin={@me.is_admin}/> }
-  </ul>
-  <h2>"Invite someone"</h2>
+  <main class="flow">
+    <h1>"People"</h1>
+    <InviteForm roles={@roles}/>
+    <DataTable table={@table} label="People">
+      view cell(row, field) {
+        if field != "actions" {
+          {@table.cell_text(row, field)}
+        } else if @everyone.first_where(it => it.id == row.id and it.may_change) is some(person) {
+          <PersonMenu person={person} roles={@roles}/>
+        }
+      }
+    </DataTable>
+    if @me.is_admin {
+      <p class="muted">"An admin can demote or disable any other admin, including you."</p>
+    }
+  </main>
+}
+
+view InviteForm(roles: [Role]) {
   <form
-    class="card"
+    class="card invite"
+    aria-label="Invite someone"
     on.submit={
       await Server.people.invite(form)
       form.reset()
+      toasts.show("They'll get an email with a link to choose a password.", kind: :success)
     }
   >
     <Field label="Their name" name="name" required autocomplete="off"/>
@@ -26,51 +75,55 @@ view PeopleScreen() at "/people" in FormShell {
     <label>
       "Their role"
       <select name="role">
-        for role in Role.all.filter(it => @me.is_admin or it is :collector | :relief) key role {
-          <option value={role}>{role.name}</option>
-        }
+        for role in roles key role { <option value={role}>{role.name}</option> }
       </select>
     </label>
-    if @me.is_admin {
-      <p class="muted">"An admin can demote or disable any other admin, including you."</p>
-    }
     <button class="primary">"Invite"</button>
   </form>
 }
 
-view PersonRow(person: Person, is_admin: Bool) {
-  <li tabindex="-1">
-    <div>
-      "{person.name} ({person.email})"
-      <small>
-        {person.role.name}
-        if person.is_invited { ", invited" }
-      </small>
-    </div>
-    if person.may_change {
-      for role in Role.all.filter(it => is_admin and it != person.role) key role {
-        <button
-          aria-label="Make {person.email} {role.name}"
-          on.click={await Server.people.set_role(person.id, role)}
-        >
-          "Make {role.name}"
-        </button>
-      }
-      verb = if person.is_disabled { "Enable" } else { "Disable" }
-      <button
-        aria-label="{verb} {person.email}"
-        on.click={await Server.people.set_disabled(person.id, not person.is_disabled)}
-      >
-        {verb}
-      </button>
-      if person.is_invited {
-        <button
-          aria-label="Delete {person.email}"
-          on.click={await Server.people.withdraw(person.id)}
-        >
-          "Delete"
-        </button>
-      }
+const consequence = "They lose their lanes, their hours and any breaks that haven't begun."
+
+view PersonMenu(person: Person, roles: [Role]) {
+  action set_role(role: Role) {
+    skip if running
+
+    if await dialog.confirm(
+      "Change {person.name}'s role to {role.name}?",
+      detail: consequence,
+      accept: "Change it",
+    ) {
+      await Server.people.set_role(person.id, role)
     }
-  </li>
+  }
+
+  action set_disabled(is_disabled: Bool) {
+    skip if running
+
+    question = "Disable {person.name}?"
+    if not is_disabled
+        or await dialog.confirm(
+          question,
+          detail: consequence,
+          accept: "Disable them",
+          is_destructive: true,
+        ) {
+      await Server.people.set_disabled(person.id, is_disabled)
+    }
+  }
+
+  <menus.Menu class="ghost icon small" aria-label="Change {person.email}">
+    view label() { <Icon name={icons.ellipsis}/> }
+    for role in roles if role != person.role key role {
+      <menus.MenuItem on.click={set_role(role)}>"Make {role.name}"</menus.MenuItem>
+    }
+    <menus.MenuItem on.click={set_disabled(not person.is_disabled)}>
+      if person.is_disabled { "Enable" } else { "Disable" }
+    </menus.MenuItem>
+    if person.is_invited {
+      <menus.MenuItem on.click={Server.people.withdraw(person.id)}>
+        "Withdraw the invitation"
+      </menus.MenuItem>
+    }
+  </menus.Menu>
 }

@@ -1,0 +1,61 @@
+import calls { Seen }
+import server/scenarios
+import ./account { signed_in }
+import ./calendar { sheet_of }
+import ./crew { at, collector, morning, relief, supervisor }
+import ./hours { hours_shown }
+import ./main { play }
+import ./sheet { span }
+import ./people
+import ./handovers
+import ./board
+
+with scenarios
+
+test "a relief isn't disabled or given another role until their cover is reassigned" {
+  play(() => {
+    (raj, ann, sue) = (relief("Raj", span(at(9), at(14))), collector("Ann", 3), supervisor())
+    seen = Seen.of(ann.book(at(10)))
+    removing =
+      each(Server.people.set_disabled(raj.id, true), Server.people.set_role(raj.id, :collector))
+    expect sue.send(removing) fails e
+      and e.message.starts_with(
+        "Morning of 2027-03-01: Raj has promised to cover Ann's 10:00 break"
+      )
+    expect raj.send(Server.account.me()).role is :relief
+
+    sue.send(Server.handovers.reassign(morning(), seen, relief("Mia", span(at(9), at(12))).id))
+    sue.send(removing)
+    expect hours_shown(ann) == ["Mia 09:00–12:00"]
+    expect sue.send(Server.hours.sign_up(morning(), raj.id, span(at(12), at(14)))) fails e
+      and e.kind is :forbidden
+  })
+}
+
+test "a collector who leaves gives up their lanes and breaks, on later days too" {
+  play(() => {
+    (_, ann, sue) = (relief("Raj", span(at(9), at(14))), collector("Ann", 3), supervisor())
+    friday = sheet_of("2027-03-05", :night)
+    ann.send(Server.lanes.take_lane(friday, ann.id, 1))
+    _ = ann.book(at(10))
+
+    // Giving her the role that she already has changes nothing.
+    sue.send(Server.people.set_role(ann.id, :collector))
+    expect sue.breaks().size == 1
+
+    sue.send(Server.people.set_disabled(ann.id, true))
+    expect sue.breaks().is_empty()
+    expect sue.send(Server.board.show(friday)).lanes.all(lane => lane.collector is none)
+  })
+}
+
+test "withdrawing an invitation frees the lane that was kept for them" {
+  play(() => {
+    sue = supervisor()
+    sue.send(Server.people.invite("Cy", "cy@example.com", :collector))
+    cy = (sue.send(Server.people.list()).first_where(it => it.name == "Cy") else never).id
+    sue.send(Server.lanes.take_lane(morning(), cy, 5))
+    sue.send(Server.people.withdraw(cy))
+    expect sue.board().lanes.all(lane => lane.collector is none)
+  })
+}
