@@ -36,4 +36,6 @@
 - A shift has up to eight caps. Where they overlap, the lowest applies.
 - Everyone can read a sheet's latest 40 changes, and who made each. If a supervisor changes your lane, hours or break, or if cover of yours is reassigned or canceled, a notice stays on your sheet until you dismiss it or that shift ends.
 - Someone who is disabled or given another role is taken off every sheet that hasn't ended. That's refused while they have promised cover.
+- A new layout applies to every sheet that hasn't ended, and is refused if it would strand a break or remove a lane that's in use. The shift that's under way keeps its old layout instead.
+- The plaza is on UTC until an admin sets its time zone. Changing that keeps every break at the same time on the clock.
 - A collector counts as away from the start of a break to its end. They're still in the booth during the drawer swaps.

@@ -23,6 +23,7 @@ pub data Board {
   now: Int,
   stage: Stage,
   is_open: Bool,
+  has_old_layout: Bool,
   swap: Int,
   lanes: List<BoardLane>,
   rounds: List<Round>,
@@ -71,6 +72,7 @@ export query show(_user: User, db: State, now: Now, sheet_id: SheetId?) -> Board
     now: open.time.now,
     stage: open.time.stage(),
     is_open: open.time.stage() is :coming | :under_way,
+    has_old_layout: open.sheet.layout != db.plaza.layout,
     swap: open.sheet.layout.swap,
     lanes: lanes_of(db, open.sheet),
     rounds: open.sheet.hours.keys().map(relief => round_of(db, open.sheet, relief)),

@@ -1,10 +1,13 @@
 // The plaza's name, time zone and layout.
 import calls { Edit }
 import tzdata
-import server/backend { User }
+import server/backend { Tx, User }
+import ../share/shifts { SheetId }
 import ./access
 import ./layout { Layout }
+import ./open_sheet
 import ./state { Plaza, PlazaName, State }
+import ./wording
 
 pub data Details { name: PlazaName, zone: Text, layout: Layout }
 
@@ -16,7 +19,7 @@ export query show(_user: User, db: State) -> Details { Details(db.plaza) }
 
 export query zones(_user: User) -> List<Text> { tzdata.names() }
 
-export mutation change(user: User, edit db: State, change: Edit<Details>) -> Details {
+export mutation change(user: User, edit db: State, edit tx: Tx, change: Edit<Details>) -> Details {
   access.check_admin(user)
   Details { name, zone, layout } = change.over(Details(db.plaza))
   if tzdata.load(zone) is none {
@@ -24,5 +27,19 @@ export mutation change(user: User, edit db: State, change: Edit<Details>) -> Det
   }
 
   db.plaza = Plaza { name, zone, layout }
+  for id in open_sheet.unfinished(db, tx.now) { lay_out(edit db, edit tx, id) }
   Details(db.plaza)
+}
+
+// Gives a sheet the plaza's layout. A shift that's under way keeps its own if the new one doesn't
+// fit, since the breaks that are in the way may already have been taken.
+fn lay_out(edit db: State, edit tx: Tx, id: SheetId) {
+  var open = open_sheet.to_read(db, id, tx.now)
+  open.sheet.set_layout(db.plaza.layout) catch refusal {
+    if open.time.stage() is :under_way { return }
+    reason = wording.explain(db, open, refusal)
+    fail calls.invalid("{wording.shift_name(id)}: {reason} Change that sheet first.")
+  }
+
+  open.save(edit db, edit tx, "The plaza's layout was changed.")
 }

@@ -1,8 +1,16 @@
+import calls { Seen }
 import test_tabs { css }
 import server/scenarios { TestClient }
 import ./account { signed_in }
+import ./calendar { sheet_of }
+import ./crew { at, collector, relief }
 import ./main { play }
 import ./people { invited }
+import ./sheet { span }
+import ./hours
+import ./lanes
+import ./breaks
+import ./board
 
 test "a collector sees each lane, and the walk to it" with scenarios, test_tabs {
   play(() => {
@@ -43,5 +51,40 @@ test "only an admin changes the plaza, and only to a real time zone" with scenar
     expect change_plaza(sue, plaza => { plaza.layout.swap = 1 }) fails e and e.kind is :forbidden
     expect change_plaza(signed_in("admin"), plaza => { plaza.zone = "Mars/Olympus" }) fails e
       and e.message == "Choose a time zone, such as America/Chicago."
+  })
+}
+
+test "a longer crossing applies to sheets that are in use, but never strands a break"
+    with scenarios, test_tabs {
+  play(() => {
+    (raj, ann, admin) =
+      (relief("Raj", span(at(9), at(14))), collector("Ann", 3), signed_in("admin"))
+    (tomorrow, rest) = (sheet_of("2027-03-02", :morning), ann.own(:first_rest))
+    raj.send(Server.hours.sign_up(tomorrow, raj.id, span(at(9), at(14))))
+    ann.send(Server.lanes.take_lane(tomorrow, ann.id, 3))
+    _ = ann.send(Server.breaks.book(tomorrow, rest, Seen.of(none), at(9, minute: 15)))
+    _ = ann.book(at(9, minute: 15))
+
+    change_plaza(admin, plaza => { plaza.layout.lanes[0].crossing = 11 })
+    expect ann.board().rounds[0].walking == 26
+    expect change_plaza(admin, plaza => { plaza.layout.lanes[0].crossing = 12 }) fails e
+      and e.message
+        == "Morning of 2027-03-02: Raj could no longer make Ann's 09:15 break in lane 3. Change that sheet first."
+    expect admin.send(Server.plaza.show()).layout.lanes[0].crossing == 11
+
+    // Today's break is in the way too, but its shift is under way, and keeps the old layout.
+    ann.send(Server.lanes.leave(tomorrow, ann.id))
+    change_plaza(admin, plaza => { plaza.layout.lanes[0].crossing = 12 })
+    expect ann.send(Server.board.show(tomorrow)).lanes[0].crossing == 12
+    expect ann.open().is_visible("This shift keeps the layout that its breaks were planned for.")
+  })
+}
+
+test "shifts go by the plaza's time zone" with scenarios {
+  play(() => {
+    admin = signed_in("admin")
+    change_plaza(admin, plaza => { plaza.zone = "America/Chicago" })
+    board = admin.send(Server.board.show(none))
+    expect board.id == sheet_of("2027-02-28", :night) and board.timeline.clock(board.now) == "03:00"
   })
 }

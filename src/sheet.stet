@@ -23,6 +23,8 @@ pub type Refusal =
   | capped(Cap)
   | too_many_at(Int)
   | promised(BreakId)
+  | lane_in_use(Place)
+  | stranded(BreakId)
 
 // A sheet has at most a few hundred breaks, so testing each pair of them is cheap.
 pub type Sheet {
@@ -110,9 +112,7 @@ pub fn Sheet.check_room(self, id: BreakId, wanted: Break) {
   claim succeeds == has_room(self, id, wanted)
 
   for other, held in @breaks {
-    is_shared = other != id and (held.lane == wanted.lane or other.collector == id.collector)
-    gap = max(wanted.span.from - held.span.to, held.span.from - wanted.span.to)
-    if is_shared and gap < 2 * @layout.swap { fail Refusal.overlaps(other) }
+    if other != id and runs_into(@layout, other, held, id, wanted) { fail Refusal.overlaps(other) }
   }
 
   @check_caps(id, wanted.span)
@@ -168,6 +168,35 @@ pub fn Sheet.set_caps(edit self, caps: List<Cap>) {
   }
 
   @caps = caps
+}
+
+// Replaces the layout, unless a lane that's in use would go, or a break would be out of reach.
+pub fn Sheet.set_layout(edit self, layout: Layout) {
+  claim identical(@breaks, old @breaks)
+
+  for _, lane in @posts {
+    if not layout.has_lane(lane) { fail Refusal.lane_in_use(lane) }
+  }
+
+  for id, held in @breaks {
+    if not layout.has_lane(held.lane) { fail Refusal.lane_in_use(held.lane) }
+    spans = @hours.get(held.relief) else fail Refusal.stranded(id)
+    if not fits_hours(layout, spans, held) { fail Refusal.stranded(id) }
+    for other, second in @breaks {
+      is_late = held.relief == second.relief and not leaves_time(layout, held, second)
+      if other != id and (is_late or runs_into(layout, id, held, other, second)) {
+        fail Refusal.stranded(id)
+      }
+    }
+  }
+
+  @layout = layout
+}
+
+// Whether the two breaks would want one booth or one collector at once.
+fn runs_into(layout: Layout, a: BreakId, first: Break, b: BreakId, second: Break) -> Bool {
+  gap = max(second.span.from - first.span.to, first.span.from - second.span.to)
+  (first.lane == second.lane or a.collector == b.collector) and gap < 2 * layout.swap
 }
 
 fn fits_hours(layout: Layout, spans: [Span], wanted: Break) -> Bool {

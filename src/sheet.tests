@@ -63,3 +63,16 @@ test "a relief can give up any hours but those that they've promised" {
   sheet.set_hours("raj", [])
   expect sheet.hours.is_empty()
 }
+
+test "a new layout can't strand a break, or take away a lane that's in use" {
+  var sheet = sample_sheet(), slower = layout.usual_layout(), shorter = layout.usual_layout()
+  sheet.book(rest_of("bo"), rest(4, 80))
+  sheet.post("jo", 10)
+  slower.lanes[3].crossing = 2
+  shorter.lanes = shorter.lanes[..9]
+  expect sheet.set_layout(slower) fails Refusal.stranded(_)
+  expect sheet.set_layout(shorter) fails Refusal.lane_in_use(10)
+
+  sheet.cancel(rest_of("bo"))
+  sheet.set_layout(slower)
+}

@@ -100,6 +100,12 @@ pub State is saved_state.Stored {
 
     tx.guard_rule("only a supervisor changes the caps", same_caps)
 
+    same_layout = sheets.all_changes(before.sheets, (_, was, now) => {
+      is_admin or now?.layout == (was?.layout else before.plaza.layout)
+    })
+
+    tx.guard_rule("only an admin changes a sheet's layout", same_layout)
+
     begun_stay = sheets.all_changes(before.sheets, (key, was, now) => {
       minute = calendar.shift_time(before.plaza.zone, id_of(key), tx.now).now
       sheet_changes.keeps_begun_breaks(minute, was, now, may_cancel: is_supervisor)

@@ -104,3 +104,9 @@ test "the history is never rewritten, and only its reader dismisses a notice" {
   expect not is_allowed("sue", :supervisor, current => current.notices.remove(("ann", "1")))
   expect is_allowed("ann", :collector, current => current.notices.remove(("ann", "1")))
 }
+
+test "only an admin changes a sheet's layout" {
+  quicker = Layout { ..layout.usual_layout(), swap: 1 }
+  expect may_edit_sheet("admin", :admin, sheet => sheet.set_layout(quicker))
+  expect not may_edit_sheet("sue", :supervisor, sheet => sheet.set_layout(quicker))
+}

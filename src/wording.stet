@@ -26,6 +26,8 @@ pub fn explain(db: State, open: OpenSheet, refusal: Refusal) -> Text {
     :capped(cap) if cap.limit == 0 => "Nobody may be away {open.time.timeline.times(cap.span)}."
     :capped(cap) => "Only {cap.limit} may be away at once {open.time.timeline.times(cap.span)}, and that time is full."
     :too_many_at(minute) => "That's lower than the {open.sheet.away_at(minute)} already confirmed for {open.time.timeline.clock(minute)}. Move or cancel a break first."
+    :lane_in_use(lane) => "Lane {lane} is in use."
+    :stranded(id) => "{relief_of(db, open, id)} could no longer make {describe(db, open, id)}."
     :promised(id) => "{relief_of(db, open, id)} has promised to cover {describe(db, open, id)}. The supervisor has to reassign it first."
   }
 }

@@ -1,12 +1,17 @@
 // The key to the grid.
-pub view Legend(swap: Int, has_openings: Bool) {
+import ../../src/board { Board }
+
+pub view Legend(board: Board, has_openings: Bool) {
   <ul aria-label="Key">
     if has_openings {
       <li><i class="best"></i>"Open, least walking"</li>
       <li><i class="open"></i>"Open, more walking"</li>
     }
-    <li><i class="held"></i>"A break, with {swap} min at each end to swap drawers"</li>
+    <li><i class="held"></i>"A break, with {board.swap} min at each end to swap drawers"</li>
     <li><i class="walk"></i>"Relief walks"</li>
     <li><i class="wait"></i>"Relief is free"</li>
+    if board.has_old_layout {
+      <li class="warning">"This shift keeps the layout that its breaks were planned for."</li>
+    }
   </ul>
 }

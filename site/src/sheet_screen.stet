@@ -61,7 +61,7 @@ view SheetPage(board: Board, me: Me) {
       <ReliefPanel key={@subject.id} board={board} relief={@subject.id}/>
     }
     <Grid board={board} picker={@picker}/>
-    <Legend swap={board.swap} has_openings={@picker.kind is not none}/>
+    <Legend board={board} has_openings={@picker.kind is not none}/>
     <div class="columns">
       if round_of(board, @subject.id) is some(round) { <RouteCard board={board} round={round}/> }
       if @is_supervising { <CapsCard board={board}/> }
