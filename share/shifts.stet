@@ -11,6 +11,14 @@ pub table Shift | title: Str  | first_hour: Int {
 // A night's sheet has the date on which it begins.
 pub data SheetId { day: time.Date, shift: Shift }
 
+// Traffic peaks at other times on weekends, so they have their own usual caps.
+pub fn SheetId.is_weekend(self) -> Bool { @day.weekday() >= 6 }
+
+// As in "weekday morning".
+pub fn SheetId.kind_name(self) -> Text {
+  "{if @is_weekend() { "weekend" } else { "weekday" }} {@shift.name}"
+}
+
 pub fn SheetId.next(self) -> SheetId? {
   match @shift {
     :morning => SheetId { day: @day, shift: :afternoon }

@@ -1,17 +1,16 @@
 import calls { Seen }
 import server/access_test { Customer }
-import server/scenarios { anonymous }
+import server/scenarios { anonymous, TestClient }
 import server/two_worlds
-import ../share/allowance { BreakId }
 import ./account { joined, signed_in }
-import ./crew { at, morning, relief }
+import ./crew { at, morning, relief, Worker }
 import ./main { play }
 import ./people { invited }
 import ./sheet { span }
 import ./lanes
-import ./breaks
 import ./board
 import ./handovers
+import ./caps
 
 // This fails if a user can see or change what's another's, or use what's only for staff. It finds
 // each export by itself, so whatever is meant to be shared is listed here.
@@ -56,16 +55,7 @@ fn set_up_users(name: Str) -> Customer {
   expect signed_out.post("/_calls/sign_out", "").status() == 204
   ((supervisor, _), (leaver, leaver_id)) =
     (invited("supervisor-{name}", :supervisor), invited("left-{name}", :supervisor))
-  (user_id, lane) =
-    (user.send(Server.account.me()).id, if name == access_test.names[0] { 3 } else { 4 })
-  user.send(Server.lanes.take_lane(morning(), user_id, lane))
-  cover = relief("relief-{name}", span(at(10), at(14)))
-  own_break = BreakId { collector: user_id, kind: :meal }
-  _ = user.send(Server.breaks.book(morning(), own_break, Seen.of(none), at(11)))
-  booking = user.send(Server.board.show(morning())).breaks
-      .first_where(it => it.booking.id == own_break)?.booking
-    else panic("it's booked")
-  cover.send(Server.handovers.set_asked(morning(), Seen.of(booking), true))
+  cover = put_on_sheet(name, user, admin)
   Customer {
     people: [user, cover.client],
     staff: [copy admin, copy supervisor],  // They may see every user's data.
@@ -78,4 +68,20 @@ fn set_up_users(name: Str) -> Customer {
     refused: [(signed_out, "/_calls/account/me"), (supervisor, only_for_admins)],
     leavers: [(leaver, admin.new_call(Server.people.set_disabled(leaver_id, true)))],
   }
+}
+
+// Gives the user a lane and a break, and returns a new relief who has asked to hand that over.
+fn put_on_sheet(name: Str, user: TestClient, admin: TestClient) -> Worker {
+  // The test may already have had a supervisor set a cap, which could rightly refuse the break.
+  for cap in admin.send(Server.board.show(morning())).caps {
+    admin.send(Server.caps.lift(morning(), cap))
+  }
+
+  collector = Worker { client: user, id: user.send(Server.account.me()).id }
+  lane = if name == access_test.names[0] { 3 } else { 4 }
+  admin.send(Server.lanes.take_lane(morning(), collector.id, lane))
+  cover = relief("relief-{name}", span(at(10), at(14)))
+  booking = collector.book(at(11), kind: :meal)
+  cover.send(Server.handovers.set_asked(morning(), Seen.of(booking), true))
+  cover
 }

@@ -29,6 +29,7 @@ pub data Board {
   rounds: List<Round>,
   breaks: List<BoardBreak>,  // earliest first
   caps: List<Cap>,
+  has_usual_caps: Bool,
   away: List<AwayRun>,
 }
 
@@ -78,6 +79,7 @@ export query show(_user: User, db: State, now: Now, sheet_id: SheetId?) -> Board
     rounds: open.sheet.hours.keys().map(relief => round_of(db, open.sheet, relief)),
     breaks: breaks_of(db, open),
     caps: open.sheet.caps,
+    has_usual_caps: open.sheet.caps == db.caps_for(open.id),
     away: away_runs(open),
   }
 }

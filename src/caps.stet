@@ -1,10 +1,11 @@
 // The supervisor's caps on how many collectors may be away at once.
-import calls
+import calls { Seen }
+import time
 import server/backend { Staff, Tx }
 import ../share/allowance { Cap, Limit }
 import ../share/shifts { SheetId, Span }
 import ./open_sheet
-import ./state { State }
+import ./state { State, UsualCaps }
 import ./wording
 
 const most_caps = 8
@@ -42,4 +43,33 @@ export mutation lift(_: Staff, edit db: State, edit tx: Tx, sheet_id: SheetId, s
   caps = open.sheet.caps.filter(cap => cap != seen)
   open.sheet.set_caps(caps) catch refusal { fail wording.refused(db, open, refusal) }
   open.save(edit db, edit tx, "The cap for {open.time.timeline.times(seen.span)} was lifted.")
+}
+
+// Has every shift of this kind begin with this sheet's caps. Coming sheets that still have the old
+// usual ones change too. Returns the days of those that couldn't, since too much is confirmed.
+export mutation make_usual(
+  _: Staff,
+  edit db: State,
+  edit tx: Tx,
+  sheet_id: SheetId,
+  seen: Seen<List<Cap>>,
+) -> List<time.Date> {
+  caps = copy open_sheet.to_change(db, sheet_id, tx.now).sheet.caps
+  seen.check_unchanged(caps)
+  replaced = db.caps_for(sheet_id)
+  db.usual_caps.put(sheet_id.kind_name(), UsualCaps { caps })
+
+  var skipped = List<time.Date>()
+  for id in open_sheet.unfinished(db, tx.now) {
+    var open = open_sheet.to_read(db, id, tx.now)
+    if id.kind_name() != sheet_id.kind_name() or open.sheet.caps != replaced { continue }
+    open.sheet.set_caps(caps) catch _ {
+      skipped.push(id.day)
+      continue
+    }
+
+    open.save(edit db, edit tx, "The caps are now the usual ones for a {id.kind_name()}.")
+  }
+
+  skipped
 }

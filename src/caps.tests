@@ -1,9 +1,14 @@
 import tasks
 import test_tabs { css }
 import server/scenarios
+import ./calendar { sheet_of }
 import ./crew { at, collector, morning, relief, supervisor, Worker }
 import ./main { play }
 import ./sheet { span }
+import ./hours
+import ./lanes
+import ./breaks
+import ./board
 
 with scenarios
 
@@ -73,5 +78,33 @@ test "a supervisor sets a cap, and can't lower it below what's confirmed" with t
     expect tab.texts(css(".band")) == ["At most 3 away"] and tab.count(css(".count.full")) == 0
     tab.click("Lift the cap 10:00–11:00")
     expect tab.count(css(".band")) == 0
+  })
+}
+
+test "usual caps reach other weekday mornings, but not one that's too full or has its own"
+    with test_tabs {
+  play(() => {
+    (raj, ann, sue) = (relief("Raj", span(at(9), at(14))), collector("Ann", 3), supervisor())
+    [tuesday, wednesday, thursday, friday, saturday] =
+      [2, 3, 4, 5, 6].map(day => sheet_of("2027-03-0{day}", :morning)) else never
+    for day in [tuesday, wednesday] { raj.send(Server.hours.sign_up(day, raj.id, span(0, 480))) }
+    ann.send(Server.lanes.take_lane(wednesday, ann.id, 3))
+    _ = ann.send(Server.breaks.book(wednesday, ann.own(:meal), Seen.of(none), at(12)))
+    sue.send(Server.caps.set(thursday, span(at(7), at(9)), 2))
+    sue.send(Server.caps.set(morning(), span(at(12), at(13)), 0))
+
+    tab = sue.open()
+    tab.click("Do the same every weekday morning")
+    expect tab.is_visible(
+      "The caps didn't change on Mar 3, where more breaks are already confirmed."
+    )
+    expect tab.is_visible("Every weekday morning begins with these.")
+
+    // A collector's first mark on a new sheet saves it with those caps.
+    ann.send(Server.lanes.take_lane(friday, ann.id, 3))
+    days = [tuesday, wednesday, thursday, friday, saturday, sheet_of("2027-03-02", :night)]
+    expect days.map(day => sue.send(Server.board.show(day)).caps.first()?.limit)
+      == [some(0), none, some(2), some(0), none, none]
+    expect ann.send(Server.caps.make_usual(saturday, Seen.of([]))) fails e and e.kind is :forbidden
   })
 }

@@ -11,8 +11,14 @@ import ./state { id_of, key_of, State }
 pub data OpenSheet { id: SheetId, time: ShiftTime, sheet: Sheet }
 
 pub fn to_read(db: State, id: SheetId, now: Moment) -> OpenSheet {
-  sheet = db.sheets.get(key_of(id)) else Sheet(db.plaza.layout)
+  sheet = db.sheets.get(key_of(id)) else blank_sheet(db, id)
   OpenSheet { id, time: calendar.shift_time(db.plaza.zone, id, now), sheet }
+}
+
+fn blank_sheet(db: State, id: SheetId) -> Sheet {
+  var sheet = Sheet(db.plaza.layout)
+  sheet.set_caps(db.caps_for(id)) catch _ { panic("a sheet with no breaks is under any cap") }
+  sheet
 }
 
 pub fn to_change(db: State, id: SheetId, now: Moment) -> OpenSheet {

@@ -4,6 +4,7 @@ import time
 import server/members
 import server/saved_state
 import server/store
+import ../share/allowance { Cap }
 import ../share/shifts { SheetId, Shift }
 import ./calendar
 import ./layout { Layout }
@@ -27,6 +28,8 @@ pub type SheetKey = (time.Date, Int)
 pub fn key_of(id: SheetId) -> SheetKey { (id.day, Int(id.shift)) }
 pub fn id_of(key: SheetKey) -> SheetId { SheetId { day: key.0, shift: Shift.all[key.1] } }
 
+pub data UsualCaps { caps: List<Cap> }
+
 // Something that was done on a sheet. `by` is a user's id.
 pub data Entry { text: Text, by: Text, at: Moment }
 
@@ -41,11 +44,17 @@ pub type State {
 
   // A sheet is saved once somebody writes on it.
   pub sheets: store.Table<SheetKey, Sheet> = store.Table(),
+  pub usual_caps: store.Table<Text, UsualCaps> = store.Table(),  // by a shift's `kind_name`
   pub history: store.Table<(time.Date, Int, Text), Entry> = store.Table(),  // by sheet, then id
-  pub notices: store.Table<(Text, Text), Notice> = store.Table(),           // by user, then id
+  pub notices: store.Table<(Text, Text), Notice> = store.Table(),  // by user, then id
 }
 
 pub State is store.Tables
+
+// The caps that a sheet begins with.
+pub fn State.caps_for(self, id: SheetId) -> List<Cap> {
+  @usual_caps.get(id.kind_name())?.caps else []
+}
 
 pub const database = saved_state.Database<State>.new()
 
@@ -66,7 +75,7 @@ pub State is saved_state.Stored {
   // This runs after every change, whichever mutation, job or sign-up made it. If a rule is broken,
   // nothing is saved.
   fn rules(before: State, after: State, edit tx: saved_state.Tx) {
-    State { names, plaza, sheets, history, notices } = after
+    State { names, plaza, sheets, usual_caps, history, notices } = after
     is_supervisor = tx.role >= Role.supervisor.rank()
     is_admin = tx.role >= Role.admin.rank()
 
@@ -94,11 +103,11 @@ pub State is saved_state.Stored {
 
     tx.guard_rule("collectors change only their own breaks", only_own_breaks)
 
-    same_caps = sheets.all_changes(before.sheets, (_, was, now) => {
-      is_supervisor or now?.caps == (was?.caps else [])
-    })
+    same_caps = sheets.all_changes(before.sheets, (key, was, now) => {
+      now?.caps == (was?.caps else before.caps_for(id_of(key)))
+    }) and usual_caps.all_changes(before.usual_caps, (_, _, _) => false)
 
-    tx.guard_rule("only a supervisor changes the caps", same_caps)
+    tx.guard_rule("only a supervisor changes the caps", same_caps or is_supervisor)
 
     same_layout = sheets.all_changes(before.sheets, (_, was, now) => {
       is_admin or now?.layout == (was?.layout else before.plaza.layout)

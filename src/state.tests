@@ -1,6 +1,5 @@
 // These tests break each rule in `State.rules` on purpose. The mutations never do, so nothing else
 // would notice if a rule were weakened or removed.
-import ../share/allowance { Cap }
 import ./sheet { Break, Refusal, rest, rest_of, sample_sheet, span }
 
 const today: SheetKey = (time.date(Moment.epoch()), 0)
@@ -97,6 +96,11 @@ test "only a supervisor changes the caps" {
   caps: List<Cap> = [Cap { span: span(0, 120), limit: 1 }]
   expect may_edit_sheet("sue", :supervisor, sheet => sheet.set_caps(caps))
   expect not may_edit_sheet("ann", :collector, sheet => sheet.set_caps(caps))
+  expect not is_allowed(
+    "ann",
+    :collector,
+    current => current.usual_caps.put("weekday morning", UsualCaps { caps }),
+  )
 }
 
 test "the history is never rewritten, and only its reader dismisses a notice" {

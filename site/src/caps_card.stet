@@ -1,5 +1,8 @@
 // Where a supervisor caps how many may be away during the rush.
+import calls
 import icons { Icon }
+import locale
+import widgets/toasts
 import ../../share/allowance { Cap }
 import ../../src/board { Board }
 import ../../src/caps
@@ -23,6 +26,7 @@ pub view CapsCard(board: Board) {
       </label>
       <button>"Set cap"</button>
     </form>
+    <UsualCaps board={board}/>
   </section>
 }
 
@@ -55,4 +59,28 @@ view CapRow(board: Board, cap: Cap) {
       "Lift"
     </button>
   </li>
+}
+
+view UsualCaps(board: Board) {
+  live decision = calls.deciding_on(board.caps)
+  live kind = board.id.kind_name()
+
+  fn make_usual() {
+    skipped = await Server.caps.make_usual(board.id, @decision.seen)
+    if skipped.is_empty() { return }
+    days = locale.list(skipped.map(day => locale.date(day, :month_and_day)))
+    toasts.show(
+      "The caps didn't change on {days}, where more breaks are already confirmed.",
+      kind: :warning,
+      duration: 0s,
+    )
+  }
+
+  if not board.has_usual_caps {
+    <div>
+      <button class="link" on.click={await make_usual()}>"Do the same every {@kind}"</button>
+    </div>
+  } else if not board.caps.is_empty() {
+    <p class="muted">"Every {@kind} begins with these."</p>
+  }
 }
