@@ -10,7 +10,9 @@ import ./calendar
 import ./layout { Layout }
 import ./roles { Role }
 import ./sheet { Sheet }
-import ./sheet_changes
+import ./sheet_changes {
+  keeps_begun_breaks, keeps_others_breaks, keeps_others_hours, keeps_others_lanes,
+}
 
 // A form shows the message that follows each `where`.
 pub type UserName = Text
@@ -73,61 +75,62 @@ pub State is saved_state.Stored {
   staff_role = Role.supervisor.rank()  // The lowest rank for an export that takes `Staff`.
 
   // This runs after every change, whichever mutation, job or sign-up made it. If a rule is broken,
-  // nothing is saved.
+  // nothing is saved. Those that `proved require` follows are also proved of every mutation. What
+  // has to be true within a sheet is in sheet.stet.
   fn rules(before: State, after: State, edit tx: saved_state.Tx) {
     State { names, plaza, sheets, usual_caps, history, notices } = after
     is_supervisor = tx.role >= Role.supervisor.rank()
     is_admin = tx.role >= Role.admin.rank()
 
-    only_own_name = names.all_changes(before.names, (member_id, _, _) => member_id == tx.user_id)
-    tx.guard_rule("only a supervisor can set someone else's name", only_own_name or is_supervisor)
-    tx.guard_rule("only an admin changes the plaza", plaza == before.plaza or is_admin)
+    own_lane =
+      sheets.all_changes(before.sheets, (_, was, now) => keeps_others_lanes(tx.user_id, was, now))
+    kept_lanes = tx.keeps_rule("collectors change only their own lane", own_lane or is_supervisor)
+    proved require kept_lanes
 
-    only_own_lane = sheets.all_changes(before.sheets, (_, was, now) => {
-      is_supervisor or sheet_changes.keeps_others_lanes(tx.user_id, was, now)
-    })
+    own_hours =
+      sheets.all_changes(before.sheets, (_, was, now) => keeps_others_hours(tx.user_id, was, now))
+    kept_hours = tx.keeps_rule("reliefs change only their own hours", own_hours or is_supervisor)
+    proved require kept_hours
 
-    tx.guard_rule("collectors change only their own lane", only_own_lane)
+    // No sheet has a break without cover, so this also holds a relief to what they've promised.
+    own_breaks =
+      sheets.all_changes(before.sheets, (_, was, now) => keeps_others_breaks(tx.user_id, was, now))
+    kept_breaks =
+      tx.keeps_rule("collectors change only their own breaks", own_breaks or is_supervisor)
+    proved require kept_breaks
 
-    only_own_hours = sheets.all_changes(before.sheets, (_, was, now) => {
-      is_supervisor or sheet_changes.keeps_others_hours(tx.user_id, was, now)
-    })
+    same_caps = usual_caps.all_changes(before.usual_caps, (_, _, _) => false)
+      and sheets.all_changes(before.sheets, (key, was, now) => {
+        now?.caps == (was?.caps else before.caps_for(id_of(key)))
+      })
 
-    tx.guard_rule("reliefs change only their own hours", only_own_hours)
+    kept_caps = tx.keeps_rule("only a supervisor changes the caps", same_caps or is_supervisor)
+    proved require kept_caps
 
-    // A sheet never has a break without cover, so this also holds a relief to what they've
-    // promised.
-    only_own_breaks = sheets.all_changes(before.sheets, (_, was, now) => {
-      is_supervisor or sheet_changes.keeps_others_breaks(tx.user_id, was, now)
-    })
-
-    tx.guard_rule("collectors change only their own breaks", only_own_breaks)
-
-    same_caps = sheets.all_changes(before.sheets, (key, was, now) => {
-      now?.caps == (was?.caps else before.caps_for(id_of(key)))
-    }) and usual_caps.all_changes(before.usual_caps, (_, _, _) => false)
-
-    tx.guard_rule("only a supervisor changes the caps", same_caps or is_supervisor)
+    kept_plaza = tx.keeps_rule("only an admin changes the plaza", plaza == before.plaza or is_admin)
+    proved require kept_plaza
 
     same_layout = sheets.all_changes(before.sheets, (_, was, now) => {
-      is_admin or now?.layout == (was?.layout else before.plaza.layout)
+      now?.layout == (was?.layout else before.plaza.layout)
     })
 
-    tx.guard_rule("only an admin changes a sheet's layout", same_layout)
+    tx.guard_rule("only an admin changes a sheet's layout", same_layout or is_admin)
 
     begun_stay = sheets.all_changes(before.sheets, (key, was, now) => {
       minute = calendar.shift_time(before.plaza.zone, id_of(key), tx.now).now
-      sheet_changes.keeps_begun_breaks(minute, was, now, may_cancel: is_supervisor)
+      keeps_begun_breaks(minute, was, now, may_cancel: is_supervisor)
     })
 
     tx.guard_rule("a break that has begun can only be canceled, by a supervisor", begun_stay)
 
-    tx.guard_rule(
-      "the history is never rewritten",
-      history.all_old_rows(before.history, _ => false),
-    )
-    only_own_notices =
+    own_name = names.all_changes(before.names, (member_id, _, _) => member_id == tx.user_id)
+    tx.guard_rule("only a supervisor can set someone else's name", own_name or is_supervisor)
+
+    same_history = history.all_old_rows(before.history, _ => false)
+    tx.guard_rule("the history is never rewritten", same_history)
+
+    own_notices =
       notices.all_changes(before.notices, (key, was, _) => was is none or key.0 == tx.user_id)
-    tx.guard_rule("only its reader dismisses a notice", only_own_notices)
+    tx.guard_rule("only its reader dismisses a notice", own_notices)
   }
 }
