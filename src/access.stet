@@ -18,10 +18,13 @@ pub fn check_acts_for(user: User, person: Str, refusal: Str) {
   if user.id != person and not is_supervisor(user) { fail calls.forbidden(refusal) }
 }
 
-// Fails unless this person works at the plaza, in this role.
+pub fn works_as(tx: Tx, person: Str, role: Role) -> Bool {
+  tx.members.get(person) is some(member) and not member.disabled and member.role == role.rank()
+}
+
 pub fn check_works_as(tx: Tx, person: Str, role: Role) {
-  member = tx.members.get(person) else fail calls.not_found("That person no longer works here.")
-  if member.disabled or member.role != role.rank() {
+  if tx.members.get(person) is none { fail calls.not_found("That person no longer works here.") }
+  if not works_as(tx, person, role) {
     fail calls.forbidden("That's only for someone who works here as a {role.name}.")
   }
 }

@@ -7,6 +7,7 @@ import ./access
 import ./account { name_of }
 import ./board { Booking }
 import ./cover
+import ./hours
 import ./layout { Place }
 import ./open_sheet
 import ./open_sheet { OpenSheet }
@@ -115,8 +116,15 @@ export mutation cancel(
   if open.has_begun(id) and not access.is_supervisor(user) { fail calls.invalid(wording.has_begun) }
 
   news = "{wording.describe(db, open, id)} was canceled."
+  (relief, had_begun) = (seen.value.relief, open.has_begun(id))
   open.sheet.cancel(id)
-  open.save(edit db, edit tx, news, tell: [id.collector, seen.value.relief])
+
+  // A relief who left the plaza during this break only kept the hours to finish it.
+  if had_begun and not access.works_as(tx, relief, :relief) {
+    hours.end_hours(edit open, relief) catch refusal { fail wording.refused(db, open, refusal) }
+  }
+
+  open.save(edit db, edit tx, news, tell: [id.collector, relief])
 }
 
 fn span_from(open: OpenSheet, id: BreakId, start: Minute) -> Span? {

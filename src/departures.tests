@@ -1,5 +1,5 @@
 import calls { Seen }
-import server/scenarios
+import server/scenarios { wait }
 import ./account { signed_in }
 import ./calendar { sheet_of }
 import ./crew { at, collector, morning, relief, supervisor }
@@ -9,6 +9,7 @@ import ./sheet { span }
 import ./people
 import ./handovers
 import ./board
+import ./breaks
 
 with scenarios
 
@@ -29,6 +30,19 @@ test "a relief isn't disabled or given another role until their cover is reassig
     expect hours_shown(ann) == ["Mia 09:00–12:00"]
     expect sue.send(Server.hours.sign_up(morning(), raj.id, span(at(12), at(14)))) fails e
       and e.kind is :forbidden
+  })
+}
+
+test "a relief who is disabled during a break gets no other, even if that one is canceled" {
+  play(() => {
+    (raj, ann, sue) = (relief("Raj", span(at(9), at(14))), collector("Ann", 5), supervisor())
+    seen = Seen.of(ann.book(at(10), kind: :meal))
+    wait(58m)
+    sue.send(Server.people.set_disabled(raj.id, true))
+    expect hours_shown(ann) == ["Raj 09:00–10:38"]
+
+    sue.send(Server.breaks.cancel(morning(), seen))
+    expect ann.book(at(10, minute: 10)) fails e and e.message.starts_with("No relief has signed up")
   })
 }
 
