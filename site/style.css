@@ -50,6 +50,11 @@ form.inline :is(select, input) { width: auto }
 .who > * { overflow: hidden; text-overflow: ellipsis; white-space: nowrap }
 .who small { color: var(--muted-foreground); font-size: .6875rem }
 
+@media (max-width: 48rem) {
+  .who .name { max-height: 2.3em; font-size: .75rem; white-space: normal }
+  .who small { display: none }
+}
+
 /* Each relief has a color. None is green or amber, which stand for openings and caps. */
 .relief-1 { --relief: light-dark(#1d5fd0, #86b4ff) }
 .relief-2 { --relief: light-dark(#b8287a, #f79ccb) }

@@ -176,6 +176,8 @@ test "a collector claims the suggested time, picks another, moves one and gives 
     tab = ann.open()
     tab.click("Claim 09:15")
     expect tab.is_visible("Rest 1 is confirmed for 09:15. Raj will cover it.")
+    expect tab.count(css(".bar")) == 0  // so that a double click can't claim the meal
+    tab.click("Pick a time for Meal")
     tab.click("11:30, no extra walking")
     expect tab.has_text(css(".bar"), "Raj can cover 11:30–12:00.")
     tab.click("Claim 11:30")
@@ -185,6 +187,7 @@ test "a collector claims the suggested time, picks another, moves one and gives 
     tab.click("Move to 10:00")
     expect tab.texts(css(".ticket b"))
       == ["Rest 1, 10:00–10:15", "Meal, 11:30–12:00", "Rest 2, 15 min"]
+    tab.click("Pick a time for Rest 2")
     expect tab.is_visible("Claim 12:15")
 
     tab.click("Give back Meal")

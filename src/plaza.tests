@@ -1,7 +1,7 @@
 import calls { Seen }
-import test_tabs { css }
+import test_tabs { css, open_blank_tab }
 import server/scenarios { TestClient }
-import ./account { signed_in }
+import ./account { sign_in_by_form, signed_in }
 import ./calendar { sheet_of }
 import ./crew { at, collector, relief }
 import ./main { play }
@@ -80,10 +80,17 @@ test "a longer crossing applies to sheets that are in use, but never strands a b
   })
 }
 
-test "shifts go by the plaza's time zone" with scenarios {
+test "an admin is prompted to set the time zone, and shifts then go by it"
+    with scenarios, test_tabs {
   play(() => {
     admin = signed_in("admin")
-    change_plaza(admin, plaza => { plaza.zone = "America/Chicago" })
+    tab = open_blank_tab()
+    tab.set_time_zone("America/Chicago")
+    tab.visit("/")
+    sign_in_by_form(tab, "admin", "a-password")
+    tab.click("Set the time zone")
+    tab.type("Time zone", "America/Chicago")
+    tab.click("Save the plaza")
     board = admin.send(Server.board.show(none))
     expect board.id == sheet_of("2027-02-28", :night) and board.timeline.clock(board.now) == "03:00"
   })

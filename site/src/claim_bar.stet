@@ -22,7 +22,7 @@ pub view ClaimBar(board: Board, id: BreakId, picker: picker) {
 
 // This is the keyboard's way to the times that the grid has for a pointer.
 view TimeSelect(board: Board, picker: picker, selected: Opening) {
-  <select aria-label="Start time" value={selected.start} on.change={picker.select(value)}>
+  <select aria-label="Start time" value={selected.start} on.change={picker.go_to(value)}>
     for opening in picker.openings else [] if opening.offer is not none or opening == selected {
       star = if opening.offer?.is_best == true { " ★" } else { "" }
       <option value={opening.start}>"{label_of(board, opening)}{star}"</option>
@@ -39,7 +39,7 @@ view Verdict(board: Board, id: BreakId, picker: picker, selected: Opening) {
     (title, time) = (id.kind.title, board.timeline.clock(start))
     relief = await Server.breaks.book(board.id, id, @decision.seen, start)
     toasts.show("{title} is confirmed for {time}. {relief} will cover it.", kind: :success)
-    if picker.id == id { picker.ask_for(none) }
+    if picker.id?.collector == id.collector { picker.finish() }
   }
 
   if selected.offer is some(offer) and @held?.from != selected.start {
@@ -58,7 +58,7 @@ view Verdict(board: Board, id: BreakId, picker: picker, selected: Opening) {
     <p role="status">
       if @held?.from == selected.start { "That's when it is now." } else { {selected.reason} }
     </p>
-    <button disabled={picker.suggestion is none} on.click={picker.select(picker.suggestion)}>
+    <button disabled={picker.suggestion is none} on.click={picker.go_to(picker.suggestion)}>
       "Suggest a time"
     </button>
   }

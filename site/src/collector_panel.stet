@@ -79,7 +79,7 @@ view HeldButtons(board: Board, shown: BoardBreak, picker: picker) {
   match shown.progress {
     :over => <span class="badge">"Taken"</span>
     :under_way => <span class="badge success">"Now"</span>
-    :ahead if picker.kind == @kind => <button class="small" on.click={picker.ask_for(none)}>
+    :ahead if picker.kind == @kind => <button class="small" on.click={picker.finish()}>
       "Keep it"
     </button>
     :ahead => {

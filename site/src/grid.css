@@ -1,19 +1,21 @@
 .sheet {
   --label-width: 10.5rem;
   --line-height: 2.25rem;
-  --minute-width: 2.1px;
+  --minute-width: 0px;
   --faint-rule: color-mix(in srgb, var(--border) 40%, transparent);
 
   overflow-x: auto;
   isolation: isolate;
   border: 1px solid var(--border);
   border-radius: var(--radius);
-  scroll-padding-inline: calc(var(--label-width) + 3rem) 5rem;
 }
 
-/* A finger needs wider columns than a mouse does, so the grid scrolls sideways. */
+@media (max-width: 72rem) {
+  .sheet { --minute-width: var(--narrow-minute-width) }
+}
+
 @media (max-width: 48rem) {
-  .sheet { --label-width: 6.75rem; --minute-width: 3.6px }
+  .sheet { --label-width: 7rem }
 }
 
 .lines {
@@ -40,7 +42,8 @@
 .crossing {
   position: absolute;
   top: -.55rem;
-  right: .3rem;
+  left: calc(100% + .25rem);
+  white-space: nowrap;
   padding-inline: .25rem;
   border-radius: .25rem;
   background: #f5c542;
@@ -62,3 +65,7 @@
 .own .name { font-weight: 700 }
 .vacant .name { color: var(--muted-foreground) }
 .vacant .number { background: var(--muted); color: var(--muted-foreground) }
+
+/* A break that's being moved lets presses through to the times under it. */
+.moving { opacity: .45; pointer-events: none }
+.moving :global(.placed) { z-index: 0 }

@@ -8,8 +8,27 @@ import ./grid_parts { Line, Placed }
 import ./grid_rounds { ReliefLines, Routes }
 import ./picking { picker }
 
+// In pixels. A finger needs wider columns than a mouse does.
+const narrow_minute_width = 3
+
 pub view Grid(board: Board, picker: picker) {
-  <div class="sheet" role="region" aria-label="Lanes against time" tabindex="0">
+  // Where the shift doesn't fit, the grid scrolls to the time that's chosen, or else to the
+  // present.
+  task scroll_sideways {
+    restart on picker.scroll_target
+
+    minute = picker.scroll_target else if board.stage is :under_way { board.now } else { 0 }
+    Window.scroll("grid", max(0, minute - 20) * narrow_minute_width, 0)
+  }
+
+  <div
+    id="grid"
+    class="sheet"
+    style.--narrow-minute-width="{narrow_minute_width}px"
+    role="region"
+    aria-label="Lanes against time"
+    tabindex="0"
+  >
     <div class="lines" style.--length="{board.timeline.length}">
       <Ruler board={board}/>
       <div class="plaza">
@@ -66,7 +85,12 @@ view LaneLine(board: Board, lane: BoardLane, picker: picker) {
     }
     if @is_own { <Openings board={board} picker={picker}/> }
     for shown in board.breaks if shown.booking.lane == lane.number key shown.booking.id {
-      <BreakBlock board={board} shown={shown} text={initials(shown.relief)}/>
+      <BreakBlock
+        board={board}
+        shown={shown}
+        text={initials(shown.relief)}
+        class.moving={picker.id == shown.booking.id}
+      />
     }
   </Line>
 }

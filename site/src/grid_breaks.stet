@@ -12,10 +12,10 @@ fn summary(board: Board, shown: BoardBreak) -> Text {
 }
 
 // The pale ends are the drawer swaps, when both people are in the booth.
-pub view BreakBlock(board: Board, shown: BoardBreak, text: Str) {
+pub view BreakBlock(board: Board, shown: BoardBreak, text: Str, ...div) {
   live span = shown.booking.span
 
-  <div class="break relief-{color_of(board, shown.booking.relief)}">
+  <div class="break relief-{color_of(board, shown.booking.relief)}" ...>
     <Placed class="swaps" from={@span.from - board.swap} to={@span.to + board.swap}></Placed>
     <Placed class="away" from={@span.from} to={@span.to}>
       <button

@@ -11,12 +11,14 @@ pub view HoursForm(board: Board, relief: Str, hours: [Span]) {
     // allow(unchecked-edit): The fields only suggest the rest of the shift.
     <form class="row inline" on.submit={await Server.hours.sign_up(board.id, relief, form)}>
       <SpanFields board={board}/>
-      <button class.primary={hours.is_empty()}>"Sign up"</button>
-      if not hours.is_empty() {
-        <button type="button" on.click={await Server.hours.withdraw(board.id, relief, form)}>
-          "Withdraw"
-        </button>
-      }
+      <div class="row">
+        <button class.primary={hours.is_empty()}>"Sign up"</button>
+        if not hours.is_empty() {
+          <button type="button" on.click={await Server.hours.withdraw(board.id, relief, form)}>
+            "Withdraw"
+          </button>
+        }
+      </div>
     </form>
     <ul class="hours chips">
       for span in hours key span.from {

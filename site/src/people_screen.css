@@ -4,3 +4,5 @@
   align-items: end;
   max-width: none;
 }
+
+.invite > button { align-self: end }

@@ -12,13 +12,20 @@ pub fn held_by(board: Board, collector: Str, kind: BreakKind) -> BoardBreak? {
 pub helper picker(board: Board, collector: Text) {
   var asked_for: BreakKind? = none
 
+  // After a claim, the next break isn't offered until it's asked for, or a double click would
+  // claim that too.
+  var is_finished = false
+
   // The time that's selected. It never changes by itself, so a press claims the time that was read.
   pub var start: Minute? = none
+
+  // The last time that was chosen from outside the grid, which then scrolls to it.
+  pub var scroll_target: Minute? = none
 
   pub live lane = board.lanes.first_where(lane => lane.collector?.id == collector)
 
   // Unless they ask for another, it's the first break that they haven't claimed.
-  pub live kind: BreakKind? = if board.is_open and @lane is not none {
+  pub live kind: BreakKind? = if board.is_open and @lane is not none and not @is_finished {
     movable(board, collector, @asked_for)
       else BreakKind.all.first_where(kind => held_by(board, collector, kind) is none)
   } else {
@@ -44,7 +51,7 @@ pub helper picker(board: Board, collector: Text) {
   task forget_the_break {
     restart on collector
 
-    @asked_for = none
+    (@asked_for, @is_finished) = (none, false)
   }
 
   task forget_the_time {
@@ -56,11 +63,13 @@ pub helper picker(board: Board, collector: Text) {
   task suggest {
     run while @start is none and @suggestion is not none
 
-    @start = @suggestion
+    go_to(@suggestion)
   }
 
-  pub fn ask_for(kind: BreakKind?) { @asked_for = kind }
-  pub fn select(start: Minute?) { @start = start }
+  pub fn ask_for(kind: BreakKind) { (@asked_for, @is_finished) = (kind, false) }
+  pub fn finish() { @is_finished = true }
+  pub fn select(start: Minute) { @start = start }
+  pub fn go_to(start: Minute?) { (@start, @scroll_target) = (start, start) }
 }
 
 fn movable(board: Board, collector: Str, asked_for: BreakKind?) -> BreakKind? {

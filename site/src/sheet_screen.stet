@@ -1,4 +1,5 @@
 // The break sheet: the grid, with a panel above it for whatever this person does.
+import locale
 import time
 import ../../share/shifts { SheetId, Shift }
 import ../../src/account { Me }
@@ -49,6 +50,12 @@ view SheetPage(board: Board, me: Me) {
 
   <main class="sheet-page">
     <SheetHeader board={board}/>
+    if me.is_admin and board.zone == "UTC" and locale.zone_name() != "UTC" {
+      <div class="callout">
+        <p>"The plaza's clock is still on UTC, so shifts may not match the time on the wall."</p>
+        <a class="button small" href="/plaza">"Set the time zone"</a>
+      </div>
+    }
     <Notices sheet_id={board.id}/>
     if @is_supervising {
       <SupervisorPanel board={board}/>
