@@ -12,7 +12,7 @@
 /* The grid needs the whole window, so the bar above it takes that too. */
 .shell > header { padding-inline: var(--gutter) }
 
-.doorway { padding-top: 12vh }
+.doorway { max-width: 34rem; padding-top: 12vh }
 
 .sign-in { width: 100%; max-width: 24rem; margin-inline: auto }
 .signed-out { visibility: hidden }

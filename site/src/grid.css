@@ -31,12 +31,12 @@
   background: color-mix(in srgb, var(--background) 40%, transparent);
 }
 
-.ruler { --line-height: 1.75rem; --line-color: var(--muted); border-top: 0; font-weight: 600 }
+.ruler { --line-height: 1.75rem; --line-color: var(--muted); --line-edge: 0; font-weight: 600 }
 .hour { padding: .3rem .375rem; font-size: .75rem; font-variant-numeric: tabular-nums }
 .office { color: var(--muted-foreground) }
 
 /* A long crossing is painted like a road's center line. */
-.far { border-top: 2px dashed #d9a514 }
+.far { --line-edge: 2px dashed #d9a514 }
 .own { --line-color: color-mix(in srgb, var(--primary) 7%, var(--card)) }
 
 .crossing {

@@ -1,9 +1,11 @@
 .line {
   display: flex;
   height: var(--line-height);
-  border-top: 1px solid var(--border);
   background: var(--line-color, var(--card));
 }
+
+/* The label has its own top edge, or routes would show through there as they scroll under it. */
+.label, .track { border-top: var(--line-edge, 1px solid var(--border)) }
 
 .label {
   position: sticky;

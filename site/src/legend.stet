@@ -10,6 +10,10 @@ pub view Legend(board: Board, has_openings: Bool) {
     <li><i class="held"></i>"A break, with {board.swap} min at each end to swap drawers"</li>
     <li><i class="walk"></i>"Relief walks"</li>
     <li><i class="wait"></i>"Relief is free"</li>
+    if board.away.any(run => run.is_full) { <li><i class="capped"></i>"At the cap"</li> }
+    if board.breaks.any(shown => shown.is_handover_asked) {
+      <li><i class="asked"></i>"Handover requested"</li>
+    }
     if board.has_old_layout {
       <li class="warning">"This shift keeps the layout that its breaks were planned for."</li>
     }

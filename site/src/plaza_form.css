@@ -5,7 +5,7 @@ form { max-width: none }
   display: grid;
   grid-template-columns: 4rem 1fr 6rem;
   gap: .5rem;
-  align-items: baseline;
+  align-items: center;
   padding-bottom: .5rem;
   break-inside: avoid;
 }

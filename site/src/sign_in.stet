@@ -9,8 +9,8 @@ pub view SignInForm() {
 
   <div class="card stack sign-in">
     <hgroup>
-      <h1>"Break sheet"</h1>
-      <p>"Claim a break that a relief can really get to. Your supervisor invites you."</p>
+      <h2>"Welcome back"</h2>
+      <p>"If you're new here, ask your supervisor for an invitation."</p>
     </hgroup>
     if @is_joining {
       <JoinForm/>
