@@ -14,16 +14,25 @@ pub fn best_offer(sheet: Sheet, id: BreakId, lane: Place, span: Span, now: Int) 
   if span.from - sheet.layout.swap <= now { fail Refusal.too_soon }
   sheet.check_room(id, Break { lane, span, relief: "" })
 
-  var offers = List<Offer>(), reason = Refusal.nobody_on_duty
+  var offers = List<Offer>(), reasons = List<Refusal>()
   for relief, _ in sheet.hours {
     offers.push(offer(sheet, id, Break { lane, span, relief }, now) catch refusal {
-      if refusal is not :off_duty { reason = refusal }
+      if refusal is not :off_duty { reasons.push(refusal) }
       continue
     })
   }
 
   best = offers.min_by(it => (it.extra_walk, workload(sheet, id, it.relief), it.relief[..]))
-  best else fail reason
+  best else fail main_reason(reasons)
+}
+
+// `reasons` has one for each relief who is on duty at the time.
+fn main_reason(reasons: [Refusal]) -> Refusal {
+  match reasons {
+    [] => :nobody_on_duty
+    [only] => only
+    else => if reasons.has(:too_soon) { :too_soon } else { :all_busy }
+  }
 }
 
 // Returns what it would cost the relief who is named in `wanted`, or fails if they can't do it.

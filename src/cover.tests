@@ -32,6 +32,13 @@ test "a time with no cover says why" {
   expect offer_at(sample_sheet(), 10, 120, now: 130) fails Refusal.too_soon
 }
 
+test "if several reliefs are busy, none is singled out" {
+  var sheet = sample_sheet()
+  sheet.set_hours("zoe", [span(0, 240)])
+  sheet.book(rest_of("cy"), rest(2, 60, relief: "zoe"))
+  expect offer_at(sheet, 10, 80) fails Refusal.all_busy
+}
+
 test "a relief who is free right now gets time to come from anywhere" {
   // Lane 4 is 9 minutes from lane 10, and the relief has to be there 2 minutes early.
   expect offer_at(sample_sheet(), 4, 100, now: 89) fails Refusal.too_soon

@@ -17,6 +17,7 @@ pub type Refusal =
   | lane_taken(Text)
   | too_soon
   | nobody_on_duty
+  | all_busy
   | off_duty
   | relief_busy(BreakId)
   | overlaps(BreakId)

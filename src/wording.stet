@@ -19,6 +19,7 @@ pub fn explain(db: State, open: OpenSheet, refusal: Refusal) -> Text {
     :lane_taken(collector) => "{name_of(db, collector)} already has that lane."
     :too_soon => "That's too soon for a relief to get there."
     :nobody_on_duty => "No relief has signed up for that time, counting the walk there and back."
+    :all_busy => "Every relief on duty is covering another break then, or is too far away."
     :off_duty => "That's outside the relief's hours, counting the walk there and back."
     :relief_busy(id) =>
       "{relief_of(db, open, id)} can't make both this and {describe(db, open, id)}."
