@@ -1,0 +1,106 @@
+#!/usr/bin/env python3
+"""Fills a sheet for the largest plaza through the built server, eight calls at a time. Then it kills
+the server, and reads the sheet back."""
+import concurrent.futures, datetime, http.cookiejar, json, os, subprocess, sys, tempfile
+import time, urllib.error, urllib.request, uuid
+
+LANES, RELIEFS, CAP, SWAP = 30, 30, 4, 2
+USUAL_STARTS = {"first_rest": 120, "meal": 240, "second_rest": 375}
+ADMIN = {"email": "admin@example.com", "password": "a-password"}
+SHEET = {"day": str(datetime.date.today() + datetime.timedelta(days=3)), "shift": "morning"}
+
+URL = os.environ["URL"]
+
+browser = urllib.request.build_opener(
+    urllib.request.ProxyHandler({}), urllib.request.HTTPCookieProcessor(http.cookiejar.CookieJar())
+)
+
+
+def call(export, **arguments):
+    headers = {"content-type": "application/json", "idempotency-key": str(uuid.uuid4())}
+    request = urllib.request.Request(f"{URL}/_calls/{export}", json.dumps(arguments).encode(), headers)
+    return json.load(browser.open(request, timeout=30))
+
+
+def start_server(data):
+    settings = {"DATA": data, "SMTP": "log"}
+    settings.update(ADMIN_EMAIL=ADMIN["email"], ADMIN_PASSWORD=ADMIN["password"])
+    server = subprocess.Popen([os.environ["PROGRAM"]], env={**os.environ, **settings}, stderr=subprocess.DEVNULL)
+    for _ in range(300):
+        try:
+            browser.open(f"{URL}/healthz", timeout=5)
+            return server
+        except OSError:
+            time.sleep(0.1)
+    server.kill()
+    sys.exit("The server didn't start.")
+
+
+def hire(role, count):
+    for number in range(count):
+        call("people/invite", name=f"{role} {number}", email=f"{role}{number}@example.com", role=role)
+    return [person["id"] for person in call("people/list") if person["role"] == role]
+
+
+def set_up():
+    """Returns the collectors' ids."""
+    call("account/sign_in", **ADMIN)
+    plaza = call("plaza/show")
+    layout = {"lanes": [{"label": "", "crossing": 1}] * LANES, "swap": SWAP}
+    call("plaza/change", change={"was": plaza, "now": {**plaza, "layout": layout}})
+    call("caps/set", sheet_id=SHEET, span={"from": 60, "to": 180}, limit=CAP)
+    for relief in hire("relief", RELIEFS):
+        call("hours/sign_up", sheet_id=SHEET, relief=relief, span={"from": 0, "to": 480})
+    collectors = hire("collector", LANES)
+    for lane, collector in enumerate(collectors, 1):
+        call("lanes/take_lane", sheet_id=SHEET, collector=collector, lane=lane)
+    return collectors
+
+
+def claim(break_id):
+    """Tries the open time that's nearest to the usual one, and looks again after losing a race."""
+    for _ in range(100):
+        openings = call("breaks/openings", sheet_id=SHEET, break_id=break_id)
+        starts = [opening["start"] for opening in openings if opening.get("offer")]
+        assert starts, (break_id, {opening["reason"] for opening in openings})
+        start = min(starts, key=lambda start: abs(start - USUAL_STARTS[break_id["kind"]]))
+        try:
+            return call("breaks/book", sheet_id=SHEET, id=break_id, held=None, start=start)
+        except urllib.error.HTTPError as refusal:
+            assert refusal.code == 400, refusal.read()
+    sys.exit(f"{break_id} was never confirmed.")
+
+
+def check(breaks):
+    bookings = [shown["booking"] for shown in breaks]
+    assert len(bookings) == LANES * len(USUAL_STARTS)
+    for minute in range(60, 180):
+        assert sum(it["span"]["from"] <= minute < it["span"]["to"] for it in bookings) <= CAP
+
+    last_stops = {}
+    for booking in bookings:
+        lane, free_at = last_stops.get(booking["relief"], (0, 0))
+        assert free_at + abs(booking["lane"] - lane) + SWAP <= booking["span"]["from"], booking
+        last_stops[booking["relief"]] = (booking["lane"], booking["span"]["to"] + SWAP)
+
+
+with tempfile.TemporaryDirectory() as folder:
+    server = start_server(folder + "/data")
+    try:
+        wanted = [{"collector": who, "kind": kind} for who in set_up() for kind in USUAL_STARTS]
+        with concurrent.futures.ThreadPoolExecutor(8) as pool:
+            list(pool.map(claim, wanted))
+        breaks = call("board/show", sheet_id=SHEET)["breaks"]
+        check(breaks)
+
+        server.kill()
+        server.wait()
+        server = start_server(folder + "/data")
+        assert call("board/show", sheet_id=SHEET)["breaks"] == breaks
+
+        began = time.monotonic()
+        call("breaks/openings", sheet_id=SHEET, break_id=wanted[1])
+        print(f"On the full sheet, finding openings took {(time.monotonic() - began) * 1000:.0f} ms.")
+    finally:
+        server.kill()
+        server.wait()
