@@ -47,7 +47,6 @@ pub const step = 5
 pub data Span { from: Minute, to: Minute } where from < to, "The end has to come after the start."
 
 pub fn Span.has(self, minute: Int) -> Bool { @from <= minute < @to }
-pub fn Span.length(self) -> Int { @to - @from }
 
 // At the minute `at`, the clocks jump forward by `by` minutes, or back if that's negative.
 pub data ClockChange { at: Int, by: Int }

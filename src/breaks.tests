@@ -236,3 +236,13 @@ test "a page that's left open stops offering a time once it's too late" with tes
     expect tab.is_visible("Claim 09:20")
   })
 }
+
+test "a collector is told when their break has nowhere to move to" with test_tabs {
+  play(() => {
+    (_, ann) = (relief("Raj", span(at(10), at(10, minute: 25))), collector("Ann", 2))
+    _ = ann.book(at(10, minute: 5))
+    tab = ann.open()
+    tab.click("Move Rest 1")
+    expect tab.has_text(css(".bar"), "No other time is open for this break.")
+  })
+}

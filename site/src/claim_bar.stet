@@ -9,9 +9,14 @@ import ./picking { cost_of, label_of, picker }
 
 pub view ClaimBar(board: Board, id: BreakId, picker: picker) {
   <div class="row bar">
-    if picker.openings is not none and picker.open.is_empty() and picker.selected is none {
+    if picker.openings is not none and picker.suggestion is none and picker.selected is none {
       <p role="status">
-        "No relief can get to this lane for {id.kind.minutes} minutes. Times will show here as reliefs sign up or breaks are given back."
+        if picker.held is none {
+          "No relief can get to this lane for {id.kind.minutes} minutes. "
+        } else {
+          "No other time is open for this break. "
+        }
+        "Times will show here as reliefs sign up or breaks are given back."
       </p>
     } else if picker.selected is some(selected) {
       <TimeSelect board={board} picker={picker} selected={selected}/>

@@ -37,13 +37,12 @@ pub helper picker(board: Board, collector: Text) {
 
   // This is none while it loads.
   pub live openings = Server.breaks.openings(board.id, @id)
-  pub live open = (@openings else []).filter(it => it.offer is not none)
   pub live selected = (@openings else []).first_where(it => @start == it.start)
 
   // Of the times that waste the least walking, this is the nearest to when that break is usually
   // taken.
-  pub live suggestion = @open
-    .filter(it => @held?.booking.span.from != it.start)
+  pub live suggestion = (@openings else [])
+    .filter(it => it.offer is not none and @held?.booking.span.from != it.start)
     .min_by(
       it => (it.offer?.extra_walk else 0, (it.start - (@kind?.usual_start else 0)).abs())
     )?.start
