@@ -1,19 +1,50 @@
 # Toll Booth Break Sheet
 
-A web page and its server, written in Stet. It starts as an example in which users share a list. Its tests and `stet run --watch` need Node 22.15 or later.
+A shared sheet on which toll collectors claim their breaks. It offers a time only if a relief collector can walk to that lane, swap cash drawers and still make their other stops.
 
-    stet run --watch    # serves it at http://127.0.0.1:8081, and shows each change that you save
-    stet test           # checks the code and runs its tests
-    stet accept         # records the stored types, before the first release and after they change
-    stet release        # writes a release of the server, with the page in it, to out/
+- **Collectors** take a lane, see the open times on a grid of lanes against time, and claim, move or give back their breaks. The times that waste the least walking are highlighted, and a closed time says why.
+- **Reliefs** sign up for hours, and see their route and where to be next. They can ask to hand a break over.
+- **Supervisors** cap how many are away during the rush, reassign cover, invite people, and act for anyone who radios in.
+- **Admins** also set the plaza's lanes, crossing times and time zone. Any admin can demote or disable another.
 
-- src/ is the server. Its routes are in src/routes.stet, and its stored data is in src/state.stet. src/access.stet says who may do what.
-- site/ is the page, which starts in site/src/app.stet.
-- The .tests files are the tests. `stet test --scripts` also starts the built server, and opens its page in Chromium.
-- Anyone can join, with a code that's mailed to their address, unless share/joining.stet says otherwise. Invitations and forgotten passwords go by mail too, so nobody learns another's password. `stet run` prints the mail.
-- Admins give roles, and can demote or disable each other. Staff can invite members and disable them.
-- package.stet limits what the server and the page can access.
-- AGENTS.md has instructions for coding agents, and names the guides to read.
+NOTES.md has the rules, and the choices that we made where the spec is silent.
+
+## Starting it
+    ADMIN_EMAIL=you@example.com ADMIN_PASSWORD=a-long-password stet run --watch
+
+Sign in at http://127.0.0.1:8081, set the time zone under Plaza, and invite collectors and reliefs under People. Nobody can join uninvited. With no mail settings, each invitation's link is printed in the terminal. To try a sheet alone, invite two people and use "Act for", which works before they've accepted.
+
+`stet test` runs the tests, and `stet prove` the proofs. They need Node 22.15 or later, and `stet test --scripts` also needs Python 3.
+
+## What's proved
+Of every sheet that the server can hold (src/sheet.stet):
+- Each break has one relief, whose hours include the walk from the office, both drawer swaps and the walk back.
+- Between any two of a relief's breaks, there's time to swap, cross every lane in between and swap again. So no relief is in two booths at once.
+- No more collectors are away at any minute than a cap allows.
+- A lane has at most one collector, and no lane or collector has two breaks at once.
+- The sheet takes a break exactly when those rules allow it. If it refuses one, it's left as it was, and either way no other break changes.
+
+Of every mutation (src/state.stet):
+- Unless they're a supervisor or an admin, nobody changes a cap, or another person's lane, hours or breaks. The exception is that a relief can flag a break of theirs for handover. So a relief can't drop promised cover or pass it on.
+- Only an admin changes the plaza's settings.
+
+## What isn't
+These are checked on every change, which isn't saved if it breaks one: a break that has begun can only be canceled, and only by a supervisor; only an admin changes a sheet's layout; and the history is never rewritten.
+
+The rest is only tested:
+- Which times are offered and highlighted, and which relief is picked. A plain model that walks each route checks the times and the walking on generated sheets.
+- Everything about the clock: shifts, time zones, and leaving a relief enough notice of a new break.
+- That of two people who race for an opening one gets it, and that a claim is saved once through lost replies, crashes and restarts.
+- Who may see what, and that someone who leaves is taken off the coming sheets.
+- All that the page shows.
+
+## Where things are
+Start at src/sheet.stet and src/sheet_rules.stet. src/cover.stet finds the best relief for a break, src/state.stet has what's saved, and src/access.stet says who may do what. The files that src/routes.stet lists export what the page calls. The page is in site/src/, and its main screen is sheet_screen.stet.
+
+The page uses Stet's look, data tables, dialogs, menus, toasts and tooltips. It leaves out three parts that might have fit:
+- extra/data_table's grid, for the sheet. That has a cursor over cells, and a break is a span of time with a route drawn through it.
+- widgets/range_slider, for hours and caps. It takes plain numbers, so a screen reader would say 180 for 09:00.
+- widgets/combobox, for time zones and people. The browser's own lists already find an entry as it's typed.
 
 ## Putting it online
 Stet's pages are experimental, and `stet doc KNOWN.pages` lists their known bugs.
