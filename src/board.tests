@@ -47,6 +47,7 @@ test "a supervisor's figures add up, and a request leads to its break" {
     raj.send(Server.handovers.set_asked(morning(), Seen.of(jo.book(at(11))), true))
     sue = supervisor()
     sue.send(Server.caps.set(morning(), span(at(9), at(10)), 2))
+    sue.send(Server.caps.set(morning(), span(at(9), at(12)), 3))
     wait(15m)
 
     tab = sue.open()
@@ -55,6 +56,7 @@ test "a supervisor's figures add up, and a request leads to its break" {
       "3 of 12", "None yet in lanes 4, 7", "28 min", "For 3 breaks",
     ]
     expect tab.texts(css(".request p")) == ["Raj asks to hand over Jo's 11:00 break in lane 10."]
+    expect tab.attribute(css(".past"), "style") == "--from: 0; --to: 195;"
     tab.click("Find cover for Jo's 11:00 break")
     expect tab.is_visible("Jo, lane 10")
   })

@@ -160,6 +160,11 @@ test "the grid offers the times that a relief can reach, and highlights the leas
     expect runs(near, ".best") == ["10:20–11:30", "12:30–12:35"]
     expect runs(near, ".open") == ["09:15–09:40"]
 
+    // An earlier time is open, but the one that's suggested costs less walking.
+    expect near.is_visible("Claim 10:20") and near.is_visible("Least walking")
+    near.click("09:40, 2 min of extra walking")
+    expect near.is_visible("Claim 09:40") and not near.is_visible("Least walking")
+
     // Lane 10 is 10 minutes from Ann's, and 1 from Cy's.
     far = collector("Jo", 10).open()
     expect runs(far, ".best") == ["10:30–11:40", "12:20–12:25"]
@@ -180,6 +185,7 @@ test "a collector claims the suggested time, picks another, moves one and gives 
     tab.click("Pick a time for Meal")
     tab.click("11:30, no extra walking")
     expect tab.has_text(css(".bar"), "Raj can cover 11:30–12:00.")
+    expect tab.attribute(css(".selection"), "style") == "--from: 330; --to: 360;"
     tab.click("Claim 11:30")
 
     tab.click("Move Rest 1")

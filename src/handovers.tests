@@ -63,6 +63,16 @@ test "only a supervisor reassigns a break, and only to someone who can get there
   })
 }
 
+test "whoever would walk least for a break is the first candidate" {
+  play(() => {
+    (_, ann, jo) = (relief("Raj", span(at(9), at(11))), collector("Ann", 3), collector("Jo", 10))
+    booking = ann.book(at(10))
+    _ = (relief("Mia", span(at(9), at(11))), relief("Tom", span(at(9), at(14))), jo.book(at(12)))
+    found = supervisor().send(Server.handovers.candidates(morning(), booking.id))
+    expect found.map(it => "{it.relief.name} {it.extra_walk else -1}") == ["Tom 0", "Mia 8"]
+  })
+}
+
 test "only its own relief asks to hand a break over, whatever the caller says they saw" {
   play(() => {
     (raj, ann) = (relief("Raj", span(at(9), at(14))), collector("Ann", 3))

@@ -37,7 +37,11 @@ test "a relief's page says where to be next, and lists the whole route" with sce
     expect jo.board().breaks.map(it => it.is_handover_asked) == [false, true]
     wait(30m)
     expect tab.texts(css(".stop b")) == ["In lane 3 until 09:47", "Lane 10 by 10:58"]
-    wait(20m)
+
+    // Ann is back by now, but they're still swapping drawers.
+    wait(16m)
+    expect tab.texts(css(".stop b"))[0] == "In lane 3 until 09:47"
+    wait(4m)
     expect tab.texts(css(".stop b")) == ["Lane 10 by 10:58"]
     expect tab.texts(css(".route td"))[..9].join(" | ")
       == "Lane 3, Ann | 09:24 | 4 min | 09:30–09:45 | Done | Lane 10, Jo | 10:48 | 10 min | 11:00–11:30"
