@@ -83,6 +83,13 @@ pub fn Sheet.collector_in(self, lane: Place) -> Text? {
 
 // Puts a collector in a lane, and takes them out of any other.
 pub fn Sheet.post(edit self, collector: Str, lane: Place) {
+  claim succeeds == is_free_for(old self, collector, lane)
+  claim if fails { identical(self, old self) } else { @posts.get(collector) == lane }
+  claim identical(self, Sheet { ..old self, posts: @posts })
+  claim every other: Text {
+    other == collector or @posts.get(other) == (old @posts).get(other)
+  }
+
   if not @layout.has_lane(lane) { fail Refusal.no_such_lane }
   for other, post in @posts {
     if other != collector and post == lane { fail Refusal.lane_taken(other) }
@@ -91,12 +98,21 @@ pub fn Sheet.post(edit self, collector: Str, lane: Place) {
   @posts[collector] = lane
 }
 
-pub fn Sheet.unpost(edit self, collector: Str) { @posts.swap_remove(collector) }
+pub fn Sheet.unpost(edit self, collector: Str) {
+  claim not @posts.has(collector)
+  claim identical(self, Sheet { ..old self, posts: @posts })
+  claim every other: Text {
+    other == collector or @posts.get(other) == (old @posts).get(other)
+  }
+
+  @posts.swap_remove(collector)
+}
 
 // Confirms a break. If the collector held that one at another time, it moves.
 pub fn Sheet.book(edit self, id: BreakId, wanted: Break) {
   claim succeeds == (has_room(old self, id, wanted) and has_cover(old self, id, wanted))
   claim if fails { identical(self, old self) } else { @breaks.get(id) == wanted }
+  claim identical(self, Sheet { ..old self, breaks: @breaks })
   claim every other: BreakId {
     other == id or @breaks.get(other) == (old @breaks).get(other)
   }
@@ -106,7 +122,15 @@ pub fn Sheet.book(edit self, id: BreakId, wanted: Break) {
   @breaks[id] = wanted
 }
 
-pub fn Sheet.cancel(edit self, id: BreakId) { @breaks.swap_remove(id) }
+pub fn Sheet.cancel(edit self, id: BreakId) {
+  claim not @breaks.has(id)
+  claim identical(self, Sheet { ..old self, breaks: @breaks })
+  claim every other: BreakId {
+    other == id or @breaks.get(other) == (old @breaks).get(other)
+  }
+
+  @breaks.swap_remove(id)
+}
 
 // Fails unless the collector could be away from this lane then, whoever covered it.
 pub fn Sheet.check_room(self, id: BreakId, wanted: Break) {
@@ -149,7 +173,12 @@ pub fn Sheet.check_cover(self, id: BreakId, wanted: Break) {
 
 // Replaces a relief's hours, unless that would leave a break of theirs without cover.
 pub fn Sheet.set_hours(edit self, relief: Str, spans: List<Span>) {
-  claim if fails { identical(self, old self) } else { identical(@breaks, old @breaks) }
+  claim succeeds == keeps_promises(old self, relief, spans)
+  claim if fails { identical(self, old self) } else { @hours_of(relief) == spans }
+  claim identical(self, Sheet { ..old self, hours: @hours })
+  claim every other: Text {
+    other == relief or @hours.get(other) == (old @hours).get(other)
+  }
 
   for id, held in @breaks {
     if held.relief == relief and not fits_hours(@layout, spans, held) { fail Refusal.promised(id) }
@@ -160,7 +189,8 @@ pub fn Sheet.set_hours(edit self, relief: Str, spans: List<Span>) {
 
 // Replaces the caps, unless more breaks are already confirmed than one of them allows.
 pub fn Sheet.set_caps(edit self, caps: List<Cap>) {
-  claim identical(@breaks, old @breaks)
+  claim succeeds == is_under_caps(old @breaks, caps)
+  claim if fails { identical(self, old self) } else { identical(self, Sheet { ..old self, caps }) }
 
   for cap in caps {
     for minute in cap.span.from..cap.span.to {
@@ -173,7 +203,12 @@ pub fn Sheet.set_caps(edit self, caps: List<Cap>) {
 
 // Replaces the layout, unless a lane that's in use would go, or a break would be out of reach.
 pub fn Sheet.set_layout(edit self, layout: Layout) {
-  claim identical(@breaks, old @breaks)
+  claim succeeds == suits(old self, layout)
+  claim if fails {
+    identical(self, old self)
+  } else {
+    identical(self, Sheet { ..old self, layout })
+  }
 
   for _, lane in @posts {
     if not layout.has_lane(lane) { fail Refusal.lane_in_use(lane) }

@@ -62,6 +62,34 @@ spec fn others_away(sheet: Sheet, id: BreakId, minute: Int) -> Int {
   away_count(sheet.breaks, minute) - (if is_away { 1 } else { 0 })
 }
 
+// The sheet's other changes make the same promise: each is refused only if a rule would be broken.
+spec fn is_free_for(sheet: Sheet, collector: Str, lane: Place) -> Bool {
+  1 <= lane <= sheet.layout.lanes.size
+    and every other, post in sheet.posts { other == collector or post != lane }
+}
+
+spec fn keeps_promises(sheet: Sheet, relief: Str, spans: [Span]) -> Bool {
+  every _, held in sheet.breaks {
+    held.relief != relief or spans.any(span => is_within(sheet.layout, span, held))
+  }
+}
+
+spec fn is_under_caps(breaks: Map<BreakId, Break>, caps: [Cap]) -> Bool {
+  every cap in caps {
+    every minute in cap.span.from..cap.span.to { away_count(breaks, minute) <= cap.limit }
+  }
+}
+
+spec fn suits(sheet: Sheet, layout: Layout) -> Bool {
+  (every _, lane in sheet.posts { lane <= layout.lanes.size })
+    and (every _, held in sheet.breaks { is_reachable(layout, sheet.hours, held) })
+    and every a, first in sheet.breaks {
+      every b, second in sheet.breaks {
+        a == b or (is_walkable(layout, first, second) and take_turns(layout, a, first, b, second))
+      }
+    }
+}
+
 // The harm that the rules are there to prevent: a collector leaves a booth whose relief is still in
 // another, so that one of the two stands empty.
 pub proof fn no_relief_is_in_two_booths(sheet: Sheet, a: BreakId, b: BreakId, minute: Int) {
