@@ -7,6 +7,7 @@ import ./account { name_of }
 import ./layout { office }
 import ./open_sheet
 import ./open_sheet { OpenSheet }
+import ./sheet { are_in_order }
 import ./state { State }
 import ./wording
 
@@ -79,8 +80,19 @@ fn part_from(span: Span, minute: Int) -> Span? {
 
 // Spans that touch become one, so that the relief needn't go back to the office between them.
 fn joined(spans: [Span], added: Span) -> List<Span> {
+  proved require are_in_order(spans)
+  claim are_in_order(result)
+  claim every minute: Int {
+    is_on(result, minute) == (is_on(spans, minute) or added.has(minute))
+  }
+
   var apart = List<Span>(), whole = added
-  for span in spans {
+  for at, span in spans {
+    invariant are_in_order(apart) and come_before(apart, spans[at..])
+    invariant whole.from <= added.from and added.to <= whole.to
+    invariant whole.to == added.to or come_before([whole], spans[at..])
+    invariant every kept in apart { kept.to < whole.from or whole.to < kept.from }
+
     if span.to < added.from or added.to < span.from {
       apart.push(span)
     } else {
@@ -93,8 +105,16 @@ fn joined(spans: [Span], added: Span) -> List<Span> {
 }
 
 fn without(spans: [Span], removed: Span) -> List<Span> {
+  proved require are_in_order(spans)
+  claim are_in_order(result)
+  claim every minute: Int {
+    is_on(result, minute) == (is_on(spans, minute) and not removed.has(minute))
+  }
+
   var left = List<Span>()
-  for span in spans {
+  for at, span in spans {
+    invariant are_in_order(left) and come_before(left, spans[at..])
+
     if span.from < removed.from {
       left.push(Span { from: span.from, to: min(span.to, removed.from) })
     }
@@ -103,4 +123,14 @@ fn without(spans: [Span], removed: Span) -> List<Span> {
   }
 
   left
+}
+
+spec fn is_on(spans: [Span], minute: Int) -> Bool {
+  any span in spans { span.from <= minute < span.to }
+}
+
+spec fn come_before(earlier: [Span], later: [Span]) -> Bool {
+  every first in earlier {
+    every second in later { first.to < second.from }
+  }
 }

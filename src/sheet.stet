@@ -41,6 +41,8 @@ pub type Sheet {
     every b, second in @posts { a == b or first != second }
   }
   // allow(slow-guard): A sheet is small.
+  claim every _, spans in @hours { are_in_order(spans) }
+  // allow(slow-guard): A sheet is small.
   claim every _, held in @breaks { is_reachable(@layout, @hours, held) }
   // allow(slow-guard): A sheet is small.
   claim every a, first in @breaks {
@@ -69,7 +71,11 @@ pub fn Break.release(self, layout: Layout) -> Int { @span.to + layout.swap }
 // A break begins with its first drawer swap.
 pub fn Break.has_begun(self, layout: Layout, now: Int) -> Bool { @arrival(layout) <= now }
 
-pub fn Sheet.hours_of(self, relief: Str) -> List<Span> { @hours.get(relief) else [] }
+pub fn Sheet.hours_of(self, relief: Str) -> List<Span> {
+  claim are_in_order(result)
+
+  @hours.get(relief) else []
+}
 
 pub fn Sheet.away_at(self, minute: Int) -> Int {
   claim result == away_count(@breaks, minute)
@@ -173,6 +179,7 @@ pub fn Sheet.check_cover(self, id: BreakId, wanted: Break) {
 
 // Replaces a relief's hours, unless that would leave a break of theirs without cover.
 pub fn Sheet.set_hours(edit self, relief: Str, spans: List<Span>) {
+  proved require are_in_order(spans)
   claim succeeds == keeps_promises(old self, relief, spans)
   claim if fails { identical(self, old self) } else { @hours_of(relief) == spans }
   claim identical(self, Sheet { ..old self, hours: @hours })

@@ -2,6 +2,13 @@
 // these. Its code doesn't call them, so that one slip can't change both.
 part of sheet
 
+// A relief's spans of hours are earliest first, and don't even touch.
+pub fn are_in_order(spans: [Span]) -> Bool {
+  every later in 0..spans.size {
+    every earlier in 0..later { spans[earlier].to < spans[later].from }
+  }
+}
+
 // The lane exists, and the whole trip is within hours that the relief signed up for.
 fn is_reachable(layout: Layout, hours: Map<Text, List<Span>>, held: Break) -> Bool {
   1 <= held.lane <= layout.lanes.size
@@ -95,5 +102,13 @@ spec fn suits(sheet: Sheet, layout: Layout) -> Bool {
 pub proof fn no_relief_is_in_two_booths(sheet: Sheet, a: BreakId, b: BreakId, minute: Int) {
   claim if a != b and sheet.breaks.get(a) is some(first) and sheet.breaks.get(b) is some(second) {
     first.relief != second.relief or not (first.span.has(minute) and second.span.has(minute))
+  }
+}
+
+// Routes and offers find a break's span of hours by its start, so only one span may hold that.
+pub proof fn no_hours_overlap(sheet: Sheet, relief: Str, i: Int, j: Int, minute: Int) {
+  spans = sheet.hours_of(relief)
+  claim if i != j and spans.get(i) is some(first) and spans.get(j) is some(second) {
+    not (first.has(minute) and second.has(minute))
   }
 }
