@@ -30,7 +30,7 @@
 - Nobody joins by themselves. A supervisor or an admin invites them.
 - Breaks start on a five-minute mark, and are claimed up to 14 days ahead. A sheet can't be changed once its shift has ended.
 - The sheet picks the relief for whom a break adds the least walking. A tie goes to the one who has fewer breaks to cover.
-- A relief who is between breaks right now could be anywhere, so a new break has to leave them time to walk from the farthest point of the plaza.
+- A relief who is between breaks right now could be anywhere, so a new break has to leave them time to walk from the farthest point of the plaza. That includes a gap in their hours. Only before their first hours of the shift are they taken to be at the office.
 - Coming breaks follow a collector to a new lane, with the same relief where possible. If one can't be covered there, the move is refused. Leaving a lane gives them back.
 - A relief who wants out of a break asks to hand it over. It stays theirs until a supervisor reassigns or cancels it, and the supervisor may decline.
 - A shift has up to eight caps. Where they overlap, the lowest applies.

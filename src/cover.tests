@@ -50,6 +50,21 @@ test "a relief who is still in the next booth needs no such notice" {
   expect offer_at(sample_sheet(), 4, 80, now: 77) fails Refusal.too_soon
 }
 
+test "a short gap in a relief's hours doesn't put them back at the office" {
+  // Raj may have been waiting in lane 10 when he withdrew from these five minutes.
+  var sheet = sample_sheet()
+  sheet.set_hours("raj", [span(0, 100), span(105, 240)])
+  expect offer_at(sheet, 1, 110, now: 100) fails Refusal.too_soon
+  expect offer_at(sheet, 1, 115, now: 100).relief == "raj"
+}
+
+test "a relief whose hours haven't begun sets out from the office" {
+  var sheet = sample_sheet()
+  sheet.set_hours("zoe", [span(105, 240)])
+  expect offer_at(sheet, 1, 110, now: 104).relief == "zoe"
+  expect offer_at(sheet, 1, 110, now: 105) fails Refusal.too_soon
+}
+
 // ## Against a plain model
 
 type Wish { collector: Int, lane: Int, column: Int }

@@ -45,13 +45,13 @@ fn away_count(breaks: Map<BreakId, Break>, minute: Int) -> Int {
 
 // The rules would all hold if every break were refused. So `book` claims to accept each one that
 // has both room and cover.
-spec fn has_room(sheet: Sheet, id: BreakId, wanted: Break) -> Bool {
+pub spec fn has_room(sheet: Sheet, id: BreakId, wanted: Break) -> Bool {
   has_room_under_caps(sheet, id, wanted.span) and every other, held in sheet.breaks {
     other == id or take_turns(sheet.layout, other, held, id, wanted)
   }
 }
 
-spec fn has_cover(sheet: Sheet, id: BreakId, wanted: Break) -> Bool {
+pub spec fn has_cover(sheet: Sheet, id: BreakId, wanted: Break) -> Bool {
   is_reachable(sheet.layout, sheet.hours, wanted)
     and every other, held in sheet.breaks { other == id or is_walkable(sheet.layout, held, wanted) }
 }

@@ -1,0 +1,53 @@
+// Whether a relief can still get to a new break from wherever they are right now. Claims and rules
+// are made of this. The code that offers times doesn't call it, so that one slip can't change both.
+import ../share/allowance { BreakId }
+import ./layout { office, Place }
+import ./sheet { Break, has_cover, Sheet }
+
+// A relief sets out from the office when their first hours begin, and from a booth when a break
+// there is over. At any other time they could be anywhere. Part of the minute `now` has passed.
+pub fn has_lead_time(sheet: Sheet, id: BreakId, wanted: Break, now: Int) -> Bool {
+  layout = sheet.layout
+  is_yet_to_start = sheet.hours_of(wanted.relief).all(span => now < span.from)
+  has_earlier_stop = any other, held in sheet.breaks {
+    other != id
+      and held.relief == wanted.relief
+      and held.span.from < wanted.span.from
+      and now < held.span.to + layout.swap
+  }
+
+  is_yet_to_start or has_earlier_stop or every place in 0..=layout.lanes.size {
+    now + layout.walk(place, wanted.lane) + layout.swap < wanted.span.from
+  }
+}
+
+// The harm that lead time is there to prevent: a collector waits for a relief who was too far off
+// when the break was confirmed. `place` is where that relief really is as the minute `now` ends.
+pub proof fn no_relief_is_caught_out(
+  sheet: Sheet,
+  id: BreakId,
+  wanted: Break,
+  now: Int,
+  place: Place,
+) {
+  require place <= sheet.layout.lanes.size
+  require is_on_course(sheet, wanted.relief, place, now)
+  claim if has_cover(sheet, id, wanted) and has_lead_time(sheet, id, wanted, now) {
+    is_in_time(sheet, place, now, wanted)
+  }
+}
+
+// They begin at the office, stay in a booth until its break is over, and otherwise go wherever
+// they like that doesn't make them late for a break that they already have.
+spec fn is_on_course(sheet: Sheet, relief: Str, place: Place, now: Int) -> Bool {
+  (place == office or any span in sheet.hours_of(relief) { span.from <= now })
+    and every _, held in sheet.breaks {
+      if held.relief == relief and now < held.span.to + sheet.layout.swap {
+        place == held.lane or is_in_time(sheet, place, now, held)
+      }
+    }
+}
+
+spec fn is_in_time(sheet: Sheet, place: Place, now: Int, held: Break) -> Bool {
+  now + 1 + sheet.layout.walk(place, held.lane) + sheet.layout.swap <= held.span.from
+}
