@@ -64,56 +64,3 @@ test "a relief whose hours haven't begun sets out from the office" {
   expect offer_at(sheet, 1, 110, now: 104).relief == "zoe"
   expect offer_at(sheet, 1, 110, now: 105) fails Refusal.too_soon
 }
-
-// ## Against a plain model
-
-type Wish { collector: Int, lane: Int, column: Int }
-  where 0 <= collector <= 7, 1 <= lane <= 10, 0 <= column <= 40
-
-// Walks a relief through their breaks a lane at a time, with no help from the code under test.
-// Returns the minutes that they walk, or none if they'd be late for anything.
-fn walk_through(hours: Span, breaks: [Break]) -> Int? {
-  crossings = [2, 1, 1, 1, 1, 4, 1, 1, 1, 1]
-  var clock: Int = hours.from, place = 0, walked = 0
-  for held in breaks.sorted_by(held => held.span.from) {
-    for lane in min(place, held.lane)..max(place, held.lane) {
-      clock += crossings[lane]
-      walked += crossings[lane]
-    }
-
-    if clock + 2 > held.span.from { return none }
-    (clock, place) = (held.span.to + 2, held.lane)
-  }
-
-  back = crossings[..place].sum()
-  if clock + back > hours.to { none } else { walked + back }
-}
-
-fn least_extra_walk(sheet: Sheet, id: BreakId, lane: Place, time: Span) -> Int? {
-  costs = sheet.hours.filter_map((relief, spans) => {
-    others = sheet.breaks.filter((other, held) => other != id and held.relief == relief).values()
-    with_it = try walk_through(spans[0], others + [Break { lane, span: time, relief }])
-    with_it - (try walk_through(spans[0], others))
-  })
-
-  costs.min()
-}
-
-test "a time is offered exactly when someone could walk to it, at the least cost" (
-  wishes: List<Wish>,
-) {
-  var sheet = Sheet(layout.usual_layout())
-  sheet.set_hours("raj", [span(0, 200)])
-  sheet.set_hours("mia", [span(45, 240)])
-  for wish in wishes {
-    (id, time) = (rest_of("{wish.collector}"), span(wish.column * 5, wish.column * 5 + 15))
-    expected = least_extra_walk(sheet, id, wish.lane, time)
-    found = best_offer(sheet, id, wish.lane, time, long_before) catch refusal {
-      expect expected is none or refusal is :overlaps(_)
-      continue
-    }
-
-    expect expected == found.extra_walk
-    sheet.book(id, Break { lane: wish.lane, span: time, relief: found.relief })
-  }
-}

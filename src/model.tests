@@ -1,0 +1,165 @@
+// A slow, plain model of a sheet, written from NOTES.md. It walks each route a lane at a time,
+// counts heads a minute at a time, and calls none of the code that it checks.
+import random { Rng }
+import ../share/allowance { BreakId, BreakKind, Cap }
+import ../share/shifts { Span }
+import ./cover
+import ./cover { Offer }
+import ./layout { Lane, Layout }
+import ./rounds
+import ./sheet { Break, Sheet, span }
+
+const shift_length = 240
+const reliefs: List<Text> = ["mia", "raj", "zoe"]
+
+data Model {
+  layout: Layout,
+  hours: Map<Text, List<Span>> = Map(),
+  caps: List<Cap> = [],
+  breaks: Map<BreakId, Break> = Map(),
+}
+
+fn Model.minutes_between(self, a: Int, b: Int) -> Int {
+  var minutes = 0
+  for lane in min(a, b)..max(a, b) { minutes += @layout.lanes[lane].crossing }
+  minutes
+}
+
+// Returns the minutes that a relief walks in the shift, or none if they'd be late for anything.
+fn Model.walking(self, relief: Str) -> Int? {
+  var left = @breaks.values().filter(held => held.relief == relief), walked = 0
+  left.sort_by(held => held.span.from)
+  for hours in @hours[relief] {
+    var clock: Int = hours.from, place = 0
+    while left.size > 0 and left[0].span.from < hours.to {
+      held = left.remove(0)
+      walk = @minutes_between(place, held.lane)
+      if clock + walk + @layout.swap > held.span.from { return none }
+      (clock, place, walked) = (held.span.to + @layout.swap, held.lane, walked + walk)
+    }
+
+    if clock + @minutes_between(place, 0) > hours.to { return none }
+    walked += @minutes_between(place, 0)
+  }
+
+  if left.is_empty() { walked } else { none }
+}
+
+fn Model.is_in_booth(self, held: Break, minute: Int) -> Bool {
+  held.span.from - @layout.swap <= minute < held.span.to + @layout.swap
+}
+
+fn Model.has_room(self, collector: Str, wanted: Break) -> Bool {
+  for minute in wanted.span.from - @layout.swap..wanted.span.to + @layout.swap {
+    var away = 0
+    for id, held in @breaks {
+      is_shared = id.collector == collector or held.lane == wanted.lane
+      if is_shared and @is_in_booth(held, minute) { return false }
+      if held.span.from <= minute < held.span.to { away += 1 }
+    }
+
+    is_full = @caps.any(cap => cap.span.from <= minute < cap.span.to and away >= cap.limit)
+    if is_full and wanted.span.from <= minute < wanted.span.to { return false }
+  }
+
+  true
+}
+
+// Whether the relief is somewhere on the plaza from which they'd be late, for all that we know.
+fn Model.may_be_caught_out(self, wanted: Break, now: Int) -> Bool {
+  own = @breaks.values().filter(held => held.relief == wanted.relief)
+  for minute in now..wanted.span.from {
+    if own.any(held => @is_in_booth(held, minute)) { return false }
+  }
+
+  if not @hours[wanted.relief].any(hours => hours.from <= now) { return false }
+  for place in 0..=@layout.lanes.size {
+    arrives = now + 1 + @minutes_between(place, wanted.lane)
+    if arrives + @layout.swap > wanted.span.from { return true }
+  }
+
+  false
+}
+
+fn Model.best_offer(self, id: BreakId, lane: Int, time: Span, now: Int) -> Offer? {
+  var without_it = copy self, ranked = List<(Int, Int, Text)>()
+  without_it.breaks.swap_remove(id)
+  if not without_it.has_room(id.collector, Break { lane, span: time, relief: "" }) { return none }
+
+  for relief in reliefs {
+    var with_it = copy without_it
+    with_it.breaks[id] = Break { lane, span: time, relief }
+    walked = with_it.walking(relief) else continue
+    if without_it.may_be_caught_out(with_it.breaks[id], now) { continue }
+    extra_walk = walked - (without_it.walking(relief) else never)
+    ranked.push((extra_walk, without_it.breaks.values().count(it => it.relief == relief), relief))
+  }
+
+  (extra_walk, _, relief) = try ranked.min()
+  Offer { relief, extra_walk }
+}
+
+// Half of these have short crossings, since little fits on the others.
+pub fn any_layout(edit rng: Rng) -> Layout {
+  var lanes = List<Lane>()
+  longest = if rng.chance(0.5) { 2 } else { 15 }
+  for _ in 0..1 + rng.below(6) { lanes.push(Lane { crossing: 1 + rng.below(longest) }) }
+  Layout { lanes, swap: 1 + rng.below(if longest == 2 { 3 } else { 10 }) }
+}
+
+// There are up to three spans, and a gap between them can be as short as a minute.
+fn any_hours(edit rng: Rng) -> List<Span> {
+  var spans = List<Span>(), from = rng.below(60)
+  for _ in 0..rng.below(4) {
+    to = min(from + 20 + rng.below(200), shift_length)
+    if from < to { spans.push(span(from, to)) }
+    from = to + 1 + rng.below(20)
+  }
+
+  spans
+}
+
+fn any_model(edit rng: Rng) -> Model {
+  var model = Model { layout: any_layout(edit rng) }
+  for relief in reliefs { model.hours[relief] = any_hours(edit rng) }
+  for _ in 0..rng.below(3) {
+    from = rng.below(shift_length)
+    model.caps.push(Cap { span: span(from, from + 1 + rng.below(90)), limit: rng.below(3) })
+  }
+
+  model
+}
+
+// Each round lets some time pass, compares every time for one break, and books one that's open.
+test "the times offered, their reliefs and their walking are the model's" (seed: u32) {
+  set_time_limit(2m)
+  var rng = random.new(seed)
+  var model = any_model(edit rng), sheet = Sheet(model.layout), now = -20
+  for relief, spans in model.hours { sheet.set_hours(relief, spans) }
+  sheet.set_caps(model.caps)
+
+  for _ in 0..16 {
+    now += rng.below(20)
+    id = BreakId { collector: "{rng.below(5)}", kind: BreakKind.all[rng.below(3)] }
+    lane = 1 + rng.below(model.layout.lanes.size)
+    var open = List<Break>()
+    for start in 0..=shift_length - id.kind.minutes by 5 {
+      time = span(start, start + id.kind.minutes)
+      found: Offer? = some(cover.best_offer(sheet, id, lane, time, now)) catch _ { none }
+      expect found == model.best_offer(id, lane, time, now)
+      if found is some(offer) { open.push(Break { lane, span: time, relief: offer.relief }) }
+    }
+
+    if rng.choice(open) is some(wanted) {
+      sheet.book(id, wanted)
+      model.breaks[id] = wanted
+    } else {
+      sheet.cancel(id)
+      model.breaks.swap_remove(id)
+    }
+
+    for relief in reliefs {
+      expect model.walking(relief) == rounds.walking(sheet, relief)
+    }
+  }
+}
