@@ -117,7 +117,7 @@ fn breaks_of(db: State, open: OpenSheet) -> List<BoardBreak> {
   shown.sorted_by(it => (it.booking.span.from, it.booking.lane))
 }
 
-fn progress_of(open: OpenSheet, held: Break) -> Progress {
+pub fn progress_of(open: OpenSheet, held: Break) -> Progress {
   (layout, now) = (open.sheet.layout, open.time.now)
   if held.release(layout) <= now { return :over }
   if held.has_begun(layout, now) { :under_way } else { :ahead }

@@ -31,6 +31,15 @@ pub fn Layout.walk(self, from: Place, to: Place) -> Int {
   (@distance_from_office(to) - @distance_from_office(from)).abs()
 }
 
+// Whether a swap takes just as long as in the other layout, and no crossing takes longer.
+pub fn Layout.is_as_quick_as(self, other: Layout) -> Bool {
+  for i in 0..min(@lanes.size, other.lanes.size) {
+    if @lanes[i].crossing > other.lanes[i].crossing { return false }
+  }
+
+  @swap == other.swap
+}
+
 fn Layout.distance_from_office(self, place: Place) -> Int {
   @lanes[..min(place, @lanes.size)].sum(crossing_of)
 }

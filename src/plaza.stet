@@ -4,8 +4,11 @@ import tzdata
 import server/backend { Tx, User }
 import ../share/shifts { SheetId }
 import ./access
+import ./board { progress_of }
+import ./cover
 import ./layout { Layout }
 import ./open_sheet
+import ./open_sheet { OpenSheet }
 import ./state { Plaza, PlazaName, State }
 import ./wording
 
@@ -34,12 +37,28 @@ export mutation change(user: User, edit db: State, edit tx: Tx, change: Edit<Det
 // Gives a sheet the plaza's layout. A shift that's under way keeps its own if the new one doesn't
 // fit, since the breaks that are in the way may already have been taken.
 fn lay_out(edit db: State, edit tx: Tx, id: SheetId) {
-  var open = open_sheet.to_read(db, id, tx.now)
+  was = open_sheet.to_read(db, id, tx.now)
+  var open = copy was
   open.sheet.set_layout(db.plaza.layout) catch refusal {
     if open.time.stage() is :under_way { return }
     reason = wording.explain(db, open, refusal)
     fail calls.invalid("{wording.shift_name(id)}: {reason} Change that sheet first.")
   }
 
+  if comes_too_late(was, open) { return }
   open.save(edit db, edit tx, "The plaza's layout was changed.")
+}
+
+// A layout can fit the plan and still come too late for a shift that's under way. A relief may
+// already have had to set out, or a drawer swap may now begin or end on the other side of the
+// present minute.
+fn comes_too_late(was: OpenSheet, open: OpenSheet) -> Bool {
+  if open.sheet.layout.is_as_quick_as(was.sheet.layout) { return false }
+  for id, held in open.sheet.breaks {
+    if progress_of(open, held) != progress_of(was, held) { return true }
+    if open.has_begun(id) { continue }
+    cover.check_lead_time(open.sheet, id, held, open.time.now) catch _ { return true }
+  }
+
+  false
 }

@@ -1,9 +1,10 @@
 import calls { Seen }
 import test_tabs { css, open_blank_tab }
-import server/scenarios { TestClient }
+import server/scenarios { TestClient, wait }
 import ./account { sign_in_by_form, signed_in }
 import ./calendar { sheet_of }
 import ./crew { at, collector, relief }
+import ./layout { Lane }
 import ./main { play }
 import ./people { invited }
 import ./sheet { span }
@@ -65,8 +66,13 @@ test "a longer crossing applies to sheets that are in use, but never strands a b
     _ = ann.send(Server.breaks.book(tomorrow, rest, Seen.of(none), at(9, minute: 15)))
     _ = ann.book(at(9, minute: 15))
 
+    change_plaza(admin, plaza => { plaza.layout.lanes[0].crossing = 10 })
+    expect ann.board().rounds[0].walking == 24
+
+    // Today, Raj would have had to set out at 09:00 sharp, which has just passed.
     change_plaza(admin, plaza => { plaza.layout.lanes[0].crossing = 11 })
-    expect ann.board().rounds[0].walking == 26
+    expect ann.board().rounds[0].walking == 24
+    expect ann.send(Server.board.show(tomorrow)).rounds[0].walking == 26
     expect change_plaza(admin, plaza => { plaza.layout.lanes[0].crossing = 12 }) fails e
       and e.message
         == "Morning of 2027-03-02: Raj could no longer make Ann's 09:15 break in lane 3. Change that sheet first."
@@ -77,6 +83,38 @@ test "a longer crossing applies to sheets that are in use, but never strands a b
     change_plaza(admin, plaza => { plaza.layout.lanes[0].crossing = 12 })
     expect ann.send(Server.board.show(tomorrow)).lanes[0].crossing == 12
     expect ann.open().is_visible("This shift keeps the layout that its breaks were planned for.")
+  })
+}
+
+test "a shift keeps its layout if a relief would already have had to set out" with scenarios {
+  play(() => {
+    (_, jo, admin) = (relief("Raj", span(at(9), at(14))), collector("Jo", 10), signed_in("admin"))
+    _ = jo.book(at(10))
+    wait(44m)
+
+    // Raj is only now leaving the office, so no crossing has a minute to spare.
+    change_plaza(admin, plaza => { plaza.layout.lanes[5].crossing = 5 })
+    expect jo.board().has_old_layout
+
+    change_plaza(admin, plaza => {
+      plaza.layout.lanes[5].crossing = 3
+      plaza.layout.lanes.push(Lane { label: "Trucks" })
+    })
+
+    expect not jo.board().has_old_layout
+  })
+}
+
+test "a new time for the drawer swap doesn't begin a break, or undo its beginning" with scenarios {
+  play(() => {
+    (_, ann, admin) = (relief("Raj", span(at(9), at(14))), collector("Ann", 3), signed_in("admin"))
+    _ = ann.book(at(10))
+
+    // The swaps are from 09:58 to 10:00, and from 10:15 to 10:17.
+    (minutes, swap) = each((57, 3), (58, 1), (76, 1), (77, 3))
+    wait(1m * minutes)
+    change_plaza(admin, plaza => { plaza.layout.swap = swap })
+    expect ann.board().swap == 2
   })
 }
 

@@ -1,0 +1,141 @@
+// Plays the rest of a morning against the real server, with everyone changing their minds. The
+// reliefs walk the plaza a minute at a time, and stray as far as the sheet lets them.
+import calls { Seen }
+import random { Rng }
+import server/scenarios { TestClient, wait }
+import ../share/allowance { BreakKind }
+import ./account { signed_in }
+import ./board { Board, Booking }
+import ./breaks
+import ./caps
+import ./crew { at, collector, morning, relief, supervisor, Worker }
+import ./handovers
+import ./hours
+import ./lanes
+import ./main { play }
+import ./people
+import ./plaza { change_plaza }
+import ./sheet { span }
+
+with scenarios
+
+data Crew { collectors: List<Worker>, reliefs: List<Worker>, supervisor: Worker, admin: TestClient }
+
+// Places are in minutes from the office. `errand` is where they'd go if they were free to.
+data Walker { relief: Text, place: Int = 0, errand: Int = 0 }
+
+fn place_of(board: Board, lane: Int) -> Int { board.lanes[..lane].sum(it => it.crossing) }
+
+// Takes the step that ends as the next minute begins.
+fn Walker.walk(edit self, board: Board, minute: Int, edit rng: Rng) {
+  if rng.chance(0.1) { @errand = place_of(board, rng.below(board.lanes.size + 1)) }
+  hours = board.rounds.first_where(round => round.relief.id == @relief)?.hours else []
+  goal = if hours.any(it => it.from < minute) { @errand } else { 0 }
+  var next = @place + (goal - @place).clamp(-1, 1)
+
+  stop = board.breaks.first_where(
+    it => it.booking.relief == @relief and minute < it.booking.span.to + board.swap
+  )
+
+  if stop?.booking is some(booking) {
+    (booth, spare) = (place_of(board, booking.lane), booking.span.from - board.swap - minute)
+    expect (booth - @place).abs() <= max(spare, 0)
+    if (booth - next).abs() >= spare { next = @place + (booth - @place).clamp(-1, 1) }
+  }
+
+  @place = next
+}
+
+// When the crossings change, they're still just past the same booth.
+fn Walker.follow_layout(edit self, was: Board, now: Board) {
+  passed = was.lanes.count(lane => place_of(was, lane.number) <= @place)
+  beyond = min(@place - place_of(was, passed), now.lanes.get(passed)?.crossing else 0)
+  @place = place_of(now, passed) + beyond
+  @errand = min(@errand, place_of(now, now.lanes.size))
+}
+
+// Whatever is offered has to be accepted. The earliest times are the ones most likely to be missed.
+fn claim_a_break(ann: Worker, edit rng: Rng) {
+  kind = BreakKind.all[rng.below(3)]
+  if ann.board().breaks.any(it => it.booking.id == ann.own(kind) and it.progress != :ahead) {
+    return
+  }
+
+  open =
+    ann.send(Server.breaks.openings(morning(), ann.own(kind))).filter(it => it.offer is not none)
+  opening = open.get(rng.below(3)) else return
+  expect opening.offer?.relief == ann.send(ann.claiming(opening.start, kind: kind))
+}
+
+fn Crew.change_something(self, board: Board, edit rng: Rng) {
+  (ann, raj) = (rng.choice(@collectors) else never, rng.choice(@reliefs) else never)
+  (sue, from) = (@supervisor, board.now + rng.below(10))
+  soon = span(from, from + 1 + rng.below(20))
+  seen = rng.choice(board.breaks.filter(it => it.progress != :over)).map(it => Seen.of(it.booking))
+  match rng.below(10) {
+    0 => ann.send(Server.lanes.take_lane(morning(), ann.id, 1 + rng.below(10)))
+    1 => raj.send(Server.hours.withdraw(morning(), raj.id, soon))
+    2 => raj.send(Server.hours.sign_up(morning(), raj.id, span(from, at(14))))
+    3 => sue.send(Server.caps.set(morning(), soon, rng.below(3)))
+    4 => sue.send(Server.breaks.cancel(morning(), seen else return))
+    5 | 6 => sue.send(Server.handovers.reassign(morning(), seen else return, raj.id))
+    7 => {
+      swap = 1 + rng.below(10)
+      change_plaza(@admin, plaza => { plaza.layout.swap = swap })
+    }
+    else => {
+      (lane, crossing) = (rng.below(10), [1, 1, 2, 9][rng.below(4)])
+      change_plaza(@admin, plaza => { plaza.layout.lanes[lane].crossing = crossing })
+    }
+  }
+}
+
+fn expect_nothing_undone(was: Board, now: Board) {
+  for earlier in was.breaks {
+    later = now.breaks.first_where(it => it.booking.id == earlier.booking.id) else continue
+    expect later.progress == earlier.progress
+    expect later.progress is :ahead or later.booking == earlier.booking
+  }
+}
+
+test "however the sheet is changed, each relief is in the booth from one swap to the other" (
+  seed: u32,
+) {
+  set_time_limit(5m)
+  play(() => {
+    var rng = random.new(seed)
+    crew = Crew {
+      collectors: [1, 3, 4, 6, 9, 10].map(lane => collector("C{lane}", lane)),
+      reliefs: [0, 20].map(late => relief("R{late}", span(at(9) + late, at(14)))),
+      supervisor: supervisor(),
+      admin: signed_in("admin"),
+    }
+
+    var walkers = crew.reliefs.map(it => Walker { relief: it.id }), minute = at(9)
+    var board = crew.supervisor.board()
+    while minute < at(12) {
+      for _ in 0..1 + rng.below(5) {
+        wait(1m)
+        minute += 1
+        for edit walker in walkers { walker.walk(board, minute, edit rng) }
+      }
+
+      was = crew.supervisor.board()
+      expect was.now == minute
+      if rng.chance(0.4) {
+        claim_a_break(rng.choice(crew.collectors) else never, edit rng)
+      } else {
+        crew.change_something(was, edit rng) catch refusal {
+          expect refusal.kind is :invalid
+          expect crew.supervisor.board() == was
+        }
+      }
+
+      board = crew.supervisor.board()
+      expect_nothing_undone(was, board)
+      for edit walker in walkers { walker.follow_layout(was, board) }
+    }
+
+    expect board.breaks.any(it => it.progress is :over)
+  })
+}
