@@ -13,7 +13,6 @@ import ./handovers
 import ./hours
 import ./lanes
 import ./main { play }
-import ./people
 import ./plaza { change_plaza }
 import ./sheet { span }
 

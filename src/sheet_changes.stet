@@ -1,5 +1,6 @@
 // Tests of how a sheet has changed, for `State.rules`. A sheet is none until it's first saved.
 import ../share/allowance { BreakId }
+import ./lead_time { has_lead_time }
 import ./sheet { Break, Sheet }
 
 pub fn keeps_others_lanes(person: Str, was: Sheet?, now: Sheet?) -> Bool {
@@ -31,6 +32,40 @@ pub fn keeps_begun_breaks(minute: Int, was: Sheet?, now: Sheet?, may_cancel: Boo
       or after.get(id) == held
       or (may_cancel and not after.has(id))
   })
+}
+
+// Only a break whose time is new is tested, so that a later release can change how long one lasts.
+pub fn has_proper_times(shift_length: Int, was: Sheet?, now: Sheet?) -> Bool {
+  before = breaks_of(was)
+  breaks_of(now).all((id, held) => {
+    (from, to) = (held.span.from, held.span.to)
+    before.get(id)?.span == held.span
+      or (to - from == id.kind.minutes and from % 5 == 0 and to <= shift_length)
+  })
+}
+
+// The two can only part if the break or its collector has moved.
+pub fn keeps_breaks_with_collectors(minute: Int, was: Sheet?, now: Sheet?) -> Bool {
+  (before, posts_before) = (breaks_of(was), was?.posts else Map())
+  after = now else return true
+  after.breaks.all((id, held) => {
+    post = after.posts.get(id.collector)
+    post == held.lane
+      or held.span.from - after.layout.swap <= minute
+      or (before.get(id)?.lane == held.lane and posts_before.get(id.collector) == post)
+  })
+}
+
+pub fn leaves_lead_time(minute: Int, was: Sheet?, now: Sheet?) -> Bool {
+  (before, after) = (breaks_of(was), now else return true)
+  after.breaks.all((id, held) => {
+    (before.get(id) is some(earlier) and is_same_stop(earlier, held))
+      or has_lead_time(after, id, held, minute)
+  })
+}
+
+fn is_same_stop(a: Break, b: Break) -> Bool {
+  a.lane == b.lane and a.span == b.span and a.relief == b.relief
 }
 
 fn breaks_of(sheet: Sheet?) -> Map<BreakId, Break> { sheet?.breaks else Map() }

@@ -7,11 +7,13 @@ import server/store
 import ../share/allowance { Cap }
 import ../share/shifts { SheetId, Shift }
 import ./calendar
+import ./calendar { ShiftTime }
 import ./layout { Layout }
 import ./roles { Role }
 import ./sheet { Sheet }
 import ./sheet_changes {
-  keeps_begun_breaks, keeps_others_breaks, keeps_others_hours, keeps_others_lanes,
+  has_proper_times, keeps_begun_breaks, keeps_breaks_with_collectors, leaves_lead_time,
+  keeps_others_breaks, keeps_others_hours, keeps_others_lanes,
 }
 
 // A form shows the message that follows each `where`.
@@ -56,6 +58,10 @@ pub State is store.Tables
 // The caps that a sheet begins with.
 pub fn State.caps_for(self, id: SheetId) -> List<Cap> {
   @usual_caps.get(id.kind_name())?.caps else []
+}
+
+fn State.time_of(self, key: SheetKey, now: Moment) -> ShiftTime {
+  calendar.shift_time(@plaza.zone, id_of(key), now)
 }
 
 pub const database = saved_state.Database<State>.new()
@@ -117,11 +123,36 @@ pub State is saved_state.Stored {
     tx.guard_rule("only an admin changes a sheet's layout", same_layout or is_admin)
 
     begun_stay = sheets.all_changes(before.sheets, (key, was, now) => {
-      minute = calendar.shift_time(before.plaza.zone, id_of(key), tx.now).now
-      keeps_begun_breaks(minute, was, now, may_cancel: is_supervisor)
+      keeps_begun_breaks(before.time_of(key, tx.now).now, was, now, may_cancel: is_supervisor)
     })
 
     tx.guard_rule("a break that has begun can only be canceled, by a supervisor", begun_stay)
+
+    // The next four bind supervisors and admins too.
+    only_unfinished = sheets.all_changes(before.sheets, (key, _, _) => {
+      shift = after.time_of(key, tx.now)
+      shift.now < shift.timeline.length
+    })
+
+    tx.guard_rule("a sheet whose shift has ended stays as it is", only_unfinished)
+
+    proper_times = sheets.all_changes(before.sheets, (key, was, now) => {
+      has_proper_times(after.time_of(key, tx.now).timeline.length, was, now)
+    })
+
+    tx.guard_rule("a break has its kind's length, on the grid of its shift", proper_times)
+
+    in_lane = sheets.all_changes(before.sheets, (key, was, now) => {
+      keeps_breaks_with_collectors(after.time_of(key, tx.now).now, was, now)
+    })
+
+    tx.guard_rule("a coming break is in its collector's lane", in_lane)
+
+    in_time = sheets.all_changes(before.sheets, (key, was, now) => {
+      leaves_lead_time(after.time_of(key, tx.now).now, was, now)
+    })
+
+    tx.guard_rule("a relief can get to a new break from where they are", in_time)
 
     own_name = names.all_changes(before.names, (member_id, _, _) => member_id == tx.user_id)
     tx.guard_rule("only a supervisor can set someone else's name", own_name or is_supervisor)

@@ -1,13 +1,16 @@
 // These tests break each rule in `State.rules` on purpose. The mutations never do, so nothing else
 // would notice if a rule were weakened or removed.
-import ./sheet { Break, Refusal, rest, rest_of, sample_sheet, span }
+import ../share/allowance { BreakId }
+import ./sheet { Break, meal_of, Refusal, rest, rest_of, sample_sheet, span }
 
 const today: SheetKey = (time.date(Moment.epoch()), 0)
 
-// The State begins with the sample sheet, on which Ann has lane 3 and Mia is a second relief.
+// The State begins with the sample sheet, on which Ann has lane 3, Di has lane 5 and Mia is a
+// second relief.
 fn is_allowed(user_id: Str, role: Role, minute: Int = 0, make_edit: fn(edit State)) -> Bool {
   var before = State {}, sheet = sample_sheet()
   sheet.post("ann", 3)
+  sheet.post("di", 5)
   sheet.set_hours("mia", [span(0, 240)])
   before.sheets.put(today, sheet)
   before.history.put((today.0, 0, "1"), Entry {
@@ -53,10 +56,12 @@ fn may_edit_sheet(
 
 test "collectors change only their own lane" {
   expect may_edit_sheet("bo", :collector, sheet => sheet.post("bo", 4))
+
+  // Ann's break has begun, so it needn't go with her.
   other = each("ann", "cy")
-  expect not may_edit_sheet("bo", :collector, sheet => sheet.post(other, 4))
-  expect not may_edit_sheet("bo", :collector, sheet => sheet.unpost("ann"))
-  expect may_edit_sheet("sue", :supervisor, sheet => sheet.unpost("ann"))
+  expect not may_edit_sheet("bo", :collector, minute: 60, sheet => sheet.post(other, 4))
+  expect not may_edit_sheet("bo", :collector, minute: 60, sheet => sheet.unpost("ann"))
+  expect may_edit_sheet("sue", :supervisor, minute: 60, sheet => sheet.unpost("ann"))
 }
 
 test "reliefs change only their own hours" {
@@ -68,7 +73,7 @@ test "reliefs change only their own hours" {
 test "collectors change only their own breaks" {
   expect may_edit_sheet("ann", :collector, sheet => sheet.book(rest_of("ann"), rest(3, 90)))
   expect not may_edit_sheet("bo", :collector, sheet => sheet.book(rest_of("ann"), rest(3, 90)))
-  expect not may_edit_sheet("bo", :collector, sheet => sheet.book(rest_of("cy"), rest(5, 120)))
+  expect not may_edit_sheet("bo", :collector, sheet => sheet.book(rest_of("di"), rest(5, 120)))
   expect not may_edit_sheet("raj", :relief, sheet => sheet.cancel(rest_of("ann")))
   expect may_edit_sheet("sue", :supervisor, sheet => sheet.cancel(rest_of("ann")))
 }
@@ -113,4 +118,64 @@ test "only an admin changes a sheet's layout" {
   quicker = Layout { ..layout.usual_layout(), swap: 1 }
   expect may_edit_sheet("admin", :admin, sheet => sheet.set_layout(quicker))
   expect not may_edit_sheet("sue", :supervisor, sheet => sheet.set_layout(quicker))
+}
+
+test "nobody changes a sheet, or removes it, once its shift has ended" {
+  expect may_edit_sheet("admin", :admin, minute: 479, sheet => sheet.post("bo", 4))
+  expect not may_edit_sheet("admin", :admin, minute: 480, sheet => sheet.post("bo", 4))
+  expect not is_allowed("admin", :admin, minute: 480, current => current.sheets.remove(today))
+}
+
+// Sue, the supervisor, first keeps Raj on past the shift's end, so that the sheet takes a late
+// break.
+fn may_book(user_id: Str, id: BreakId, wanted: Break, minute: Int = 0) -> Bool {
+  may_edit_sheet(
+    user_id,
+    if user_id == "sue" { :supervisor } else { :collector },
+    minute: minute,
+    sheet => {
+      if user_id == "sue" { sheet.set_hours("raj", [span(0, 600)]) }
+      sheet.book(id, wanted)
+    },
+  )
+}
+
+test "a break has its kind's length, starts on a five-minute mark and ends within the shift" {
+  user_id = each("ann", "sue")
+  meal = Break { ..rest(3, 120), span: span(120, 150) }
+  expect may_book(user_id, meal_of("ann"), meal)
+  expect not may_book(user_id, meal_of("ann"), rest(3, 120))
+  expect not may_book(user_id, rest_of("ann"), meal)
+  expect not may_book(user_id, rest_of("ann"), rest(3, 121))
+  expect may_book("sue", rest_of("ann"), rest(3, 465))
+  expect not may_book("sue", rest_of("ann"), rest(3, 470))
+}
+
+test "until it begins, a break is in its collector's lane" {
+  (user_id, role) = each(("ann", Role.collector), ("sue", Role.supervisor))
+  expect not may_book(user_id, rest_of("ann"), rest(4, 60))
+  expect not may_book("sue", rest_of("cy"), rest(4, 120))
+  expect not may_edit_sheet(user_id, role, sheet => sheet.unpost("ann"))
+  expect not may_edit_sheet(user_id, role, minute: 57, sheet => sheet.post("ann", 4))
+  expect may_edit_sheet(user_id, role, minute: 58, sheet => sheet.post("ann", 4))
+  expect may_edit_sheet(user_id, role, sheet => {
+    sheet.post("ann", 4)
+    sheet.book(rest_of("ann"), rest(4, 60))
+  })
+}
+
+test "a new break, or a new relief for one, leaves time to come from anywhere" {
+  // Lane 5 is 8 minutes from lane 10, and lane 3 is 10.
+  expect may_book("di", rest_of("di"), rest(5, 120), minute: 109)
+  expect not may_book(each("di", "sue"), rest_of("di"), rest(5, 120), minute: each(110, 200))
+  expect may_book("sue", rest_of("ann"), rest(3, 60, relief: "mia"), minute: 47)
+  expect not may_book("sue", rest_of("ann"), rest(3, 60, relief: "mia"), minute: 48)
+
+  // Asking to hand a break over sends nobody anywhere.
+  expect may_book(
+    "sue",
+    rest_of("ann"),
+    Break { ..rest(3, 60), is_handover_asked: true },
+    minute: 57,
+  )
 }
