@@ -5,6 +5,7 @@
 - **How many breaks does a collector get?** The spec doesn't say. Each gets two 15-minute rests and a 30-minute meal in a shift, in any order.
 - **What are the shifts?** Morning is 06:00 to 14:00, afternoon is 14:00 to 22:00, and night is 22:00 to 06:00, by the plaza's clock. Each has its own sheet.
 - **What if a new cap is lower than what's already confirmed?** The cap is refused, and the supervisor is told when. They move or cancel a break first, so no break disappears unnoticed.
+- **Should a new time zone be able to reopen a shift?** We took it as putting a wrong clock right, so "begun" and "ended" follow the new zone at once. A shift may reopen, a break that was over may be coming again, or one may suddenly be close. Refusing all of that could leave a busy plaza on the wrong clock for good.
 
 ## Rules that must always hold
 1. Every confirmed break has one named relief, who has signed up for that time and can get there. That counts crossing every lane in between, and a drawer swap at each end of the break.
@@ -38,5 +39,5 @@
 - Everyone can read a sheet's latest 40 changes, and who made each. If a supervisor changes your lane, hours or break, or if cover of yours is reassigned or canceled, a notice stays on your sheet until you dismiss it or that shift ends.
 - Someone who is disabled or given another role is taken off every sheet that hasn't ended. That's refused while they have promised cover.
 - A new layout applies to every sheet that hasn't ended, and is refused if it would strand a break or remove a lane that's in use. The shift that's under way keeps its old layout instead. It also does if the new one would leave a relief too little time from where they may be right now, or would change whether a break has begun or is over.
-- The plaza is on UTC until an admin sets its time zone. Changing that keeps every break at the same time on the clock.
+- The plaza is on UTC until an admin sets its time zone. Changing that keeps every break on the sheets that haven't ended at the same time on the clock. It's refused if a night's change of the clocks would move one, or if it would bring back a break whose relief has left or whose collector has left that lane.
 - A collector counts as away from the start of a break to its end. They're still in the booth during the drawer swaps.

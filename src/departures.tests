@@ -4,7 +4,9 @@ import ./account { signed_in }
 import ./calendar { sheet_of }
 import ./crew { at, collector, morning, relief, supervisor }
 import ./hours { hours_shown }
+import ./lanes
 import ./main { play }
+import ./plaza { change_plaza }
 import ./sheet { span }
 import ./people
 import ./handovers
@@ -71,5 +73,47 @@ test "withdrawing an invitation frees the lane that was kept for them" {
     sue.send(Server.lanes.take_lane(morning(), cy, 5))
     sue.send(Server.people.withdraw(cy))
     expect sue.board().lanes.all(lane => lane.collector is none)
+  })
+}
+
+test "a quicker layout gives a relief who has left no time for another break" {
+  play(() => {
+    admin = signed_in("admin")
+    change_plaza(admin, plaza => {
+      for edit lane in plaza.layout.lanes { lane.crossing = 10 }
+    })
+
+    (raj, ann, bo) = (relief("Raj", span(at(9), at(14))), collector("Ann", 6), collector("Bo", 5))
+    _ = ann.book(at(10, minute: 5))
+    wait(70m)
+    admin.send(Server.people.set_disabled(raj.id, true))
+    expect hours_shown(ann) == ["Raj 09:00–11:22"]
+
+    change_plaza(admin, plaza => {
+      for edit lane in plaza.layout.lanes { lane.crossing = 1 }
+    })
+
+    expect bo.book(at(10, minute: 30)) fails e and e.message.starts_with("No relief has signed up")
+    expect hours_shown(ann) == ["Raj 09:00–10:28"]
+  })
+}
+
+test "a time zone that puts the clock back doesn't bring back people who have left" {
+  play(() => {
+    (raj, ann, bo) = (relief("Raj", span(at(9), at(14))), collector("Ann", 3), collector("Bo", 4))
+    mia = relief("Mia", span(at(12), at(14)))
+    wait(5h)
+    admin = signed_in("admin")
+    for leaver in [raj, bo] { admin.send(Server.people.set_disabled(leaver.id, true)) }
+
+    // The morning had ended, and now has three hours to run. Mia goes on as a collector.
+    admin.send(Server.people.set_role(mia.id, :collector))
+    afternoon = sheet_of("2027-03-01", :afternoon)
+    mia.send(Server.lanes.take_lane(afternoon, mia.id, 1))
+    change_plaza(admin, plaza => { plaza.zone = "America/Sao_Paulo" })
+    expect ann.book(at(13)) fails e and e.message.starts_with("No relief has signed up")
+    expect hours_shown(ann) == ["Raj 09:00–11:00"]
+    expect ann.board().lanes.filter_map(lane => lane.collector?.name) == ["Ann"]
+    expect ann.send(Server.board.show(afternoon)).lanes[0].collector?.name == "Mia"
   })
 }

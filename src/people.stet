@@ -72,7 +72,7 @@ Invitation is backend.Change {
 // name stays, since a past sheet may show it.
 export mutation withdraw(staff: Staff, edit db: State, edit tx: Tx, id: Text) {
   members.withdraw_invitation(edit tx, id, members.as_staff(staff), database)
-  departures.take_off_sheets(edit db, edit tx, id)
+  departures.take_off_sheets(edit db, edit tx)
 }
 
 export mutation set_role(staff: Staff, edit db: State, edit tx: Tx, id: Text, role: Role) {
@@ -83,7 +83,7 @@ fn give_role(staff: Staff, edit db: State, edit tx: Tx, id: Str, role: Role) {
   if role is :supervisor | :admin { roles.check_at_least(staff.role, :admin) }
   is_new_role = tx.members.get(id)?.role != role.rank()
   members.set_role(edit tx, id, role.rank(), members.as_staff(staff), database)
-  if is_new_role { departures.take_off_sheets(edit db, edit tx, id) }
+  if is_new_role { departures.take_off_sheets(edit db, edit tx) }
 }
 
 // For someone who has left. They're signed out and can't sign in, and past sheets stay.
@@ -96,7 +96,7 @@ export mutation set_disabled(
 ) {
   if is_disabled {
     members.disable(edit tx, id, members.as_staff(staff), database)
-    departures.take_off_sheets(edit db, edit tx, id)
+    departures.take_off_sheets(edit db, edit tx)
   } else {
     members.enable(edit tx, id, members.as_staff(staff), database)
   }

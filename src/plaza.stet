@@ -4,8 +4,11 @@ import tzdata
 import server/backend { Tx, User }
 import ../share/shifts { SheetId }
 import ./access
+import ./account { name_of }
 import ./board { progress_of }
+import ./calendar
 import ./cover
+import ./departures
 import ./layout { Layout }
 import ./open_sheet
 import ./open_sheet { OpenSheet }
@@ -29,9 +32,39 @@ export mutation change(user: User, edit db: State, edit tx: Tx, change: Edit<Det
     fail calls.invalid("Choose a time zone, such as America/Chicago.", field: "zone")
   }
 
+  old_zone = copy db.plaza.zone
   db.plaza = Plaza { name, zone, layout }
-  for id in open_sheet.unfinished(db, tx.now) { lay_out(edit db, edit tx, id) }
+  for id in open_sheet.unfinished(db, tx.now) {
+    if zone != old_zone { check_new_zone(db, tx, id, old_zone) }
+    lay_out(edit db, edit tx, id)
+  }
+
+  // An earlier clock, or a shorter walk back, gives someone who has left time on a sheet again.
+  departures.take_off_sheets(edit db, edit tx)
   Details(db.plaza)
+}
+
+// A new zone moves the present minute, so a break that was over may be still to come. It may also
+// have its own nights on which the clocks change.
+fn check_new_zone(db: State, tx: Tx, id: SheetId, old_zone: Str) {
+  open = open_sheet.to_read(db, id, tx.now)
+  (was, timeline) = (calendar.shift_time(old_zone, id, tx.now).timeline, open.time.timeline)
+  for break_id, held in open.sheet.breaks {
+    if timeline.clock(held.span.from) != was.clock(held.span.from)
+        or held.span.to > timeline.length {
+      moved = "{name_of(db, break_id.collector)}'s {was.clock(held.span.from)} break"
+      problem = "The clocks change during that shift, so {moved} would move."
+      fail calls.invalid("{wording.shift_name(id)}: {problem} Change that sheet first.")
+    }
+
+    is_staffed = open.sheet.posts.get(break_id.collector) == held.lane
+      and access.works_as(tx, held.relief, :relief)
+    if not is_staffed and not open.has_begun(break_id) {
+      coming = "In that time zone, {wording.describe(db, open, break_id)} is still to come"
+      problem = "{coming}, but its collector or its relief has moved on."
+      fail calls.invalid("{wording.shift_name(id)}: {problem} Try again once it has begun there.")
+    }
+  }
 }
 
 // Gives a sheet the plaza's layout. A shift that's under way keeps its own if the new one doesn't

@@ -3,9 +3,10 @@ import test_tabs { css, open_blank_tab }
 import server/scenarios { TestClient, wait }
 import ./account { sign_in_by_form, signed_in }
 import ./calendar { sheet_of }
-import ./crew { at, collector, relief }
+import ./crew { at, collector, morning, relief }
 import ./layout { Lane }
 import ./main { play }
+import ./people
 import ./people { invited }
 import ./sheet { span }
 import ./hours
@@ -131,5 +132,48 @@ test "an admin is prompted to set the time zone, and shifts then go by it"
     tab.click("Save the plaza")
     board = admin.send(Server.board.show(none))
     expect board.id == sheet_of("2027-02-28", :night) and board.timeline.clock(board.now) == "03:00"
+  })
+}
+
+test "a new time zone doesn't bring back a break whose relief or collector has moved on"
+    with scenarios {
+  play(() => {
+    (raj, ann, admin) =
+      (relief("Raj", span(at(9), at(14))), collector("Ann", 3), signed_in("admin"))
+    _ = ann.book(at(10))
+    wait(90m)
+    admin.send(
+      each(Server.people.set_disabled(raj.id, true), Server.lanes.take_lane(morning(), ann.id, 4))
+    )
+    expect change_plaza(admin, plaza => { plaza.zone = "Atlantic/Azores" }) fails e
+      and e.message
+        == "Morning of 2027-03-01: In that time zone, Ann's 10:00 break in lane 3 is still to come, but its collector or its relief has moved on. Try again once it has begun there."
+
+    wait(28m)
+    change_plaza(admin, plaza => { plaza.zone = "Atlantic/Azores" })
+    expect ann.board().now == at(9, minute: 58)
+  })
+}
+
+test "a new time zone keeps each break at its time on the clock, or is refused" with scenarios {
+  play(() => {
+    (raj, ann, admin) =
+      (relief("Raj", span(at(9), at(14))), collector("Ann", 3), signed_in("admin"))
+    _ = ann.book(at(10))
+
+    // Chicago's clocks skip from 02:00 to 03:00 that night, so it's 420 minutes long.
+    night = sheet_of("2027-03-13", :night)
+    raj.send(Server.hours.sign_up(night, raj.id, span(0, 480)))
+    ann.send(Server.lanes.take_lane(night, ann.id, 3))
+    _ = ann.send(Server.breaks.book(night, ann.own(:first_rest), Seen.of(none), 120))
+    _ = ann.send(Server.breaks.book(night, ann.own(:second_rest), Seen.of(none), 450))
+    expect change_plaza(admin, plaza => { plaza.zone = "America/Chicago" }) fails e
+      and e.message
+        == "Night of 2027-03-13: The clocks change during that shift, so Ann's 05:30 break would move. Change that sheet first."
+
+    late = ann.send(Server.board.show(night)).breaks[1].booking
+    ann.send(Server.breaks.cancel(night, Seen.of(late)))
+    change_plaza(admin, plaza => { plaza.zone = "America/Chicago" })
+    expect ann.breaks() == ["10:00 Ann lane 3 by Raj"]
   })
 }
