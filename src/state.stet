@@ -163,5 +163,27 @@ pub State is saved_state.Stored {
     own_notices =
       notices.all_changes(before.notices, (key, was, _) => was is none or key.0 == tx.user_id)
     tx.guard_rule("only its reader dismisses a notice", own_notices)
+
+    // state.tests counts on this being the last rule.
+    tx.guard_rule("a coming break's relief works here as one", after.has_working_reliefs(tx))
   }
+}
+
+// A rule can't tell whose account has just changed, so this reads every sheet that hasn't ended.
+// There are at most 45 of those.
+fn State.has_working_reliefs(self, tx: saved_state.Tx) -> Bool {
+  for row in @sheets.all().from(key_of(calendar.shift_at(@plaza.zone, tx.now))) {
+    sheet = row.value()
+    for relief, _ in sheet.hours {
+      member = tx.members.get(relief)
+      if member?.role == Role.relief.rank() and member?.disabled == false { continue }
+
+      minute = @time_of(row.key(), tx.now).now
+      for _, held in sheet.breaks {
+        if held.relief == relief and minute < held.span.from - sheet.layout.swap { return false }
+      }
+    }
+  }
+
+  true
 }

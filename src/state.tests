@@ -5,6 +5,8 @@ import ./sheet { Break, meal_of, Refusal, rest, rest_of, sample_sheet, span }
 
 const today: SheetKey = (time.date(Moment.epoch()), 0)
 
+const relief_rule = "a coming break's relief works here as one"
+
 // The State begins with the sample sheet, on which Ann has lane 3, Di has lane 5 and Mia is a
 // second relief.
 fn is_allowed(user_id: Str, role: Role, minute: Int = 0, make_edit: fn(edit State)) -> Bool {
@@ -29,7 +31,9 @@ fn is_allowed(user_id: Str, role: Role, minute: Int = 0, make_edit: fn(edit Stat
   var tx = saved_state.fake_tx(user_id, Moment.epoch() + 6h + 1m * minute, role.rank())
   make_edit(edit after)
   saved_state.run_rules(before, after, edit tx)
-  tx.broken_rule is none
+
+  // Raj and Mia have no accounts, so the last rule may be broken. It has a test of its own.
+  tx.broken_rule is none or tx.broken_rule?.text() == relief_rule
 }
 
 test "only a supervisor can set someone else's name" {
@@ -178,4 +182,30 @@ test "a new break, or a new relief for one, leaves time to come from anywhere" {
     Break { ..rest(3, 60), is_handover_asked: true },
     minute: 57,
   )
+}
+
+type Departure = stays | is_disabled | changes_role | is_removed
+
+test "a coming break's relief works here as one, even if the change touches no sheet" {
+  (departure, minute) =
+    (each(Departure.stays, :is_disabled, :changes_role, :is_removed), each(57, 58))
+  var tx = saved_state.fake_tx("admin", Moment.epoch() + 6h + 1m * minute, Role.admin.rank())
+  raj = members.add_account(edit tx, "raj@example.com", members.no_password(), database).id
+  members.set_role(edit tx, raj, Role.relief.rank(), members.allowed_by_app(), database)
+
+  var current = State {}, sheet = Sheet(layout.usual_layout())
+  sheet.set_hours(raj, [span(0, 240)])
+  sheet.book(rest_of("ann"), rest(3, 60, relief: raj))
+  day = each(0, 14)
+  current.sheets.put((today.0.plus_days(day) else never, 0), sheet)
+  match departure {
+    :stays => {}
+    :is_disabled => members.disable(edit tx, raj, members.allowed_by_app(), database)
+    :changes_role => members.set_role(edit tx, raj, 0, members.allowed_by_app(), database)
+    :is_removed => members.remove_account(edit tx, raj, members.allowed_by_app(), database)
+  }
+
+  saved_state.run_rules(current, current, edit tx)
+  is_fine = departure is :stays or (day, minute) == (0, 58)
+  expect tx.broken_rule?.text() == if is_fine { none } else { relief_rule }
 }
