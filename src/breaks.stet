@@ -10,7 +10,7 @@ import ./cover
 import ./hours
 import ./layout { Place }
 import ./open_sheet
-import ./open_sheet { OpenSheet }
+import ./open_sheet { keeps_other_breaks, OpenSheet, saved_break }
 import ./sheet { Break }
 import ./state { State }
 import ./wording
@@ -68,6 +68,16 @@ export mutation book(
   held: Seen<Span?>,
   start: Minute,
 ) -> Text {
+  claim if fails {
+    identical(db, old db)
+  } else {
+    saved_break(db, sheet_id, id) is some(booked)
+      and booked.span.from == start
+      and result == name_of(db, booked.relief)
+  }
+
+  claim keeps_other_breaks(old db, db, sheet_id, id)
+
   access.check_acts_for(user, id.collector, not_yours)
   var open = open_sheet.to_change(db, sheet_id, tx.now)
   lane = open.sheet.posts.get(id.collector) else fail calls.invalid("Pick a lane first.")
@@ -108,6 +118,9 @@ export mutation cancel(
   sheet_id: SheetId,
   seen: Seen<Booking>,
 ) {
+  claim if succeeds { saved_break(db, sheet_id, seen.value.id) is none }
+  claim keeps_other_breaks(old db, db, sheet_id, seen.value.id)
+
   id = seen.value.id
   access.check_acts_for(user, id.collector, not_yours)
   var open = open_sheet.to_change(db, sheet_id, tx.now)

@@ -9,7 +9,7 @@ import ./account { name_of }
 import ./board { Booking, Named }
 import ./cover
 import ./open_sheet
-import ./open_sheet { OpenSheet }
+import ./open_sheet { keeps_other_breaks, OpenSheet, saved_break }
 import ./sheet { Break }
 import ./state { State }
 import ./wording
@@ -51,6 +51,13 @@ export mutation set_asked(
   seen: Seen<Booking>,
   is_asked: Bool,
 ) {
+  claim if succeeds {
+    saved_break(old db, sheet_id, seen.value.id) is some(was)
+      and saved_break(db, sheet_id, seen.value.id) == Break { ..was, is_handover_asked: is_asked }
+  }
+
+  claim keeps_other_breaks(old db, db, sheet_id, seen.value.id)
+
   access.check_acts_for(
     user,
     seen.value.relief,
@@ -75,6 +82,14 @@ export mutation reassign(
   seen: Seen<Booking>,
   relief: Text,
 ) {
+  claim if succeeds {
+    saved_break(old db, sheet_id, seen.value.id) is some(was)
+      and saved_break(db, sheet_id, seen.value.id)
+        == Break { lane: was.lane, span: was.span, relief }
+  }
+
+  claim keeps_other_breaks(old db, db, sheet_id, seen.value.id)
+
   var open = open_sheet.to_change(db, sheet_id, tx.now)
   (id, held) = (seen.value.id, coming_break(open, seen))
   hand_over(edit open, id, held.given_to(relief)) catch refusal {

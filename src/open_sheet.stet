@@ -5,7 +5,7 @@ import ../share/allowance { BreakId }
 import ../share/shifts { SheetId }
 import ./calendar { ShiftTime }
 import ./history
-import ./sheet { Sheet }
+import ./sheet { Break, Sheet }
 import ./state { id_of, key_of, State }
 
 pub data OpenSheet { id: SheetId, time: ShiftTime, sheet: Sheet }
@@ -47,4 +47,20 @@ pub fn OpenSheet.save(self, edit db: State, edit tx: Tx, news: Str, tell: [Text]
   if @sheet == to_read(db, @id, tx.now).sheet { return }
   db.sheets.put(key_of(@id), @sheet)
   history.record(edit db, edit tx, @id, news, tell)
+}
+
+// The mutations that are about one break say what they do with these two.
+pub spec fn saved_break(db: State, sheet_id: SheetId, id: BreakId) -> Break? {
+  (try db.sheets.row(key_of(sheet_id))).breaks.get(id)
+}
+
+pub spec fn keeps_other_breaks(
+  before: State,
+  after: State,
+  sheet_id: SheetId,
+  id: BreakId,
+) -> Bool {
+  after.sheets.differs_only_at(before.sheets, key_of(sheet_id)) and every other: BreakId {
+    other == id or saved_break(after, sheet_id, other) == saved_break(before, sheet_id, other)
+  }
 }
