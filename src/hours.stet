@@ -4,10 +4,10 @@ import server/backend { Tx, User }
 import ../share/shifts { longest_shift, SheetId, Span }
 import ./access
 import ./account { name_of }
-import ./layout { office }
+import ./layout { Layout, office }
 import ./open_sheet
 import ./open_sheet { OpenSheet }
-import ./sheet { are_in_order }
+import ./sheet { are_in_order, Break }
 import ./state { State }
 import ./wording
 
@@ -55,6 +55,10 @@ export mutation withdraw(
 
 // Withdraws from all that's left of a relief's hours.
 pub fn end_hours(edit open: OpenSheet, relief: Str) {
+  claim succeeds == every id, held in (old open).sheet.breaks {
+    held.relief != relief or (old open).has_begun(id)
+  }
+
   whole_shift = Span { from: 0, to: longest_shift }
   removed = part_from(whole_shift, free_from(open, relief)) else return
   open.sheet.set_hours(relief, without(open.sheet.hours_of(relief), removed))
@@ -63,9 +67,24 @@ pub fn end_hours(edit open: OpenSheet, relief: Str) {
 // The first minute at which a relief's hours could end. If a break of theirs has begun, they have
 // to finish it and walk back to the office.
 fn free_from(open: OpenSheet, relief: Str) -> Int {
+  claim result >= open.time.now
+  claim every id, held in open.sheet.breaks {
+    held.relief != relief or open.has_begun(id) == (back_at(open.sheet.layout, held) <= result)
+  }
+
   layout = open.sheet.layout
   var is_back = open.time.now
   for id, held in open.sheet.breaks {
+    invariant is_back >= open.time.now
+    invariant every other, stop in open.sheet.breaks {
+      stop.relief != relief
+        or if open.has_begun(other) {
+          _rest.has(other) or back_at(layout, stop) <= is_back
+        } else {
+          is_back < back_at(layout, stop)
+        }
+    }
+
     if held.relief == relief and open.has_begun(id) {
       is_back = max(is_back, held.release(layout) + layout.walk(held.lane, office))
     }
@@ -111,9 +130,14 @@ fn without(spans: [Span], removed: Span) -> List<Span> {
     is_on(result, minute) == (is_on(spans, minute) and not removed.has(minute))
   }
 
+  claim every span in result { span.to <= removed.from or removed.to <= span.from }
+  claim every span in spans { keeps_start(result, span, removed.from) }
+
   var left = List<Span>()
   for at, span in spans {
     invariant are_in_order(left) and come_before(left, spans[at..])
+
+    invariant every done in spans[..at] { keeps_start(left, done, removed.from) }
 
     if span.from < removed.from {
       left.push(Span { from: span.from, to: min(span.to, removed.from) })
@@ -133,4 +157,14 @@ spec fn come_before(earlier: [Span], later: [Span]) -> Bool {
   every first in earlier {
     every second in later { first.to < second.from }
   }
+}
+
+spec fn back_at(layout: Layout, held: Break) -> Int {
+  held.span.to + layout.swap + layout.walk(held.lane, office)
+}
+
+// The part of the span that's before this minute is still in one piece.
+spec fn keeps_start(spans: [Span], span: Span, minute: Int) -> Bool {
+  minute <= span.from
+    or any kept in spans { kept.from == span.from and kept.to == min(span.to, minute) }
 }
