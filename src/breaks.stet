@@ -9,6 +9,7 @@ import ./board { Booking }
 import ./cover
 import ./hours
 import ./layout { Place }
+import ./lead_time { has_lead_time }
 import ./open_sheet
 import ./open_sheet { keeps_other_breaks, OpenSheet, saved_break }
 import ./sheet { Break }
@@ -104,6 +105,10 @@ export mutation book(
 
 // Books the break with whichever relief walks least for it, and returns their id.
 fn book_best(edit open: OpenSheet, id: BreakId, lane: Place, span: Span) -> Text {
+  claim if succeeds {
+    has_lead_time(open.sheet, id, Break { lane, span, relief: result }, open.time.now)
+  }
+
   offer = cover.best_offer(open.sheet, id, lane, span, open.time.now)
   open.sheet.book(id, Break { lane, span, relief: offer.relief })
   offer.relief

@@ -6,6 +6,7 @@ import ../share/allowance { Cap, Limit }
 import ../share/shifts { SheetId, Span }
 import ./open_sheet
 import ./state { State, UsualCaps }
+import ./sweeps { only_trims }
 import ./wording
 
 const most_caps = 8
@@ -61,6 +62,8 @@ export mutation make_usual(
 
   var skipped = List<time.Date>()
   for id in open_sheet.unfinished(db, tx.now) {
+    invariant only_trims(old db, db, tx.now)
+
     var open = open_sheet.to_read(db, id, tx.now)
     if id.kind_name() != sheet_id.kind_name() or open.sheet.caps != replaced { continue }
     open.sheet.set_caps(caps) catch _ {

@@ -8,14 +8,23 @@ import ./account { name_of }
 import ./hours
 import ./lanes
 import ./open_sheet
-import ./state { State }
+import ./state { key_of, State }
+import ./sweeps { is_trimmed, is_unfinished, only_trims }
 import ./wording
 
 // This fails if one of them has promised cover that hasn't begun. Their own coming breaks are given
 // back.
 pub fn take_off_sheets(edit db: State, edit tx: Tx) {
+  claim only_trims(old db, db, old tx.now)
+
   for id in open_sheet.unfinished(db, tx.now) {
-    for person in misplaced(db, tx, id) { take_off_sheet(edit db, edit tx, id, person) }
+    invariant only_trims(old db, db, tx.now)
+
+    for person in misplaced(db, tx, id) {
+      invariant only_trims(old db, db, tx.now)
+
+      take_off_sheet(edit db, edit tx, id, person)
+    }
   }
 }
 
@@ -27,7 +36,11 @@ fn misplaced(db: State, tx: Tx, id: SheetId) -> List<Text> {
 }
 
 fn take_off_sheet(edit db: State, edit tx: Tx, id: SheetId, person: Str) {
+  proved require is_unfinished(db, id, tx.now)
+  claim only_trims(old db, db, old tx.now)
+
   var open = open_sheet.to_read(db, id, tx.now)
+  spec was = open.sheet
   if not access.works_as(tx, person, :collector) { lanes.take_off(edit open, person) }
   if not access.works_as(tx, person, :relief) {
     hours.end_hours(edit open, person) catch refusal {
@@ -35,5 +48,6 @@ fn take_off_sheet(edit db: State, edit tx: Tx, id: SheetId, person: Str) {
     }
   }
 
+  prove is_trimmed(was, open.sheet, db.time_of(key_of(id), tx.now).now)
   open.save(edit db, edit tx, "{name_of(db, person)} was taken off the sheet.", tell: [person])
 }

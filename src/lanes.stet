@@ -2,15 +2,17 @@
 import calls
 import server/backend { Tx, User }
 import ../share/allowance { BreakId }
-import ../share/shifts { SheetId }
+import ../share/shifts { SheetId, Span }
 import ./access
 import ./account { name_of }
 import ./cover
 import ./layout { Place }
+import ./lead_time { has_lead_time }
 import ./open_sheet
-import ./open_sheet { OpenSheet }
+import ./open_sheet { OpenSheet, saved_break }
 import ./sheet { Break }
-import ./state { State }
+import ./sheet_changes { keeps_breaks_with_collectors }
+import ./state { key_of, State }
 import ./wording
 
 const not_yours = "You can only change your own lane."
@@ -24,6 +26,11 @@ export mutation take_lane(
   collector: Text,
   lane: Place,
 ) {
+  claim every id: BreakId {
+    (was, now) = (saved_break(old db, sheet_id, id), saved_break(db, sheet_id, id))
+    if id.collector == collector { now?.span == was?.span } else { now == was }
+  }
+
   access.check_acts_for(user, collector, not_yours)
   access.check_works_as(tx, collector, :collector)
   var open = open_sheet.to_change(db, sheet_id, tx.now)
@@ -32,7 +39,18 @@ export mutation take_lane(
   coming = coming_breaks(open, collector)
   take_off(edit open, collector)
   open.sheet.post(collector, lane) catch refusal { fail wording.refused(db, open, refusal) }
+  spec emptied = open
   for id, held in coming {
+    invariant identical(open, OpenSheet { ..emptied, sheet: open.sheet })
+    invariant open.sheet.differs_only_in_breaks(emptied.sheet)
+    invariant every other: BreakId {
+      if coming.get(other) is some(was) and not _rest.has(other) {
+        is_rebooked(open, other, lane, was.span)
+      } else {
+        open.sheet.breaks.get(other) == emptied.sheet.breaks.get(other)
+      }
+    }
+
     rebook(edit open, id, Break { ..held, lane }) catch refusal {
       clock = open.time.timeline.clock(held.span.from)
       problem =
@@ -41,6 +59,7 @@ export mutation take_lane(
     }
   }
 
+  prove keeps_breaks_with_collectors(open.time.now, db.sheets.row(key_of(sheet_id)), open.sheet)
   open.save(edit db, edit tx, "{name_of(db, collector)} took lane {lane}.", tell: [collector])
 }
 
@@ -55,6 +74,20 @@ export mutation leave(user: User, edit db: State, edit tx: Tx, sheet_id: SheetId
 
 // Frees the collector's lane, and gives back their breaks that haven't begun.
 pub fn take_off(edit open: OpenSheet, collector: Str) {
+  claim identical(open, OpenSheet { ..old open, sheet: open.sheet })
+  claim identical(open.sheet.layout, (old open).sheet.layout)
+  claim identical(open.sheet.hours, (old open).sheet.hours)
+  claim identical(open.sheet.caps, (old open).sheet.caps)
+  claim every other: Text {
+    open.sheet.posts.get(other)
+      == if other == collector { none } else { (old open).sheet.posts.get(other) }
+  }
+
+  claim every id: BreakId {
+    is_given_back = id.collector == collector and not (old open).has_begun(id)
+    open.sheet.breaks.get(id) == if is_given_back { none } else { (old open).sheet.breaks.get(id) }
+  }
+
   for id in coming_breaks(open, collector).keys() { open.sheet.cancel(id) }
   open.sheet.unpost(collector)
 }
@@ -65,6 +98,20 @@ fn coming_breaks(open: OpenSheet, collector: Str) -> Map<BreakId, Break> {
 
 // The break keeps its relief if they can still make it.
 fn rebook(edit open: OpenSheet, id: BreakId, wanted: Break) {
+  proved require not open.sheet.breaks.has(id)
+  claim identical(open, OpenSheet { ..old open, sheet: open.sheet })
+  claim open.sheet.differs_only_in_breaks((old open).sheet)
+  claim if succeeds { is_rebooked(open, id, wanted.lane, wanted.span) }
+  claim every other: BreakId {
+    other == id or open.sheet.breaks.get(other) == (old open).sheet.breaks.get(other)
+  }
+
+  claim every other, held in (old open).sheet.breaks {
+    if has_lead_time((old open).sheet, other, held, open.time.now) {
+      has_lead_time(open.sheet, other, held, open.time.now)
+    }
+  }
+
   offer = cover.offer(open.sheet, id, wanted, open.time.now) catch _ {
     cover.best_offer(open.sheet, id, wanted.lane, wanted.span, open.time.now)
   }
@@ -73,4 +120,11 @@ fn rebook(edit open: OpenSheet, id: BreakId, wanted: Break) {
     id,
     if offer.relief == wanted.relief { wanted } else { wanted.given_to(offer.relief) },
   )
+}
+
+spec fn is_rebooked(open: OpenSheet, id: BreakId, lane: Place, span: Span) -> Bool {
+  open.sheet.breaks.get(id) is some(moved)
+    and moved.lane == lane
+    and moved.span == span
+    and has_lead_time(open.sheet, id, moved, open.time.now)
 }

@@ -7,6 +7,8 @@ import ./sheet { Break, has_cover, Sheet }
 // A relief sets out from the office when their first hours begin, and from a booth when a break
 // there is over. At any other time they could be anywhere. Part of the minute `now` has passed.
 pub fn has_lead_time(sheet: Sheet, id: BreakId, wanted: Break, now: Int) -> Bool {
+  claim never panics
+
   layout = sheet.layout
   is_yet_to_start = sheet.hours_of(wanted.relief).all(span => now < span.from)
   has_earlier_stop = any other, held in sheet.breaks {
@@ -17,7 +19,7 @@ pub fn has_lead_time(sheet: Sheet, id: BreakId, wanted: Break, now: Int) -> Bool
   }
 
   is_yet_to_start or has_earlier_stop or every place in 0..=layout.lanes.size {
-    now + layout.walk(place, wanted.lane) + layout.swap < wanted.span.from
+    now < wanted.span.from - layout.swap - layout.walk(place, wanted.lane)
   }
 }
 

@@ -7,6 +7,7 @@ import ./calendar { ShiftTime }
 import ./history
 import ./sheet { Break, Sheet }
 import ./state { id_of, key_of, State }
+import ./sweeps { is_unfinished, keeps_history }
 
 pub data OpenSheet { id: SheetId, time: ShiftTime, sheet: Sheet }
 
@@ -33,8 +34,11 @@ pub fn to_change(db: State, id: SheetId, now: Moment) -> OpenSheet {
 
 // Lists the saved sheets whose shifts haven't ended, earliest first.
 pub fn unfinished(db: State, now: Moment) -> List<SheetId> {
+  claim every id in result { is_unfinished(db, id, now) }
+
   current = calendar.shift_at(db.plaza.zone, now)
-  db.sheets.all().from(key_of(current)).keys().map(key => id_of(key))
+  saved = db.sheets.all().from(key_of(current)).keys().map(key => id_of(key))
+  saved.filter(id => calendar.shift_time(db.plaza.zone, id, now).stage() != :ended)
 }
 
 pub fn OpenSheet.has_begun(self, id: BreakId) -> Bool {
@@ -44,6 +48,10 @@ pub fn OpenSheet.has_begun(self, id: BreakId) -> Bool {
 // `news` says what was done, for the sheet's history and for the people in `tell`. If nothing has
 // changed, nothing is said.
 pub fn OpenSheet.save(self, edit db: State, edit tx: Tx, news: Str, tell: [Text] = []) {
+  claim identical(db.plaza, (old db).plaza) and keeps_history(old db, db)
+  claim db.sheets.differs_only_at((old db).sheets, key_of(@id))
+  claim identical(db.sheets, (old db).sheets) or identical(db.sheets.row(key_of(@id)), some(@sheet))
+
   if @sheet == to_read(db, @id, tx.now).sheet { return }
   db.sheets.put(key_of(@id), @sheet)
   history.record(edit db, edit tx, @id, news, tell)

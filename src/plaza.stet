@@ -13,6 +13,7 @@ import ./layout { Layout }
 import ./open_sheet
 import ./open_sheet { OpenSheet }
 import ./state { Plaza, PlazaName, State }
+import ./sweeps { is_unfinished, only_lays_out }
 import ./wording
 
 pub data Details { name: PlazaName, zone: Text, layout: Layout }
@@ -34,7 +35,10 @@ export mutation change(user: User, edit db: State, edit tx: Tx, change: Edit<Det
 
   old_zone = copy db.plaza.zone
   db.plaza = Plaza { name, zone, layout }
+  spec first = db
   for id in open_sheet.unfinished(db, tx.now) {
+    invariant only_lays_out(first, db, tx.now)
+
     if zone != old_zone { check_new_zone(db, tx, id, old_zone) }
     lay_out(edit db, edit tx, id)
   }
@@ -70,6 +74,9 @@ fn check_new_zone(db: State, tx: Tx, id: SheetId, old_zone: Str) {
 // Gives a sheet the plaza's layout. A shift that's under way keeps its own if the new one doesn't
 // fit, since the breaks that are in the way may already have been taken.
 fn lay_out(edit db: State, edit tx: Tx, id: SheetId) {
+  proved require is_unfinished(db, id, tx.now)
+  claim only_lays_out(old db, db, old tx.now)
+
   was = open_sheet.to_read(db, id, tx.now)
   var open = copy was
   open.sheet.set_layout(db.plaza.layout) catch refusal {

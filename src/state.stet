@@ -60,7 +60,7 @@ pub fn State.caps_for(self, id: SheetId) -> List<Cap> {
   @usual_caps.get(id.kind_name())?.caps else []
 }
 
-fn State.time_of(self, key: SheetKey, now: Moment) -> ShiftTime {
+pub fn State.time_of(self, key: SheetKey, now: Moment) -> ShiftTime {
   calendar.shift_time(@plaza.zone, id_of(key), now)
 }
 
@@ -120,13 +120,16 @@ pub State is saved_state.Stored {
       now?.layout == (was?.layout else before.plaza.layout)
     })
 
-    tx.guard_rule("only an admin changes a sheet's layout", same_layout or is_admin)
+    kept_layout = tx.keeps_rule("only an admin changes a sheet's layout", same_layout or is_admin)
+    proved require kept_layout
 
     begun_stay = sheets.all_changes(before.sheets, (key, was, now) => {
       keeps_begun_breaks(before.time_of(key, tx.now).now, was, now, may_cancel: is_supervisor)
     })
 
-    tx.guard_rule("a break that has begun can only be canceled, by a supervisor", begun_stay)
+    kept_begun =
+      tx.keeps_rule("a break that has begun can only be canceled, by a supervisor", begun_stay)
+    proved require kept_begun
 
     // The next four bind supervisors and admins too.
     only_unfinished = sheets.all_changes(before.sheets, (key, _, _) => {
@@ -134,31 +137,37 @@ pub State is saved_state.Stored {
       shift.now < shift.timeline.length
     })
 
-    tx.guard_rule("a sheet whose shift has ended stays as it is", only_unfinished)
+    kept_ended = tx.keeps_rule("a sheet whose shift has ended stays as it is", only_unfinished)
+    proved require kept_ended
 
     proper_times = sheets.all_changes(before.sheets, (key, was, now) => {
       has_proper_times(after.time_of(key, tx.now).timeline.length, was, now)
     })
 
-    tx.guard_rule("a break has its kind's length, on the grid of its shift", proper_times)
+    kept_times =
+      tx.keeps_rule("a break has its kind's length, on the grid of its shift", proper_times)
+    proved require kept_times
 
     in_lane = sheets.all_changes(before.sheets, (key, was, now) => {
       keeps_breaks_with_collectors(after.time_of(key, tx.now).now, was, now)
     })
 
-    tx.guard_rule("a coming break is in its collector's lane", in_lane)
+    kept_in_lane = tx.keeps_rule("a coming break is in its collector's lane", in_lane)
+    proved require kept_in_lane
 
     in_time = sheets.all_changes(before.sheets, (key, was, now) => {
       leaves_lead_time(after.time_of(key, tx.now).now, was, now)
     })
 
-    tx.guard_rule("a relief can get to a new break from where they are", in_time)
+    kept_in_time = tx.keeps_rule("a relief can get to a new break from where they are", in_time)
+    proved require kept_in_time
 
     own_name = names.all_changes(before.names, (member_id, _, _) => member_id == tx.user_id)
     tx.guard_rule("only a supervisor can set someone else's name", own_name or is_supervisor)
 
     same_history = history.all_old_rows(before.history, _ => false)
-    tx.guard_rule("the history is never rewritten", same_history)
+    kept_history = tx.keeps_rule("the history is never rewritten", same_history)
+    proved require kept_history
 
     own_notices =
       notices.all_changes(before.notices, (key, was, _) => was is none or key.0 == tx.user_id)
