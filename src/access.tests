@@ -3,14 +3,18 @@ import server/access_test { Customer }
 import server/scenarios { anonymous, TestClient }
 import server/two_worlds
 import ./account { joined, signed_in }
-import ./crew { at, morning, relief, Worker }
+import ./crew { at, collector, morning, relief, Worker }
 import ./main { play }
 import ./people { invited }
+import ./roles { Role }
 import ./sheet { span }
 import ./lanes
 import ./board
 import ./handovers
 import ./caps
+import ./breaks
+import ./hours
+import ./history
 
 // This fails if a user can see or change what's another's, or use what's only for staff. It finds
 // each export by itself, so whatever is meant to be shared is listed here.
@@ -40,6 +44,52 @@ test "only staff can tell what a member's email address is" with scenarios {
       () => admin.post_call(Server.people.invite("Ann", "amy@example.com", :collector)),
     )
   })
+}
+
+// Someone who is on the sheet is also named by the board, the history, notices and refusals.
+test "nor can anyone tell it from the sheet, or from what they're refused" with scenarios {
+  set_time_limit(5m)
+  role = each(Role.collector, Role.relief)
+  two_worlds.run(play, worlds => {
+    (admin, bo, raj) = (signed_in("admin"), collector("Bo", 4), relief("Raj", span(at(12), at(14))))
+    _ = worlds.secretly_either(
+      owner: admin,
+      outsiders: [copy bo.client, copy raj.client],
+      () => admin.post_call(Server.people.invite("Ann", "ann@example.com", role)),
+      () => admin.post_call(Server.people.invite("Ann", "amy@example.com", role)),
+    )
+
+    ann = (admin.send(Server.people.list()).first_where(it => it.name == "Ann") else never).id
+    if role is :collector {
+      meet_collector(admin, ann, bo, raj)
+    } else {
+      meet_relief(admin, ann, bo, raj)
+    }
+
+    _ = (bo.board(), bo.send(Server.history.recent(morning())))
+    _ = bo.send(Server.breaks.openings(morning(), bo.own(:second_rest)))
+  })
+}
+
+fn meet_collector(admin: TestClient, ann: Str, bo: Worker, raj: Worker) {
+  acting = Worker { client: admin, id: ann }
+  acting.send(Server.lanes.take_lane(morning(), ann, 3))
+  seen = Seen.of(acting.book(at(13)))
+  raj.send(Server.handovers.set_asked(morning(), seen, true))
+  admin.send(Server.handovers.set_asked(morning(), seen, false))
+  expect bo.send(Server.lanes.take_lane(morning(), bo.id, 3)) fails _
+  expect bo.book(at(13)) fails _
+  expect bo.send(Server.breaks.cancel(morning(), seen)) fails _
+  expect raj.send(Server.hours.withdraw(morning(), raj.id, span(at(12), at(14)))) fails _
+}
+
+fn meet_relief(admin: TestClient, ann: Str, bo: Worker, raj: Worker) {
+  seen = Seen.of(bo.book(at(13)))
+  admin.send(Server.hours.sign_up(morning(), ann, span(at(10), at(14))))
+  admin.send(Server.handovers.reassign(morning(), seen, ann))
+  _ = bo.book(at(11), kind: :meal)
+  expect bo.book(at(9, minute: 30), kind: :second_rest) fails _
+  expect raj.send(Server.handovers.set_asked(morning(), seen, true)) fails _
 }
 
 // List what a lower role may use after `except`, so that a route that's added later is refused too.
