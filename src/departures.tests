@@ -1,8 +1,10 @@
 import calls { Seen }
+import tasks
 import server/scenarios { wait }
 import ./account { signed_in }
 import ./calendar { sheet_of }
 import ./crew { at, collector, morning, relief, supervisor }
+import ./hours
 import ./hours { hours_shown }
 import ./lanes
 import ./main { play }
@@ -32,6 +34,30 @@ test "a relief isn't disabled or given another role until their cover is reassig
     expect hours_shown(ann) == ["Mia 09:00–12:00"]
     expect sue.send(Server.hours.sign_up(morning(), raj.id, span(at(12), at(14)))) fails e
       and e.kind is :forbidden
+  })
+}
+
+test "if a claim races its only relief's withdrawal or departure, just one of them is saved" {
+  is_disabled = each(false, true)
+  play(() => {
+    simulate(only: [], () => {
+      (raj, ann, admin) =
+        (relief("Raj", span(at(10), at(14))), collector("Ann", 3), signed_in("admin"))
+      claiming = ann.claiming(at(11))
+      replies = tasks.map_index(2, i => {
+        if i == 0 { return ann.client.post_call(claiming) }
+        if is_disabled {
+          return admin.post_call(Server.people.set_disabled(raj.id, true))
+        }
+
+        raj.client.post_call(Server.hours.withdraw(morning(), raj.id, span(at(10), at(14))))
+      })
+
+      is_claimed = replies[0].status() == 200
+      expect replies.map(reply => reply.status())
+        == if is_claimed { [200, 400] } else { [400, 200] }
+      expect ann.breaks().is_empty() != is_claimed and hours_shown(ann).is_empty() != is_claimed
+    })
   })
 }
 
