@@ -72,6 +72,8 @@ pub fn Break.release(self, layout: Layout) -> Int { @span.to + layout.swap }
 pub fn Break.has_begun(self, layout: Layout, now: Int) -> Bool { @arrival(layout) <= now }
 
 pub fn Sheet.hours_of(self, relief: Str) -> List<Span> {
+  // Other claims call this, so only these would notice a mistake in it.
+  claim if @hours.get(relief) is some(spans) { result == spans } else { result.is_empty() }
   claim are_in_order(result)
 
   @hours.get(relief) else []
