@@ -6,9 +6,10 @@
 - **What are the shifts?** Morning is 06:00 to 14:00, afternoon is 14:00 to 22:00, and night is 22:00 to 06:00, by the plaza's clock. Each has its own sheet.
 - **What if a new cap is lower than what's already confirmed?** The cap is refused, and the supervisor is told when. They move or cancel a break first, so no break disappears unnoticed.
 - **Should a new time zone be able to reopen a shift?** We took it as putting a wrong clock right, so "begun" and "ended" follow the new zone at once. A shift may reopen, a break that was over may be coming again, or one may suddenly be close. Refusing all of that could leave a busy plaza on the wrong clock for good.
+- **Must a relief who withdraws between breaks stay on until they're back at the office?** We don't know where they are, so their hours may end at once if the route on the sheet has them back by then. Someone who had stayed out for a break that was then canceled or reassigned may still have to walk back. So rule 2 is about the route on the sheet.
 
 ## Rules that must always hold
-1. Every confirmed break has one named relief, who has signed up for that time and can get there. That counts crossing every lane in between, and a drawer swap at each end of the break.
+1. Every confirmed break has one named relief, who has signed up for that time and can get there. That counts crossing every lane in between, and a drawer swap at each end of the break. It holds from where they are when it's confirmed, and until it begins they still work at the plaza as a relief.
 2. A relief's hours begin and end at the office, so they're never still out when their hours end.
 3. No more collectors are away at once than a cap allows.
 4. A lane has one collector, a collector has one lane, and neither has two breaks at once.
@@ -18,6 +19,9 @@
 8. Only a supervisor sets caps, reassigns cover or acts for someone else. Only an admin changes the plaza.
 9. Once the drawer swap has begun, a break can't be moved or given back. Only a supervisor can cancel it, as when it never happened.
 10. Nobody sees a sheet without signing in, and only supervisors and admins see email addresses.
+11. A break has its kind's length, starts on a five-minute mark and ends within its shift. Until it begins, it's in its collector's lane.
+12. A reassignment changes who covers that one break, and nothing else about any break.
+13. A sheet can't be changed once its shift has ended.
 
 ### Who may do what
 | Role | Sees | Does |
@@ -29,7 +33,7 @@
 
 ## Other rules
 - Nobody joins by themselves. A supervisor or an admin invites them.
-- Breaks start on a five-minute mark, and are claimed up to 14 days ahead. A sheet can't be changed once its shift has ended.
+- Breaks are claimed up to 14 days ahead.
 - The sheet picks the relief for whom a break adds the least walking. A tie goes to the one who has fewer breaks to cover.
 - A relief who is between breaks right now could be anywhere, so a new break has to leave them time to walk from the farthest point of the plaza. That includes a gap in their hours. Only before their first hours of the shift are they taken to be at the office.
 - Coming breaks follow a collector to a new lane, with the same relief where possible. If one can't be covered there, the move is refused. Leaving a lane gives them back.

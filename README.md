@@ -22,20 +22,40 @@ Of every sheet that the server can hold (src/sheet.stet):
 - Between any two of a relief's breaks, there's time to swap, cross every lane in between and swap again. So no relief is in two booths at once.
 - No more collectors are away at any minute than a cap allows.
 - A lane has at most one collector, and no lane or collector has two breaks at once.
-- The sheet takes a break exactly when those rules allow it. If it refuses one, it's left as it was, and either way no other break changes.
+- A relief's spans of hours are in order, and neither overlap nor touch.
+- The sheet takes a break, a lane, hours, caps or a layout exactly when those rules allow it, and then changes just that. If it refuses one, it's left as it was.
 
-Of every mutation (src/state.stet):
+Of every mutation, whoever makes it (src/state.stet):
+- A break that's given a time has its kind's length, starts on a five-minute mark and ends within the shift.
+- A break is claimed in its collector's lane. Until it begins, neither of them leaves that lane without the other.
+- A break that's claimed, moved or reassigned leaves its relief time to get there from the present minute. That's from anywhere on the plaza, provided that they start at the office and aren't already late for another break (src/lead_time.stet).
+- A break that has begun can only be canceled, and only by a supervisor or an admin.
+- A sheet whose shift has ended stays as it is, and the history is never rewritten.
 - Unless they're a supervisor or an admin, nobody changes a cap, or another person's lane, hours or breaks. The exception is that a relief can flag a break of theirs for handover. So a relief can't drop promised cover or pass it on.
-- Only an admin changes the plaza's settings.
+- Only an admin changes the plaza's settings, or a sheet's layout.
+
+Of single steps:
+- The search for a relief finds one exactly when the break has room, and some relief has both the hours and the time to get there (src/cover.stet).
+- A claim saves the break at the time that was asked for, and a refused one changes nothing. A reassignment keeps the break's time and lane, and gives it to the relief who was chosen. Claiming, canceling, reassigning and asking for a handover each leave every other break alone.
+- A collector who changes lanes keeps their breaks' times, and nobody else's break on that sheet changes.
+- Joining a span to a relief's hours adds just its minutes, and cutting one out removes just those. The hours of a relief who leaves can be ended exactly when they have no cover still to come on that sheet.
+
+### Where the proofs stop
+- They take the present minute and the shift's length from src/calendar.stet, which is only tested. "Begun" and "ended" go by the plaza's time zone, so a new zone moves them, as NOTES.md says.
+- The rules on mutations judge what a change does. They don't look again at breaks that an earlier release saved, or at those that a new layout or time zone leaves where they are.
+- They'd also hold if a mutation refused everything. That fair requests are accepted, and that an offered time can be claimed, is tested.
+- They trust Stet's store and accounts, and say nothing of a call that panics, which saves nothing.
 
 ## What isn't
-These are checked on every change, which isn't saved if it breaks one: a break that has begun can only be canceled, and only by a supervisor; only an admin changes a sheet's layout; and the history is never rewritten.
+These are checked on every change, which isn't saved if it breaks one: every coming break's relief still works at the plaza as a relief; only a supervisor sets someone else's name; and only its reader dismisses a notice.
 
 The rest is only tested:
-- Which times are offered and highlighted, and which relief is picked. A plain model that walks each route checks the times and the walking on generated sheets.
-- Everything about the clock: shifts, time zones, and leaving a relief enough notice of a new break.
+- Which relief is picked, how much they walk, and which times the grid lists and highlights. A plain model checks the reliefs, the walking and the open times on generated layouts, hours and caps, before and during the shift (src/model.tests).
+- That a new layout doesn't catch out a relief in the shift that's under way. One test plays three busy hours against the server, and walks each relief a minute at a time (src/busy_shift.tests).
+- Shifts and time zones, and that a new zone neither moves a break nor brings one back in a lane that its collector has left.
 - That of two people who race for an opening one gets it, and that a claim is saved once through lost replies, crashes and restarts.
-- Who may see what, and that someone who leaves is taken off the coming sheets.
+- That someone who leaves gives up their lanes and hours on the coming sheets.
+- Who may see what. Scenes that differ only in an email address are compared, to check that collectors, reliefs and visitors are sent the same in each.
 - All that the page shows.
 
 ## Where things are

@@ -179,7 +179,7 @@ pub State is saved_state.Stored {
 }
 
 // A rule can't tell whose account has just changed, so this reads every sheet that hasn't ended.
-// There are at most 45 of those.
+// Those go only 14 days ahead.
 fn State.has_working_reliefs(self, tx: saved_state.Tx) -> Bool {
   for row in @sheets.all().from(key_of(calendar.shift_at(@plaza.zone, tx.now))) {
     sheet = row.value()
