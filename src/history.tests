@@ -8,6 +8,7 @@ import ./handovers
 import ./caps
 import ./breaks
 import ./lanes
+import ./people
 
 with scenarios
 
@@ -54,6 +55,24 @@ test "a reassignment is told to the collector and both reliefs, and to nobody el
     expect news(bo).is_empty() and news(sue).is_empty()
     wait(5h)
     expect news(mia).is_empty()
+  })
+}
+
+test "a relief is told when a break is taken off their route, however that happens" {
+  play(() => {
+    (raj, ann, sue) =
+      (relief("Raj", span(at(9), at(10, minute: 25))), collector("Ann", 3), supervisor())
+    _ = ann.book(at(10))
+    _ = relief("Mia", span(at(9), at(14)))
+    match each("moves", "changes lanes", "leaves", "is disabled") {
+      "moves" => _ = ann.book(at(12))
+      "changes lanes" => ann.send(Server.lanes.take_lane(morning(), ann.id, 10))
+      "leaves" => ann.send(Server.lanes.leave(morning(), ann.id))
+      else => sue.send(Server.people.set_disabled(ann.id, true))
+    }
+
+    expect raj.board().breaks.all(it => it.relief != "Raj")
+    expect news(raj).size == 1
   })
 }
 
