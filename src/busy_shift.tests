@@ -10,6 +10,7 @@ import ./breaks
 import ./caps
 import ./crew { at, collector, morning, relief, supervisor, Worker }
 import ./handovers
+import ./history { news }
 import ./hours
 import ./lanes
 import ./main { play }
@@ -71,14 +72,15 @@ fn Crew.change_something(self, board: Board, edit rng: Rng) {
   (sue, from) = (@supervisor, board.now + rng.below(10))
   soon = span(from, from + 1 + rng.below(20))
   seen = rng.choice(board.breaks.filter(it => it.progress != :over)).map(it => Seen.of(it.booking))
-  match rng.below(10) {
+  match rng.below(11) {
     0 => ann.send(Server.lanes.take_lane(morning(), ann.id, 1 + rng.below(10)))
     1 => raj.send(Server.hours.withdraw(morning(), raj.id, soon))
     2 => raj.send(Server.hours.sign_up(morning(), raj.id, span(from, at(14))))
     3 => sue.send(Server.caps.set(morning(), soon, rng.below(3)))
     4 => sue.send(Server.breaks.cancel(morning(), seen else return))
     5 | 6 => sue.send(Server.handovers.reassign(morning(), seen else return, raj.id))
-    7 => {
+    7 => ann.send(Server.lanes.leave(morning(), ann.id))
+    8 => {
       swap = 1 + rng.below(10)
       change_plaza(@admin, plaza => { plaza.layout.swap = swap })
     }
@@ -95,6 +97,16 @@ fn expect_nothing_undone(was: Board, now: Board) {
     expect later.progress == earlier.progress
     expect later.progress is :ahead or later.booking == earlier.booking
   }
+}
+
+// `heard` is how many notices they had before the change.
+fn expect_told(raj: Worker, heard: Int, was: Board, now: Board) {
+  has_lost_a_stop = was.breaks.any(
+    earlier => earlier.booking.relief == raj.id
+      and now.breaks.all(it => it.booking != earlier.booking)
+  )
+
+  if has_lost_a_stop { expect news(raj).size == heard + 1 }
 }
 
 test "however the sheet is changed, each relief is in the booth from one swap to the other" (
@@ -120,6 +132,7 @@ test "however the sheet is changed, each relief is in the booth from one swap to
       }
 
       was = crew.supervisor.board()
+      heard = crew.reliefs.map(it => news(it).size)
       expect was.now == minute
       if rng.chance(0.4) {
         claim_a_break(rng.choice(crew.collectors) else never, edit rng)
@@ -132,6 +145,7 @@ test "however the sheet is changed, each relief is in the booth from one swap to
 
       board = crew.supervisor.board()
       expect_nothing_undone(was, board)
+      for i, raj in crew.reliefs { expect_told(raj, heard[i], was, board) }
       for edit walker in walkers { walker.follow_layout(was, board) }
     }
 
