@@ -40,7 +40,7 @@
 - A relief who wants out of a break asks to hand it over. It stays theirs until a supervisor reassigns or cancels it, and the supervisor may decline.
 - A shift has up to eight caps. Where they overlap, the lowest applies.
 - A supervisor can make one sheet's caps the usual ones for that shift on weekdays, or on weekends. Coming sheets take them, unless they have caps of their own or too many breaks already, and the supervisor is told of the latter.
-- Everyone can read a sheet's latest 40 changes, and who made each. If a supervisor changes your lane, hours or break, or if cover of yours is reassigned or canceled, a notice stays on your sheet until you dismiss it or that shift ends.
+- Everyone can read a sheet's latest 40 changes, and who made each. If a supervisor changes your lane, hours or break, or if cover of yours is moved, reassigned or canceled, a notice stays on your sheet until you dismiss it or that shift ends.
 - Someone who is disabled or given another role is taken off every sheet that hasn't ended. That's refused while they have promised cover.
 - A new layout applies to every sheet that hasn't ended, and is refused if it would strand a break or remove a lane that's in use. The shift that's under way keeps its old layout instead. It also does if the new one would leave a relief too little time from where they may be right now, or would change whether a break has begun or is over.
 - The plaza is on UTC until an admin sets its time zone. Changing that keeps every break on the sheets that haven't ended at the same time on the clock. It's refused if a night's change of the clocks would move one, or if it would bring back a break whose relief has left or whose collector has left that lane.

@@ -142,7 +142,7 @@ export mutation cancel(
     hours.end_hours(edit open, relief) catch refusal { fail wording.refused(db, open, refusal) }
   }
 
-  open.save(edit db, edit tx, news, tell: [id.collector, relief])
+  open.save(edit db, edit tx, news, tell: [id.collector])
 }
 
 fn span_from(open: OpenSheet, id: BreakId, start: Minute) -> Span? {

@@ -98,7 +98,7 @@ export mutation reassign(
 
   change = "from {name_of(db, held.relief)} to {name_of(db, relief)}"
   news = "{wording.describe(db, open, id)} was reassigned {change}."
-  open.save(edit db, edit tx, news, tell: [id.collector, held.relief, relief])
+  open.save(edit db, edit tx, news, tell: [id.collector])
 }
 
 fn hand_over(edit open: OpenSheet, id: BreakId, wanted: Break) {

@@ -76,6 +76,17 @@ test "a relief is told when a break is taken off their route, however that happe
   })
 }
 
+test "a change of lanes tells both reliefs who has the break now" {
+  play(() => {
+    (raj, ann) = (relief("Raj", span(at(9), at(10, minute: 25))), collector("Ann", 3))
+    _ = ann.book(at(10))
+    mia = relief("Mia", span(at(9), at(14)))
+    ann.send(Server.lanes.take_lane(morning(), ann.id, 10))
+    expect news(raj) == ["Ann took lane 10. Mia covers the 10:00 break there."]
+    expect news(mia) == news(raj) and news(ann).is_empty()
+  })
+}
+
 test "a collector is told of a canceled break until they've read it" with test_tabs {
   play(() => {
     (raj, ann, sue) = (relief("Raj", span(at(9), at(14))), collector("Ann", 3), supervisor())

@@ -60,7 +60,18 @@ export mutation take_lane(
   }
 
   prove keeps_breaks_with_collectors(open.time.now, db.sheets.row(key_of(sheet_id)), open.sheet)
-  open.save(edit db, edit tx, "{name_of(db, collector)} took lane {lane}.", tell: [collector])
+  open.save(edit db, edit tx, lane_news(db, open, collector, lane), tell: [collector])
+}
+
+// A break may have another relief in the new lane, so this names each one.
+fn lane_news(db: State, open: OpenSheet, collector: Str, lane: Place) -> Text {
+  var news = "{name_of(db, collector)} took lane {lane}."
+  for held in coming_breaks(open, collector).values().sorted_by(it => it.span.from) {
+    clock = open.time.timeline.clock(held.span.from)
+    news.add(" {name_of(db, held.relief)} covers the {clock} break there.")
+  }
+
+  news
 }
 
 export mutation leave(user: User, edit db: State, edit tx: Tx, sheet_id: SheetId, collector: Text) {

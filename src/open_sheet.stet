@@ -45,16 +45,32 @@ pub fn OpenSheet.has_begun(self, id: BreakId) -> Bool {
   @sheet.breaks.get(id) is some(held) and held.has_begun(@sheet.layout, @time.now)
 }
 
-// `news` says what was done, for the sheet's history and for the people in `tell`. If nothing has
-// changed, nothing is said.
+// `news` says what was done, for the sheet's history, the people in `tell` and the reliefs of any
+// break that has moved or gone. If nothing has changed, nothing is said.
 pub fn OpenSheet.save(self, edit db: State, edit tx: Tx, news: Str, tell: [Text] = []) {
   claim identical(db.plaza, (old db).plaza) and keeps_history(old db, db)
   claim db.sheets.differs_only_at((old db).sheets, key_of(@id))
   claim identical(db.sheets, (old db).sheets) or identical(db.sheets.row(key_of(@id)), some(@sheet))
 
-  if @sheet == to_read(db, @id, tx.now).sheet { return }
+  was = to_read(db, @id, tx.now)
+  if @sheet == was.sheet { return }
   db.sheets.put(key_of(@id), @sheet)
-  history.record(edit db, edit tx, @id, news, tell)
+  history.record(edit db, edit tx, @id, news, tell + rerouted(was.sheet, @sheet))
+}
+
+// Lists the old and the new relief of each break that's no longer the stop that it was.
+fn rerouted(was: Sheet, now: Sheet) -> List<Text> {
+  var reliefs = List<Text>()
+  for id, held in was.breaks {
+    if now.breaks.get(id) is some(kept) {
+      if kept.is_same_stop(held) { continue }
+      reliefs.push(kept.relief)
+    }
+
+    reliefs.push(held.relief)
+  }
+
+  reliefs
 }
 
 // The mutations that are about one break say what they do with these two.

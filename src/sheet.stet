@@ -62,6 +62,10 @@ pub fn Sheet.new(layout: Layout) -> Sheet { Sheet { layout } }
 // Any request for a handover was the old relief's, so it's dropped.
 pub fn Break.given_to(self, relief: Str) -> Break { Break { lane: @lane, span: @span, relief } }
 
+pub fn Break.is_same_stop(self, other: Break) -> Bool {
+  @lane == other.lane and @span == other.span and @relief == other.relief
+}
+
 // The minute by which its relief has to be at the booth.
 pub fn Break.arrival(self, layout: Layout) -> Int { @span.from - layout.swap }
 
