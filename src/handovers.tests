@@ -88,6 +88,21 @@ test "only its own relief asks to hand a break over, whatever the caller says th
   })
 }
 
+test "a request for a handover still stands if the break moves and keeps its relief" {
+  play(() => {
+    (raj, ann) = (relief("Raj", span(at(9), at(11))), collector("Ann", 3))
+    raj.send(Server.handovers.set_asked(morning(), Seen.of(ann.book(at(10))), true))
+    mover = if each(true, false) { copy ann } else { supervisor() }
+    _ = mover.send(ann.claiming(each(at(10, minute: 5), at(10))))
+    expect ann.board().breaks[0].is_handover_asked
+
+    // Mia has asked for nothing.
+    _ = relief("Mia", span(at(11), at(14)))
+    _ = mover.send(ann.claiming(at(12)))
+    expect not ann.board().breaks[0].is_handover_asked
+  })
+}
+
 test "a supervisor declines a request, and later cancels the break" with test_tabs {
   play(() => {
     (raj, ann) = (relief("Raj", span(at(9), at(14))), collector("Ann", 3))
