@@ -25,6 +25,17 @@ fn is_kept(person: Str, held: Break, after: Break?) -> Bool {
       and kept == Break { ..held, is_handover_asked: kept.is_handover_asked })
 }
 
+// A request for a handover is its relief's, so it stands for as long as they have that break.
+pub fn keeps_others_requests(person: Str, was: Sheet?, now: Sheet?) -> Bool {
+  before = breaks_of(was)
+  breaks_of(now).all((id, held) => {
+    had_asked = before.get(id) is some(earlier)
+      and earlier.relief == held.relief
+      and earlier.is_handover_asked
+    held.relief == person or held.is_handover_asked == had_asked
+  })
+}
+
 pub fn keeps_begun_breaks(minute: Int, was: Sheet?, now: Sheet?, may_cancel: Bool) -> Bool {
   (before, after) = (was else return true, breaks_of(now))
   before.breaks.all((id, held) => {

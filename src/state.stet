@@ -13,7 +13,7 @@ import ./roles { Role }
 import ./sheet { Sheet }
 import ./sheet_changes {
   has_proper_times, keeps_begun_breaks, keeps_breaks_with_collectors, leaves_lead_time,
-  keeps_others_breaks, keeps_others_hours, keeps_others_lanes,
+  keeps_others_breaks, keeps_others_hours, keeps_others_lanes, keeps_others_requests,
 }
 
 // A form shows the message that follows each `where`.
@@ -104,6 +104,14 @@ pub State is saved_state.Stored {
     kept_breaks =
       tx.keeps_rule("collectors change only their own breaks", own_breaks or is_supervisor)
     proved require kept_breaks
+
+    own_requests = sheets.all_changes(
+      before.sheets,
+      (_, was, now) => keeps_others_requests(tx.user_id, was, now),
+    )
+    kept_requests =
+      tx.keeps_rule("a request for a handover is up to its relief", own_requests or is_supervisor)
+    proved require kept_requests
 
     same_caps = usual_caps.all_changes(before.usual_caps, (_, _, _) => false)
       and sheets.all_changes(before.sheets, (key, was, now) => {

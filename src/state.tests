@@ -93,6 +93,16 @@ test "a relief can ask to hand over their own cover, but can't pass it on" {
   )
 }
 
+test "a collector neither asks for a handover nor drops a relief's request" {
+  (plain, asked) = (sample_sheet(), Break { ..rest(3, 60), is_handover_asked: true })
+  expect not may_edit_sheet("ann", :collector, sheet => sheet.book(rest_of("ann"), asked))
+
+  var with_request = copy plain
+  with_request.book(rest_of("ann"), asked)
+  expect not keeps_others_requests("ann", with_request, plain)
+  expect keeps_others_requests("raj", with_request, plain)
+}
+
 test "a break that has begun can only be canceled, by a supervisor" {
   id = rest_of("ann")
   expect may_edit_sheet("ann", :collector, minute: 57, sheet => sheet.cancel(id))
