@@ -37,7 +37,7 @@
 - The sheet picks the relief for whom a break adds the least walking. A tie goes to the one who has fewer breaks to cover.
 - A relief who is between breaks right now could be anywhere, so a new break has to leave them time to walk from the farthest point of the plaza. That includes a gap in their hours. Only before their first hours of the shift are they taken to be at the office.
 - Coming breaks follow a collector to a new lane, with the same relief where possible. If one can't be covered there, the move is refused. Leaving a lane gives them back.
-- A relief who wants out of a break asks to hand it over. It stays theirs until a supervisor reassigns or cancels it, and the supervisor may decline.
+- A relief who wants out of a break asks to hand it over. It stays theirs until a supervisor reassigns or cancels it, and the supervisor may decline. If the break moves to another time or lane and is still theirs, the request stands.
 - A shift has up to eight caps. Where they overlap, the lowest applies.
 - A supervisor can make one sheet's caps the usual ones for that shift on weekdays, or on weekends. Coming sheets take them, unless they have caps of their own or too many breaks already, and the supervisor is told of the latter.
 - Everyone can read a sheet's latest 40 changes, and who made each. If a supervisor changes your lane, hours or break, or if cover of yours is moved, reassigned or canceled, a notice stays on your sheet until you dismiss it or that shift ends.

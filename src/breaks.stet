@@ -103,14 +103,18 @@ export mutation book(
   name_of(db, relief)
 }
 
-// Books the break with whichever relief walks least for it, and returns their id.
+// Books the break with whichever relief walks least for it, and returns their id. If they had it
+// already and asked to hand it over, that request stands.
 fn book_best(edit open: OpenSheet, id: BreakId, lane: Place, span: Span) -> Text {
   claim if succeeds {
     has_lead_time(open.sheet, id, Break { lane, span, relief: result }, open.time.now)
   }
 
   offer = cover.best_offer(open.sheet, id, lane, span, open.time.now)
-  open.sheet.book(id, Break { lane, span, relief: offer.relief })
+  is_handover_asked = open.sheet.breaks.get(id) is some(held)
+    and held.relief == offer.relief
+    and held.is_handover_asked
+  open.sheet.book(id, Break { lane, span, relief: offer.relief, is_handover_asked })
   offer.relief
 }
 
