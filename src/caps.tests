@@ -16,6 +16,12 @@ fn two_reliefs() -> List<Worker> {
   ["Raj", "Mia"].map(name => relief(name, span(at(9), at(14))))
 }
 
+fn caps_on(sue: Worker, id: SheetId) -> List<Cap> { sue.send(Server.board.show(id)).caps }
+
+fn make_usual_from(sue: Worker, id: SheetId) -> List<time.Date> {
+  sue.send(Server.caps.make_usual(id, Seen.of(caps_on(sue, id))))
+}
+
 test "a cap holds for every minute of the rush, and for none outside it" {
   play(() => {
     (_, ann, bo) = (two_reliefs(), collector("Ann", 3), collector("Bo", 4))
@@ -106,5 +112,21 @@ test "usual caps reach other weekday mornings, but not one that's too full or ha
     expect days.map(day => sue.send(Server.board.show(day)).caps.first()?.limit)
       == [some(0), none, some(2), some(0), none, none]
     expect ann.send(Server.caps.make_usual(saturday, Seen.of([]))) fails e and e.kind is :forbidden
+  })
+}
+
+test "a sheet that was too full for the usual caps isn't passed over the next time" {
+  play(() => {
+    (raj, ann, sue) = (relief("Raj", span(at(9), at(14))), collector("Ann", 3), supervisor())
+    (wednesday, noon) = (sheet_of("2027-03-03", :morning), span(at(12), at(13)))
+    raj.send(Server.hours.sign_up(wednesday, raj.id, span(0, 480)))
+    ann.send(Server.lanes.take_lane(wednesday, ann.id, 3))
+    _ = ann.send(Server.breaks.book(wednesday, ann.own(:meal), Seen.of(none), at(12)))
+    sue.send(Server.caps.set(morning(), noon, 0))
+    expect make_usual_from(sue, morning()) == [wednesday.day]
+
+    sue.send(Server.caps.set(morning(), noon, 1))
+    expect make_usual_from(sue, morning()).is_empty()
+    expect caps_on(sue, wednesday) == [Cap { span: noon, limit: 1 }]
   })
 }
