@@ -1,8 +1,9 @@
+import random
 import tasks
 import test_tabs { css }
 import server/scenarios
 import ./calendar { sheet_of }
-import ./crew { at, collector, morning, relief, supervisor, Worker }
+import ./crew { at, collector, morning, relief, supervisor, worker, Worker }
 import ./main { play }
 import ./sheet { span }
 import ./hours
@@ -128,5 +129,44 @@ test "a sheet that was too full for the usual caps isn't passed over the next ti
     sue.send(Server.caps.set(morning(), noon, 1))
     expect make_usual_from(sue, morning()).is_empty()
     expect caps_on(sue, wednesday) == [Cap { span: noon, limit: 1 }]
+  })
+}
+
+// The supervisor keeps changing the usual caps, while three mornings fill up, empty, or are given
+// caps of their own.
+test "a coming sheet has the usual caps or its own, or else the supervisor is told" (seed: u32) {
+  set_time_limit(2m)
+  play(() => {
+    var rng = random.new(seed), has_own = Set<time.Date>()
+    (raj, ann, sue) = (worker("Raj", :relief), worker("Ann", :collector), supervisor())
+    days = [2, 3, 4].map(day => sheet_of("2027-03-0{day}", :morning))
+    for day in days { raj.send(Server.hours.sign_up(day, raj.id, span(0, 480))) }
+    for _ in 0..20 {
+      day = rng.choice(days) else never
+      match rng.below(8) {
+        0 => {
+          sue.send(Server.caps.set(day, span(at(7), at(8)), 2))
+          has_own.add(day.day)
+        }
+        1 => ann.send(Server.lanes.leave(day, ann.id))
+        2 | 3 => {
+          ann.send(Server.lanes.take_lane(day, ann.id, 3))
+          meal = Server.breaks.book(day, ann.own(:meal), Seen.of(none), at(12))
+          _ = ann.send(meal) catch _ { continue }
+        }
+        else => {
+          (limit, earlier) = (rng.below(3), days.map(it => caps_on(sue, it)))
+          sue.send(Server.caps.set(morning(), span(at(12), at(13)), limit))
+          told = make_usual_from(sue, morning())
+          for i, it in days {
+            board = sue.send(Server.board.show(it))
+            is_too_full = not has_own.has(it.day) and board.breaks.size > limit
+            expect told.has(it.day) == is_too_full
+            is_left = has_own.has(it.day) or is_too_full
+            expect board.caps == if is_left { earlier[i] } else { sue.board().caps }
+          }
+        }
+      }
+    }
   })
 }
