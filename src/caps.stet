@@ -5,6 +5,7 @@ import server/backend { Staff, Tx }
 import ../share/allowance { Cap, Limit }
 import ../share/shifts { SheetId, Span }
 import ./open_sheet
+import ./open_sheet { OpenSheet }
 import ./state { State, UsualCaps }
 import ./sweeps { only_trims }
 import ./wording
@@ -46,8 +47,8 @@ export mutation lift(_: Staff, edit db: State, edit tx: Tx, sheet_id: SheetId, s
   open.save(edit db, edit tx, "The cap for {open.time.timeline.times(seen.span)} was lifted.")
 }
 
-// Has every shift of this kind begin with this sheet's caps. Coming sheets that still have the old
-// usual ones change too. Returns the days of those that couldn't, since too much is confirmed.
+// Has every shift of this kind begin with this sheet's caps. Coming sheets that have none of their
+// own change too. Returns the days of those that couldn't, since too much is confirmed.
 export mutation make_usual(
   _: Staff,
   edit db: State,
@@ -57,22 +58,26 @@ export mutation make_usual(
 ) -> List<time.Date> {
   caps = copy open_sheet.to_change(db, sheet_id, tx.now).sheet.caps
   seen.check_unchanged(caps)
-  replaced = db.caps_for(sheet_id)
-  db.usual_caps.put(sheet_id.kind_name(), UsualCaps { caps })
 
-  var skipped = List<time.Date>()
+  var skipped = Map<time.Date, List<Cap>>()
   for id in open_sheet.unfinished(db, tx.now) {
     invariant only_trims(old db, db, tx.now)
 
     var open = open_sheet.to_read(db, id, tx.now)
-    if id.kind_name() != sheet_id.kind_name() or open.sheet.caps != replaced { continue }
+    if id.kind_name() != sheet_id.kind_name() or has_own_caps(db, open) { continue }
     open.sheet.set_caps(caps) catch _ {
-      skipped.push(id.day)
+      skipped[id.day] = open.sheet.caps
       continue
     }
 
     open.save(edit db, edit tx, "The caps are now the usual ones for a {id.kind_name()}.")
   }
 
-  skipped
+  db.usual_caps.put(sheet_id.kind_name(), UsualCaps { caps, skipped })
+  skipped.keys()
+}
+
+fn has_own_caps(db: State, open: OpenSheet) -> Bool {
+  usual = db.usual_caps.get(open.id.kind_name())
+  open.sheet.caps != db.caps_for(open.id) and usual?.skipped.get(open.id.day) != open.sheet.caps
 }

@@ -32,7 +32,9 @@ pub type SheetKey = (time.Date, Int)
 pub fn key_of(id: SheetId) -> SheetKey { (id.day, Int(id.shift)) }
 pub fn id_of(key: SheetKey) -> SheetId { SheetId { day: key.0, shift: Shift.all[key.1] } }
 
-pub data UsualCaps { caps: List<Cap> }
+// `skipped` has the days whose sheets were too full for these, with the caps that each was left
+// with. While a sheet still has those, it has none of its own.
+pub data UsualCaps { caps: List<Cap>, skipped: Map<time.Date, List<Cap>> = Map() }
 
 // Something that was done on a sheet. `by` is a user's id.
 pub data Entry { text: Text, by: Text, at: Moment }
