@@ -2,9 +2,11 @@ import random
 import tasks
 import test_tabs { css }
 import server/scenarios
+import ./account { signed_in }
 import ./calendar { sheet_of }
 import ./crew { at, collector, morning, relief, supervisor, worker, Worker }
 import ./main { play }
+import ./plaza { change_plaza }
 import ./sheet { span }
 import ./hours
 import ./lanes
@@ -168,5 +170,18 @@ test "a coming sheet has the usual caps or its own, or else the supervisor is to
         }
       }
     }
+  })
+}
+
+test "a usual cap keeps its time on a night when the clocks change" {
+  play(() => {
+    change_plaza(signed_in("admin"), plaza => { plaza.zone = "America/Chicago" })
+    (sue, saturday) = (supervisor(), sheet_of("2027-03-06", :night))
+    sue.send(Server.caps.set(saturday, span(360, 480), 0))
+    _ = make_usual_from(sue, saturday)
+
+    board = sue.send(Server.board.show(sheet_of(each("2027-03-13", "2027-11-06"), :night)))
+    expect board.caps.map(cap => board.timeline.times(cap.span)) == ["04:00–06:00"]
+    expect board.has_usual_caps
   })
 }
