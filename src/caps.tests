@@ -1,7 +1,7 @@
 import random
 import tasks
 import test_tabs { css }
-import server/scenarios
+import server/scenarios { wait }
 import ./account { signed_in }
 import ./calendar { sheet_of }
 import ./crew { at, collector, morning, relief, supervisor, worker, Worker }
@@ -11,7 +11,7 @@ import ./sheet { span }
 import ./hours
 import ./lanes
 import ./breaks
-import ./board
+import ./board { Board }
 
 with scenarios
 
@@ -183,5 +183,57 @@ test "a usual cap keeps its time on a night when the clocks change" {
     board = sue.send(Server.board.show(sheet_of(each("2027-03-13", "2027-11-06"), :night)))
     expect board.caps.map(cap => board.timeline.times(cap.span)) == ["04:00–06:00"]
     expect board.has_usual_caps
+  })
+}
+
+// Gives the lowest limit at each time that the clock shows in the shift, or 99 if there's none.
+fn limits_by_clock(board: Board) -> Map<Text, List<Int>> {
+  var limits = Map<Text, List<Int>>()
+  for minute in board.timeline.marks(15) {
+    limit = board.caps.filter(cap => cap.span.has(minute)).map(cap => Int(cap.limit)).min() else 99
+    limits.get_or_insert(board.timeline.clock(minute).first_bytes(5), []).push(limit)
+  }
+
+  limits
+}
+
+// In each zone, the first Saturday's night is an ordinary one, and the clocks change in the second.
+test "usual caps cover the same times on the clock, whichever night they come from" (seed: u32) {
+  set_time_limit(2m)
+  (zone, saturdays) = each(
+    ("America/Chicago", ["2027-03-06", "2027-03-13"]),
+    ("Australia/Sydney", ["2027-03-27", "2027-04-03"]),
+  )
+
+  play(() => {
+    var rng = random.new(seed)
+    change_plaza(signed_in("admin"), plaza => { plaza.zone = zone })
+    if zone == "Australia/Sydney" { wait(24h * 25) }
+    (sue, ann, first) = (supervisor(), worker("Ann", :collector), rng.below(2))
+    (source, target) = (sheet_of(saturdays[first], :night), sheet_of(saturdays[1 - first], :night))
+    if rng.chance(0.5) { ann.send(Server.lanes.take_lane(target, ann.id, 1)) }
+
+    quarters = sue.send(Server.board.show(source)).timeline.length / 15
+    for _ in 0..2 {
+      for _ in 0..3 {
+        from = rng.below(quarters)
+        to = from + 1 + rng.below(quarters - from)
+        sue.send(Server.caps.set(source, span(from * 15, to * 15), rng.below(5)))
+      }
+
+      expect make_usual_from(sue, source).is_empty()
+      (made, taken) = (sue.send(Server.board.show(source)), sue.send(Server.board.show(target)))
+      expect made.has_usual_caps and taken.has_usual_caps
+      expect taken.caps.all(cap => cap.span.to <= taken.timeline.length)
+      expect Set.of(taken.caps.map(cap => cap.span)).size == taken.caps.size
+
+      // A cap that covers part of a repeated hour may cover more of it on the other night.
+      wanted = limits_by_clock(made)
+      for clock, limits in limits_by_clock(taken) {
+        asked = wanted.get(clock) else continue
+        if asked.size == 1 and limits.size == 1 { expect limits == asked }
+        expect limits.all(limit => asked.all(it => limit <= it))
+      }
+    }
   })
 }
