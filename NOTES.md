@@ -40,6 +40,7 @@
 - A relief who wants out of a break asks to hand it over. It stays theirs until a supervisor reassigns or cancels it, and the supervisor may decline. If the break moves to another time or lane and is still theirs, the request stands.
 - A shift has up to eight caps. Where they overlap, the lowest applies.
 - A supervisor can make one sheet's caps the usual ones for that shift on weekdays, or on weekends. Sheets that haven't ended take them, unless they have caps of their own or too many breaks already. The supervisor is told of the latter, and those are tried again the next time.
+- Usual caps keep their times on a night when the clocks change. One that covers part of a repeated hour runs from the first of those times to the last.
 - Everyone can read a sheet's latest 40 changes, and who made each. If a supervisor changes your lane, hours or break, or if cover of yours is moved, reassigned or canceled, a notice stays on your sheet until you dismiss it or that shift ends.
 - Someone who is disabled or given another role is taken off every sheet that hasn't ended. That's refused while they have promised cover.
 - A new layout applies to every sheet that hasn't ended, and is refused if it would strand a break or remove a lane that's in use. The shift that's under way keeps its old layout instead. It also does if the new one would leave a relief too little time from where they may be right now, or would change whether a break has begun or is over.

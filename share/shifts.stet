@@ -54,9 +54,22 @@ pub data ClockChange { at: Int, by: Int }
 // What the plaza's clocks show during one shift.
 pub data Timeline { shift: Shift, length: Minute, change: ClockChange? = none }
 
+// Counts from the shift's first hour as a clock would, which skips or repeats some minutes.
+pub fn Timeline.by_the_clock(self, minute: Int) -> Int {
+  minute + if @change is some(change) and minute >= change.at { change.by } else { 0 }
+}
+
+// Finds the times of another day's span in this shift. It's none if the clocks skip them all. If
+// they come twice, it runs from the first of them to the last.
+pub fn Timeline.same_times(self, span: Span, other: Timeline) -> Span? {
+  times = other.marks(1).filter(minute => span.has(minute)).map(it => other.by_the_clock(it))
+  (earliest, latest) = (try times.min(), try times.max())
+  minutes = @marks(1).filter(minute => earliest <= @by_the_clock(minute) <= latest)
+  Span { from: try minutes.first(), to: (try minutes.last()) + 1 }
+}
+
 pub fn Timeline.clock(self, minute: Int) -> Text {
-  jump = if @change is some(change) and minute >= change.at { change.by } else { 0 }
-  of_day = (@shift.first_hour * 60 + minute + jump).floor_mod(24 * 60)
+  of_day = (@shift.first_hour * 60 + @by_the_clock(minute)).floor_mod(24 * 60)
   "{(of_day / 60).zero_pad(2)}:{(of_day % 60).zero_pad(2)}"
 }
 

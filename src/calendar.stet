@@ -19,14 +19,18 @@ pub fn ShiftTime.stage(self) -> Stage {
 }
 
 pub fn shift_time(zone_name: Str, id: SheetId, now: Moment) -> ShiftTime {
+  starts = start_of(load(zone_name), id)
+  ShiftTime { timeline: timeline_of(zone_name, id), now: minutes_between(starts, now) }
+}
+
+pub fn timeline_of(zone_name: Str, id: SheetId) -> Timeline {
   plaza_zone = load(zone_name)
   starts = start_of(plaza_zone, id)
   ends = id.next().map(next => start_of(plaza_zone, next)) else starts + 8h
 
   // A few countries have skipped or repeated a whole day, which no sheet could show.
   length = Minute.of(minutes_between(starts, ends)) else 480
-  timeline = Timeline { shift: id.shift, length, change: clock_change(plaza_zone, starts, ends) }
-  ShiftTime { timeline, now: minutes_between(starts, now) }
+  Timeline { shift: id.shift, length, change: clock_change(plaza_zone, starts, ends) }
 }
 
 // Returns the shift that's being worked at this moment.

@@ -56,25 +56,25 @@ export mutation make_usual(
   sheet_id: SheetId,
   seen: Seen<List<Cap>>,
 ) -> List<time.Date> {
-  caps = copy open_sheet.to_change(db, sheet_id, tx.now).sheet.caps
-  seen.check_unchanged(caps)
+  source = open_sheet.to_change(db, sheet_id, tx.now)
+  seen.check_unchanged(source.sheet.caps)
 
-  var skipped = Map<time.Date, List<Cap>>()
+  var usual = UsualCaps { caps: source.sheet.caps, change: source.time.timeline.change }
   for id in open_sheet.unfinished(db, tx.now) {
     invariant only_trims(old db, db, tx.now)
 
     var open = open_sheet.to_read(db, id, tx.now)
     if id.kind_name() != sheet_id.kind_name() or has_own_caps(db, open) { continue }
-    open.sheet.set_caps(caps) catch _ {
-      skipped[id.day] = open.sheet.caps
+    open.sheet.set_caps(usual.placed_on(open.time.timeline)) catch _ {
+      usual.skipped[id.day] = open.sheet.caps
       continue
     }
 
     open.save(edit db, edit tx, "The caps are now the usual ones for a {id.kind_name()}.")
   }
 
-  db.usual_caps.put(sheet_id.kind_name(), UsualCaps { caps, skipped })
-  skipped.keys()
+  db.usual_caps.put(sheet_id.kind_name(), usual)
+  usual.skipped.keys()
 }
 
 fn has_own_caps(db: State, open: OpenSheet) -> Bool {

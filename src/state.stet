@@ -4,8 +4,8 @@ import time
 import server/members
 import server/saved_state
 import server/store
-import ../share/allowance { Cap }
-import ../share/shifts { SheetId, Shift }
+import ../share/allowance { Cap, Limit }
+import ../share/shifts { ClockChange, longest_shift, SheetId, Shift, Span, Timeline }
 import ./calendar
 import ./calendar { ShiftTime }
 import ./layout { Layout }
@@ -32,9 +32,30 @@ pub type SheetKey = (time.Date, Int)
 pub fn key_of(id: SheetId) -> SheetKey { (id.day, Int(id.shift)) }
 pub fn id_of(key: SheetKey) -> SheetId { SheetId { day: key.0, shift: Shift.all[key.1] } }
 
-// `skipped` has the days whose sheets were too full for these, with the caps that each was left
-// with. While a sheet still has those, it has none of its own.
-pub data UsualCaps { caps: List<Cap>, skipped: Map<time.Date, List<Cap>> = Map() }
+pub data UsualCaps {
+  caps: List<Cap>,
+
+  // The days whose sheets were too full for these, with the caps that each was left with. While a
+  // sheet still has those, it has none of its own.
+  skipped: Map<time.Date, List<Cap>> = Map(),
+
+  // How the clocks changed during the shift that these came from.
+  change: ClockChange? = none,
+}
+
+// A rush goes by the clock, so on a night when that changes, the caps are at other minutes.
+pub fn UsualCaps.placed_on(self, timeline: Timeline) -> List<Cap> {
+  if @change == timeline.change { return @caps }
+
+  source = Timeline { shift: timeline.shift, length: longest_shift, change: @change }
+  var limits = Map<Span, Limit>()
+  for cap in @caps {
+    span = timeline.same_times(cap.span, source) else continue
+    limits[span] = min(cap.limit, limits.get(span) else cap.limit)
+  }
+
+  limits.map((span, limit) => Cap { span, limit }).sorted_by(cap => cap.span.from)
+}
 
 // Something that was done on a sheet. `by` is a user's id.
 pub data Entry { text: Text, by: Text, at: Moment }
@@ -59,7 +80,8 @@ pub State is store.Tables
 
 // The caps that a sheet begins with.
 pub fn State.caps_for(self, id: SheetId) -> List<Cap> {
-  @usual_caps.get(id.kind_name())?.caps else []
+  usual = @usual_caps.get(id.kind_name()) else return []
+  usual.placed_on(calendar.timeline_of(@plaza.zone, id))
 }
 
 pub fn State.time_of(self, key: SheetKey, now: Moment) -> ShiftTime {
