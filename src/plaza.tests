@@ -3,7 +3,7 @@ import test_tabs { css, open_blank_tab }
 import server/scenarios { TestClient, wait }
 import ./account { sign_in_by_form, signed_in }
 import ./calendar { sheet_of }
-import ./crew { at, collector, morning, relief }
+import ./crew { at, collector, morning, relief, worker }
 import ./layout { Lane }
 import ./main { play }
 import ./people
@@ -13,6 +13,7 @@ import ./hours
 import ./lanes
 import ./breaks
 import ./board
+import ./caps
 
 test "a collector sees each lane, and the walk to it" with scenarios, test_tabs {
   play(() => {
@@ -175,5 +176,21 @@ test "a new time zone keeps each break at its time on the clock, or is refused" 
     ann.send(Server.breaks.cancel(night, Seen.of(late)))
     change_plaza(admin, plaza => { plaza.zone = "America/Chicago" })
     expect ann.breaks() == ["10:00 Ann lane 3 by Raj"]
+  })
+}
+
+test "a new time zone doesn't move a relief's hours or a cap" with scenarios {
+  play(() => {
+    (raj, admin, night) =
+      (worker("Raj", :relief), signed_in("admin"), sheet_of("2027-03-13", :night))
+    (call, what) = each(
+      (Server.hours.sign_up(night, raj.id, span(300, 360)), "Raj's hours 03:00–04:00"),
+      (Server.caps.set(night, span(420, 480), 0), "the cap for 05:00–06:00"),
+    )
+
+    admin.send(call)
+    expect change_plaza(admin, plaza => { plaza.zone = "America/Chicago" }) fails e
+      and e.message
+        == "Night of 2027-03-13: The clocks change during that shift, so {what} would move. Change that sheet first."
   })
 }
