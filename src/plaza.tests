@@ -1,6 +1,8 @@
 import calls { Seen }
+import random
 import test_tabs { css, open_blank_tab }
 import server/scenarios { TestClient, wait }
+import ../share/shifts { Timeline }
 import ./account { sign_in_by_form, signed_in }
 import ./calendar { sheet_of }
 import ./crew { at, collector, morning, relief, worker }
@@ -12,7 +14,7 @@ import ./sheet { span }
 import ./hours
 import ./lanes
 import ./breaks
-import ./board
+import ./board { Board }
 import ./caps
 
 test "a collector sees each lane, and the walk to it" with scenarios, test_tabs {
@@ -192,5 +194,59 @@ test "a new time zone doesn't move a relief's hours or a cap" with scenarios {
     expect change_plaza(admin, plaza => { plaza.zone = "America/Chicago" }) fails e
       and e.message
         == "Night of 2027-03-13: The clocks change during that shift, so {what} would move. Change that sheet first."
+  })
+}
+
+// Lists the time on the clock at each minute of everything that's on the sheet.
+fn times_on(board: Board, timeline: Timeline) -> List<Text> {
+  var times = List<Text>()
+  spans = board.breaks.map(it => it.booking.span)
+    + board.caps.map(cap => cap.span)
+    + board.rounds.flat_map(round => round.hours)
+  for it in spans {
+    for minute in it.from..it.to {
+      times.push(if minute < timeline.length { timeline.clock(minute) } else { "after the shift" })
+    }
+  }
+
+  times
+}
+
+// London's clocks go forward on the first of these nights, and Sydney's go back on the second.
+test "a new time zone is taken exactly when it leaves every time on a sheet as it was" (seed: u32)
+    with scenarios {
+  set_time_limit(2m)
+  play(() => {
+    var rng = random.new(seed)
+    wait(24h * 25)
+    (raj, ann, admin) = (worker("Raj", :relief), worker("Ann", :collector), signed_in("admin"))
+    (day, changing) =
+      [("2027-03-27", "Europe/London"), ("2027-04-03", "Australia/Sydney")][rng.below(2)]
+    (night, first) = (sheet_of(day, :night), rng.below(2))
+    zones = ["UTC", changing]
+    change_plaza(admin, plaza => { plaza.zone = zones[first] })
+
+    length = admin.send(Server.board.show(night)).timeline.length
+    (from, capped) = (5 * rng.below((length - 30) / 5), rng.below(length - 30))
+    if rng.chance(0.5) {
+      admin.send(Server.caps.set(night, span(capped, capped + 30), 1))
+    }
+
+    raj.send(Server.hours.sign_up(night, raj.id, span(from, from + 30)))
+    if rng.chance(0.5) {
+      ann.send(Server.lanes.take_lane(night, ann.id, 1))
+      _ = ann.send(Server.breaks.book(night, ann.own(:first_rest), Seen.of(none), from + 5))
+    }
+
+    was = admin.send(Server.board.show(night))
+    change_plaza(admin, plaza => { plaza.zone = zones[1 - first] }) catch refusal {
+      expect refusal.message.contains("would move")
+      expect times_on(was, calendar.timeline_of(zones[1 - first], night))
+        != times_on(was, was.timeline)
+      return
+    }
+
+    now = admin.send(Server.board.show(night))
+    expect times_on(now, now.timeline) == times_on(was, was.timeline)
   })
 }
