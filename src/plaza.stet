@@ -2,7 +2,7 @@
 import calls { Edit }
 import tzdata
 import server/backend { Tx, User }
-import ../share/shifts { SheetId }
+import ../share/shifts { SheetId, Span, Timeline }
 import ./access
 import ./account { name_of }
 import ./board { progress_of }
@@ -52,15 +52,12 @@ export mutation change(user: User, edit db: State, edit tx: Tx, change: Edit<Det
 // have its own nights on which the clocks change.
 fn check_new_zone(db: State, tx: Tx, id: SheetId, old_zone: Str) {
   open = open_sheet.to_read(db, id, tx.now)
-  (was, timeline) = (calendar.shift_time(old_zone, id, tx.now).timeline, open.time.timeline)
-  for break_id, held in open.sheet.breaks {
-    if timeline.clock(held.span.from) != was.clock(held.span.from)
-        or held.span.to > timeline.length {
-      moved = "{name_of(db, break_id.collector)}'s {was.clock(held.span.from)} break"
-      problem = "The clocks change during that shift, so {moved} would move."
-      fail calls.invalid("{wording.shift_name(id)}: {problem} Change that sheet first.")
-    }
+  if first_moved(db, open, calendar.timeline_of(old_zone, id)) is some(moved) {
+    problem = "The clocks change during that shift, so {moved} would move."
+    fail calls.invalid("{wording.shift_name(id)}: {problem} Change that sheet first.")
+  }
 
+  for break_id, held in open.sheet.breaks {
     is_staffed = open.sheet.posts.get(break_id.collector) == held.lane
       and access.works_as(tx, held.relief, :relief)
     if not is_staffed and not open.has_begun(break_id) {
@@ -69,6 +66,30 @@ fn check_new_zone(db: State, tx: Tx, id: SheetId, old_zone: Str) {
       fail calls.invalid("{wording.shift_name(id)}: {problem} Try again once it has begun there.")
     }
   }
+}
+
+// Names something on the sheet that's no longer at the times on the clock that it had in `was`.
+fn first_moved(db: State, open: OpenSheet, was: Timeline) -> Text? {
+  timeline = open.time.timeline
+  if timeline == was { return none }
+  for id, held in open.sheet.breaks {
+    if has_moved(held.span, was, timeline) {
+      return "{name_of(db, id.collector)}'s {was.clock(held.span.from)} break"
+    }
+  }
+
+  for relief, spans in open.sheet.hours {
+    span = spans.first_where(it => has_moved(it, was, timeline)) else continue
+    return "{name_of(db, relief)}'s hours {was.times(span)}"
+  }
+
+  cap = try open.sheet.caps.first_where(it => has_moved(it.span, was, timeline))
+  "the cap for {was.times(cap.span)}"
+}
+
+fn has_moved(span: Span, was: Timeline, now: Timeline) -> Bool {
+  span.to > now.length
+    or any minute in span.from..span.to { now.clock(minute) != was.clock(minute) }
 }
 
 // Gives a sheet the plaza's layout. A shift that's under way keeps its own if the new one doesn't

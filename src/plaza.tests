@@ -176,6 +176,7 @@ test "a new time zone keeps each break at its time on the clock, or is refused" 
 
     late = ann.send(Server.board.show(night)).breaks[1].booking
     ann.send(Server.breaks.cancel(night, Seen.of(late)))
+    raj.send(Server.hours.withdraw(night, raj.id, span(240, 480)))
     change_plaza(admin, plaza => { plaza.zone = "America/Chicago" })
     expect ann.breaks() == ["10:00 Ann lane 3 by Raj"]
   })
