@@ -90,6 +90,20 @@ test "a supervisor sets a cap, and can't lower it below what's confirmed" with t
   })
 }
 
+test "a press that was meant to lower a cap doesn't raise it" with test_tabs {
+  play(() => {
+    (sue, noon) = (supervisor(), span(at(12), at(13)))
+    sue.send(Server.caps.set(morning(), noon, 3))
+    tab = worker("Tom", :supervisor).open()
+    tab.set_network(:late_request(2s))
+    tab.click("Allow one fewer 12:00–13:00")
+    sue.send(Server.caps.set(morning(), noon, 0))
+    wait(10s)
+    expect caps_on(sue, morning()) == [Cap { span: noon, limit: 0 }]
+    expect tab.is_visible("That cap has just been changed or lifted.")
+  })
+}
+
 test "usual caps reach other weekday mornings, but not one that's too full or has its own"
     with test_tabs {
   play(() => {
