@@ -104,6 +104,23 @@ test "a press that was meant to lower a cap doesn't raise it" with test_tabs {
   })
 }
 
+test "no button on a cap acts on one that has changed since it was shown" with test_tabs {
+  play(() => {
+    (sue, cap) = (supervisor(), Cap { span: span(at(12), at(13)), limit: 3 })
+    sue.send(Server.caps.set(morning(), cap.span, cap.limit))
+    tab = worker("Tom", :supervisor).open()
+    expect tab.count(css(".caps button")) == 3
+    tab.set_network(:late_request(2s))
+    tab.click(css(".caps button:nth-of-type({each(1, 2, 3)})"))
+    sue.send(
+      each(Server.caps.set(morning(), cap.span, each(0, 9)), Server.caps.lift(morning(), cap))
+    )
+    left = caps_on(sue, morning())
+    wait(10s)
+    expect caps_on(sue, morning()) == left
+  })
+}
+
 test "usual caps reach other weekday mornings, but not one that's too full or has its own"
     with test_tabs {
   play(() => {
