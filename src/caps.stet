@@ -24,27 +24,46 @@ export mutation set(
   var open = open_sheet.to_change(db, sheet_id, tx.now)
   if span.to > open.time.timeline.length { fail calls.invalid("The shift ends before that.") }
 
-  var caps = open.sheet.caps.filter(cap => cap.span != span)
+  put(edit db, edit tx, edit open, Cap { span, limit })
+}
+
+export mutation adjust(
+  _: Staff,
+  edit db: State,
+  edit tx: Tx,
+  sheet_id: SheetId,
+  seen: Cap,
+  limit: Limit,
+) {
+  var open = open_sheet.to_change(db, sheet_id, tx.now)
+  check_still_set(open, seen)
+  put(edit db, edit tx, edit open, Cap { ..seen, limit })
+}
+
+fn put(edit db: State, edit tx: Tx, edit open: OpenSheet, added: Cap) {
+  var caps = open.sheet.caps.filter(cap => cap.span != added.span)
   if caps.size >= most_caps {
     fail calls.invalid("A shift can have up to {most_caps} caps.")
   }
 
-  added = Cap { span, limit }
   caps.push(added)
   caps.sort_by(cap => cap.span.from)
   open.sheet.set_caps(caps) catch refusal { fail wording.refused(db, open, refusal) }
-  open.save(edit db, edit tx, "{added.text()} {open.time.timeline.times(span)}.")
+  open.save(edit db, edit tx, "{added.text()} {open.time.timeline.times(added.span)}.")
 }
 
 export mutation lift(_: Staff, edit db: State, edit tx: Tx, sheet_id: SheetId, seen: Cap) {
   var open = open_sheet.to_change(db, sheet_id, tx.now)
-  if not open.sheet.caps.has(seen) {
-    fail calls.invalid("That cap has just been changed or lifted.")
-  }
-
+  check_still_set(open, seen)
   caps = open.sheet.caps.filter(cap => cap != seen)
   open.sheet.set_caps(caps) catch refusal { fail wording.refused(db, open, refusal) }
   open.save(edit db, edit tx, "The cap for {open.time.timeline.times(seen.span)} was lifted.")
+}
+
+fn check_still_set(open: OpenSheet, seen: Cap) {
+  if not open.sheet.caps.has(seen) {
+    fail calls.invalid("That cap has just been changed or lifted.")
+  }
 }
 
 // Has every shift of this kind begin with this sheet's caps. Coming sheets that have none of their

@@ -57,6 +57,7 @@ test "only a supervisor sets or lifts a cap" {
     sue.send(Server.caps.set(morning(), cap.span, 0))
     for other in [collector("Ann", 3), relief("Raj", span(at(9), at(14)))] {
       expect other.send(Server.caps.set(morning(), cap.span, 5)) fails e and e.kind is :forbidden
+      expect other.send(Server.caps.adjust(morning(), cap, 5)) fails e and e.kind is :forbidden
       expect other.send(Server.caps.lift(morning(), cap)) fails e and e.kind is :forbidden
     }
 

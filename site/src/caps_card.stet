@@ -39,7 +39,7 @@ view CapRow(board: Board, cap: Cap) {
       class="icon small"
       aria-label="Allow one fewer {@times}"
       disabled={cap.limit == 0}
-      on.click={await Server.caps.set(board.id, cap.span, cap.limit - 1)}
+      on.click={await Server.caps.adjust(board.id, cap, cap.limit - 1)}
     >
       <Icon name={icons.minus}/>
     </button>
@@ -47,7 +47,7 @@ view CapRow(board: Board, cap: Cap) {
       class="icon small"
       aria-label="Allow one more {@times}"
       disabled={cap.limit == 30}
-      on.click={await Server.caps.set(board.id, cap.span, cap.limit + 1)}
+      on.click={await Server.caps.adjust(board.id, cap, cap.limit + 1)}
     >
       <Icon name={icons.plus}/>
     </button>
