@@ -47,3 +47,18 @@ test "a relief's page says where to be next, and lists the whole route" with sce
       == "Lane 3, Ann | 09:24 | 4 min | 09:30–09:45 | Done | Lane 10, Jo | 10:48 | 10 min | 11:00–11:30"
   })
 }
+
+test "a relief who has gone back to the office is told when to leave it" with scenarios, test_tabs {
+  play(() => {
+    (raj, jo) = (relief("Raj", span(at(9), at(14))), collector("Jo", 10))
+    _ = jo.book(at(10))
+    wait(2h)
+    expect raj.board().rounds[0].legs.last()?.arrives == at(10, minute: 31)
+
+    _ = jo.book(at(12), kind: :meal)
+    tab = raj.open()
+    expect tab.texts(css(".stop small"))
+      == ["For Jo. Stay in the lane, or leave the office by 11:44."]
+    expect tab.texts(css(".route td"))[6] == "11:58 from lane 10, or 11:44 from the office"
+  })
+}
