@@ -1,8 +1,9 @@
 import test_tabs { css, in_row }
 import server/scenarios { wait }
-import ./crew { at, collector, relief }
+import ./crew { at, collector, morning, relief }
 import ./main { play }
 import ./sheet { rest, rest_of, sample_sheet, span }
+import ./lanes
 
 test "a route leaves each place just in time, and ends at the office" {
   var sheet = sample_sheet()
@@ -60,5 +61,32 @@ test "a relief who has gone back to the office is told when to leave it" with sc
     expect tab.texts(css(".stop small"))
       == ["For Jo. Stay in the lane, or leave the office by 11:44."]
     expect tab.texts(css(".route td"))[6] == "11:58 from lane 10, or 11:44 from the office"
+  })
+}
+
+test "wherever the route has left a relief, their page says when to set out from there"
+    with scenarios, test_tabs {
+  (first, second, is_claimed_late) = (each(1, 5, 10), each(1, 6, 10), each(false, true))
+  play(() => {
+    (raj, ann) = (relief("Raj", span(at(9), at(14))), collector("Ann", first))
+    _ = ann.book(at(10))
+    wait(1h)
+    ann.send(Server.lanes.take_lane(morning(), ann.id, second))
+    if not is_claimed_late { _ = ann.book(at(12), kind: :meal) }
+    wait(1h)
+
+    // He has followed the route as it stood, up to now.
+    board = raj.board()
+    place = board.rounds[0].legs.last_where(leg => leg.arrives <= board.now)?.to else never
+    if is_claimed_late { _ = ann.book(at(12), kind: :meal) }
+
+    walk = board.lanes[min(place, second)..max(place, second)].sum(lane => lane.crossing)
+    (clock, tab) = (board.timeline.clock(at(11, minute: 58) - walk), raj.open())
+    name = if place == office { "the office" } else { "lane {place}" }
+    expect tab.has_text(
+      css(".stop"),
+      if walk == 0 { "Stay in the lane" } else { "{name} by {clock}" },
+    )
+    expect tab.texts(css(".route td"))[6].contains(clock)
   })
 }
