@@ -36,6 +36,7 @@
 - Breaks are claimed up to 14 days ahead.
 - The sheet picks the relief for whom a break adds the least walking. A tie goes to the one who has fewer breaks to cover.
 - A relief who is between breaks right now could be anywhere, so a new break has to leave them time to walk from the farthest point of the plaza. That includes a gap in their hours. Only before their first hours of the shift are they taken to be at the office.
+- Between breaks, a relief's page says when to leave their last booth, and when to leave the office in case they've gone back.
 - Coming breaks follow a collector to a new lane, with the same relief where possible. If one can't be covered there, the move is refused. Leaving a lane gives them back.
 - A relief who wants out of a break asks to hand it over. It stays theirs until a supervisor reassigns or cancels it, and the supervisor may decline. If the break moves to another time or lane and is still theirs, the request stands.
 - A shift has up to eight caps. Where they overlap, the lowest applies.

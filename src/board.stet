@@ -4,7 +4,7 @@ import ../share/allowance { BreakId, Cap }
 import ../share/shifts { SheetId, Span, step, Timeline }
 import ./account
 import ./calendar { Stage }
-import ./layout { Place }
+import ./layout { office, Place }
 import ./open_sheet
 import ./open_sheet { OpenSheet }
 import ./rounds
@@ -34,7 +34,9 @@ pub data Board {
 }
 
 pub data Named { id: Text, name: Text }
-pub data BoardLane { key number: Place, label: Text, crossing: Int, collector: Named? }
+
+// `crossing` is the walk to this lane from the one before it.
+pub data BoardLane { key number: Place, label: Text, crossing: Int, from_office: Int, collector: Named? }
 
 // One relief's shift. `walking` is in minutes.
 pub data Round { relief: Named, hours: List<Span>, legs: List<Leg>, walking: Int }
@@ -90,7 +92,8 @@ fn lanes_of(db: State, sheet: Sheet) -> List<BoardLane> {
   var lanes = List<BoardLane>()
   for i, lane in sheet.layout.lanes {
     collector = sheet.collector_in(i + 1).map(id => named(db, id))
-    lanes.push(BoardLane { number: i + 1, label: lane.label, crossing: lane.crossing, collector })
+    from_office = sheet.layout.walk(office, i + 1)
+    lanes.push(BoardLane { number: i + 1, label: lane.label, crossing: lane.crossing, from_office, collector })
   }
 
   lanes

@@ -45,7 +45,7 @@ test "a relief's page says where to be next, and lists the whole route" with sce
     wait(4m)
     expect tab.texts(css(".stop b")) == ["Lane 10 by 10:58"]
     expect tab.texts(css(".route td"))[..9].join(" | ")
-      == "Lane 3, Ann | 09:24 | 4 min | 09:30–09:45 | Done | Lane 10, Jo | 10:48 | 10 min | 11:00–11:30"
+      == "Lane 3, Ann | 09:24 | 4 min | 09:30–09:45 | Done | Lane 10, Jo | 10:48 from lane 3, or 10:44 from the office | 10 min | 11:00–11:30"
   })
 }
 

@@ -14,6 +14,27 @@ pub fn stops_of(board: Board, round: Round) -> List<(Leg, BoardBreak)> {
   round.legs.filter_map(leg => (leg, try board.breaks.first_where(it => leg.stop == it.booking.id)))
 }
 
+// A route joins each stop to the one before. But if that was over before this one was claimed, the
+// relief has already been sent back to the office, so they need the time to leave there too.
+pub fn leaves_office(board: Board, round: Round, leg: Leg) -> Text? {
+  stops = stops_of(board, round)
+  next = try stops.find_where(((_, shown)) => shown.progress is not :over)
+  if stops[next].0 != leg or stops[next].1.progress is :under_way or leg.from == 0 { return none }
+  board.timeline.clock(leg.arrives - board.lanes[leg.to - 1].from_office)
+}
+
+fn directions(board: Board, round: Round, leg: Leg) -> Text {
+  is_staying = leg.from == leg.to
+  planned = if is_staying {
+    "Stay in the lane"
+  } else {
+    "Leave {place_name(leg.from)} by {board.timeline.clock(leg.leaves)}"
+  }
+
+  clock = leaves_office(board, round, leg) else return "{planned}."
+  "{planned}, or {if is_staying { "leave " } else { "" }}the office by {clock}."
+}
+
 fn place_name(place: Int) -> Text {
   if place == 0 { "the office" } else { "lane {place}" }
 }
@@ -47,14 +68,7 @@ view NextStop(board: Board, round: Round) {
           <Icon name={icons.footprints}/>
           <div>
             <b>"Lane {leg.to} by {@timeline.clock(leg.arrives)}"</b>
-            <small>
-              "For {shown.collector}. "
-              if leg.from == leg.to {
-                "Stay in the lane."
-              } else {
-                "Leave {place_name(leg.from)} by {@timeline.clock(leg.leaves)}."
-              }
-            </small>
+            <small>"For {shown.collector}. {directions(board, round, leg)}"</small>
           </div>
         }
       </div>

@@ -4,19 +4,25 @@ import extra/data_table
 import ../../src/board { Board, BoardBreak, Round }
 import ../../src/rounds { Leg }
 import ./break_dialog { HandoverButton }
-import ./relief_panel { stops_of }
+import ./relief_panel { leaves_office, stops_of }
 
 data Row { position: Int, stop: Text, leave_by: Text, walk: Text, times: Text }
 
 Row is fields.Fields
 
-fn rows_of(board: Board, stops: [(Leg, BoardBreak)]) -> List<Row> {
+fn leave_by(board: Board, round: Round, leg: Leg) -> Text {
+  clock = board.timeline.clock(leg.leaves)
+  from_office = leaves_office(board, round, leg) else return clock
+  "{clock} from lane {leg.from}, or {from_office} from the office"
+}
+
+fn rows_of(board: Board, round: Round) -> List<Row> {
   var rows = List<Row>()
-  for position, (leg, shown) in stops {
+  for position, (leg, shown) in stops_of(board, round) {
     rows.push(Row {
       position,
       stop: "Lane {leg.to}, {shown.collector}",
-      leave_by: board.timeline.clock(leg.leaves),
+      leave_by: leave_by(board, round, leg),
       walk: "{leg.arrives - leg.leaves} min",
       times: board.timeline.times(shown.booking.span),
     })
@@ -36,7 +42,7 @@ pub view RouteCard(board: Board, round: Round) {
     data_table.column("status", "Cover", has_data: false),
   ]
   live table = data_table.table(
-    rows_of(board, @stops),
+    rows_of(board, round),
     row => "{row.stop} {row.times}",
     @columns,
     data_table.Query { page_size: 50 },
