@@ -252,3 +252,13 @@ test "a collector is told when their break has nowhere to move to" with test_tab
     expect tab.has_text(css(".bar"), "No other time is open for this break.")
   })
 }
+
+test "the list of times says why one is closed, for someone with no mouse" with test_tabs {
+  play(() => {
+    (_, ann, jo) = (raj_on_duty(), collector("Ann", 3), collector("Jo", 10))
+    _ = ann.book(at(10))
+    tab = jo.open()
+    tab.type("Start time", "{at(10, minute: 20)}")
+    expect tab.is_visible("Raj can't make both this and Ann's 10:00 break in lane 3.")
+  })
+}
