@@ -5,6 +5,7 @@ import ./crew { at, collector, morning, relief, supervisor, worker, Worker }
 import ./hours { hours_shown }
 import ./main { play }
 import ./sheet { span }
+import ./caps
 
 with scenarios
 
@@ -260,5 +261,22 @@ test "the list of times says why one is closed, for someone with no mouse" with 
     tab = jo.open()
     tab.type("Start time", "{at(10, minute: 20)}")
     expect tab.is_visible("Raj can't make both this and Ann's 10:00 break in lane 3.")
+  })
+}
+
+test "every time on the grid is in the keyboard's list, even if none is open" with test_tabs {
+  play(() => {
+    if each(true, false) { _ = raj_on_duty() }
+    if each(true, false) {
+      supervisor().send(Server.caps.set(morning(), span(at(12), at(13)), 0))
+    }
+
+    tab = collector("Jo", 10).open()
+    listed = tab.texts(css(".bar option"))
+    expect tab.count(css(".opening")) == 57
+    for column in 1..=57 {
+      label = tab.name_of(css(".own .track > .opening:nth-child({column}) button"))
+      expect listed.any(it => it.starts_with(label))
+    }
   })
 }
