@@ -239,6 +239,7 @@ test "a page that's left open stops offering a time once it's too late" with tes
     _ = raj_on_duty()
     wait(4m)
     expect tab.is_visible("That's too soon for a relief to get there.")
+    expect tab.value("Start time") == "{at(9, minute: 15)}"
     tab.click("Suggest a time")
     expect tab.is_visible("Claim 09:20")
   })
@@ -278,5 +279,8 @@ test "every time on the grid is in the keyboard's list, even if none is open" wi
       label = tab.name_of(css(".own .track > .opening:nth-child({column}) button"))
       expect listed.any(it => it.starts_with(label))
     }
+
+    tab.type("Start time", "{at(9, minute: 5)}")
+    expect tab.is_visible("Suggest a time") and tab.is_focused("Start time")
   })
 }

@@ -9,6 +9,9 @@ import ./picking { cost_of, label_of, picker }
 
 pub view ClaimBar(board: Board, id: BreakId, picker: picker) {
   <div class="row bar">
+    if picker.openings is some(openings) {
+      <TimeSelect board={board} picker={picker} openings={openings}/>
+    }
     if picker.openings is not none and picker.suggestion is none and picker.selected is none {
       <p role="status">
         if picker.held is none {
@@ -19,18 +22,27 @@ pub view ClaimBar(board: Board, id: BreakId, picker: picker) {
         "Times will show here as reliefs sign up or breaks are given back."
       </p>
     } else if picker.selected is some(selected) {
-      <TimeSelect board={board} picker={picker} selected={selected}/>
       <Verdict board={board} id={id} picker={picker} selected={selected}/>
     }
   </div>
 }
 
 // This is the keyboard's way to the times that the grid has for a pointer.
-view TimeSelect(board: Board, picker: picker, selected: Opening) {
-  <select aria-label="Start time" value={selected.start} on.change={picker.go_to(value)}>
-    for opening in picker.openings else [] if opening.offer is not none or opening == selected {
+view TimeSelect(board: Board, picker: picker, openings: [Opening]) {
+  live closed = openings.filter(
+    it => it.offer is none and (it.start > board.now or picker.start == it.start)
+  )
+
+  <select aria-label="Start time" value={picker.start} on.change={picker.go_to(value)}>
+    if picker.start is none { <option value="">"See why a time is closed"</option> }
+    for opening in openings if opening.offer is not none {
       star = if opening.offer?.is_best == true { " ★" } else { "" }
       <option value={opening.start}>"{label_of(board, opening)}{star}"</option>
+    }
+    if not @closed.is_empty() {
+      <optgroup label="Closed">
+        for opening in @closed { <option value={opening.start}>{label_of(board, opening)}</option> }
+      </optgroup>
     }
   </select>
 }
