@@ -41,3 +41,12 @@ test "the calendar's first and last shifts can be looked at" {
   id = each(sheet_of("0000-01-01", :morning), sheet_of("9999-12-31", :night))
   expect shift_time("Pacific/Apia", id, at("2027-03-01T09:00:00Z")).timeline.length == 480
 }
+
+test "the two halves of a repeated hour can be told apart" {
+  fall = timeline_of("America/Chicago", sheet_of("2027-11-06", :night))
+  expect fall.clock(195) == "01:15" and fall.clock(255) == "01:15 (2nd)"
+}
+
+test "a night whose first hour is skipped begins at the time on the wall" {
+  expect timeline_of("Pacific/Easter", sheet_of("2027-09-04", :night)).clock(0) == "23:00"
+}
