@@ -50,3 +50,22 @@ test "the two halves of a repeated hour can be told apart" {
 test "a night whose first hour is skipped begins at the time on the wall" {
   expect timeline_of("Pacific/Easter", sheet_of("2027-09-04", :night)).clock(0) == "23:00"
 }
+
+test "in every zone, a sheet's time is the one on the wall, and names just one moment" {
+  for zone_name in tzdata.names() {
+    plaza_zone = load(zone_name)
+    var change = at("2027-01-01T00:00:00Z")
+    for _ in 0..2 {
+      change = plaza_zone.next_change(change) else break
+      var shown = Set<(SheetId, Text)>()
+      for quarter in -40..40 {
+        now = change + 15m * quarter
+        id = shift_at(zone_name, now)
+        shift = shift_time(zone_name, id, now)
+        clock = shift.timeline.clock(shift.now)
+        expect clock.starts_with(plaza_zone.format("%H:%M", now)) and not shown.has((id, clock))
+        shown.add((id, clock))
+      }
+    }
+  }
+}
