@@ -68,9 +68,11 @@ pub fn Timeline.same_times(self, span: Span, other: Timeline) -> Span? {
   Span { from: try minutes.first(), to: (try minutes.last()) + 1 }
 }
 
+// Once the clocks have gone back, a time that has come before is marked, as in "01:15 (2nd)".
 pub fn Timeline.clock(self, minute: Int) -> Text {
   of_day = (@shift.first_hour * 60 + @by_the_clock(minute)).floor_mod(24 * 60)
-  "{(of_day / 60).zero_pad(2)}:{(of_day % 60).zero_pad(2)}"
+  is_repeat = @change is some(change) and change.at <= minute < change.at - change.by
+  "{(of_day / 60).zero_pad(2)}:{(of_day % 60).zero_pad(2)}{if is_repeat { " (2nd)" } else { "" }}"
 }
 
 pub fn Timeline.times(self, span: Span) -> Text { "{@clock(span.from)}–{@clock(span.to)}" }

@@ -30,7 +30,7 @@ pub fn timeline_of(zone_name: Str, id: SheetId) -> Timeline {
 
   // A few countries have skipped or repeated a whole day, which no sheet could show.
   length = Minute.of(minutes_between(starts, ends)) else 480
-  Timeline { shift: id.shift, length, change: clock_change(plaza_zone, starts, ends) }
+  Timeline { shift: id.shift, length, change: clock_change(plaza_zone, id.shift, starts, ends) }
 }
 
 // Returns the shift that's being worked at this moment.
@@ -57,7 +57,12 @@ fn start_of(plaza_zone: Zone, id: SheetId) -> Moment {
   }
 }
 
-fn clock_change(plaza_zone: Zone, starts: Moment, ends: Moment) -> ClockChange? {
+fn clock_change(plaza_zone: Zone, shift: Shift, starts: Moment, ends: Moment) -> ClockChange? {
+  // The clocks may skip the very hour at which the shift would have begun.
+  wall = plaza_zone.to_local(starts).time
+  skipped = ((Int(wall.hour) - shift.first_hour) * 60 + wall.minute).floor_mod(24 * 60)
+  if skipped > 0 { return ClockChange { at: 0, by: skipped } }
+
   moment = try plaza_zone.next_change(starts)
   if moment > ends { return none }
   seconds = plaza_zone.offset_at(moment).seconds - plaza_zone.offset_at(starts).seconds

@@ -28,7 +28,7 @@ test "a night is an hour shorter or longer when the clocks change" {
 
   fall = shift_time("America/Chicago", sheet_of("2027-11-06", :night), now).timeline
   expect fall.marks(60).map(minute => fall.clock(minute)).join(" ")
-    == "22:00 23:00 00:00 01:00 01:00 02:00 03:00 04:00 05:00"
+    == "22:00 23:00 00:00 01:00 01:00 (2nd) 02:00 03:00 04:00 05:00"
 }
 
 test "any moment falls in the shift that's said to be under way" (minutes: u32) {
