@@ -36,7 +36,13 @@ pub data Board {
 pub data Named { id: Text, name: Text }
 
 // `crossing` is the walk to this lane from the one before it.
-pub data BoardLane { key number: Place, label: Text, crossing: Int, from_office: Int, collector: Named? }
+pub data BoardLane {
+  key number: Place,
+  label: Text,
+  crossing: Int,
+  from_office: Int,
+  collector: Named?,
+}
 
 // One relief's shift. `walking` is in minutes.
 pub data Round { relief: Named, hours: List<Span>, legs: List<Leg>, walking: Int }
@@ -93,7 +99,13 @@ fn lanes_of(db: State, sheet: Sheet) -> List<BoardLane> {
   for i, lane in sheet.layout.lanes {
     collector = sheet.collector_in(i + 1).map(id => named(db, id))
     from_office = sheet.layout.walk(office, i + 1)
-    lanes.push(BoardLane { number: i + 1, label: lane.label, crossing: lane.crossing, from_office, collector })
+    lanes.push(BoardLane {
+      number: i + 1,
+      label: lane.label,
+      crossing: lane.crossing,
+      from_office,
+      collector,
+    })
   }
 
   lanes

@@ -11,7 +11,8 @@ import ./cover
 import ./open_sheet
 import ./open_sheet { keeps_other_breaks, OpenSheet, saved_break }
 import ./sheet { Break }
-import ./state { State }
+import ./sheet_changes { leaves_lead_time }
+import ./state { key_of, State }
 import ./wording
 
 // Another relief on the sheet, with either the walking that the break would add, or the reason why
@@ -96,6 +97,7 @@ export mutation reassign(
     fail wording.refused(db, open, refusal)
   }
 
+  prove leaves_lead_time(open.time.now, db.sheets.row(key_of(sheet_id)), open.sheet)
   change = "from {name_of(db, held.relief)} to {name_of(db, relief)}"
   news = "{wording.describe(db, open, id)} was reassigned {change}."
   open.save(edit db, edit tx, news, tell: [id.collector])

@@ -2,7 +2,7 @@
 import calls
 import server/backend { Tx, User }
 import ../share/allowance { BreakId }
-import ../share/shifts { SheetId, Span }
+import ../share/shifts { SheetId }
 import ./access
 import ./account { name_of }
 import ./cover
@@ -11,7 +11,7 @@ import ./lead_time { has_lead_time }
 import ./open_sheet
 import ./open_sheet { OpenSheet, saved_break }
 import ./sheet { Break }
-import ./sheet_changes { keeps_breaks_with_collectors }
+import ./sheet_changes { keeps_breaks_with_collectors, keeps_others_requests }
 import ./state { key_of, State }
 import ./wording
 
@@ -45,7 +45,7 @@ export mutation take_lane(
     invariant open.sheet.differs_only_in_breaks(emptied.sheet)
     invariant every other: BreakId {
       if coming.get(other) is some(was) and not _rest.has(other) {
-        is_rebooked(open, other, lane, was.span)
+        is_rebooked(open, other, lane, was)
       } else {
         open.sheet.breaks.get(other) == emptied.sheet.breaks.get(other)
       }
@@ -60,6 +60,7 @@ export mutation take_lane(
   }
 
   prove keeps_breaks_with_collectors(open.time.now, db.sheets.row(key_of(sheet_id)), open.sheet)
+  prove keeps_others_requests(user.id, db.sheets.row(key_of(sheet_id)), open.sheet)
   open.save(edit db, edit tx, lane_news(db, open, collector, lane), tell: [collector])
 }
 
@@ -112,7 +113,7 @@ fn rebook(edit open: OpenSheet, id: BreakId, wanted: Break) {
   proved require not open.sheet.breaks.has(id)
   claim identical(open, OpenSheet { ..old open, sheet: open.sheet })
   claim open.sheet.differs_only_in_breaks((old open).sheet)
-  claim if succeeds { is_rebooked(open, id, wanted.lane, wanted.span) }
+  claim if succeeds { is_rebooked(open, id, wanted.lane, wanted) }
   claim every other: BreakId {
     other == id or open.sheet.breaks.get(other) == (old open).sheet.breaks.get(other)
   }
@@ -133,9 +134,10 @@ fn rebook(edit open: OpenSheet, id: BreakId, wanted: Break) {
   )
 }
 
-spec fn is_rebooked(open: OpenSheet, id: BreakId, lane: Place, span: Span) -> Bool {
+spec fn is_rebooked(open: OpenSheet, id: BreakId, lane: Place, was: Break) -> Bool {
   open.sheet.breaks.get(id) is some(moved)
     and moved.lane == lane
-    and moved.span == span
+    and moved.span == was.span
+    and moved.is_handover_asked == (moved.relief == was.relief and was.is_handover_asked)
     and has_lead_time(open.sheet, id, moved, open.time.now)
 }

@@ -29,9 +29,8 @@ pub view ClaimBar(board: Board, id: BreakId, picker: picker) {
 
 // This is the keyboard's way to the times that the grid has for a pointer.
 view TimeSelect(board: Board, picker: picker, openings: [Opening]) {
-  live closed = openings.filter(
-    it => it.offer is none and (it.start > board.now or picker.start == it.start)
-  )
+  live closed =
+    openings.filter(it => it.offer is none and (it.start > board.now or picker.start == it.start))
 
   <select aria-label="Start time" value={picker.start} on.change={picker.go_to(value)}>
     if picker.start is none { <option value="">"See why a time is closed"</option> }
@@ -41,7 +40,9 @@ view TimeSelect(board: Board, picker: picker, openings: [Opening]) {
     }
     if not @closed.is_empty() {
       <optgroup label="Closed">
-        for opening in @closed { <option value={opening.start}>{label_of(board, opening)}</option> }
+        for opening in @closed {
+          <option value={opening.start}>{label_of(board, opening)}</option>
+        }
       </optgroup>
     }
   </select>
