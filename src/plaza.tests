@@ -109,6 +109,19 @@ test "a shift keeps its layout if a relief would already have had to set out" wi
   })
 }
 
+test "removing the far lanes doesn't bring a relief who is out there any closer" with scenarios {
+  play(() => {
+    (_, jo, ann) = (relief("Raj", span(at(9), at(14))), collector("Jo", 10), collector("Ann", 1))
+    _ = jo.book(at(10))
+    wait(57m)
+
+    // Raj has all but reached lane 10, which is 12 minutes from Ann's.
+    jo.send(Server.lanes.leave(morning(), jo.id))
+    change_plaza(signed_in("admin"), plaza => { plaza.layout.lanes.truncate(5) })
+    expect ann.book(at(10, minute: 5)) fails e and e.message.contains("too soon")
+  })
+}
+
 test "a new time for the drawer swap doesn't begin a break, or undo its beginning" with scenarios {
   play(() => {
     (_, ann, admin) = (relief("Raj", span(at(9), at(14))), collector("Ann", 3), signed_in("admin"))
