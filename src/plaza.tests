@@ -5,7 +5,7 @@ import server/scenarios { TestClient, wait }
 import ../share/shifts { Timeline }
 import ./account { sign_in_by_form, signed_in }
 import ./calendar { sheet_of }
-import ./crew { at, collector, morning, relief, worker }
+import ./crew { at, collector, morning, relief, worker, Worker }
 import ./layout { Lane }
 import ./main { play }
 import ./people
@@ -120,6 +120,33 @@ test "removing the far lanes doesn't bring a relief who is out there any closer"
     change_plaza(signed_in("admin"), plaza => { plaza.layout.lanes.truncate(5) })
     expect ann.book(at(10, minute: 5)) fails e and e.message.contains("too soon")
   })
+}
+
+test "unless a crossing or a swap is quicker, a new layout opens no earlier time" with scenarios {
+  (lane_count, starts, has_gap) = (each(1, 5, 9, 12), each(at(9), at(11)), each(false, true))
+  play(() => {
+    (raj, ann) = (relief("Raj", span(starts, at(14))), collector("Ann", 1))
+    wait(31m)
+    if has_gap {
+      raj.send(Server.hours.withdraw(morning(), raj.id, span(at(9), at(9, minute: 35))))
+    }
+
+    was = earliest_offer(ann)
+    change_plaza(signed_in("admin"), plaza => {
+      plaza.layout.lanes.extend([Lane {}, Lane {}])
+      plaza.layout.lanes.truncate(lane_count)
+    })
+
+    expect earliest_offer(ann) >= was
+
+    // A relief who hasn't started is at the office, so then the shift takes any of these.
+    if starts == at(11) or lane_count > 10 { expect ann.board().lanes.size == lane_count }
+  })
+}
+
+fn earliest_offer(ann: Worker) -> Int {
+  openings = ann.send(Server.breaks.openings(morning(), ann.own(:first_rest)))
+  openings.first_where(it => it.offer is not none)?.start else panic("Raj is free")
 }
 
 test "a new time for the drawer swap doesn't begin a break, or undo its beginning" with scenarios {
