@@ -44,7 +44,7 @@
 - Usual caps keep their times on a night when the clocks change. One that covers part of a repeated hour runs from the first of those times to the last.
 - Everyone can read a sheet's latest 40 changes, and who made each. If a supervisor changes your lane, hours or break, or if cover of yours is moved, reassigned or canceled, a notice stays on your sheet until you dismiss it or that shift ends.
 - Someone who is disabled or given another role is taken off every sheet that hasn't ended. That's refused while they have promised cover.
-- A new layout applies to every sheet that hasn't ended, and is refused if it would strand a break or remove a lane that's in use. The shift that's under way keeps its old layout instead. It also does if the new one would leave a relief too little time from where they may be right now, or would change whether a break has begun or is over.
+- A new layout applies to every sheet that hasn't ended, and is refused if it would strand a break or remove a lane that's in use. The shift that's under way keeps its old layout instead. It also does if the new one would leave a relief too little time from where they may be right now, remove a lane while a relief is on duty, or change whether a break has begun or is over.
 - The plaza is on UTC until an admin sets its time zone. Changing that keeps the breaks, hours and caps on the sheets that haven't ended at the same times on the clock. It's refused if a night's change of the clocks would move any of them, or if it would bring back a break whose relief has left or whose collector has left that lane.
 - When the clocks go back, a time that comes twice is marked the second time, as in "01:15 (2nd)".
 - A collector counts as away from the start of a break to its end. They're still in the booth during the drawer swaps.

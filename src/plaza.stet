@@ -111,9 +111,13 @@ fn lay_out(edit db: State, edit tx: Tx, id: SheetId) {
 }
 
 // A layout can fit the plan and still come too late for a shift that's under way. A relief may
-// already have had to set out, or a drawer swap may now begin or end on the other side of the
-// present minute.
+// already have had to set out, or be in a lane that's going, or a drawer swap may now begin or end
+// on the other side of the present minute.
 fn comes_too_late(was: OpenSheet, open: OpenSheet) -> Bool {
+  if open.sheet.layout.lanes.size < was.sheet.layout.lanes.size and has_relief_out(was) {
+    return true
+  }
+
   if open.sheet.layout.is_as_quick_as(was.sheet.layout) { return false }
   for id, held in open.sheet.breaks {
     if progress_of(open, held) != progress_of(was, held) { return true }
@@ -122,4 +126,12 @@ fn comes_too_late(was: OpenSheet, open: OpenSheet) -> Bool {
   }
 
   false
+}
+
+// From their first hours to their last, a relief could be anywhere.
+fn has_relief_out(open: OpenSheet) -> Bool {
+  now = open.time.now
+  open.sheet.hours.any(
+    (_, spans) => spans.any(it => it.from <= now) and spans.any(it => now < it.to)
+  )
 }
