@@ -20,7 +20,7 @@ Sign in at http://127.0.0.1:8081, set the time zone under Plaza, and invite coll
 Of every sheet that the server can hold (src/sheet.stet):
 - Each break has one relief, whose hours include the walk from the office, both drawer swaps and the walk back.
 - Between any two of a relief's breaks, there's time to swap, cross every lane in between and swap again. So no relief is in two booths at once.
-- No more collectors are away at any minute than a cap allows.
+- No more collectors are away at any minute than a cap on that sheet allows.
 - A lane has at most one collector, and no lane or collector has two breaks at once.
 - A relief's spans of hours are in order, and neither overlap nor touch.
 - The sheet takes a break, a lane, hours, caps or a layout exactly when those rules allow it, and then changes just that. If it refuses one, it's left as it was.
@@ -32,6 +32,7 @@ Of every mutation, whoever makes it (src/state.stet):
 - A break that has begun can only be canceled, and only by a supervisor or an admin.
 - A sheet whose shift has ended stays as it is, and the history is never rewritten.
 - Unless they're a supervisor or an admin, nobody changes a cap, or another person's lane, hours or breaks. The exception is that a relief can flag a break of theirs for handover. So a relief can't drop promised cover or pass it on.
+- While a relief has a break, only they, a supervisor or an admin can make or drop a request to hand it over.
 - Only an admin changes the plaza's settings, or a sheet's layout.
 
 Of single steps:
@@ -42,8 +43,9 @@ Of single steps:
 
 ### Where the proofs stop
 - They take the present minute and the shift's length from src/calendar.stet, which is only tested. "Begun" and "ended" go by the plaza's time zone, so a new zone moves them, as NOTES.md says.
+- They go by each sheet's own lanes and crossing times. The shift that's under way may keep older ones than the plaza's, as NOTES.md says.
 - The rules on mutations judge what a change does. They don't look again at breaks that an earlier release saved, or at those that a new layout or time zone leaves where they are.
-- They'd also hold if a mutation refused everything. That fair requests are accepted, and that an offered time can be claimed, is tested.
+- They'd also hold if a mutation refused everything, or if one about lanes, hours or caps saved nothing. That fair requests are accepted and saved, and that an offered time can be claimed, is tested.
 - They trust Stet's store and accounts, and say nothing of a call that panics, which saves nothing.
 
 ## What isn't
@@ -52,11 +54,14 @@ These are checked on every change, which isn't saved if it breaks one: every com
 The rest is only tested:
 - Which relief is picked, how much they walk, and which times the grid lists and highlights. A plain model checks the reliefs, the walking and the open times on generated layouts, hours and caps, before and during the shift (src/model.tests).
 - That a new layout doesn't catch out a relief in the shift that's under way. One test plays three busy hours against the server, and walks each relief a minute at a time (src/busy_shift.tests).
-- Shifts and time zones, and that a new zone neither moves a break nor brings one back in a lane that its collector has left.
+- Shifts and time zones. The times shown are compared with the wall clock around every zone's changes in 2027.
+- That a new zone moves no break, hours or cap, and doesn't bring back a break in a lane that its collector has left.
+- That the usual caps reach the coming sheets, at the same times on the clock.
+- Who gets a notice. The busy shift checks that a relief hears of every stop that they lose.
 - That of two people who race for an opening one gets it, and that a claim is saved once through lost replies, crashes and restarts.
 - That someone who leaves gives up their lanes and hours on the coming sheets.
 - Who may see what. Scenes that differ only in an email address are compared, to check that collectors, reliefs and visitors are sent the same in each.
-- All that the page shows.
+- All that the page shows, including when it tells a relief to set out.
 
 ## Where things are
 Start at src/sheet.stet and src/sheet_rules.stet. src/cover.stet finds the best relief for a break, src/state.stet has what's saved, and src/access.stet says who may do what. The files that src/routes.stet lists export what the page calls. The page is in site/src/, and its main screen is sheet_screen.stet.
