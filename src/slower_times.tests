@@ -1,0 +1,39 @@
+// A shift that's under way, and has kept its layout when the plaza's changed. Ann is in lane 5 and
+// Bo in lane 6, and the walk between them takes 4 minutes until it's changed.
+import server/scenarios { wait }
+import ./account { signed_in }
+import ./breaks
+import ./crew { at, collector, morning, relief, Worker }
+import ./main { play }
+import ./plaza { change_plaza }
+import ./sheet { span }
+
+// Returns Raj, Ann and Bo at 10:00. He has covered her rest at 07:00 and Bo's at 07:25, and those
+// two keep the morning on its layout.
+fn mid_shift() -> (Worker, Worker, Worker) {
+  // In this zone, a scene starts at 06:00.
+  change_plaza(signed_in("admin"), plaza => { plaza.zone = "America/Sao_Paulo" })
+  (raj, ann, bo) = (relief("Raj", span(at(6), at(14))), collector("Ann", 5), collector("Bo", 6))
+  _ = (ann.book(at(7)), bo.book(at(7, minute: 25)))
+  wait(4h)
+  (raj, ann, bo)
+}
+
+fn set_walk(minutes: Int) {
+  change_plaza(signed_in("admin"), plaza => { plaza.layout.lanes[5].crossing = minutes })
+}
+
+test "a new break has to fit a crossing that has got longer" with scenarios {
+  play(() => {
+    (_, ann, bo) = mid_shift()
+    set_walk(15)
+    _ = ann.book(at(11), kind: :meal)
+
+    openings = bo.send(Server.breaks.openings(morning(), bo.own(:meal)))
+    first = openings.first_where(it => it.start > at(11) and it.offer is not none)
+    expect first?.start == at(11, minute: 50)
+    expect bo.book(at(11, minute: each(40, 45)), kind: :meal) fails e
+      and e.message == "Raj can't make both this and Ann's 11:00 break in lane 5."
+    _ = bo.book(at(11, minute: 50), kind: :meal)
+  })
+}
