@@ -40,6 +40,23 @@ pub fn Layout.is_as_quick_as(self, other: Layout) -> Bool {
   @swap == other.swap
 }
 
+// Gives the slower times: these lanes, with each crossing and the swap at the longer of its time
+// here and at the plaza.
+pub fn Layout.slowed_to(self, plaza: Layout) -> Layout {
+  // Rules and code both call this too.
+  claim result.swap == max(@swap, plaza.swap) and result.lanes.size == @lanes.size
+  claim every i in 0..@lanes.size {
+    result.lanes[i].crossing == max(@lanes[i].crossing, plaza.lanes.get(i)?.crossing else 1)
+  }
+
+  var lanes = copy @lanes
+  for i in 0..min(lanes.size, plaza.lanes.size) {
+    lanes[i].crossing = max(lanes[i].crossing, plaza.lanes[i].crossing)
+  }
+
+  Layout { lanes, swap: max(@swap, plaza.swap) }
+}
+
 fn Layout.distance_from_office(self, place: Place) -> Int {
   @lanes[..min(place, @lanes.size)].sum(crossing_of)
 }

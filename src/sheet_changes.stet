@@ -1,7 +1,9 @@
 // Tests of how a sheet has changed, for `State.rules`. A sheet is none until it's first saved.
 import ../share/allowance { BreakId }
+import ./layout { Layout }
 import ./lead_time { has_lead_time }
 import ./sheet { Break, Sheet }
+import ./slower_rules { fits }
 
 pub fn keeps_others_lanes(person: Str, was: Sheet?, now: Sheet?) -> Bool {
   agree_except(person, was?.posts else Map(), now?.posts else Map())
@@ -72,6 +74,15 @@ pub fn leaves_lead_time(minute: Int, was: Sheet?, now: Sheet?) -> Bool {
   after.breaks.all((id, held) => {
     (before.get(id) is some(earlier) and is_same_stop(earlier, held))
       or has_lead_time(after, id, held, minute)
+  })
+}
+
+pub fn fits_slower_times(plaza: Layout, was: Sheet?, now: Sheet?) -> Bool {
+  (before, after) = (breaks_of(was), now else return true)
+  slower = after.layout.slowed_to(plaza)
+  after.breaks.all((id, held) => {
+    (before.get(id) is some(earlier) and is_same_stop(earlier, held))
+      or fits(after, slower, id, held)
   })
 }
 

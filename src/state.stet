@@ -12,8 +12,9 @@ import ./layout { Layout }
 import ./roles { Role }
 import ./sheet { Sheet }
 import ./sheet_changes {
-  has_proper_times, keeps_begun_breaks, keeps_breaks_with_collectors, leaves_lead_time,
+  fits_slower_times, has_proper_times, keeps_begun_breaks, keeps_breaks_with_collectors,
   keeps_others_breaks, keeps_others_hours, keeps_others_lanes, keeps_others_requests,
+  leaves_lead_time,
 }
 
 // A form shows the message that follows each `where`.
@@ -163,7 +164,7 @@ pub State is saved_state.Stored {
       tx.keeps_rule("a break that has begun can only be canceled, by a supervisor", begun_stay)
     proved require kept_begun
 
-    // The next four bind supervisors and admins too.
+    // The next five bind supervisors and admins too.
     only_unfinished = sheets.all_changes(before.sheets, (key, _, _) => {
       shift = after.time_of(key, tx.now)
       shift.now < shift.timeline.length
@@ -193,6 +194,11 @@ pub State is saved_state.Stored {
 
     kept_in_time = tx.keeps_rule("a relief can get to a new break from where they are", in_time)
     proved require kept_in_time
+
+    fitting =
+      sheets.all_changes(before.sheets, (_, was, now) => fits_slower_times(plaza.layout, was, now))
+    kept_fitting = tx.keeps_rule("a new break fits the slower times", fitting)
+    proved require kept_fitting
 
     own_name = names.all_changes(before.names, (member_id, _, _) => member_id == tx.user_id)
     tx.guard_rule("only a supervisor can set someone else's name", own_name or is_supervisor)

@@ -194,6 +194,29 @@ test "a new break, or a new relief for one, leaves time to come from anywhere" {
   )
 }
 
+test "a new break fits the plaza's times as well as its sheet's" {
+  // With the longer crossing, lane 5 is 20 minutes from the office, and 16 from Ann's break.
+  (start, relief, is_in_reach) = each(
+    (20, "mia", false),
+    (25, "mia", true),
+    (200, "mia", true),
+    (205, "mia", false),
+    (25, "raj", true),
+    (30, "raj", false),
+    (90, "raj", false),
+    (95, "raj", true),
+  )
+
+  expect is_in_reach == is_allowed("admin", :admin, current => {
+    current.plaza.layout.lanes[4].crossing = 15
+    _ = current.sheets.update(today, sheet => {
+      sheet.book(rest_of("di"), rest(5, start, relief: relief))
+    }) catch _ {
+      panic("the sheet itself refused")
+    }
+  })
+}
+
 type Departure = stays | is_disabled | changes_role | is_removed
 
 test "a coming break's relief works here as one, even if the change touches no sheet" {

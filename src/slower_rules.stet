@@ -1,0 +1,60 @@
+// Whether a break fits the slower times, which are those of `Layout.slowed_to`. Confirmed breaks
+// needn't fit those, so only the stops on either side of this one count. Claims and rules are made
+// of these. The code doesn't call them, so that one slip can't change both.
+import ../share/allowance { BreakId }
+import ./layout { Layout, office }
+import ./sheet { Break, Sheet }
+
+pub fn fits(sheet: Sheet, slower: Layout, id: BreakId, wanted: Break) -> Bool {
+  can_get_to(sheet, slower, id, wanted) and can_go_on(sheet, slower, id, wanted)
+}
+
+// Its relief can come from their previous stop. If it's the first in a span of their hours, they
+// can come from the office as those begin.
+pub fn can_get_to(sheet: Sheet, slower: Layout, id: BreakId, wanted: Break) -> Bool {
+  (relief, start) = (wanted.relief, wanted.span.from)
+  from_previous = every other, held in sheet.breaks {
+    other == id
+      or held.relief != relief
+      or start <= held.span.from
+      or has_time_between(slower, held, wanted)
+      or has_stop(sheet, id, relief, held.span.from + 1, start)
+  }
+
+  from_previous and sheet.hours_of(relief).all(hours => {
+    not hours.has(start)
+      or hours.from + slower.walk(office, wanted.lane) + slower.swap <= start
+      or has_stop(sheet, id, relief, hours.from, start)
+  })
+}
+
+// They can go on to their next stop. If it's the last in a span of their hours, they can be at the
+// office as those end.
+pub fn can_go_on(sheet: Sheet, slower: Layout, id: BreakId, wanted: Break) -> Bool {
+  (relief, start) = (wanted.relief, wanted.span.from)
+  to_next = every other, held in sheet.breaks {
+    other == id
+      or held.relief != relief
+      or held.span.from <= start
+      or has_time_between(slower, wanted, held)
+      or has_stop(sheet, id, relief, start + 1, held.span.from)
+  }
+
+  to_next and sheet.hours_of(relief).all(hours => {
+    not hours.has(start)
+      or wanted.span.to + slower.swap + slower.walk(wanted.lane, office) <= hours.to
+      or has_stop(sheet, id, relief, start + 1, hours.to)
+  })
+}
+
+fn has_time_between(slower: Layout, first: Break, second: Break) -> Bool {
+  first.span.to + slower.swap + slower.walk(first.lane, second.lane) + slower.swap
+    <= second.span.from
+}
+
+// Whether the relief has a break, apart from `id`, that starts in these minutes.
+fn has_stop(sheet: Sheet, id: BreakId, relief: Str, from: Int, to: Int) -> Bool {
+  any other, held in sheet.breaks {
+    other != id and held.relief == relief and from <= held.span.from < to
+  }
+}
