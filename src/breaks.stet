@@ -49,7 +49,7 @@ export query openings(
 }
 
 fn opening(db: State, open: OpenSheet, id: BreakId, lane: Place, span: Span) -> Opening {
-  offer = cover.best_offer(open.sheet, id, lane, span, open.time.now) catch refusal {
+  offer = cover.best_offer(open.sheet, open.slower, id, lane, span, open.time.now) catch refusal {
     return Opening { start: span.from, reason: wording.explain(db, open, refusal) }
   }
 
@@ -107,10 +107,10 @@ export mutation book(
 // already and asked to hand it over, that request stands.
 fn book_best(edit open: OpenSheet, id: BreakId, lane: Place, span: Span) -> Text {
   claim if succeeds {
-    has_lead_time(open.sheet, id, Break { lane, span, relief: result }, open.time.now)
+    has_lead_time(open.sheet, open.slower, id, Break { lane, span, relief: result }, open.time.now)
   }
 
-  offer = cover.best_offer(open.sheet, id, lane, span, open.time.now)
+  offer = cover.best_offer(open.sheet, open.slower, id, lane, span, open.time.now)
   is_handover_asked = open.sheet.breaks.get(id) is some(held)
     and held.relief == offer.relief
     and held.is_handover_asked

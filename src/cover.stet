@@ -1,37 +1,51 @@
 // Finds who could cover a break, and how much walking it would cost them. `Sheet.book` checks the
-// plan again, but a sheet has no clock, so it's here that a relief is left enough lead time.
+// plan again, but a sheet has neither a clock nor the plaza's present layout. So it's here that a
+// relief is left enough lead time, and that a break is made to fit the slower times.
 import ../share/allowance { BreakId }
 import ../share/shifts { Span }
-import ./layout { office, Place }
+import ./layout { Layout, office, Place }
 import ./lead_time { has_lead_time }
 import ./rounds
-import ./sheet { Break, has_cover, has_room, Refusal, Sheet }
+import ./rounds { Stop }
+import ./sheet { Break, has_cover, has_room, Refusal, Sheet, waits_its_turn }
+import ./slower_rules { fits }
+import ./slower_times
 
 // `extra_walk` is how many minutes the break would add to the walks in this relief's route.
 pub data Offer { relief: Text, extra_walk: Int }
 
 // Returns the offer that wastes the least walking. `now` is the minute of the shift.
-pub fn best_offer(sheet: Sheet, id: BreakId, lane: Place, span: Span, now: Int) -> Offer {
-  claim succeeds
-    == any relief, _ in sheet.hours { is_open(sheet, id, Break { lane, span, relief }, now) }
+pub fn best_offer(
+  sheet: Sheet,
+  slower: Layout,
+  id: BreakId,
+  lane: Place,
+  span: Span,
+  now: Int,
+) -> Offer {
+  claim succeeds == any relief, _ in sheet.hours {
+    is_open(sheet, slower, id, Break { lane, span, relief }, now)
+  }
+
   claim if succeeds {
-    is_open(sheet, id, Break { lane, span, relief: result.relief }, now)
+    is_open(sheet, slower, id, Break { lane, span, relief: result.relief }, now)
   }
 
   if span.from - sheet.layout.swap <= now { fail Refusal.too_soon }
   sheet.check_room(id, Break { lane, span, relief: "" })
+  sheet.check_turns(slower, id, Break { lane, span, relief: "" })
 
   var offers = List<Offer>(), reasons = List<Refusal>()
   for relief, _ in sheet.hours {
     invariant every it in offers {
-      is_open(sheet, id, Break { lane, span, relief: it.relief }, now)
+      is_open(sheet, slower, id, Break { lane, span, relief: it.relief }, now)
     }
 
     invariant offers.size > 0 or every tried, _ in sheet.hours {
-      _rest.has(tried) or not is_open(sheet, id, Break { lane, span, relief: tried }, now)
+      _rest.has(tried) or not is_open(sheet, slower, id, Break { lane, span, relief: tried }, now)
     }
 
-    offers.push(offer(sheet, id, Break { lane, span, relief }, now) catch refusal {
+    offers.push(offer(sheet, slower, id, Break { lane, span, relief }, now) catch refusal {
       if refusal is not :off_duty { reasons.push(refusal) }
       continue
     })
@@ -41,10 +55,17 @@ pub fn best_offer(sheet: Sheet, id: BreakId, lane: Place, span: Span, now: Int) 
   best else fail main_reason(reasons)
 }
 
-spec fn is_open(sheet: Sheet, id: BreakId, wanted: Break, now: Int) -> Bool {
+spec fn is_open(sheet: Sheet, slower: Layout, id: BreakId, wanted: Break, now: Int) -> Bool {
   has_room(sheet, id, wanted)
-    and has_cover(sheet, id, wanted)
-    and has_lead_time(sheet, id, wanted, now)
+    and waits_its_turn(sheet, slower, id, wanted)
+    and can_cover(sheet, slower, id, wanted, now)
+}
+
+// Its relief can get there from where they are and go on afterward, on both sets of times.
+pub spec fn can_cover(sheet: Sheet, slower: Layout, id: BreakId, wanted: Break, now: Int) -> Bool {
+  has_cover(sheet, id, wanted)
+    and fits(sheet, slower, id, wanted)
+    and has_lead_time(sheet, slower, id, wanted, now)
 }
 
 // `reasons` has one for each relief who is on duty at the time.
@@ -57,29 +78,31 @@ fn main_reason(reasons: [Refusal]) -> Refusal {
 }
 
 // Returns what it would cost the relief who is named in `wanted`, or fails if they can't do it.
-pub fn offer(sheet: Sheet, id: BreakId, wanted: Break, now: Int) -> Offer {
-  claim succeeds == (has_cover(sheet, id, wanted) and has_lead_time(sheet, id, wanted, now))
+pub fn offer(sheet: Sheet, slower: Layout, id: BreakId, wanted: Break, now: Int) -> Offer {
+  claim succeeds == can_cover(sheet, slower, id, wanted, now)
   claim if succeeds { result.relief == wanted.relief }
 
   sheet.check_cover(id, wanted)
-  check_lead_time(sheet, id, wanted, now)
-  hours = sheet.hours_of(wanted.relief).first_where(span => span.has(wanted.span.from))
-    else panic("check_cover has just found them")
+  slower_times.check_fit(sheet, slower, id, wanted)
+  check_lead_time(sheet, slower, id, wanted, now)
+  hours = sheet.hours_during(wanted) else panic("check_cover has just found them")
+  from = place_of(rounds.stop_before(sheet, id, wanted), hours)
+  to = place_of(rounds.stop_after(sheet, id, wanted), hours)
+  detour = slower.walk(from, wanted.lane) + slower.walk(wanted.lane, to)
+  Offer { relief: wanted.relief, extra_walk: detour - slower.walk(from, to) }
+}
 
-  others = rounds.stops(sheet, wanted.relief, hours).filter(stop => stop.id != id)
-  previous = others.last_where(stop => stop.held.span.from < wanted.span.from)?.held
-  next = others.first_where(stop => stop.held.span.from > wanted.span.from)?.held
-
-  layout = sheet.layout
-  (from, to) = (previous?.lane else office, next?.lane else office)
-  detour = layout.walk(from, wanted.lane) + layout.walk(wanted.lane, to)
-  Offer { relief: wanted.relief, extra_walk: detour - layout.walk(from, to) }
+// A route goes through the office between one span of hours and another.
+fn place_of(neighbor: Stop?, hours: Span) -> Place {
+  if neighbor is some(stop) and hours.has(stop.held.span.from) { stop.held.lane } else { office }
 }
 
 // Until their first hours begin or their previous break ends, we know where a relief will set out
 // from. A gap in their hours says nothing, since they can withdraw without going to the office.
-pub fn check_lead_time(sheet: Sheet, id: BreakId, wanted: Break, now: Int) {
-  claim if sheet.layout.has_lane(wanted.lane) { succeeds == has_lead_time(sheet, id, wanted, now) }
+pub fn check_lead_time(sheet: Sheet, slower: Layout, id: BreakId, wanted: Break, now: Int) {
+  claim if sheet.layout.has_lane(wanted.lane) {
+    succeeds == has_lead_time(sheet, slower, id, wanted, now)
+  }
 
   layout = sheet.layout
   first_hours = sheet.hours_of(wanted.relief).first() else return
@@ -89,8 +112,8 @@ pub fn check_lead_time(sheet: Sheet, id: BreakId, wanted: Break, now: Int) {
     if is_earlier and now < held.release(layout) { return }
   }
 
-  farthest = max(layout.walk(office, wanted.lane), layout.walk(wanted.lane, layout.last_lane()))
-  if now + farthest >= wanted.arrival(layout) { fail Refusal.too_soon }
+  farthest = max(slower.walk(office, wanted.lane), slower.walk(wanted.lane, layout.last_lane()))
+  if now + farthest >= wanted.arrival(slower) { fail Refusal.too_soon }
 }
 
 fn workload(sheet: Sheet, id: BreakId, relief: Str) -> Int {

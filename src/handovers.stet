@@ -36,7 +36,7 @@ export query candidates(
 
 fn candidate(db: State, open: OpenSheet, id: BreakId, wanted: Break) -> Candidate {
   relief = board.named(db, wanted.relief)
-  offer = cover.offer(open.sheet, id, wanted, open.time.now) catch refusal {
+  offer = cover.offer(open.sheet, open.slower, id, wanted, open.time.now) catch refusal {
     return Candidate { relief, reason: wording.explain(db, open, refusal) }
   }
 
@@ -97,14 +97,19 @@ export mutation reassign(
     fail wording.refused(db, open, refusal)
   }
 
-  prove leaves_lead_time(open.time.now, db.sheets.row(key_of(sheet_id)), open.sheet)
+  prove leaves_lead_time(
+    db.plaza.layout,
+    open.time.now,
+    db.sheets.row(key_of(sheet_id)),
+    open.sheet,
+  )
   change = "from {name_of(db, held.relief)} to {name_of(db, relief)}"
   news = "{wording.describe(db, open, id)} was reassigned {change}."
   open.save(edit db, edit tx, news, tell: [id.collector])
 }
 
 fn hand_over(edit open: OpenSheet, id: BreakId, wanted: Break) {
-  _ = cover.offer(open.sheet, id, wanted, open.time.now)
+  _ = cover.offer(open.sheet, open.slower, id, wanted, open.time.now)
   open.sheet.book(id, wanted)
 }
 

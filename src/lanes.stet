@@ -119,13 +119,14 @@ fn rebook(edit open: OpenSheet, id: BreakId, wanted: Break) {
   }
 
   claim every other, held in (old open).sheet.breaks {
-    if has_lead_time((old open).sheet, other, held, open.time.now) {
-      has_lead_time(open.sheet, other, held, open.time.now)
+    if has_lead_time((old open).sheet, open.slower, other, held, open.time.now) {
+      has_lead_time(open.sheet, open.slower, other, held, open.time.now)
     }
   }
 
-  offer = cover.offer(open.sheet, id, wanted, open.time.now) catch _ {
-    cover.best_offer(open.sheet, id, wanted.lane, wanted.span, open.time.now)
+  open.sheet.check_turns(open.slower, id, wanted)
+  offer = cover.offer(open.sheet, open.slower, id, wanted, open.time.now) catch _ {
+    cover.best_offer(open.sheet, open.slower, id, wanted.lane, wanted.span, open.time.now)
   }
 
   open.sheet.book(
@@ -139,5 +140,5 @@ spec fn is_rebooked(open: OpenSheet, id: BreakId, lane: Place, was: Break) -> Bo
     and moved.lane == lane
     and moved.span == was.span
     and moved.is_handover_asked == (moved.relief == was.relief and was.is_handover_asked)
-    and has_lead_time(open.sheet, id, moved, open.time.now)
+    and has_lead_time(open.sheet, open.slower, id, moved, open.time.now)
 }

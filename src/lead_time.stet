@@ -1,12 +1,12 @@
 // Whether a relief can still get to a new break from wherever they are right now. Claims and rules
 // are made of this. The code that offers times doesn't call it, so that one slip can't change both.
 import ../share/allowance { BreakId }
-import ./layout { office, Place }
+import ./layout { Layout, office, Place }
 import ./sheet { Break, has_cover, Sheet }
 
 // A relief sets out from the office when their first hours begin, and from a booth when a break
 // there is over. At any other time they could be anywhere. Part of the minute `now` has passed.
-pub fn has_lead_time(sheet: Sheet, id: BreakId, wanted: Break, now: Int) -> Bool {
+pub fn has_lead_time(sheet: Sheet, slower: Layout, id: BreakId, wanted: Break, now: Int) -> Bool {
   claim never panics
 
   layout = sheet.layout
@@ -19,7 +19,7 @@ pub fn has_lead_time(sheet: Sheet, id: BreakId, wanted: Break, now: Int) -> Bool
   }
 
   is_yet_to_start or has_earlier_stop or every place in 0..=layout.lanes.size {
-    now < wanted.span.from - layout.swap - layout.walk(place, wanted.lane)
+    now < wanted.span.from - slower.swap - slower.walk(place, wanted.lane)
   }
 }
 
@@ -34,7 +34,7 @@ pub proof fn no_relief_is_caught_out(
 ) {
   require place <= sheet.layout.lanes.size
   require is_on_course(sheet, wanted.relief, place, now)
-  claim if has_cover(sheet, id, wanted) and has_lead_time(sheet, id, wanted, now) {
+  claim if has_cover(sheet, id, wanted) and has_lead_time(sheet, sheet.layout, id, wanted, now) {
     is_in_time(sheet, place, now, wanted)
   }
 }

@@ -12,8 +12,10 @@ import ./sheet { Break, Sheet, span }
 const shift_length = 240
 const reliefs: List<Text> = ["mia", "raj", "zoe"]
 
+// The sheet has `layout`, and the plaza may have changed since.
 data Model {
   layout: Layout,
+  plaza: Layout,
   hours: Map<Text, List<Span>> = Map(),
   caps: List<Cap> = [],
   breaks: Map<BreakId, Break> = Map(),
@@ -22,6 +24,62 @@ data Model {
 fn Model.minutes_between(self, a: Int, b: Int) -> Int {
   var minutes = 0
   for lane in min(a, b)..max(a, b) { minutes += @layout.lanes[lane].crossing }
+  minutes
+}
+
+// The same sheet, with each crossing and the swap at the longer of its two times.
+fn Model.slowed(self) -> Model {
+  var slower = copy self
+  slower.layout.swap = max(@layout.swap, @plaza.swap)
+  for i, lane in @plaza.lanes {
+    if i < @layout.lanes.size and lane.crossing > @layout.lanes[i].crossing {
+      slower.layout.lanes[i].crossing = lane.crossing
+    }
+  }
+
+  slower
+}
+
+// Lists where a relief has to be, in order: a place, the minute by which they're there, and the
+// one at which they may leave. Each span of their hours begins and ends at the office.
+fn Model.calls(self, relief: Str) -> List<(Int, Int, Int)> {
+  var calls = List<(Int, Int, Int)>()
+  own = @breaks.values().filter(held => held.relief == relief).sorted_by(held => held.span.from)
+  for hours in @hours[relief] {
+    calls.push((0, hours.from, hours.from))
+    for held in own.filter(it => hours.from <= it.span.from < hours.to) {
+      calls.push((held.lane, held.span.from - @layout.swap, held.span.to + @layout.swap))
+    }
+
+    calls.push((0, hours.to, hours.to))
+  }
+
+  calls
+}
+
+// Whether a break's relief can make the walk to it, if `way` is -1, or from it, if that's 1. Where
+// that's to or from the office, they also have to be able to reach the booth that's beyond it.
+fn Model.makes_walk(self, held: Break, way: Int) -> Bool {
+  calls = @calls(held.relief)
+  own = calls.find_where(it => it.0 != 0 and it.1 == held.span.from - @layout.swap) else never
+  var at = own + way
+  while calls.get(at) is some(call) {
+    (first, second) = (calls[min(own, at)], calls[max(own, at)])
+    is_due = call.0 != 0 or at == own + way
+    if is_due and first.2 + @minutes_between(first.0, second.0) > second.1 { return false }
+    if call.0 != 0 { break }
+    at += way
+  }
+
+  true
+}
+
+fn Model.route_length(self, relief: Str) -> Int {
+  var minutes = 0, place = 0
+  for call in @calls(relief) {
+    (minutes, place) = (minutes + @minutes_between(place, call.0), call.0)
+  }
+
   minutes
 }
 
@@ -66,7 +124,7 @@ fn Model.has_room(self, collector: Str, wanted: Break) -> Bool {
 }
 
 // Whether the relief is somewhere on the plaza from which they'd be late, for all that we know.
-fn Model.may_be_caught_out(self, wanted: Break, now: Int) -> Bool {
+fn Model.may_be_caught_out(self, slower: Model, wanted: Break, now: Int) -> Bool {
   own = @breaks.values().filter(held => held.relief == wanted.relief)
   for minute in now..wanted.span.from {
     if own.any(held => @is_in_booth(held, minute)) { return false }
@@ -74,8 +132,8 @@ fn Model.may_be_caught_out(self, wanted: Break, now: Int) -> Bool {
 
   if not @hours[wanted.relief].any(hours => hours.from <= now) { return false }
   for place in 0..=@layout.lanes.size {
-    arrives = now + 1 + @minutes_between(place, wanted.lane)
-    if arrives + @layout.swap > wanted.span.from { return true }
+    arrives = now + 1 + slower.minutes_between(place, wanted.lane)
+    if arrives + slower.layout.swap > wanted.span.from { return true }
   }
 
   false
@@ -84,14 +142,20 @@ fn Model.may_be_caught_out(self, wanted: Break, now: Int) -> Bool {
 fn Model.best_offer(self, id: BreakId, lane: Int, time: Span, now: Int) -> Offer? {
   var without_it = copy self, ranked = List<(Int, Int, Text)>()
   without_it.breaks.swap_remove(id)
-  if not without_it.has_room(id.collector, Break { lane, span: time, relief: "" }) { return none }
+  slower = without_it.slowed()
+  if not slower.has_room(id.collector, Break { lane, span: time, relief: "" }) { return none }
 
   for relief in reliefs {
     var with_it = copy without_it
     with_it.breaks[id] = Break { lane, span: time, relief }
-    walked = with_it.walking(relief) else continue
-    if without_it.may_be_caught_out(with_it.breaks[id], now) { continue }
-    extra_walk = walked - (without_it.walking(relief) else never)
+    if with_it.walking(relief) is none { continue }
+    (wanted, slower_with_it) = (with_it.breaks[id], with_it.slowed())
+    if not slower_with_it.makes_walk(wanted, -1) or not slower_with_it.makes_walk(wanted, 1) {
+      continue
+    }
+
+    if without_it.may_be_caught_out(slower, wanted, now) { continue }
+    extra_walk = slower_with_it.route_length(relief) - slower.route_length(relief)
     ranked.push((extra_walk, without_it.breaks.values().count(it => it.relief == relief), relief))
   }
 
@@ -120,7 +184,8 @@ fn any_hours(edit rng: Rng) -> List<Span> {
 }
 
 fn any_model(edit rng: Rng) -> Model {
-  var model = Model { layout: any_layout(edit rng) }
+  layout = any_layout(edit rng)
+  var model = Model { layout, plaza: layout }
   for relief in reliefs { model.hours[relief] = any_hours(edit rng) }
   for _ in 0..rng.below(3) {
     from = rng.below(shift_length)
@@ -131,6 +196,7 @@ fn any_model(edit rng: Rng) -> Model {
 }
 
 // Each round lets some time pass, compares every time for one break, and books one that's open.
+// Now and then the plaza changes, and the sheet keeps its layout.
 test "the times offered, their reliefs and their walking are the model's" (seed: u32) {
   set_time_limit(2m)
   var rng = random.new(seed)
@@ -140,12 +206,14 @@ test "the times offered, their reliefs and their walking are the model's" (seed:
 
   for _ in 0..16 {
     now += rng.below(20)
+    if rng.chance(0.2) { model.plaza = any_layout(edit rng) }
+    slower = sheet.layout.slowed_to(model.plaza)
     id = BreakId { collector: "{rng.below(5)}", kind: BreakKind.all[rng.below(3)] }
     lane = 1 + rng.below(model.layout.lanes.size)
     var open = List<Break>()
     for start in 0..=shift_length - id.kind.minutes by 5 {
       time = span(start, start + id.kind.minutes)
-      found: Offer? = some(cover.best_offer(sheet, id, lane, time, now)) catch _ { none }
+      found: Offer? = some(cover.best_offer(sheet, slower, id, lane, time, now)) catch _ { none }
       expect found == model.best_offer(id, lane, time, now)
       if found is some(offer) { open.push(Break { lane, span: time, relief: offer.relief }) }
     }

@@ -5,15 +5,19 @@ import ../share/allowance { BreakId }
 import ../share/shifts { SheetId }
 import ./calendar { ShiftTime }
 import ./history
+import ./layout { Layout }
 import ./sheet { Break, Sheet }
 import ./state { id_of, key_of, State }
 import ./sweeps { is_unfinished, keeps_history }
 
-pub data OpenSheet { id: SheetId, time: ShiftTime, sheet: Sheet }
+// `slower` has the times that reliefs go by. They're the sheet's own, unless it has kept an older
+// layout than the plaza's. A break begins and ends by the sheet's own either way.
+pub data OpenSheet { id: SheetId, time: ShiftTime, sheet: Sheet, slower: Layout }
 
 pub fn to_read(db: State, id: SheetId, now: Moment) -> OpenSheet {
   sheet = db.sheets.get(key_of(id)) else blank_sheet(db, id)
-  OpenSheet { id, time: calendar.shift_time(db.plaza.zone, id, now), sheet }
+  slower = sheet.layout.slowed_to(db.plaza.layout)
+  OpenSheet { id, time: calendar.shift_time(db.plaza.zone, id, now), sheet, slower }
 }
 
 fn blank_sheet(db: State, id: SheetId) -> Sheet {

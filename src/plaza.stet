@@ -122,7 +122,9 @@ fn comes_too_late(was: OpenSheet, open: OpenSheet) -> Bool {
   for id, held in open.sheet.breaks {
     if progress_of(open, held) != progress_of(was, held) { return true }
     if open.has_begun(id) { continue }
-    cover.check_lead_time(open.sheet, id, held, open.time.now) catch _ { return true }
+    cover.check_lead_time(open.sheet, open.sheet.layout, id, held, open.time.now) catch _ {
+      return true
+    }
   }
 
   false

@@ -9,8 +9,29 @@ pub data Stop { id: BreakId, held: Break }
 // One walk, which `stop` follows unless it ends at the office. It leaves as late as it can.
 pub data Leg { from: Place, to: Place, leaves: Int, arrives: Int, stop: BreakId? }
 
+// Returns the last break that this one's relief covers before it, in any of their hours.
+pub fn stop_before(sheet: Sheet, id: BreakId, wanted: Break) -> Stop? {
+  earlier = sheet.breaks.filter(
+    (other, held) => held.relief == wanted.relief
+      and held.span.from < wanted.span.from
+      and other != id
+  )
+
+  earlier.map((other, held) => Stop { id: other, held }).max_by(stop => stop.held.span.from)
+}
+
+pub fn stop_after(sheet: Sheet, id: BreakId, wanted: Break) -> Stop? {
+  later = sheet.breaks.filter(
+    (other, held) => held.relief == wanted.relief
+      and held.span.from > wanted.span.from
+      and other != id
+  )
+
+  later.map((other, held) => Stop { id: other, held }).min_by(stop => stop.held.span.from)
+}
+
 // Returns the breaks that a relief covers during one span of their hours, earliest first.
-pub fn stops(sheet: Sheet, relief: Str, hours: Span) -> List<Stop> {
+fn stops(sheet: Sheet, relief: Str, hours: Span) -> List<Stop> {
   covered = sheet.breaks.map((id, held) => Stop { id, held })
   covered
     .filter(stop => stop.held.relief == relief and hours.has(stop.held.span.from))

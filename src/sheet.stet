@@ -83,6 +83,14 @@ pub fn Sheet.hours_of(self, relief: Str) -> List<Span> {
   @hours.get(relief) else []
 }
 
+// Returns the span of its relief's hours in which a break starts.
+pub fn Sheet.hours_during(self, held: Break) -> Span? {
+  claim every span in @hours_of(held.relief) { span.has(held.span.from) == (result == span) }
+  claim if result is some(span) { @hours_of(held.relief).has(span) }
+
+  @hours_of(held.relief).first_where(span => span.has(held.span.from))
+}
+
 pub fn Sheet.away_at(self, minute: Int) -> Int {
   claim result == away_count(@breaks, minute)
 
@@ -148,11 +156,17 @@ pub fn Sheet.cancel(edit self, id: BreakId) {
 pub fn Sheet.check_room(self, id: BreakId, wanted: Break) {
   claim succeeds == has_room(self, id, wanted)
 
-  for other, held in @breaks {
-    if other != id and runs_into(@layout, other, held, id, wanted) { fail Refusal.overlaps(other) }
-  }
-
+  @check_turns(@layout, id, wanted)
   @check_caps(id, wanted.span)
+}
+
+// Fails if, with this layout's swaps, the break would want a booth or a collector that another has.
+pub fn Sheet.check_turns(self, layout: Layout, id: BreakId, wanted: Break) {
+  claim succeeds == waits_its_turn(self, layout, id, wanted)
+
+  for other, held in @breaks {
+    if other != id and runs_into(layout, other, held, id, wanted) { fail Refusal.overlaps(other) }
+  }
 }
 
 fn Sheet.check_caps(self, id: BreakId, span: Span) {

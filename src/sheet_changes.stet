@@ -69,11 +69,12 @@ pub fn keeps_breaks_with_collectors(minute: Int, was: Sheet?, now: Sheet?) -> Bo
   })
 }
 
-pub fn leaves_lead_time(minute: Int, was: Sheet?, now: Sheet?) -> Bool {
+pub fn leaves_lead_time(plaza: Layout, minute: Int, was: Sheet?, now: Sheet?) -> Bool {
   (before, after) = (breaks_of(was), now else return true)
+  slower = after.layout.slowed_to(plaza)
   after.breaks.all((id, held) => {
     (before.get(id) is some(earlier) and is_same_stop(earlier, held))
-      or has_lead_time(after, id, held, minute)
+      or has_lead_time(after, slower, id, held, minute)
   })
 }
 

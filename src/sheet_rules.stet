@@ -46,9 +46,11 @@ fn away_count(breaks: Map<BreakId, Break>, minute: Int) -> Int {
 // The rules would all hold if every break were refused. So `book` claims to accept each one that
 // has both room and cover.
 pub spec fn has_room(sheet: Sheet, id: BreakId, wanted: Break) -> Bool {
-  has_room_under_caps(sheet, id, wanted.span) and every other, held in sheet.breaks {
-    other == id or take_turns(sheet.layout, other, held, id, wanted)
-  }
+  has_room_under_caps(sheet, id, wanted.span) and waits_its_turn(sheet, sheet.layout, id, wanted)
+}
+
+pub spec fn waits_its_turn(sheet: Sheet, layout: Layout, id: BreakId, wanted: Break) -> Bool {
+  every other, held in sheet.breaks { other == id or take_turns(layout, other, held, id, wanted) }
 }
 
 pub spec fn has_cover(sheet: Sheet, id: BreakId, wanted: Break) -> Bool {

@@ -6,6 +6,7 @@ import ./breaks
 import ./crew { at, collector, morning, relief, Worker }
 import ./main { play }
 import ./plaza { change_plaza }
+import ./lanes
 import ./sheet { span }
 
 // Returns Raj, Ann and Bo at 10:00. He has covered her rest at 07:00 and Bo's at 07:25, and those
@@ -35,5 +36,55 @@ test "a new break has to fit a crossing that has got longer" with scenarios {
     expect bo.book(at(11, minute: each(40, 45)), kind: :meal) fails e
       and e.message == "Raj can't make both this and Ann's 11:00 break in lane 5."
     _ = bo.book(at(11, minute: 50), kind: :meal)
+  })
+}
+
+test "so does the way back to the office, and the way from wherever the relief is now"
+    with scenarios {
+  play(() => {
+    (_, _, bo) = mid_shift()
+    set_walk(15)
+    openings = bo.send(Server.breaks.openings(morning(), bo.own(:second_rest)))
+    starts = openings.filter(it => it.offer is not none).map(it => it.start)
+    expect starts.first() == at(10, minute: 25) and starts.last() == at(13, minute: 20)
+  })
+}
+
+test "a change of lanes has to fit it too" with scenarios {
+  play(() => {
+    (_, ann, _) = mid_shift()
+    cy = collector("Cy", 4)
+    _ = (ann.book(at(11), kind: :meal), cy.book(at(11, minute: 40)))
+    set_walk(15)
+    expect cy.send(Server.lanes.take_lane(morning(), cy.id, 7)) fails e
+      and e.message.ends_with("Raj can't make both this and Ann's 11:00 break in lane 5.")
+    cy.send(Server.lanes.take_lane(morning(), cy.id, 3))
+  })
+}
+
+test "a longer swap keeps one collector's breaks further apart, even with two reliefs"
+    with scenarios {
+  play(() => {
+    (_, ann, _) = mid_shift()
+    _ = (ann.book(at(11), kind: :meal), relief("Mo", span(at(10), at(14))))
+    change_plaza(signed_in("admin"), plaza => { plaza.layout.swap = 5 })
+    expect ann.book(at(11, minute: 35), kind: :second_rest) fails e
+      and e.message == "That would run into Ann's 11:00 break in lane 5."
+    _ = ann.book(at(11, minute: 40), kind: :second_rest)
+  })
+}
+
+test "a stop that's too far from the one before it doesn't hold up those that follow"
+    with scenarios {
+  play(() => {
+    (_, ann, _) = mid_shift()
+    jo = collector("Jo", 10)
+    _ = (ann.book(at(11), kind: :meal), jo.book(at(11, minute: 45)))
+    change_plaza(signed_in("admin"), plaza => {
+      for lane in 5..10 { plaza.layout.lanes[lane].crossing = 15 }
+    })
+
+    // Lane 10 is now 75 minutes from Ann's, and 81 from the office.
+    _ = jo.book(at(12, minute: 5), kind: :meal)
   })
 }

@@ -189,7 +189,7 @@ pub State is saved_state.Stored {
     proved require kept_in_lane
 
     in_time = sheets.all_changes(before.sheets, (key, was, now) => {
-      leaves_lead_time(after.time_of(key, tx.now).now, was, now)
+      leaves_lead_time(plaza.layout, after.time_of(key, tx.now).now, was, now)
     })
 
     kept_in_time = tx.keeps_rule("a relief can get to a new break from where they are", in_time)
