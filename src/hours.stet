@@ -8,7 +8,9 @@ import ./layout { Layout, office }
 import ./open_sheet
 import ./open_sheet { OpenSheet }
 import ./sheet { are_in_order, Break }
-import ./state { State }
+import ./slower_rules { keeps_what_fits }
+import ./slower_times
+import ./state { key_of, State }
 import ./wording
 
 const not_yours = "You can only change your own hours."
@@ -42,15 +44,26 @@ export mutation withdraw(
   relief: Text,
   span: Span,
 ) {
+  claim if (old db).sheets.row(key_of(sheet_id)) is some(was)
+      and db.sheets.row(key_of(sheet_id)) is some(sheet) {
+    now = (old db).time_of(key_of(sheet_id), old tx.now).now
+    keeps_what_fits(was, sheet, was.layout.slowed_to(db.plaza.layout), relief, now)
+  }
+
   access.check_acts_for(user, relief, not_yours)
   var open = open_sheet.to_change(db, sheet_id, tx.now)
   removed = part_from(span, free_from(open, relief))
     else fail calls.invalid("Those hours have passed, or are needed to finish a break.")
 
-  spans = without(open.sheet.hours_of(relief), removed)
-  open.sheet.set_hours(relief, spans) catch refusal { fail wording.refused(db, open, refusal) }
+  cut_hours(edit open, relief, removed) catch refusal { fail wording.refused(db, open, refusal) }
   news = "{name_of(db, relief)} withdrew from {open.time.timeline.times(removed)}."
   open.save(edit db, edit tx, news, tell: [relief])
+}
+
+fn cut_hours(edit open: OpenSheet, relief: Str, removed: Span) {
+  was = copy open.sheet
+  open.sheet.set_hours(relief, without(was.hours_of(relief), removed))
+  slower_times.check_still_fit(was, open, relief)
 }
 
 // Withdraws from all that's left of a relief's hours.

@@ -47,6 +47,16 @@ pub fn can_go_on(sheet: Sheet, slower: Layout, id: BreakId, wanted: Break) -> Bo
   })
 }
 
+// None of the walks to and from this relief's coming breaks has stopped fitting.
+pub spec fn keeps_what_fits(was: Sheet, sheet: Sheet, slower: Layout, relief: Str, now: Int) -> Bool {
+  every id, held in sheet.breaks {
+    if held.relief == relief and now < held.span.from - sheet.layout.swap {
+      (can_get_to(sheet, slower, id, held) or not can_get_to(was, slower, id, held))
+        and (can_go_on(sheet, slower, id, held) or not can_go_on(was, slower, id, held))
+    }
+  }
+}
+
 fn has_time_between(slower: Layout, first: Break, second: Break) -> Bool {
   first.span.to + slower.swap + slower.walk(first.lane, second.lane) + slower.swap
     <= second.span.from

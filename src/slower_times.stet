@@ -2,15 +2,36 @@
 // each walk and swap in the slower of the two times, which the sheet itself knows nothing about.
 import ../share/allowance { BreakId }
 import ./layout { Layout, office }
+import ./open_sheet { OpenSheet }
 import ./rounds
 import ./sheet { Break, Refusal, Sheet }
-import ./slower_rules { can_get_to, can_go_on, fits }
+import ./slower_rules { can_get_to, can_go_on, fits, keeps_what_fits }
 
 pub fn check_fit(sheet: Sheet, slower: Layout, id: BreakId, wanted: Break) {
   claim succeeds == fits(sheet, slower, id, wanted)
 
   if obstacle_before(sheet, slower, id, wanted) is some(refusal) { fail refusal }
   if obstacle_after(sheet, slower, id, wanted) is some(refusal) { fail refusal }
+}
+
+// Fails if new hours leave a relief too little time to get to a coming break, or to go on from one,
+// where they had enough on the sheet as it `was`.
+pub fn check_still_fit(was: Sheet, open: OpenSheet, relief: Str) {
+  claim succeeds == keeps_what_fits(was, open.sheet, open.slower, relief, open.time.now)
+
+  (sheet, slower) = (open.sheet, open.slower)
+  for id, held in sheet.breaks {
+    if held.relief != relief or held.has_begun(sheet.layout, open.time.now) { continue }
+    if obstacle_before(was, slower, id, held) is none
+        and obstacle_before(sheet, slower, id, held) is not none {
+      fail Refusal.promised(id)
+    }
+
+    if obstacle_after(was, slower, id, held) is none
+        and obstacle_after(sheet, slower, id, held) is not none {
+      fail Refusal.promised(id)
+    }
+  }
 }
 
 // Says why the break's relief can't get to it in time, if they can't.

@@ -1,9 +1,13 @@
 // A shift that's under way, and has kept its layout when the plaza's changed. Ann is in lane 5 and
 // Bo in lane 6, and the walk between them takes 4 minutes until it's changed.
+import calls { Seen }
 import server/scenarios { wait }
 import ./account { signed_in }
 import ./breaks
-import ./crew { at, collector, morning, relief, Worker }
+import ./crew { at, collector, morning, relief, supervisor, Worker }
+import ./handovers
+import ./hours
+import ./hours { hours_shown }
 import ./main { play }
 import ./plaza { change_plaza }
 import ./lanes
@@ -22,6 +26,14 @@ fn mid_shift() -> (Worker, Worker, Worker) {
 
 fn set_walk(minutes: Int) {
   change_plaza(signed_in("admin"), plaza => { plaza.layout.lanes[5].crossing = minutes })
+}
+
+// Ann's meal at 11:00 and Bo's at 11:40 are confirmed before the walk goes up to 15 minutes.
+fn with_late_meal() -> (Worker, Worker, Worker) {
+  (raj, ann, bo) = mid_shift()
+  _ = (ann.book(at(11), kind: :meal), bo.book(at(11, minute: 40), kind: :meal))
+  set_walk(15)
+  (raj, ann, bo)
 }
 
 test "a new break has to fit a crossing that has got longer" with scenarios {
@@ -86,5 +98,36 @@ test "a stop that's too far from the one before it doesn't hold up those that fo
 
     // Lane 10 is now 75 minutes from Ann's, and 81 from the office.
     _ = jo.book(at(12, minute: 5), kind: :meal)
+  })
+}
+
+test "a break is reassigned only to a relief who can get there, who is then held to that"
+    with scenarios {
+  play(() => {
+    (_, _, bo) = with_late_meal()
+    (mo, sue) = (relief("Mo", span(at(11, minute: 20), at(14))), supervisor())
+    meal = Seen.of(bo.booking(:meal) else never)
+    expect sue.send(Server.handovers.reassign(morning(), meal, mo.id)) fails e
+      and e.message == "That's outside the relief's hours, counting the walk there and back."
+
+    earlier = span(at(11, minute: 15), at(11, minute: 20))
+    mo.send(Server.hours.sign_up(morning(), mo.id, earlier))
+    sue.send(Server.handovers.reassign(morning(), meal, mo.id))
+    expect mo.send(Server.hours.withdraw(morning(), mo.id, earlier)) fails e
+      and e.message.starts_with("Mo has promised to cover Bo's 11:40 break in lane 6.")
+  })
+}
+
+test "a relief who may be late can still cut any hours that no walk needs" with scenarios {
+  play(() => {
+    (raj, _, _) = with_late_meal()
+
+    // He's back from Bo's meal at 12:33.
+    expect raj.send(
+      Server.hours.withdraw(morning(), raj.id, span(at(12, minute: 32), at(14)))
+    ) fails e and e.message.starts_with("Raj has promised to cover Bo's 11:40 break in lane 6.")
+    raj.send(Server.hours.withdraw(morning(), raj.id, span(at(12, minute: 33), at(14))))
+    raj.send(Server.hours.withdraw(morning(), raj.id, span(at(10), at(10, minute: 50))))
+    expect hours_shown(raj) == ["Raj 06:00–10:00", "Raj 10:50–12:33"]
   })
 }
