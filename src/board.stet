@@ -4,7 +4,7 @@ import ../share/allowance { BreakId, Cap }
 import ../share/shifts { SheetId, Span, step, Timeline }
 import ./account
 import ./calendar { Stage }
-import ./layout { office, Place }
+import ./layout { Layout, office, Place }
 import ./open_sheet
 import ./open_sheet { OpenSheet }
 import ./rounds
@@ -13,7 +13,8 @@ import ./sheet { Break, Sheet }
 import ./state { State }
 
 // `now` is the minute of the shift by the server's clock, since a booth's own may be wrong.
-// `current` is the shift that's under way.
+// `current` is the shift that's under way. The lanes and rounds have the slower times, and `swap`
+// is the sheet's own, by which its breaks begin and end.
 pub data Board {
   id: SheetId,
   current: SheetId,
@@ -72,6 +73,9 @@ pub data AwayRun { span: Span, count: Int, is_full: Bool }
 export query show(_user: User, db: State, now: Now, sheet_id: SheetId?) -> Board {
   current = calendar.shift_at(db.plaza.zone, now)
   open = open_sheet.to_read(db, sheet_id else current, now)
+
+  // What the plaza becomes after a shift has no bearing on it.
+  walked = if open.time.stage() is :ended { open.sheet.layout } else { open.slower }
   Board {
     id: open.id,
     current,
@@ -83,8 +87,8 @@ export query show(_user: User, db: State, now: Now, sheet_id: SheetId?) -> Board
     is_open: open.time.stage() is :coming | :under_way,
     has_old_layout: open.sheet.layout != db.plaza.layout,
     swap: open.sheet.layout.swap,
-    lanes: lanes_of(db, open.sheet),
-    rounds: open.sheet.hours.keys().map(relief => round_of(db, open.sheet, relief)),
+    lanes: lanes_of(db, open.sheet, walked),
+    rounds: open.sheet.hours.keys().map(relief => round_of(db, open.sheet, walked, relief)),
     breaks: breaks_of(db, open),
     caps: open.sheet.caps,
     has_usual_caps: open.sheet.caps == db.caps_for(open.id),
@@ -94,11 +98,11 @@ export query show(_user: User, db: State, now: Now, sheet_id: SheetId?) -> Board
 
 pub fn named(db: State, id: Str) -> Named { Named { id, name: account.name_of(db, id) } }
 
-fn lanes_of(db: State, sheet: Sheet) -> List<BoardLane> {
+fn lanes_of(db: State, sheet: Sheet, walked: Layout) -> List<BoardLane> {
   var lanes = List<BoardLane>()
-  for i, lane in sheet.layout.lanes {
+  for i, lane in walked.lanes {
     collector = sheet.collector_in(i + 1).map(id => named(db, id))
-    from_office = sheet.layout.walk(office, i + 1)
+    from_office = walked.walk(office, i + 1)
     lanes.push(BoardLane {
       number: i + 1,
       label: lane.label,
@@ -111,12 +115,12 @@ fn lanes_of(db: State, sheet: Sheet) -> List<BoardLane> {
   lanes
 }
 
-fn round_of(db: State, sheet: Sheet, relief: Str) -> Round {
+fn round_of(db: State, sheet: Sheet, walked: Layout, relief: Str) -> Round {
   Round {
     relief: named(db, relief),
     hours: sheet.hours_of(relief),
-    legs: rounds.legs(sheet, relief),
-    walking: rounds.walking(sheet, relief),
+    legs: rounds.legs(sheet, walked, relief),
+    walking: rounds.walking(sheet, walked, relief),
   }
 }
 

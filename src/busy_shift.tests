@@ -13,6 +13,7 @@ import ./handovers
 import ./history { news }
 import ./hours
 import ./lanes
+import ./layout { Layout }
 import ./main { play }
 import ./plaza { change_plaza }
 import ./sheet { span }
@@ -24,11 +25,11 @@ data Crew { collectors: List<Worker>, reliefs: List<Worker>, supervisor: Worker,
 // Places are in minutes from the office. `errand` is where they'd go if they were free to.
 data Walker { relief: Text, place: Int = 0, errand: Int = 0 }
 
-fn place_of(board: Board, lane: Int) -> Int { board.lanes[..lane].sum(it => it.crossing) }
+fn place_of(layout: Layout, lane: Int) -> Int { layout.lanes[..lane].sum(it => it.crossing) }
 
 // Takes the step that ends as the next minute begins.
-fn Walker.walk(edit self, board: Board, minute: Int, edit rng: Rng) {
-  if rng.chance(0.1) { @errand = place_of(board, rng.below(board.lanes.size + 1)) }
+fn Walker.walk(edit self, board: Board, layout: Layout, minute: Int, edit rng: Rng) {
+  if rng.chance(0.1) { @errand = place_of(layout, rng.below(board.lanes.size + 1)) }
   hours = board.rounds.first_where(round => round.relief.id == @relief)?.hours else []
   goal = if hours.any(it => it.from < minute) { @errand } else { 0 }
   var next = @place + (goal - @place).clamp(-1, 1)
@@ -38,7 +39,7 @@ fn Walker.walk(edit self, board: Board, minute: Int, edit rng: Rng) {
   )
 
   if stop?.booking is some(booking) {
-    (booth, spare) = (place_of(board, booking.lane), booking.span.from - board.swap - minute)
+    (booth, spare) = (place_of(layout, booking.lane), booking.span.from - board.swap - minute)
     expect (booth - @place).abs() <= max(spare, 0)
     if (booth - next).abs() >= spare { next = @place + (booth - @place).clamp(-1, 1) }
   }
@@ -47,8 +48,9 @@ fn Walker.walk(edit self, board: Board, minute: Int, edit rng: Rng) {
 }
 
 // When the crossings change, they're still just past the same booth.
-fn Walker.follow_layout(edit self, was: Board, now: Board) {
-  passed = was.lanes.count(lane => place_of(was, lane.number) <= @place)
+fn Walker.follow_layout(edit self, was: Layout, now: Layout) {
+  var passed = 0
+  while passed < was.lanes.size and place_of(was, passed + 1) <= @place { passed += 1 }
   beyond = min(@place - place_of(was, passed), now.lanes.get(passed)?.crossing else 0)
   @place = place_of(now, passed) + beyond
   @errand = min(@errand, place_of(now, now.lanes.size))
@@ -99,6 +101,24 @@ fn expect_nothing_undone(was: Board, now: Board) {
   }
 }
 
+// Even if the sheet has kept another layout, the route allows for each walk as the plaza has it.
+fn expect_time_for_new_stops(was: Board, now: Board, plaza: Layout) {
+  for shown in now.breaks.filter(it => was.breaks.all(earlier => earlier.booking != it.booking)) {
+    booking = shown.booking
+    round = now.rounds.first_where(it => it.relief.id == booking.relief) else never
+    position = round.legs.find_where(leg => leg.stop == booking.id) else never
+    (there, onward) = (round.legs[position], round.legs[position + 1])
+    for leg in [there, onward] {
+      walk = (place_of(plaza, leg.to) - place_of(plaza, leg.from)).abs()
+      expect leg.late == 0 and leg.leaves + walk <= leg.arrives
+      expect round.hours.any(it => it.from <= leg.leaves and leg.arrives <= it.to)
+    }
+
+    expect there.arrives + plaza.swap <= booking.span.from
+    expect booking.span.to + plaza.swap <= onward.leaves
+  }
+}
+
 // `heard` is how many notices they had before the change.
 fn expect_told(raj: Worker, heard: Int, was: Board, now: Board) {
   has_lost_a_stop = was.breaks.any(
@@ -123,12 +143,12 @@ test "however the sheet is changed, each relief is in the booth from one swap to
     }
 
     var walkers = crew.reliefs.map(it => Walker { relief: it.id }), minute = at(9)
-    var board = crew.supervisor.board()
+    var board = crew.supervisor.board(), layout = crew.admin.send(Server.plaza.show()).layout
     while minute < at(12) {
       for _ in 0..1 + rng.below(5) {
         wait(1m)
         minute += 1
-        for edit walker in walkers { walker.walk(board, minute, edit rng) }
+        for edit walker in walkers { walker.walk(board, layout, minute, edit rng) }
       }
 
       was = crew.supervisor.board()
@@ -146,7 +166,13 @@ test "however the sheet is changed, each relief is in the booth from one swap to
       board = crew.supervisor.board()
       expect_nothing_undone(was, board)
       for i, raj in crew.reliefs { expect_told(raj, heard[i], was, board) }
-      for edit walker in walkers { walker.follow_layout(was, board) }
+      plaza = crew.admin.send(Server.plaza.show()).layout
+      if not board.has_old_layout {
+        for edit walker in walkers { walker.follow_layout(layout, plaza) }
+        layout = plaza
+      }
+
+      expect_time_for_new_stops(was, board, plaza)
     }
 
     expect board.breaks.any(it => it.progress is :over)

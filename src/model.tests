@@ -227,7 +227,8 @@ test "the times offered, their reliefs and their walking are the model's" (seed:
     }
 
     for relief in reliefs {
-      expect model.walking(relief) == rounds.walking(sheet, relief)
+      expect model.walking(relief) == rounds.walking(sheet, sheet.layout, relief)
+      expect model.slowed().route_length(relief) == rounds.walking(sheet, slower, relief)
     }
   }
 }

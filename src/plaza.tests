@@ -71,11 +71,11 @@ test "a longer crossing applies to sheets that are in use, but never strands a b
     _ = ann.book(at(9, minute: 15))
 
     change_plaza(admin, plaza => { plaza.layout.lanes[0].crossing = 10 })
-    expect ann.board().rounds[0].walking == 24
+    expect not ann.board().has_old_layout and ann.board().rounds[0].walking == 24
 
     // Today, Raj would have had to set out at 09:00 sharp, which has just passed.
     change_plaza(admin, plaza => { plaza.layout.lanes[0].crossing = 11 })
-    expect ann.board().rounds[0].walking == 24
+    expect ann.board().has_old_layout and ann.board().rounds[0].walking == 26
     expect ann.send(Server.board.show(tomorrow)).rounds[0].walking == 26
     expect change_plaza(admin, plaza => { plaza.layout.lanes[0].crossing = 12 }) fails e
       and e.message

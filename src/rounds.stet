@@ -1,13 +1,14 @@
 // A relief's route: out from the office, from booth to booth, and back before their hours end.
 import ../share/allowance { BreakId }
 import ../share/shifts { Span }
-import ./layout { office, Place }
+import ./layout { Layout, office, Place }
 import ./sheet { Break, Sheet }
 
 pub data Stop { id: BreakId, held: Break }
 
-// One walk, which `stop` follows unless it ends at the office. It leaves as late as it can.
-pub data Leg { from: Place, to: Place, leaves: Int, arrives: Int, stop: BreakId? }
+// One walk, which `stop` follows unless it ends at the office. It leaves as late as it can, but
+// never before the relief is free. If that's not soon enough, it arrives `late` by so many minutes.
+pub data Leg { from: Place, to: Place, leaves: Int, arrives: Int, late: Int = 0, stop: BreakId? }
 
 // Returns the last break that this one's relief covers before it, in any of their hours.
 pub fn stop_before(sheet: Sheet, id: BreakId, wanted: Break) -> Stop? {
@@ -38,22 +39,23 @@ fn stops(sheet: Sheet, relief: Str, hours: Span) -> List<Stop> {
     .sorted_by(stop => stop.held.span.from)
 }
 
-pub fn legs(sheet: Sheet, relief: Str) -> List<Leg> {
-  sheet.hours_of(relief).flat_map(hours => legs_during(sheet, relief, hours))
+pub fn legs(sheet: Sheet, slower: Layout, relief: Str) -> List<Leg> {
+  sheet.hours_of(relief).flat_map(hours => legs_during(sheet, slower, relief, hours))
 }
 
-fn legs_during(sheet: Sheet, relief: Str, hours: Span) -> List<Leg> {
-  layout = sheet.layout
-  var route = List<Leg>(), place = office, is_free = 0
+fn legs_during(sheet: Sheet, slower: Layout, relief: Str, hours: Span) -> List<Leg> {
+  var route = List<Leg>(), place = office, is_free: Int = hours.from
   for stop in stops(sheet, relief, hours) {
-    (lane, arrives) = (stop.held.lane, stop.held.arrival(layout))
-    leaves = arrives - layout.walk(place, lane)
-    route.push(Leg { from: place, to: lane, leaves, arrives, stop: stop.id })
-    (place, is_free) = (lane, stop.held.release(layout))
+    (lane, due) = (stop.held.lane, stop.held.arrival(slower))
+    walk = slower.walk(place, lane)
+    leaves = max(due - walk, is_free)
+    arrives = leaves + walk
+    route.push(Leg { from: place, to: lane, leaves, arrives, late: arrives - due, stop: stop.id })
+    (place, is_free) = (lane, stop.held.release(slower))
   }
 
   if place != office {
-    arrives = is_free + layout.walk(place, office)
+    arrives = is_free + slower.walk(place, office)
     route.push(Leg { from: place, to: office, leaves: is_free, arrives, stop: none })
   }
 
@@ -61,6 +63,6 @@ fn legs_during(sheet: Sheet, relief: Str, hours: Span) -> List<Leg> {
 }
 
 // The minutes that a relief spends walking in the whole shift.
-pub fn walking(sheet: Sheet, relief: Str) -> Int {
-  legs(sheet, relief).sum(leg => leg.arrives - leg.leaves)
+pub fn walking(sheet: Sheet, slower: Layout, relief: Str) -> Int {
+  legs(sheet, slower, relief).sum(leg => leg.arrives - leg.leaves)
 }

@@ -48,7 +48,13 @@ pub fn can_go_on(sheet: Sheet, slower: Layout, id: BreakId, wanted: Break) -> Bo
 }
 
 // None of the walks to and from this relief's coming breaks has stopped fitting.
-pub spec fn keeps_what_fits(was: Sheet, sheet: Sheet, slower: Layout, relief: Str, now: Int) -> Bool {
+pub spec fn keeps_what_fits(
+  was: Sheet,
+  sheet: Sheet,
+  slower: Layout,
+  relief: Str,
+  now: Int,
+) -> Bool {
   every id, held in sheet.breaks {
     if held.relief == relief and now < held.span.from - sheet.layout.swap {
       (can_get_to(sheet, slower, id, held) or not can_get_to(was, slower, id, held))

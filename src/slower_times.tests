@@ -1,6 +1,7 @@
 // A shift that's under way, and has kept its layout when the plaza's changed. Ann is in lane 5 and
 // Bo in lane 6, and the walk between them takes 4 minutes until it's changed.
 import calls { Seen }
+import test_tabs { css }
 import server/scenarios { wait }
 import ./account { signed_in }
 import ./breaks
@@ -129,5 +130,43 @@ test "a relief who may be late can still cut any hours that no walk needs" with 
     raj.send(Server.hours.withdraw(morning(), raj.id, span(at(12, minute: 33), at(14))))
     raj.send(Server.hours.withdraw(morning(), raj.id, span(at(10), at(10, minute: 50))))
     expect hours_shown(raj) == ["Raj 06:00–10:00", "Raj 10:50–12:33"]
+  })
+}
+
+test "a relief is told when to set out by the slower times" with scenarios, test_tabs {
+  play(() => {
+    (raj, ann, bo) = mid_shift()
+    set_walk(15)
+    _ = (ann.book(at(11), kind: :meal), bo.book(at(11, minute: 50), kind: :meal))
+    tab = raj.open()
+    expect tab.texts(css(".stop small"))[1] == "For Bo. Leave lane 5 by 11:33."
+    wait(93m)
+    expect tab.texts(css(".stop small"))
+      == ["For Bo. Leave lane 5 by 11:33, or the office by 11:27."]
+
+    // He's wanted 3 minutes sooner, though the break will begin when it would have.
+    change_plaza(signed_in("admin"), plaza => { plaza.layout.swap = 5 })
+    wait(13m)
+    expect tab.texts(css(".stop b")) == ["Lane 6 by 11:45"]
+    expect bo.board().breaks[3].progress is :ahead
+  })
+}
+
+test "a relief is never told to leave a booth that they're still covering"
+    with scenarios, test_tabs {
+  play(() => {
+    tab = with_late_meal().0.open()
+    expect tab.texts(css(".stop b"))[1] == "Lane 6 by 11:38"
+    expect tab.texts(css(".stop small"))[1] == "For Bo. Leave lane 5 by 11:32."
+  })
+}
+
+test "a shift that has ended keeps its routes when the plaza changes" with scenarios {
+  play(() => {
+    (_, ann, _) = mid_shift()
+    wait(4h)
+    was = ann.board()
+    set_walk(15)
+    expect ann.board().rounds == was.rounds and ann.board().lanes == was.lanes
   })
 }

@@ -16,6 +16,9 @@ pub view Legend(board: Board, has_openings: Bool) {
     }
     if board.has_old_layout {
       <li class="warning">"This shift keeps the layout that its breaks were planned for."</li>
+      if board.is_open {
+        <li>"Reliefs go by the plaza's new times wherever those are longer."</li>
+      }
     }
   </ul>
 }

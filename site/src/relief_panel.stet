@@ -14,13 +14,16 @@ pub fn stops_of(board: Board, round: Round) -> List<(Leg, BoardBreak)> {
   round.legs.filter_map(leg => (leg, try board.breaks.first_where(it => leg.stop == it.booking.id)))
 }
 
+// The minute by which the relief is wanted at the booth.
+fn due(leg: Leg) -> Int { leg.arrives - leg.late }
+
 // A route joins each stop to the one before. But if that was over before this one was claimed, the
 // relief has already been sent back to the office, so they need the time to leave there too.
 pub fn leaves_office(board: Board, round: Round, leg: Leg) -> Text? {
   stops = stops_of(board, round)
   next = try stops.find_where(((_, shown)) => shown.progress is not :over)
   if stops[next].0 != leg or stops[next].1.progress is :under_way or leg.from == 0 { return none }
-  board.timeline.clock(leg.arrives - board.lanes[leg.to - 1].from_office)
+  board.timeline.clock(due(leg) - board.lanes[leg.to - 1].from_office)
 }
 
 fn directions(board: Board, round: Round, leg: Leg) -> Text {
@@ -67,7 +70,7 @@ view NextStop(board: Board, round: Round) {
         } else {
           <Icon name={icons.footprints}/>
           <div>
-            <b>"Lane {leg.to} by {@timeline.clock(leg.arrives)}"</b>
+            <b>"Lane {leg.to} by {@timeline.clock(due(leg))}"</b>
             <small>"For {shown.collector}. {directions(board, round, leg)}"</small>
           </div>
         }
