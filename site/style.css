@@ -6,6 +6,7 @@
 :root {
   --best: light-dark(#17a05f, #3ccf8a);
   --open: light-dark(#e2f6ea, #12301f);
+  --late: light-dark(#d11a1a, #ff7b72);
   --gutter: clamp(.75rem, 2vw, 1.75rem);
 }
 

@@ -8,6 +8,7 @@ import ./cover { Offer }
 import ./layout { Lane, Layout }
 import ./rounds
 import ./sheet { Break, Sheet, span }
+import ./slower_times { is_out_of_reach }
 
 const shift_length = 240
 const reliefs: List<Text> = ["mia", "raj", "zoe"]
@@ -224,6 +225,10 @@ test "the times offered, their reliefs and their walking are the model's" (seed:
     } else {
       sheet.cancel(id)
       model.breaks.swap_remove(id)
+    }
+
+    for held_id, held in model.breaks {
+      expect is_out_of_reach(sheet, slower, held_id, held) != model.slowed().makes_walk(held, -1)
     }
 
     for relief in reliefs {

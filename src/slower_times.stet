@@ -14,6 +14,12 @@ pub fn check_fit(sheet: Sheet, slower: Layout, id: BreakId, wanted: Break) {
   if obstacle_after(sheet, slower, id, wanted) is some(refusal) { fail refusal }
 }
 
+pub fn is_out_of_reach(sheet: Sheet, slower: Layout, id: BreakId, held: Break) -> Bool {
+  claim result != can_get_to(sheet, slower, id, held)
+
+  obstacle_before(sheet, slower, id, held) is not none
+}
+
 // Fails if new hours leave a relief too little time to get to a coming break, or to go on from one,
 // where they had enough on the sheet as it `was`.
 pub fn check_still_fit(was: Sheet, open: OpenSheet, relief: Str) {

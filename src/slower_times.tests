@@ -37,6 +37,11 @@ fn with_late_meal() -> (Worker, Worker, Worker) {
   (raj, ann, bo)
 }
 
+fn marked(viewer: Worker) -> List<Text> {
+  board = viewer.board()
+  board.breaks.filter(it => it.may_be_late).map(it => board.timeline.clock(it.booking.span.from))
+}
+
 test "a new break has to fit a crossing that has got longer" with scenarios {
   play(() => {
     (_, ann, bo) = mid_shift()
@@ -114,6 +119,7 @@ test "a break is reassigned only to a relief who can get there, who is then held
     earlier = span(at(11, minute: 15), at(11, minute: 20))
     mo.send(Server.hours.sign_up(morning(), mo.id, earlier))
     sue.send(Server.handovers.reassign(morning(), meal, mo.id))
+    expect marked(bo).is_empty()
     expect mo.send(Server.hours.withdraw(morning(), mo.id, earlier)) fails e
       and e.message.starts_with("Mo has promised to cover Bo's 11:40 break in lane 6.")
   })
@@ -157,7 +163,8 @@ test "a relief is never told to leave a booth that they're still covering"
   play(() => {
     tab = with_late_meal().0.open()
     expect tab.texts(css(".stop b"))[1] == "Lane 6 by 11:38"
-    expect tab.texts(css(".stop small"))[1] == "For Bo. Leave lane 5 by 11:32."
+    expect tab.texts(css(".stop small"))[1]
+      == "For Bo. Leave lane 5 by 11:32 to get there at 11:47."
   })
 }
 
@@ -168,5 +175,93 @@ test "a shift that has ended keeps its routes when the plaza changes" with scena
     was = ann.board()
     set_walk(15)
     expect ann.board().rounds == was.rounds and ann.board().lanes == was.lanes
+  })
+}
+
+test "a break that no longer fits stays, and is marked until it's moved" with scenarios {
+  play(() => {
+    (_, ann, bo) = with_late_meal()
+    expect ann.breaks()[2..] == ["11:00 Ann lane 5 by Raj", "11:40 Bo lane 6 by Raj"]
+    _ = ann.book(at(13), kind: :second_rest)
+    expect marked(ann) == ["11:40"]
+    _ = bo.book(at(11, minute: 50), kind: :meal)
+    expect marked(ann).is_empty()
+  })
+}
+
+test "the mark also goes if the walk is set back, or the break before goes, or it begins"
+    with scenarios {
+  play(() => {
+    (raj, ann, bo) = with_late_meal()
+    raj.send(Server.handovers.set_asked(morning(), Seen.of(bo.booking(:meal) else never), true))
+    wait(57m)
+    expect marked(ann) == ["11:40"]
+    match each("walk", "break", "time") {
+      "walk" => set_walk(4)
+      "break" => ann.send(Server.lanes.leave(morning(), ann.id))
+      else => wait(41m)
+    }
+
+    expect marked(ann).is_empty()
+  })
+}
+
+test "a break is marked if its relief's hours begin too late for the walk" with scenarios {
+  play(() => {
+    (raj, _, bo) = mid_shift()
+    raj.send(Server.hours.withdraw(morning(), raj.id, span(at(10), at(11, minute: 20))))
+    _ = bo.book(at(11, minute: 40), kind: :meal)
+    set_walk(12)
+    expect marked(bo).is_empty()
+    set_walk(13)
+    expect marked(bo) == ["11:40"]
+    raj.send(Server.hours.sign_up(morning(), raj.id, span(at(11, minute: 19), at(12))))
+    expect marked(bo).is_empty()
+  })
+}
+
+test "everyone sees the mark, and the supervisor sees those breaks together"
+    with scenarios, test_tabs {
+  play(() => {
+    (raj, ann, bo) = with_late_meal()
+    (sue, block) = (supervisor(), "Bo, lane 6, 11:40–12:10, covered by Raj. Relief may be late")
+    for viewer in [copy raj, copy ann, copy bo, copy sue] {
+      tab = viewer.open()
+      expect tab.name_of(css(".lane button.late")) == block
+      expect tab.has_text(css("[aria-label=Key]"), "Relief may be late")
+    }
+
+    expect bo.open().texts(css(".ticket .badge.danger")) == ["Relief may be late"]
+    expect ann.open().count(css(".ticket .badge.danger")) == 0
+    expect raj.open().texts(css(".stop .badge, .route .badge.danger")).size == 2
+
+    _ = relief("Mo", span(at(11), at(14)))
+    tab = sue.open()
+    expect tab.texts(css("section.late li div")) == ["Bo's 11:40 break in lane 6, covered by Raj"]
+    tab.click("Find cover for Bo's 11:40 break")
+    expect tab.has_text(css("dialog"), "Relief may be late.")
+    tab.click("Reassign to Mo")
+    expect not tab.screen().contains("Relief may be late")
+  })
+}
+
+test "the admin is told that the shift keeps its layout, and how many breaks are marked"
+    with scenarios, test_tabs {
+  (meals, minutes, news) = each(
+    (false, "15", " This shift keeps its layout, and no break is marked “Relief may be late”."),
+    (true, "15", " This shift keeps its layout, and 1 break is marked “Relief may be late”."),
+    (true, "5", ""),
+  )
+
+  play(() => {
+    (_, ann, bo) = mid_shift()
+    if meals {
+      _ = (ann.book(at(11), kind: :meal), bo.book(at(11, minute: 40), kind: :meal))
+    }
+
+    tab = signed_in("admin").open_tab("/plaza")
+    tab.type("Minutes to lane 6", minutes)
+    tab.click("Save the plaza")
+    expect tab.is_visible("The plaza has been saved.{news}")
   })
 }

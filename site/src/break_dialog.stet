@@ -8,6 +8,7 @@ import ../../src/account { Me }
 import ../../src/board { Board, BoardBreak }
 import ../../src/breaks
 import ../../src/handovers { Candidate }
+import ./late_mark { late_mark }
 import ./picking { cost_of }
 
 var opened: (SheetId, BreakId)? = none
@@ -61,6 +62,11 @@ view Details(board: Board, me: Me, shown: BoardBreak) {
       "{shown.relief} is in the booth from {board.timeline.clock(@booking.span.from - board.swap)} "
       "to {board.timeline.clock(@booking.span.to + board.swap)}, counting the drawer swaps."
     </p>
+    if shown.may_be_late {
+      <p class="alert danger">
+        "{late_mark}. A walk or a drawer swap takes longer than when this was confirmed."
+      </p>
+    }
     if shown.is_handover_asked {
       <p class="alert warning">
         "{shown.relief} has asked to hand this over, and covers it until it's reassigned."

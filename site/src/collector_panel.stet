@@ -8,6 +8,7 @@ import ../../src/breaks
 import ./claim_bar { ClaimBar }
 import ./grid_rounds { color_of }
 import ./lane_choice { LaneButtons, LaneMenu }
+import ./late_mark { LateBadge }
 import ./picking { held_by, picker }
 
 pub view CollectorPanel(board: Board, collector: Str, picker: picker) {
@@ -40,6 +41,7 @@ view Ticket(board: Board, kind: BreakKind, held: BoardBreak?, picker: picker) {
         <small class="relief relief-{color_of(board, shown.booking.relief)}">
           "Covered by {shown.relief}"
         </small>
+        <LateBadge shown={shown}/>
       } else {
         <b>"{kind.title}, {kind.minutes} min"</b>
         <small>"Not claimed"</small>

@@ -3,12 +3,14 @@ import ../../src/board { Board, BoardBreak }
 import ./break_dialog
 import ./grid_parts { Placed }
 import ./grid_rounds { color_of }
+import ./late_mark { late_mark }
 
 fn summary(board: Board, shown: BoardBreak) -> Text {
   booking = shown.booking
   request = if shown.is_handover_asked { ", who has asked to hand it over" } else { "" }
+  mark = if shown.may_be_late { ". {late_mark}" } else { "" }
   times = board.timeline.times(booking.span)
-  "{shown.collector}, lane {booking.lane}, {times}, covered by {shown.relief}{request}"
+  "{shown.collector}, lane {booking.lane}, {times}, covered by {shown.relief}{request}{mark}"
 }
 
 // The pale ends are the drawer swaps, when both people are in the booth.
@@ -23,6 +25,7 @@ pub view BreakBlock(board: Board, shown: BoardBreak, text: Str, ...div) {
         aria-label={summary(board, shown)}
         data-tip={summary(board, shown)}
         class.asked={shown.is_handover_asked}
+        class.late={shown.may_be_late}
         on.click={break_dialog.open(board, shown.booking.id)}
       >
         {text}

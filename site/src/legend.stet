@@ -1,5 +1,6 @@
 // The key to the grid.
 import ../../src/board { Board }
+import ./late_mark { late_mark }
 
 pub view Legend(board: Board, has_openings: Bool) {
   <ul aria-label="Key">
@@ -14,6 +15,7 @@ pub view Legend(board: Board, has_openings: Bool) {
     if board.breaks.any(shown => shown.is_handover_asked) {
       <li><i class="asked"></i>"Handover requested"</li>
     }
+    if board.breaks.any(shown => shown.may_be_late) { <li><i class="late"></i>{late_mark}</li> }
     if board.has_old_layout {
       <li class="warning">"This shift keeps the layout that its breaks were planned for."</li>
       if board.is_open {

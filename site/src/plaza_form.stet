@@ -1,9 +1,11 @@
 // Where an admin changes the plaza.
 import editing { Draft }
 import widgets/toasts
+import ../../src/board { Board }
 import ../../src/layout { Lane }
 import ../../src/plaza { Details }
 import ./frames { Field }
+import ./late_mark { late_mark }
 
 pub view PlazaForm(plaza: Details) {
   var draft = Draft.of(plaza)
@@ -16,7 +18,7 @@ pub view PlazaForm(plaza: Details) {
     key={1}
     on.submit={
       await Server.plaza.change(form)
-      toasts.show("The plaza has been saved.", kind: :success)
+      report_saved(await Server.board.show(none))
     }
   >
     <h2>"Change the plaza"</h2>
@@ -50,6 +52,17 @@ pub view PlazaForm(plaza: Details) {
       <button class="primary">"Save the plaza"</button>
     </footer>
   </form>
+}
+
+// `current` is the shift that's under way. News of it takes longer to read.
+fn report_saved(current: Board) {
+  saved = "The plaza has been saved."
+  if not current.has_old_layout { return toasts.show(saved, kind: :success) }
+
+  count = current.breaks.count(shown => shown.may_be_late)
+  marked = if count == 0 { "no break is" } else { count.with_noun("break is", "breaks are") }
+  kept = "This shift keeps its layout, and {marked} marked “{late_mark}”."
+  toasts.show("{saved} {kept}", kind: :warning, duration: 20s)
 }
 
 view LaneFields(number: Int, edit lane: Draft<Lane>) {

@@ -4,6 +4,7 @@ import ../../src/board { Board, BoardBreak, Round }
 import ../../src/rounds { Leg }
 import ./grid_rounds { color_of }
 import ./hours_form { HoursForm }
+import ./late_mark { LateBadge }
 
 pub fn round_of(board: Board, relief: Str) -> Round? {
   board.rounds.first_where(round => round.relief.id == relief)
@@ -31,7 +32,8 @@ fn directions(board: Board, round: Round, leg: Leg) -> Text {
   planned = if is_staying {
     "Stay in the lane"
   } else {
-    "Leave {place_name(leg.from)} by {board.timeline.clock(leg.leaves)}"
+    arrival = if leg.late > 0 { " to get there at {board.timeline.clock(leg.arrives)}" } else { "" }
+    "Leave {place_name(leg.from)} by {board.timeline.clock(leg.leaves)}{arrival}"
   }
 
   clock = leaves_office(board, round, leg) else return "{planned}."
@@ -72,6 +74,7 @@ view NextStop(board: Board, round: Round) {
           <div>
             <b>"Lane {leg.to} by {@timeline.clock(due(leg))}"</b>
             <small>"For {shown.collector}. {directions(board, round, leg)}"</small>
+            <LateBadge shown={shown}/>
           </div>
         }
       </div>

@@ -4,6 +4,7 @@ import extra/data_table
 import ../../src/board { Board, BoardBreak, Round }
 import ../../src/rounds { Leg }
 import ./break_dialog { HandoverButton }
+import ./late_mark { LateBadge }
 import ./relief_panel { leaves_office, stops_of }
 
 data Row { position: Int, stop: Text, leave_by: Text, walk: Text, times: Text }
@@ -67,6 +68,7 @@ view Status(board: Board, shown: BoardBreak) {
     :over => <span class="badge">"Done"</span>
     :under_way => <span class="badge success">"Now"</span>
     :ahead => <div class="row">
+      <LateBadge shown={shown}/>
       if shown.is_handover_asked { <span class="badge warning">"Yours until reassigned"</span> }
       <HandoverButton class="small" board={board} shown={shown}/>
     </div>

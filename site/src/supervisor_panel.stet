@@ -2,12 +2,14 @@
 import ../../share/allowance { BreakKind }
 import ../../src/board { Board, BoardBreak, BoardLane }
 import ./break_dialog
+import ./late_mark { late_mark }
 import ./picking { held_by }
 
 pub view SupervisorPanel(board: Board) {
   live staffed = board.lanes.filter(lane => lane.collector is not none)
   live claimed = @staffed.sum(lane => claimed_in(board, lane))
   live without_any = @staffed.filter(lane => claimed_in(board, lane) == 0)
+  live late = board.breaks.filter(shown => shown.may_be_late)
 
   <dl class="stats">
     if board.stage is :under_way { <AwayNow board={board}/> }
@@ -29,6 +31,7 @@ pub view SupervisorPanel(board: Board) {
       <dd>"For {board.breaks.size.with_noun("break", "breaks")}"</dd>
     </div>
   </dl>
+  if not @late.is_empty() { <LateList board={board} late={@late}/> }
   for shown in board.breaks if shown.is_handover_asked key shown.booking.id {
     <Request board={board} shown={shown}/>
   }
@@ -64,17 +67,39 @@ view AwayNow(board: Board) {
   </div>
 }
 
-view Request(board: Board, shown: BoardBreak) {
-  live what = "{shown.collector}'s {board.timeline.clock(shown.booking.span.from)} break"
+view LateList(board: Board, late: [BoardBreak]) {
+  <section class="card panel late" aria-label={late_mark}>
+    <h2 class="danger">{late_mark}</h2>
+    <ul class="list">
+      for shown in late key shown.booking.id {
+        <li>
+          <div>
+            "{name_of(board, shown)} in lane {shown.booking.lane}, covered by {shown.relief}"
+          </div>
+          <FindCover board={board} shown={shown}/>
+        </li>
+      }
+    </ul>
+  </section>
+}
 
+view Request(board: Board, shown: BoardBreak) {
   <div class="callout request">
-    <p>"{shown.relief} asks to hand over {@what} in lane {shown.booking.lane}."</p>
-    <button
-      class="small"
-      aria-label="Find cover for {@what}"
-      on.click={break_dialog.open(board, shown.booking.id)}
-    >
-      "Find cover"
-    </button>
+    <p>"{shown.relief} asks to hand over {name_of(board, shown)} in lane {shown.booking.lane}."</p>
+    <FindCover board={board} shown={shown}/>
   </div>
+}
+
+view FindCover(board: Board, shown: BoardBreak) {
+  <button
+    class="small"
+    aria-label="Find cover for {name_of(board, shown)}"
+    on.click={break_dialog.open(board, shown.booking.id)}
+  >
+    "Find cover"
+  </button>
+}
+
+fn name_of(board: Board, shown: BoardBreak) -> Text {
+  "{shown.collector}'s {board.timeline.clock(shown.booking.span.from)} break"
 }
