@@ -1,9 +1,10 @@
 import calls { Seen }
 import tasks
-import server/scenarios { wait }
-import ./account { signed_in }
+import server/scenarios { anonymous, wait }
+import ./account { email_of, signed_in }
 import ./calendar { sheet_of }
-import ./crew { at, collector, morning, relief, supervisor }
+import ./crew { at, collector, morning, relief, supervisor, worker }
+import ./history { news }
 import ./hours
 import ./hours { hours_shown }
 import ./lanes
@@ -141,5 +142,45 @@ test "a time zone that puts the clock back doesn't bring back people who have le
     expect hours_shown(ann) == ["Raj 09:00–11:00"]
     expect ann.board().lanes.filter_map(lane => lane.collector?.name) == ["Ann"]
     expect ann.send(Server.board.show(afternoon)).lanes[0].collector?.name == "Mia"
+  })
+}
+
+test "disabling a relief passes on the breaks that someone else can cover, and cancels the rest" {
+  play(() => {
+    (raj, mo, ann) = (worker("Raj", :relief), worker("Mo", :relief), worker("Ann", :collector))
+    (sue, tomorrow) = (supervisor(), sheet_of("2027-03-02", :morning))
+    raj.send(Server.hours.sign_up(tomorrow, raj.id, span(at(6), at(14))))
+    ann.send(Server.lanes.take_lane(tomorrow, ann.id, 5))
+    _ = ann.send(Server.breaks.book(tomorrow, ann.own(:first_rest), Seen.of(none), at(8)))
+    _ = ann.send(Server.breaks.book(tomorrow, ann.own(:meal), Seen.of(none), at(11)))
+    mo.send(Server.hours.sign_up(tomorrow, mo.id, span(at(6), at(10))))
+    expect sue.send(Server.people.set_role(raj.id, :collector)) fails e and e.kind is :invalid
+
+    sue.send(Server.people.set_disabled(raj.id, true))
+    expect raj.board() fails e and e.kind is :signed_out
+    expect anonymous().send(Server.account.sign_in(email_of("Raj"), "a-password")) fails _
+
+    reassigned = "Ann's 08:00 break in lane 5 was reassigned from Raj to Mo."
+    canceled = "Ann's 11:00 break in lane 5 was canceled, since nobody could take it over from Raj."
+    expect news(ann) == [copy reassigned, copy canceled]
+    expect news(mo) == [reassigned] and news(sue) == [canceled]
+
+    sue.send(Server.people.set_disabled(raj.id, false))
+    board = sue.send(Server.board.show(tomorrow))
+    expect board.breaks.map(it => (it.booking.span.from, it.relief)) == [(at(8), "Mo")]
+    expect board.rounds.map(round => round.relief.name) == ["Mo"]
+  })
+}
+
+test "a break that has begun stays with a relief who is disabled" {
+  play(() => {
+    (raj, ann, bo) = (relief("Raj", span(at(9), at(14))), collector("Ann", 5), collector("Bo", 6))
+    _ = (ann.book(at(9, minute: 30)), bo.book(at(12)))
+    wait(35m)
+    supervisor().send(Server.people.set_disabled(raj.id, true))
+    expect ann.breaks() == ["09:30 Ann lane 5 by Raj"] and hours_shown(ann) == ["Raj 09:00–09:53"]
+    expect news(ann).is_empty()
+      and news(bo)
+        == ["Bo's 12:00 break in lane 6 was canceled, since nobody could take it over from Raj."]
   })
 }
