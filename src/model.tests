@@ -14,7 +14,7 @@ const shift_length = 240
 const reliefs: List<Text> = ["mia", "raj", "zoe"]
 
 // The sheet has `layout`, and the plaza may have changed since.
-data Model {
+pub data Model {
   layout: Layout,
   plaza: Layout,
   hours: Map<Text, List<Span>> = Map(),
@@ -141,12 +141,17 @@ fn Model.may_be_caught_out(self, slower: Model, wanted: Break, now: Int) -> Bool
 }
 
 fn Model.best_offer(self, id: BreakId, lane: Int, time: Span, now: Int) -> Offer? {
+  var slower = @slowed()
+  slower.breaks.swap_remove(id)
+  if not slower.has_room(id.collector, Break { lane, span: time, relief: "" }) { return none }
+  @best_relief(id, lane, time, now)
+}
+
+fn Model.best_relief(self, id: BreakId, lane: Int, time: Span, now: Int) -> Offer? {
   var without_it = copy self, ranked = List<(Int, Int, Text)>()
   without_it.breaks.swap_remove(id)
   slower = without_it.slowed()
-  if not slower.has_room(id.collector, Break { lane, span: time, relief: "" }) { return none }
-
-  for relief in reliefs {
+  for relief, _ in @hours {
     var with_it = copy without_it
     with_it.breaks[id] = Break { lane, span: time, relief }
     if with_it.walking(relief) is none { continue }
@@ -162,6 +167,22 @@ fn Model.best_offer(self, id: BreakId, lane: Int, time: Span, now: Int) -> Offer
 
   (extra_walk, _, relief) = try ranked.min()
   Offer { relief, extra_walk }
+}
+
+// Returns the breaks that the relief had to come, which have each been passed on or canceled.
+pub fn Model.dismiss(edit self, relief: Str, now: Int) -> List<BreakId> {
+  @hours.swap_remove(relief)
+  coming = @breaks
+    .filter((_, held) => held.relief == relief and now < held.span.from - @layout.swap)
+    .keys()
+    .sorted_by(id => @breaks[id].span.from)
+  for id in coming {
+    held = @breaks.swap_remove(id) else never
+    offer = @best_relief(id, held.lane, held.span, now) else continue
+    @breaks[id] = Break { lane: held.lane, span: held.span, relief: offer.relief }
+  }
+
+  coming
 }
 
 // Half of these have short crossings, since little fits on the others.
