@@ -34,17 +34,38 @@ pub fn best_offer(
   if span.from - sheet.layout.swap <= now { fail Refusal.too_soon }
   sheet.check_room(id, Break { lane, span, relief: "" })
   sheet.check_turns(slower, id, Break { lane, span, relief: "" })
+  best_relief(sheet, slower, id, lane, span, now)
+}
+
+// Picks from all the reliefs but `passed_over`. It doesn't ask whether the break has room.
+pub fn best_relief(
+  sheet: Sheet,
+  slower: Layout,
+  id: BreakId,
+  lane: Place,
+  span: Span,
+  now: Int,
+  passed_over: Text? = none,
+) -> Offer {
+  claim succeeds == any relief, _ in sheet.hours {
+    passed_over != relief and can_cover(sheet, slower, id, Break { lane, span, relief }, now)
+  }
+
+  claim if succeeds {
+    passed_over != result.relief and can_cover(sheet, slower, id, Break { lane, span, relief: result.relief }, now)
+  }
 
   var offers = List<Offer>(), reasons = List<Refusal>()
   for relief, _ in sheet.hours {
     invariant every it in offers {
-      is_open(sheet, slower, id, Break { lane, span, relief: it.relief }, now)
+      passed_over != it.relief and can_cover(sheet, slower, id, Break { lane, span, relief: it.relief }, now)
     }
 
     invariant offers.size > 0 or every tried, _ in sheet.hours {
-      _rest.has(tried) or not is_open(sheet, slower, id, Break { lane, span, relief: tried }, now)
+      _rest.has(tried) or passed_over == tried or not can_cover(sheet, slower, id, Break { lane, span, relief: tried }, now)
     }
 
+    if passed_over == relief { continue }
     offers.push(offer(sheet, slower, id, Break { lane, span, relief }, now) catch refusal {
       if refusal is not :off_duty { reasons.push(refusal) }
       continue

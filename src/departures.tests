@@ -18,28 +18,28 @@ import ./breaks
 
 with scenarios
 
-test "a relief isn't disabled or given another role until their cover is reassigned" {
+test "a relief isn't given another role until their cover is reassigned" {
   play(() => {
     (raj, ann, sue) = (relief("Raj", span(at(9), at(14))), collector("Ann", 3), supervisor())
     seen = Seen.of(ann.book(at(10)))
-    removing =
-      each(Server.people.set_disabled(raj.id, true), Server.people.set_role(raj.id, :collector))
-    expect sue.send(removing) fails e
+    expect sue.send(Server.people.set_role(raj.id, :collector)) fails e
       and e.message.starts_with(
         "Morning of 2027-03-01: Raj has promised to cover Ann's 10:00 break"
       )
     expect raj.send(Server.account.me()).role is :relief
 
     sue.send(Server.handovers.reassign(morning(), seen, relief("Mia", span(at(9), at(12))).id))
-    sue.send(removing)
+    sue.send(
+      each(Server.people.set_disabled(raj.id, true), Server.people.set_role(raj.id, :collector))
+    )
     expect hours_shown(ann) == ["Mia 09:00–12:00"]
     expect sue.send(Server.hours.sign_up(morning(), raj.id, span(at(12), at(14)))) fails e
       and e.kind is :forbidden
   })
 }
 
-test "if a claim races its only relief's withdrawal or departure, just one of them is saved" {
-  is_disabled = each(false, true)
+test "if a claim races its only relief's withdrawal or new role, just one of them is saved" {
+  is_new_role = each(false, true)
   play(() => {
     simulate(only: [], () => {
       (raj, ann, admin) =
@@ -47,8 +47,8 @@ test "if a claim races its only relief's withdrawal or departure, just one of th
       claiming = ann.claiming(at(11))
       replies = tasks.map_index(2, i => {
         if i == 0 { return ann.client.post_call(claiming) }
-        if is_disabled {
-          return admin.post_call(Server.people.set_disabled(raj.id, true))
+        if is_new_role {
+          return admin.post_call(Server.people.set_role(raj.id, :collector))
         }
 
         raj.client.post_call(Server.hours.withdraw(morning(), raj.id, span(at(10), at(14))))
@@ -59,6 +59,34 @@ test "if a claim races its only relief's withdrawal or departure, just one of th
         == if is_claimed { [200, 400] } else { [400, 200] }
       expect ann.breaks().is_empty() != is_claimed and hours_shown(ann).is_empty() != is_claimed
     })
+  })
+}
+
+test "a claim that races its only relief's dismissal is refused, or else canceled with a notice" {
+  play(() => {
+    simulate(only: [], () => {
+      (raj, ann, admin) =
+        (relief("Raj", span(at(10), at(14))), collector("Ann", 3), signed_in("admin"))
+      claiming = ann.claiming(at(11))
+      replies = tasks.map_index(2, i => {
+        if i == 0 { return ann.client.post_call(claiming) }
+        admin.post_call(Server.people.set_disabled(raj.id, true))
+      })
+
+      expect (replies[0].status(), news(ann).size) is (200, 1) | (400, 0)
+      expect replies[1].status() == 200 and ann.breaks().is_empty() and hours_shown(ann).is_empty()
+    })
+  })
+}
+
+test "a relief's invitation isn't withdrawn while they have promised cover" {
+  play(() => {
+    (ann, sue) = (collector("Ann", 3), supervisor())
+    sue.send(Server.people.invite("Cy", "cy@example.com", :relief))
+    cy = (sue.send(Server.people.list()).first_where(it => it.name == "Cy") else never).id
+    sue.send(Server.hours.sign_up(morning(), cy, span(at(9), at(14))))
+    _ = ann.book(at(10))
+    expect sue.send(Server.people.withdraw(cy)) fails e and e.message.contains("Cy has promised")
   })
 }
 

@@ -103,9 +103,7 @@ export mutation reassign(
     db.sheets.row(key_of(sheet_id)),
     open.sheet,
   )
-  change = "from {name_of(db, held.relief)} to {name_of(db, relief)}"
-  news = "{wording.describe(db, open, id)} was reassigned {change}."
-  open.save(edit db, edit tx, news, tell: [id.collector])
+  open.save(edit db, edit tx, wording.reassigned(db, open, id, held.relief), tell: [id.collector])
 }
 
 fn hand_over(edit open: OpenSheet, id: BreakId, wanted: Break) {

@@ -19,6 +19,12 @@ pub fn record(edit db: State, edit tx: Tx, sheet_id: SheetId, text: Str, tell: [
   }
 }
 
+// Leaves a notice for whoever is making the change, about something that it led to.
+pub fn report_back(edit db: State, edit tx: Tx, sheet_id: SheetId, text: Str) {
+  id = tx.new_id()
+  db.notices.put((tx.user_id, id), Notice { sheet_id, text, by: tx.user_id })
+}
+
 pub data ShownEntry { key id: Text, text: Text, by: Text, time: Text }
 
 // Gives the newest first.

@@ -7,10 +7,12 @@
 import server/backend { After, Staff, Tx }
 import server/members
 import server/password_reset
+import ./access
 import ./account
 import ./account { UserName }
 import ./account_mail
 import ./departures
+import ./dismissal
 import ./roles
 import ./roles { Role }
 import ./state { database, State }
@@ -95,8 +97,13 @@ export mutation set_disabled(
   is_disabled: Bool,
 ) {
   if is_disabled {
+    is_relief = access.works_as(tx, id, :relief)
     members.disable(edit tx, id, members.as_staff(staff), database)
-    departures.take_off_sheets(edit db, edit tx)
+    if is_relief {
+      dismissal.dismiss(edit db, edit tx, id)
+    } else {
+      departures.take_off_sheets(edit db, edit tx)
+    }
   } else {
     members.enable(edit tx, id, members.as_staff(staff), database)
   }

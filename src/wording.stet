@@ -39,6 +39,12 @@ pub fn what_is_kept(open: OpenSheet, id: BreakId) -> Text {
   " The break is still at {open.time.timeline.clock(held.span.from)}."
 }
 
+// Says who has the break now. `from` is the relief who had it.
+pub fn reassigned(db: State, open: OpenSheet, id: BreakId, from: Str) -> Text {
+  change = "from {name_of(db, from)} to {relief_of(db, open, id)}"
+  "{describe(db, open, id)} was reassigned {change}."
+}
+
 pub fn shift_name(id: SheetId) -> Text { "{id.shift.title} of {id.day}" }
 
 // As in "Ann's 09:15 break in lane 3".

@@ -1,0 +1,57 @@
+// Disabling a relief counts as the supervisor reassigning all the cover that they've promised.
+import server/backend { Tx }
+import ../share/allowance { BreakId }
+import ../share/shifts { SheetId }
+import ./account { name_of }
+import ./cover
+import ./history
+import ./hours
+import ./open_sheet
+import ./open_sheet { OpenSheet }
+import ./state { State }
+import ./wording
+
+// Takes a relief off every sheet that hasn't ended, apart from any break that has begun.
+pub fn dismiss(edit db: State, edit tx: Tx, relief: Str) {
+  for sheet_id in open_sheet.unfinished(db, tx.now) {
+    for id in coming_cover(open_sheet.to_read(db, sheet_id, tx.now), relief) {
+      pass_on(edit db, edit tx, sheet_id, id)
+    }
+
+    var open = open_sheet.to_read(db, sheet_id, tx.now)
+    hours.end_hours(edit open, relief) catch _ { panic("they have no cover left to come") }
+    open.save(edit db, edit tx, "{name_of(db, relief)} was taken off the sheet.", tell: [relief])
+  }
+}
+
+// Lists the relief's breaks that haven't begun, earliest first.
+fn coming_cover(open: OpenSheet, relief: Str) -> List<BreakId> {
+  coming = open.sheet.breaks.filter((id, held) => held.relief == relief and not open.has_begun(id))
+  coming.keys().sorted_by(id => coming[id].span.from)
+}
+
+// Gives the break to whichever other relief the sheet would pick, or else cancels it.
+fn pass_on(edit db: State, edit tx: Tx, sheet_id: SheetId, id: BreakId) {
+  var open = open_sheet.to_read(db, sheet_id, tx.now)
+  held = copy open.sheet.breaks[id]
+  (lane, span, now) = (held.lane, held.span, open.time.now)
+  offer = cover.best_relief(
+    open.sheet,
+    open.slower,
+    id,
+    lane,
+    span,
+    now,
+    passed_over: held.relief,
+  ) catch _ {
+    reason = "nobody could take it over from {name_of(db, held.relief)}"
+    news = "{wording.describe(db, open, id)} was canceled, since {reason}."
+    open.sheet.cancel(id)
+    open.save(edit db, edit tx, news, tell: [id.collector])
+    history.report_back(edit db, edit tx, sheet_id, news)
+    return
+  }
+
+  open.sheet.book(id, held.given_to(offer.relief)) catch _ { panic("it has both room and cover") }
+  open.save(edit db, edit tx, wording.reassigned(db, open, id, held.relief), tell: [id.collector])
+}
