@@ -52,17 +52,21 @@ pub fn best_relief(
   }
 
   claim if succeeds {
-    passed_over != result.relief and can_cover(sheet, slower, id, Break { lane, span, relief: result.relief }, now)
+    passed_over != result.relief
+      and can_cover(sheet, slower, id, Break { lane, span, relief: result.relief }, now)
   }
 
   var offers = List<Offer>(), reasons = List<Refusal>()
   for relief, _ in sheet.hours {
     invariant every it in offers {
-      passed_over != it.relief and can_cover(sheet, slower, id, Break { lane, span, relief: it.relief }, now)
+      passed_over != it.relief
+        and can_cover(sheet, slower, id, Break { lane, span, relief: it.relief }, now)
     }
 
     invariant offers.size > 0 or every tried, _ in sheet.hours {
-      _rest.has(tried) or passed_over == tried or not can_cover(sheet, slower, id, Break { lane, span, relief: tried }, now)
+      _rest.has(tried)
+        or passed_over == tried
+        or not can_cover(sheet, slower, id, Break { lane, span, relief: tried }, now)
     }
 
     if passed_over == relief { continue }

@@ -1,5 +1,6 @@
 import calls { Seen }
 import tasks
+import test_tabs { css }
 import server/scenarios { anonymous, wait }
 import ./account { email_of, signed_in }
 import ./calendar { sheet_of }
@@ -210,5 +211,37 @@ test "a break that has begun stays with a relief who is disabled" {
     expect news(ann).is_empty()
       and news(bo)
         == ["Bo's 12:00 break in lane 6 was canceled, since nobody could take it over from Raj."]
+  })
+}
+
+test "the supervisor is told how many breaks are to come, and then which were canceled"
+    with test_tabs {
+  play(() => {
+    (raj, ann, bo) = (relief("Raj", span(at(9), at(14))), collector("Ann", 5), collector("Bo", 6))
+    _ = (ann.book(at(9, minute: 30)), bo.book(at(12)), ann.book(at(13), kind: :meal))
+    tomorrow = sheet_of("2027-03-02", :morning)
+    raj.send(Server.hours.sign_up(tomorrow, raj.id, span(at(6), at(14))))
+    ann.send(Server.lanes.take_lane(tomorrow, ann.id, 5))
+    _ = ann.send(Server.breaks.book(tomorrow, ann.own(:meal), Seen.of(none), at(11)))
+    _ = relief("Mo", span(at(12, minute: 30), at(14)))
+    wait(35m)
+
+    tab = supervisor().client.open_tab("/people")
+    tab.click("Change {email_of("Mo")}")
+    tab.click("Disable")
+    expect tab.has_text(css("dialog"), "They have no breaks to come")
+    tab.click("Cancel")
+    tab.click("Change {email_of("Raj")}")
+    tab.click("Disable")
+    expect tab.has_text(css("dialog"), "They have 3 breaks to come")
+    tab.click("Disable them")
+
+    // The list outlasts the page.
+    if each(false, true) { tab.reload() }
+    why = "was canceled, since nobody could take it over from Raj. By Sue"
+    expect tab.texts(css(".notices li")) == [
+      "Mar 1, morning: Bo's 12:00 break in lane 6 {why}",
+      "Mar 2, morning: Ann's 11:00 break in lane 5 {why}",
+    ]
   })
 }

@@ -24,6 +24,11 @@ pub fn dismiss(edit db: State, edit tx: Tx, relief: Str) {
   }
 }
 
+pub fn breaks_to_come(db: State, relief: Str, now: Moment) -> Int {
+  sheets = open_sheet.unfinished(db, now)
+  sheets.sum(id => coming_cover(open_sheet.to_read(db, id, now), relief).size)
+}
+
 // Lists the relief's breaks that haven't begun, earliest first.
 fn coming_cover(open: OpenSheet, relief: Str) -> List<BreakId> {
   coming = open.sheet.breaks.filter((id, held) => held.relief == relief and not open.has_begun(id))

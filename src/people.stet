@@ -4,7 +4,7 @@
 //
 // Nothing here sets a password or an address, since whoever can do that can sign in as anyone, and
 // read what's private to them. People choose their own passwords, by a link that's mailed to them.
-import server/backend { After, Staff, Tx }
+import server/backend { After, Now, Staff, Tx }
 import server/members
 import server/password_reset
 import ./access
@@ -86,6 +86,11 @@ fn give_role(staff: Staff, edit db: State, edit tx: Tx, id: Str, role: Role) {
   is_new_role = tx.members.get(id)?.role != role.rank()
   members.set_role(edit tx, id, role.rank(), members.as_staff(staff), database)
   if is_new_role { departures.take_off_sheets(edit db, edit tx) }
+}
+
+// Counts the breaks that disabling this relief would pass on or cancel.
+export query breaks_to_come(_: Staff, db: State, now: Now, id: Text) -> Int {
+  dismissal.breaks_to_come(db, id, now)
 }
 
 // For someone who has left. They're signed out and can't sign in, and past sheets stay.

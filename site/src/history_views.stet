@@ -3,7 +3,8 @@ import locale
 import ../../share/shifts { SheetId }
 import ../../src/history
 
-pub view Notices(sheet_id: SheetId) {
+// A notice names its shift, unless that's the one whose sheet is on the screen.
+pub view Notices(sheet_id: SheetId? = none) {
   live notices = Server.history.notices()
 
   if @notices?.last() is some(last) {
@@ -12,7 +13,7 @@ pub view Notices(sheet_id: SheetId) {
         for notice in @notices else [] {
           about = notice.sheet_id
           <li>
-            if about != sheet_id {
+            if sheet_id != about {
               <b>"{locale.date(about.day, :month_and_day)}, {about.shift.name}: "</b>
             }
             "{notice.text} "

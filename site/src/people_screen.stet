@@ -10,6 +10,7 @@ import ../../src/account
 import ../../src/people { Person }
 import ../../src/roles { Role }
 import ./frames { Field, Shell }
+import ./history_views { Notices }
 
 data Row { id: Text, name: Text, email: Text, role: Role, status: Text }
 
@@ -44,6 +45,7 @@ view PeopleScreen() at "/people" in Shell {
   <title>"People"</title>
   <main class="flow">
     <h1>"People"</h1>
+    <Notices/>
     <InviteForm roles={@roles}/>
     <DataTable table={@table} label="People">
       view cell(row, field) {
@@ -84,6 +86,12 @@ view InviteForm(roles: [Role]) {
 
 const consequence = "They lose their lanes, their hours and any breaks that haven't begun."
 
+fn consequence_for_relief(count: Int) -> Text {
+  if count == 0 { return "They have no breaks to come, and lose their hours." }
+  promised = "They have {count.with_noun("break", "breaks")} to come, and lose their hours."
+  "{promised} Each break goes to another relief, or is canceled if nobody can cover it."
+}
+
 view PersonMenu(person: Person, roles: [Role]) {
   action set_role(role: Role) {
     skip if running
@@ -100,15 +108,22 @@ view PersonMenu(person: Person, roles: [Role]) {
   action set_disabled(is_disabled: Bool) {
     skip if running
 
-    question = "Disable {person.name}?"
-    if not is_disabled
-        or await dialog.confirm(
-          question,
-          detail: consequence,
-          accept: "Disable them",
-          is_destructive: true,
-        ) {
-      await Server.people.set_disabled(person.id, is_disabled)
+    if not is_disabled {
+      await Server.people.set_disabled(person.id, false)
+      return
+    }
+
+    count = await Server.people.breaks_to_come(person.id)
+    if await dialog.confirm(
+      "Disable {person.name}?",
+      detail: if person.role is :relief { consequence_for_relief(count) } else { consequence },
+      accept: "Disable them",
+      is_destructive: true,
+    ) {
+      await Server.people.set_disabled(person.id, true)
+      if count > 0 {
+        toasts.show("Any breaks that had to be canceled are listed at the top of this page.")
+      }
     }
   }
 
