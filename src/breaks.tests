@@ -284,3 +284,15 @@ test "every time on the grid is in the keyboard's list, even if none is open" wi
     expect tab.is_visible("Suggest a time") and tab.is_focused("Start time")
   })
 }
+
+test "a cap that closes every time isn't blamed on the reliefs" with test_tabs {
+  play(() => {
+    (_, ann) = (raj_on_duty(), collector("Ann", 5))
+    supervisor().send(Server.caps.set(morning(), span(at(9), at(14)), 0))
+    tab = ann.open()
+    expect tab.has_text(css(".bar"), "No time is open for this break.")
+    expect not tab.screen().contains("No relief can get")
+    tab.type("Start time", "{at(11)}")
+    expect tab.is_visible("Nobody may be away 09:00–14:00.")
+  })
+}
