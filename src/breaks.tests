@@ -296,3 +296,37 @@ test "a cap that closes every time isn't blamed on the reliefs" with test_tabs {
     expect tab.is_visible("Nobody may be away 09:00–14:00.")
   })
 }
+
+test "whatever closes every time, the page says so, and leaves the reasons to the list"
+    with test_tabs {
+  (cause, is_moving, was_watching) =
+    (each("cap", "hours", "both"), each(false, true), each(false, true))
+  play(() => {
+    (raj, ann, sue) = (relief("Raj", span(at(10), at(14))), collector("Ann", 2), supervisor())
+    if is_moving { _ = ann.book(at(10, minute: 5)) }
+    tab = ann.open()
+    if is_moving { tab.click("Move Rest 1") }
+
+    closed = span(if is_moving { at(10, minute: 20) } else { at(10) }, at(14))
+    if cause != "hours" { sue.send(Server.caps.set(morning(), closed, 0)) }
+    if cause != "cap" {
+      raj.send(Server.hours.withdraw(morning(), raj.id, span(closed.from + 5, at(14))))
+    }
+
+    wait(2s)
+    if not was_watching {
+      tab.reload()
+      if is_moving { tab.click("Move Rest 1") }
+    }
+
+    opening = if is_moving { "No other time" } else { "No time" }
+    expect tab.is_visible(
+      "{opening} is open for this break. The list of times says why each is closed."
+    )
+    tab.type("Start time", "{at(12)}")
+    expect tab.has_text(
+      css(".bar"),
+      if cause == "hours" { "No relief has signed up" } else { "Nobody may be away" },
+    )
+  })
+}
