@@ -235,7 +235,7 @@ test "a claim is made once, whatever the network does" with test_tabs {
 test "a page that's left open stops offering a time once it's too late" with test_tabs {
   play(() => {
     tab = collector("Ann", 3).open()
-    expect tab.has_text(css(".bar"), "No relief can get to this lane for 15 minutes.")
+    expect tab.has_text(css(".bar"), "No time is open for this break.")
     _ = raj_on_duty()
     wait(4m)
     expect tab.is_visible("That's too soon for a relief to get there.")

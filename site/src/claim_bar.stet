@@ -12,16 +12,13 @@ pub view ClaimBar(board: Board, id: BreakId, picker: picker) {
     if picker.openings is some(openings) {
       <TimeSelect board={board} picker={picker} openings={openings}/>
     }
-    if picker.openings is not none and picker.suggestion is none and picker.selected is none {
+    if picker.openings is not none and picker.suggestion is none {
       <p role="status">
-        if picker.held is none {
-          "No relief can get to this lane for {id.kind.minutes} minutes. "
-        } else {
-          "No other time is open for this break. "
-        }
-        "Times will show here as reliefs sign up or breaks are given back."
+        if picker.held is none { "No time" } else { "No other time" }
+        " is open for this break. The list of times says why each is closed."
       </p>
-    } else if picker.selected is some(selected) {
+    }
+    if picker.selected is some(selected) {
       <Verdict board={board} id={id} picker={picker} selected={selected}/>
     }
   </div>
