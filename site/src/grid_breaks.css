@@ -25,4 +25,4 @@ button {
 
 button:hover { background: var(--relief); filter: brightness(1.15) }
 .asked { box-shadow: 0 0 0 1.5px var(--card), 0 0 0 4px #f0a800 }
-.late:not(:focus-visible) { outline: 2.5px dashed var(--late); outline-offset: 1.5px }
+.late:not(:focus-visible) { outline: 2.5px solid var(--late); outline-offset: 1.5px }

@@ -18,4 +18,4 @@ i { flex: none; width: .625rem; height: 1rem; border-radius: 2px }
 .wait { width: 1.25rem; height: 2px; background: repeating-linear-gradient(90deg, currentcolor 0 2px, transparent 0 5px) }
 .capped { width: 1.25rem; background: #f5c542 }
 .asked { width: 1.25rem; border: 2.5px solid #f0a800; border-radius: .3rem }
-.late { width: 1.25rem; border: 2.5px dashed var(--late); border-radius: .3rem }
+.late { width: 1.25rem; border: 2.5px solid var(--late); border-radius: .3rem }
