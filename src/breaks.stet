@@ -9,10 +9,10 @@ import ./board { Booking }
 import ./cover
 import ./hours
 import ./layout { Place }
-import ./lead_time { has_lead_time }
 import ./open_sheet
 import ./open_sheet { keeps_other_breaks, OpenSheet, saved_break }
 import ./sheet { Break }
+import ./slower_rules { is_in_reach }
 import ./state { State }
 import ./wording
 
@@ -107,14 +107,16 @@ export mutation book(
 // already and asked to hand it over, that request stands.
 fn book_best(edit open: OpenSheet, id: BreakId, lane: Place, span: Span) -> Text {
   claim if succeeds {
-    has_lead_time(open.sheet, open.slower, id, Break { lane, span, relief: result }, open.time.now)
+    open.sheet.breaks.get(id) is some(held)
+      and is_in_reach(open.sheet, open.slower, id, held, open.time.now)
   }
 
   offer = cover.best_offer(open.sheet, open.slower, id, lane, span, open.time.now)
   is_handover_asked = open.sheet.breaks.get(id) is some(held)
     and held.relief == offer.relief
     and held.is_handover_asked
-  open.sheet.book(id, Break { lane, span, relief: offer.relief, is_handover_asked })
+  wanted = Break { lane, span, relief: offer.relief, is_handover_asked }
+  cover.confirm(edit open.sheet, open.slower, id, wanted, open.time.now)
   offer.relief
 }
 

@@ -8,7 +8,7 @@ import ./lead_time { has_lead_time }
 import ./rounds
 import ./rounds { Stop }
 import ./sheet { Break, has_cover, has_room, Refusal, Sheet, waits_its_turn }
-import ./slower_rules { fits }
+import ./slower_rules { is_in_reach, stays_in_reach }
 import ./slower_times
 
 // `extra_walk` is how many minutes the break would add to the walks in this relief's route.
@@ -23,6 +23,7 @@ pub fn best_offer(
   span: Span,
   now: Int,
 ) -> Offer {
+  require slower.swap >= sheet.layout.swap
   claim succeeds == any relief, _ in sheet.hours {
     is_open(sheet, slower, id, Break { lane, span, relief }, now)
   }
@@ -87,10 +88,8 @@ spec fn is_open(sheet: Sheet, slower: Layout, id: BreakId, wanted: Break, now: I
 }
 
 // Its relief can get there from where they are and go on afterward, on both sets of times.
-pub spec fn can_cover(sheet: Sheet, slower: Layout, id: BreakId, wanted: Break, now: Int) -> Bool {
-  has_cover(sheet, id, wanted)
-    and fits(sheet, slower, id, wanted)
-    and has_lead_time(sheet, slower, id, wanted, now)
+spec fn can_cover(sheet: Sheet, slower: Layout, id: BreakId, wanted: Break, now: Int) -> Bool {
+  has_cover(sheet, id, wanted) and is_in_reach(sheet, slower, id, wanted, now)
 }
 
 // `reasons` has one for each relief who is on duty at the time.
@@ -115,6 +114,24 @@ pub fn offer(sheet: Sheet, slower: Layout, id: BreakId, wanted: Break, now: Int)
   to = place_of(rounds.stop_after(sheet, id, wanted), hours)
   detour = slower.walk(from, wanted.lane) + slower.walk(wanted.lane, to)
   Offer { relief: wanted.relief, extra_walk: detour - slower.walk(from, to) }
+}
+
+// Every break that gets a new time, lane or relief is booked here.
+pub fn confirm(edit sheet: Sheet, slower: Layout, id: BreakId, wanted: Break, now: Int) {
+  claim if fails {
+    identical(sheet, old sheet)
+  } else {
+    sheet.breaks.get(id) == wanted and is_in_reach(sheet, slower, id, wanted, now)
+  }
+
+  claim sheet.differs_only_in_breaks(old sheet)
+  claim every other: BreakId {
+    other == id or sheet.breaks.get(other) == (old sheet).breaks.get(other)
+  }
+
+  _ = offer(sheet, slower, id, wanted, now)
+  sheet.book(id, wanted)
+  proof stays_in_reach(old sheet, sheet, slower, id, now)
 }
 
 // A route goes through the office between one span of hours and another.

@@ -9,18 +9,27 @@ import ./hours
 import ./open_sheet
 import ./open_sheet { OpenSheet }
 import ./state { State }
+import ./sweeps { is_unfinished, only_passes_on, passing_on_adds_up }
 import ./wording
 
 // Takes a relief off every sheet that hasn't ended, apart from any break that has begun.
 pub fn dismiss(edit db: State, edit tx: Tx, relief: Str) {
+  claim only_passes_on(old db, db, relief, old tx.now)
+
   for sheet_id in open_sheet.unfinished(db, tx.now) {
+    invariant only_passes_on(old db, db, relief, tx.now)
+
     for id in coming_cover(open_sheet.to_read(db, sheet_id, tx.now), relief) {
-      pass_on(edit db, edit tx, sheet_id, id)
+      invariant only_passes_on(old db, db, relief, tx.now)
+
+      spec before = db
+      pass_on(edit db, edit tx, sheet_id, id, relief)
+      proof passing_on_adds_up(old db, before, db, relief, tx.now)
     }
 
-    var open = open_sheet.to_read(db, sheet_id, tx.now)
-    hours.end_hours(edit open, relief) catch _ { panic("they have no cover left to come") }
-    open.save(edit db, edit tx, "{name_of(db, relief)} was taken off the sheet.", tell: [relief])
+    spec before = db
+    end_hours(edit db, edit tx, sheet_id, relief)
+    proof passing_on_adds_up(old db, before, db, relief, tx.now)
   }
 }
 
@@ -36,9 +45,13 @@ fn coming_cover(open: OpenSheet, relief: Str) -> List<BreakId> {
 }
 
 // Gives the break to whichever other relief the sheet would pick, or else cancels it.
-fn pass_on(edit db: State, edit tx: Tx, sheet_id: SheetId, id: BreakId) {
+fn pass_on(edit db: State, edit tx: Tx, sheet_id: SheetId, id: BreakId, relief: Str) {
+  proved require is_unfinished(db, sheet_id, tx.now)
+  claim only_passes_on(old db, db, relief, old tx.now)
+
   var open = open_sheet.to_read(db, sheet_id, tx.now)
   held = copy open.sheet.breaks[id]
+  if held.relief != relief or open.has_begun(id) { panic("coming_cover has just listed it") }
   (lane, span, now) = (held.lane, held.span, open.time.now)
   offer = cover.best_relief(
     open.sheet,
@@ -57,6 +70,18 @@ fn pass_on(edit db: State, edit tx: Tx, sheet_id: SheetId, id: BreakId) {
     return
   }
 
-  open.sheet.book(id, held.given_to(offer.relief)) catch _ { panic("it has both room and cover") }
+  cover.confirm(edit open.sheet, open.slower, id, held.given_to(offer.relief), now) catch _ {
+    panic("it has both room and cover")
+  }
+
   open.save(edit db, edit tx, wording.reassigned(db, open, id, held.relief), tell: [id.collector])
+}
+
+fn end_hours(edit db: State, edit tx: Tx, sheet_id: SheetId, relief: Str) {
+  proved require is_unfinished(db, sheet_id, tx.now)
+  claim only_passes_on(old db, db, relief, old tx.now)
+
+  var open = open_sheet.to_read(db, sheet_id, tx.now)
+  hours.end_hours(edit open, relief) catch _ { panic("they have no cover left to come") }
+  open.save(edit db, edit tx, "{name_of(db, relief)} was taken off the sheet.", tell: [relief])
 }

@@ -93,7 +93,13 @@ export mutation reassign(
 
   var open = open_sheet.to_change(db, sheet_id, tx.now)
   (id, held) = (seen.value.id, coming_break(open, seen))
-  hand_over(edit open, id, held.given_to(relief)) catch refusal {
+  cover.confirm(
+    edit open.sheet,
+    open.slower,
+    id,
+    held.given_to(relief),
+    open.time.now,
+  ) catch refusal {
     fail wording.refused(db, open, refusal)
   }
 
@@ -104,11 +110,6 @@ export mutation reassign(
     open.sheet,
   )
   open.save(edit db, edit tx, wording.reassigned(db, open, id, held.relief), tell: [id.collector])
-}
-
-fn hand_over(edit open: OpenSheet, id: BreakId, wanted: Break) {
-  _ = cover.offer(open.sheet, open.slower, id, wanted, open.time.now)
-  open.sheet.book(id, wanted)
 }
 
 // Returns the break that was seen, provided that it hasn't changed or begun.

@@ -7,11 +7,11 @@ import ./access
 import ./account { name_of }
 import ./cover
 import ./layout { Place }
-import ./lead_time { has_lead_time }
 import ./open_sheet
 import ./open_sheet { OpenSheet, saved_break }
 import ./sheet { Break }
 import ./sheet_changes { keeps_breaks_with_collectors, keeps_others_requests }
+import ./slower_rules { is_in_reach, stays_in_reach }
 import ./state { key_of, State }
 import ./wording
 
@@ -119,8 +119,8 @@ fn rebook(edit open: OpenSheet, id: BreakId, wanted: Break) {
   }
 
   claim every other, held in (old open).sheet.breaks {
-    if has_lead_time((old open).sheet, open.slower, other, held, open.time.now) {
-      has_lead_time(open.sheet, open.slower, other, held, open.time.now)
+    if is_in_reach((old open).sheet, open.slower, other, held, open.time.now) {
+      is_in_reach(open.sheet, open.slower, other, held, open.time.now)
     }
   }
 
@@ -129,10 +129,16 @@ fn rebook(edit open: OpenSheet, id: BreakId, wanted: Break) {
     cover.best_offer(open.sheet, open.slower, id, wanted.lane, wanted.span, open.time.now)
   }
 
-  open.sheet.book(
-    id,
-    if offer.relief == wanted.relief { wanted } else { wanted.given_to(offer.relief) },
-  )
+  covered = if offer.relief == wanted.relief { wanted } else { wanted.given_to(offer.relief) }
+  cover.confirm(edit open.sheet, open.slower, id, covered, open.time.now)
+
+  prove every other, held in (old open).sheet.breaks {
+    if is_in_reach((old open).sheet, open.slower, other, held, open.time.now) {
+      is_in_reach(open.sheet, open.slower, other, held, open.time.now)
+    }
+  } by {
+    stays_in_reach((old open).sheet, open.sheet, open.slower, other, open.time.now)
+  }
 }
 
 spec fn is_rebooked(open: OpenSheet, id: BreakId, lane: Place, was: Break) -> Bool {
@@ -140,5 +146,5 @@ spec fn is_rebooked(open: OpenSheet, id: BreakId, lane: Place, was: Break) -> Bo
     and moved.lane == lane
     and moved.span == was.span
     and moved.is_handover_asked == (moved.relief == was.relief and was.is_handover_asked)
-    and has_lead_time(open.sheet, open.slower, id, moved, open.time.now)
+    and is_in_reach(open.sheet, open.slower, id, moved, open.time.now)
 }

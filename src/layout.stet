@@ -57,6 +57,19 @@ pub fn Layout.slowed_to(self, plaza: Layout) -> Layout {
   Layout { lanes, swap: max(@swap, plaza.swap) }
 }
 
+// So whatever fits the slower times fits both the shift's own and the plaza's.
+pub proof fn no_walk_is_quicker(own: Layout, plaza: Layout, from: Place, to: Place) {
+  require from <= own.lanes.size and to <= own.lanes.size
+  decreases from + to
+  claim own.slowed_to(plaza).walk(from, to) >= own.walk(from, to)
+  claim if from <= plaza.lanes.size and to <= plaza.lanes.size {
+    own.slowed_to(plaza).walk(from, to) >= plaza.walk(from, to)
+  }
+
+  if from < to { no_walk_is_quicker(own, plaza, from, to - 1) }
+  if to < from { no_walk_is_quicker(own, plaza, from - 1, to) }
+}
+
 fn Layout.distance_from_office(self, place: Place) -> Int {
   @lanes[..min(place, @lanes.size)].sum(crossing_of)
 }

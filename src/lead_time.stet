@@ -1,8 +1,10 @@
 // Whether a relief can still get to a new break from wherever they are right now. Claims and rules
 // are made of this. The code that offers times doesn't call it, so that one slip can't change both.
 import ../share/allowance { BreakId }
-import ./layout { Layout, office, Place }
+import ./layout { Layout, no_walk_is_quicker, office, Place }
+import ./rounds
 import ./sheet { Break, has_cover, Sheet }
+import ./slower_rules { is_in_reach }
 
 // A relief sets out from the office when their first hours begin, and from a booth when a break
 // there is over. At any other time they could be anywhere. Part of the minute `now` has passed.
@@ -25,31 +27,46 @@ pub fn has_lead_time(sheet: Sheet, slower: Layout, id: BreakId, wanted: Break, n
 
 // The harm that lead time is there to prevent: a collector waits for a relief who was too far off
 // when the break was confirmed. `place` is where that relief really is as the minute `now` ends.
+// It's ruled out whether they walk at the sheet's own times or at the slower ones.
 pub proof fn no_relief_is_caught_out(
   sheet: Sheet,
+  plaza: Layout,
   id: BreakId,
   wanted: Break,
   now: Int,
   place: Place,
 ) {
+  slower = sheet.layout.slowed_to(plaza)
+
   require place <= sheet.layout.lanes.size
-  require is_on_course(sheet, wanted.relief, place, now)
-  claim if has_cover(sheet, id, wanted) and has_lead_time(sheet, sheet.layout, id, wanted, now) {
-    is_in_time(sheet, place, now, wanted)
+  require has_cover(sheet, id, wanted) and is_in_reach(sheet, slower, id, wanted, now)
+
+  claim if is_on_course(sheet, sheet.layout, wanted.relief, place, now) {
+    is_in_time(sheet.layout, place, now, wanted)
+  }
+
+  claim if is_on_course(sheet, slower, wanted.relief, place, now) {
+    is_in_time(slower, place, now, wanted)
+  }
+
+  no_walk_is_quicker(sheet.layout, plaza, place, wanted.lane)
+  if rounds.stop_before(sheet, id, wanted) is some(stop) {
+    prove stop.held.span.to + 2 * slower.swap + slower.walk(stop.held.lane, wanted.lane)
+      <= wanted.span.from
   }
 }
 
 // They begin at the office, stay in a booth until its break is over, and otherwise go wherever
 // they like that doesn't make them late for a break that they already have.
-spec fn is_on_course(sheet: Sheet, relief: Str, place: Place, now: Int) -> Bool {
+spec fn is_on_course(sheet: Sheet, times: Layout, relief: Str, place: Place, now: Int) -> Bool {
   (place == office or any span in sheet.hours_of(relief) { span.from <= now })
     and every _, held in sheet.breaks {
       if held.relief == relief and now < held.span.to + sheet.layout.swap {
-        place == held.lane or is_in_time(sheet, place, now, held)
+        place == held.lane or is_in_time(times, place, now, held)
       }
     }
 }
 
-spec fn is_in_time(sheet: Sheet, place: Place, now: Int, held: Break) -> Bool {
-  now + 1 + sheet.layout.walk(place, held.lane) + sheet.layout.swap <= held.span.from
+spec fn is_in_time(times: Layout, place: Place, now: Int, held: Break) -> Bool {
+  now + 1 + times.walk(place, held.lane) + times.swap <= held.span.from
 }

@@ -16,6 +16,7 @@ import ./dismissal
 import ./roles
 import ./roles { Role }
 import ./state { database, State }
+import ./sweeps { only_passes_on }
 
 // If the role went to whoever joined first, a stranger could take over a new server. If no admin
 // can sign in, a new ADMIN_EMAIL adds another, who can then disable the old ones.
@@ -101,6 +102,8 @@ export mutation set_disabled(
   id: Text,
   is_disabled: Bool,
 ) {
+  claim if access.works_as(old tx, id, :relief) { only_passes_on(old db, db, id, old tx.now) }
+
   if is_disabled {
     is_relief = access.works_as(tx, id, :relief)
     members.disable(edit tx, id, members.as_staff(staff), database)

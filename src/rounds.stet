@@ -12,6 +12,19 @@ pub data Leg { from: Place, to: Place, leaves: Int, arrives: Int, late: Int = 0,
 
 // Returns the last break that this one's relief covers before it, in any of their hours.
 pub fn stop_before(sheet: Sheet, id: BreakId, wanted: Break) -> Stop? {
+  claim if result is some(stop) {
+    sheet.breaks.get(stop.id) == stop.held
+      and stop.id != id
+      and stop.held.relief == wanted.relief
+      and stop.held.span.from < wanted.span.from
+  }
+
+  claim every other, held in sheet.breaks {
+    if other != id and held.relief == wanted.relief and held.span.from < wanted.span.from {
+      result is some(stop) and held.span.from <= stop.held.span.from
+    }
+  }
+
   earlier = sheet.breaks.filter(
     (other, held) => held.relief == wanted.relief
       and held.span.from < wanted.span.from
@@ -22,6 +35,19 @@ pub fn stop_before(sheet: Sheet, id: BreakId, wanted: Break) -> Stop? {
 }
 
 pub fn stop_after(sheet: Sheet, id: BreakId, wanted: Break) -> Stop? {
+  claim if result is some(stop) {
+    sheet.breaks.get(stop.id) == stop.held
+      and stop.id != id
+      and stop.held.relief == wanted.relief
+      and stop.held.span.from > wanted.span.from
+  }
+
+  claim every other, held in sheet.breaks {
+    if other != id and held.relief == wanted.relief and held.span.from > wanted.span.from {
+      result is some(stop) and held.span.from >= stop.held.span.from
+    }
+  }
+
   later = sheet.breaks.filter(
     (other, held) => held.relief == wanted.relief
       and held.span.from > wanted.span.from

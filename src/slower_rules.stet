@@ -3,10 +3,22 @@
 // of these. The code doesn't call them, so that one slip can't change both.
 import ../share/allowance { BreakId }
 import ./layout { Layout, office }
+import ./lead_time { has_lead_time }
 import ./sheet { Break, Sheet }
 
 pub fn fits(sheet: Sheet, slower: Layout, id: BreakId, wanted: Break) -> Bool {
   can_get_to(sheet, slower, id, wanted) and can_go_on(sheet, slower, id, wanted)
+}
+
+// What has to be true of a break as it's given a time, a lane or a relief.
+pub spec fn is_in_reach(
+  sheet: Sheet,
+  slower: Layout,
+  id: BreakId,
+  wanted: Break,
+  now: Int,
+) -> Bool {
+  fits(sheet, slower, id, wanted) and has_lead_time(sheet, slower, id, wanted, now)
 }
 
 // Its relief can come from their previous stop. If it's the first in a span of their hours, they
@@ -72,5 +84,35 @@ fn has_time_between(slower: Layout, first: Break, second: Break) -> Bool {
 fn has_stop(sheet: Sheet, id: BreakId, relief: Str, from: Int, to: Int) -> Bool {
   any other, held in sheet.breaks {
     other != id and held.relief == relief and from <= held.span.from < to
+  }
+}
+
+// Apart from `id`, the relief keeps their hours and their breaks, and any that they gain fit.
+pub spec fn only_gains_stops(
+  was: Sheet,
+  sheet: Sheet,
+  slower: Layout,
+  id: BreakId,
+  relief: Str,
+) -> Bool {
+  identical(sheet.layout, was.layout)
+    and sheet.hours.get(relief) == was.hours.get(relief)
+    and (every other, held in was.breaks {
+      other == id or held.relief != relief or sheet.breaks.get(other) == held
+    })
+    and every other, held in sheet.breaks {
+      other == id
+        or held.relief != relief
+        or was.breaks.get(other) == held
+        or fits(sheet, slower, other, held)
+    }
+}
+
+// So a mutation may confirm several breaks in turn, and test each just once.
+pub proof fn stays_in_reach(was: Sheet, sheet: Sheet, slower: Layout, id: BreakId, now: Int) {
+  claim if sheet.breaks.get(id) is some(held)
+      and only_gains_stops(was, sheet, slower, id, held.relief)
+      and is_in_reach(was, slower, id, held, now) {
+    is_in_reach(sheet, slower, id, held, now)
   }
 }
