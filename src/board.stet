@@ -10,7 +10,7 @@ import ./open_sheet { OpenSheet }
 import ./rounds
 import ./rounds { Leg }
 import ./sheet { Break, Sheet }
-import ./slower_times { is_out_of_reach }
+import ./slower_times { may_be_late }
 import ./state { State }
 
 // `now` is the minute of the shift by the server's clock, since a booth's own may be wrong.
@@ -133,7 +133,7 @@ fn breaks_of(db: State, open: OpenSheet) -> List<BoardBreak> {
     relief: account.name_of(db, held.relief),
     progress: progress_of(open, held),
     is_handover_asked: held.is_handover_asked and not open.has_begun(id),
-    may_be_late: not open.has_begun(id) and is_out_of_reach(open.sheet, open.slower, id, held),
+    may_be_late: not open.has_begun(id) and may_be_late(open.sheet, open.slower, id, held),
   })
 
   shown.sorted_by(it => (it.booking.span.from, it.booking.lane))

@@ -107,7 +107,7 @@ pub fn offer(sheet: Sheet, slower: Layout, id: BreakId, wanted: Break, now: Int)
   claim if succeeds { result.relief == wanted.relief }
 
   sheet.check_cover(id, wanted)
-  slower_times.check_fit(sheet, slower, id, wanted)
+  slower_times.check_fit(sheet, slower, id, wanted, now)
   check_lead_time(sheet, slower, id, wanted, now)
   hours = sheet.hours_during(wanted) else panic("check_cover has just found them")
   from = place_of(rounds.stop_before(sheet, id, wanted), hours)

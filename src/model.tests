@@ -2,13 +2,13 @@
 // counts heads a minute at a time, and calls none of the code that it checks.
 import random { Rng }
 import ../share/allowance { BreakId, BreakKind, Cap }
-import ../share/shifts { Span }
+import ../share/shifts { longest_shift, Span }
 import ./cover
 import ./cover { Offer }
 import ./layout { Lane, Layout }
 import ./rounds
 import ./sheet { Break, Sheet, span }
-import ./slower_times { is_out_of_reach }
+import ./slower_times { may_be_late }
 
 const shift_length = 240
 const reliefs: List<Text> = ["mia", "raj", "zoe"]
@@ -60,15 +60,21 @@ fn Model.calls(self, relief: Str) -> List<(Int, Int, Int)> {
 
 // Whether a break's relief can make the walk to it, if `way` is -1, or from it, if that's 1. Where
 // that's to or from the office, they also have to be able to reach the booth that's beyond it.
-fn Model.makes_walk(self, held: Break, way: Int) -> Bool {
+// The same goes for an earlier break that starts after the minute `made_by`, which they may miss.
+fn Model.makes_walk(self, held: Break, way: Int, made_by: Int = longest_shift) -> Bool {
   calls = @calls(held.relief)
   own = calls.find_where(it => it.0 != 0 and it.1 == held.span.from - @layout.swap) else never
-  var at = own + way
+  var at = own + way, is_past_office = false
   while calls.get(at) is some(call) {
     (first, second) = (calls[min(own, at)], calls[max(own, at)])
-    is_due = call.0 != 0 or at == own + way
+    is_due = call.0 != 0 or not is_past_office
     if is_due and first.2 + @minutes_between(first.0, second.0) > second.1 { return false }
-    if call.0 != 0 { break }
+    if call.0 == 0 {
+      is_past_office = true
+    } else if way == 1 or call.1 + @layout.swap <= made_by {
+      break
+    }
+
     at += way
   }
 
@@ -156,7 +162,8 @@ fn Model.best_relief(self, id: BreakId, lane: Int, time: Span, now: Int) -> Offe
     with_it.breaks[id] = Break { lane, span: time, relief }
     if with_it.walking(relief) is none { continue }
     (wanted, slower_with_it) = (with_it.breaks[id], with_it.slowed())
-    if not slower_with_it.makes_walk(wanted, -1) or not slower_with_it.makes_walk(wanted, 1) {
+    if not slower_with_it.makes_walk(wanted, -1, made_by: now + @layout.swap)
+        or not slower_with_it.makes_walk(wanted, 1) {
       continue
     }
 
@@ -249,7 +256,7 @@ test "the times offered, their reliefs and their walking are the model's" (seed:
     }
 
     for held_id, held in model.breaks {
-      expect is_out_of_reach(sheet, slower, held_id, held) != model.slowed().makes_walk(held, -1)
+      expect may_be_late(sheet, slower, held_id, held) != model.slowed().makes_walk(held, -1)
     }
 
     for relief in reliefs {

@@ -10,18 +10,12 @@ pub data Stop { id: BreakId, held: Break }
 // never before the relief is free. If that's not soon enough, it arrives `late` by so many minutes.
 pub data Leg { from: Place, to: Place, leaves: Int, arrives: Int, late: Int = 0, stop: BreakId? }
 
-// Returns the last break that this one's relief covers before it, in any of their hours.
-pub fn stop_before(sheet: Sheet, id: BreakId, wanted: Break) -> Stop? {
-  claim if result is some(stop) {
-    sheet.breaks.get(stop.id) == stop.held
-      and stop.id != id
-      and stop.held.relief == wanted.relief
-      and stop.held.span.from < wanted.span.from
-  }
-
+// Lists the breaks that this one's relief covers before it, in any of their hours.
+pub fn stops_before(sheet: Sheet, id: BreakId, wanted: Break) -> List<Stop> {
+  claim every stop in result { is_before(sheet, stop, id, wanted) }
   claim every other, held in sheet.breaks {
-    if other != id and held.relief == wanted.relief and held.span.from < wanted.span.from {
-      result is some(stop) and held.span.from <= stop.held.span.from
+    if is_before(sheet, Stop { id: other, held }, id, wanted) {
+      result.has(Stop { id: other, held })
     }
   }
 
@@ -31,7 +25,25 @@ pub fn stop_before(sheet: Sheet, id: BreakId, wanted: Break) -> Stop? {
       and other != id
   )
 
-  earlier.map((other, held) => Stop { id: other, held }).max_by(stop => stop.held.span.from)
+  earlier.map((other, held) => Stop { id: other, held })
+}
+
+pub fn stop_before(sheet: Sheet, id: BreakId, wanted: Break) -> Stop? {
+  claim if result is some(stop) { is_before(sheet, stop, id, wanted) }
+  claim every other, held in sheet.breaks {
+    if other != id and held.relief == wanted.relief and held.span.from < wanted.span.from {
+      result is some(stop) and held.span.from <= stop.held.span.from
+    }
+  }
+
+  stops_before(sheet, id, wanted).max_by(stop => stop.held.span.from)
+}
+
+spec fn is_before(sheet: Sheet, stop: Stop, id: BreakId, wanted: Break) -> Bool {
+  sheet.breaks.get(stop.id) == stop.held
+    and stop.id != id
+    and stop.held.relief == wanted.relief
+    and stop.held.span.from < wanted.span.from
 }
 
 pub fn stop_after(sheet: Sheet, id: BreakId, wanted: Break) -> Stop? {

@@ -78,12 +78,12 @@ pub fn leaves_lead_time(plaza: Layout, minute: Int, was: Sheet?, now: Sheet?) ->
   })
 }
 
-pub fn fits_slower_times(plaza: Layout, was: Sheet?, now: Sheet?) -> Bool {
+pub fn fits_slower_times(plaza: Layout, minute: Int, was: Sheet?, now: Sheet?) -> Bool {
   (before, after) = (breaks_of(was), now else return true)
   slower = after.layout.slowed_to(plaza)
   after.breaks.all((id, held) => {
     (before.get(id) is some(earlier) and is_same_stop(earlier, held))
-      or fits(after, slower, id, held)
+      or fits(after, slower, id, held, minute)
   })
 }
 

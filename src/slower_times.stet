@@ -5,19 +5,20 @@ import ./layout { Layout, office }
 import ./open_sheet { OpenSheet }
 import ./rounds
 import ./sheet { Break, Refusal, Sheet }
-import ./slower_rules { can_get_to, can_go_on, fits, keeps_what_fits }
+import ./slower_rules { can_get_to, can_go_on, fits, has_made_stop, is_on_time, keeps_what_fits }
 
-pub fn check_fit(sheet: Sheet, slower: Layout, id: BreakId, wanted: Break) {
-  claim succeeds == fits(sheet, slower, id, wanted)
+pub fn check_fit(sheet: Sheet, slower: Layout, id: BreakId, wanted: Break, now: Int) {
+  claim succeeds == fits(sheet, slower, id, wanted, now)
 
-  if obstacle_before(sheet, slower, id, wanted) is some(refusal) { fail refusal }
+  if obstacle_before(sheet, slower, id, wanted, now) is some(refusal) { fail refusal }
   if obstacle_after(sheet, slower, id, wanted) is some(refusal) { fail refusal }
 }
 
-pub fn is_out_of_reach(sheet: Sheet, slower: Layout, id: BreakId, held: Break) -> Bool {
-  claim result != can_get_to(sheet, slower, id, held)
+// Whether its relief would be late for a break even if they had made the one before it.
+pub fn may_be_late(sheet: Sheet, slower: Layout, id: BreakId, held: Break) -> Bool {
+  claim result != is_on_time(sheet, slower, id, held)
 
-  obstacle_before(sheet, slower, id, held) is not none
+  obstacle_before(sheet, slower, id, held, held.span.from) is not none
 }
 
 // Fails if new hours leave a relief too little time to get to a coming break, or to go on from one,
@@ -25,34 +26,44 @@ pub fn is_out_of_reach(sheet: Sheet, slower: Layout, id: BreakId, held: Break) -
 pub fn check_still_fit(was: Sheet, open: OpenSheet, relief: Str) {
   claim succeeds == keeps_what_fits(was, open.sheet, open.slower, relief, open.time.now)
 
-  (sheet, slower) = (open.sheet, open.slower)
-  for id, held in sheet.breaks {
-    if held.relief != relief or held.has_begun(sheet.layout, open.time.now) { continue }
-    if obstacle_before(was, slower, id, held) is none
-        and obstacle_before(sheet, slower, id, held) is not none {
-      fail Refusal.promised(id)
-    }
-
-    if obstacle_after(was, slower, id, held) is none
-        and obstacle_after(sheet, slower, id, held) is not none {
-      fail Refusal.promised(id)
-    }
+  for id, held in open.sheet.breaks {
+    if held.relief != relief or open.has_begun(id) { continue }
+    before = troubles(was, open.slower, id, held, open.time.now)
+    after = troubles(open.sheet, open.slower, id, held, open.time.now)
+    if any i in 0..3 { after[i] and not before[i] } { fail Refusal.promised(id) }
   }
 }
 
-// Says why the break's relief can't get to it in time, if they can't.
-fn obstacle_before(sheet: Sheet, slower: Layout, id: BreakId, wanted: Break) -> Refusal? {
-  claim (result is none) == can_get_to(sheet, slower, id, wanted)
+// The ways in which a break may not fit. Having one of them doesn't excuse another.
+fn troubles(sheet: Sheet, slower: Layout, id: BreakId, held: Break, now: Int) -> [Bool; 3] {
+  [
+    obstacle_before(sheet, slower, id, held, now) is not none,
+    may_be_late(sheet, slower, id, held),
+    obstacle_after(sheet, slower, id, held) is not none,
+  ]
+}
 
-  previous = rounds.stop_before(sheet, id, wanted)
-  if previous is some(stop) and not has_time(slower, stop.held, wanted) {
-    return :relief_busy(stop.id)
+// Says why the break's relief can't get to it in time, if they can't. They may never get to a stop
+// that's still to come, so this looks back as far as the last one that has begun.
+fn obstacle_before(sheet: Sheet, slower: Layout, id: BreakId, wanted: Break, now: Int) -> Refusal? {
+  claim (result is none) == can_get_to(sheet, slower, id, wanted, now)
+
+  earlier = rounds.stops_before(sheet, id, wanted)
+  begun = earlier.filter(stop => stop.held.has_begun(sheet.layout, now))
+  last_made = begun.map(stop => Int(stop.held.span.from)).max() else -1
+  prove every from: Int {
+    from < 0 or has_made_stop(sheet, id, wanted, from, now) == (from <= last_made)
+  }
+
+  for stop in earlier {
+    if stop.held.span.from >= last_made and not has_time(slower, stop.held, wanted) {
+      return :relief_busy(stop.id)
+    }
   }
 
   hours = try sheet.hours_during(wanted)
-  if previous is some(stop) and hours.has(stop.held.span.from) { return none }
   sets_out = wanted.arrival(slower) - slower.walk(office, wanted.lane)
-  if sets_out < hours.from { :off_duty } else { none }
+  if last_made < hours.from and sets_out < hours.from { :off_duty } else { none }
 }
 
 // Says why they can't go on from it in time, if they can't.

@@ -92,18 +92,23 @@ test "a longer swap keeps one collector's breaks further apart, even with two re
   })
 }
 
-test "a stop that's too far from the one before it doesn't hold up those that follow"
-    with scenarios {
+test "a new break is judged from every stop since the last that has begun" with scenarios {
   play(() => {
     (_, ann, _) = mid_shift()
     jo = collector("Jo", 10)
     _ = (ann.book(at(11), kind: :meal), jo.book(at(11, minute: 45)))
+    if each(false, true) { wait(103m) }
     change_plaza(signed_in("admin"), plaza => {
       for lane in 5..10 { plaza.layout.lanes[lane].crossing = 15 }
     })
 
-    // Lane 10 is now 75 minutes from Ann's, and 81 from the office.
-    _ = jo.book(at(12, minute: 5), kind: :meal)
+    // Lane 10 is now 75 minutes from Ann's, so Raj can't be there by 12:05 unless he already is.
+    if jo.board().breaks[3].progress is :ahead {
+      expect jo.book(at(12, minute: 5), kind: :meal) fails e
+        and e.message == "Raj can't make both this and Ann's 11:00 break in lane 5."
+    } else {
+      _ = jo.book(at(12, minute: 5), kind: :meal)
+    }
   })
 }
 

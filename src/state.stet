@@ -195,8 +195,10 @@ pub State is saved_state.Stored {
     kept_in_time = tx.keeps_rule("a relief can get to a new break from where they are", in_time)
     proved require kept_in_time
 
-    fitting =
-      sheets.all_changes(before.sheets, (_, was, now) => fits_slower_times(plaza.layout, was, now))
+    fitting = sheets.all_changes(before.sheets, (key, was, now) => {
+      fits_slower_times(plaza.layout, after.time_of(key, tx.now).now, was, now)
+    })
+
     kept_fitting = tx.keeps_rule("a new break fits the slower times", fitting)
     proved require kept_fitting
 
