@@ -4,7 +4,7 @@ import ../share/allowance { BreakId }
 import ./layout { Layout, no_walk_is_quicker, office, Place }
 import ./rounds
 import ./sheet { Break, has_cover, Sheet }
-import ./slower_rules { is_in_reach }
+import ./slower_rules { has_made_stop, is_in_reach }
 
 // A relief sets out from the office when their first hours begin, and from a booth when a break
 // there is over. At any other time they could be anywhere. Part of the minute `now` has passed.
@@ -50,9 +50,16 @@ pub proof fn no_relief_is_caught_out(
   }
 
   no_walk_is_quicker(sheet.layout, plaza, place, wanted.lane)
-  if rounds.stop_before(sheet, id, wanted) is some(stop) {
-    prove stop.held.span.to + 2 * slower.swap + slower.walk(stop.held.lane, wanted.lane)
-      <= wanted.span.from
+  if rounds.stop_before(sheet, id, wanted) is some(previous) {
+    (held, walk) = (previous.held, slower.walk(previous.held.lane, wanted.lane))
+    prove not has_made_stop(sheet, id, wanted, held.span.from + 1, now)
+    prove held.span.to + 2 * slower.swap + walk <= wanted.span.from
+    prove slower.walk(place, wanted.lane) <= slower.walk(place, held.lane) + walk
+    prove every other, earlier in sheet.breaks {
+      if other != id and earlier.relief == wanted.relief and earlier.span.from < wanted.span.from {
+        earlier.span.to <= held.span.to
+      }
+    }
   }
 }
 
