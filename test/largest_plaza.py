@@ -1,6 +1,6 @@
 #!/usr/bin/env python3
 """Fills a sheet for the largest plaza through the built server, eight calls at a time. Then it kills
-the server, and reads the sheet back."""
+the server, reads the sheet back, and disables the busiest relief."""
 import concurrent.futures, datetime, http.cookiejar, json, os, subprocess, sys, tempfile
 import time, urllib.error, urllib.request, uuid
 
@@ -73,7 +73,6 @@ def claim(break_id):
 
 def check(breaks):
     bookings = [shown["booking"] for shown in breaks]
-    assert len(bookings) == LANES * len(USUAL_STARTS)
     for minute in range(60, 180):
         assert sum(it["span"]["from"] <= minute < it["span"]["to"] for it in bookings) <= CAP
 
@@ -84,6 +83,20 @@ def check(breaks):
         last_stops[booking["relief"]] = (booking["lane"], booking["span"]["to"] + SWAP)
 
 
+def dismiss_busiest(breaks):
+    reliefs = [shown["booking"]["relief"] for shown in breaks]
+    busiest = max(reliefs, key=reliefs.count)
+    assert call("people/breaks_to_come", id=busiest) == reliefs.count(busiest)
+    call("people/set_disabled", id=busiest, is_disabled=True)
+
+    # Every relief is busy while the 30 meals are, so a break then can't be passed on.
+    left = call("board/show", sheet_id=SHEET)["breaks"]
+    check(left)
+    assert len(left) + len(call("history/notices")) == len(breaks)
+    assert all(shown["booking"]["relief"] != busiest for shown in left)
+    assert all(shown in left for shown in breaks if shown["booking"]["relief"] != busiest)
+
+
 with tempfile.TemporaryDirectory() as folder:
     server = start_server(folder + "/data")
     try:
@@ -91,6 +104,7 @@ with tempfile.TemporaryDirectory() as folder:
         with concurrent.futures.ThreadPoolExecutor(8) as pool:
             list(pool.map(claim, wanted))
         breaks = call("board/show", sheet_id=SHEET)["breaks"]
+        assert len(breaks) == LANES * len(USUAL_STARTS)
         check(breaks)
 
         server.kill()
@@ -101,6 +115,7 @@ with tempfile.TemporaryDirectory() as folder:
         began = time.monotonic()
         call("breaks/openings", sheet_id=SHEET, break_id=wanted[1])
         print(f"On the full sheet, finding openings took {(time.monotonic() - began) * 1000:.0f} ms.")
+        dismiss_busiest(breaks)
     finally:
         server.kill()
         server.wait()
