@@ -1,20 +1,12 @@
 # Notes
 
 ## Open questions about the spec
-- **Who is "the builder" who sets the layout and crossing times?** We took it both ways. The app comes with a ten-lane plaza, and an admin can change it on the Plaza screen.
-- **How many breaks does a collector get?** The spec doesn't say. Each gets two 15-minute rests and a 30-minute meal in a shift, in any order.
-- **What are the shifts?** Morning is 06:00 to 14:00, afternoon is 14:00 to 22:00, and night is 22:00 to 06:00, by the plaza's clock. Each has its own sheet.
-- **What if a new cap is lower than what's already confirmed?** The cap is refused, and the supervisor is told when. They move or cancel a break first, so no break disappears unnoticed.
-- **Should a new time zone be able to reopen a shift?** We took it as putting a wrong clock right, so "begun" and "ended" follow the new zone at once. A shift may reopen, a break that was over may be coming again, or one may suddenly be close. Refusing all of that could leave a busy plaza on the wrong clock for good.
-- **Must a relief who withdraws between breaks stay on until they're back at the office?** We don't know where they are, so their hours may end at once if the route on the sheet has them back by then. Someone who had stayed out for a break that was then canceled or reassigned may still have to walk back. So rule 2 is about the route on the sheet.
-- **Should a longer crossing reach the shift that's under way, even if a break doesn't fit it?** One break is enough to keep the old layout, even one that's over, and new breaks are then confirmed on the old times. If the tunnel goes from 4 minutes to 15, a relief can be 11 minutes late until the shift ends. Only the grid's key says so. The alternative is to use the new times for new breaks, and flag the ones that no longer fit.
-- **Should a supervisor be able to lock out a relief who has promised cover?** Disabling them is refused until each of their breaks in the next 14 days is reassigned or canceled. Meanwhile they can still sign in, and be given more. The alternative is to cancel those breaks and tell the collectors.
-- **Should a relief who has handed a break over be kept from getting it back?** Until they withdraw from those hours, the sheet picks them as it would anyone. So a collector who moves the break by five minutes can undo a reassignment. Both reliefs are told.
-- **Should the walking count a trip back to the office?** The route joins each stop to the one before, even if the relief has gone back since. Their page gives both times to set out, but the totals and the highlighted times assume that they waited.
+- **Should a break be marked when the one before it can't be reached at all?** The mark looks only at the walk from the previous stop. If several crossings grow at once, a relief may still be walking when a marked break is over, and be late for a confirmed one after it that isn't marked. No new break is confirmed in that position.
+- **Should the supervisor be told when a relief can no longer get back to the office within their hours?** A longer crossing can do that to a confirmed break, and only the route on the grid shows it. A relief who withdraws during a break also ends their hours by the shift's own times.
 
 ## Rules that must always hold
 1. Every confirmed break has one named relief, who has signed up for that time and can get there. That counts crossing every lane in between, and a drawer swap at each end of the break. It holds from where they are when it's confirmed, and until it begins they still work at the plaza as a relief.
-2. A relief's hours begin and end at the office, so they're never still out when their hours end.
+2. A relief's hours begin and end at the office, so on the shift's own times, their route never has them still out when their hours end.
 3. No more collectors are away at once than a cap allows.
 4. A lane has one collector, a collector has one lane, and neither has two breaks at once.
 5. If two people claim the last opening, one gets it, and the other keeps whatever they already held.
@@ -26,6 +18,8 @@
 11. A break has its kind's length, starts on a five-minute mark and ends within its shift. Until it begins, it's in its collector's lane.
 12. A reassignment changes who covers that one break, and nothing else about any break.
 13. A sheet can't be changed once its shift has ended.
+14. No break is claimed, moved or reassigned unless its relief can get there on the plaza's present times, and the shift's own. If a time gets longer afterward, the break stays, and is marked as below.
+15. Disabling a relief leaves each of their coming breaks either covered by someone who can get there, or canceled with its collector told. No other break changes.
 
 ### Who may do what
 | Role | Sees | Does |
@@ -37,18 +31,38 @@
 
 ## Other rules
 - Nobody joins by themselves. A supervisor or an admin invites them.
+- The app comes with a ten-lane plaza, and an admin can change its layout and crossing times on the Plaza screen.
+- Morning is 06:00 to 14:00, afternoon is 14:00 to 22:00, and night is 22:00 to 06:00, by the plaza's clock. Each has its own sheet.
+- Each collector gets two 15-minute rests and a 30-minute meal in a shift, in any order.
 - Breaks are claimed up to 14 days ahead.
+- When every time is closed, the page says "No time is open for this break.", or "No other time" for a move, and points to the list that says why each is.
 - The sheet picks the relief for whom a break adds the least walking. A tie goes to the one who has fewer breaks to cover.
 - A relief who is between breaks right now could be anywhere, so a new break has to leave them time to walk from the farthest point of the plaza. That includes a gap in their hours. Only before their first hours of the shift are they taken to be at the office.
-- Between breaks, a relief's page says when to leave their last booth, and when to leave the office in case they've gone back.
+- Between breaks, a relief's page says when to leave their last booth, and when to leave the office in case they've gone back. The walking totals and the highlighted times assume that they waited at that booth.
+- A relief who withdraws between breaks may end their hours at once, if the route on the sheet has them back at the office by then. That's so even if they had stayed out for a break that was then canceled or reassigned.
 - Coming breaks follow a collector to a new lane, with the same relief where possible. If one can't be covered there, the move is refused. Leaving a lane gives them back.
 - A relief who wants out of a break asks to hand it over. It stays theirs until a supervisor reassigns or cancels it, and the supervisor may decline. If the break moves to another time or lane and is still theirs, the request stands.
+- Until a relief who has handed a break over withdraws from those hours, the sheet picks them as it would anyone. So a collector who moves that break can undo the reassignment. Both reliefs are told.
 - A shift has up to eight caps. Where they overlap, the lowest applies.
+- A cap that's lower than what's already confirmed is refused, and the supervisor is told when. They move or cancel a break first.
 - A supervisor can make one sheet's caps the usual ones for that shift on weekdays, or on weekends. Sheets that haven't ended take them, unless they have caps of their own or too many breaks already. The supervisor is told of the latter, and those are tried again the next time.
 - Usual caps keep their times on a night when the clocks change. One that covers part of a repeated hour runs from the first of those times to the last.
 - Everyone can read a sheet's latest 40 changes, and who made each. Old sheets and their history are never deleted. If a supervisor changes your lane, hours or break, or if cover of yours is moved, reassigned or canceled, a notice stays on your sheet until you dismiss it or that shift ends.
-- Someone who is disabled or given another role is taken off every sheet that hasn't ended. That's refused while they have promised cover.
+- Someone who is disabled or given another role is taken off every sheet that hasn't ended. A new role, or withdrawing an invitation, is refused while they have promised cover.
+- Disabling a relief works at once, and counts as the supervisor reassigning their cover. Each of their breaks that hasn't begun, earliest first, keeps its time and lane, and goes to the relief whom the sheet would pick. If nobody can cover it, it's canceled. Its collector gets a notice either way, and so does a new relief. A break that has begun stays theirs, and enabling them gives nothing back.
+- The question before disabling a relief says how many breaks they have to come. The supervisor then gets a notice of each that was canceled, which the People screen shows too.
 - A new layout applies to every sheet that hasn't ended, and is refused if it would strand a break or remove a lane that's in use. The shift that's under way keeps its old layout instead. It also does if the new one would leave a relief too little time from where they may be right now, remove a lane while a relief is on duty, or change whether a break has begun or is over.
 - The plaza is on UTC until an admin sets its time zone. Changing that keeps the breaks, hours and caps on the sheets that haven't ended at the same times on the clock. It's refused if a night's change of the clocks would move any of them, or if it would bring back a break whose relief has left or whose collector has left that lane.
+- "Begun" and "ended" follow a new time zone at once. So a shift may reopen, a break that was over may be coming again, or one may suddenly be close.
 - When the clocks go back, a time that comes twice is marked the second time, as in "01:15 (2nd)".
 - A collector counts as away from the start of a break to its end. They're still in the booth during the drawer swaps.
+
+### When the shift that's under way keeps its old layout
+- Each crossing, and the drawer swap, counts at the longer of that shift's time and the plaza's present one. Those are the *slower times*. The grid's crossings, the routes and the walking totals show them until the shift ends.
+- Every offer, claim, move, change of lane and reassignment has to fit the slower times: getting to that break, and from it to the relief's next break or the office. Two other breaks that don't fit each other never stand in the way.
+- Getting to a new break counts from where the relief may be now, from the last of their breaks that has begun, and from each one in between.
+- At a new time or in a new lane, a break also has to leave room for the slower swaps of the others in that lane, and of its collector's.
+- A relief can't cut their hours so that the walk to a coming break, or on from it, no longer fits the slower times if it did.
+- A relief is told when to set out by the slower times. If that would be before they're free, they're told to leave once they are, and when they'll get there.
+- Confirmed breaks stay as they are, and begin and end when they did. A coming break is marked "Relief may be late" for as long as its relief can't get there on the slower times, from their previous stop or from the office as those hours begin. Everyone sees the mark, and the supervisor sees those breaks listed together.
+- On saving the plaza, the admin is told that this shift keeps its layout, and how many breaks are marked.

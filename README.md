@@ -4,10 +4,10 @@ A shared sheet on which toll collectors claim their breaks. It offers a time onl
 
 - **Collectors** take a lane, see the open times on a grid of lanes against time, and claim, move or give back their breaks. The times that waste the least walking are highlighted, and a closed time says why.
 - **Reliefs** sign up for hours, and see their route and where to be next. They can ask to hand a break over.
-- **Supervisors** cap how many are away during the rush, reassign cover, invite people, and act for anyone who radios in.
+- **Supervisors** cap how many are away during the rush, reassign cover, invite and disable people, and act for anyone who radios in.
 - **Admins** also set the plaza's lanes, crossing times and time zone. Any admin can demote or disable another.
 
-NOTES.md has the rules, and the choices that we made where the spec is silent.
+NOTES.md has the rules, including those on which the spec is silent.
 
 ## Starting it
     ADMIN_EMAIL=you@example.com ADMIN_PASSWORD=a-long-password stet run --watch
@@ -17,7 +17,7 @@ Sign in at http://127.0.0.1:8081, set the time zone under Plaza, and invite coll
 `stet test` runs the tests, and `stet prove` the proofs. They need Node 22.15 or later, and `stet test --scripts` also needs Python 3.
 
 ## What's proved
-Of every sheet that the server can hold (src/sheet.stet):
+Of every sheet that the server can hold, on its own lanes and crossing times (src/sheet.stet):
 - Each break has one relief, whose hours include the walk from the office, both drawer swaps and the walk back.
 - Between any two of a relief's breaks, there's time to swap, cross every lane in between and swap again. So no relief is in two booths at once.
 - No more collectors are away at any minute than a cap on that sheet allows.
@@ -29,6 +29,7 @@ Of every mutation, whoever makes it (src/state.stet):
 - A break that's given a time has its kind's length, starts on a five-minute mark and ends within the shift.
 - A break is claimed in its collector's lane. Until it begins, neither of them leaves that lane without the other.
 - A break that's claimed, moved or reassigned leaves its relief time to get there from the present minute. That's from anywhere on the plaza, provided that they start at the office and aren't already late for another break (src/lead_time.stet).
+- Such a break also fits the slower of its sheet's times and the plaza's present ones, both getting to it and going on to the next break or the office (src/slower_rules.stet). No walk is quicker on those than on either.
 - A break that has begun can only be canceled, and only by a supervisor or an admin.
 - A sheet whose shift has ended stays as it is, and the history is never rewritten.
 - Unless they're a supervisor or an admin, nobody changes a cap, or another person's lane, hours or breaks. The exception is that a relief can flag a break of theirs for handover. So a relief can't drop promised cover or pass it on.
@@ -36,23 +37,26 @@ Of every mutation, whoever makes it (src/state.stet):
 - Only an admin changes the plaza's settings, or a sheet's layout.
 
 Of single steps:
-- The search for a relief finds one exactly when the break has room, and some relief has both the hours and the time to get there (src/cover.stet).
+- The search for a relief finds one exactly when the break has room, and some relief has both the hours and the time to get there and go on, on its sheet's times and the slower ones (src/cover.stet).
 - A claim saves the break at the time that was asked for, and a refused one changes nothing. A reassignment keeps the break's time and lane, and gives it to the relief who was chosen. Claiming, canceling, reassigning and asking for a handover each leave every other break alone.
 - A collector who changes lanes keeps their breaks' times, and nobody else's break on that sheet changes.
+- Disabling a relief changes no break but their coming ones, and nobody else's hours. Each that it changes is canceled, or keeps its time and lane and has another relief who can get there (src/sweeps.stet).
+- When a relief withdraws, any walk to or from a coming break of theirs that fitted the slower times still does.
 - Joining a span to a relief's hours adds just its minutes, and cutting one out removes just those. The hours of a relief who leaves can be ended exactly when they have no cover still to come on that sheet.
 
 ### Where the proofs stop
 - They take the present minute and the shift's length from src/calendar.stet, which is only tested. "Begun" and "ended" go by the plaza's time zone, so a new zone moves them, as NOTES.md says.
-- They go by each sheet's own lanes and crossing times. The shift that's under way may keep older ones than the plaza's, as NOTES.md says.
+- A break is held to the plaza's times only when it's given a time, a lane or a relief. If those get longer during its shift, its relief may be late, as NOTES.md says.
 - The rules on mutations judge what a change does. They don't look again at breaks that an earlier release saved, or at those that a new layout or time zone leaves where they are.
 - They'd also hold if a mutation refused everything, or if one about lanes, hours or caps saved nothing. That fair requests are accepted and saved, and that an offered time can be claimed, is tested.
 - They trust Stet's store and accounts, and say nothing of a call that panics, which saves nothing.
 
 ## What isn't
-These are checked on every change, which isn't saved if it breaks one: every coming break's relief still works at the plaza as a relief; only a supervisor sets someone else's name; and only its reader dismisses a notice.
+These are checked on every change, which isn't saved if it breaks one: every coming break's relief still works at the plaza as a relief, so a disabled one is left with none; only a supervisor sets someone else's name; and only its reader dismisses a notice.
 
 The rest is only tested:
-- Which relief is picked, how much they walk, and which times the grid lists and highlights. A plain model checks the reliefs, the walking and the open times on generated layouts, hours and caps, before and during the shift (src/model.tests).
+- Which relief is picked, how much they walk, and which times the grid lists and highlights. A plain model checks the reliefs, the walking and the open times on generated layouts, hours and caps, before and during the shift, and while the plaza changes (src/model.tests). It also checks which breaks are marked "Relief may be late".
+- That disabling a relief always works, takes their breaks earliest first, cancels only those that nobody can cover, and tells their collectors. The same model checks that through the server (src/dismissal.tests).
 - That a new layout doesn't catch out a relief in the shift that's under way. One test plays three busy hours against the server, and walks each relief a minute at a time (src/busy_shift.tests).
 - Shifts and time zones. The times shown are compared with the wall clock around every zone's changes in 2027.
 - That a new zone moves no break, hours or cap, and doesn't bring back a break in a lane that its collector has left.
@@ -64,7 +68,7 @@ The rest is only tested:
 - All that the page shows, including when it tells a relief to set out.
 
 ## Where things are
-Start at src/sheet.stet and src/sheet_rules.stet. src/cover.stet finds the best relief for a break, src/state.stet has what's saved, and src/access.stet says who may do what. The files that src/routes.stet lists export what the page calls. The page is in site/src/, and its main screen is sheet_screen.stet.
+Start at src/sheet.stet and src/sheet_rules.stet. src/cover.stet finds the best relief for a break, src/slower_times.stet deals with a shift that has kept an old layout, src/state.stet has what's saved, and src/access.stet says who may do what. The files that src/routes.stet lists export what the page calls. The page is in site/src/, and its main screen is sheet_screen.stet.
 
 The page uses Stet's look, data tables, dialogs, menus, toasts and tooltips. It leaves out three parts that might have fit:
 - extra/data_table's grid, for the sheet. That has a cursor over cells, and a break is a span of time with a route drawn through it.
