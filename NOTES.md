@@ -2,6 +2,7 @@
 
 ## Open questions about the spec
 - **Should a break be marked when the one before it can't be reached at all?** The mark looks only at the walk from the previous stop. If several crossings grow at once, a relief may still be walking when a marked break is over, and be late for a confirmed one after it that isn't marked. No new break is confirmed in that position.
+- **Should a break be marked when a crossing grows after its relief would have had to set out?** We don't know where they are, so it isn't, and we take them to be on their way to it. A break that's claimed for just after it relies on that too.
 - **Should the supervisor be told when a relief can no longer get back to the office within their hours?** A longer crossing can do that to a confirmed break, and only the route on the grid shows it. A relief who withdraws during a break also ends their hours by the shift's own times.
 
 ## Rules that must always hold
@@ -60,7 +61,7 @@
 ### When the shift that's under way keeps its old layout
 - Each crossing, and the drawer swap, counts at the longer of that shift's time and the plaza's present one. Those are the *slower times*. The grid's crossings, the routes and the walking totals show them until the shift ends.
 - Every offer, claim, move, change of lane and reassignment has to fit the slower times: getting to that break, and from it to the relief's next break or the office. Two other breaks that don't fit each other never stand in the way.
-- Getting to a new break counts from where the relief may be now, from the last of their breaks that has begun, and from each one in between.
+- Getting to a new break counts from the last of its relief's breaks that has begun, and from each one in between. If they have none left before it, it counts from the farthest point of the plaza, as above.
 - At a new time or in a new lane, a break also has to leave room for the slower swaps of the others in that lane, and of its collector's.
 - A relief can't cut their hours so that the walk to a coming break, or on from it, no longer fits the slower times if it did.
 - A relief is told when to set out by the slower times. If that would be before they're free, they're told to leave once they are, and when they'll get there.
