@@ -1,9 +1,7 @@
 # Notes
 
 ## Open questions about the spec
-- **Should a break be marked when the one before it can't be reached at all?** The mark looks only at the walk from the previous stop. If several crossings grow at once, a relief may still be walking when a marked break is over, and be late for a confirmed one after it that isn't marked. No new break is confirmed in that position.
-- **Should a break be marked when a crossing grows after its relief would have had to set out?** We don't know where they are, so it isn't, and we take them to be on their way to it. A break that's claimed for just after it relies on that too.
-- **Should the supervisor be told when a relief can no longer get back to the office within their hours?** A longer crossing can do that to a confirmed break, and only the route on the grid shows it. A relief who withdraws during a break also ends their hours by the shift's own times.
+None.
 
 ## Rules that must always hold
 1. Every confirmed break has one named relief, who has signed up for that time and can get there. That counts crossing every lane in between, and a drawer swap at each end of the break. It holds from where they are when it's confirmed, and until it begins they still work at the plaza as a relief.
@@ -13,7 +11,7 @@
 5. If two people claim the last opening, one gets it, and the other keeps whatever they already held.
 6. Collectors change only their own breaks and their own lane. Reliefs change only their own hours.
 7. A relief can't withdraw from promised cover until the supervisor reassigns it. While a break is theirs, only they or a supervisor can make or drop a request to hand it over.
-8. Only a supervisor sets caps, reassigns cover or acts for someone else. Only an admin changes the plaza.
+8. Only a supervisor sets caps, reassigns cover, fills a sheet or acts for someone else. Only an admin changes the plaza, including its windows and the gap.
 9. Once the drawer swap has begun, a break can't be moved or given back. Only a supervisor can cancel it, as when it never happened.
 10. Nobody sees a sheet without signing in, and only supervisors and admins see email addresses.
 11. A break has its kind's length, starts on a five-minute mark and ends within its shift. Until it begins, it's in its collector's lane.
@@ -21,13 +19,15 @@
 13. A sheet can't be changed once its shift has ended.
 14. No break is claimed, moved or reassigned unless its relief can get there on the plaza's present times, and the shift's own. If a time gets longer afterward, the break stays, and is marked as below.
 15. Disabling a relief leaves each of their coming breaks either covered by someone who can get there, or canceled with its collector told. No other break changes.
+16. A fill adds exactly the breaks that were shown, or none, and changes no other break.
+17. Each break that a fill adds obeys every rule of a claim by hand, and keeps the gap from its collector's other breaks.
 
 ### Who may do what
 | Role | Sees | Does |
 |-|-|-|
 | Collector | Every sheet, and the plaza | Takes a lane, and claims, moves and gives back their own breaks |
 | Relief | The same | Signs up for hours, withdraws those that aren't promised, and asks to hand over a break |
-| Supervisor | Also the list of people | Sets caps, reassigns cover, does all of the above for anyone, and invites and manages collectors and reliefs |
+| Supervisor | Also the list of people, who is short of breaks, and plans | Sets caps, reassigns cover, fills a sheet, does all of the above for anyone, and invites and manages collectors and reliefs |
 | Admin | The same | Whatever a supervisor does. Also changes the plaza, and appoints supervisors and admins |
 
 ## Other rules
@@ -58,6 +58,23 @@
 - When the clocks go back, a time that comes twice is marked the second time, as in "01:15 (2nd)".
 - A collector counts as away from the start of a break to its end. They're still in the booth during the drawer swaps.
 
+### Windows, the gap and highlights
+- Each kind of break has a *window* for its start, ends included, in time elapsed since the shift began. A plaza begins with Rest 1 from 1:00 to 3:00, the meal from 3:00 to 5:00, and Rest 2 from 5:15 to 7:15. The *gap*, from the end of one of a collector's breaks to the start of their next, begins at 45 minutes.
+- An admin changes them on the Plaza screen, in five-minute steps. A window lies within eight hours and can't run backward, and the gap is 0 to 120. They're saved apart from the layout, apply to every sheet at once, and alter no break.
+- They close no time. Whoever selects an open time outside the window or inside the gap is told so, and can still claim it. The grid shows the window of the break that's being picked.
+- The highlights are the least walking among the open times that are in the window and keep the gap. If there are none, the page says so, and uses those that keep the gap, or failing that all open times.
+- The suggestion is the highlighted time nearest the window's middle, and the earlier on a tie.
+- A break that's being moved needn't keep the gap from itself. Its present time can be highlighted, but is never suggested. If that's the only highlight, the suggestion is the one that would be made without it.
+- On an open sheet, the supervisor sees "Short of breaks": each collector in a lane who has an unclaimed break, or a stretch of over four hours without one, counting from the shift's start and to its end. It gives their lane, what's unclaimed and their longest stretch, longest first and then by lane.
+
+### Filling a sheet
+- On any open sheet, "Fill the sheet" shows a plan for the unclaimed breaks of everyone in a lane: each one's time, lane and relief, which are outside their windows, and which are left out. Nothing is saved or held until it's confirmed. With nothing to add, it says so.
+- When there isn't room for all, meals come first, then one rest for everyone, then second rests. Either rest counts as someone's one, and so does a rest that they've claimed.
+- On the finished sheet, no break that was left out has an open time that keeps the gap, and no added break has one nearer its window.
+- A plan then prefers fewer breaks outside their windows, fewer minutes outside them, a short longest stretch for each collector, and little walking, in that order. It's the best that a search of fixed length finds, and may not be the best there is. With 30 lanes and 12 reliefs, it appears within two seconds.
+- If on confirming any of its breaks can no longer be added as shown, with that time, lane and relief and the present gap, nothing is saved. The supervisor is told, and shown a fresh plan. Other changes since it was made, such as a new collector or window, don't stop it.
+- A fill is one line in the latest changes. Each collector and relief concerned gets one notice, with their new times. Afterward these are ordinary breaks.
+
 ### When the shift that's under way keeps its old layout
 - Each crossing, and the drawer swap, counts at the longer of that shift's time and the plaza's present one. Those are the *slower times*. The grid's crossings, the routes and the walking totals show them until the shift ends.
 - Every offer, claim, move, change of lane and reassignment has to fit the slower times: getting to that break, and from it to the relief's next break or the office. Two other breaks that don't fit each other never stand in the way.
@@ -66,4 +83,7 @@
 - A relief can't cut their hours so that the walk to a coming break, or on from it, no longer fits the slower times if it did.
 - A relief is told when to set out by the slower times. If that would be before they're free, they're told to leave once they are, and when they'll get there.
 - Confirmed breaks stay as they are, and begin and end when they did. A coming break is marked "Relief may be late" for as long as its relief can't get there on the slower times, from their previous stop or from the office as those hours begin. Everyone sees the mark, and the supervisor sees those breaks listed together.
+- The mark looks only at the walk from the previous stop. So a break isn't marked because its relief can't reach the one before it at all, though no new break is confirmed in that position.
+- Nor is it marked when a crossing grows after its relief would have had to set out. They're taken to be on their way, and a break that's claimed for just after it relies on that too.
+- Nobody is told when a longer crossing means that a relief can't get back to the office within their hours. Only the route on the grid shows it. A relief who withdraws during a break ends their hours by the shift's own times.
 - On saving the plaza, the admin is told that this shift keeps its layout, and how many breaks are marked.

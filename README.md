@@ -46,7 +46,7 @@ Of single steps:
 
 ### Where the proofs stop
 - They take the present minute and the shift's length from src/calendar.stet, which is only tested. "Begun" and "ended" go by the plaza's time zone, so a new zone moves them, as NOTES.md says.
-- A break is held to the plaza's times only when it's given a time, a lane or a relief. If those get longer during its shift, its relief may be late, as NOTES.md says.
+- A break is held to the plaza's times only when it's given a time, a lane or a relief. If those get longer during its shift, its relief may be late, as NOTES.md says. The mark "Relief may be late" doesn't cover three such cases: a break that follows one its relief can't reach at all, a crossing that grows after they would have had to set out, and a walk back to the office that now overruns their hours.
 - The rules on mutations judge what a change does. They don't look again at breaks that an earlier release saved, or at those that a new layout or time zone leaves where they are.
 - They'd also hold if a mutation refused everything, or if one about lanes, hours or caps saved nothing. That fair requests are accepted and saved, and that an offered time can be claimed, is tested.
 - They trust Stet's store and accounts, and say nothing of a call that panics, which saves nothing.
