@@ -94,7 +94,8 @@ fn meet_relief(admin: TestClient, ann: Str, bo: Worker, raj: Worker) {
 
 // List what a lower role may use after `except`, so that a route that's added later is refused too.
 const only_for_admins = """
-  /_calls/plaza/change /_calls/people/* except /_calls/people/list /_calls/people/invite /_calls/people/withdraw
+  /_calls/plaza/change /_calls/plaza/change_spacing
+  /_calls/people/* except /_calls/people/list /_calls/people/invite /_calls/people/withdraw
   /_calls/people/set_disabled /_calls/people/set_role /_calls/people/breaks_to_come
   """
 
@@ -111,7 +112,7 @@ fn set_up_users(name: Str) -> Customer {
     staff: [copy admin, copy supervisor],  // They may see every user's data.
     staff_only: [
       "/_calls/people/*",
-      "/_calls/plaza/change",
+      "/_calls/plaza/change /_calls/plaza/change_spacing",
       "/_calls/caps/*",
       "/_calls/handovers/candidates /_calls/handovers/reassign",
     ],

@@ -1,8 +1,9 @@
-// The plaza's name, time zone and layout.
+// The plaza's name, time zone and layout, and how its breaks are spread.
 import calls { Edit }
 import tzdata
 import server/backend { Tx, User }
 import ../share/shifts { SheetId, Span, Timeline }
+import ../share/spacing { Spacing }
 import ./access
 import ./account { name_of }
 import ./board { progress_of }
@@ -34,7 +35,7 @@ export mutation change(user: User, edit db: State, edit tx: Tx, change: Edit<Det
   }
 
   old_zone = copy db.plaza.zone
-  db.plaza = Plaza { name, zone, layout }
+  db.plaza = Plaza { ..db.plaza, name, zone, layout }
   spec first = db
   for id in open_sheet.unfinished(db, tx.now) {
     invariant only_lays_out(first, db, tx.now)
@@ -46,6 +47,17 @@ export mutation change(user: User, edit db: State, edit tx: Tx, change: Edit<Det
   // An earlier clock, or a shorter walk back, gives someone who has left time on a sheet again.
   departures.take_off_sheets(edit db, edit tx)
   Details(db.plaza)
+}
+
+export query spacing(_user: User, db: State) -> Spacing { db.plaza.spacing }
+
+// This is apart from `change`, which goes through the sheets and may be refused by one.
+export mutation change_spacing(user: User, edit db: State, change: Edit<Spacing>) -> Spacing {
+  claim identical(db.sheets, (old db).sheets)
+
+  access.check_admin(user)
+  db.plaza.spacing = change.over(db.plaza.spacing)
+  db.plaza.spacing
 }
 
 // A new zone moves the present minute, so a break that was over may be still to come. It may also

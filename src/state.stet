@@ -6,6 +6,7 @@ import server/saved_state
 import server/store
 import ../share/allowance { Cap, Limit }
 import ../share/shifts { ClockChange, longest_shift, SheetId, Shift, Span, Timeline }
+import ../share/spacing { Spacing, usual_spacing }
 import ./calendar
 import ./calendar { ShiftTime }
 import ./layout { Layout }
@@ -25,7 +26,7 @@ pub type PlazaName = Text
   where not it.is_blank() and it.char_count() <= 40, "Enter a name of up to 40 characters."
 
 // `zone` is the name of the time zone that its shifts go by, such as America/Chicago.
-pub data Plaza { name: PlazaName, zone: Text, layout: Layout }
+pub data Plaza { name: PlazaName, zone: Text, layout: Layout, spacing: Spacing = usual_spacing() }
 
 // The day, and the shift's place in it.
 pub type SheetKey = (time.Date, Int)

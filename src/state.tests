@@ -45,6 +45,7 @@ test "only a supervisor can set someone else's name" {
 test "only an admin changes the plaza" {
   expect is_allowed("admin", :admin, current => { current.plaza.layout.swap = 5 })
   expect not is_allowed("sue", :supervisor, current => { current.plaza.layout.swap = 5 })
+  expect not is_allowed("sue", :supervisor, current => { current.plaza.spacing.gap = 90 })
 }
 
 fn may_edit_sheet(

@@ -5,9 +5,11 @@ import ../../src/layout { Layout }
 import ../../src/plaza
 import ./frames { Shell }
 import ./plaza_form { PlazaForm }
+import ./spacing_form { SpacingForm }
 
 view PlazaScreen() at "/plaza" in Shell {
   live plaza = await Server.plaza.show()
+  live spacing = await Server.plaza.spacing()
   live me = await Server.account.me()
   live swap = @plaza.layout.swap.with_noun("minute", "minutes")
 
@@ -20,7 +22,10 @@ view PlazaScreen() at "/plaza" in Shell {
       </p>
     </hgroup>
     <PlazaMap layout={@plaza.layout}/>
-    if @me.is_admin { <PlazaForm plaza={@plaza}/> }
+    if @me.is_admin {
+      <PlazaForm plaza={@plaza}/>
+      <SpacingForm spacing={@spacing}/>
+    }
   </main>
 }
 

@@ -1,0 +1,34 @@
+// How breaks are spread through a shift. This closes no time, but guides the highlights and fills.
+import ./allowance { BreakKind }
+import ./shifts { step }
+
+pub const latest_in_window = 480
+
+// Minutes since the shift began, whatever the clocks do meanwhile.
+pub type Elapsed = Int
+  where 0 <= it <= latest_in_window and it % step == 0, "Choose 0:00 to 8:00, in steps of 5."
+
+// When a kind of break should start. Both ends are included.
+pub data Window { from: Elapsed, to: Elapsed } where from <= to, "A window can't run backward."
+
+// The minutes that there should be from the end of a collector's break to the start of their next.
+pub type Gap = Int where 0 <= it <= 120 and it % step == 0, "Enter 0 to 120 minutes, in steps of 5."
+
+pub data Spacing { first_rest: Window, meal: Window, second_rest: Window, gap: Gap }
+
+pub fn usual_spacing() -> Spacing {
+  Spacing {
+    first_rest: Window { from: 60, to: 180 },
+    meal: Window { from: 180, to: 300 },
+    second_rest: Window { from: 315, to: 435 },
+    gap: 45,
+  }
+}
+
+pub fn Spacing.window(self, kind: BreakKind) -> Window {
+  match kind {
+    :first_rest => @first_rest
+    :meal => @meal
+    :second_rest => @second_rest
+  }
+}
