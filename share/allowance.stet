@@ -1,11 +1,10 @@
 // The breaks that each collector gets in a shift, and the caps that limit them.
 import ./shifts { Span }
 
-// `usual_start` is the minute of the shift around which the sheet first suggests a time.
-pub table BreakKind | title: Str | minutes: Int | usual_start: Int {
-  first_rest        | "Rest 1"   | 15           | 120
-  meal              | "Meal"     | 30           | 240
-  second_rest       | "Rest 2"   | 15           | 375
+pub table BreakKind | title: Str | minutes: Int {
+  first_rest        | "Rest 1"   | 15
+  meal              | "Meal"     | 30
+  second_rest       | "Rest 2"   | 15
 }
 
 // A collector has at most one break of each kind on a sheet, so this names it.

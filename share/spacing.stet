@@ -1,6 +1,6 @@
 // How breaks are spread through a shift. This closes no time, but guides the highlights and fills.
 import ./allowance { BreakKind }
-import ./shifts { step }
+import ./shifts { Span, step }
 
 pub const latest_in_window = 480
 
@@ -32,3 +32,22 @@ pub fn Spacing.window(self, kind: BreakKind) -> Window {
     :second_rest => @second_rest
   }
 }
+
+// How many minutes before or after the window a break would start.
+pub fn Window.distance(self, start: Int) -> Int {
+  claim (result == 0) == (@from <= start <= @to)
+
+  max(0, max(@from - start, start - @to))
+}
+
+// This is in half minutes, since the middle may fall between two.
+pub fn Window.distance_from_middle(self, start: Int) -> Int { (2 * start - @from - @to).abs() }
+
+// Whether two breaks of one collector's are far enough apart, whichever comes first.
+pub fn Spacing.keeps_gap(self, a: Span, b: Span) -> Bool {
+  max(b.from - a.to, a.from - b.to) >= @gap
+}
+
+// How well a time would spread its collector's breaks, best first. An ideal one keeps the gap, and
+// is in its window too.
+pub type Spread = ideal | keeps_gap | crowded

@@ -2,6 +2,7 @@
 import server/backend { Now, User }
 import ../share/allowance { BreakId, Cap }
 import ../share/shifts { SheetId, Span, step, Timeline }
+import ../share/spacing { Spacing }
 import ./account
 import ./calendar { Stage }
 import ./layout { Layout, office, Place }
@@ -27,6 +28,7 @@ pub data Board {
   is_open: Bool,
   has_old_layout: Bool,
   swap: Int,
+  spacing: Spacing,
   lanes: List<BoardLane>,
   rounds: List<Round>,
   breaks: List<BoardBreak>,  // earliest first
@@ -89,6 +91,7 @@ export query show(_user: User, db: State, now: Now, sheet_id: SheetId?) -> Board
     is_open: open.time.stage() is :coming | :under_way,
     has_old_layout: open.sheet.layout != db.plaza.layout,
     swap: open.sheet.layout.swap,
+    spacing: db.plaza.spacing,
     lanes: lanes_of(db, open.sheet, walked),
     rounds: open.sheet.hours.keys().map(relief => round_of(db, open.sheet, walked, relief)),
     breaks: breaks_of(db, open),

@@ -1,8 +1,9 @@
 // Claiming, moving and giving back breaks.
 import calls { Seen }
 import server/backend { Now, Tx, User }
-import ../share/allowance { BreakId }
+import ../share/allowance { BreakId, BreakKind }
 import ../share/shifts { Minute, SheetId, Span, step }
+import ../share/spacing { Spread }
 import ./access
 import ./account { name_of }
 import ./board { Booking }
@@ -21,8 +22,15 @@ const not_yours = "You can only change your own breaks."
 // A time at which a break might start. It has either an offer, or the reason why there's none.
 pub data Opening { key start: Minute, offer: ShownOffer? = none, reason: Text = "" }
 
-// `is_best` marks the offers that waste the least walking, of all that are open.
-pub data ShownOffer { relief: Text, extra_walk: Int, is_best: Bool = false }
+// `too_close_to` has the collector's other breaks from which it wouldn't keep the gap. `is_best`
+// marks the offers that waste the least walking, of those with the best spread that's open.
+pub data ShownOffer {
+  relief: Text,
+  extra_walk: Int,
+  spread: Spread,
+  too_close_to: List<BreakKind>,
+  is_best: Bool = false,
+}
 
 // Tries this break at each of the grid's columns. There are none if no break is being chosen, or if
 // its collector has no lane.
@@ -40,20 +48,37 @@ export query openings(
   spans = open.time.timeline.marks(step).filter_map(start => span_from(open, id, start))
   var found = spans.map(span => opening(db, open, id, lane, span))
 
-  least = found.filter_map(it => it.offer?.extra_walk).min()
+  least = found.filter_map(it => it.offer.map(rank_of)).min()
   for edit it in found {
-    if edit it.offer is some(offer) { offer.is_best = least == offer.extra_walk }
+    if edit it.offer is some(offer) { offer.is_best = least == rank_of(offer) }
   }
 
   found
 }
+
+fn rank_of(offer: ShownOffer) -> (Int, Int) { (Int(offer.spread), offer.extra_walk) }
 
 fn opening(db: State, open: OpenSheet, id: BreakId, lane: Place, span: Span) -> Opening {
   offer = cover.best_offer(open.sheet, open.slower, id, lane, span, open.time.now) catch refusal {
     return Opening { start: span.from, reason: wording.explain(db, open, refusal) }
   }
 
-  shown = ShownOffer { relief: name_of(db, offer.relief), extra_walk: offer.extra_walk }
+  spacing = db.plaza.spacing
+  close = open.sheet.siblings(id).filter((_, held) => not spacing.keeps_gap(held.span, span))
+  is_in_window = spacing.window(id.kind).distance(span.from) == 0
+  shown = ShownOffer {
+    relief: name_of(db, offer.relief),
+    extra_walk: offer.extra_walk,
+    spread: if not close.is_empty() {
+      :crowded
+    } else if is_in_window {
+      :ideal
+    } else {
+      :keeps_gap
+    },
+    too_close_to: BreakKind.all.filter(kind => close.has(BreakId { ..id, kind })),
+  }
+
   Opening { start: span.from, offer: shown }
 }
 

@@ -132,7 +132,7 @@ test "a move is saved whole and once, even if the server crashes or its disk fai
 // ## Through the page
 
 // Gives the first and the last of each unbroken run of columns that the selector matches.
-fn runs(tab: BrowserTab, selector: Str) -> List<Text> {
+pub fn runs(tab: BrowserTab, selector: Str) -> List<Text> {
   var found = List<(Text, Text)>(), was_matched = false
   for column in 1..=tab.count(css(".opening")) {
     cell = css(".own .track > {selector}:nth-child({column}) button")
@@ -195,7 +195,7 @@ test "a collector claims the suggested time, picks another, moves one and gives 
     expect tab.texts(css(".ticket b"))
       == ["Rest 1, 10:00–10:15", "Meal, 11:30–12:00", "Rest 2, 15 min"]
     tab.click("Pick a time for Rest 2")
-    expect tab.is_visible("Claim 12:15")
+    expect tab.is_visible("Claim 12:45")
 
     tab.click("Give back Meal")
     tab.click("Give it back")

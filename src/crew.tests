@@ -14,35 +14,43 @@ import ./layout { Place }
 import ./people { invited }
 import ./roles { Role }
 
-pub data Worker { client: TestClient, id: Text }
+// `sheet` is the one that their calls are about.
+pub data Worker { client: TestClient, id: Text, sheet: SheetId = morning() }
 
 pub fn morning() -> SheetId { sheet_of("2027-03-01", :morning) }
+pub fn tomorrow() -> SheetId { sheet_of("2027-03-02", :morning) }
 
 // The minute of the morning shift at which the clock shows this.
 pub fn at(hour: Int, minute: Int = 0) -> Minute { (hour - 6) * 60 + minute }
 
-pub fn worker(name: Str, role: Role) -> Worker {
+pub fn worker(name: Str, role: Role, sheet: SheetId = morning()) -> Worker {
   (client, id) = invited(name, role)
-  Worker { client, id }
+  Worker { client, id, sheet }
 }
 
-pub fn supervisor() -> Worker { worker("Sue", :supervisor) }
+pub fn supervisor(sheet: SheetId = morning()) -> Worker { worker("Sue", :supervisor, sheet: sheet) }
 
-pub fn collector(name: Str, lane: Place) -> Worker {
-  hired = worker(name, :collector)
-  hired.send(Server.lanes.take_lane(morning(), hired.id, lane))
+pub fn collector(name: Str, lane: Place, sheet: SheetId = morning()) -> Worker {
+  hired = worker(name, :collector, sheet: sheet)
+  hired.send(Server.lanes.take_lane(sheet, hired.id, lane))
   hired
 }
 
-pub fn relief(name: Str, span: Span) -> Worker {
-  hired = worker(name, :relief)
-  hired.send(Server.hours.sign_up(morning(), hired.id, span))
+pub fn relief(name: Str, span: Span, sheet: SheetId = morning()) -> Worker {
+  hired = worker(name, :relief, sheet: sheet)
+  hired.send(Server.hours.sign_up(sheet, hired.id, span))
   hired
 }
 
 pub fn Worker.send<T: Owned>(self, call: ExportCall<T>) -> T { @client.send(call) }
-pub fn Worker.open(self) -> BrowserTab { @client.open_tab("/") }
-pub fn Worker.board(self) -> Board { @send(Server.board.show(morning())) }
+
+pub fn Worker.open(self) -> BrowserTab {
+  @client.open_tab(
+    if @sheet == morning() { "/" } else { "/sheets/{@sheet.day}/{@sheet.shift.name}" }
+  )
+}
+
+pub fn Worker.board(self) -> Board { @send(Server.board.show(@sheet)) }
 
 pub fn Worker.own(self, kind: BreakKind) -> BreakId { BreakId { collector: @id, kind } }
 
@@ -52,7 +60,7 @@ pub fn Worker.booking(self, kind: BreakKind = :first_rest) -> Booking? {
 
 // The call that claims or moves their break, from a screen that's up to date.
 pub fn Worker.claiming(self, start: Minute, kind: BreakKind = :first_rest) -> ExportCall<Text> {
-  Server.breaks.book(morning(), @own(kind), Seen.of(@booking(kind)?.span), start)
+  Server.breaks.book(@sheet, @own(kind), Seen.of(@booking(kind)?.span), start)
 }
 
 pub fn Worker.book(self, start: Minute, kind: BreakKind = :first_rest) -> Booking {
@@ -60,7 +68,7 @@ pub fn Worker.book(self, start: Minute, kind: BreakKind = :first_rest) -> Bookin
   @booking(kind) else panic("it wasn't booked")
 }
 
-// Lists every break on the morning's sheet, as in "10:00 Ann lane 3 by Raj".
+// Lists every break on their sheet, as in "10:00 Ann lane 3 by Raj".
 pub fn Worker.breaks(self) -> List<Text> {
   board = @board()
   board.breaks.map(

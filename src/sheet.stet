@@ -97,6 +97,11 @@ pub fn Sheet.away_at(self, minute: Int) -> Int {
   @breaks.values().count(held => held.span.has(minute))
 }
 
+// The other breaks of this one's collector, in any lane.
+pub fn Sheet.siblings(self, id: BreakId) -> Map<BreakId, Break> {
+  @breaks.filter((other, _) => other.collector == id.collector and other != id)
+}
+
 pub fn Sheet.collector_in(self, lane: Place) -> Text? {
   @posts.filter_map((collector, post) => if post == lane { some(collector) } else { none }).first()
 }

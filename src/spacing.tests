@@ -1,10 +1,17 @@
 // Windows, the gap, and what the page makes of them.
 import calls { Edit }
+import random { Rng }
 import test_tabs { css }
-import server/scenarios { kill, start, TestClient }
+import server/scenarios { kill, start, TestClient, wait }
+import ../share/allowance { BreakKind }
+import ../share/shifts { Span }
 import ../share/spacing { Elapsed, Gap, Spacing, usual_spacing, Window }
 import ./account { signed_in }
-import ./crew { at, collector, relief, supervisor }
+import ./breaks { Opening, runs }
+import ./caps
+import ./crew { at, collector, relief, supervisor, tomorrow, Worker }
+import ./hours
+import ./layout { Place }
 import ./main { play }
 import ./plaza { change_plaza }
 import ./sheet { span }
@@ -71,5 +78,168 @@ test "the server refuses a window that runs backward, whatever the page sends" {
     reply =
       admin.post("/_calls/plaza/change_spacing", `{"change":{"was":` + "{was},\"now\":{now}}}")
     expect now != was and reply.status() == status
+  })
+}
+
+// ## Highlights
+
+pub fn raj_tomorrow() -> Worker { relief("Raj", span(at(6), at(14)), sheet: tomorrow()) }
+pub fn in_lane(name: Str, lane: Place) -> Worker { collector(name, lane, sheet: tomorrow()) }
+
+test "the highlights are in the window and keep the gap, and other times can still be claimed"
+    with test_tabs {
+  play(() => {
+    (_, ann) = (raj_tomorrow(), in_lane("Ann", 3))
+    tab = ann.open()
+    expect runs(tab, ".best") == ["07:00–09:00"] and tab.is_visible("Claim 08:00")
+    expect tab.texts(css(".window")) == ["Rest 1 window, 07:00–09:00"]
+    expect tab.attribute(css(".window"), "style") == "--from: 60; --to: 185;"
+    expect tab.count(css(".panel .warning")) == 0
+    tab.click("08:45, 8 min of extra walking")
+    tab.click("Claim 08:45")
+    expect tab.count(css(".window")) == 0
+
+    tab.click("Pick a time for Meal")
+    expect runs(tab, ".best") == ["09:45–11:00"] and tab.is_visible("Claim 10:00")
+    expect tab.texts(css(".window")) == ["Meal window, 09:00–11:00"]
+
+    change_spacing(signed_in("admin"), spacing => { spacing.gap = 90 })
+    wait(2s)
+    expect runs(tab, ".best") == ["10:30–11:00"] and ann.open().is_visible("Claim 10:30")
+
+    // On the page that was already open, the selected time doesn't change by itself.
+    expect tab.is_visible("Claim 10:00")
+    tab.click("10:30 is suggested")
+    expect tab.is_visible("Claim 10:30")
+    tab.click("09:05, no extra walking")
+    expect tab.texts(css(".panel .warning"))
+      == ["That's close to Rest 1, inside the 90-minute gap."]
+    expect not tab.screen().contains("would waste less walking")
+    tab.click("Claim 09:05")
+    expect ann.breaks() == ["08:45 Ann lane 3 by Raj", "09:05 Ann lane 3 by Raj"]
+  })
+}
+
+test "less walking outside the window isn't highlighted" with test_tabs {
+  play(() => {
+    _ = relief("Raj", span(at(6), at(11)), sheet: tomorrow())
+    _ = relief("Mo", span(at(11), at(14)), sheet: tomorrow())
+    _ = in_lane("Ann", 3).book(at(12), kind: :second_rest)
+    tab = in_lane("Bo", 4).open()
+    expect runs(tab, ".best") == ["07:00–09:00"]
+    expect tab.count(css(".best [data-tip$='10 min of extra walking']")) == 25
+    tab.click("12:20, 2 min of extra walking")
+    expect tab.is_visible("Claim 12:20") and not tab.is_visible("Least walking")
+    expect tab.texts(css(".panel .warning")) == ["That's outside its window, 07:00–09:00."]
+    expect not tab.screen().contains("would waste less walking")
+  })
+}
+
+test "if no time in the window is open, those that keep the gap are highlighted" with test_tabs {
+  play(() => {
+    (_, ann) = (raj_tomorrow(), in_lane("Ann", 3))
+    _ = ann.book(at(10), kind: :meal)
+    supervisor().send(Server.caps.set(tomorrow(), span(at(7), at(9, minute: 15)), 0))
+    tab = ann.open()
+    expect tab.is_visible("No time in its window is open. The highlights are outside the window.")
+    expect runs(tab, ".best") == ["06:10–06:45", "11:15–13:35"] and tab.is_visible("Claim 06:45")
+    expect runs(tab, ".open") == ["09:15–09:40", "10:35–11:10"]
+  })
+}
+
+test "if no open time keeps the gap, all of them are highlighted, whatever their window"
+    with test_tabs {
+  play(() => {
+    (raj, ann) = (relief("Raj", span(at(8), at(10)), sheet: tomorrow()), in_lane("Ann", 3))
+    _ = ann.book(at(8, minute: 40), kind: :meal)
+    tab = ann.open()
+    expect tab.is_visible(
+      "No open time keeps the 45-minute gap, so the highlights go by walking alone."
+    )
+    expect runs(tab, ".best") == ["08:10–08:20", "09:15–09:35"] and tab.is_visible("Claim 08:10")
+
+    raj.send(Server.hours.sign_up(tomorrow(), raj.id, span(at(10), at(10, minute: 30))))
+    wait(2s)
+    expect tab.is_visible(
+      "No open time in its window keeps the 45-minute gap. The highlights are outside the window."
+    )
+    expect runs(tab, ".best") == ["09:55–10:05"]
+  })
+}
+
+test "a tie goes to the earlier time, and a break that's moving keeps no gap from itself"
+    with test_tabs {
+  play(() => {
+    (_, ann, admin) = (raj_tomorrow(), in_lane("Ann", 3), signed_in("admin"))
+    change_spacing(admin, spacing => { spacing.first_rest = Window { from: 60, to: 75 } })
+    tab = ann.open()
+    tab.click("Claim 07:05")
+    tab.click("Move Rest 1")
+    expect runs(tab, ".best") == ["07:00–07:15"] and tab.is_visible("Move to 07:10")
+
+    // Its own time is now the only highlight, but it can still be moved.
+    change_spacing(admin, spacing => { spacing.first_rest = Window { from: 65, to: 65 } })
+    tab.reload()
+    tab.click("Move Rest 1")
+    expect runs(tab, ".best") == ["07:05–07:05"] and tab.is_visible("Move to 07:00")
+  })
+}
+
+// Tries each rule of NOTES.md in turn, on the times that are open. `others` are the collector's
+// other breaks.
+fn plain_highlights(
+  open: [Opening],
+  kind: BreakKind,
+  others: [Span],
+  spacing: Spacing,
+) -> List<Int> {
+  window = [spacing.first_rest, spacing.meal, spacing.second_rest][Int(kind)]
+  spaced = open.filter(it => others.all(other => {
+    other.to + spacing.gap <= it.start or it.start + kind.minutes + spacing.gap <= other.from
+  }))
+
+  var pool = spaced.filter(it => window.from <= it.start <= window.to)
+  if pool.is_empty() { pool = spaced }
+  if pool.is_empty() { pool = open.filter(_ => true) }
+  least = pool.filter_map(it => it.offer?.extra_walk).min()
+  pool.filter(it => it.offer?.extra_walk == least).map(it => Int(it.start))
+}
+
+pub fn any_spacing(edit rng: Rng) -> Spacing {
+  var windows = List<Window>()
+  for _ in 0..3 {
+    from = 5 * rng.below(97)
+    windows.push(Window { from, to: min(480, from + 5 * rng.below(30)) })
+  }
+
+  Spacing {
+    first_rest: windows[0],
+    meal: windows[1],
+    second_rest: windows[2],
+    gap: 5 * rng.below(25),
+  }
+}
+
+test "the highlights are the plain rule's, whatever the windows and the gap" (seed: u32) {
+  set_time_limit(5m)
+  play(() => {
+    var rng = random.new(seed)
+    for name in ["Raj", "Mo"] {
+      from = rng.below(300)
+      _ = relief(name, span(from, from + 60 + rng.below(120)), sheet: tomorrow())
+    }
+
+    (admin, crew) = (signed_in("admin"), [in_lane("Ann", 3), in_lane("Jo", 8)])
+    for _ in 0..10 {
+      (spacing, ann, kind) =
+        (any_spacing(edit rng), crew[rng.below(2)], BreakKind.all[rng.below(3)])
+      change_spacing(admin, saved => { saved = spacing })
+      others = BreakKind.all.filter(it => it != kind).filter_map(it => ann.booking(kind: it)?.span)
+      open = ann.send(Server.breaks.openings(tomorrow(), ann.own(kind)))
+        .filter(it => it.offer is not none)
+      expect open.filter(it => it.offer?.is_best == true).map(it => Int(it.start))
+        == plain_highlights(open, kind, others, spacing)
+      if rng.choice(open) is some(opening) { _ = ann.book(opening.start, kind: kind) }
+    }
   })
 }

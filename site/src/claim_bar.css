@@ -2,8 +2,9 @@
 .bar { min-height: 2.25rem }
 select { width: 17rem }
 p { flex: 1 1 16rem; max-width: none }
-button { min-width: 9rem }
+.shortfall { margin: 0 }
+.bar > button { min-width: 9rem }
 
 @media (max-width: 48rem) {
-  select, button { width: 100% }
+  select, .bar > button { width: 100% }
 }

@@ -33,6 +33,7 @@
 
 .ruler { --line-height: 1.75rem; --line-color: var(--muted); --line-edge: 0; font-weight: 600 }
 .hour { padding: .3rem .375rem; font-size: .75rem; font-variant-numeric: tabular-nums }
+.windows { --line-height: 1.5rem; color: var(--muted-foreground) }
 .office { color: var(--muted-foreground) }
 
 /* A long crossing is painted like a road's center line. */

@@ -3,7 +3,7 @@ import icons { Icon }
 import ../../src/board { Board, BoardLane }
 import ./grid_away { AwayLine, CapBands }
 import ./grid_breaks { BreakBlock, initials }
-import ./grid_openings { Openings }
+import ./grid_openings { Openings, WindowBand }
 import ./grid_parts { Line, Placed }
 import ./grid_rounds { ReliefLines, Routes }
 import ./picking { picker }
@@ -31,6 +31,12 @@ pub view Grid(board: Board, picker: picker) {
   >
     <div class="lines" style.--length="{board.timeline.length}">
       <Ruler board={board}/>
+      if picker.kind is not none {
+        <Line class="windows">
+          view label() { "Window" }
+          <WindowBand board={board} picker={picker}/>
+        </Line>
+      }
       <div class="plaza">
         <Line class="office">
           view label() {

@@ -16,3 +16,20 @@ button:hover { outline: 2px solid var(--foreground) }
 }
 
 .refused { border-color: var(--destructive); border-style: dashed }
+
+.window {
+  --inset: .125rem;
+
+  padding-inline: .375rem;
+  overflow: hidden;
+  border: 2px solid var(--best);
+  border-bottom: 0;
+  border-radius: .3rem .3rem 0 0;
+  background: var(--open);
+  color: var(--foreground);
+  font-size: .6875rem;
+  font-weight: 600;
+  line-height: 1.1rem;
+  text-overflow: ellipsis;
+  white-space: nowrap;
+}

@@ -3,7 +3,7 @@ import ../../share/shifts { step }
 import ../../src/board { Board }
 import ../../src/breaks { Opening }
 import ./grid_parts { Placed }
-import ./picking { label_of, picker }
+import ./picking { label_of, picker, window_times }
 
 pub view Openings(board: Board, picker: picker) {
   for opening in picker.openings else [] if opening.start > board.now {
@@ -24,6 +24,23 @@ pub view Openings(board: Board, picker: picker) {
       from={selected.start}
       to={selected.start + kind.minutes}
     ></Placed>
+  }
+}
+
+// Spans the columns at which the break that's being picked should start, as far as the shift goes.
+pub view WindowBand(board: Board, picker: picker) {
+  if picker.kind is some(kind)
+      and picker.window is some(window)
+      and window.from < board.timeline.length {
+    label = "{kind.title} window, {window_times(board, window)}"
+    <Placed
+      class="window"
+      from={window.from}
+      to={min(window.to + step, board.timeline.length)}
+      data-tip={label}
+    >
+      {label}
+    </Placed>
   }
 }
 

@@ -5,8 +5,8 @@ import ./late_mark { late_mark }
 pub view Legend(board: Board, has_openings: Bool) {
   <ul aria-label="Key">
     if has_openings {
-      <li><i class="best"></i>"Open, least walking"</li>
-      <li><i class="open"></i>"Open, more walking"</li>
+      <li><i class="best"></i>"Open, best spread and least walking"</li>
+      <li><i class="open"></i>"Also open"</li>
     }
     <li><i class="held"></i>"A break, with {board.swap} min at each end to swap drawers"</li>
     <li><i class="walk"></i>"Relief walks"</li>

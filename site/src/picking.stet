@@ -1,6 +1,7 @@
 // Choosing a time for a break. The collector's panel and the grid share one of these.
 import ../../share/allowance { BreakId, BreakKind }
 import ../../share/shifts { Minute }
+import ../../share/spacing { Window }
 import ../../src/board { Board, BoardBreak }
 import ../../src/breaks { Opening }
 
@@ -39,13 +40,11 @@ pub helper picker(board: Board, collector: Text) {
   pub live openings = Server.breaks.openings(board.id, @id)
   pub live selected = (@openings else []).first_where(it => @start == it.start)
 
-  // Of the times that waste the least walking, this is the nearest to when that break is usually
-  // taken.
-  pub live suggestion = (@openings else [])
-    .filter(it => it.offer is not none and @held?.booking.span.from != it.start)
-    .min_by(
-      it => (it.offer?.extra_walk else 0, (it.start - (@kind?.usual_start else 0)).abs())
-    )?.start
+  pub live best_spread =
+    (@openings else []).filter_map(it => it.offer?.spread).min_by(it => Int(it))
+
+  pub live window = @kind.map(kind => board.spacing.window(kind))
+  pub live suggestion = suggested(@openings else [], @window, @held?.booking.span.from)
 
   task forget_the_break {
     restart on collector
@@ -71,6 +70,18 @@ pub helper picker(board: Board, collector: Text) {
   pub fn go_to(start: Minute?) { (@start, @scroll_target) = (start, start) }
 }
 
+// Finds the highlighted time that's nearest the window's middle. A break isn't sent to where it is
+// now, so if that's the only one, this finds the next best.
+fn suggested(openings: [Opening], window: Window?, held: Minute?) -> Minute? {
+  around = try window
+  ranked = openings.filter(it => held != it.start).filter_map(it => {
+    offer = try it.offer
+    some((Int(offer.spread), offer.extra_walk, around.distance_from_middle(it.start), it.start))
+  })
+
+  (try ranked.min()).3
+}
+
 fn movable(board: Board, collector: Str, asked_for: BreakKind?) -> BreakKind? {
   kind = try asked_for
   if held_by(board, collector, kind)?.progress is some(:under_way | :over) { none } else { kind }
@@ -78,6 +89,10 @@ fn movable(board: Board, collector: Str, asked_for: BreakKind?) -> BreakKind? {
 
 pub fn cost_of(extra_walk: Int) -> Text {
   if extra_walk == 0 { "no extra walking" } else { "{extra_walk} min of extra walking" }
+}
+
+pub fn window_times(board: Board, window: Window) -> Text {
+  "{board.timeline.clock(window.from)}–{board.timeline.clock(window.to)}"
 }
 
 // As in "10:15, no extra walking".
