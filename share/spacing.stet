@@ -51,3 +51,20 @@ pub fn Spacing.keeps_gap(self, a: Span, b: Span) -> Bool {
 // How well a time would spread its collector's breaks, best first. An ideal one keeps the gap, and
 // is in its window too.
 pub type Spread = ideal | keeps_gap | crowded
+
+// The most minutes that a collector with these breaks, in any order, works without one. It counts
+// from the shift's start, and to its end.
+pub fn longest_stretch(breaks: [Span], shift_length: Int) -> Int {
+  var longest = stretch_from(0, breaks, shift_length)
+  for span in breaks { longest = max(longest, stretch_from(span.to, breaks, shift_length)) }
+  longest
+}
+
+fn stretch_from(minute: Int, breaks: [Span], shift_length: Int) -> Int {
+  var end = shift_length
+  for span in breaks {
+    if minute <= span.from < end { end = span.from }
+  }
+
+  end - minute
+}

@@ -1,11 +1,11 @@
 // Windows, the gap, and what the page makes of them.
 import calls { Edit }
 import random { Rng }
-import test_tabs { css }
+import test_tabs { BrowserTab, css }
 import server/scenarios { kill, start, TestClient, wait }
 import ../share/allowance { BreakKind }
-import ../share/shifts { Span }
-import ../share/spacing { Elapsed, Gap, Spacing, usual_spacing, Window }
+import ../share/shifts { Minute, Span }
+import ../share/spacing { Elapsed, Gap, longest_stretch, Spacing, usual_spacing, Window }
 import ./account { signed_in }
 import ./breaks { Opening, runs }
 import ./caps
@@ -241,5 +241,58 @@ test "the highlights are the plain rule's, whatever the windows and the gap" (se
         == plain_highlights(open, kind, others, spacing)
       if rng.choice(open) is some(opening) { _ = ann.book(opening.start, kind: kind) }
     }
+  })
+}
+
+// ## Who is short
+
+test "a stretch counts from the shift's start, between breaks, and to its end" {
+  expect longest_stretch([], 540) == 540
+  expect longest_stretch([span(0, 15)], 480) == 465
+    and longest_stretch([span(450, 480)], 480) == 450
+  expect longest_stretch([span(400, 415), span(30, 45), span(100, 130)], 480) == 270
+}
+
+pub fn short_list(tab: BrowserTab) -> List<Text> {
+  columns = [tab.texts(css(".short b")), tab.texts(css(".short small")), tab.texts(css(".stretch"))]
+  List.filled_by(columns[0].size, i => "{columns[0][i]}: {columns[1][i]}, {columns[2][i]}")
+}
+
+// Claims Rest 1, the meal and Rest 2, for as many as have a time.
+fn book_each(collector: Worker, starts: [Minute]) {
+  for i, start in starts { _ = collector.book(start, kind: BreakKind.all[i]) }
+}
+
+test "the supervisor sees who is short of breaks, longest stretch first" with test_tabs {
+  play(() => {
+    (_, tab) = (raj_tomorrow(), supervisor(sheet: tomorrow()).open())
+    expect tab.is_visible("Nobody is short.")
+
+    book_each(in_lane("Ann", 3), [at(6, minute: 30), at(7), at(8)])
+    book_each(in_lane("Bo", 4), [at(9), at(11)])
+    book_each(in_lane("Cy", 5), [at(8, minute: 30), at(10), at(12, minute: 15)])
+    di = in_lane("Di", 6)
+    wait(2s)
+    expect short_list(tab) == [
+      "Lane 6, Di: All three unclaimed, 8 h",
+      "Lane 3, Ann: None unclaimed, 5 h 45 min",
+      "Lane 4, Bo: Rest 2 unclaimed, 3 h",
+    ]
+    expect not di.open().is_visible("Short of breaks")
+  })
+}
+
+test "just four hours isn't short, and a tie goes by lane" with test_tabs {
+  play(() => {
+    _ = (raj_tomorrow(), in_lane("Al", 10), in_lane("Zoe", 2))
+    (ann, sue) = (in_lane("Ann", 3), supervisor(sheet: tomorrow()))
+    book_each(ann, [at(10), at(11), at(13)])
+    tied: List<Text> = [
+      "Lane 2, Zoe: All three unclaimed, 8 h",
+      "Lane 10, Al: All three unclaimed, 8 h",
+    ]
+    expect short_list(sue.open()) == tied
+    _ = ann.book(at(10, minute: 5))
+    expect short_list(sue.open())[2] == "Lane 3, Ann: None unclaimed, 4 h 5 min"
   })
 }

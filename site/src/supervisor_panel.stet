@@ -4,6 +4,7 @@ import ../../src/board { Board, BoardBreak, BoardLane }
 import ./break_dialog
 import ./late_mark { late_mark }
 import ./picking { held_by }
+import ./short_list { ShortList }
 
 pub view SupervisorPanel(board: Board) {
   live staffed = board.lanes.filter(lane => lane.collector is not none)
@@ -35,6 +36,7 @@ pub view SupervisorPanel(board: Board) {
   for shown in board.breaks if shown.is_handover_asked key shown.booking.id {
     <Request board={board} shown={shown}/>
   }
+  <ShortList board={board}/>
 }
 
 fn claimed_in(board: Board, lane: BoardLane) -> Int {
