@@ -56,7 +56,10 @@ pub type Spread = ideal | keeps_gap | crowded
 // from the shift's start, and to its end.
 pub fn longest_stretch(breaks: [Span], shift_length: Int) -> Int {
   var longest = stretch_from(0, breaks, shift_length)
-  for span in breaks { longest = max(longest, stretch_from(span.to, breaks, shift_length)) }
+  for span in breaks {
+    longest = max(longest, stretch_from(span.to, breaks, shift_length))
+  }
+
   longest
 }
 

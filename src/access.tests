@@ -114,6 +114,7 @@ fn set_up_users(name: Str) -> Customer {
       "/_calls/people/*",
       "/_calls/plaza/change /_calls/plaza/change_spacing",
       "/_calls/caps/*",
+      "/_calls/filling/*",
       "/_calls/handovers/candidates /_calls/handovers/reassign",
     ],
     refused: [(signed_out, "/_calls/account/me"), (supervisor, only_for_admins)],

@@ -176,7 +176,7 @@ export mutation cancel(
   open.save(edit db, edit tx, news, tell: [id.collector])
 }
 
-fn span_from(open: OpenSheet, id: BreakId, start: Minute) -> Span? {
+pub fn span_from(open: OpenSheet, id: BreakId, start: Minute) -> Span? {
   end = start + id.kind.minutes
   if start % step != 0 or end > open.time.timeline.length { return none }
   Span { from: start, to: end }

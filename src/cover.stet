@@ -32,10 +32,15 @@ pub fn best_offer(
     is_open(sheet, slower, id, Break { lane, span, relief: result.relief }, now)
   }
 
+  check_time(sheet, slower, id, lane, span, now)
+  best_relief(sheet, slower, id, lane, span, now)
+}
+
+// Fails unless a break could be given this time, whoever covered it.
+pub fn check_time(sheet: Sheet, slower: Layout, id: BreakId, lane: Place, span: Span, now: Int) {
   if span.from - sheet.layout.swap <= now { fail Refusal.too_soon }
   sheet.check_room(id, Break { lane, span, relief: "" })
   sheet.check_turns(slower, id, Break { lane, span, relief: "" })
-  best_relief(sheet, slower, id, lane, span, now)
 }
 
 // Picks from all the reliefs but `passed_over`. It doesn't ask whether the break has room.

@@ -13,6 +13,7 @@ import ./lanes
 import ./layout { Place }
 import ./people { invited }
 import ./roles { Role }
+import ./sheet { span }
 
 // `sheet` is the one that their calls are about.
 pub data Worker { client: TestClient, id: Text, sheet: SheetId = morning() }
@@ -41,6 +42,10 @@ pub fn relief(name: Str, span: Span, sheet: SheetId = morning()) -> Worker {
   hired.send(Server.hours.sign_up(sheet, hired.id, span))
   hired
 }
+
+// These two are on tomorrow's sheet.
+pub fn raj_tomorrow() -> Worker { relief("Raj", span(at(6), at(14)), sheet: tomorrow()) }
+pub fn in_lane(name: Str, lane: Place) -> Worker { collector(name, lane, sheet: tomorrow()) }
 
 pub fn Worker.send<T: Owned>(self, call: ExportCall<T>) -> T { @client.send(call) }
 

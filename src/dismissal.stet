@@ -66,7 +66,7 @@ fn pass_on(edit db: State, edit tx: Tx, sheet_id: SheetId, id: BreakId, relief: 
     news = "{wording.describe(db, open, id)} was canceled, since {reason}."
     open.sheet.cancel(id)
     open.save(edit db, edit tx, news, tell: [id.collector])
-    history.report_back(edit db, edit tx, sheet_id, news)
+    history.notify(edit db, edit tx, sheet_id, copy tx.user_id, news)
     return
   }
 

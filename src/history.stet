@@ -19,10 +19,10 @@ pub fn record(edit db: State, edit tx: Tx, sheet_id: SheetId, text: Str, tell: [
   }
 }
 
-// Leaves a notice for whoever is making the change, about something that it led to.
-pub fn report_back(edit db: State, edit tx: Tx, sheet_id: SheetId, text: Str) {
+// Leaves a notice for one person, with no entry in the history.
+pub fn notify(edit db: State, edit tx: Tx, sheet_id: SheetId, person: Str, text: Str) {
   id = tx.new_id()
-  db.notices.put((tx.user_id, id), Notice { sheet_id, text, by: tx.user_id })
+  db.notices.put((person, id), Notice { sheet_id, text, by: tx.user_id })
 }
 
 pub data ShownEntry { key id: Text, text: Text, by: Text, time: Text }

@@ -3,6 +3,7 @@
 import random { Rng }
 import ../share/allowance { BreakId, BreakKind, Cap }
 import ../share/shifts { longest_shift, Span }
+import ../share/spacing { Spacing, Window }
 import ./cover
 import ./cover { Offer }
 import ./layout { Lane, Layout }
@@ -198,6 +199,21 @@ pub fn any_layout(edit rng: Rng) -> Layout {
   longest = if rng.chance(0.5) { 2 } else { 15 }
   for _ in 0..1 + rng.below(6) { lanes.push(Lane { crossing: 1 + rng.below(longest) }) }
   Layout { lanes, swap: 1 + rng.below(if longest == 2 { 3 } else { 10 }) }
+}
+
+pub fn any_spacing(edit rng: Rng) -> Spacing {
+  var windows = List<Window>()
+  for _ in 0..3 {
+    from = 5 * rng.below(97)
+    windows.push(Window { from, to: min(480, from + 5 * rng.below(30)) })
+  }
+
+  Spacing {
+    first_rest: windows[0],
+    meal: windows[1],
+    second_rest: windows[2],
+    gap: 5 * rng.below(25),
+  }
 }
 
 // There are up to three spans, and a gap between them can be as short as a minute.

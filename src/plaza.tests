@@ -34,6 +34,13 @@ pub fn change_plaza(admin: TestClient, make_edit: fn(edit Details)) {
   _ = admin.send(Server.plaza.change(Edit.of(saved, changed)))
 }
 
+pub fn set_spacing(admin: TestClient, make_edit: fn(edit Spacing)) {
+  saved = admin.send(Server.plaza.spacing())
+  var changed = copy saved
+  make_edit(edit changed)
+  _ = admin.send(Server.plaza.change_spacing(Edit.of(saved, changed)))
+}
+
 test "an admin adds a lane and lengthens a crossing" with scenarios, test_tabs {
   play(() => {
     tab = signed_in("admin").open_tab("/plaza")

@@ -6,6 +6,7 @@ import ./account_mail
 import ./board
 import ./breaks
 import ./caps
+import ./filling
 import ./handovers
 import ./history
 import ./hours
@@ -28,6 +29,7 @@ pub fn add(edit router: backend.Router) {
   board.add_routes(edit router)
   breaks.add_routes(edit router)
   caps.add_routes(edit router)
+  filling.add_routes(edit router)
   handovers.add_routes(edit router)
   history.add_routes(edit router)
   hours.add_routes(edit router)

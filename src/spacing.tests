@@ -9,21 +9,14 @@ import ../share/spacing { Elapsed, Gap, longest_stretch, Spacing, usual_spacing,
 import ./account { signed_in }
 import ./breaks { Opening, runs }
 import ./caps
-import ./crew { at, collector, relief, supervisor, tomorrow, Worker }
+import ./crew { at, collector, in_lane, raj_tomorrow, relief, supervisor, tomorrow, Worker }
 import ./hours
-import ./layout { Place }
 import ./main { play }
-import ./plaza { change_plaza }
+import ./plaza { change_plaza, set_spacing }
+import ./model { any_spacing }
 import ./sheet { span }
 
 with scenarios
-
-pub fn change_spacing(admin: TestClient, make_edit: fn(edit Spacing)) {
-  saved = admin.send(Server.plaza.spacing())
-  var changed = copy saved
-  make_edit(edit changed)
-  _ = admin.send(Server.plaza.change_spacing(Edit.of(saved, changed)))
-}
 
 test "windows and the gap go in steps of five minutes, within their limits" {
   expect Elapsed.of(each(0, 5, 480)) is not none and Elapsed.of(each(-5, 7, 485)) is none
@@ -65,7 +58,7 @@ test "a supervisor can't change them" with test_tabs {
   play(() => {
     sue = supervisor().client
     expect not sue.open_tab("/plaza").is_visible("Save the windows")
-    expect change_spacing(sue, spacing => { spacing.gap = 90 }) fails e and e.kind is :forbidden
+    expect set_spacing(sue, spacing => { spacing.gap = 90 }) fails e and e.kind is :forbidden
   })
 }
 
@@ -82,9 +75,6 @@ test "the server refuses a window that runs backward, whatever the page sends" {
 }
 
 // ## Highlights
-
-pub fn raj_tomorrow() -> Worker { relief("Raj", span(at(6), at(14)), sheet: tomorrow()) }
-pub fn in_lane(name: Str, lane: Place) -> Worker { collector(name, lane, sheet: tomorrow()) }
 
 test "the highlights are in the window and keep the gap, and other times can still be claimed"
     with test_tabs {
@@ -103,7 +93,7 @@ test "the highlights are in the window and keep the gap, and other times can sti
     expect runs(tab, ".best") == ["09:45–11:00"] and tab.is_visible("Claim 10:00")
     expect tab.texts(css(".window")) == ["Meal window, 09:00–11:00"]
 
-    change_spacing(signed_in("admin"), spacing => { spacing.gap = 90 })
+    set_spacing(signed_in("admin"), spacing => { spacing.gap = 90 })
     wait(2s)
     expect runs(tab, ".best") == ["10:30–11:00"] and ann.open().is_visible("Claim 10:30")
 
@@ -171,14 +161,14 @@ test "a tie goes to the earlier time, and a break that's moving keeps no gap fro
     with test_tabs {
   play(() => {
     (_, ann, admin) = (raj_tomorrow(), in_lane("Ann", 3), signed_in("admin"))
-    change_spacing(admin, spacing => { spacing.first_rest = Window { from: 60, to: 75 } })
+    set_spacing(admin, spacing => { spacing.first_rest = Window { from: 60, to: 75 } })
     tab = ann.open()
     tab.click("Claim 07:05")
     tab.click("Move Rest 1")
     expect runs(tab, ".best") == ["07:00–07:15"] and tab.is_visible("Move to 07:10")
 
     // Its own time is now the only highlight, but it can still be moved.
-    change_spacing(admin, spacing => { spacing.first_rest = Window { from: 65, to: 65 } })
+    set_spacing(admin, spacing => { spacing.first_rest = Window { from: 65, to: 65 } })
     tab.reload()
     tab.click("Move Rest 1")
     expect runs(tab, ".best") == ["07:05–07:05"] and tab.is_visible("Move to 07:00")
@@ -205,21 +195,6 @@ fn plain_highlights(
   pool.filter(it => it.offer?.extra_walk == least).map(it => Int(it.start))
 }
 
-pub fn any_spacing(edit rng: Rng) -> Spacing {
-  var windows = List<Window>()
-  for _ in 0..3 {
-    from = 5 * rng.below(97)
-    windows.push(Window { from, to: min(480, from + 5 * rng.below(30)) })
-  }
-
-  Spacing {
-    first_rest: windows[0],
-    meal: windows[1],
-    second_rest: windows[2],
-    gap: 5 * rng.below(25),
-  }
-}
-
 test "the highlights are the plain rule's, whatever the windows and the gap" (seed: u32) {
   set_time_limit(5m)
   play(() => {
@@ -233,7 +208,7 @@ test "the highlights are the plain rule's, whatever the windows and the gap" (se
     for _ in 0..10 {
       (spacing, ann, kind) =
         (any_spacing(edit rng), crew[rng.below(2)], BreakKind.all[rng.below(3)])
-      change_spacing(admin, saved => { saved = spacing })
+      set_spacing(admin, saved => { saved = spacing })
       others = BreakKind.all.filter(it => it != kind).filter_map(it => ann.booking(kind: it)?.span)
       open = ann.send(Server.breaks.openings(tomorrow(), ann.own(kind)))
         .filter(it => it.offer is not none)
@@ -253,7 +228,7 @@ test "a stretch counts from the shift's start, between breaks, and to its end" {
   expect longest_stretch([span(400, 415), span(30, 45), span(100, 130)], 480) == 270
 }
 
-pub fn short_list(tab: BrowserTab) -> List<Text> {
+fn short_list(tab: BrowserTab) -> List<Text> {
   columns = [tab.texts(css(".short b")), tab.texts(css(".short small")), tab.texts(css(".stretch"))]
   List.filled_by(columns[0].size, i => "{columns[0][i]}: {columns[1][i]}, {columns[2][i]}")
 }

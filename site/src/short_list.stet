@@ -10,13 +10,16 @@ const longest_fair_stretch = 240
 data Shortage { key lane: Int, name: Text, unclaimed: List<BreakKind>, stretch: Int }
 
 pub view ShortList(board: Board) {
-  live short = board.lanes.filter_map(lane => shortage_in(board, lane)).sorted_by(it => (-it.stretch, it.lane))
+  live short =
+    board.lanes.filter_map(lane => shortage_in(board, lane)).sorted_by(it => (-it.stretch, it.lane))
 
   <section class="card panel short" aria-label="Short of breaks">
     <div class="row">
       <h2>"Short of breaks"</h2>
       <p class="muted">
-        if @short.is_empty() { "Nobody is short." } else {
+        if @short.is_empty() {
+          "Nobody is short."
+        } else {
           "{@short.size.with_noun("collector", "collectors")}, by their longest stretch without one"
         }
       </p>
@@ -25,8 +28,12 @@ pub view ShortList(board: Board) {
       <ol tabindex="0" aria-label="Longest stretch first">
         for it in @short {
           <li>
-            <span class="who"><b>"Lane {it.lane}, {it.name}"</b> <small>{unclaimed_text(it.unclaimed)}</small></span>
-            <span class="stretch" class.danger={it.stretch > longest_fair_stretch}>{hours_text(it.stretch)}</span>
+            <span class="who">
+              <b>"Lane {it.lane}, {it.name}"</b> <small>{unclaimed_text(it.unclaimed)}</small>
+            </span>
+            <span class="stretch" class.danger={it.stretch > longest_fair_stretch}>
+              {hours_text(it.stretch)}
+            </span>
           </li>
         }
       </ol>

@@ -1,0 +1,88 @@
+// Filling a sheet: a supervisor is shown a plan for the unclaimed breaks, and confirms all of it.
+import calls
+import server/backend { Staff, Tx }
+import ../share/allowance { BreakId }
+import ../share/shifts { SheetId }
+import ./account { name_of }
+import ./board { Booking }
+import ./breaks { span_from }
+import ./cover
+import ./history
+import ./open_sheet
+import ./open_sheet { OpenSheet, saved_break }
+import ./sheet { Break }
+import ./state { key_of, State }
+import ./wording
+
+// Adds just the breaks that were shown, or none of them. They come from the browser, so each is
+// tested as a claim by hand would be.
+export mutation confirm(
+  _: Staff,
+  edit db: State,
+  edit tx: Tx,
+  sheet_id: SheetId,
+  shown: List<Booking>,
+) {
+  var open = open_sheet.to_change(db, sheet_id, tx.now)
+  for booking in shown { add(db, edit open, booking) }
+
+  open.save(
+    edit db,
+    edit tx,
+    "The sheet was filled with {shown.size.with_noun("break", "breaks")}.",
+  )
+  tell_everyone(edit db, edit tx, open, shown)
+}
+
+fn add(db: State, edit open: OpenSheet, booking: Booking) {
+  Booking { id, lane, span, relief } = booking
+  name = name_of(db, id.collector)
+  if open.sheet.breaks.has(id) {
+    fail out_of_date("{name}'s {id.kind.title} has been claimed.")
+  }
+
+  if open.sheet.posts.get(id.collector) != lane { fail out_of_date("{name} isn't in lane {lane}.") }
+  if span_from(open, id, span.from) != span {
+    fail out_of_date("A break's time isn't on the grid.")
+  }
+
+  planned = "{name}'s {open.time.timeline.clock(span.from)} break"
+  if open.sheet.siblings(id).any((_, held) => not db.plaza.spacing.keeps_gap(held.span, span)) {
+    fail out_of_date("{planned} wouldn't keep the gap.")
+  }
+
+  book(edit open, id, Break { lane, span, relief }) catch refusal {
+    fail out_of_date("{planned} no longer fits. {wording.explain(db, open, refusal)}")
+  }
+}
+
+fn book(edit open: OpenSheet, id: BreakId, wanted: Break) {
+  cover.check_time(open.sheet, open.slower, id, wanted.lane, wanted.span, open.time.now)
+  cover.confirm(edit open.sheet, open.slower, id, wanted, open.time.now)
+}
+
+fn out_of_date(reason: Str) -> calls.CallError {
+  calls.invalid("Nothing was saved, since the plan is out of date. {reason}")
+    .with_code("out_of_date")
+}
+
+// Gives each collector and relief one notice, with their new times in order.
+fn tell_everyone(edit db: State, edit tx: Tx, open: OpenSheet, added: [Booking]) {
+  var times = Map<Text, List<Text>>()
+  for it in added.sorted_by(it => it.span.from) {
+    clock = open.time.timeline.clock(it.span.from)
+    times.get_or_insert(it.id.collector, [])
+      .push("{it.id.kind.title} at {clock} with {name_of(db, it.relief)}")
+    times.get_or_insert(it.relief, []).push("{clock} in lane {it.lane}")
+  }
+
+  for person, own in times {
+    history.notify(
+      edit db,
+      edit tx,
+      open.id,
+      person,
+      "The sheet was filled. New for you: {own.join(", ")}.",
+    )
+  }
+}
