@@ -1,6 +1,6 @@
 // Filling a sheet: a supervisor is shown a plan for the unclaimed breaks, and confirms all of it.
 import calls
-import server/backend { Staff, Tx }
+import server/backend { Now, Staff, Tx }
 import ../share/allowance { BreakId }
 import ../share/shifts { SheetId }
 import ./account { name_of }
@@ -8,11 +8,43 @@ import ./board { Booking }
 import ./breaks { span_from }
 import ./cover
 import ./history
+import ./layout { Place }
 import ./open_sheet
 import ./open_sheet { OpenSheet, saved_break }
+import ./planner
 import ./sheet { Break }
 import ./state { key_of, State }
 import ./wording
+
+pub data Plan {
+  added: List<PlannedBreak>,  // earliest first
+  left_out: List<LeftOut>,    // by lane
+}
+
+pub data PlannedBreak { booking: Booking, collector: Text, relief: Text, is_in_window: Bool }
+pub data LeftOut { id: BreakId, collector: Text, lane: Place }
+
+// This saves nothing and holds nothing.
+export query plan(_: Staff, db: State, now: Now, sheet_id: SheetId) -> Plan {
+  pencil = planner.plan(open_sheet.to_change(db, sheet_id, now), db.plaza.spacing)
+  var added = List<PlannedBreak>(), left_out = List<LeftOut>()
+  for index, need in pencil.needs {
+    collector = name_of(db, need.id.collector)
+    if pencil.booking(index) is some(booking) {
+      is_in_window = need.window.distance(booking.span.from) == 0
+      added.push(PlannedBreak {
+        booking,
+        collector,
+        relief: name_of(db, booking.relief),
+        is_in_window,
+      })
+    } else {
+      left_out.push(LeftOut { id: need.id, collector, lane: need.lane })
+    }
+  }
+
+  Plan { added: added.sorted_by(it => it.booking.span.from), left_out }
+}
 
 // Adds just the breaks that were shown, or none of them. They come from the browser, so each is
 // tested as a claim by hand would be.

@@ -11,7 +11,7 @@ import ./rounds
 import ./sheet { Break, Sheet, span }
 import ./slower_times { may_be_late }
 
-const shift_length = 240
+pub const shift_length = 240
 const reliefs: List<Text> = ["mia", "raj", "zoe"]
 
 // The sheet has `layout`, and the plaza may have changed since.
@@ -147,11 +147,17 @@ fn Model.may_be_caught_out(self, slower: Model, wanted: Break, now: Int) -> Bool
   false
 }
 
-fn Model.best_offer(self, id: BreakId, lane: Int, time: Span, now: Int) -> Offer? {
+pub fn Model.best_offer(self, id: BreakId, lane: Int, time: Span, now: Int) -> Offer? {
   var slower = @slowed()
   slower.breaks.swap_remove(id)
   if not slower.has_room(id.collector, Break { lane, span: time, relief: "" }) { return none }
   @best_relief(id, lane, time, now)
+}
+
+// Whether this very relief could be given the break.
+pub fn Model.allows(self, id: BreakId, wanted: Break, now: Int) -> Bool {
+  alone = Model { ..self, hours: @hours.filter((relief, _) => relief == wanted.relief) }
+  alone.best_offer(id, wanted.lane, wanted.span, now) is not none
 }
 
 fn Model.best_relief(self, id: BreakId, lane: Int, time: Span, now: Int) -> Offer? {
@@ -201,18 +207,18 @@ pub fn any_layout(edit rng: Rng) -> Layout {
   Layout { lanes, swap: 1 + rng.below(if longest == 2 { 3 } else { 10 }) }
 }
 
-pub fn any_spacing(edit rng: Rng) -> Spacing {
+pub fn any_spacing(edit rng: Rng, latest: Int = 480) -> Spacing {
   var windows = List<Window>()
   for _ in 0..3 {
-    from = 5 * rng.below(97)
-    windows.push(Window { from, to: min(480, from + 5 * rng.below(30)) })
+    from = 5 * rng.below(latest / 5 + 1)
+    windows.push(Window { from, to: min(latest, from + 5 * rng.below(30)) })
   }
 
   Spacing {
     first_rest: windows[0],
     meal: windows[1],
     second_rest: windows[2],
-    gap: 5 * rng.below(25),
+    gap: 5 * rng.below(latest / 20 + 1),
   }
 }
 
@@ -228,7 +234,7 @@ fn any_hours(edit rng: Rng) -> List<Span> {
   spans
 }
 
-fn any_model(edit rng: Rng) -> Model {
+pub fn any_model(edit rng: Rng) -> Model {
   layout = any_layout(edit rng)
   var model = Model { layout, plaza: layout }
   for relief in reliefs { model.hours[relief] = any_hours(edit rng) }

@@ -1,0 +1,151 @@
+// Holds plans to the rules in NOTES.md, by the plain model of a sheet.
+import random { Rng }
+import ../share/allowance { BreakId, BreakKind }
+import ../share/shifts { Minute, Timeline }
+import ../share/spacing { Window }
+import ./calendar { ShiftTime }
+import ./cover
+import ./crew { tomorrow }
+import ./layout { Layout }
+import ./model { any_layout, any_model, any_spacing, Model, shift_length }
+import ./sheet { Break, Sheet, span }
+
+fn opened(sheet: Sheet, plaza: Layout, length: Minute, now: Int) -> OpenSheet {
+  time = ShiftTime { timeline: Timeline { shift: :morning, length }, now }
+  OpenSheet { id: tomorrow(), time, sheet, slower: sheet.layout.slowed_to(plaza) }
+}
+
+// A sheet on which some breaks are claimed, with its model. It may be under way, and have kept an
+// older layout, and some of its collectors may have changed lanes.
+fn any_sheet(edit rng: Rng) -> (OpenSheet, Model) {
+  var model = any_model(edit rng), sheet = Sheet(model.layout)
+  for relief, spans in model.hours { sheet.set_hours(relief, spans) }
+  sheet.set_caps(model.caps)
+  lanes = model.layout.lanes.size
+  for lane in 1..=lanes {
+    if rng.chance(0.85) { sheet.post("{lane}", lane) }
+  }
+
+  for _ in 0..rng.below(20) {
+    id = BreakId { collector: "{1 + rng.below(lanes)}", kind: BreakKind.all[rng.below(3)] }
+    lane = if rng.chance(0.2) { 1 + rng.below(lanes) } else { sheet.posts.get(id.collector) else 1 }
+    start = 5 * rng.below(40)
+    time = span(start, start + id.kind.minutes)
+    offer = model.best_offer(id, lane, time, -1) else continue
+    model.breaks[id] = Break { lane, span: time, relief: offer.relief }
+    sheet.book(id, model.breaks[id])
+  }
+
+  if rng.chance(0.3) { model.plaza = any_layout(edit rng) }
+  now = if rng.chance(0.5) { -60 } else { rng.below(150) }
+  (opened(sheet, model.plaza, shift_length, now), model)
+}
+
+fn keeps_the_gap(model: Model, id: BreakId, time: Span, gap: Int) -> Bool {
+  model.breaks.all((other, held) => {
+    other == id
+      or other.collector != id.collector
+      or held.span.to + gap <= time.from
+      or time.to + gap <= held.span.from
+  })
+}
+
+// Lists the open times that keep the gap, each with the walking that it would add.
+fn open_times(model: Model, open: OpenSheet, id: BreakId, gap: Int) -> List<(Span, Int)> {
+  var found = List<(Span, Int)>()
+  for start in 0..=open.time.timeline.length - id.kind.minutes by 5 {
+    time = span(start, start + id.kind.minutes)
+    if not keeps_the_gap(model, id, time, gap) { continue }
+    offer = model.best_offer(id, open.sheet.posts[id.collector], time, open.time.now) else continue
+    found.push((time, offer.extra_walk))
+  }
+
+  found
+}
+
+// How far a time is from the window, and then the longest stretch that it leaves its collector.
+fn drawbacks(model: Model, id: BreakId, time: Span, spacing: Spacing) -> (Int, Int) {
+  window = [spacing.first_rest, spacing.meal, spacing.second_rest][Int(id.kind)]
+  own = model.breaks.filter((other, _) => other.collector == id.collector and other != id).values()
+  var worked = 0, longest = 0
+  for minute in 0..shift_length {
+    worked = if time.has(minute) or own.any(held => held.span.has(minute)) { 0 } else { worked + 1 }
+    longest = max(longest, worked)
+  }
+
+  ((time.from - Int(time.from).clamp(window.from, window.to)).abs(), longest)
+}
+
+fn without(model: Model, ids: [BreakId]) -> Model {
+  Model { ..model, breaks: model.breaks.filter((id, _) => not ids.has(id)) }
+}
+
+fn rests_of(model: Model, collector: Str) -> Int {
+  model.breaks.count((id, _) => id.collector == collector and id.kind != :meal)
+}
+
+fn check_plan(seed: u32) {
+  var rng = random.new(seed)
+  (open, before) = any_sheet(edit rng)
+
+  // The model's shift is four hours long.
+  spacing = any_spacing(edit rng, latest: shift_length)
+  pencil = plan(open, spacing)
+  var model = copy before
+  var sheet = copy open.sheet
+  var added = List<BreakId>()
+  var missed = List<BreakId>()
+  for index, need in pencil.needs {
+    it = pencil.booking(index) else {
+      missed.push(need.id)
+      continue
+    }
+
+    // Each could be claimed by hand with its relief, after the ones before it.
+    wanted = Break { lane: it.lane, span: it.span, relief: it.relief }
+    expect not model.breaks.has(it.id) and sheet.posts[it.id.collector] == it.lane
+    expect model.allows(it.id, wanted, open.time.now)
+    cover.check_time(sheet, open.slower, it.id, it.lane, it.span, open.time.now)
+    cover.confirm(edit sheet, open.slower, it.id, wanted, open.time.now)
+    model.breaks[it.id] = wanted
+    added.push(it.id)
+  }
+
+  for collector, _ in sheet.posts {
+    for kind in BreakKind.all {
+      expect model.breaks.has(BreakId { collector, kind })
+        != missed.has(BreakId { collector, kind })
+    }
+  }
+
+  for id in added {
+    held = model.breaks[id]
+    expect keeps_the_gap(model, id, held.span, spacing.gap)
+    walk = cover.offer(sheet, open.slower, id, held, open.time.now).extra_walk
+    own = drawbacks(model, id, held.span, spacing)
+    for (time, extra_walk) in open_times(model, open, id, spacing.gap) {
+      expect (own, walk) <= (drawbacks(model, id, time, spacing), extra_walk)
+    }
+  }
+
+  // Nothing that's left out has an opening, even with the breaks that matter less out of its way.
+  rests = added.filter(id => id.kind != :meal)
+  for id in missed {
+    expect open_times(model, open, id, spacing.gap).is_empty()
+    if id.kind is :meal {
+      expect open_times(without(model, rests), open, id, spacing.gap).is_empty()
+    } else if rests_of(model, id.collector) == 0 {
+      for kind in [BreakKind.first_rest, :second_rest] {
+        extra = rests.filter(it => it.kind == kind and rests_of(model, it.collector) == 2)
+        expect open_times(without(model, extra), open, id, spacing.gap).is_empty()
+      }
+    }
+  }
+}
+
+test "a plan can be claimed, keeps the gap, leaves out nothing that fits, and no move betters it" (
+  seed: u32,
+) {
+  set_time_limit(5m)
+  check_plan(seed)
+}
