@@ -52,6 +52,9 @@ pub fn Spacing.keeps_gap(self, a: Span, b: Span) -> Bool {
 // is in its window too.
 pub type Spread = ideal | keeps_gap | crowded
 
+// In minutes. Anyone who goes longer without a break is short, even if they've claimed them all.
+pub const longest_fair_stretch = 240
+
 // The most minutes that a collector with these breaks, in any order, works without one. It counts
 // from the shift's start, and to its end.
 pub fn longest_stretch(breaks: [Span], shift_length: Int) -> Int {

@@ -225,10 +225,28 @@ fn Pencil.span_of(self, index: Int) -> Span? {
   Span { from: start, to: start + @needs[index].id.kind.minutes }
 }
 
-// Lists the other breaks of a need's collector, whether they're claimed or penciled in.
-pub fn Pencil.other_breaks(self, index: Int) -> List<Span> {
+// Lists the breaks of a need's collector, whether they're claimed or penciled in.
+pub fn Pencil.collectors_breaks(self, index: Int) -> List<Span> {
   need = @needs[index]
-  need.claimed + need.siblings.filter_map(sibling => @span_of(sibling))
+  var spans = copy need.claimed
+  if @span_of(index) is some(span) { spans.push(span) }
+  for sibling in need.siblings {
+    if @span_of(sibling) is some(span) { spans.push(span) }
+  }
+
+  spans
+}
+
+// The minutes that all the reliefs walk.
+pub fn Pencil.walking(self) -> Int {
+  var minutes = 0
+  for route in @routes {
+    for i in 1..route.visits.size {
+      minutes += (route.visits[i].position - route.visits[i - 1].position).abs()
+    }
+  }
+
+  minutes
 }
 
 pub fn Pencil.booking(self, index: Int) -> Booking? {

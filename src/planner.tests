@@ -1,12 +1,13 @@
 // Holds plans to the rules in NOTES.md, by the plain model of a sheet.
 import random { Rng }
-import ../share/allowance { BreakId, BreakKind }
+import ../share/allowance { BreakId, BreakKind, Cap }
 import ../share/shifts { Minute, Timeline }
-import ../share/spacing { Window }
+import ../share/spacing { usual_spacing }
+import ./board { Booking }
 import ./calendar { ShiftTime }
 import ./cover
 import ./crew { tomorrow }
-import ./layout { Layout }
+import ./layout { Layout, Place, usual_layout }
 import ./model { any_layout, any_model, any_spacing, Model, shift_length }
 import ./sheet { Break, Sheet, span }
 
@@ -148,4 +149,67 @@ test "a plan can be claimed, keeps the gap, leaves out nothing that fits, and no
 ) {
   set_time_limit(5m)
   check_plan(seed)
+}
+
+// Plans tomorrow's morning at the usual plaza, where each relief has the same hours.
+fn usual_plan(lanes: [Place], reliefs: Int, hours: Span, caps: List<Cap> = []) -> Pencil {
+  var sheet = Sheet(usual_layout())
+  for lane in lanes { sheet.post("{lane}", lane) }
+  for relief in 0..reliefs { sheet.set_hours("{relief}", [hours]) }
+  sheet.set_caps(caps)
+  plan(opened(sheet, usual_layout(), 480, -60), usual_spacing())
+}
+
+fn bookings(pencil: Pencil) -> List<Booking> {
+  List.filled_by(pencil.spots.size, index => index).filter_map(index => pencil.booking(index))
+}
+
+fn count_outside(added: [Booking]) -> Int {
+  added.count(it => {
+    (from, to) = [(60, 180), (180, 300), (315, 435)][Int(it.id.kind)]
+    not (from <= it.span.from <= to)
+  })
+}
+
+const all_lanes: [Place] = [1, 2, 3, 4, 5, 6, 7, 8, 9, 10]
+
+fn rush_cap() -> List<Cap> { [Cap { span: span(60, 180), limit: 1 }] }
+
+test "with ten lanes and three reliefs, all 30 breaks are in their windows" {
+  added = bookings(usual_plan(all_lanes, 3, span(0, 480)))
+  expect added.size == 30 and count_outside(added) == 0
+}
+
+test "with a cap of 1 in the rush too, at most 4 are outside, and nobody waits over four hours" {
+  added = bookings(usual_plan(all_lanes, 3, span(0, 480), caps: rush_cap()))
+  expect added.size == 30 and count_outside(added) <= 4
+  for lane in all_lanes {
+    expect longest_stretch(added.filter(it => it.lane == lane).map(it => it.span), 480) <= 240
+  }
+}
+
+test "with two reliefs and that cap, there are at least 28, and everyone has a meal and a rest" {
+  added = bookings(usual_plan(all_lanes, 2, span(0, 480), caps: rush_cap()))
+  expect added.size >= 28
+  for lane in all_lanes {
+    kinds = added.filter(it => it.lane == lane).map(it => it.id.kind)
+    expect kinds.has(:meal) and kinds.size >= 2
+  }
+}
+
+// Each stop takes 5 minutes more than its break, and the walks leave about 455 minutes for them.
+test "one relief for ten lanes gives everyone a meal, and then five of them a rest" {
+  added = bookings(usual_plan(all_lanes, 1, span(0, 480)))
+  rested = added.filter(it => it.id.kind != :meal).map(it => it.lane)
+  expect added.size - rested.size == 10 and rested.size == 5 and Set.of(rested).size == 5
+}
+
+test "with room to spare, the stretches are as short as they can be, and one relief walks" {
+  pencil = usual_plan([3], 2, span(0, 480))
+  expect bookings(pencil).map(it => it.span.from) == [105, 225, 360] and pencil.walking() == 8
+}
+
+test "there's nothing to plan with no collectors, or no reliefs" {
+  expect usual_plan([], 2, span(0, 480)).needs.is_empty()
+  expect usual_plan([3], 0, span(0, 480)).spots == [none, none, none]
 }

@@ -1,11 +1,8 @@
 // The collectors who are short of breaks, for the supervisor.
 import ../../share/allowance { BreakKind }
-import ../../share/spacing { longest_stretch }
+import ../../share/spacing { longest_fair_stretch, longest_stretch }
 import ../../src/board { Board, BoardLane }
 import ./picking { held_by }
-
-// In minutes. Anyone who goes longer without a break is short, even if they've claimed them all.
-const longest_fair_stretch = 240
 
 data Shortage { key lane: Int, name: Text, unclaimed: List<BreakKind>, stretch: Int }
 
