@@ -1,12 +1,16 @@
+import calls { Seen }
 import tasks
+import test_tabs { BrowserTab, css }
 import server/scenarios { kill, start, wait }
 import ../share/allowance { BreakKind }
 import ../share/shifts { Minute }
 import ./account { signed_in }
+import ./calendar { sheet_of }
 import ./caps
 import ./crew {
   at, collector, in_lane, morning, raj_tomorrow, relief, supervisor, tomorrow, Worker,
 }
+import ./handovers
 import ./history { news }
 import ./hours
 import ./lanes
@@ -195,5 +199,122 @@ test "a fill is saved whole and once, even if the server crashes or its disk fai
     kill()
     start([])
     expect ann.board().breaks.map(it => it.booking) == plan and news(ann).size == 1
+  })
+}
+
+// ## Through the page
+
+// Each row of the plan, as in "09:05–09:35 | 1 | Ann | Meal | Raj | ".
+fn plan_rows(tab: BrowserTab) -> List<Text> {
+  cells = tab.texts(css("dialog td"))
+  List.filled_by(cells.size / 6, row => cells[6 * row..6 * row + 6].join(" | "))
+}
+
+test "when only two breaks fit, they're the meals, and then nothing can be added" with test_tabs {
+  play(() => {
+    raj = relief("Raj", span(at(9), at(10, minute: 15)), sheet: tomorrow())
+    (ann, bo, sue) = (in_lane("Ann", 1), in_lane("Bo", 2), supervisor(sheet: tomorrow()))
+    (tab, before) = (sue.open(), changes(sue))
+    tab.click("Fill the sheet")
+    expect plan_rows(tab)
+      == ["09:05–09:35 | 1 | Ann | Meal | Raj | ", "09:40–10:10 | 2 | Bo | Meal | Raj | "]
+    rests: List<Text> = [
+      "Lane 1, Ann: Rest 1",
+      "Lane 1, Ann: Rest 2",
+      "Lane 2, Bo: Rest 1",
+      "Lane 2, Bo: Rest 2",
+    ]
+    expect tab.texts(css(".left-out li")) == rests
+    expect tab.has_text(css("dialog"), "2 to add, 0 outside their windows, 4 left out.")
+    expect sue.breaks().is_empty() and changes(sue) == before
+
+    tab.click("Confirm 2 breaks")
+    expect tab.is_visible("2 breaks were added.") and tab.count(css("dialog.fill")) == 0
+    expect sue.breaks() == ["09:05 Ann lane 1 by Raj", "09:40 Bo lane 2 by Raj"]
+    expect changes(sue)[1..] == before and [ann, bo, raj].all(it => news(it).size == 1)
+
+    tab.click("Fill the sheet")
+    expect tab.has_text(css("dialog"), "Nothing can be added.")
+      and not tab.screen().contains("Confirm")
+    expect tab.texts(css(".left-out li")) == rests
+  })
+}
+
+test "a plan that has gone out of date saves nothing, and a fresh one is shown" with test_tabs {
+  play(() => {
+    (raj, ann, sue) = (raj_tomorrow(), in_lane("Ann", 3), supervisor(sheet: tomorrow()))
+    raj.send(Server.handovers.set_asked(tomorrow(), Seen.of(ann.book(at(8))), true))
+    plan = sue.send(Server.filling.plan(tomorrow())).added.map(it => it.booking)
+    expect plan.map(it => it.id) == [ann.own(:meal), ann.own(:second_rest)]
+    for other in [ann, raj] {
+      expect not other.open().is_visible("Fill the sheet")
+      expect other.send(Server.filling.plan(tomorrow())) fails e and e.kind is :forbidden
+      expect other.send(Server.filling.confirm(tomorrow(), plan)) fails e and e.kind is :forbidden
+    }
+
+    tab = sue.open()
+    tab.click("Fill the sheet")
+    _ = ann.book(at(10, minute: 30), kind: :meal)
+    before = sue.board().breaks
+    wait(30s)
+    tab.double_click("Confirm 2 breaks")
+    wait(1s)
+    expect tab.is_visible(
+      "Nothing was saved, since the plan is out of date. Ann's Meal has been claimed. Here's a fresh plan."
+    )
+    expect sue.board().breaks == before
+    expect plan_rows(tab) == ["12:15–12:30 | 3 | Ann | Rest 2 | Raj | "]
+
+    tab.click("Confirm 1 break")
+    after = sue.board().breaks
+    expect after.size == 3 and after[..2] == before and after[0].is_handover_asked
+    tab.click("Fill the sheet")
+    expect tab.is_visible("Nothing can be added. Nobody in a lane has an unclaimed break.")
+  })
+}
+
+test "in the middle of a shift, only the rest whose window has passed is outside it"
+    with test_tabs {
+  play(() => {
+    wait(20h)
+    (_, ann, admin) = (raj_tomorrow(), in_lane("Ann", 3), signed_in("admin"))
+    wait(5h)
+    expect ann.board().now == at(10)
+    tab = admin.open_tab("/")
+    tab.click("Fill the sheet")
+    expect plan_rows(tab).filter(row => row.ends_with("Outside its window")).size == 1
+    expect plan_rows(tab)[1].ends_with("Rest 1 | Raj | Outside its window")
+    tab.click("Confirm 3 breaks")
+
+    [meal, first, second] = ann.board().breaks.map(it => it.booking.span) else panic("not three")
+    expect ann.booking(kind: :meal)?.span == meal and at(10, minute: 15) <= meal.from <= at(11)
+    expect meal.to + 45 <= first.from and first.to + 45 <= second.from <= at(13, minute: 15)
+  })
+}
+
+test "after a fill of ten lanes with a cap in the rush, nobody is short" with test_tabs {
+  set_time_limit(2m)
+  play(() => {
+    for name in ["Raj", "Mo", "Zoe"] { _ = relief(name, span(at(6), at(14)), sheet: tomorrow()) }
+    for lane in 1..=10 { _ = in_lane("C{lane}", lane) }
+    sue = supervisor(sheet: tomorrow())
+    sue.send(Server.caps.set(tomorrow(), span(at(7), at(9)), 1))
+    tab = sue.open()
+    expect tab.count(css(".short li")) == 10
+    tab.click("Fill the sheet")
+    expect plan_rows(tab).size == 30
+    tab.set_network(:lost_reply(1), only: "filling/confirm")
+    tab.click("Confirm 30 breaks")
+    wait(45s)
+    expect tab.is_visible("Nobody is short.") and tab.count(css("dialog.fill")) == 0
+  })
+}
+
+test "a sheet that isn't open can't be filled" with test_tabs {
+  play(() => {
+    sue = supervisor(sheet: sheet_of(each("2027-02-28", "2027-03-20"), :morning))
+    expect not sue.open().is_visible("Fill the sheet")
+    expect sue.send(Server.filling.plan(sue.sheet)) fails e and e.kind is :invalid
+    expect sue.send(Server.filling.confirm(sue.sheet, [])) fails e and e.kind is :invalid
   })
 }

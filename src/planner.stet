@@ -122,18 +122,21 @@ fn search(edit best: Pencil, edit rng: Rng, goal: Goal, rounds: Int) {
 }
 
 // Lower is better, and each part outranks those after it.
-fn cost_of(pencil: Pencil, goal: Goal) -> ((Int, Int, Int), Int, Int, Int, Int, Int) {
+fn cost_of(pencil: Pencil, goal: Goal) -> ((Int, Int, Int), Int, Int, Int, Int, Int, Int) {
   if goal is :pack {
     sprawl = 10 * pencil.walking() + pencil.spots.sum(spot => spot?.start else 0)
-    return (left_out(pencil), sprawl, 0, 0, 0, 0)
+    return (left_out(pencil), sprawl, 0, 0, 0, 0, 0)
   }
 
-  var outside = 0, minutes_outside = 0, overlong = 0, stretches = 0
+  var outside = 0, minutes_outside = 0, overlong = 0, stretches = 0, turns = 0
   for index, need in pencil.needs {
     if pencil.spots[index] is some(spot) and need.window.distance(spot.start) > 0 {
       outside += 1
       minutes_outside += need.window.distance(spot.start)
     }
+
+    // If all else is equal, the lower lanes go first.
+    turns -= need.lane * (pencil.spots[index]?.start else 0)
 
     // Each collector counts once. Squares keep one of them from bearing everyone's wait.
     if need.siblings.any(sibling => sibling < index) { continue }
@@ -142,7 +145,7 @@ fn cost_of(pencil: Pencil, goal: Goal) -> ((Int, Int, Int), Int, Int, Int, Int, 
     stretches += stretch * stretch
   }
 
-  (left_out(pencil), outside, overlong, minutes_outside, stretches, pencil.walking())
+  (left_out(pencil), outside, overlong, minutes_outside, stretches, pencil.walking(), turns)
 }
 
 // Where a reworked break goes, of the times that are nearest its window.

@@ -25,4 +25,6 @@ li {
   background: var(--muted);
 }
 
+.facts { display: grid; line-height: 1.15; overflow-wrap: anywhere }
+.facts small { color: var(--muted-foreground); font-size: .6875rem }
 .stretch { flex: none; font-weight: 600 }

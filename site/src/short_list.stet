@@ -2,6 +2,7 @@
 import ../../share/allowance { BreakKind }
 import ../../share/spacing { longest_fair_stretch, longest_stretch }
 import ../../src/board { Board, BoardLane }
+import ./fill_dialog { FillButton }
 import ./picking { held_by }
 
 data Shortage { key lane: Int, name: Text, unclaimed: List<BreakKind>, stretch: Int }
@@ -13,19 +14,20 @@ pub view ShortList(board: Board) {
   <section class="card panel short" aria-label="Short of breaks">
     <div class="row">
       <h2>"Short of breaks"</h2>
-      <p class="muted">
+      <p class="muted" class.wide-only={not @short.is_empty()}>
         if @short.is_empty() {
           "Nobody is short."
         } else {
           "{@short.size.with_noun("collector", "collectors")}, by their longest stretch without one"
         }
       </p>
+      <FillButton board={board}/>
     </div>
     if not @short.is_empty() {
       <ol tabindex="0" aria-label="Longest stretch first">
         for it in @short {
           <li>
-            <span class="who">
+            <span class="facts">
               <b>"Lane {it.lane}, {it.name}"</b> <small>{unclaimed_text(it.unclaimed)}</small>
             </span>
             <span class="stretch" class.danger={it.stretch > longest_fair_stretch}>
