@@ -7,12 +7,14 @@ import ./account { name_of }
 import ./board { Booking }
 import ./breaks { span_from }
 import ./cover
+import ./fill_rules { adds_exactly, adds_fairly, could_be_claimed, keeps_gap }
 import ./history
 import ./layout { Place }
 import ./open_sheet
 import ./open_sheet { OpenSheet, saved_break }
 import ./planner
 import ./sheet { Break }
+import ./slower_rules { is_in_reach, stays_in_reach }
 import ./state { key_of, State }
 import ./wording
 
@@ -55,18 +57,69 @@ export mutation confirm(
   sheet_id: SheetId,
   shown: List<Booking>,
 ) {
+  spec was = open_sheet.to_read(old db, sheet_id, old tx.now)
+  claim if fails {
+    identical(db, old db)
+  } else {
+    sheet = db.sheets.row(key_of(sheet_id)) else was.sheet
+    adds_exactly(was.sheet, sheet, shown) and adds_fairly(was, sheet, (old db).plaza.spacing.gap)
+  }
+
+  claim db.sheets.differs_only_at((old db).sheets, key_of(sheet_id))
+
   var open = open_sheet.to_change(db, sheet_id, tx.now)
-  for booking in shown { add(db, edit open, booking) }
+  if shown.is_empty() { return }
+  add_all(db, edit open, shown)
+  prove open.sheet.breaks.has(shown[0].id) and not was.sheet.breaks.has(shown[0].id)
+  prove open.sheet != open_sheet.to_read(db, open.id, tx.now).sheet
 
   open.save(
     edit db,
     edit tx,
     "The sheet was filled with {shown.size.with_noun("break", "breaks")}.",
   )
+  prove identical(db.sheets.row(key_of(sheet_id)), some(open.sheet))
   tell_everyone(edit db, edit tx, open, shown)
 }
 
+fn add_all(db: State, edit open: OpenSheet, shown: [Booking]) {
+  claim identical(open, OpenSheet { ..old open, sheet: open.sheet })
+  claim if succeeds {
+    adds_exactly((old open).sheet, open.sheet, shown)
+      and adds_fairly(old open, open.sheet, db.plaza.spacing.gap)
+  }
+
+  for done, booking in shown {
+    invariant identical(open, OpenSheet { ..old open, sheet: open.sheet })
+    invariant adds_exactly((old open).sheet, open.sheet, shown[..done])
+    invariant adds_fairly(old open, open.sheet, db.plaza.spacing.gap)
+
+    spec before = open.sheet
+    add(db, edit open, booking)
+    prove every id, held in before.breaks {
+      (old open).sheet.breaks.has(id)
+        or is_in_reach(open.sheet, open.slower, id, held, open.time.now)
+    } by {
+      stays_in_reach(before, open.sheet, open.slower, id, open.time.now)
+    }
+  }
+}
+
 fn add(db: State, edit open: OpenSheet, booking: Booking) {
+  claim identical(open, OpenSheet { ..old open, sheet: open.sheet })
+  claim open.sheet.differs_only_in_breaks((old open).sheet)
+  claim every other: BreakId {
+    other == booking.id or open.sheet.breaks.get(other) == (old open).sheet.breaks.get(other)
+  }
+
+  claim if succeeds {
+    held = Break { lane: booking.lane, span: booking.span, relief: booking.relief }
+    not (old open).sheet.breaks.has(booking.id)
+      and open.sheet.breaks.get(booking.id) == held
+      and could_be_claimed(old open, open.sheet, booking.id, held)
+      and keeps_gap(open.sheet, booking.id, held, db.plaza.spacing.gap)
+  }
+
   Booking { id, lane, span, relief } = booking
   name = name_of(db, id.collector)
   if open.sheet.breaks.has(id) {
@@ -100,6 +153,8 @@ fn out_of_date(reason: Str) -> calls.CallError {
 
 // Gives each collector and relief one notice, with their new times in order.
 fn tell_everyone(edit db: State, edit tx: Tx, open: OpenSheet, added: [Booking]) {
+  claim identical(db, State { ..old db, notices: db.notices })
+
   var times = Map<Text, List<Text>>()
   for it in added.sorted_by(it => it.span.from) {
     clock = open.time.timeline.clock(it.span.from)
