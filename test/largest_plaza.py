@@ -1,6 +1,7 @@
 #!/usr/bin/env python3
 """Fills a sheet for the largest plaza through the built server, eight calls at a time. Then it kills
-the server, reads the sheet back, and disables the busiest relief."""
+the server, reads the sheet back, and disables the busiest relief. It also has the server plan and fill
+other days' sheets."""
 import concurrent.futures, datetime, http.cookiejar, json, os, subprocess, sys, tempfile
 import time, urllib.error, urllib.request, uuid
 
@@ -97,10 +98,46 @@ def dismiss_busiest(breaks):
     assert all(shown in left for shown in breaks if shown["booking"]["relief"] != busiest)
 
 
+def fill(days_ahead, collectors, reliefs, cap):
+    """Plans and confirms an empty sheet with a cap on the whole shift, and returns its breaks."""
+    sheet = {**SHEET, "day": str(datetime.date.today() + datetime.timedelta(days=days_ahead))}
+    call("caps/set", sheet_id=sheet, span={"from": 0, "to": 480}, limit=cap)
+    for relief in reliefs:
+        call("hours/sign_up", sheet_id=sheet, relief=relief, span={"from": 0, "to": 480})
+    for lane, collector in enumerate(collectors, 1):
+        call("lanes/take_lane", sheet_id=sheet, collector=collector, lane=lane)
+
+    began = time.monotonic()
+    plan = call("filling/plan", sheet_id=sheet)
+    seconds = time.monotonic() - began
+    print(f"With {len(reliefs)} reliefs and a cap of {cap}, a plan took {seconds * 1000:.0f} ms.")
+    assert seconds < 2 or len(reliefs) > 12
+
+    shown = [planned["booking"] for planned in plan["added"]]
+    call("filling/confirm", sheet_id=sheet, shown=shown)
+    assert [it["booking"] for it in call("board/show", sheet_id=sheet)["breaks"]] == shown
+    assert call("filling/plan", sheet_id=sheet) == {**plan, "added": []}
+    return plan["added"]
+
+
+def fill_other_days(collectors):
+    working = [person for person in call("people/list") if not person["is_disabled"]]
+    reliefs = [person["id"] for person in working if person["role"] == "relief"]
+    for days_ahead, count in [(4, 12), (5, RELIEFS)]:
+        added = fill(days_ahead, collectors, reliefs[:count], LANES)
+        assert len(added) == 3 * LANES and all(planned["is_in_window"] for planned in added)
+
+    # A search is slowest when the reliefs are free, and a cap leaves no room for second rests.
+    ids = [planned["booking"]["id"] for planned in fill(6, collectors, reliefs[:12], 3)]
+    assert {it["collector"] for it in ids if it["kind"] == "meal"} == set(collectors)
+    assert {it["collector"] for it in ids if it["kind"] != "meal"} == set(collectors)
+
+
 with tempfile.TemporaryDirectory() as folder:
     server = start_server(folder + "/data")
     try:
-        wanted = [{"collector": who, "kind": kind} for who in set_up() for kind in USUAL_STARTS]
+        collectors = set_up()
+        wanted = [{"collector": who, "kind": kind} for who in collectors for kind in USUAL_STARTS]
         with concurrent.futures.ThreadPoolExecutor(8) as pool:
             list(pool.map(claim, wanted))
         breaks = call("board/show", sheet_id=SHEET)["breaks"]
@@ -116,6 +153,7 @@ with tempfile.TemporaryDirectory() as folder:
         call("breaks/openings", sheet_id=SHEET, break_id=wanted[1])
         print(f"On the full sheet, finding openings took {(time.monotonic() - began) * 1000:.0f} ms.")
         dismiss_busiest(breaks)
+        fill_other_days(collectors)
     finally:
         server.kill()
         server.wait()
