@@ -1,7 +1,8 @@
 # Notes
 
 ## Open questions about the spec
-None.
+- **Should a fill leave a break out rather than put it hours from its window?** It doesn't, since no break may be left out while it has an open time. So with one relief for ten lanes, everyone gets a meal, and the first is at 06:05. The plan marks those as outside their windows.
+- **Should a supervisor be able to confirm part of a plan?** It's all or nothing, so they confirm it and then move or cancel what they don't want.
 
 ## Rules that must always hold
 1. Every confirmed break has one named relief, who has signed up for that time and can get there. That counts crossing every lane in between, and a drawer swap at each end of the break. It holds from where they are when it's confirmed, and until it begins they still work at the plaza as a relief.
@@ -61,7 +62,7 @@ None.
 ### Windows, the gap and highlights
 - Each kind of break has a *window* for its start, ends included, in time elapsed since the shift began. A plaza begins with Rest 1 from 1:00 to 3:00, the meal from 3:00 to 5:00, and Rest 2 from 5:15 to 7:15. The *gap*, from the end of one of a collector's breaks to the start of their next, begins at 45 minutes.
 - An admin changes them on the Plaza screen, in five-minute steps. A window lies within eight hours and can't run backward, and the gap is 0 to 120. They're saved apart from the layout, apply to every sheet at once, and alter no break.
-- They close no time. Whoever selects an open time outside the window or inside the gap is told so, and can still claim it. The grid shows the window of the break that's being picked.
+- They close no time. Whoever selects an open time outside the window or inside the gap is told so, and can still claim it. The selected time never changes by itself, so if a better spread is open, a link beside it leads to the suggestion. The grid shows the window of the break that's being picked.
 - The highlights are the least walking among the open times that are in the window and keep the gap. If there are none, the page says so, and uses those that keep the gap, or failing that all open times.
 - The suggestion is the highlighted time nearest the window's middle, and the earlier on a tie.
 - A break that's being moved needn't keep the gap from itself. Its present time can be highlighted, but is never suggested. If that's the only highlight, the suggestion is the one that would be made without it.
@@ -71,7 +72,7 @@ None.
 - On any open sheet, "Fill the sheet" shows a plan for the unclaimed breaks of everyone in a lane: each one's time, lane and relief, which are outside their windows, and which are left out. Nothing is saved or held until it's confirmed. With nothing to add, it says so.
 - When there isn't room for all, meals come first, then one rest for everyone, then second rests. Either rest counts as someone's one, and so does a rest that they've claimed.
 - On the finished sheet, no break that was left out has an open time that keeps the gap, and no added break has one nearer its window.
-- A plan then prefers fewer breaks outside their windows, fewer minutes outside them, a short longest stretch for each collector, and little walking, in that order. It's the best that a search of fixed length finds, and may not be the best there is. With 30 lanes and 12 reliefs, it appears within two seconds.
+- A plan then prefers fewer breaks outside their windows, fewer collectors who go over four hours, fewer minutes outside the windows, a short longest stretch for each collector, and little walking, in that order. It's the best that a search of fixed length finds, and may not be the best there is. With 30 lanes and 12 reliefs, it appears within two seconds.
 - If on confirming any of its breaks can no longer be added as shown, with that time, lane and relief and the present gap, nothing is saved. The supervisor is told, and shown a fresh plan. Other changes since it was made, such as a new collector or window, don't stop it.
 - A fill is one line in the latest changes. Each collector and relief concerned gets one notice, with their new times. Afterward these are ordinary breaks.
 

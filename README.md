@@ -2,10 +2,10 @@
 
 A shared sheet on which toll collectors claim their breaks. It offers a time only if a relief collector can walk to that lane, swap cash drawers and still make their other stops.
 
-- **Collectors** take a lane, see the open times on a grid of lanes against time, and claim, move or give back their breaks. The times that waste the least walking are highlighted, and a closed time says why.
+- **Collectors** take a lane, see the open times on a grid of lanes against time, and claim, move or give back their breaks. The highlighted times spread their breaks through the shift with the least walking, and a closed time says why.
 - **Reliefs** sign up for hours, and see their route and where to be next. They can ask to hand a break over.
-- **Supervisors** cap how many are away during the rush, reassign cover, invite and disable people, and act for anyone who radios in.
-- **Admins** also set the plaza's lanes, crossing times and time zone. Any admin can demote or disable another.
+- **Supervisors** see who is short of breaks, and can fill the sheet in one go. They also cap how many are away during the rush, reassign cover, invite and disable people, and act for anyone who radios in.
+- **Admins** also set the plaza's lanes, crossing times and time zone, the window for each break, and the gap between breaks. Any admin can demote or disable another.
 
 NOTES.md has the rules, including those on which the spec is silent.
 
@@ -34,11 +34,13 @@ Of every mutation, whoever makes it (src/state.stet):
 - A sheet whose shift has ended stays as it is, and the history is never rewritten.
 - Unless they're a supervisor or an admin, nobody changes a cap, or another person's lane, hours or breaks. The exception is that a relief can flag a break of theirs for handover. So a relief can't drop promised cover or pass it on.
 - While a relief has a break, only they, a supervisor or an admin can make or drop a request to hand it over.
-- Only an admin changes the plaza's settings, or a sheet's layout.
+- Only an admin changes the plaza's settings, including the windows and the gap, or a sheet's layout.
 
 Of single steps:
 - The search for a relief finds one exactly when the break has room, and some relief has both the hours and the time to get there and go on, on its sheet's times and the slower ones (src/cover.stet).
 - A claim saves the break at the time that was asked for, and a refused one changes nothing. A reassignment keeps the break's time and lane, and gives it to the relief who was chosen. Claiming, canceling, reassigning and asking for a handover each leave every other break alone.
+- A fill adds exactly the breaks that it's sent, each with its time, lane and relief, and changes nothing else on any sheet. If it's refused, nothing is saved. On the finished sheet, each of them obeys the rules of a claim by hand, and keeps the gap from its collector's other breaks (src/fill_rules.stet). Making the plan is only tested, and so is that the page sends the one it showed.
+- Changing the windows or the gap changes no sheet.
 - A collector who changes lanes keeps their breaks' times, and nobody else's break on that sheet changes.
 - Disabling a relief changes no break but their coming ones, and nobody else's hours. Each that it changes is canceled, or keeps its time and lane and has another relief who can get there (src/sweeps.stet).
 - When a relief withdraws, any walk to or from a coming break of theirs that fitted the slower times still does.
@@ -48,7 +50,7 @@ Of single steps:
 - They take the present minute and the shift's length from src/calendar.stet, which is only tested. "Begun" and "ended" go by the plaza's time zone, so a new zone moves them, as NOTES.md says.
 - A break is held to the plaza's times only when it's given a time, a lane or a relief. If those get longer during its shift, its relief may be late, as NOTES.md says. The mark "Relief may be late" doesn't cover three such cases: a break that follows one its relief can't reach at all, a crossing that grows after they would have had to set out, and a walk back to the office that now overruns their hours.
 - The rules on mutations judge what a change does. They don't look again at breaks that an earlier release saved, or at those that a new layout or time zone leaves where they are.
-- They'd also hold if a mutation refused everything, or if one about lanes, hours or caps saved nothing. That fair requests are accepted and saved, and that an offered time can be claimed, is tested.
+- They'd also hold if a mutation refused everything, or if one about lanes, hours or caps saved nothing. That fair requests are accepted and saved, and that an offered time can be claimed and a plan confirmed, is tested.
 - They trust Stet's store and accounts, and say nothing of a call that panics, which saves nothing.
 
 ## What isn't
@@ -56,23 +58,27 @@ These are checked on every change, which isn't saved if it breaks one: every com
 
 The rest is only tested:
 - Which relief is picked, how much they walk, and which times the grid lists and highlights. A plain model checks the reliefs, the walking and the open times on generated layouts, hours and caps, before and during the shift, and while the plaza changes (src/model.tests). It also checks which breaks are marked "Relief may be late".
-- That disabling a relief always works, takes their breaks earliest first, cancels only those that nobody can cover, and tells their collectors. The same model checks that through the server (src/dismissal.tests).
+- Which times are highlighted and suggested, and who is short of breaks. The highlights are compared with a plain rule on generated windows and gaps (src/spacing.tests).
+- What's in a plan. On generated sheets, the model checks that nothing left out has an open time, even with the added breaks that matter less out of its way, and that no added break could move nearer its window, to a shorter stretch or to less walking (src/planner.tests). The plan comes from a search, so another may now and then fit more. A script checks that one for 30 lanes and 12 reliefs takes under two seconds.
+- That only a supervisor or an admin can ask for a plan or confirm one, and that a fill is one line in the history and one notice each.
+- That disabling a relief always works, takes their breaks earliest first, cancels only those that nobody can cover, and tells their collectors. The model checks that through the server (src/dismissal.tests).
 - That a new layout doesn't catch out a relief in the shift that's under way. One test plays three busy hours against the server, and walks each relief a minute at a time (src/busy_shift.tests).
 - Shifts and time zones. The times shown are compared with the wall clock around every zone's changes in 2027.
 - That a new zone moves no break, hours or cap, and doesn't bring back a break in a lane that its collector has left.
 - That the usual caps reach the coming sheets, at the same times on the clock.
 - Who gets a notice. The busy shift checks that a relief hears of every stop that they lose.
-- That of two people who race for an opening one gets it, and that a claim is saved once through lost replies, crashes and restarts.
+- That of two people who race for an opening one gets it, and that a claim or a fill is saved once through lost replies, crashes and restarts.
 - That someone who leaves gives up their lanes and hours on the coming sheets.
 - Who may see what. Scenes that differ only in an email address are compared, to check that collectors, reliefs and visitors are sent the same in each.
 - All that the page shows, including when it tells a relief to set out.
 
 ## Where things are
-Start at src/sheet.stet and src/sheet_rules.stet. src/cover.stet finds the best relief for a break, src/slower_times.stet deals with a shift that has kept an old layout, src/state.stet has what's saved, and src/access.stet says who may do what. The files that src/routes.stet lists export what the page calls. The page is in site/src/, and its main screen is sheet_screen.stet.
+Start at src/sheet.stet and src/sheet_rules.stet. src/cover.stet finds the best relief for a break, src/slower_times.stet deals with a shift that has kept an old layout, src/planner.stet makes the plans that src/filling.stet confirms, src/state.stet has what's saved, and src/access.stet says who may do what. The files that src/routes.stet lists export what the page calls. The page is in site/src/, and its main screen is sheet_screen.stet.
 
-The page uses Stet's look, data tables, dialogs, menus, toasts and tooltips. It leaves out three parts that might have fit:
+The page uses Stet's look, data tables, dialogs, menus, toasts and tooltips. It leaves out four parts that might have fit:
 - extra/data_table's grid, for the sheet. That has a cursor over cells, and a break is a span of time with a route drawn through it.
-- widgets/range_slider, for hours and caps. It takes plain numbers, so a screen reader would say 180 for 09:00.
+- extra/data_table, for "Short of breaks". A row for each collector would push the grid out of view, so they're tiles, several to a line.
+- widgets/range_slider, for hours, caps and windows. It takes plain numbers, so a screen reader would say 180 for 09:00.
 - widgets/combobox, for time zones and people. The browser's own lists already find an entry as it's typed.
 
 ## Putting it online
