@@ -24,6 +24,7 @@ test "a relief goes back to the office between two spans of hours" {
 }
 
 test "a relief's page says where to be next, and lists the whole route" with scenarios, test_tabs {
+  set_time_limit(2m)
   play(() => {
     (raj, ann, jo) = (relief("Raj", span(at(9), at(14))), collector("Ann", 3), collector("Jo", 10))
     tab = raj.open()

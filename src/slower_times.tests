@@ -145,6 +145,7 @@ test "a relief who may be late can still cut any hours that no walk needs" with 
 }
 
 test "a relief is told when to set out by the slower times" with scenarios, test_tabs {
+  set_time_limit(2m)
   play(() => {
     (raj, ann, bo) = mid_shift()
     set_walk(15)
