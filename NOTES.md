@@ -1,8 +1,7 @@
 # Notes
 
 ## Open questions about the spec
-- **Should a fill leave a break out rather than put it hours from its window?** It doesn't, since no break may be left out while it has an open time. So with one relief for ten lanes, everyone gets a meal, and the first is at 06:05. The plan marks those as outside their windows.
-- **Should a supervisor be able to confirm part of a plan?** It's all or nothing, so they confirm it and then move or cancel what they don't want.
+- **What should a takeover do when the stand-in can't make one of the breaks?** The ticket has every break pass, but rules 1 and 14 forbid that if it clashes with one of their own, is too soon for them to get to, or doesn't fit the slower times. So the whole takeover is refused, and the first such break is named. The supervisor picks someone else, or first reassigns, moves or cancels that break. The other choice is to pass the rest, and leave that one with a relief who is off sick.
 
 ## Rules that must always hold
 1. Every confirmed break has one named relief, who has signed up for that time and can get there. That counts crossing every lane in between, and a drawer swap at each end of the break. It holds from where they are when it's confirmed, and until it begins they still work at the plaza as a relief.
@@ -12,7 +11,7 @@
 5. If two people claim the last opening, one gets it, and the other keeps whatever they already held.
 6. Collectors change only their own breaks and their own lane. Reliefs change only their own hours.
 7. A relief can't withdraw from promised cover until the supervisor reassigns it. While a break is theirs, only they or a supervisor can make or drop a request to hand it over.
-8. Only a supervisor sets caps, reassigns cover, fills a sheet or acts for someone else. Only an admin changes the plaza, including its windows and the gap.
+8. Only a supervisor sets caps, reassigns cover, names a stand-in, fills a sheet or acts for someone else. Only an admin changes the plaza, including its windows and the gap.
 9. Once the drawer swap has begun, a break can't be moved or given back. Only a supervisor can cancel it, as when it never happened.
 10. Nobody sees a sheet without signing in, and only supervisors and admins see email addresses.
 11. A break has its kind's length, starts on a five-minute mark and ends within its shift. Until it begins, it's in its collector's lane.
@@ -22,13 +21,15 @@
 15. Disabling a relief leaves each of their coming breaks either covered by someone who can get there, or canceled with its collector told. No other break changes.
 16. A fill adds exactly the breaks that were shown, or none, and changes no other break.
 17. Each break that a fill adds obeys every rule of a claim by hand, and keeps the gap from its collector's other breaks.
+18. A takeover by a stand-in is saved whole or not at all.
+19. A takeover cancels no break, changes no break's time or lane, and leaves every other relief's breaks and hours alone.
 
 ### Who may do what
 | Role | Sees | Does |
 |-|-|-|
 | Collector | Every sheet, and the plaza | Takes a lane, and claims, moves and gives back their own breaks |
 | Relief | The same | Signs up for hours, withdraws those that aren't promised, and asks to hand over a break |
-| Supervisor | Also the list of people, who is short of breaks, and plans | Sets caps, reassigns cover, fills a sheet, does all of the above for anyone, and invites and manages collectors and reliefs |
+| Supervisor | Also the list of people, who is short of breaks, and plans | Sets caps, reassigns cover, names stand-ins, fills a sheet, does all of the above for anyone, and invites and manages collectors and reliefs |
 | Admin | The same | Whatever a supervisor does. Also changes the plaza, and appoints supervisors and admins |
 
 ## Other rules
@@ -71,10 +72,21 @@
 ### Filling a sheet
 - On any open sheet, "Fill the sheet" shows a plan for the unclaimed breaks of everyone in a lane: each one's time, lane and relief, which are outside their windows, and which are left out. Nothing is saved or held until it's confirmed. With nothing to add, it says so.
 - When there isn't room for all, meals come first, then one rest for everyone, then second rests. Either rest counts as someone's one, and so does a rest that they've claimed.
+- A break is put far from its window rather than left out. So with one relief for ten lanes, everyone gets a meal, and the first is at 06:05.
 - On the finished sheet, no break that was left out has an open time that keeps the gap, and no added break has one nearer its window.
 - A plan then prefers fewer breaks outside their windows, fewer collectors who go over four hours, fewer minutes outside the windows, a short longest stretch for each collector, and little walking, in that order. It's the best that a search of fixed length finds, and may not be the best there is. With 30 lanes and 12 reliefs, it appears within two seconds.
+- A plan is confirmed whole. Afterward the supervisor can move or cancel what they don't want.
+- On a phone, each break of a plan takes a line or two.
 - If on confirming any of its breaks can no longer be added as shown, with that time, lane and relief and the present gap, nothing is saved. The supervisor is told, and shown a fresh plan. Other changes since it was made, such as a new collector or window, don't stop it.
 - A fill is one line in the latest changes. Each collector and relief concerned gets one notice, with their new times. Afterward these are ordinary breaks.
+
+### Stand-ins
+- On any open sheet, a supervisor can press "Stand-in" for a relief who has hours still to come. Those that a relief only needs to finish a break and walk back don't count, since they can't give them up.
+- The supervisor picks any other relief who works at the plaza, on that sheet or not, and is told how many breaks will pass, or why that relief can't take them all. Confirming makes a *takeover*, which goes by the sheet as it then is.
+- The stand-in is signed up for the relief's hours from the present minute on, besides any of their own.
+- Each of the relief's breaks that hasn't begun passes to the stand-in, at the same time and in the same lane, and any request to hand it over ends. That counts as reassigning it, so a stand-in whose hours have begun could be anywhere on the plaza, even if they've only just been signed up.
+- The relief is withdrawn from the rest of their hours on that sheet. If they're in a break or walking back from one, they keep enough to reach the office.
+- A takeover is one line in the latest changes. Both reliefs, and each collector whose break passed, get one notice with the times.
 
 ### When the shift that's under way keeps its old layout
 - Each crossing, and the drawer swap, counts at the longer of that shift's time and the plaza's present one. Those are the *slower times*. The grid's crossings, the routes and the walking totals show them until the shift ends.
