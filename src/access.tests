@@ -15,6 +15,7 @@ import ./caps
 import ./breaks
 import ./hours
 import ./history
+import ./takeovers
 
 // This fails if a user can see or change what's another's, or use what's only for staff. It finds
 // each export by itself, so whatever is meant to be shared is listed here.
@@ -116,6 +117,7 @@ fn set_up_users(name: Str) -> Customer {
       "/_calls/caps/*",
       "/_calls/filling/*",
       "/_calls/handovers/candidates /_calls/handovers/reassign",
+      "/_calls/takeovers/*",
     ],
     refused: [(signed_out, "/_calls/account/me"), (supervisor, only_for_admins)],
     leavers: [(leaver, admin.new_call(Server.people.set_disabled(leaver_id, true)))],
@@ -133,6 +135,8 @@ fn put_on_sheet(name: Str, user: TestClient, admin: TestClient) -> Worker {
   lane = if name == access_test.names[0] { 3 } else { 4 }
   admin.send(Server.lanes.take_lane(morning(), collector.id, lane))
   cover = relief("relief-{name}", span(at(10), at(14)))
+  sick = relief("sick-{name}", span(at(12), at(14)))
+  _ = admin.send(Server.takeovers.confirm(morning(), sick.id, cover.id))
   booking = collector.book(at(11), kind: :meal)
   cover.send(Server.handovers.set_asked(morning(), Seen.of(booking), true))
   cover

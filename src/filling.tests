@@ -11,7 +11,7 @@ import ./crew {
   at, collector, in_lane, morning, raj_tomorrow, relief, supervisor, tomorrow, Worker,
 }
 import ./handovers
-import ./history { news }
+import ./history { changes, news }
 import ./hours
 import ./lanes
 import ./layout { Place }
@@ -35,10 +35,6 @@ fn planned(
     span: span(from, from + kind.minutes),
     relief: relief.id,
   }
-}
-
-fn changes(worker: Worker) -> List<Text> {
-  worker.send(Server.history.recent(worker.sheet)).map(entry => entry.text)
 }
 
 test "a fill adds its breaks with the reliefs shown, as one change, with one notice each" {

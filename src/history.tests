@@ -16,6 +16,10 @@ pub fn news(worker: Worker) -> List<Text> {
   worker.send(Server.history.notices()).map(notice => notice.text)
 }
 
+pub fn changes(worker: Worker) -> List<Text> {
+  worker.send(Server.history.recent(worker.sheet)).map(entry => entry.text)
+}
+
 test "the sheet lists what was done and who did it, newest first" with test_tabs {
   play(() => {
     (raj, ann, sue) = (relief("Raj", span(at(9), at(14))), collector("Ann", 3), supervisor())

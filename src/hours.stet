@@ -66,6 +66,21 @@ fn cut_hours(edit open: OpenSheet, relief: Str, removed: Span) {
   slower_times.check_still_fit(was, open, relief)
 }
 
+// Hours that a relief only needs to finish a break don't count, since they can't give those up.
+pub fn has_any_to_come(open: OpenSheet, relief: Str) -> Bool {
+  is_free = free_from(open, relief)
+  open.sheet.hours_of(relief).any(span => is_free < span.to)
+}
+
+pub fn from_now_on(open: OpenSheet, relief: Str) -> List<Span> {
+  open.sheet.hours_of(relief).filter_map(span => part_from(span, open.time.now))
+}
+
+// Signs a relief up for these hours, besides their own.
+pub fn add_hours(edit open: OpenSheet, relief: Str, added: [Span]) {
+  for span in added { open.sheet.set_hours(relief, joined(open.sheet.hours_of(relief), span)) }
+}
+
 // Withdraws from all that's left of a relief's hours.
 pub fn end_hours(edit open: OpenSheet, relief: Str) {
   claim succeeds == every id, held in (old open).sheet.breaks {

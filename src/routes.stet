@@ -15,6 +15,7 @@ import ./people
 import ./plaza
 import ./reset
 import ./state { database }
+import ./takeovers
 
 // To keep one user from filling the server, add `calls_per_tenant` (`stet doc OVERLOAD`).
 pub fn config() -> http.Config {
@@ -37,6 +38,7 @@ pub fn add(edit router: backend.Router) {
   people.add_routes(edit router)
   plaza.add_routes(edit router)
   reset.add_routes(edit router)
+  takeovers.add_routes(edit router)
   backend.add_sign_out(edit router, database)
   router.background(() => account_mail.send_codes(database))
   router.background(() => account_mail.send_links(database))

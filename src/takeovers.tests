@@ -1,0 +1,173 @@
+import calls { ExportCall, Seen }
+import server/scenarios { wait }
+import ./account { signed_in }
+import ./calendar { sheet_of }
+import ./crew { at, in_lane, raj_tomorrow, relief, supervisor, tomorrow, worker, Worker }
+import ./filling
+import ./handovers
+import ./history { changes, news }
+import ./hours
+import ./hours { hours_shown }
+import ./lanes
+import ./main { play }
+import ./people
+import ./sheet { span }
+
+with scenarios
+
+// Mo is a relief with no hours on the sheet, and Sue is the supervisor.
+data Cast { raj: Worker, mo: Worker, ann: Worker, bo: Worker, sue: Worker }
+
+fn cast() -> Cast {
+  Cast {
+    raj: raj_tomorrow(),
+    mo: worker("Mo", :relief, sheet: tomorrow()),
+    ann: in_lane("Ann", 3),
+    bo: in_lane("Bo", 4),
+    sue: supervisor(sheet: tomorrow()),
+  }
+}
+
+fn with_three_breaks() -> Cast {
+  all = cast()
+  _ = (all.ann.book(at(10), kind: :meal), all.ann.book(at(8)), all.bo.book(at(8, minute: 20)))
+  all
+}
+
+// It's 10:00 on the sheet's own day, and Raj is covering Ann's meal.
+fn in_mid_shift() -> Cast {
+  wait(20h)
+  all = cast()
+  _ = (all.ann.book(at(8)), all.ann.book(at(9, minute: 45), kind: :meal))
+  _ = (all.bo.book(at(11), kind: :meal), all.ann.book(at(12, minute: 15), kind: :second_rest))
+  wait(5h)
+  expect all.sue.board().now == at(10)
+  all
+}
+
+fn taking_over(from: Worker, to: Worker) -> ExportCall<Int> {
+  Server.takeovers.confirm(from.sheet, from.id, to.id)
+}
+
+fn walking(relief: Worker) -> Int? {
+  relief.board().rounds.first_where(round => round.relief.id == relief.id)?.walking
+}
+
+test "a stand-in gets the hours and every break, as one change, with one notice each" {
+  play(() => {
+    Cast { raj, mo, ann, bo, sue } = with_three_breaks()
+    before = changes(sue)
+    expect sue.send(taking_over(raj, mo)) == 3
+
+    expect hours_shown(sue) == ["Mo 06:00–14:00"] and walking(mo) == 10
+    expect sue.breaks()
+      == ["08:00 Ann lane 3 by Mo", "08:20 Bo lane 4 by Mo", "10:00 Ann lane 3 by Mo"]
+    expect changes(sue)[0] == "Mo is standing in for Raj, 06:00–14:00. 3 breaks passed."
+    expect changes(sue)[1..] == before
+    expect news(mo) == [
+      "Mo is standing in for Raj, 06:00–14:00. 3 breaks passed: 08:00 in lane 3, 08:20 in lane 4, 10:00 in lane 3.",
+    ]
+    expect news(raj) == news(mo) and news(sue).is_empty()
+    expect news(ann)
+      == ["Mo is standing in for Raj, and covers your Rest 1 at 08:00, Meal at 10:00."]
+    expect news(bo) == ["Mo is standing in for Raj, and covers your Rest 1 at 08:20."]
+  })
+}
+
+test "the hours are added to the stand-in's own, and a gap in them stays" {
+  play(() => {
+    Cast { raj, mo, ann, bo, sue } = cast()
+    for gap in [span(at(9), at(9, minute: 30)), span(at(12), at(14))] {
+      raj.send(Server.hours.withdraw(tomorrow(), raj.id, gap))
+    }
+
+    mo.send(Server.hours.sign_up(tomorrow(), mo.id, span(at(12), at(14))))
+    _ = (ann.book(at(8)), ann.book(at(10), kind: :meal))
+    _ = bo.book(at(12, minute: 30), kind: :second_rest)
+    expect sue.send(taking_over(raj, mo)) == 2
+
+    expect hours_shown(sue) == ["Mo 06:00–09:00", "Mo 09:30–14:00"] and walking(mo) == 18
+    expect sue.breaks()
+      == ["08:00 Ann lane 3 by Mo", "10:00 Ann lane 3 by Mo", "12:30 Bo lane 4 by Mo"]
+    expect changes(sue)[0]
+      == "Mo is standing in for Raj, 06:00–09:00 and 09:30–12:00. 2 breaks passed."
+    expect news(bo).is_empty()
+  })
+}
+
+test "a relief who is in a break keeps it, and the hours to finish it and walk back" {
+  play(() => {
+    Cast { raj, mo, ann, sue, .. } = in_mid_shift()
+    expect sue.send(taking_over(raj, mo)) == 2
+
+    expect hours_shown(sue) == ["Raj 06:00–10:21", "Mo 10:00–14:00"]
+    expect sue.breaks() == [
+      "08:00 Ann lane 3 by Raj",
+      "09:45 Ann lane 3 by Raj",
+      "11:00 Bo lane 4 by Mo",
+      "12:15 Ann lane 3 by Mo",
+    ]
+    told =
+      "Mo is standing in for Raj, 10:00–14:00. 2 breaks passed: 11:00 in lane 4, 12:15 in lane 3."
+    expect news(mo) == [told] and news(raj) == ["{told} Your hours end at 10:21."]
+    expect news(ann) == ["Mo is standing in for Raj, and covers your Rest 2 at 12:15."]
+
+    // There's nothing for a second stand-in to do.
+    expect sue.send(taking_over(raj, worker("Zoe", :relief))) fails e
+      and e.message == "Raj has no hours left to take over."
+  })
+}
+
+test "only a supervisor or an admin names a stand-in, who has to be another working relief" {
+  play(() => {
+    Cast { raj, mo, ann, sue, .. } = cast()
+    zoe = worker("Zoe", :relief)
+    sue.send(Server.people.set_disabled(zoe.id, true))
+    for other in [raj, mo, ann] {
+      expect other.send(taking_over(raj, mo)) fails e and e.kind is :forbidden
+    }
+
+    expect sue.send(taking_over(raj, raj)) fails e
+      and e.message == "A relief can't be their own stand-in."
+    for other in [ann, zoe, sue] {
+      expect sue.send(taking_over(raj, other)) fails e
+        and e.message == "That's only for someone who works here as a relief."
+    }
+
+    expect hours_shown(sue) == ["Raj 06:00–14:00"]
+    staff = if each(true, false) { signed_in("admin") } else { sue.client }
+    expect staff.send(taking_over(raj, mo)) == 0
+    expect hours_shown(sue) == ["Mo 06:00–14:00"]
+    expect news(raj) == ["Mo is standing in for Raj, 06:00–14:00. No breaks passed."]
+    expect news(mo) == news(raj) and news(ann).is_empty()
+  })
+}
+
+test "on a filled sheet, the stand-in has the very same route, and the other relief isn't touched" {
+  set_time_limit(2m)
+  play(() => {
+    Cast { raj, mo, sue, .. } = cast()
+    zoe = relief("Zoe", span(at(6), at(14)), sheet: tomorrow())
+    for lane in [1, 2, 5, 6, 7, 8, 9, 10] { _ = in_lane("C{lane}", lane) }
+    plan = sue.send(Server.filling.plan(tomorrow())).added.map(it => it.booking)
+    sue.send(Server.filling.confirm(tomorrow(), plan))
+    ([rajs, zoes], heard) = (sue.board().rounds, news(zoe)) else panic("not two reliefs")
+
+    expect sue.send(taking_over(raj, mo)) == plan.count(it => it.relief == raj.id) > 10
+    [mos, kept] = sue.board().rounds else panic("not two reliefs")
+    expect mos.relief.name == "Mo" and (mos.legs, mos.walking) == (rajs.legs, rajs.walking)
+    expect kept == zoes and news(zoe) == heard
+  })
+}
+
+test "there's no takeover on a sheet that isn't open, or from a relief whose hours are over" {
+  play(() => {
+    (raj, mo, sue) = (relief("Raj", span(at(9), at(10))), worker("Mo", :relief), supervisor())
+    wait(1h)
+    expect sue.send(taking_over(raj, mo)) fails e
+      and e.message == "Raj has no hours left to take over."
+    closed = sheet_of(each("2027-02-28", "2027-03-20"), :morning)
+    expect sue.send(Server.takeovers.confirm(closed, raj.id, mo.id)) fails e
+      and (e.message.starts_with("That shift has ended") or e.message.starts_with("A sheet opens"))
+  })
+}
