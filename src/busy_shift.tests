@@ -17,6 +17,7 @@ import ./layout { Layout }
 import ./main { play }
 import ./plaza { change_plaza }
 import ./sheet { span }
+import ./takeovers
 
 with scenarios
 
@@ -74,7 +75,7 @@ fn Crew.change_something(self, board: Board, edit rng: Rng) {
   (sue, from) = (@supervisor, board.now + rng.below(10))
   soon = span(from, from + 1 + rng.below(20))
   seen = rng.choice(board.breaks.filter(it => it.progress != :over)).map(it => Seen.of(it.booking))
-  match rng.below(11) {
+  match rng.below(12) {
     0 => ann.send(Server.lanes.take_lane(morning(), ann.id, 1 + rng.below(10)))
     1 => raj.send(Server.hours.withdraw(morning(), raj.id, soon))
     2 => raj.send(Server.hours.sign_up(morning(), raj.id, span(from, at(14))))
@@ -85,6 +86,10 @@ fn Crew.change_something(self, board: Board, edit rng: Rng) {
     8 => {
       swap = 1 + rng.below(10)
       change_plaza(@admin, plaza => { plaza.layout.swap = swap })
+    }
+    9 => {
+      mo = @reliefs.first_where(it => it.id != raj.id) else never
+      _ = sue.send(Server.takeovers.confirm(morning(), raj.id, mo.id))
     }
     else => {
       (lane, crossing) = (rng.below(10), [1, 1, 2, 9][rng.below(4)])
@@ -144,7 +149,10 @@ test "however the sheet is changed, each relief is in the booth from one swap to
 
     var walkers = crew.reliefs.map(it => Walker { relief: it.id }), minute = at(9)
     var board = crew.supervisor.board(), layout = crew.admin.send(Server.plaza.show()).layout
-    while minute < at(12) {
+
+    // By noon, every break may happen to have been canceled before it was over.
+    while minute < at(12)
+        or (minute < at(13, minute: 30) and board.breaks.all(it => it.progress is not :over)) {
       for _ in 0..1 + rng.below(5) {
         wait(1m)
         minute += 1

@@ -199,6 +199,48 @@ pub fn Model.dismiss(edit self, relief: Str, now: Int) -> List<BreakId> {
   coming
 }
 
+// Returns the sheet after a takeover. It's none if the relief has no hours to give up, or if on
+// that sheet the stand-in can't make one of the breaks.
+pub fn Model.taken_over(self, relief: Str, stand_in: Str, now: Int) -> Model? {
+  var after = copy self, passed = List<BreakId>(), is_back = now
+  for id, held in @breaks {
+    if held.relief != relief { continue }
+    if now < held.span.from - @layout.swap {
+      after.breaks[id] = Break { lane: held.lane, span: held.span, relief: stand_in }
+      passed.push(id)
+    } else {
+      is_back = max(is_back, held.span.to + @layout.swap + @minutes_between(held.lane, 0))
+    }
+  }
+
+  after.hours[relief] = runs_of(minute => @works_at(relief, minute) and minute < is_back)
+  after.hours[stand_in] =
+    runs_of(minute => @works_at(stand_in, minute) or (@works_at(relief, minute) and minute >= now))
+  if after.hours[relief] == @hours[relief] { return none }
+
+  alone = Model { ..after, hours: after.hours.filter((other, _) => other == stand_in) }
+  for id in passed {
+    _ = try alone.best_relief(id, @breaks[id].lane, @breaks[id].span, now)
+  }
+
+  after
+}
+
+fn Model.works_at(self, relief: Str, minute: Int) -> Bool {
+  (@hours.get(relief) else []).any(hours => hours.from <= minute < hours.to)
+}
+
+fn runs_of(is_on: fn(Int) -> Bool) -> List<Span> {
+  var runs = List<Span>(), from = 0
+  for minute in 0..=shift_length {
+    if is_on(minute) { continue }
+    if from < minute { runs.push(span(from, minute)) }
+    from = minute + 1
+  }
+
+  runs
+}
+
 // Half of these have short crossings, since little fits on the others.
 pub fn any_layout(edit rng: Rng) -> Layout {
   var lanes = List<Lane>()

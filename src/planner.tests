@@ -18,7 +18,7 @@ fn opened(sheet: Sheet, plaza: Layout, length: Minute, now: Int) -> OpenSheet {
 
 // A sheet on which some breaks are claimed, with its model. It may be under way, and have kept an
 // older layout, and some of its collectors may have changed lanes.
-fn any_sheet(edit rng: Rng) -> (OpenSheet, Model) {
+pub fn any_sheet(edit rng: Rng) -> (OpenSheet, Model) {
   var model = any_model(edit rng), sheet = Sheet(model.layout)
   for relief, spans in model.hours { sheet.set_hours(relief, spans) }
   sheet.set_caps(model.caps)

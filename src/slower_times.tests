@@ -30,7 +30,7 @@ fn set_walk(minutes: Int) {
 }
 
 // Ann's meal at 11:00 and Bo's at 11:40 are confirmed before the walk goes up to 15 minutes.
-fn with_late_meal() -> (Worker, Worker, Worker) {
+pub fn with_late_meal() -> (Worker, Worker, Worker) {
   (raj, ann, bo) = mid_shift()
   _ = (ann.book(at(11), kind: :meal), bo.book(at(11, minute: 40), kind: :meal))
   set_walk(15)

@@ -11,6 +11,7 @@ import ./history
 import ./hours
 import ./open_sheet
 import ./open_sheet { OpenSheet }
+import ./sheet { Refusal }
 import ./state { State }
 import ./wording
 
@@ -54,12 +55,21 @@ fn taken_over(db: State, was: OpenSheet, relief: Str, stand_in: Str) -> OpenShee
     wanted = was.sheet.breaks[id].given_to(stand_in)
     cover.confirm(edit open.sheet, open.slower, id, wanted, open.time.now) catch refusal {
       problem = "{name_of(db, stand_in)} can't take over {wording.describe(db, open, id)}."
-      fail calls.invalid("{problem} {wording.explain(db, open, refusal)}")
+      fail calls.invalid("{problem} {why_not(db, open, refusal)}")
     }
   }
 
   hours.end_hours(edit open, relief) catch _ { panic("they have no cover left to come") }
   open
+}
+
+// The stand-in has just been given the hours, so it would mislead to say that it's outside them.
+fn why_not(db: State, open: OpenSheet, refusal: Refusal) -> Text {
+  if refusal is :off_duty {
+    return "There isn't time to walk there from the office and back."
+  }
+
+  wording.explain(db, open, refusal)
 }
 
 fn count_of(passed: [BreakId]) -> Text {

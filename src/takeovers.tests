@@ -1,6 +1,9 @@
 import calls { ExportCall, Seen }
-import server/scenarios { wait }
+import random
+import tasks
+import server/scenarios { kill, start, wait }
 import ./account { signed_in }
+import ./board { Board }
 import ./calendar { sheet_of }
 import ./crew { at, in_lane, raj_tomorrow, relief, supervisor, tomorrow, worker, Worker }
 import ./filling
@@ -11,7 +14,9 @@ import ./hours { hours_shown }
 import ./lanes
 import ./main { play }
 import ./people
+import ./planner { any_sheet }
 import ./sheet { span }
+import ./slower_times { with_late_meal }
 
 with scenarios
 
@@ -169,5 +174,118 @@ test "there's no takeover on a sheet that isn't open, or from a relief whose hou
     closed = sheet_of(each("2027-02-28", "2027-03-20"), :morning)
     expect sue.send(Server.takeovers.confirm(closed, raj.id, mo.id)) fails e
       and (e.message.starts_with("That shift has ended") or e.message.starts_with("A sheet opens"))
+  })
+}
+
+// ## When the stand-in can't make every break
+
+// All that a takeover could change.
+fn everything(sue: Worker, others: [Worker]) -> (Board, List<Text>, List<List<Text>>) {
+  (sue.board(), changes(sue), others.map(news))
+}
+
+test "a clash with one of the stand-in's own breaks stops all of it, until that's mended" {
+  play(() => {
+    Cast { raj, mo, ann, bo, sue } = with_three_breaks()
+    mo.send(Server.hours.sign_up(tomorrow(), mo.id, span(at(10), at(12))))
+    _ = bo.book(at(10, minute: 30), kind: :meal)
+    before = everything(sue, [raj, mo, ann, bo])
+    expect sue.send(taking_over(raj, mo)) fails e
+      and e.message
+        == "Mo can't take over Ann's 10:00 break in lane 3. Mo can't make both this and Bo's 10:30 break in lane 4."
+    expect everything(sue, [raj, mo, ann, bo]) == before
+
+    _ = bo.book(at(10, minute: 35), kind: :meal)
+    expect sue.send(taking_over(raj, mo)) >= 3 and hours_shown(sue) == ["Mo 06:00–14:00"]
+  })
+}
+
+// From the far end of the plaza, Mo needs 9 minutes to reach lane 4, and has to be there by 10:58.
+test "so does a break that's too soon for the stand-in, until it has begun" {
+  minute = each(48, 49, 57, 58)
+  play(() => {
+    Cast { raj, mo, ann, bo, sue } = in_mid_shift()
+    wait(1m * minute)
+    before = everything(sue, [raj, mo, ann, bo])
+    if minute is 48 | 58 {
+      expect sue.send(taking_over(raj, mo)) == if minute == 48 { 2 } else { 1 }
+      return
+    }
+
+    why = if minute == 49 {
+      "That's too soon for a relief to get there."
+    } else {
+      "There isn't time to walk there from the office and back."
+    }
+
+    expect sue.send(taking_over(raj, mo)) fails e
+      and e.message == "Mo can't take over Bo's 11:00 break in lane 4. {why}"
+    expect everything(sue, [raj, mo, ann, bo]) == before
+  })
+}
+
+test "and so does a break that no longer fits the plaza's times" {
+  play(() => {
+    ((raj, ann, bo), mo, sue) = (with_late_meal(), worker("Mo", :relief), supervisor())
+    before = everything(sue, [raj, mo, ann, bo])
+    expect sue.send(taking_over(raj, mo)) fails e
+      and e.message
+        == "Mo can't take over Bo's 11:40 break in lane 6. Mo can't make both this and Ann's 11:00 break in lane 5."
+    expect everything(sue, [raj, mo, ann, bo]) == before
+  })
+}
+
+test "a takeover is made just when the model allows it, and leaves the model's sheet" (seed: u32) {
+  var rng = random.new(seed)
+  (was, model) = any_sheet(edit rng)
+  for from, _ in model.hours {
+    for to in model.hours.keys().filter(other => other != from) + ["newcomer"] {
+      found: OpenSheet? = some(taken_over(State {}, was, from, to)) catch _ { none }
+      expected = model.taken_over(from, to, was.time.now)
+      expect found?.sheet.breaks == expected?.breaks
+      expect found?.sheet.hours == expected?.hours.filter((_, spans) => not spans.is_empty())
+    }
+  }
+}
+
+// ## Races and crashes
+
+test "two supervisors and a collector race, and one stand-in gets everything" {
+  set_time_limit(2m)
+  play(() => {
+    Cast { raj, mo, bo, sue, .. } = with_three_breaks()
+    (stand_ins, clients) = ([mo, worker("Zoe", :relief)], [copy sue.client, signed_in("admin")])
+    claiming = bo.claiming(at(11), kind: :meal)
+    simulate(only: [], () => {
+      statuses = tasks.map_index(3, i => {
+        if i == 2 { return bo.client.post_call(claiming).status() }
+        clients[i].post_call(taking_over(raj, stand_ins[i])).status()
+      })
+
+      winner = if statuses[0] < 300 { 0 } else { 1 }
+      expect statuses[winner] < 300 and statuses[1 - winner] == 400 and statuses[2] < 300
+      expect hours_shown(sue) == ["{["Mo", "Zoe"][winner]} 06:00–14:00"]
+      expect sue.board().breaks.count(it => it.booking.relief == stand_ins[winner].id) == 4
+      expect news(raj).size == 1 and news(stand_ins[1 - winner]).is_empty()
+    })
+  })
+}
+
+test "a takeover is saved whole and once, even if the server crashes or its disk fails" {
+  set_time_limit(2m)
+  play(() => {
+    Cast { raj, mo, ann, bo, sue } = with_three_breaks()
+    (lines, same_call) = (changes(sue).size, sue.client.with_header("idempotency-key", "takeover"))
+    _ = simulate(() => same_call.post_call(taking_over(raj, mo)))
+    (name, saved) = if changes(sue).size == lines { ("Raj", 0) } else { ("Mo", 1) }
+    expect hours_shown(sue) == ["{name} 06:00–14:00"]
+    expect sue.board().breaks.count(it => it.relief == name) == 3
+    expect [raj, mo, ann, bo].all(it => news(it).size == saved)
+
+    expect same_call.send(taking_over(raj, mo)) == 3
+    kill()
+    start([])
+    expect hours_shown(sue) == ["Mo 06:00–14:00"] and changes(sue).size == lines + 1
+    expect [raj, mo, ann, bo].all(it => news(it).size == 1)
   })
 }
