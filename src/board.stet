@@ -5,6 +5,7 @@ import ../share/shifts { SheetId, Span, step, Timeline }
 import ../share/spacing { Spacing }
 import ./account
 import ./calendar { Stage }
+import ./hours
 import ./layout { Layout, office, Place }
 import ./open_sheet
 import ./open_sheet { OpenSheet }
@@ -49,7 +50,13 @@ pub data BoardLane {
 }
 
 // One relief's shift. `walking` is in minutes.
-pub data Round { relief: Named, hours: List<Span>, legs: List<Leg>, walking: Int }
+pub data Round {
+  relief: Named,
+  hours: List<Span>,
+  has_hours_to_come: Bool,
+  legs: List<Leg>,
+  walking: Int,
+}
 
 // A break as someone saw it when they chose to cancel or reassign it.
 pub data Booking { id: BreakId, lane: Place, span: Span, relief: Text }
@@ -93,7 +100,7 @@ export query show(_user: User, db: State, now: Now, sheet_id: SheetId?) -> Board
     swap: open.sheet.layout.swap,
     spacing: db.plaza.spacing,
     lanes: lanes_of(db, open.sheet, walked),
-    rounds: open.sheet.hours.keys().map(relief => round_of(db, open.sheet, walked, relief)),
+    rounds: open.sheet.hours.keys().map(relief => round_of(db, open, walked, relief)),
     breaks: breaks_of(db, open),
     caps: open.sheet.caps,
     has_usual_caps: open.sheet.caps == db.caps_for(open.id),
@@ -120,12 +127,13 @@ fn lanes_of(db: State, sheet: Sheet, walked: Layout) -> List<BoardLane> {
   lanes
 }
 
-fn round_of(db: State, sheet: Sheet, walked: Layout, relief: Str) -> Round {
+fn round_of(db: State, open: OpenSheet, walked: Layout, relief: Str) -> Round {
   Round {
     relief: named(db, relief),
-    hours: sheet.hours_of(relief),
-    legs: rounds.legs(sheet, walked, relief),
-    walking: rounds.walking(sheet, walked, relief),
+    hours: open.sheet.hours_of(relief),
+    has_hours_to_come: hours.has_any_to_come(open, relief),
+    legs: rounds.legs(open.sheet, walked, relief),
+    walking: rounds.walking(open.sheet, walked, relief),
   }
 }
 

@@ -1,19 +1,50 @@
 // A stand-in takes over the rest of a relief's shift: their hours, and every break that's to come.
 import calls
-import server/backend { Staff, Tx }
+import server/backend { Now, Staff, Tx }
 import ../share/allowance { BreakId }
-import ../share/shifts { SheetId }
+import ../share/shifts { SheetId, Span }
 import ./access
 import ./account { name_of }
+import ./board { Named }
 import ./cover
 import ./dismissal { coming_cover }
 import ./history
 import ./hours
 import ./open_sheet
 import ./open_sheet { OpenSheet }
+import ./roles { Role }
 import ./sheet { Refusal }
-import ./state { State }
+import ./state { database, State }
 import ./wording
+
+// The hours and the number of breaks that would pass, and every other relief at the plaza, by name.
+pub data Preview { hours: List<Span>, breaks: Int, stand_ins: List<StandIn> }
+
+// `obstacle` says why they can't take over, if they can't.
+pub data StandIn { relief: Named, obstacle: Text? = none }
+
+// This saves nothing and holds nothing.
+export query preview(_: Staff, now: Now, sheet_id: SheetId, relief: Text) -> Preview {
+  db = database.state()
+  open = open_sheet.to_read(db, sheet_id, now)
+  others = database.members()
+    .list().items
+    .filter(it => it.role == Role.relief.rank() and not it.disabled and it.id != relief)
+  Preview {
+    hours: hours.from_now_on(open, relief),
+    breaks: coming_cover(open, relief).size,
+    stand_ins: others.map(it => tried(db, open, relief, it.id)).sorted_by(it => it.relief.name[..]),
+  }
+}
+
+fn tried(db: State, open: OpenSheet, relief: Str, stand_in: Str) -> StandIn {
+  named = board.named(db, stand_in)
+  _ = taken_over(db, open, relief, stand_in) catch error {
+    return StandIn { relief: named, obstacle: error.message }
+  }
+
+  StandIn { relief: named }
+}
 
 // This goes by the sheet as it now is, and not as it was shown. Returns how many breaks passed.
 export mutation confirm(

@@ -1,6 +1,7 @@
 import calls { ExportCall, Seen }
 import random
 import tasks
+import test_tabs { css, role }
 import server/scenarios { kill, start, wait }
 import ./account { signed_in }
 import ./board { Board }
@@ -287,5 +288,98 @@ test "a takeover is saved whole and once, even if the server crashes or its disk
     start([])
     expect hours_shown(sue) == ["Mo 06:00–14:00"] and changes(sue).size == lines + 1
     expect [raj, mo, ann, bo].all(it => news(it).size == 1)
+  })
+}
+
+// ## Through the page
+
+test "the supervisor is told how many breaks will pass, and confirming goes by the sheet as it is"
+    with test_tabs {
+  play(() => {
+    Cast { raj, mo, ann, bo, sue } = with_three_breaks()
+    raj.send(Server.handovers.set_asked(tomorrow(), Seen.of(ann.booking() else never), true))
+    next_day = Worker { ..ann, sheet: sheet_of("2027-03-03", :morning) }
+    raj.send(Server.hours.sign_up(next_day.sheet, raj.id, span(at(6), at(14))))
+    ann.send(Server.lanes.take_lane(next_day.sheet, ann.id, 3))
+    _ = next_day.book(at(8))
+
+    (tab, before) = (sue.open(), sue.board())
+    tab.click("Stand-in for Raj")
+    expect tab.is_disabled("Confirm")
+    tab.type("Who takes over?", mo.id)
+    expect tab.is_visible("3 breaks will pass to Mo, who will be signed up for 06:00–14:00.")
+    expect sue.board() == before
+
+    // The call is held up, so Bo's claim is saved first.
+    tab.set_network(:late_request(5s), only: "takeovers/confirm")
+    tab.click("Confirm")
+    expect bo.book(at(11), kind: :meal).relief == raj.id
+    wait(6s)
+    expect tab.is_visible("4 breaks passed to Mo.") and tab.count(css("dialog.stand-in")) == 0
+    expect sue.board().breaks.count(it => it.relief == "Mo" and not it.is_handover_asked) == 4
+    expect tab.texts(css(".reliefs .name")) == ["Mo"] and tab.is_visible("Stand-in for Mo")
+
+    expect next_day.breaks() == ["08:00 Ann lane 3 by Raj"]
+    expect hours_shown(next_day) == ["Raj 06:00–14:00"]
+    expect signed_in("Raj").send(Server.account.me()).role is :relief
+  })
+}
+
+test "only a supervisor has the button, and only other working reliefs are listed" with test_tabs {
+  play(() => {
+    Cast { raj, mo, ann, sue, .. } = cast()
+    _ = relief("Al", span(at(6), at(7)), sheet: tomorrow())
+    sue.send(Server.people.set_disabled(worker("Zoe", :relief).id, true))
+    for other in [raj, mo, ann] {
+      expect not other.open().is_visible("Stand-in for Raj")
+      expect other.send(Server.takeovers.preview(tomorrow(), raj.id)) fails e
+        and e.kind is :forbidden
+    }
+
+    tab = sue.open()
+    tab.click("Stand-in for Raj")
+    expect tab.texts(css("dialog option")) == ["Choose a relief", "Al", "Mo"]
+    tab.type("Who takes over?", mo.id)
+    expect tab.is_visible("No breaks will pass to Mo, who will be signed up for 06:00–14:00.")
+    tab.click("Confirm")
+    expect hours_shown(sue).sorted() == ["Al 06:00–07:00", "Mo 06:00–14:00"]
+  })
+}
+
+test "the page says why a relief can't take over, and when there's nobody to pick" with test_tabs {
+  play(() => {
+    Cast { mo, bo, sue, .. } = with_three_breaks()
+    tab = sue.open()
+    tab.click("Stand-in for Raj")
+    tab.type("Who takes over?", mo.id)
+    expect tab.is_enabled("Confirm")
+
+    mo.send(Server.hours.sign_up(tomorrow(), mo.id, span(at(10), at(12))))
+    _ = bo.book(at(10, minute: 30), kind: :meal)
+    wait(2s)
+    expect tab.has_text(role(:alert), "Mo can't take over Ann's 10:00 break in lane 3.")
+    expect tab.is_disabled("Confirm") and not tab.screen().contains("will pass")
+
+    sue.send(Server.people.set_disabled(mo.id, true))
+    wait(2s)
+    expect tab.has_text(css("dialog.stand-in"), "No other relief works at the plaza.")
+    expect tab.is_disabled("Confirm")
+  })
+}
+
+test "the question goes once someone else has taken over, though a break is being finished"
+    with test_tabs {
+  play(() => {
+    Cast { raj, mo, .. } = in_mid_shift()
+    admin = signed_in("admin")
+    tab = admin.open_tab("/")
+    tab.click("Stand-in for Raj")
+    tab.type("Who takes over?", mo.id)
+    expect tab.is_visible("2 breaks will pass to Mo, who will be signed up for 10:00–14:00.")
+
+    _ = admin.send(taking_over(raj, mo))
+    wait(2s)
+    expect tab.count(css("dialog.stand-in")) == 0
+    expect tab.is_visible("Stand-in for Mo") and not tab.is_visible("Stand-in for Raj")
   })
 }

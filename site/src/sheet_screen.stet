@@ -16,6 +16,7 @@ import ./picking
 import ./relief_panel { ReliefPanel, round_of }
 import ./route_card { RouteCard }
 import ./sheet_header { SheetHeader }
+import ./stand_ins { StandIns }
 import ./supervisor_panel { SupervisorPanel }
 
 // This moves on to the next shift by itself.
@@ -69,6 +70,7 @@ view SheetPage(board: Board, me: Me) {
     }
     <Grid board={board} picker={@picker}/>
     <Legend board={board} has_openings={@picker.kind is not none}/>
+    if @is_supervising { <StandIns board={board}/> }
     <div class="columns">
       if round_of(board, @subject.id) is some(round) { <RouteCard board={board} round={round}/> }
       if @is_supervising { <CapsCard board={board}/> }
