@@ -1,6 +1,6 @@
 import calls { Seen }
 import tasks
-import test_tabs { BrowserTab, css }
+import test_tabs { BoundingBox, BrowserTab, css }
 import server/scenarios { kill, start, wait }
 import ../share/allowance { BreakKind }
 import ../share/shifts { Minute }
@@ -303,6 +303,51 @@ test "after a fill of ten lanes with a cap in the rush, nobody is short" with te
     tab.click("Confirm 30 breaks")
     wait(45s)
     expect tab.is_visible("Nobody is short.") and tab.count(css("dialog.fill")) == 0
+  })
+}
+
+fn is_inside(inner: BoundingBox, outer: BoundingBox) -> Bool {
+  outer.x <= inner.x
+    and inner.x + inner.width <= outer.x + outer.width
+    and outer.y <= inner.y
+    and inner.y + inner.height <= outer.y + outer.height
+}
+
+// With one relief, the breaks that are left out take up room too, and so does a warning.
+test "a phone shows at least six whole breaks of a plan, and the button to confirm" with test_tabs {
+  set_time_limit(2m)
+  is_crowded = each(false, true)
+  play(() => {
+    _ = raj_tomorrow()
+    if not is_crowded {
+      _ = relief("Zoe Papadopoulos", span(at(6), at(14)), sheet: tomorrow())
+    }
+
+    for lane in 1..=10 { _ = in_lane("C{lane} Featherstone", lane) }
+    sue = supervisor(sheet: tomorrow())
+    tab = sue.open()
+    tab.resize(390, 844)
+    tab.click("Fill the sheet")
+    if is_crowded {
+      sue.send(Server.caps.set(tomorrow(), span(at(12), at(13)), 0))
+      tab.click(css("dialog .primary"))
+      expect tab.has_text(css("dialog"), "Here's a fresh plan.")
+    }
+
+    frame = tab.bounding_box(css("dialog.fill"))
+    expect is_inside(frame, BoundingBox { x: 0.0, y: 0.0, width: 390.0, height: 844.0 })
+    expect is_inside(tab.bounding_box(css("dialog .primary")), frame)
+
+    list = tab.bounding_box(css("dialog .plan"))
+    expect is_inside(list, frame) and not tab.overflows_horizontally(css("dialog .plan"))
+    for row in 1..=6 {
+      for column in 1..=6 {
+        cell = css("dialog tbody tr:nth-child({row}) td:nth-child({column})")
+        expect is_inside(tab.bounding_box(cell), list) and not tab.overflows_horizontally(cell)
+      }
+    }
+
+    expect plan_rows(tab)[0].ends_with("Outside its window")
   })
 }
 

@@ -100,12 +100,12 @@ view PlanTable(board: Board, added: [PlannedBreak]) {
   // One page holds every break of 30 lanes.
   var query = Query { page_size: 100 }
   live columns = [
-    data_table.column("start", "Time"),
-    data_table.column("lane", "Lane"),
-    data_table.column("collector", "Collector"),
-    data_table.column("kind", "Break"),
-    data_table.column("relief", "Relief"),
-    data_table.column("window", "Note"),
+    data_table.column("start", "Time", cell_class: "plan-start"),
+    data_table.column("lane", "Lane", cell_class: "plan-lane"),
+    data_table.column("collector", "Collector", cell_class: "plan-collector"),
+    data_table.column("kind", "Break", cell_class: "plan-kind"),
+    data_table.column("relief", "Relief", cell_class: "plan-relief"),
+    data_table.column("window", "Note", cell_class: "plan-window"),
   ]
   live table = data_table.table(
     added.map(it => row_of(board, it)),
@@ -116,7 +116,7 @@ view PlanTable(board: Board, added: [PlannedBreak]) {
     on.query: @query = value,
   )
 
-  <data_table.Table table={@table} label="Breaks to add" style.max-height="45dvh">
+  <data_table.Table table={@table} label="Breaks to add" class="plan" style.max-height="45dvh">
     view cell(row, field) {
       match field {
         "start" => "{row.times}"
