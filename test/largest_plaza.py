@@ -1,7 +1,7 @@
 #!/usr/bin/env python3
 """Fills a sheet for the largest plaza through the built server, eight calls at a time. Then it kills
 the server, reads the sheet back, and disables the busiest relief. It also has the server plan and fill
-other days' sheets."""
+other days' sheets, and gives the longest route on one of them to a stand-in."""
 import concurrent.futures, datetime, http.cookiejar, json, os, subprocess, sys, tempfile
 import time, urllib.error, urllib.request, uuid
 
@@ -133,6 +133,28 @@ def fill_other_days(collectors):
     assert {it["collector"] for it in ids if it["kind"] != "meal"} == set(collectors)
 
 
+def take_over(days_ahead):
+    sheet = {**SHEET, "day": str(datetime.date.today() + datetime.timedelta(days=days_ahead))}
+    before = call("board/show", sheet_id=sheet)
+    reliefs = [shown["booking"]["relief"] for shown in before["breaks"]]
+    busiest = max(reliefs, key=reliefs.count)
+
+    began = time.monotonic()
+    preview = call("takeovers/preview", sheet_id=sheet, relief=busiest)
+    stand_in = next(it["relief"]["id"] for it in preview["stand_ins"] if not it.get("obstacle"))
+    passed = call("takeovers/confirm", sheet_id=sheet, relief=busiest, stand_in=stand_in)
+    milliseconds = (time.monotonic() - began) * 1000
+    print(f"Trying {len(preview['stand_ins'])} stand-ins and passing {passed} breaks took {milliseconds:.0f} ms.")
+
+    after = call("board/show", sheet_id=sheet)
+    assert passed == preview["breaks"] == reliefs.count(busiest)
+    assert all(it["relief"]["id"] != busiest for it in after["rounds"])
+    assert [it["booking"] for it in after["breaks"]] == [
+        {**it["booking"], "relief": stand_in if relief == busiest else relief}
+        for it, relief in zip(before["breaks"], reliefs)
+    ]
+
+
 with tempfile.TemporaryDirectory() as folder:
     server = start_server(folder + "/data")
     try:
@@ -154,6 +176,7 @@ with tempfile.TemporaryDirectory() as folder:
         print(f"On the full sheet, finding openings took {(time.monotonic() - began) * 1000:.0f} ms.")
         dismiss_busiest(breaks)
         fill_other_days(collectors)
+        take_over(6)
     finally:
         server.kill()
         server.wait()
