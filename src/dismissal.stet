@@ -40,6 +40,10 @@ pub fn breaks_to_come(db: State, relief: Str, now: Moment) -> Int {
 
 // Lists the relief's breaks that haven't begun, earliest first.
 pub fn coming_cover(open: OpenSheet, relief: Str) -> List<BreakId> {
+  claim every id: BreakId {
+    result.has(id) == (open.sheet.breaks.get(id)?.relief == relief and not open.has_begun(id))
+  }
+
   coming = open.sheet.breaks.filter((id, held) => held.relief == relief and not open.has_begun(id))
   coming.keys().sorted_by(id => coming[id].span.from)
 }

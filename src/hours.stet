@@ -68,23 +68,62 @@ fn cut_hours(edit open: OpenSheet, relief: Str, removed: Span) {
 
 // Hours that a relief only needs to finish a break don't count, since they can't give those up.
 pub fn has_any_to_come(open: OpenSheet, relief: Str) -> Bool {
+  claim result == any minute: Int {
+    is_on(open.sheet.hours_of(relief), minute) and not is_needed_at(open, relief, minute)
+  }
+
   is_free = free_from(open, relief)
+  prove every span in open.sheet.hours_of(relief) {
+    is_on(open.sheet.hours_of(relief), span.to - 1)
+      and is_needed_at(open, relief, span.to - 1) == (span.to <= is_free)
+  }
+
   open.sheet.hours_of(relief).any(span => is_free < span.to)
 }
 
 pub fn from_now_on(open: OpenSheet, relief: Str) -> List<Span> {
+  claim every minute: Int {
+    is_on(result, minute)
+      == (is_on(open.sheet.hours_of(relief), minute) and open.time.now <= minute)
+  }
+
   open.sheet.hours_of(relief).filter_map(span => part_from(span, open.time.now))
 }
 
 // Signs a relief up for these hours, besides their own.
 pub fn add_hours(edit open: OpenSheet, relief: Str, added: [Span]) {
-  for span in added { open.sheet.set_hours(relief, joined(open.sheet.hours_of(relief), span)) }
+  claim changes_only_hours(old open, open, relief)
+  claim if succeeds {
+    every minute: Int {
+      is_on(open.sheet.hours_of(relief), minute)
+        == (is_on((old open).sheet.hours_of(relief), minute) or is_on(added, minute))
+    }
+  }
+
+  for done, span in added {
+    invariant changes_only_hours(old open, open, relief)
+    invariant every minute: Int {
+      is_on(open.sheet.hours_of(relief), minute)
+        == (is_on((old open).sheet.hours_of(relief), minute) or is_on(added[..done], minute))
+    }
+
+    open.sheet.set_hours(relief, joined(open.sheet.hours_of(relief), span))
+  }
 }
 
 // Withdraws from all that's left of a relief's hours.
 pub fn end_hours(edit open: OpenSheet, relief: Str) {
   claim succeeds == every id, held in (old open).sheet.breaks {
     held.relief != relief or (old open).has_begun(id)
+  }
+
+  claim changes_only_hours(old open, open, relief)
+  claim if succeeds {
+    every minute: Int {
+      is_on(open.sheet.hours_of(relief), minute)
+        == (is_on((old open).sheet.hours_of(relief), minute)
+          and is_needed_at(old open, relief, minute))
+    }
   }
 
   whole_shift = Span { from: 0, to: longest_shift }
@@ -96,6 +135,7 @@ pub fn end_hours(edit open: OpenSheet, relief: Str) {
 // to finish it and walk back to the office.
 fn free_from(open: OpenSheet, relief: Str) -> Int {
   claim result >= open.time.now
+  claim is_needed_at(open, relief, result - 1)
   claim every id, held in open.sheet.breaks {
     held.relief != relief or open.has_begun(id) == (back_at(open.sheet.layout, held) <= result)
   }
@@ -103,7 +143,7 @@ fn free_from(open: OpenSheet, relief: Str) -> Int {
   layout = open.sheet.layout
   var is_back = open.time.now
   for id, held in open.sheet.breaks {
-    invariant is_back >= open.time.now
+    invariant is_back >= open.time.now and is_needed_at(open, relief, is_back - 1)
     invariant every other, stop in open.sheet.breaks {
       stop.relief != relief
         or if open.has_begun(other) {
@@ -177,8 +217,25 @@ fn without(spans: [Span], removed: Span) -> List<Span> {
   left
 }
 
-spec fn is_on(spans: [Span], minute: Int) -> Bool {
+// The minute has passed, or is one in which they finish a break that has begun and walk back.
+pub spec fn is_needed_at(open: OpenSheet, relief: Str, minute: Int) -> Bool {
+  (layout, now) = (open.sheet.layout, open.time.now)
+  minute < now or any _, held in open.sheet.breaks {
+    held.relief == relief and held.span.from - layout.swap <= now and minute < back_at(layout, held)
+  }
+}
+
+pub spec fn is_on(spans: [Span], minute: Int) -> Bool {
   any span in spans { span.from <= minute < span.to }
+}
+
+spec fn changes_only_hours(was: OpenSheet, open: OpenSheet, relief: Str) -> Bool {
+  identical(open, OpenSheet { ..was, sheet: open.sheet })
+    and open.sheet.differs_only_in_hours_and_breaks(was.sheet)
+    and identical(open.sheet.breaks, was.sheet.breaks)
+    and every other: Text {
+      other == relief or open.sheet.hours.get(other) == was.sheet.hours.get(other)
+    }
 }
 
 spec fn come_before(earlier: [Span], later: [Span]) -> Bool {

@@ -52,7 +52,14 @@ pub fn OpenSheet.has_begun(self, id: BreakId) -> Bool {
 // `news` says what was done, for the sheet's history, the people in `tell` and the reliefs of any
 // break that has moved or gone. The caller has other words for those in `except`. If nothing has
 // changed, nothing is said.
-pub fn OpenSheet.save(self, edit db: State, edit tx: Tx, news: Str, tell: [Text] = [], except: [Text] = []) {
+pub fn OpenSheet.save(
+  self,
+  edit db: State,
+  edit tx: Tx,
+  news: Str,
+  tell: [Text] = [],
+  except: [Text] = [],
+) {
   claim identical(db.plaza, (old db).plaza) and keeps_history(old db, db)
   claim db.sheets.differs_only_at((old db).sheets, key_of(@id))
   claim identical(db.sheets, (old db).sheets) or identical(db.sheets.row(key_of(@id)), some(@sheet))

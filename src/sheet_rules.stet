@@ -103,6 +103,10 @@ pub spec fn Sheet.differs_only_in_breaks(self, other: Sheet) -> Bool {
   identical(self, Sheet { ..other, breaks: @breaks })
 }
 
+pub spec fn Sheet.differs_only_in_hours_and_breaks(self, other: Sheet) -> Bool {
+  identical(self, Sheet { ..other, hours: @hours, breaks: @breaks })
+}
+
 // The harm that the rules are there to prevent: a collector leaves a booth whose relief is still in
 // another, so that one of the two stands empty.
 pub proof fn no_relief_is_in_two_booths(sheet: Sheet, a: BreakId, b: BreakId, minute: Int) {

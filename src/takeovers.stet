@@ -10,11 +10,14 @@ import ./cover
 import ./dismissal { coming_cover }
 import ./history
 import ./hours
+import ./hours { is_needed_at }
 import ./open_sheet
 import ./open_sheet { OpenSheet }
 import ./roles { Role }
 import ./sheet { Refusal }
-import ./state { database, State }
+import ./slower_rules { is_in_reach, stays_in_reach }
+import ./state { database, key_of, State }
+import ./takeover_rules { can_make_new_stops, is_taken_over, passes_breaks }
 import ./wording
 
 // The hours and the number of breaks that would pass, and every other relief at the plaza, by name.
@@ -55,6 +58,15 @@ export mutation confirm(
   relief: Text,
   stand_in: Text,
 ) -> Int {
+  spec before = open_sheet.to_read(old db, sheet_id, old tx.now)
+  claim if fails {
+    identical(db, old db)
+  } else {
+    is_taken_over(before, db.sheets.row(key_of(sheet_id)) else before.sheet, relief, stand_in)
+  }
+
+  claim db.sheets.differs_only_at((old db).sheets, key_of(sheet_id))
+
   access.check_works_as(tx, stand_in, :relief)
   was = open_sheet.to_change(db, sheet_id, tx.now)
   open = taken_over(db, was, relief, stand_in)
@@ -71,6 +83,12 @@ export mutation confirm(
 // Returns the sheet as the takeover would leave it. Every break needs a relief who can get there,
 // and none may be canceled or moved, so one that the stand-in can't make stops all of it.
 fn taken_over(db: State, was: OpenSheet, relief: Str, stand_in: Str) -> OpenSheet {
+  claim if succeeds {
+    identical(result, OpenSheet { ..was, sheet: result.sheet })
+      and is_taken_over(was, result.sheet, relief, stand_in)
+      and result.sheet != was.sheet
+  }
+
   if stand_in == relief { fail calls.invalid("A relief can't be their own stand-in.") }
   if not hours.has_any_to_come(was, relief) {
     fail calls.invalid("{name_of(db, relief)} has no hours left to take over.")
@@ -81,17 +99,61 @@ fn taken_over(db: State, was: OpenSheet, relief: Str, stand_in: Str) -> OpenShee
     panic("more hours strand no break")
   }
 
-  // Earliest first, so that each stop is reached from the one before it.
-  for id in coming_cover(was, relief) {
-    wanted = was.sheet.breaks[id].given_to(stand_in)
+  pass_breaks(db, edit open, relief, stand_in)
+  prove every minute: Int {
+    is_needed_at(open, relief, minute) == is_needed_at(was, relief, minute)
+  }
+
+  spec passed = open.sheet
+  hours.end_hours(edit open, relief) catch _ { panic("they have no cover left to come") }
+  prove every id, held in open.sheet.breaks {
+    was.sheet.breaks.get(id) == held or is_in_reach(open.sheet, was.slower, id, held, was.time.now)
+  } by {
+    stays_in_reach(passed, open.sheet, was.slower, id, was.time.now)
+  }
+
+  prove open.sheet.hours_of(relief) != was.sheet.hours_of(relief)
+  open
+}
+
+// This takes the earliest first, so that each stop is reached from the one before it.
+fn pass_breaks(db: State, edit open: OpenSheet, relief: Str, stand_in: Str) {
+  proved require relief != stand_in
+  claim identical(open, OpenSheet { ..old open, sheet: open.sheet })
+  claim open.sheet.differs_only_in_breaks((old open).sheet)
+  claim if succeeds {
+    passes_breaks(old open, open.sheet, relief, stand_in)
+      and can_make_new_stops(old open, open.sheet)
+  }
+
+  coming = coming_cover(open, relief)
+  for done, id in coming {
+    invariant identical(open, OpenSheet { ..old open, sheet: open.sheet })
+    invariant open.sheet.differs_only_in_breaks((old open).sheet)
+    invariant every other: BreakId {
+      if coming[..done].has(other) and (old open).sheet.breaks.get(other) is some(held) {
+        open.sheet.breaks.get(other) == held.given_to(stand_in)
+      } else {
+        open.sheet.breaks.get(other) == (old open).sheet.breaks.get(other)
+      }
+    }
+
+    invariant can_make_new_stops(old open, open.sheet)
+
+    spec before = open.sheet
+    wanted = open.sheet.breaks[id].given_to(stand_in)
     cover.confirm(edit open.sheet, open.slower, id, wanted, open.time.now) catch refusal {
       problem = "{name_of(db, stand_in)} can't take over {wording.describe(db, open, id)}."
       fail calls.invalid("{problem} {why_not(db, open, refusal)}")
     }
-  }
 
-  hours.end_hours(edit open, relief) catch _ { panic("they have no cover left to come") }
-  open
+    prove every other, held in open.sheet.breaks {
+      (old open).sheet.breaks.get(other) == held
+        or is_in_reach(open.sheet, open.slower, other, held, open.time.now)
+    } by {
+      stays_in_reach(before, open.sheet, open.slower, other, open.time.now)
+    }
+  }
 }
 
 // The stand-in has just been given the hours, so it would mislead to say that it's outside them.
@@ -116,6 +178,8 @@ fn tell_reliefs(
   headline: Str,
   passed: [BreakId],
 ) {
+  claim identical(db, State { ..old db, notices: db.notices })
+
   timeline = open.time.timeline
   stops = passed
     .map(id => open.sheet.breaks[id])
@@ -137,6 +201,8 @@ fn tell_collectors(
   stand_in: Str,
   passed: [BreakId],
 ) {
+  claim identical(db, State { ..old db, notices: db.notices })
+
   var times = Map<Text, List<Text>>()
   for id in passed {
     clock = open.time.timeline.clock(open.sheet.breaks[id].span.from)

@@ -11,7 +11,9 @@ pub view StandIns(board: Board) {
 
   if not @on_duty.is_empty() {
     <ul class="chips" aria-label="Reliefs with hours to come">
-      for round in @on_duty key round.relief.id { <ReliefChip board={board} relief={round.relief}/> }
+      for round in @on_duty key round.relief.id {
+        <ReliefChip board={board} relief={round.relief}/>
+      }
     </ul>
   }
 }
@@ -24,7 +26,9 @@ view ReliefChip(board: Board, relief: Named) {
     <button class="small" aria-label="Stand-in for {relief.name}" on.click={@is_asking = true}>
       <Icon name={icons.arrow_right_left}/>"Stand-in"
     </button>
-    if @is_asking { <Question board={board} relief={relief} on.close={@is_asking = false}/> }
+    if @is_asking {
+      <Question board={board} relief={relief} on.close={@is_asking = false}/>
+    }
   </li>
 }
 
@@ -45,13 +49,17 @@ view Question(board: Board, relief: Named, on.close) {
     <div class="stack">
       <hgroup>
         <h2>"Stand-in for {relief.name}"</h2>
-        <p>"{relief.name} is withdrawn from the rest of this shift, after any break that has begun."</p>
+        <p>
+          "{relief.name} is withdrawn from the rest of this shift, after any break that has begun."
+        </p>
       </hgroup>
       <label>
         "Who takes over?"
         <select value={@picked?.relief.id else ""} on.change={@chosen = value}>
           <option value="">"Choose a relief"</option>
-          for it in @stand_ins key it.relief.id { <option value={it.relief.id}>{it.relief.name}</option> }
+          for it in @stand_ins key it.relief.id {
+            <option value={it.relief.id}>{it.relief.name}</option>
+          }
         </select>
       </label>
       if @picked?.obstacle is some(obstacle) {
@@ -68,7 +76,11 @@ view Question(board: Board, relief: Named, on.close) {
         <p>"No other relief works at the plaza. " <a href="/people">"Invite one"</a></p>
       }
       <div class="row">
-        <button class="primary" disabled={@picked is none or @picked?.obstacle is not none} on.click={await confirm()}>
+        <button
+          class="primary"
+          disabled={@picked is none or @picked?.obstacle is not none}
+          on.click={await confirm()}
+        >
           "Confirm"
         </button>
         <button class="end" on.click={on.close()}>"Close"</button>

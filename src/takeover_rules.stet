@@ -1,0 +1,63 @@
+// What a takeover has to do to a sheet, in the words of NOTES.md. Claims are made of these.
+import ../share/allowance { BreakId }
+import ./hours { is_needed_at, is_on }
+import ./open_sheet { OpenSheet }
+import ./sheet { Break, Sheet }
+import ./slower_rules { is_in_reach }
+
+pub spec fn is_taken_over(was: OpenSheet, sheet: Sheet, relief: Str, stand_in: Str) -> Bool {
+  sheet.differs_only_in_hours_and_breaks(was.sheet)
+    and passes_breaks(was, sheet, relief, stand_in)
+    and passes_hours(was, sheet, relief, stand_in)
+    and can_make_new_stops(was, sheet)
+}
+
+// The stand-in has each of the relief's coming breaks, with no request. No other has changed.
+pub spec fn passes_breaks(was: OpenSheet, sheet: Sheet, relief: Str, stand_in: Str) -> Bool {
+  every id: BreakId {
+    if was.sheet.breaks.get(id) is some(held)
+        and held.relief == relief
+        and was.time.now < held.span.from - was.sheet.layout.swap {
+      sheet.breaks.get(id) == Break { lane: held.lane, span: held.span, relief: stand_in }
+    } else {
+      sheet.breaks.get(id) == was.sheet.breaks.get(id)
+    }
+  }
+}
+
+pub spec fn passes_hours(was: OpenSheet, sheet: Sheet, relief: Str, stand_in: Str) -> Bool {
+  (given, own, now) = (was.sheet.hours_of(relief), was.sheet.hours_of(stand_in), was.time.now)
+  (every minute: Int {
+    is_on(sheet.hours_of(stand_in), minute)
+      == (is_on(own, minute) or (is_on(given, minute) and now <= minute))
+  })
+    and (every minute: Int {
+      is_on(sheet.hours_of(relief), minute)
+        == (is_on(given, minute) and is_needed_at(was, relief, minute))
+    })
+    and every other: Text {
+      other == relief or other == stand_in or sheet.hours.get(other) == was.sheet.hours.get(other)
+    }
+}
+
+// Each break that has passed is held to the finished sheet, and not just to those before it.
+pub spec fn can_make_new_stops(was: OpenSheet, sheet: Sheet) -> Bool {
+  every id, held in sheet.breaks {
+    was.sheet.breaks.get(id) == held or is_in_reach(sheet, was.slower, id, held, was.time.now)
+  }
+}
+
+// The harm that a takeover mustn't do: a collector loses a break or finds it moved, or a relief who
+// had no part in it has a different day.
+pub proof fn nobody_else_is_put_out(was: OpenSheet, sheet: Sheet, relief: Str, stand_in: Str) {
+  require is_taken_over(was, sheet, relief, stand_in)
+  claim every id, held in was.sheet.breaks {
+    sheet.breaks.get(id) is some(kept) and kept.span == held.span and kept.lane == held.lane
+  }
+
+  claim every id, held in sheet.breaks {
+    held.relief == stand_in or was.sheet.breaks.get(id) == held
+  }
+
+  claim every id, held in was.sheet.breaks { held.relief == relief or sheet.breaks.get(id) == held }
+}
