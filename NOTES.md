@@ -1,7 +1,7 @@
 # Notes
 
 ## Open questions about the spec
-- **What should a takeover do when the stand-in can't make one of the breaks?** The ticket has every break pass, but rules 1 and 14 forbid that if it clashes with one of their own, is too soon for them to get to, or doesn't fit the slower times. So the whole takeover is refused, and the first such break is named. The supervisor picks someone else, or first reassigns, moves or cancels that break. The other choice is to pass the rest, and leave that one with a relief who is off sick.
+- **What should a takeover do when the stand-in can't make one of the breaks?** The ticket has every break pass, but rules 1 and 14 forbid that if it clashes with one of their own, is too soon for them to get to, or doesn't fit the slower times. So the whole takeover is refused, and the first such break is named. The supervisor picks someone else, or first reassigns, moves or cancels that break, or waits until it has begun. On a filled sheet in mid-shift this will be common, since on the usual plaza it applies for 8 to 14 minutes before each of the relief's breaks begins. The other choice is to pass the rest, and leave that one with a relief who is off sick.
 
 ## Rules that must always hold
 1. Every confirmed break has one named relief, who has signed up for that time and can get there. That counts crossing every lane in between, and a drawer swap at each end of the break. It holds from where they are when it's confirmed, and until it begins they still work at the plaza as a relief.
@@ -76,7 +76,7 @@
 - On the finished sheet, no break that was left out has an open time that keeps the gap, and no added break has one nearer its window.
 - A plan then prefers fewer breaks outside their windows, fewer collectors who go over four hours, fewer minutes outside the windows, a short longest stretch for each collector, and little walking, in that order. It's the best that a search of fixed length finds, and may not be the best there is. With 30 lanes and 12 reliefs, it appears within two seconds.
 - A plan is confirmed whole. Afterward the supervisor can move or cancel what they don't want.
-- On a phone, each break of a plan takes a line or two.
+- On a phone, each break of a plan takes two lines, and a name that doesn't fit is cut short.
 - If on confirming any of its breaks can no longer be added as shown, with that time, lane and relief and the present gap, nothing is saved. The supervisor is told, and shown a fresh plan. Other changes since it was made, such as a new collector or window, don't stop it.
 - A fill is one line in the latest changes. Each collector and relief concerned gets one notice, with their new times. Afterward these are ordinary breaks.
 

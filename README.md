@@ -4,7 +4,7 @@ A shared sheet on which toll collectors claim their breaks. It offers a time onl
 
 - **Collectors** take a lane, see the open times on a grid of lanes against time, and claim, move or give back their breaks. The highlighted times spread their breaks through the shift with the least walking, and a closed time says why.
 - **Reliefs** sign up for hours, and see their route and where to be next. They can ask to hand a break over.
-- **Supervisors** see who is short of breaks, and can fill the sheet in one go. They also cap how many are away during the rush, reassign cover, invite and disable people, and act for anyone who radios in.
+- **Supervisors** see who is short of breaks, and can fill the sheet in one go. They also cap how many are away during the rush, reassign cover, hand a sick relief's route to a stand-in, invite and disable people, and act for anyone who radios in.
 - **Admins** also set the plaza's lanes, crossing times and time zone, the window for each break, and the gap between breaks. Any admin can demote or disable another.
 
 NOTES.md has the rules, including those on which the spec is silent.
@@ -14,7 +14,7 @@ NOTES.md has the rules, including those on which the spec is silent.
 
 Sign in at http://127.0.0.1:8081, set the time zone under Plaza, and invite collectors and reliefs under People. Nobody can join uninvited. With no mail settings, each invitation's link is printed in the terminal. To try a sheet alone, invite two people and use "Act for", which works before they've accepted.
 
-`stet test` runs the tests, and `stet prove` the proofs. They need Node 22.15 or later, and `stet test --scripts` also needs Python 3.
+`stet test` runs the tests, and `stet prove` the proofs. They need Node 22.15 or later. One test of the layout on a phone needs Chromium, and `stet test --scripts` also needs Python 3.
 
 ## What's proved
 Of every sheet that the server can hold, on its own lanes and crossing times (src/sheet.stet):
@@ -40,6 +40,7 @@ Of single steps:
 - The search for a relief finds one exactly when the break has room, and some relief has both the hours and the time to get there and go on, on its sheet's times and the slower ones (src/cover.stet).
 - A claim saves the break at the time that was asked for, and a refused one changes nothing. A reassignment keeps the break's time and lane, and gives it to the relief who was chosen. Claiming, canceling, reassigning and asking for a handover each leave every other break alone.
 - A fill adds exactly the breaks that it's sent, each with its time, lane and relief, and changes nothing else on any sheet. If it's refused, nothing is saved. On the finished sheet, each of them obeys the rules of a claim by hand, and keeps the gap from its collector's other breaks (src/fill_rules.stet). Making the plan is only tested, and so is that the page sends the one it showed.
+- A takeover gives the stand-in each of the relief's breaks that hasn't begun, at the same time and in the same lane, with no request to hand it over. On the finished sheet, they can get to each. They gain just the relief's hours from now on, and the relief keeps just those that have passed, or that they need to finish a break and walk back. Nothing else changes on any sheet, and if it's refused, nothing is saved (src/takeover_rules.stet).
 - Changing the windows or the gap changes no sheet.
 - A collector who changes lanes keeps their breaks' times, and nobody else's break on that sheet changes.
 - Disabling a relief changes no break but their coming ones, and nobody else's hours. Each that it changes is canceled, or keeps its time and lane and has another relief who can get there (src/sweeps.stet).
@@ -61,19 +62,20 @@ The rest is only tested:
 - Which times are highlighted and suggested, and who is short of breaks. The highlights are compared with a plain rule on generated windows and gaps (src/spacing.tests).
 - What's in a plan. On generated sheets, the model checks that nothing left out has an open time, even with the added breaks that matter less out of its way, and that no added break could move nearer its window, to a shorter stretch or to less walking (src/planner.tests). The plan comes from a search, so another may now and then fit more. A script checks that one for 30 lanes and 12 reliefs takes under two seconds.
 - That only a supervisor or an admin can ask for a plan or confirm one, and that a fill is one line in the history and one notice each.
+- That a takeover is refused only if the relief has no hours to give up, or the stand-in can't make one of the breaks. The model checks that on generated sheets (src/takeovers.tests). Scenes check who may make one and who may stand in, the number of breaks that the supervisor is told, and that it's one line in the history and one notice each.
 - That disabling a relief always works, takes their breaks earliest first, cancels only those that nobody can cover, and tells their collectors. The model checks that through the server (src/dismissal.tests).
 - That a new layout doesn't catch out a relief in the shift that's under way. One test plays three busy hours against the server, and walks each relief a minute at a time (src/busy_shift.tests).
 - Shifts and time zones. The times shown are compared with the wall clock around every zone's changes in 2027.
 - That a new zone moves no break, hours or cap, and doesn't bring back a break in a lane that its collector has left.
 - That the usual caps reach the coming sheets, at the same times on the clock.
 - Who gets a notice. The busy shift checks that a relief hears of every stop that they lose.
-- That of two people who race for an opening one gets it, and that a claim or a fill is saved once through lost replies, crashes and restarts.
+- That of two people who race for an opening or for a relief's route one gets it, and that a claim, a fill or a takeover is saved once through lost replies, crashes and restarts.
 - That someone who leaves gives up their lanes and hours on the coming sheets.
 - Who may see what. Scenes that differ only in an email address are compared, to check that collectors, reliefs and visitors are sent the same in each.
 - All that the page shows, including when it tells a relief to set out.
 
 ## Where things are
-Start at src/sheet.stet and src/sheet_rules.stet. src/cover.stet finds the best relief for a break, src/slower_times.stet deals with a shift that has kept an old layout, src/planner.stet makes the plans that src/filling.stet confirms, src/state.stet has what's saved, and src/access.stet says who may do what. The files that src/routes.stet lists export what the page calls. The page is in site/src/, and its main screen is sheet_screen.stet.
+Start at src/sheet.stet and src/sheet_rules.stet. src/cover.stet finds the best relief for a break, src/slower_times.stet deals with a shift that has kept an old layout, src/planner.stet makes the plans that src/filling.stet confirms, src/takeovers.stet hands a route to a stand-in, src/state.stet has what's saved, and src/access.stet says who may do what. The files that src/routes.stet lists export what the page calls. The page is in site/src/, and its main screen is sheet_screen.stet.
 
 The page uses Stet's look, data tables, dialogs, menus, toasts and tooltips. It leaves out four parts that might have fit:
 - extra/data_table's grid, for the sheet. That has a cursor over cells, and a break is a span of time with a route drawn through it.
