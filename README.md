@@ -17,42 +17,46 @@ Sign in at http://127.0.0.1:8081, set the time zone under Plaza, and invite coll
 `stet test` runs the tests, and `stet prove` the proofs. They need Node 22.15 or later. One test of the layout on a phone needs Chromium, and `stet test --scripts` also needs Python 3.
 
 ## What's proved
-Of every sheet that the server can hold, on its own lanes and crossing times (src/sheet.stet):
+Each shift has its own sheet, with its own copy of the lanes and crossing times. If an admin changes those during the shift, the sheet may keep the old ones. Reliefs then go by the longer of each old and new time, which are the *slower times*.
+
+Of every sheet, on its own lanes and crossing times (src/sheet.stet):
 - Each break has one relief, whose hours include the walk from the office, both drawer swaps and the walk back.
 - Between any two of a relief's breaks, there's time to swap, cross every lane in between and swap again. So no relief is in two booths at once.
 - No more collectors are away at any minute than a cap on that sheet allows.
 - A lane has at most one collector, and no lane or collector has two breaks at once.
-- A relief's spans of hours are in order, and neither overlap nor touch.
-- The sheet takes a break, a lane, hours, caps or a layout exactly when those rules allow it, and then changes just that. If it refuses one, it's left as it was.
+- A relief's hours never overlap each other.
+- The code that keeps these rules refuses a change only if it would break one of them, and then leaves the sheet as it was. Otherwise it makes just that change.
 
-Of every mutation, whoever makes it (src/state.stet):
+Of every change that's saved, whoever makes it (src/state.stet):
 - A break that's given a time has its kind's length, starts on a five-minute mark and ends within the shift.
 - A break is claimed in its collector's lane. Until it begins, neither of them leaves that lane without the other.
-- A break that's claimed, moved or reassigned leaves its relief time to get there from the present minute. That's from anywhere on the plaza, provided that they start at the office and aren't already late for another break (src/lead_time.stet).
-- Such a break also fits the slower of its sheet's times and the plaza's present ones, both getting to it and going on to the next break or the office (src/slower_rules.stet). No walk is quicker on those than on either.
+- A break that's claimed, moved or reassigned leaves its relief time to get there from wherever they are. That assumes that they're at the office when their hours on that sheet first begin, and aren't already late for another break (src/lead_time.stet).
+- On the slower times too, they can get to that break, and go on to their next one or the office (src/slower_rules.stet).
 - A break that has begun can only be canceled, and only by a supervisor or an admin.
 - A sheet whose shift has ended stays as it is, and the history is never rewritten.
-- Unless they're a supervisor or an admin, nobody changes a cap, or another person's lane, hours or breaks. The exception is that a relief can flag a break of theirs for handover. So a relief can't drop promised cover or pass it on.
+- Unless they're a supervisor or an admin, nobody changes a cap, or another person's lane, hours or breaks. The exception is that a relief can ask to hand over a break that they cover. So a relief can't drop promised cover or pass it on.
 - While a relief has a break, only they, a supervisor or an admin can make or drop a request to hand it over.
 - Only an admin changes the plaza's settings, including the windows and the gap, or a sheet's layout.
 
-Of single steps:
-- The search for a relief finds one exactly when the break has room, and some relief has both the hours and the time to get there and go on, on its sheet's times and the slower ones (src/cover.stet).
-- A claim saves the break at the time that was asked for, and a refused one changes nothing. A reassignment keeps the break's time and lane, and gives it to the relief who was chosen. Claiming, canceling, reassigning and asking for a handover each leave every other break alone.
-- A fill adds exactly the breaks that it's sent, each with its time, lane and relief, and changes nothing else on any sheet. If it's refused, nothing is saved. On the finished sheet, each of them obeys the rules of a claim by hand, and keeps the gap from its collector's other breaks (src/fill_rules.stet). Making the plan is only tested, and so is that the page sends the one it showed.
-- A takeover gives the stand-in each of the relief's breaks that hasn't begun, at the same time and in the same lane, with no request to hand it over. On the finished sheet, they can get to each. They gain just the relief's hours from now on, and the relief keeps just those that have passed, or that they need to finish a break and walk back. Nothing else changes on any sheet, and if it's refused, nothing is saved (src/takeover_rules.stet).
+Of particular actions:
+- The search for a relief finds one if, and only if, the lane and the caps have room for the break, and some relief has the hours and the time to get there and go on (src/cover.stet).
+- Claiming a break saves it at the time that was asked for, or changes nothing if it's refused. A reassignment keeps the break's time and lane, and gives it to the relief who was chosen. Claiming, canceling, reassigning and asking for a handover each leave every other break alone.
+- Confirming "Fill the sheet" adds exactly the breaks that the page sends, each with its time, lane and relief, and changes nothing else on any sheet. If it's refused, nothing is saved. On the finished sheet, each of them obeys the same rules as a break that's claimed by hand, and keeps the gap from its collector's other breaks (src/fill_rules.stet). Making the plan is only tested, and so is that the page sends the one it showed.
+- A stand-in who takes over from a relief gets each of their breaks that hasn't begun, at the same time and in the same lane, with no request to hand it over. The stand-in can get to each, and gains just the relief's hours from now on. The relief keeps just the hours that have passed, or that they need to finish a break and walk back. Nothing else changes on any sheet, and if it's refused, nothing is saved (src/takeover_rules.stet). That covers only the takeover itself: if the break that they were finishing is then canceled, the relief can be given a new one in the hours that they kept.
 - Changing the windows or the gap changes no sheet.
 - A collector who changes lanes keeps their breaks' times, and nobody else's break on that sheet changes.
 - Disabling a relief changes no break but their coming ones, and nobody else's hours. Each that it changes is canceled, or keeps its time and lane and has another relief who can get there (src/sweeps.stet).
 - When a relief withdraws, any walk to or from a coming break of theirs that fitted the slower times still does.
-- Joining a span to a relief's hours adds just its minutes, and cutting one out removes just those. The hours of a relief who leaves can be ended exactly when they have no cover still to come on that sheet.
+- Adding to a relief's hours, or cutting some out, changes just those minutes. That signing up and withdrawing use the times that were asked for is only tested.
+- When a relief leaves, their hours on a sheet can be ended if, and only if, they have no breaks to come on it.
 
 ### Where the proofs stop
+- They look at one sheet at a time. If a longer crossing keeps a relief out past the end of one shift, the next shift's sheet can still confirm a break that they can't get to.
 - They take the present minute and the shift's length from src/calendar.stet, which is only tested. "Begun" and "ended" go by the plaza's time zone, so a new zone moves them, as NOTES.md says.
 - A break is held to the plaza's times only when it's given a time, a lane or a relief. If those get longer during its shift, its relief may be late, as NOTES.md says. The mark "Relief may be late" doesn't cover three such cases: a break that follows one its relief can't reach at all, a crossing that grows after they would have had to set out, and a walk back to the office that now overruns their hours.
-- The rules on mutations judge what a change does. They don't look again at breaks that an earlier release saved, or at those that a new layout or time zone leaves where they are.
-- They'd also hold if a mutation refused everything, or if one about lanes, hours or caps saved nothing. That fair requests are accepted and saved, and that an offered time can be claimed and a plan confirmed, is tested.
-- They trust Stet's store and accounts, and say nothing of a call that panics, which saves nothing.
+- The rules on changes judge only what each change does. They don't look again at breaks that an earlier release saved, or at those that a new layout or time zone leaves where they are.
+- They'd also hold if the server refused every request, or saved nothing for one about lanes, hours or caps. That fair requests are accepted and saved, and that an offered time can be claimed and a plan confirmed, is tested.
+- They trust Stet's store and accounts, and say nothing of a call that panics, which saves nothing. They take each person's role as given, so who may appoint a supervisor or an admin is only tested.
 
 ## What isn't
 These are checked on every change, which isn't saved if it breaks one: every coming break's relief still works at the plaza as a relief, so a disabled one is left with none; only a supervisor sets someone else's name; and only its reader dismisses a notice.
