@@ -1,7 +1,7 @@
 # Notes
 
 ## Open questions about the spec
-- **What should a takeover do when the stand-in can't make one of the breaks?** The ticket has every break pass, but rules 1 and 14 forbid that if it clashes with one of their own, is too soon for them to get to, or doesn't fit the slower times. So the whole takeover is refused, and the first such break is named. The supervisor picks someone else, or first reassigns, moves or cancels that break, or waits until it has begun. On a filled sheet in mid-shift this will be common, since on the usual plaza it applies for 8 to 14 minutes before each of the relief's breaks begins. The other choice is to pass the rest, and leave that one with a relief who is off sick.
+None.
 
 ## Rules that must always hold
 1. Every confirmed break has one named relief, who has signed up for that time and can get there. That counts crossing every lane in between, and a drawer swap at each end of the break. It holds from where they are when it's confirmed, and until it begins they still work at the plaza as a relief.
@@ -85,6 +85,7 @@
 - The supervisor picks any other relief who works at the plaza, on that sheet or not, and is told how many breaks will pass, or why that relief can't take them all. Confirming makes a *takeover*, which goes by the sheet as it then is.
 - The stand-in is signed up for the relief's hours from the present minute on, besides any of their own.
 - Each of the relief's breaks that hasn't begun passes to the stand-in, at the same time and in the same lane, and any request to hand it over ends. That counts as reassigning it, so a stand-in whose hours have begun could be anywhere on the plaza, even if they've only just been signed up.
+- A takeover is refused whole if the stand-in can't make one of the breaks, and the first such break is named. The supervisor picks someone else, or first reassigns, moves or cancels that break. Once it has begun it no longer stands in the way, but stays with the relief who is leaving, and the refusal says so.
 - The relief is withdrawn from the rest of their hours on that sheet. If they're in a break or walking back from one, they keep enough to reach the office.
 - A takeover is one line in the latest changes. Both reliefs, and each collector whose break passed, get one notice with the times.
 

@@ -383,3 +383,17 @@ test "the question goes once someone else has taken over, though a break is bein
     expect tab.is_visible("Stand-in for Mo") and not tab.is_visible("Stand-in for Raj")
   })
 }
+
+test "a refusal in mid-shift says who is left with a break that begins" with test_tabs {
+  play(() => {
+    Cast { mo, .. } = in_mid_shift()
+    wait(50m)
+    tab = signed_in("admin").open_tab("/")
+    tab.click("Stand-in for Raj")
+    tab.type("Who takes over?", mo.id)
+    expect tab.has_text(
+      role(:alert),
+      "Once it has begun, it no longer stands in the way, but it then stays with Raj, who is leaving.",
+    )
+  })
+}

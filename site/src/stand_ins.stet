@@ -65,7 +65,10 @@ view Question(board: Board, relief: Named, on.close) {
       if @picked?.obstacle is some(obstacle) {
         <p class="alert warning" role="alert">
           "{obstacle} Pick someone else, or first reassign, move or cancel that break."
-          if board.stage is :under_way { " Once it has begun, it no longer stands in the way." }
+          if board.stage is :under_way {
+            " Once it has begun, it no longer stands in the way, "
+            "but it then stays with {relief.name}, who is leaving."
+          }
         </p>
       } else if @picked is some(picked) and @preview is some(preview) {
         <p role="status">
