@@ -1,7 +1,10 @@
 // A relief who leaves during a break keeps the hours to finish it and walk back, and those are good
 // for nothing else.
 import calls { Seen }
-import server/scenarios { wait }
+import random { Rng }
+import server/scenarios { TestClient, wait }
+import ../share/shifts { Span }
+import ./account { signed_in }
 import ./board { Booking }
 import ./breaks
 import ./crew { at, collector, morning, relief, supervisor, worker, Worker }
@@ -9,6 +12,8 @@ import ./handovers
 import ./hours
 import ./hours { hours_shown }
 import ./main { play }
+import ./people
+import ./plaza { change_plaza }
 import ./sheet { span }
 import ./takeovers
 
@@ -62,5 +67,105 @@ test "a relief who hasn't withdrawn keeps all their hours when a break that has 
     supervisor().send(Server.breaks.cancel(morning(), meal))
     _ = ann.book(at(10, minute: 15))
     expect ann.breaks() == ["10:15 Ann lane 3 by Raj"] and hours_shown(ann) == ["Raj 09:00–14:00"]
+  })
+}
+
+// `is_willing` has the minutes that each relief has been signed up for and not withdrawn from. It
+// goes by the calls that were accepted, whatever hours the sheet has kept.
+data Shift {
+  admin: TestClient,
+  collectors: List<Worker>,
+  reliefs: List<Worker>,
+  is_willing: List<[Bool; 480]>,
+}
+
+fn Shift.note(edit self, relief: Int, times: Span, now: Int, is_willing: Bool) {
+  for minute in max(times.from, now)..times.to { @is_willing[relief][minute] = is_willing }
+}
+
+fn any_span(now: Int, edit rng: Rng) -> Span {
+  from = now - 5 + rng.below(30)
+  span(from, if rng.chance(0.6) { at(14) } else { from + 1 + rng.below(60) })
+}
+
+// The relief gives up hours, in any of the ways that they can.
+fn Shift.leave(edit self, relief: Int, edit rng: Rng) {
+  (raj, mo, board) =
+    (copy @reliefs[relief].id, copy @reliefs[1 - relief].id, @collectors[0].board())
+  times = if rng.chance(0.5) { any_span(board.now, edit rng) } else { span(0, at(14)) }
+  if times != span(0, at(14)) {
+    @admin.send(Server.hours.withdraw(morning(), raj, times))
+  } else if rng.chance(0.7) {
+    _ = @admin.send(Server.takeovers.confirm(morning(), raj, mo))
+    given = board.rounds.first_where(it => it.relief.id == raj)?.hours else []
+    for hours in given { @note(1 - relief, hours, board.now, true) }
+  } else {
+    for is_disabled in [true, false] { @admin.send(Server.people.set_disabled(raj, is_disabled)) }
+  }
+
+  @note(relief, times, board.now, false)
+}
+
+// Anything that might make room in the hours that they kept.
+fn Shift.make_room(edit self, relief: Int, begun: Booking, edit rng: Rng) {
+  match rng.below(6) {
+    0 | 1 => {
+      now = @collectors[0].board().now
+      times = any_span(now, edit rng)
+      @admin.send(Server.hours.sign_up(morning(), @reliefs[relief].id, times))
+      @note(relief, times, now, true)
+    }
+    2 => set_crossings(@admin, 1)
+    3 => change_plaza(@admin, plaza => { plaza.zone = "Atlantic/Azores" })  // an hour back
+    else => @admin.send(Server.breaks.cancel(morning(), Seen.of(begun)))
+  }
+}
+
+fn set_crossings(admin: TestClient, minutes: Int) {
+  change_plaza(admin, plaza => {
+    for edit lane in plaza.layout.lanes { lane.crossing = minutes }
+  })
+}
+
+fn Shift.expect_only_the_willing(self) {
+  ann = @collectors[0]
+  swap = ann.board().swap
+  for opening in ann.send(Server.breaks.openings(morning(), ann.own(:first_rest))) {
+    offer = opening.offer else continue
+    is_willing = @is_willing[if offer.relief == "Raj" { 0 } else { 1 }]
+    for minute in opening.start - swap..opening.start + 15 + swap { expect is_willing[minute] }
+  }
+}
+
+test "whatever happens, a relief is only offered for times that they still stand signed up for" (
+  seed: u32,
+) {
+  set_time_limit(5m)
+  play(() => {
+    var rng = random.new(seed)
+    var shift = Shift {
+      admin: signed_in("admin"),
+      collectors: [1, 3, 6, 10].map(lane => collector("C{lane}", lane)),
+      reliefs: ["Raj", "Mo"].map(name => relief(name, span(at(9), at(14)))),
+      is_willing: [[true; 480], [true; 480]],
+    }
+
+    // In each round a meal begins, and its relief leaves.
+    if rng.chance(0.3) { set_crossings(shift.admin, 5) }
+    for ann in copy shift.collectors[1..] {
+      openings = ann.send(Server.breaks.openings(morning(), ann.own(:meal)))
+      soonest = openings.first_where(it => it.offer is not none and it.start < at(12)) else break
+      meal = ann.book(soonest.start, kind: :meal)
+      wait(1m * (meal.span.from - 2 - ann.board().now + rng.below(10)))
+      leaver = if meal.relief == shift.reliefs[0].id { 0 } else { 1 }
+      _ = shift.leave(leaver, edit rng) catch refusal { expect refusal.kind is :invalid }
+      for _ in 0..3 {
+        _ = shift.make_room(leaver, meal, edit rng) catch refusal {
+          expect refusal.kind is :invalid
+        }
+
+        shift.expect_only_the_willing()
+      }
+    }
   })
 }
