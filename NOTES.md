@@ -23,6 +23,7 @@ None.
 17. Each break that a fill adds obeys every rule of a claim by hand, and keeps the gap from its collector's other breaks.
 18. A takeover by a stand-in is saved whole or not at all.
 19. A takeover cancels no break, changes no break's time or lane, and leaves every other relief's breaks and hours alone.
+20. No break is newly given to a relief who has been withdrawn from that time.
 
 ### Who may do what
 | Role | Sees | Does |
@@ -43,6 +44,7 @@ None.
 - A relief who is between breaks right now could be anywhere, so a new break has to leave them time to walk from the farthest point of the plaza. That includes a gap in their hours. Only before their first hours of the shift are they taken to be at the office.
 - Between breaks, a relief's page says when to leave their last booth, and when to leave the office in case they've gone back. The walking totals and the highlighted times assume that they waited at that booth.
 - A relief who withdraws between breaks may end their hours at once, if the route on the sheet has them back at the office by then. That's so even if they had stayed out for a break that was then canceled or reassigned.
+- A relief who withdraws, is taken over or leaves during a break keeps the hours to finish it and walk back. No other break may use those, even for the walk from the office or back, unless they're signed up again. If the break is canceled they end at once, unless the walk to a later break now needs them.
 - Coming breaks follow a collector to a new lane, with the same relief where possible. If one can't be covered there, the move is refused. Leaving a lane gives them back.
 - A relief who wants out of a break asks to hand it over. It stays theirs until a supervisor reassigns or cancels it, and the supervisor may decline. If the break moves to another time or lane and is still theirs, the request stands.
 - Until a relief who has handed a break over withdraws from those hours, the sheet picks them as it would anyone. So a collector who moves that break can undo the reassignment. Both reliefs are told.

@@ -32,6 +32,7 @@ Of every change that's saved, whoever makes it (src/state.stet):
 - A break is claimed in its collector's lane. Until it begins, neither of them leaves that lane without the other.
 - A break that's claimed, moved or reassigned leaves its relief time to get there from wherever they are. That assumes that they're at the office when their hours on that sheet first begin, and aren't already late for another break (src/lead_time.stet).
 - On the slower times too, they can get to that break, and go on to their next one or the office (src/slower_rules.stet).
+- Nor does what's left of their trip there and back use a minute that's marked as withdrawn.
 - A break that has begun can only be canceled, and only by a supervisor or an admin.
 - A sheet whose shift has ended stays as it is, and the history is never rewritten.
 - Unless they're a supervisor or an admin, nobody changes a cap, or another person's lane, hours or breaks. The exception is that a relief can ask to hand over a break that they cover. So a relief can't drop promised cover or pass it on.
@@ -42,12 +43,13 @@ Of particular actions:
 - The search for a relief finds one if, and only if, the lane and the caps have room for the break, and some relief has the hours and the time to get there and go on (src/cover.stet).
 - Claiming a break saves it at the time that was asked for, or changes nothing if it's refused. A reassignment keeps the break's time and lane, and gives it to the relief who was chosen. Claiming, canceling, reassigning and asking for a handover each leave every other break alone.
 - Confirming "Fill the sheet" adds exactly the breaks that the page sends, each with its time, lane and relief, and changes nothing else on any sheet. If it's refused, nothing is saved. On the finished sheet, each of them obeys the same rules as a break that's claimed by hand, and keeps the gap from its collector's other breaks (src/fill_rules.stet). Making the plan is only tested, and so is that the page sends the one it showed.
-- A stand-in who takes over from a relief gets each of their breaks that hasn't begun, at the same time and in the same lane, with no request to hand it over. The stand-in can get to each, and gains just the relief's hours from now on. The relief keeps just the hours that have passed, or that they need to finish a break and walk back. Nothing else changes on any sheet, and if it's refused, nothing is saved (src/takeover_rules.stet). That covers only the takeover itself: if the break that they were finishing is then canceled, the relief can be given a new one in the hours that they kept.
+- A stand-in who takes over from a relief gets each of their breaks that hasn't begun, at the same time and in the same lane, with no request to hand it over. The stand-in can get to each, and gains just the relief's hours from now on. The relief keeps just the hours that have passed, or that they need to finish a break and walk back. Nothing else changes on any sheet, and if it's refused, nothing is saved (src/takeover_rules.stet).
 - Changing the windows or the gap changes no sheet.
 - A collector who changes lanes keeps their breaks' times, and nobody else's break on that sheet changes.
 - Disabling a relief changes no break but their coming ones, and nobody else's hours. Each that it changes is canceled, or keeps its time and lane and has another relief who can get there (src/sweeps.stet).
 - When a relief withdraws, any walk to or from a coming break of theirs that fitted the slower times still does.
-- Adding to a relief's hours, or cutting some out, changes just those minutes. That signing up and withdrawing use the times that were asked for is only tested.
+- Adding to a relief's hours, or cutting some out, changes just those minutes. That signing up uses the times that were asked for, and that withdrawing takes no others, is only tested.
+- After a withdrawal or a takeover, each coming minute that the relief gave up is either gone from their hours or marked as withdrawn. That only signing up again lifts the mark is tested (src/kept_hours.tests).
 - When a relief leaves, their hours on a sheet can be ended if, and only if, they have no breaks to come on it.
 
 ### Where the proofs stop

@@ -167,12 +167,7 @@ export mutation cancel(
   news = "{wording.describe(db, open, id)} was canceled."
   (relief, had_begun) = (seen.value.relief, open.has_begun(id))
   open.sheet.cancel(id)
-
-  // A relief who left the plaza during this break only kept the hours to finish it.
-  if had_begun and not access.works_as(tx, relief, :relief) {
-    hours.end_hours(edit open, relief) catch refusal { fail wording.refused(db, open, refusal) }
-  }
-
+  if had_begun { hours.drop_kept(edit open, relief) }
   open.save(edit db, edit tx, news, tell: [id.collector])
 }
 

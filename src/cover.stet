@@ -8,7 +8,7 @@ import ./lead_time { has_lead_time }
 import ./rounds
 import ./rounds { Stop }
 import ./sheet { Break, has_cover, has_room, Refusal, Sheet, waits_its_turn }
-import ./slower_rules { is_in_reach, stays_in_reach }
+import ./slower_rules { is_in_reach, is_still_signed_up, stays_in_reach }
 import ./slower_times
 
 // `extra_walk` is how many minutes the break would add to the walks in this relief's route.
@@ -112,6 +112,7 @@ pub fn offer(sheet: Sheet, slower: Layout, id: BreakId, wanted: Break, now: Int)
   claim if succeeds { result.relief == wanted.relief }
 
   sheet.check_cover(id, wanted)
+  check_not_withdrawn(sheet, slower, wanted, now)
   slower_times.check_fit(sheet, slower, id, wanted, now)
   check_lead_time(sheet, slower, id, wanted, now)
   hours = sheet.hours_during(wanted) else panic("check_cover has just found them")
@@ -137,6 +138,16 @@ pub fn confirm(edit sheet: Sheet, slower: Layout, id: BreakId, wanted: Break, no
   _ = offer(sheet, slower, id, wanted, now)
   sheet.book(id, wanted)
   proof stays_in_reach(old sheet, sheet, slower, id, now)
+}
+
+fn check_not_withdrawn(sheet: Sheet, slower: Layout, wanted: Break, now: Int) {
+  claim succeeds == is_still_signed_up(sheet, slower, wanted, now)
+
+  walk = slower.walk(office, wanted.lane)
+  (sets_out, is_back) = (max(now, wanted.arrival(slower) - walk), wanted.release(slower) + walk)
+  if sheet.withdrawn_from(wanted.relief).any(span => sets_out < span.to and span.from < is_back) {
+    fail Refusal.off_duty
+  }
 }
 
 // A route goes through the office between one span of hours and another.

@@ -7,7 +7,7 @@ import ./account { name_of }
 import ./layout { Layout, office }
 import ./open_sheet
 import ./open_sheet { OpenSheet }
-import ./sheet { are_in_order, Break }
+import ./sheet { are_in_order, Break, Sheet }
 import ./slower_rules { keeps_what_fits }
 import ./slower_times
 import ./state { key_of, State }
@@ -30,8 +30,7 @@ export mutation sign_up(
   if span.to > open.time.timeline.length { fail calls.invalid("The shift ends before that.") }
 
   added = part_from(span, open.time.now) else fail calls.invalid("Those hours have already passed.")
-  spans = joined(open.sheet.hours_of(relief), added)
-  open.sheet.set_hours(relief, spans) catch refusal { fail wording.refused(db, open, refusal) }
+  add_hours(edit open, relief, [added]) catch refusal { fail wording.refused(db, open, refusal) }
   news = "{name_of(db, relief)} signed up for {open.time.timeline.times(added)}."
   open.save(edit db, edit tx, news, tell: [relief])
 }
@@ -50,12 +49,19 @@ export mutation withdraw(
     keeps_what_fits(was, sheet, was.layout.slowed_to(db.plaza.layout), relief, now)
   }
 
+  claim if succeeds and db.sheets.row(key_of(sheet_id)) is some(sheet) {
+    now = (old db).time_of(key_of(sheet_id), old tx.now).now
+    has_given_up(sheet, relief, max(span.from, now), span.to)
+  }
+
   access.check_acts_for(user, relief, not_yours)
   var open = open_sheet.to_change(db, sheet_id, tx.now)
   removed = part_from(span, free_from(open, relief))
     else fail calls.invalid("Those hours have passed, or are needed to finish a break.")
 
+  note_kept(edit open, relief, span.from)
   cut_hours(edit open, relief, removed) catch refusal { fail wording.refused(db, open, refusal) }
+  prove has_given_up(open.sheet, relief, max(span.from, open.time.now), span.to)
   news = "{name_of(db, relief)} withdrew from {open.time.timeline.times(removed)}."
   open.save(edit db, edit tx, news, tell: [relief])
 }
@@ -64,6 +70,35 @@ fn cut_hours(edit open: OpenSheet, relief: Str, removed: Span) {
   was = copy open.sheet
   open.sheet.set_hours(relief, without(was.hours_of(relief), removed))
   slower_times.check_still_fit(was, open, relief)
+}
+
+// Records that a relief is withdrawn from the minute `from` on, though they have a break to finish.
+fn note_kept(edit open: OpenSheet, relief: Str, from: Int) {
+  claim changes_only_hours(old open, open, relief)
+  claim identical(open.sheet.hours, (old open).sheet.hours)
+  claim every minute in max(from, open.time.now)..free_from(old open, relief) {
+    is_on(open.sheet.withdrawn_from(relief), minute)
+  }
+
+  (first, is_free) = (max(from, open.time.now), free_from(open, relief))
+  if first >= is_free { return }
+  kept = Span { from: first, to: is_free }
+  open.sheet.set_withdrawn(relief, joined(open.sheet.withdrawn_from(relief), kept))
+}
+
+// Ends the hours that a relief kept for a break, now that it's been canceled. Any that the walk to
+// a later break has come to need are left.
+pub fn drop_kept(edit open: OpenSheet, relief: Str) {
+  claim changes_only_hours(old open, open, relief)
+
+  for span in open.sheet.withdrawn_from(relief) {
+    invariant changes_only_hours(old open, open, relief)
+
+    spare = part_from(span, free_from(open, relief)) else continue
+    var shorter = copy open
+    cut_hours(edit shorter, relief, spare) catch _ { continue }
+    open = shorter
+  }
 }
 
 // Hours that a relief only needs to finish a break don't count, since they can't give those up.
@@ -108,6 +143,7 @@ pub fn add_hours(edit open: OpenSheet, relief: Str, added: [Span]) {
     }
 
     open.sheet.set_hours(relief, joined(open.sheet.hours_of(relief), span))
+    open.sheet.set_withdrawn(relief, without(open.sheet.withdrawn_from(relief), span))
   }
 }
 
@@ -126,6 +162,11 @@ pub fn end_hours(edit open: OpenSheet, relief: Str) {
     }
   }
 
+  claim if succeeds {
+    has_given_up(open.sheet, relief, open.time.now, longest_shift)
+  }
+
+  note_kept(edit open, relief, 0)
   whole_shift = Span { from: 0, to: longest_shift }
   removed = part_from(whole_shift, free_from(open, relief)) else return
   open.sheet.set_hours(relief, without(open.sheet.hours_of(relief), removed))
@@ -229,12 +270,19 @@ pub spec fn is_on(spans: [Span], minute: Int) -> Bool {
   any span in spans { span.from <= minute < span.to }
 }
 
+// No new break can use any of these minutes: each is gone from their hours, or marked as withdrawn.
+pub spec fn has_given_up(sheet: Sheet, relief: Str, from: Int, to: Int) -> Bool {
+  every minute in from..to {
+    not is_on(sheet.hours_of(relief), minute) or is_on(sheet.withdrawn_from(relief), minute)
+  }
+}
+
 spec fn changes_only_hours(was: OpenSheet, open: OpenSheet, relief: Str) -> Bool {
   identical(open, OpenSheet { ..was, sheet: open.sheet })
     and open.sheet.differs_only_in_hours_and_breaks(was.sheet)
     and identical(open.sheet.breaks, was.sheet.breaks)
     and every other: Text {
-      other == relief or open.sheet.hours.get(other) == was.sheet.hours.get(other)
+      other == relief or open.sheet.has_same_hours(was.sheet, other)
     }
 }
 

@@ -70,6 +70,35 @@ test "a relief who hasn't withdrawn keeps all their hours when a break that has 
   })
 }
 
+test "signing up again frees the hours that were kept, and no others" {
+  play(() => {
+    (raj, _, _) = as_meal_begins()
+    bo = collector("Bo", 4)
+    raj.send(Server.hours.withdraw(morning(), raj.id, span(at(9), at(14))))
+    raj.send(Server.hours.sign_up(morning(), raj.id, span(at(10, minute: 36), at(14))))
+    expect bo.book(at(10, minute: 35)) fails e and e.message.starts_with("No relief has signed up")
+
+    // The minutes that have passed can't be signed up for, and don't matter.
+    wait(32m)
+    raj.send(Server.hours.sign_up(morning(), raj.id, span(at(10), at(14))))
+    _ = bo.book(at(10, minute: 35))
+  })
+}
+
+test "a canceled break's hours stay withdrawn, even if the walk to a later one now needs them" {
+  play(() => {
+    ((raj, ann, meal), sue) = (as_meal_begins(), supervisor())
+    raj.send(Server.hours.withdraw(morning(), raj.id, span(at(9), at(14))))
+    raj.send(Server.hours.sign_up(morning(), raj.id, span(at(10, minute: 36), at(14))))
+    _ = collector("Jo", 10).book(at(10, minute: 55))
+    change_plaza(signed_in("admin"), plaza => { plaza.layout.lanes[5].crossing = 9 })
+
+    sue.send(Server.breaks.cancel(morning(), meal))
+    expect hours_shown(sue) == ["Raj 09:00–14:00"]
+    expect ann.book(at(10, minute: 15)) fails e and e.message.starts_with("No relief has signed up")
+  })
+}
+
 // `is_willing` has the minutes that each relief has been signed up for and not withdrawn from. It
 // goes by the calls that were accepted, whatever hours the sheet has kept.
 data Shift {

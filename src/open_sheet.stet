@@ -63,6 +63,9 @@ pub fn OpenSheet.save(
   claim identical(db.plaza, (old db).plaza) and keeps_history(old db, db)
   claim db.sheets.differs_only_at((old db).sheets, key_of(@id))
   claim identical(db.sheets, (old db).sheets) or identical(db.sheets.row(key_of(@id)), some(@sheet))
+  claim if db.sheets.row(key_of(@id)) is some(saved) {
+    every relief: Text { saved.has_same_hours(@sheet, relief) }
+  }
 
   was = to_read(db, @id, tx.now)
   if @sheet == was.sheet { return }

@@ -34,6 +34,10 @@ pub type Sheet {
   pub readonly hours: Map<Text, List<Span>> = Map(),  // by relief
   pub readonly caps: List<Cap> = [],
   pub readonly breaks: Map<BreakId, Break> = Map(),
+
+  // By relief, the times that they've been withdrawn from, but had to keep among their hours to
+  // finish a break. No other break may use them.
+  pub readonly withdrawn: Map<Text, List<Span>> = Map(),
 }
   claim every _, lane in @posts { 1 <= lane <= @layout.lanes.size }
   // allow(slow-guard): A sheet is small.
@@ -42,6 +46,8 @@ pub type Sheet {
   }
   // allow(slow-guard): A sheet is small.
   claim every _, spans in @hours { are_in_order(spans) }
+  // allow(slow-guard): A sheet is small.
+  claim every _, spans in @withdrawn { are_in_order(spans) }
   // allow(slow-guard): A sheet is small.
   claim every _, held in @breaks { is_reachable(@layout, @hours, held) }
   // allow(slow-guard): A sheet is small.
@@ -81,6 +87,13 @@ pub fn Sheet.hours_of(self, relief: Str) -> List<Span> {
   claim are_in_order(result)
 
   @hours.get(relief) else []
+}
+
+pub fn Sheet.withdrawn_from(self, relief: Str) -> List<Span> {
+  claim if @withdrawn.get(relief) is some(spans) { result == spans } else { result.is_empty() }
+  claim are_in_order(result)
+
+  @withdrawn.get(relief) else []
 }
 
 // Returns the span of its relief's hours in which a break starts.
@@ -217,6 +230,17 @@ pub fn Sheet.set_hours(edit self, relief: Str, spans: List<Span>) {
   }
 
   if spans.is_empty() { @hours.swap_remove(relief) } else { @hours[relief] = spans }
+}
+
+pub fn Sheet.set_withdrawn(edit self, relief: Str, spans: List<Span>) {
+  proved require are_in_order(spans)
+  claim @withdrawn_from(relief) == spans
+  claim identical(self, Sheet { ..old self, withdrawn: @withdrawn })
+  claim every other: Text {
+    other == relief or @withdrawn.get(other) == (old @withdrawn).get(other)
+  }
+
+  if spans.is_empty() { @withdrawn.swap_remove(relief) } else { @withdrawn[relief] = spans }
 }
 
 // Replaces the caps, unless more breaks are already confirmed than one of them allows.

@@ -3,7 +3,7 @@ import ../share/allowance { BreakId }
 import ./layout { Layout }
 import ./lead_time { has_lead_time }
 import ./sheet { Break, Sheet }
-import ./slower_rules { fits }
+import ./slower_rules { fits, is_still_signed_up }
 
 pub fn keeps_others_lanes(person: Str, was: Sheet?, now: Sheet?) -> Bool {
   agree_except(person, was?.posts else Map(), now?.posts else Map())
@@ -11,6 +11,7 @@ pub fn keeps_others_lanes(person: Str, was: Sheet?, now: Sheet?) -> Bool {
 
 pub fn keeps_others_hours(person: Str, was: Sheet?, now: Sheet?) -> Bool {
   agree_except(person, was?.hours else Map(), now?.hours else Map())
+    and agree_except(person, was?.withdrawn else Map(), now?.withdrawn else Map())
 }
 
 pub fn keeps_others_breaks(person: Str, was: Sheet?, now: Sheet?) -> Bool {
@@ -84,6 +85,15 @@ pub fn fits_slower_times(plaza: Layout, minute: Int, was: Sheet?, now: Sheet?) -
   after.breaks.all((id, held) => {
     (before.get(id) is some(earlier) and is_same_stop(earlier, held))
       or fits(after, slower, id, held, minute)
+  })
+}
+
+pub fn spares_the_withdrawn(plaza: Layout, minute: Int, was: Sheet?, now: Sheet?) -> Bool {
+  (before, after) = (breaks_of(was), now else return true)
+  slower = after.layout.slowed_to(plaza)
+  after.breaks.all((id, held) => {
+    (before.get(id) is some(earlier) and is_same_stop(earlier, held))
+      or is_still_signed_up(after, slower, held, minute)
   })
 }
 

@@ -104,7 +104,12 @@ pub spec fn Sheet.differs_only_in_breaks(self, other: Sheet) -> Bool {
 }
 
 pub spec fn Sheet.differs_only_in_hours_and_breaks(self, other: Sheet) -> Bool {
-  identical(self, Sheet { ..other, hours: @hours, breaks: @breaks })
+  identical(self, Sheet { ..other, hours: @hours, withdrawn: @withdrawn, breaks: @breaks })
+}
+
+pub spec fn Sheet.has_same_hours(self, other: Sheet, relief: Str) -> Bool {
+  @hours.get(relief) == other.hours.get(relief)
+    and @withdrawn.get(relief) == other.withdrawn.get(relief)
 }
 
 // The harm that the rules are there to prevent: a collector leaves a booth whose relief is still in

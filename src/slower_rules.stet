@@ -20,7 +20,17 @@ pub spec fn is_in_reach(
   wanted: Break,
   now: Int,
 ) -> Bool {
-  fits(sheet, slower, id, wanted, now) and has_lead_time(sheet, slower, id, wanted, now)
+  fits(sheet, slower, id, wanted, now)
+    and has_lead_time(sheet, slower, id, wanted, now)
+    and is_still_signed_up(sheet, slower, wanted, now)
+}
+
+// Its relief hasn't been withdrawn from any minute that's left of the trip there and back.
+pub fn is_still_signed_up(sheet: Sheet, slower: Layout, wanted: Break, now: Int) -> Bool {
+  margin = slower.swap + slower.walk(office, wanted.lane)
+  sheet.withdrawn_from(wanted.relief).all(span => {
+    span.to <= now or span.to + margin <= wanted.span.from or wanted.span.to + margin <= span.from
+  })
 }
 
 // Its relief can come from each of their earlier stops, and from the office as those hours begin.
@@ -126,7 +136,7 @@ spec fn only_gains_stops(
   now: Int,
 ) -> Bool {
   identical(sheet.layout, was.layout)
-    and sheet.hours.get(relief) == was.hours.get(relief)
+    and sheet.has_same_hours(was, relief)
     and (every other, held in was.breaks {
       other == id or held.relief != relief or sheet.breaks.get(other) == held
     })

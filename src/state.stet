@@ -15,7 +15,7 @@ import ./sheet { Sheet }
 import ./sheet_changes {
   fits_slower_times, has_proper_times, keeps_begun_breaks, keeps_breaks_with_collectors,
   keeps_others_breaks, keeps_others_hours, keeps_others_lanes, keeps_others_requests,
-  leaves_lead_time,
+  leaves_lead_time, spares_the_withdrawn,
 }
 
 // A form shows the message that follows each `where`.
@@ -165,7 +165,7 @@ pub State is saved_state.Stored {
       tx.keeps_rule("a break that has begun can only be canceled, by a supervisor", begun_stay)
     proved require kept_begun
 
-    // The next five bind supervisors and admins too.
+    // The next six bind supervisors and admins too.
     only_unfinished = sheets.all_changes(before.sheets, (key, _, _) => {
       shift = after.time_of(key, tx.now)
       shift.now < shift.timeline.length
@@ -202,6 +202,13 @@ pub State is saved_state.Stored {
 
     kept_fitting = tx.keeps_rule("a new break fits the slower times", fitting)
     proved require kept_fitting
+
+    signed_up = sheets.all_changes(before.sheets, (key, was, now) => {
+      spares_the_withdrawn(plaza.layout, after.time_of(key, tx.now).now, was, now)
+    })
+
+    kept_signed_up = tx.keeps_rule("a new break's relief hasn't been withdrawn from it", signed_up)
+    proved require kept_signed_up
 
     own_name = names.all_changes(before.names, (member_id, _, _) => member_id == tx.user_id)
     tx.guard_rule("only a supervisor can set someone else's name", own_name or is_supervisor)

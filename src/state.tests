@@ -73,6 +73,8 @@ test "reliefs change only their own hours" {
   expect may_edit_sheet("raj", :relief, sheet => sheet.set_hours("raj", [span(0, 120)]))
   expect not may_edit_sheet("mia", :relief, sheet => sheet.set_hours("raj", [span(0, 120)]))
   expect may_edit_sheet("sue", :supervisor, sheet => sheet.set_hours("mia", [span(0, 120)]))
+  expect may_edit_sheet("raj", :relief, sheet => sheet.set_withdrawn("raj", [span(60, 81)]))
+  expect not may_edit_sheet("mia", :relief, sheet => sheet.set_withdrawn("raj", [span(60, 81)]))
 }
 
 test "collectors change only their own breaks" {
@@ -215,6 +217,21 @@ test "a new break fits the plaza's times as well as its sheet's" {
     }) catch _ {
       panic("the sheet itself refused")
     }
+  })
+}
+
+test "no part of a new break's trip is at a time that its relief has been withdrawn from" {
+  // For this break, Mia leaves the office at minute 112, and is back at 143.
+  (withdrawn, is_clear) = each(
+    (span(100, 112), true),
+    (span(100, 113), false),
+    (span(142, 150), false),
+    (span(143, 150), true),
+  )
+
+  expect is_clear == may_edit_sheet("sue", :supervisor, sheet => {
+    sheet.set_withdrawn("mia", [withdrawn])
+    sheet.book(rest_of("di"), rest(5, 120, relief: "mia"))
   })
 }
 

@@ -60,9 +60,7 @@ pub spec fn is_passed_on(
 ) -> Bool {
   identical(sheet.layout, was.layout)
     and identical(sheet.posts, was.posts)
-    and (every other: Text {
-      other == relief or sheet.hours.get(other) == was.hours.get(other)
-    })
+    and (every other: Text { other == relief or sheet.has_same_hours(was, other) })
     and every id: BreakId {
       sheet.breaks.get(id) == was.breaks.get(id)
         or (was.breaks.get(id) is some(held)

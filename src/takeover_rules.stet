@@ -1,6 +1,7 @@
 // What a takeover has to do to a sheet, in the words of NOTES.md. Claims are made of these.
 import ../share/allowance { BreakId }
-import ./hours { is_needed_at, is_on }
+import ../share/shifts { longest_shift }
+import ./hours { has_given_up, is_needed_at, is_on }
 import ./open_sheet { OpenSheet }
 import ./sheet { Break, Sheet }
 import ./slower_rules { is_in_reach }
@@ -9,6 +10,7 @@ pub spec fn is_taken_over(was: OpenSheet, sheet: Sheet, relief: Str, stand_in: S
   sheet.differs_only_in_hours_and_breaks(was.sheet)
     and passes_breaks(was, sheet, relief, stand_in)
     and passes_hours(was, sheet, relief, stand_in)
+    and has_given_up(sheet, relief, was.time.now, longest_shift)
     and can_make_new_stops(was, sheet)
 }
 
@@ -36,7 +38,7 @@ pub spec fn passes_hours(was: OpenSheet, sheet: Sheet, relief: Str, stand_in: St
         == (is_on(given, minute) and is_needed_at(was, relief, minute))
     })
     and every other: Text {
-      other == relief or other == stand_in or sheet.hours.get(other) == was.sheet.hours.get(other)
+      other == relief or other == stand_in or sheet.has_same_hours(was.sheet, other)
     }
 }
 
