@@ -2,8 +2,9 @@
 import ../share/allowance { BreakId }
 import ./layout { Layout }
 import ./lead_time { has_lead_time }
+import ./overruns { Overruns }
 import ./sheet { Break, Sheet }
-import ./slower_rules { fits, is_still_signed_up }
+import ./slower_rules { fits, is_back_in_time, is_still_signed_up }
 
 pub fn keeps_others_lanes(person: Str, was: Sheet?, now: Sheet?) -> Bool {
   agree_except(person, was?.posts else Map(), now?.posts else Map())
@@ -94,6 +95,15 @@ pub fn spares_the_withdrawn(plaza: Layout, minute: Int, was: Sheet?, now: Sheet?
   after.breaks.all((id, held) => {
     (before.get(id) is some(earlier) and is_same_stop(earlier, held))
       or is_still_signed_up(after, slower, held, minute)
+  })
+}
+
+pub fn waits_for_overruns(plaza: Layout, overruns: Overruns, was: Sheet?, now: Sheet?) -> Bool {
+  (before, after) = (breaks_of(was), now else return true)
+  slower = after.layout.slowed_to(plaza)
+  after.breaks.all((id, held) => {
+    (before.get(id) is some(earlier) and is_same_stop(earlier, held))
+      or is_back_in_time(overruns, slower, held)
   })
 }
 

@@ -5,6 +5,7 @@ import ../share/allowance { BreakId }
 import ../share/shifts { longest_shift }
 import ./layout { Layout, office }
 import ./lead_time { has_lead_time }
+import ./overruns { Overruns }
 import ./rounds
 import ./sheet { Break, Sheet }
 
@@ -31,6 +32,12 @@ pub fn is_still_signed_up(sheet: Sheet, slower: Layout, wanted: Break, now: Int)
   sheet.withdrawn_from(wanted.relief).all(span => {
     span.to <= now or span.to + margin <= wanted.span.from or wanted.span.to + margin <= span.from
   })
+}
+
+// Its relief can be back at the office from the shift before, and still get there.
+pub fn is_back_in_time(overruns: Overruns, slower: Layout, wanted: Break) -> Bool {
+  is_back = overruns.get(wanted.relief) else return true
+  is_back <= wanted.span.from - slower.swap - slower.walk(office, wanted.lane)
 }
 
 // Its relief can come from each of their earlier stops, and from the office as those hours begin.

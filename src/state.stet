@@ -10,12 +10,14 @@ import ../share/spacing { Spacing, usual_spacing }
 import ./calendar
 import ./calendar { ShiftTime }
 import ./layout { Layout }
+import ./overruns
+import ./overruns { Overruns }
 import ./roles { Role }
 import ./sheet { Sheet }
 import ./sheet_changes {
   fits_slower_times, has_proper_times, keeps_begun_breaks, keeps_breaks_with_collectors,
   keeps_others_breaks, keeps_others_hours, keeps_others_lanes, keeps_others_requests,
-  leaves_lead_time, spares_the_withdrawn,
+  leaves_lead_time, spares_the_withdrawn, waits_for_overruns,
 }
 
 // A form shows the message that follows each `where`.
@@ -88,6 +90,12 @@ pub fn State.caps_for(self, id: SheetId) -> List<Cap> {
 
 pub fn State.time_of(self, key: SheetKey, now: Moment) -> ShiftTime {
   calendar.shift_time(@plaza.zone, id_of(key), now)
+}
+
+pub fn State.overruns_into(self, id: SheetId, now: Moment) -> Overruns {
+  key = key_of(id.previous() else return Map())
+  sheet = @sheets.get(key) else return Map()
+  overruns.left_by(sheet, @time_of(key, now), @plaza.layout)
 }
 
 pub const database = saved_state.Database<State>.new()
@@ -165,7 +173,7 @@ pub State is saved_state.Stored {
       tx.keeps_rule("a break that has begun can only be canceled, by a supervisor", begun_stay)
     proved require kept_begun
 
-    // The next six bind supervisors and admins too.
+    // The next seven bind supervisors and admins too.
     only_unfinished = sheets.all_changes(before.sheets, (key, _, _) => {
       shift = after.time_of(key, tx.now)
       shift.now < shift.timeline.length
@@ -209,6 +217,13 @@ pub State is saved_state.Stored {
 
     kept_signed_up = tx.keeps_rule("a new break's relief hasn't been withdrawn from it", signed_up)
     proved require kept_signed_up
+
+    is_back = sheets.all_changes(before.sheets, (key, was, now) => {
+      waits_for_overruns(plaza.layout, before.overruns_into(id_of(key), tx.now), was, now)
+    })
+
+    kept_back = tx.keeps_rule("a new break's relief can be back from the shift before", is_back)
+    proved require kept_back
 
     own_name = names.all_changes(before.names, (member_id, _, _) => member_id == tx.user_id)
     tx.guard_rule("only a supervisor can set someone else's name", own_name or is_supervisor)

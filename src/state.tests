@@ -260,3 +260,23 @@ test "a coming break's relief works here as one, even if the change touches no s
   is_fine = departure is :stays or (day, minute) == (0, 58)
   expect tx.broken_rule?.text() == if is_fine { none } else { relief_rule }
 }
+
+test "a new break leaves its relief time to get back from the shift before" {
+  // The walk back from lane 10 now takes Raj until 7 minutes into the next shift.
+  var before = State {}, earlier = Sheet(layout.usual_layout())
+  earlier.set_hours("raj", [span(0, 480)])
+  earlier.book(rest_of("ann"), rest(10, 445))
+  before.sheets.put(today, earlier)
+  before.plaza.layout.lanes[5].crossing = 15
+
+  (start, relief, is_in_reach) = each((10, "raj", false), (15, "raj", true), (5, "mia", true))
+  var after = copy before, sheet = Sheet(before.plaza.layout)
+  sheet.post("bo", 1)
+  sheet.set_hours(relief, [span(0, 480)])
+  sheet.book(rest_of("bo"), rest(1, start, relief: relief))
+  after.sheets.put((today.0, 1), sheet)
+  var tx = saved_state.fake_tx("sue", Moment.epoch() + 12h, Role.supervisor.rank())
+  saved_state.run_rules(before, after, edit tx)
+  broken = "a new break's relief can be back from the shift before"
+  expect tx.broken_rule?.text() == if is_in_reach { relief_rule } else { broken }
+}
