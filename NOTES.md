@@ -24,6 +24,7 @@ None.
 18. A takeover by a stand-in is saved whole or not at all.
 19. A takeover cancels no break, changes no break's time or lane, and leaves every other relief's breaks and hours alone.
 20. No break is newly given to a relief who has been withdrawn from that time.
+21. No break is newly given to a relief who can't get there from their last break of the shift before.
 
 ### Who may do what
 | Role | Sees | Does |
@@ -101,5 +102,11 @@ None.
 - Confirmed breaks stay as they are, and begin and end when they did. A coming break is marked "Relief may be late" for as long as its relief can't get there on the slower times, from their previous stop or from the office as those hours begin. Everyone sees the mark, and the supervisor sees those breaks listed together.
 - The mark looks only at the walk from the previous stop. So a break isn't marked because its relief can't reach the one before it at all, though no new break is confirmed in that position.
 - Nor is it marked when a crossing grows after its relief would have had to set out. They're taken to be on their way, and a break that's claimed for just after it relies on that too.
-- Nobody is told when a longer crossing means that a relief can't get back to the office within their hours. Only the route on the grid shows it. A relief who withdraws during a break ends their hours by the shift's own times.
-- On saving the plaza, the admin is told that this shift keeps its layout, and how many breaks are marked.
+- Nobody is told when a longer crossing means that a relief can't get back to the office within their hours. Only the route on the grid shows it, unless that makes them late for a break on the next shift. A relief who withdraws during a break ends their hours by the shift's own times.
+- On saving the plaza, the admin is told that this shift keeps its layout, and how many breaks are marked, counting any on the next shift.
+
+### When a relief is still walking back from the shift before
+- A relief can't leave the office until they can be back there from the shift before, on that shift's slower times. That counts from the last of their breaks on it that has begun, and from each one after that.
+- Every offer, claim, move, change of lane, reassignment, fill and takeover has to leave them time to walk from the office after that, even if an earlier break of theirs has begun. A time that's closed for this says when they can be back, if they're the only relief on duty.
+- A break that was confirmed earlier stays, and is marked "Relief may be late" for as long as it doesn't leave that time. Its relief is told to leave the office once they're back.
+- The slower times follow the plaza even after that shift has ended. So a crossing that grows just after a relief has got back still counts against them.

@@ -32,7 +32,8 @@ Of every change that's saved, whoever makes it (src/state.stet):
 - A break is claimed in its collector's lane. Until it begins, neither of them leaves that lane without the other.
 - A break that's claimed, moved or reassigned leaves its relief time to get there from wherever they are. That assumes that they're at the office when their hours on that sheet first begin, and aren't already late for another break (src/lead_time.stet).
 - On the slower times too, they can get to that break, and go on to their next one or the office (src/slower_rules.stet).
-- Nor does what's left of their trip there and back use a minute that's marked as withdrawn.
+- What's left of their trip there and back uses no minute that's marked as withdrawn.
+- If the slower times keep them out past the end of the shift before, they can get back to the office and still be there in time (src/overruns.stet).
 - A break that has begun can only be canceled, and only by a supervisor or an admin.
 - A sheet whose shift has ended stays as it is, and the history is never rewritten.
 - Unless they're a supervisor or an admin, nobody changes a cap, or another person's lane, hours or breaks. The exception is that a relief can ask to hand over a break that they cover. So a relief can't drop promised cover or pass it on.
@@ -40,7 +41,7 @@ Of every change that's saved, whoever makes it (src/state.stet):
 - Only an admin changes the plaza's settings, including the windows and the gap, or a sheet's layout.
 
 Of particular actions:
-- The search for a relief finds one if, and only if, the lane and the caps have room for the break, and some relief has the hours and the time to get there and go on (src/cover.stet).
+- The search for a relief finds one if, and only if, the lane and the caps have room for the break, and some relief has the hours, hasn't been withdrawn from them, and has the time to get there and go on (src/cover.stet).
 - Claiming a break saves it at the time that was asked for, or changes nothing if it's refused. A reassignment keeps the break's time and lane, and gives it to the relief who was chosen. Claiming, canceling, reassigning and asking for a handover each leave every other break alone.
 - Confirming "Fill the sheet" adds exactly the breaks that the page sends, each with its time, lane and relief, and changes nothing else on any sheet. If it's refused, nothing is saved. On the finished sheet, each of them obeys the same rules as a break that's claimed by hand, and keeps the gap from its collector's other breaks (src/fill_rules.stet). Making the plan is only tested, and so is that the page sends the one it showed.
 - A stand-in who takes over from a relief gets each of their breaks that hasn't begun, at the same time and in the same lane, with no request to hand it over. The stand-in can get to each, and gains just the relief's hours from now on. The relief keeps just the hours that have passed, or that they need to finish a break and walk back. Nothing else changes on any sheet, and if it's refused, nothing is saved (src/takeover_rules.stet).
@@ -53,9 +54,8 @@ Of particular actions:
 - When a relief leaves, their hours on a sheet can be ended if, and only if, they have no breaks to come on it.
 
 ### Where the proofs stop
-- They look at one sheet at a time. If a longer crossing keeps a relief out past the end of one shift, the next shift's sheet can still confirm a break that they can't get to.
-- They take the present minute and the shift's length from src/calendar.stet, which is only tested. "Begun" and "ended" go by the plaza's time zone, so a new zone moves them, as NOTES.md says.
-- A break is held to the plaza's times only when it's given a time, a lane or a relief. If those get longer during its shift, its relief may be late, as NOTES.md says. The mark "Relief may be late" doesn't cover three such cases: a break that follows one its relief can't reach at all, a crossing that grows after they would have had to set out, and a walk back to the office that now overruns their hours.
+- They take the present minute, the shift's length and which shift came before from code that's only tested (src/calendar.stet and `State.overruns_into`). "Begun" and "ended" go by the plaza's time zone, so a new zone moves them, as NOTES.md says.
+- A break is held to the plaza's times only when it's given a time, a lane or a relief. If those get longer during its shift, its relief may be late, as NOTES.md says. The mark "Relief may be late" doesn't cover three such cases: a break that follows one its relief can't reach at all, a crossing that grows after they would have had to set out, and a walk back to the office that now overruns their hours, unless that makes them late on the next shift.
 - The rules on changes judge only what each change does. They don't look again at breaks that an earlier release saved, or at those that a new layout or time zone leaves where they are.
 - They'd also hold if the server refused every request, or saved nothing for one about lanes, hours or caps. That fair requests are accepted and saved, and that an offered time can be claimed and a plan confirmed, is tested.
 - They trust Stet's store and accounts, and say nothing of a call that panics, which saves nothing. They take each person's role as given, so who may appoint a supervisor or an admin is only tested.
@@ -81,7 +81,7 @@ The rest is only tested:
 - All that the page shows, including when it tells a relief to set out.
 
 ## Where things are
-Start at src/sheet.stet and src/sheet_rules.stet. src/cover.stet finds the best relief for a break, src/slower_times.stet deals with a shift that has kept an old layout, src/planner.stet makes the plans that src/filling.stet confirms, src/takeovers.stet hands a route to a stand-in, src/state.stet has what's saved, and src/access.stet says who may do what. The files that src/routes.stet lists export what the page calls. The page is in site/src/, and its main screen is sheet_screen.stet.
+Start at src/sheet.stet and src/sheet_rules.stet. src/cover.stet finds the best relief for a break, src/slower_times.stet deals with a shift that has kept an old layout, src/overruns.stet with a relief who is still walking back from the shift before, src/planner.stet makes the plans that src/filling.stet confirms, src/takeovers.stet hands a route to a stand-in, src/state.stet has what's saved, and src/access.stet says who may do what. The files that src/routes.stet lists export what the page calls. The page is in site/src/, and its main screen is sheet_screen.stet.
 
 The page uses Stet's look, data tables, dialogs, menus, toasts and tooltips. It leaves out four parts that might have fit:
 - extra/data_table's grid, for the sheet. That has a cursor over cells, and a break is a span of time with a route drawn through it.

@@ -12,7 +12,7 @@ import ./open_sheet { OpenSheet }
 import ./rounds
 import ./rounds { Leg }
 import ./sheet { Break, Sheet }
-import ./slower_times { may_be_late }
+import ./slower_times { held_up_until, may_be_late }
 import ./state { State }
 
 // `now` is the minute of the shift by the server's clock, since a booth's own may be wrong.
@@ -128,11 +128,12 @@ fn lanes_of(db: State, sheet: Sheet, walked: Layout) -> List<BoardLane> {
 }
 
 fn round_of(db: State, open: OpenSheet, walked: Layout, relief: Str) -> Round {
+  is_back = if open.time.stage() is :ended { none } else { open.overruns.get(relief) }
   Round {
     relief: named(db, relief),
     hours: open.sheet.hours_of(relief),
     has_hours_to_come: hours.has_any_to_come(open, relief),
-    legs: rounds.legs(open.sheet, walked, relief),
+    legs: rounds.legs(open.sheet, walked, relief, is_back: is_back else 0),
     walking: rounds.walking(open.sheet, walked, relief),
   }
 }
@@ -144,7 +145,9 @@ fn breaks_of(db: State, open: OpenSheet) -> List<BoardBreak> {
     relief: account.name_of(db, held.relief),
     progress: progress_of(open, held),
     is_handover_asked: held.is_handover_asked and not open.has_begun(id),
-    may_be_late: not open.has_begun(id) and may_be_late(open.sheet, open.slower, id, held),
+    may_be_late: not open.has_begun(id)
+      and (may_be_late(open.sheet, open.slower, id, held)
+        or held_up_until(open.overruns, open.slower, held) is not none),
   })
 
   shown.sorted_by(it => (it.booking.span.from, it.booking.lane))

@@ -13,7 +13,7 @@ import ./layout { Place }
 import ./open_sheet
 import ./open_sheet { keeps_other_breaks, OpenSheet, saved_break }
 import ./sheet { Break }
-import ./slower_rules { is_in_reach }
+import ./slower_rules { is_back_in_time, is_in_reach }
 import ./state { State }
 import ./wording
 
@@ -59,7 +59,9 @@ export query openings(
 fn rank_of(offer: ShownOffer) -> (Int, Int) { (Int(offer.spread), offer.extra_walk) }
 
 fn opening(db: State, open: OpenSheet, id: BreakId, lane: Place, span: Span) -> Opening {
-  offer = cover.best_offer(open.sheet, open.slower, id, lane, span, open.time.now) catch refusal {
+  offer = cover.best_offer(
+    open.sheet, open.slower, open.overruns, id, lane, span, open.time.now,
+  ) catch refusal {
     return Opening { start: span.from, reason: wording.explain(db, open, refusal) }
   }
 
@@ -134,14 +136,15 @@ fn book_best(edit open: OpenSheet, id: BreakId, lane: Place, span: Span) -> Text
   claim if succeeds {
     open.sheet.breaks.get(id) is some(held)
       and is_in_reach(open.sheet, open.slower, id, held, open.time.now)
+      and is_back_in_time(open.overruns, open.slower, held)
   }
 
-  offer = cover.best_offer(open.sheet, open.slower, id, lane, span, open.time.now)
+  offer = cover.best_offer(open.sheet, open.slower, open.overruns, id, lane, span, open.time.now)
   is_handover_asked = open.sheet.breaks.get(id) is some(held)
     and held.relief == offer.relief
     and held.is_handover_asked
   wanted = Break { lane, span, relief: offer.relief, is_handover_asked }
-  cover.confirm(edit open.sheet, open.slower, id, wanted, open.time.now)
+  cover.confirm(edit open.sheet, open.slower, open.overruns, id, wanted, open.time.now)
   offer.relief
 }
 

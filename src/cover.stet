@@ -1,14 +1,16 @@
 // Finds who could cover a break, and how much walking it would cost them. `Sheet.book` checks the
-// plan again, but a sheet has neither a clock nor the plaza's present layout. So it's here that a
-// relief is left enough lead time, and that a break is made to fit the slower times.
+// plan again, but a sheet has no clock, and knows neither the plaza's present layout nor the shift
+// before. So it's here that a relief is left enough lead time, and that a break is made to fit the
+// slower times.
 import ../share/allowance { BreakId }
 import ../share/shifts { Span }
 import ./layout { Layout, office, Place }
 import ./lead_time { has_lead_time }
+import ./overruns { Overruns }
 import ./rounds
 import ./rounds { Stop }
 import ./sheet { Break, has_cover, has_room, Refusal, Sheet, waits_its_turn }
-import ./slower_rules { is_in_reach, is_still_signed_up, stays_in_reach }
+import ./slower_rules { is_back_in_time, is_in_reach, is_still_signed_up, stays_in_reach }
 import ./slower_times
 
 // `extra_walk` is how many minutes the break would add to the walks in this relief's route.
@@ -18,6 +20,7 @@ pub data Offer { relief: Text, extra_walk: Int }
 pub fn best_offer(
   sheet: Sheet,
   slower: Layout,
+  overruns: Overruns,
   id: BreakId,
   lane: Place,
   span: Span,
@@ -25,15 +28,15 @@ pub fn best_offer(
 ) -> Offer {
   require slower.swap >= sheet.layout.swap
   claim succeeds == any relief, _ in sheet.hours {
-    is_open(sheet, slower, id, Break { lane, span, relief }, now)
+    is_open(sheet, slower, overruns, id, Break { lane, span, relief }, now)
   }
 
   claim if succeeds {
-    is_open(sheet, slower, id, Break { lane, span, relief: result.relief }, now)
+    is_open(sheet, slower, overruns, id, Break { lane, span, relief: result.relief }, now)
   }
 
   check_time(sheet, slower, id, lane, span, now)
-  best_relief(sheet, slower, id, lane, span, now)
+  best_relief(sheet, slower, overruns, id, lane, span, now)
 }
 
 // Fails unless a break could be given this time, whoever covered it.
@@ -47,6 +50,7 @@ pub fn check_time(sheet: Sheet, slower: Layout, id: BreakId, lane: Place, span: 
 pub fn best_relief(
   sheet: Sheet,
   slower: Layout,
+  overruns: Overruns,
   id: BreakId,
   lane: Place,
   span: Span,
@@ -54,47 +58,66 @@ pub fn best_relief(
   passed_over: Text? = none,
 ) -> Offer {
   claim succeeds == any relief, _ in sheet.hours {
-    passed_over != relief and can_cover(sheet, slower, id, Break { lane, span, relief }, now)
+    passed_over != relief
+      and can_cover(sheet, slower, overruns, id, Break { lane, span, relief }, now)
   }
 
   claim if succeeds {
     passed_over != result.relief
-      and can_cover(sheet, slower, id, Break { lane, span, relief: result.relief }, now)
+      and can_cover(sheet, slower, overruns, id, Break { lane, span, relief: result.relief }, now)
   }
 
   var offers = List<Offer>(), reasons = List<Refusal>()
   for relief, _ in sheet.hours {
     invariant every it in offers {
       passed_over != it.relief
-        and can_cover(sheet, slower, id, Break { lane, span, relief: it.relief }, now)
+        and can_cover(sheet, slower, overruns, id, Break { lane, span, relief: it.relief }, now)
     }
 
     invariant offers.size > 0 or every tried, _ in sheet.hours {
       _rest.has(tried)
         or passed_over == tried
-        or not can_cover(sheet, slower, id, Break { lane, span, relief: tried }, now)
+        or not can_cover(sheet, slower, overruns, id, Break { lane, span, relief: tried }, now)
     }
 
     if passed_over == relief { continue }
-    offers.push(offer(sheet, slower, id, Break { lane, span, relief }, now) catch refusal {
-      if refusal is not :off_duty { reasons.push(refusal) }
-      continue
-    })
+    offers.push(
+      offer(sheet, slower, overruns, id, Break { lane, span, relief }, now) catch refusal {
+        if refusal is not :off_duty { reasons.push(refusal) }
+        continue
+      }
+    )
   }
 
   best = offers.min_by(it => (it.extra_walk, workload(sheet, id, it.relief), it.relief[..]))
   best else fail main_reason(reasons)
 }
 
-spec fn is_open(sheet: Sheet, slower: Layout, id: BreakId, wanted: Break, now: Int) -> Bool {
+spec fn is_open(
+  sheet: Sheet,
+  slower: Layout,
+  overruns: Overruns,
+  id: BreakId,
+  wanted: Break,
+  now: Int,
+) -> Bool {
   has_room(sheet, id, wanted)
     and waits_its_turn(sheet, slower, id, wanted)
-    and can_cover(sheet, slower, id, wanted, now)
+    and can_cover(sheet, slower, overruns, id, wanted, now)
 }
 
 // Its relief can get there from where they are and go on afterward, on both sets of times.
-spec fn can_cover(sheet: Sheet, slower: Layout, id: BreakId, wanted: Break, now: Int) -> Bool {
-  has_cover(sheet, id, wanted) and is_in_reach(sheet, slower, id, wanted, now)
+spec fn can_cover(
+  sheet: Sheet,
+  slower: Layout,
+  overruns: Overruns,
+  id: BreakId,
+  wanted: Break,
+  now: Int,
+) -> Bool {
+  has_cover(sheet, id, wanted)
+    and is_in_reach(sheet, slower, id, wanted, now)
+    and is_back_in_time(overruns, slower, wanted)
 }
 
 // `reasons` has one for each relief who is on duty at the time.
@@ -107,13 +130,24 @@ fn main_reason(reasons: [Refusal]) -> Refusal {
 }
 
 // Returns what it would cost the relief who is named in `wanted`, or fails if they can't do it.
-pub fn offer(sheet: Sheet, slower: Layout, id: BreakId, wanted: Break, now: Int) -> Offer {
-  claim succeeds == can_cover(sheet, slower, id, wanted, now)
+pub fn offer(
+  sheet: Sheet,
+  slower: Layout,
+  overruns: Overruns,
+  id: BreakId,
+  wanted: Break,
+  now: Int,
+) -> Offer {
+  claim succeeds == can_cover(sheet, slower, overruns, id, wanted, now)
   claim if succeeds { result.relief == wanted.relief }
 
   sheet.check_cover(id, wanted)
   check_not_withdrawn(sheet, slower, wanted, now)
   slower_times.check_fit(sheet, slower, id, wanted, now)
+  if slower_times.held_up_until(overruns, slower, wanted) is some(minute) {
+    fail Refusal.walking_back(wanted.relief, minute)
+  }
+
   check_lead_time(sheet, slower, id, wanted, now)
   hours = sheet.hours_during(wanted) else panic("check_cover has just found them")
   from = place_of(rounds.stop_before(sheet, id, wanted), hours)
@@ -123,11 +157,20 @@ pub fn offer(sheet: Sheet, slower: Layout, id: BreakId, wanted: Break, now: Int)
 }
 
 // Every break that gets a new time, lane or relief is booked here.
-pub fn confirm(edit sheet: Sheet, slower: Layout, id: BreakId, wanted: Break, now: Int) {
+pub fn confirm(
+  edit sheet: Sheet,
+  slower: Layout,
+  overruns: Overruns,
+  id: BreakId,
+  wanted: Break,
+  now: Int,
+) {
   claim if fails {
     identical(sheet, old sheet)
   } else {
-    sheet.breaks.get(id) == wanted and is_in_reach(sheet, slower, id, wanted, now)
+    sheet.breaks.get(id) == wanted
+      and is_in_reach(sheet, slower, id, wanted, now)
+      and is_back_in_time(overruns, slower, wanted)
   }
 
   claim sheet.differs_only_in_breaks(old sheet)
@@ -135,7 +178,7 @@ pub fn confirm(edit sheet: Sheet, slower: Layout, id: BreakId, wanted: Break, no
     other == id or sheet.breaks.get(other) == (old sheet).breaks.get(other)
   }
 
-  _ = offer(sheet, slower, id, wanted, now)
+  _ = offer(sheet, slower, overruns, id, wanted, now)
   sheet.book(id, wanted)
   proof stays_in_reach(old sheet, sheet, slower, id, now)
 }

@@ -4,7 +4,7 @@ import ./sheet { rest, rest_of, sample_sheet, span }
 const long_before = -1_000
 
 fn offer_at(sheet: Sheet, lane: Place, start: Minute, now: Int = long_before) -> Offer {
-  best_offer(sheet, sheet.layout, rest_of("bo"), lane, span(start, start + 15), now)
+  best_offer(sheet, sheet.layout, Map(), rest_of("bo"), lane, span(start, start + 15), now)
 }
 
 test "a lane that's on the relief's way costs no extra walking" {

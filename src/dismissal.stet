@@ -60,6 +60,7 @@ fn pass_on(edit db: State, edit tx: Tx, sheet_id: SheetId, id: BreakId, relief: 
   offer = cover.best_relief(
     open.sheet,
     open.slower,
+    open.overruns,
     id,
     lane,
     span,
@@ -74,7 +75,14 @@ fn pass_on(edit db: State, edit tx: Tx, sheet_id: SheetId, id: BreakId, relief: 
     return
   }
 
-  cover.confirm(edit open.sheet, open.slower, id, held.given_to(offer.relief), now) catch _ {
+  cover.confirm(
+    edit open.sheet,
+    open.slower,
+    open.overruns,
+    id,
+    held.given_to(offer.relief),
+    now,
+  ) catch _ {
     panic("it has both room and cover")
   }
 

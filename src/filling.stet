@@ -143,7 +143,7 @@ fn add(db: State, edit open: OpenSheet, booking: Booking) {
 
 fn book(edit open: OpenSheet, id: BreakId, wanted: Break) {
   cover.check_time(open.sheet, open.slower, id, wanted.lane, wanted.span, open.time.now)
-  cover.confirm(edit open.sheet, open.slower, id, wanted, open.time.now)
+  cover.confirm(edit open.sheet, open.slower, open.overruns, id, wanted, open.time.now)
 }
 
 fn out_of_date(reason: Str) -> calls.CallError {

@@ -36,7 +36,9 @@ export query candidates(
 
 fn candidate(db: State, open: OpenSheet, id: BreakId, wanted: Break) -> Candidate {
   relief = board.named(db, wanted.relief)
-  offer = cover.offer(open.sheet, open.slower, id, wanted, open.time.now) catch refusal {
+  offer = cover.offer(
+    open.sheet, open.slower, open.overruns, id, wanted, open.time.now,
+  ) catch refusal {
     return Candidate { relief, reason: wording.explain(db, open, refusal) }
   }
 
@@ -96,6 +98,7 @@ export mutation reassign(
   cover.confirm(
     edit open.sheet,
     open.slower,
+    open.overruns,
     id,
     held.given_to(relief),
     open.time.now,

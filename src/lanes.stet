@@ -11,7 +11,7 @@ import ./open_sheet
 import ./open_sheet { OpenSheet, saved_break }
 import ./sheet { Break }
 import ./sheet_changes { keeps_breaks_with_collectors, keeps_others_requests }
-import ./slower_rules { is_in_reach, stays_in_reach }
+import ./slower_rules { is_back_in_time, is_in_reach, stays_in_reach }
 import ./state { key_of, State }
 import ./wording
 
@@ -125,12 +125,14 @@ fn rebook(edit open: OpenSheet, id: BreakId, wanted: Break) {
   }
 
   open.sheet.check_turns(open.slower, id, wanted)
-  offer = cover.offer(open.sheet, open.slower, id, wanted, open.time.now) catch _ {
-    cover.best_offer(open.sheet, open.slower, id, wanted.lane, wanted.span, open.time.now)
+  offer = cover.offer(open.sheet, open.slower, open.overruns, id, wanted, open.time.now) catch _ {
+    cover.best_offer(
+      open.sheet, open.slower, open.overruns, id, wanted.lane, wanted.span, open.time.now,
+    )
   }
 
   covered = if offer.relief == wanted.relief { wanted } else { wanted.given_to(offer.relief) }
-  cover.confirm(edit open.sheet, open.slower, id, covered, open.time.now)
+  cover.confirm(edit open.sheet, open.slower, open.overruns, id, covered, open.time.now)
 
   prove every other, held in (old open).sheet.breaks {
     if is_in_reach((old open).sheet, open.slower, other, held, open.time.now) {
@@ -147,4 +149,5 @@ spec fn is_rebooked(open: OpenSheet, id: BreakId, lane: Place, was: Break) -> Bo
     and moved.span == was.span
     and moved.is_handover_asked == (moved.relief == was.relief and was.is_handover_asked)
     and is_in_reach(open.sheet, open.slower, id, moved, open.time.now)
+    and is_back_in_time(open.overruns, open.slower, moved)
 }

@@ -9,18 +9,20 @@ import ./cover { Offer }
 import ./layout { Lane, Layout }
 import ./rounds
 import ./sheet { Break, Sheet, span }
-import ./slower_times { may_be_late }
+import ./slower_times { held_up_until, may_be_late }
 
 pub const shift_length = 240
 const reliefs: List<Text> = ["mia", "raj", "zoe"]
 
-// The sheet has `layout`, and the plaza may have changed since.
+// The sheet has `layout`, and the plaza may have changed since. `back_at` is when reliefs reach the
+// office from the shift before, if they're still out as this one begins.
 pub data Model {
   layout: Layout,
   plaza: Layout,
   hours: Map<Text, List<Span>> = Map(),
   caps: List<Cap> = [],
   breaks: Map<BreakId, Break> = Map(),
+  back_at: Map<Text, Int> = Map(),
 }
 
 fn Model.minutes_between(self, a: Int, b: Int) -> Int {
@@ -147,6 +149,11 @@ fn Model.may_be_caught_out(self, slower: Model, wanted: Break, now: Int) -> Bool
   false
 }
 
+fn Model.is_held_up(self, held: Break) -> Bool {
+  @back_at.get(held.relief) is some(minute)
+    and minute + @minutes_between(0, held.lane) + @layout.swap > held.span.from
+}
+
 pub fn Model.best_offer(self, id: BreakId, lane: Int, time: Span, now: Int) -> Offer? {
   var slower = @slowed()
   slower.breaks.swap_remove(id)
@@ -174,7 +181,7 @@ fn Model.best_relief(self, id: BreakId, lane: Int, time: Span, now: Int) -> Offe
       continue
     }
 
-    if without_it.may_be_caught_out(slower, wanted, now) { continue }
+    if without_it.may_be_caught_out(slower, wanted, now) or slower.is_held_up(wanted) { continue }
     extra_walk = slower_with_it.route_length(relief) - slower.route_length(relief)
     ranked.push((extra_walk, without_it.breaks.values().count(it => it.relief == relief), relief))
   }
@@ -276,6 +283,15 @@ fn any_hours(edit rng: Rng) -> List<Span> {
   spans
 }
 
+pub fn any_overruns(edit rng: Rng) -> Map<Text, Int> {
+  var back_at = Map<Text, Int>()
+  for relief in reliefs {
+    if rng.chance(0.3) { back_at[relief] = 1 + rng.below(100) }
+  }
+
+  back_at
+}
+
 pub fn any_model(edit rng: Rng) -> Model {
   layout = any_layout(edit rng)
   var model = Model { layout, plaza: layout }
@@ -300,13 +316,17 @@ test "the times offered, their reliefs and their walking are the model's" (seed:
   for _ in 0..16 {
     now += rng.below(20)
     if rng.chance(0.2) { model.plaza = any_layout(edit rng) }
-    slower = sheet.layout.slowed_to(model.plaza)
+    if rng.chance(0.2) { model.back_at = any_overruns(edit rng) }
+    (slower, overruns) = (sheet.layout.slowed_to(model.plaza), copy model.back_at)
     id = BreakId { collector: "{rng.below(5)}", kind: BreakKind.all[rng.below(3)] }
     lane = 1 + rng.below(model.layout.lanes.size)
     var open = List<Break>()
     for start in 0..=shift_length - id.kind.minutes by 5 {
       time = span(start, start + id.kind.minutes)
-      found: Offer? = some(cover.best_offer(sheet, slower, id, lane, time, now)) catch _ { none }
+      found: Offer? = some(cover.best_offer(sheet, slower, overruns, id, lane, time, now)) catch _ {
+        none
+      }
+
       expect found == model.best_offer(id, lane, time, now)
       if found is some(offer) { open.push(Break { lane, span: time, relief: offer.relief }) }
     }
@@ -321,6 +341,7 @@ test "the times offered, their reliefs and their walking are the model's" (seed:
 
     for held_id, held in model.breaks {
       expect may_be_late(sheet, slower, held_id, held) != model.slowed().makes_walk(held, -1)
+      expect (held_up_until(overruns, slower, held) is not none) == model.slowed().is_held_up(held)
     }
 
     for relief in reliefs {

@@ -6,18 +6,26 @@ import ../share/shifts { SheetId }
 import ./calendar { ShiftTime }
 import ./history
 import ./layout { Layout }
+import ./overruns { Overruns }
 import ./sheet { Break, Sheet }
 import ./state { id_of, key_of, State }
 import ./sweeps { is_unfinished, keeps_history }
 
 // `slower` has the times that reliefs go by. They're the sheet's own, unless it has kept an older
 // layout than the plaza's. A break begins and ends by the sheet's own either way.
-pub data OpenSheet { id: SheetId, time: ShiftTime, sheet: Sheet, slower: Layout }
+pub data OpenSheet {
+  id: SheetId,
+  time: ShiftTime,
+  sheet: Sheet,
+  slower: Layout,
+  overruns: Overruns,
+}
 
 pub fn to_read(db: State, id: SheetId, now: Moment) -> OpenSheet {
   sheet = db.sheets.get(key_of(id)) else blank_sheet(db, id)
   slower = sheet.layout.slowed_to(db.plaza.layout)
-  OpenSheet { id, time: calendar.shift_time(db.plaza.zone, id, now), sheet, slower }
+  time = calendar.shift_time(db.plaza.zone, id, now)
+  OpenSheet { id, time, sheet, slower, overruns: db.overruns_into(key_of(id), now) }
 }
 
 fn blank_sheet(db: State, id: SheetId) -> Sheet {

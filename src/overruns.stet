@@ -10,6 +10,8 @@ pub type Overruns = Map<Text, Int>
 
 // `sheet` and `time` are those of the shift before.
 pub fn left_by(sheet: Sheet, time: ShiftTime, plaza: Layout) -> Overruns {
+  claim never panics
+
   // Rules and code both call this, so only these would notice a mistake in it.
   claim every _, held in sheet.breaks { allows_for(result, sheet, time, plaza, held) }
   claim every relief, minute in result { is_due_to_a_break(sheet, time, plaza, relief, minute) }
@@ -77,5 +79,28 @@ spec fn is_behind_them(sheet: Sheet, held: Break, now: Int) -> Bool {
     later.relief == held.relief
       and held.span.from < later.span.from
       and later.span.from - sheet.layout.swap <= now
+  }
+}
+
+// Giving reliefs more breaks to come brings none of them back sooner, if they keep those they had.
+pub proof fn grow_with_coming_breaks(
+  was: Sheet,
+  sheet: Sheet,
+  time: ShiftTime,
+  plaza: Layout,
+  except: Str,
+) {
+  require identical(sheet.layout, was.layout)
+  require every id, held in was.breaks { held.relief == except or sheet.breaks.get(id) == held }
+  require every id, held in sheet.breaks {
+    was.breaks.get(id) == held or not held.has_begun(sheet.layout, time.now)
+  }
+
+  claim every relief, minute in left_by(was, time, plaza) {
+    relief == except or minute <= (left_by(sheet, time, plaza).get(relief) else 0)
+  }
+
+  prove every _, held in was.breaks {
+    is_behind_them(was, held, time.now) or not is_behind_them(sheet, held, time.now)
   }
 }

@@ -1,16 +1,24 @@
 // A longer crossing can keep a relief out past the end of one shift, and into their hours on the
 // next. Here Raj works both, and his last break of the morning is Ann's at 13:25 in lane 10.
+import calls { Seen }
 import test_tabs { css }
 import server/scenarios { wait }
-import ../share/shifts { Minute, SheetId }
+import ../share/shifts { Minute, SheetId, Timeline }
 import ./account { signed_in }
 import ./breaks
 import ./calendar { sheet_of }
-import ./crew { at, collector, relief, Worker }
+import ./crew { at, collector, relief, supervisor, Worker }
+import ./filling
+import ./handovers
 import ./hours
+import ./lanes
+import ./layout
 import ./main { play }
+import ./people
 import ./plaza { change_plaza }
-import ./sheet { span }
+import ./sheet { rest, rest_of, span }
+import ./state { key_of, State }
+import ./takeovers
 
 fn afternoon() -> SheetId { sheet_of("2027-03-01", :afternoon) }
 
@@ -76,4 +84,83 @@ test "a break that was confirmed earlier stays, and is marked until the walk is 
     expect not own.screen().contains("Relief may be late")
     expect reliefs.texts(css(".stop small")) == ["For Bo. Leave the office by 14:01."]
   })
+}
+
+test "a change of lanes waits for the relief too" with scenarios {
+  play(() => {
+    (_, bo) = at_noon()
+    _ = bo.book(10)
+    set_walk(12)  // He's back at 14:04, so he can reach lane 3 by 14:08, but not lane 4.
+    expect bo.send(Server.lanes.take_lane(afternoon(), bo.id, 4)) fails e
+      and e.message.ends_with("from the shift before until 14:04.")
+    bo.send(Server.lanes.take_lane(afternoon(), bo.id, 3))
+  })
+}
+
+test "so do a reassignment, a takeover and disabling the relief who had the break" with scenarios {
+  play(() => {
+    ((raj, bo), sue) = (at_noon(), supervisor())
+    set_walk(15)
+    mo = relief("Mo", span(0, 480), sheet: afternoon())
+    seen = Seen.of(bo.book(10))
+    expect bo.breaks() == ["14:10 Bo lane 1 by Mo"]
+    expect sue.send(Server.handovers.reassign(afternoon(), seen, raj.id)) fails e
+      and e.message == walking_back
+    expect sue.send(Server.takeovers.confirm(afternoon(), mo.id, raj.id)) fails e
+      and e.message.ends_with(walking_back)
+    sue.send(Server.people.set_disabled(mo.id, true))
+    expect bo.breaks().is_empty()
+  })
+}
+
+test "so does a fill, even if it was planned before the walk got longer" with scenarios {
+  play(() => {
+    ((raj, _), sue) = (at_noon(), supervisor())
+    raj.send(Server.hours.withdraw(afternoon(), raj.id, span(25, 480)))
+    plan = sue.send(Server.filling.plan(afternoon())).added.map(it => it.booking)
+    expect plan.map(it => it.span.from) == [5]
+    set_walk(15)
+    expect sue.send(Server.filling.confirm(afternoon(), plan)) fails e
+      and e.message.ends_with(walking_back)
+    expect sue.send(Server.filling.plan(afternoon())).added.is_empty()
+  })
+}
+
+test "the admin is told of a break that's marked on the next shift" with scenarios, test_tabs {
+  play(() => {
+    _ = at_noon().1.book(5)
+    tab = signed_in("admin").open_tab("/plaza")
+    tab.type("Minutes to lane 6", "15")
+    tab.click("Save the plaza")
+    marked = "1 break is marked “Relief may be late”, counting 1 on the next shift."
+    expect tab.is_visible("The plaza has been saved. This shift keeps its layout, and {marked}")
+  })
+}
+
+test "a night runs over into the next day's morning, however long it is" {
+  // The clocks go back on the second of these nights.
+  (day, next_day, length) =
+    each(("2027-03-31", "2027-04-01", 480), ("2027-10-30", "2027-10-31", 540))
+  var db = State {}, night = Sheet(db.plaza.layout)
+  night.set_hours("raj", [span(0, length)])
+  night.book(rest_of("ann"), rest(10, length - 35))
+  db.sheets.put(key_of(sheet_of(day, :night)), night)
+  db.plaza.zone = "Europe/Berlin"
+  morning = key_of(sheet_of(next_day, :morning))
+  expect db.overruns_into(morning, Moment.epoch()).is_empty()
+  db.plaza.layout.lanes[5].crossing = 15
+  expect db.overruns_into(morning, Moment.epoch()).get("raj") == 7
+}
+
+test "a far stop counts until the relief's next break has begun" {
+  var sheet = Sheet(layout.usual_layout()), plaza = layout.usual_layout()
+  sheet.set_hours("raj", [span(0, 480)])
+  sheet.book(rest_of("ann"), rest(10, 425))
+  sheet.book(rest_of("bo"), rest(1, 460))
+  for lane in 5..8 { plaza.lanes[lane].crossing = 15 }
+
+  // Lane 10 is now 53 minutes from the office, and he leaves it at minute 442.
+  timeline = Timeline { shift: :morning, length: 480 }
+  expect left_by(sheet, ShiftTime { timeline, now: 457 }, plaza).get("raj") == 15
+  expect left_by(sheet, ShiftTime { timeline, now: 458 }, plaza).is_empty()
 }

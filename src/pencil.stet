@@ -82,7 +82,14 @@ fn need_of(
     if claimed.any((_, held) => not spacing.keeps_gap(held.span, span)) { continue }
     cover.check_time(sheet, open.slower, id, lane, span, now) catch _ { continue }
     for i, relief in reliefs {
-      _ = cover.offer(sheet, open.slower, id, Break { lane, span, relief }, now) catch _ {
+      _ = cover.offer(
+        sheet,
+        open.slower,
+        open.overruns,
+        id,
+        Break { lane, span, relief },
+        now,
+      ) catch _ {
         continue
       }
 

@@ -16,7 +16,7 @@ import ./dismissal
 import ./roles
 import ./roles { Role }
 import ./state { database, State }
-import ./sweeps { only_passes_on }
+import ./sweeps { only_passes_on, only_trims }
 
 // If the role went to whoever joined first, a stranger could take over a new server. If no admin
 // can sign in, a new ADMIN_EMAIL adds another, who can then disable the old ones.
@@ -103,6 +103,7 @@ export mutation set_disabled(
   is_disabled: Bool,
 ) {
   claim if access.works_as(old tx, id, :relief) { only_passes_on(old db, db, id, old tx.now) }
+  claim only_passes_on(old db, db, id, old tx.now) or only_trims(old db, db, old tx.now)
 
   if is_disabled {
     is_relief = access.works_as(tx, id, :relief)

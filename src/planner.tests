@@ -8,12 +8,18 @@ import ./calendar { ShiftTime }
 import ./cover
 import ./crew { tomorrow }
 import ./layout { Layout, Place, usual_layout }
-import ./model { any_layout, any_model, any_spacing, Model, shift_length }
+import ./model { any_layout, any_model, any_overruns, any_spacing, Model, shift_length }
 import ./sheet { Break, Sheet, span }
 
-fn opened(sheet: Sheet, plaza: Layout, length: Minute, now: Int) -> OpenSheet {
+fn opened(
+  sheet: Sheet,
+  plaza: Layout,
+  length: Minute,
+  now: Int,
+  overruns: Map<Text, Int> = Map(),
+) -> OpenSheet {
   time = ShiftTime { timeline: Timeline { shift: :morning, length }, now }
-  OpenSheet { id: tomorrow(), time, sheet, slower: sheet.layout.slowed_to(plaza) }
+  OpenSheet { id: tomorrow(), time, sheet, slower: sheet.layout.slowed_to(plaza), overruns }
 }
 
 // A sheet on which some breaks are claimed, with its model. It may be under way, and have kept an
@@ -39,7 +45,8 @@ pub fn any_sheet(edit rng: Rng) -> (OpenSheet, Model) {
 
   if rng.chance(0.3) { model.plaza = any_layout(edit rng) }
   now = if rng.chance(0.5) { -60 } else { rng.below(150) }
-  (opened(sheet, model.plaza, shift_length, now), model)
+  model.back_at = any_overruns(edit rng)
+  (opened(sheet, model.plaza, shift_length, now, overruns: model.back_at), model)
 }
 
 fn keeps_the_gap(model: Model, id: BreakId, time: Span, gap: Int) -> Bool {
@@ -107,7 +114,7 @@ fn check_plan(seed: u32) {
     expect not model.breaks.has(it.id) and sheet.posts[it.id.collector] == it.lane
     expect model.allows(it.id, wanted, open.time.now)
     cover.check_time(sheet, open.slower, it.id, it.lane, it.span, open.time.now)
-    cover.confirm(edit sheet, open.slower, it.id, wanted, open.time.now)
+    cover.confirm(edit sheet, open.slower, open.overruns, it.id, wanted, open.time.now)
     model.breaks[it.id] = wanted
     added.push(it.id)
   }
@@ -122,7 +129,7 @@ fn check_plan(seed: u32) {
   for id in added {
     held = model.breaks[id]
     expect keeps_the_gap(model, id, held.span, spacing.gap)
-    walk = cover.offer(sheet, open.slower, id, held, open.time.now).extra_walk
+    walk = cover.offer(sheet, open.slower, open.overruns, id, held, open.time.now).extra_walk
     own = drawbacks(model, id, held.span, spacing)
     for (time, extra_walk) in open_times(model, open, id, spacing.gap) {
       expect (own, walk) <= (drawbacks(model, id, time, spacing), extra_walk)

@@ -77,12 +77,13 @@ fn stops(sheet: Sheet, relief: Str, hours: Span) -> List<Stop> {
     .sorted_by(stop => stop.held.span.from)
 }
 
-pub fn legs(sheet: Sheet, slower: Layout, relief: Str) -> List<Leg> {
-  sheet.hours_of(relief).flat_map(hours => legs_during(sheet, slower, relief, hours))
+// `is_back` is when they can be at the office from the shift before.
+pub fn legs(sheet: Sheet, slower: Layout, relief: Str, is_back: Int = 0) -> List<Leg> {
+  sheet.hours_of(relief).flat_map(hours => legs_during(sheet, slower, relief, hours, is_back))
 }
 
-fn legs_during(sheet: Sheet, slower: Layout, relief: Str, hours: Span) -> List<Leg> {
-  var route = List<Leg>(), place = office, is_free: Int = hours.from
+fn legs_during(sheet: Sheet, slower: Layout, relief: Str, hours: Span, is_back: Int) -> List<Leg> {
+  var route = List<Leg>(), place = office, is_free: Int = max(hours.from, is_back)
   for stop in stops(sheet, relief, hours) {
     (lane, due) = (stop.held.lane, stop.held.arrival(slower))
     walk = slower.walk(place, lane)

@@ -20,6 +20,7 @@ pub type Refusal =
   | all_busy
   | off_duty
   | relief_busy(BreakId)
+  | walking_back(relief: Text, until: Int)
   | overlaps(BreakId)
   | capped(Cap)
   | too_many_at(Int)

@@ -3,9 +3,12 @@
 import ../share/allowance { BreakId }
 import ./layout { Layout, office }
 import ./open_sheet { OpenSheet }
+import ./overruns { Overruns }
 import ./rounds
 import ./sheet { Break, Refusal, Sheet }
-import ./slower_rules { can_get_to, can_go_on, fits, has_made_stop, is_on_time, keeps_what_fits }
+import ./slower_rules {
+  can_get_to, can_go_on, fits, has_made_stop, is_back_in_time, is_on_time, keeps_what_fits,
+}
 
 pub fn check_fit(sheet: Sheet, slower: Layout, id: BreakId, wanted: Break, now: Int) {
   claim succeeds == fits(sheet, slower, id, wanted, now)
@@ -19,6 +22,14 @@ pub fn may_be_late(sheet: Sheet, slower: Layout, id: BreakId, held: Break) -> Bo
   claim result != is_on_time(sheet, slower, id, held)
 
   obstacle_before(sheet, slower, id, held, held.span.from) is not none
+}
+
+// Says when the break's relief can be back from the shift before, if that's too late for it.
+pub fn held_up_until(overruns: Overruns, slower: Layout, held: Break) -> Int? {
+  claim (result is none) == is_back_in_time(overruns, slower, held)
+
+  is_back = try overruns.get(held.relief)
+  if is_back + slower.walk(office, held.lane) > held.arrival(slower) { is_back } else { none }
 }
 
 // Fails if new hours leave a relief too little time to get to a coming break, or to go on from one,

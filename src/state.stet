@@ -92,10 +92,10 @@ pub fn State.time_of(self, key: SheetKey, now: Moment) -> ShiftTime {
   calendar.shift_time(@plaza.zone, id_of(key), now)
 }
 
-pub fn State.overruns_into(self, id: SheetId, now: Moment) -> Overruns {
-  key = key_of(id.previous() else return Map())
-  sheet = @sheets.get(key) else return Map()
-  overruns.left_by(sheet, @time_of(key, now), @plaza.layout)
+pub fn State.overruns_into(self, key: SheetKey, now: Moment) -> Overruns {
+  previous = key_of(id_of(key).previous() else return Map())
+  sheet = @sheets.get(previous) else return Map()
+  overruns.left_by(sheet, @time_of(previous, now), @plaza.layout)
 }
 
 pub const database = saved_state.Database<State>.new()
@@ -219,7 +219,7 @@ pub State is saved_state.Stored {
     proved require kept_signed_up
 
     is_back = sheets.all_changes(before.sheets, (key, was, now) => {
-      waits_for_overruns(plaza.layout, before.overruns_into(id_of(key), tx.now), was, now)
+      waits_for_overruns(plaza.layout, before.overruns_into(key, tx.now), was, now)
     })
 
     kept_back = tx.keeps_rule("a new break's relief can be back from the shift before", is_back)

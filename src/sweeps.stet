@@ -5,9 +5,10 @@ import ../share/allowance { BreakId }
 import ../share/shifts { SheetId }
 import ./calendar
 import ./layout { Layout }
+import ./overruns { grow_with_coming_breaks, Overruns }
 import ./sheet { Break, Sheet }
-import ./slower_rules { is_in_reach, stays_in_reach }
-import ./state { key_of, SheetKey, State }
+import ./slower_rules { is_back_in_time, is_in_reach, stays_in_reach }
+import ./state { id_of, key_of, SheetKey, State }
 
 // Breaks may have been given back, and hours and caps changed. No break has lost its collector.
 pub spec fn only_trims(before: State, after: State, now: Moment) -> Bool {
@@ -35,18 +36,24 @@ pub spec fn only_lays_out(before: State, after: State, now: Moment) -> Bool {
 }
 
 pub spec fn only_passes_on(before: State, after: State, relief: Str, now: Moment) -> Bool {
-  keeps_the_past(before, after, now) and every key: SheetKey {
-    if before.sheets.row(key) is some(was) and after.sheets.row(key) is some(sheet) {
-      identical(sheet, was)
-        or is_passed_on(
-          was,
-          sheet,
-          was.layout.slowed_to(before.plaza.layout),
-          relief,
-          before.time_of(key, now).now,
-        )
-    }
-  }
+  keeps_the_past(before, after, now)
+    and every key: SheetKey { passes_on_at(before, after, key, relief, now) }
+}
+
+spec fn passes_on_at(before: State, after: State, key: SheetKey, relief: Str, now: Moment) -> Bool {
+  was = before.sheets.row(key) else return true
+  sheet = after.sheets.row(key) else return true
+  slower = was.layout.slowed_to(before.plaza.layout)
+  identical(sheet, was)
+    or (before.overruns_into(key, now) returns _
+      and is_passed_on(
+        was,
+        sheet,
+        slower,
+        before.overruns_into(key, now),
+        relief,
+        before.time_of(key, now).now,
+      ))
 }
 
 // The only breaks that have changed are this relief's coming ones. Each is gone, or has kept its
@@ -55,6 +62,7 @@ pub spec fn is_passed_on(
   was: Sheet,
   sheet: Sheet,
   slower: Layout,
+  overruns: Overruns,
   relief: Str,
   minute: Int,
 ) -> Bool {
@@ -70,6 +78,7 @@ pub spec fn is_passed_on(
             passed.relief != relief
               and passed == Break { lane: held.lane, span: held.span, relief: passed.relief }
               and is_in_reach(sheet, slower, id, passed, minute)
+              and is_back_in_time(overruns, slower, passed)
           })
     }
 }
@@ -85,26 +94,20 @@ pub proof fn passing_on_adds_up(
   require only_passes_on(first, second, relief, now) and only_passes_on(second, third, relief, now)
   claim only_passes_on(first, third, relief, now)
 
-  prove every key: SheetKey {
-    if first.sheets.row(key) is some(was) and third.sheets.row(key) is some(sheet) {
-      identical(sheet, was)
-        or is_passed_on(
-          was,
-          sheet,
-          was.layout.slowed_to(first.plaza.layout),
-          relief,
-          first.time_of(key, now).now,
-        )
-    }
-  } by {
+  prove every key: SheetKey { passes_on_at(first, third, key, relief, now) } by {
     if first.sheets.row(key) is some(a)
         and second.sheets.row(key) is some(b)
-        and third.sheets.row(key) is some(c) {
+        and third.sheets.row(key) is some(c)
+        and first.overruns_into(key, now) returns earlier
+        and second.overruns_into(key, now) returns later {
+      overruns_only_grow(first, second, relief, key, now)
       adds_up_on_sheet(
         a,
         b,
         c,
         a.layout.slowed_to(first.plaza.layout),
+        earlier,
+        later,
         relief,
         first.time_of(key, now).now,
       )
@@ -112,13 +115,45 @@ pub proof fn passing_on_adds_up(
   }
 }
 
-proof fn adds_up_on_sheet(a: Sheet, b: Sheet, c: Sheet, slower: Layout, relief: Str, minute: Int) {
-  claim if is_passed_on(a, b, slower, relief, minute)
-      and is_passed_on(b, c, slower, relief, minute) {
-    is_passed_on(a, c, slower, relief, minute)
+// The other reliefs only gain breaks, so none of them is back any sooner.
+proof fn overruns_only_grow(first: State, second: State, relief: Str, key: SheetKey, now: Moment) {
+  require only_passes_on(first, second, relief, now)
+  claim if first.overruns_into(key, now) returns earlier
+      and second.overruns_into(key, now) returns later {
+    every other, is_back in earlier { other == relief or is_back <= (later.get(other) else 0) }
   }
 
-  if is_passed_on(a, b, slower, relief, minute) and is_passed_on(b, c, slower, relief, minute) {
+  if first.overruns_into(key, now) returns _
+      and id_of(key).previous() is some(previous)
+      and first.sheets.row(key_of(previous)) is some(was)
+      and second.sheets.row(key_of(previous)) is some(sheet)
+      and not identical(sheet, was) {
+    time = first.time_of(key_of(previous), now)
+    grow_with_coming_breaks(was, sheet, time, first.plaza.layout, relief)
+  }
+}
+
+proof fn adds_up_on_sheet(
+  a: Sheet,
+  b: Sheet,
+  c: Sheet,
+  slower: Layout,
+  earlier: Overruns,
+  later: Overruns,
+  relief: Str,
+  minute: Int,
+) {
+  require every other, is_back in earlier {
+    other == relief or (later.get(other) is some(until) and is_back <= until)
+  }
+
+  claim if is_passed_on(a, b, slower, earlier, relief, minute)
+      and is_passed_on(b, c, slower, later, relief, minute) {
+    is_passed_on(a, c, slower, earlier, relief, minute)
+  }
+
+  if is_passed_on(a, b, slower, earlier, relief, minute)
+      and is_passed_on(b, c, slower, later, relief, minute) {
     prove every id, held in c.breaks {
       a.breaks.get(id) == held or is_in_reach(c, slower, id, held, minute)
     } by {

@@ -142,7 +142,14 @@ fn pass_breaks(db: State, edit open: OpenSheet, relief: Str, stand_in: Str) {
 
     spec before = open.sheet
     wanted = open.sheet.breaks[id].given_to(stand_in)
-    cover.confirm(edit open.sheet, open.slower, id, wanted, open.time.now) catch refusal {
+    cover.confirm(
+      edit open.sheet,
+      open.slower,
+      open.overruns,
+      id,
+      wanted,
+      open.time.now,
+    ) catch refusal {
       problem = "{name_of(db, stand_in)} can't take over {wording.describe(db, open, id)}."
       fail calls.invalid("{problem} {why_not(db, open, refusal)}")
     }

@@ -23,6 +23,7 @@ pub fn explain(db: State, open: OpenSheet, refusal: Refusal) -> Text {
     :off_duty => "That's outside the relief's hours, counting the walk there and back."
     :relief_busy(id) =>
       "{relief_of(db, open, id)} can't make both this and {describe(db, open, id)}."
+    :walking_back(relief, until) => "{name_of(db, relief)} can't be back at the office from the shift before until {open.time.timeline.clock(until)}."
     :overlaps(id) => "That would run into {describe(db, open, id)}."
     :capped(cap) if cap.limit == 0 => "Nobody may be away {open.time.timeline.times(cap.span)}."
     :capped(cap) => "Only {cap.limit} may be away at once {open.time.timeline.times(cap.span)}, and that time is full."

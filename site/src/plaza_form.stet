@@ -18,7 +18,8 @@ pub view PlazaForm(plaza: Details) {
     key={1}
     on.submit={
       await Server.plaza.change(form)
-      report_saved(await Server.board.show(none))
+      current = await Server.board.show(none)
+      report_saved(current, await Server.board.show(current.id.next()))
     }
   >
     <h2>"Change the plaza"</h2>
@@ -54,15 +55,19 @@ pub view PlazaForm(plaza: Details) {
   </form>
 }
 
-// `current` is the shift that's under way. News of it takes longer to read.
-fn report_saved(current: Board) {
+// `current` is the shift that's under way, and its reliefs may now be late for the `next`. News of
+// that takes longer to read.
+fn report_saved(current: Board, next: Board) {
   saved = "The plaza has been saved."
-  if not current.has_old_layout { return toasts.show(saved, kind: :success) }
+  later = next.breaks.count(shown => shown.may_be_late)
+  count = current.breaks.count(shown => shown.may_be_late) + later
+  if not current.has_old_layout and count == 0 { return toasts.show(saved, kind: :success) }
 
-  count = current.breaks.count(shown => shown.may_be_late)
+  kept = if current.has_old_layout { "This shift keeps its layout, and " } else { "" }
   marked = if count == 0 { "no break is" } else { count.with_noun("break is", "breaks are") }
-  kept = "This shift keeps its layout, and {marked} marked “{late_mark}”."
-  toasts.show("{saved} {kept}", kind: :warning, duration: 20s)
+  elsewhere = if later == 0 { "" } else { ", counting {later} on the next shift" }
+  news = "{saved} {kept}{marked} marked “{late_mark}”{elsewhere}."
+  toasts.show(news, kind: :warning, duration: 20s)
 }
 
 view LaneFields(number: Int, edit lane: Draft<Lane>) {
