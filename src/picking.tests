@@ -1,9 +1,12 @@
 // What the button that claims a break does while the sheet changes under it.
 import calls { Seen }
+import random { Rng }
 import test_tabs { BrowserTab, css }
 import server/scenarios { wait }
+import ../share/allowance { BreakKind }
+import ../share/shifts { Minute }
 import ./breaks
-import ./crew { at, collector, in_lane, raj_tomorrow, relief, supervisor, tomorrow }
+import ./crew { at, collector, in_lane, raj_tomorrow, relief, supervisor, tomorrow, Worker }
 import ./main { play }
 import ./sheet { span }
 
@@ -49,5 +52,78 @@ test "a break that begins while it's being moved isn't swapped for another" {
 
     tab.click("Pick a time for Meal")
     expect button(tab) == "Claim 10:30" and not tab.screen().contains("has begun")
+  })
+}
+
+// When the break starts, and whether it has begun.
+fn standing(ann: Worker, kind: BreakKind) -> (Minute?, Bool) {
+  shown = ann.board().breaks.first_where(it => it.booking.id == ann.own(kind))
+  (shown?.booking.span.from, shown?.progress is some(:under_way | :over))
+}
+
+fn any_open_time(ann: Worker, kind: BreakKind, edit rng: Rng) -> Minute? {
+  openings = ann.send(Server.breaks.openings(ann.sheet, ann.own(kind)))
+  open = openings.filter(it => it.offer is not none and ann.booking(kind)?.span.from != it.start)
+  open.get(rng.below(20))?.start
+}
+
+// Something happens to one of Ann's breaks, away from the page.
+fn change_elsewhere(ann: Worker, edit rng: Rng) {
+  kind = BreakKind.all[rng.below(3)]
+  (start, has_begun) = standing(ann, kind)
+  if has_begun { return }
+  if start is some(minute) and minute < ann.board().now + 45 and rng.chance(0.4) {
+    wait(1m * (minute - ann.board().now))
+  } else if ann.booking(kind) is some(held) and rng.chance(0.5) {
+    ann.send(Server.breaks.cancel(ann.sheet, Seen.of(held)))
+  } else {
+    _ = ann.book(any_open_time(ann, kind, edit rng) else return, kind: kind)
+  }
+
+  wait(2s)
+}
+
+test "whatever happens elsewhere, a press is for the break and the time that were picked" (
+  seed: u32,
+) {
+  set_time_limit(5m)
+  play(() => {
+    var rng = random.new(seed)
+    (_, ann) = (relief("Raj", span(at(9), at(14))), collector("Ann", 3))
+    tab = ann.open()
+    for round in 0..6 {
+      // At first, the page itself picks Rest 1 and suggests a time.
+      kind = if round == 0 { BreakKind.first_rest } else { BreakKind.all[rng.below(3)] }
+      was = standing(ann, kind)
+      if was.1 { continue }
+      picking = if was.0 is none { "Pick a time for {kind.title}" } else { "Move {kind.title}" }
+      if tab.is_visible(picking) { tab.click(picking) }
+      start = if round == 0 {
+        at(9, minute: 15)
+      } else {
+        any_open_time(ann, kind, edit rng) else break
+      }
+
+      if round > 0 { tab.type("Start time", "{start}") }
+      label = button(tab) else panic("an open time has a button")
+
+      var has_changed = false
+      for _ in 0..1 + rng.below(3) {
+        change_elsewhere(ann, edit rng)
+        has_changed = has_changed or standing(ann, kind) != was
+        if has_changed {
+          expect button(tab) is none and tab.has_text(css("[role=alert]"), "{kind.title} has ")
+        } else {
+          expect tab.has_text(css(".ticket.picking"), kind.title)
+          expect tab.value("Start time") == "{start}" and (button(tab) else label) == label
+        }
+      }
+
+      if button(tab) is none { continue }
+      expected = BreakKind.all.map(it => if it == kind { some(start) } else { standing(ann, it).0 })
+      tab.click(label)
+      expect BreakKind.all.map(it => standing(ann, it).0) == expected
+      expect not tab.screen().contains("Pick a break")
+    }
   })
 }
