@@ -25,6 +25,7 @@ None.
 19. A takeover cancels no break, changes no break's time or lane, and leaves every other relief's breaks and hours alone.
 20. No break is newly given to a relief who has been withdrawn from that time.
 21. No break is newly given to a relief who can't get there from their last break of the shift before.
+22. A press claims or moves only the break and time that the person had in front of them.
 
 ### Who may do what
 | Role | Sees | Does |
@@ -41,6 +42,7 @@ None.
 - Each collector gets two 15-minute rests and a 30-minute meal in a shift, in any order.
 - Breaks are claimed up to 14 days ahead.
 - When every time is closed, the page says "No time is open for this break.", or "No other time" for a move, and points to the list that says why each is.
+- The page begins on a collector's first unclaimed break. Once a time is selected, even by its own suggestion, it stays on that break whatever happens to their others. If that break is claimed, moved or given back elsewhere, or begins, it says so, and has no button to claim or move until a break is picked again.
 - The sheet picks the relief for whom a break adds the least walking. A tie goes to the one who has fewer breaks to cover.
 - A relief who is between breaks right now could be anywhere, so a new break has to leave them time to walk from the farthest point of the plaza. That includes a gap in their hours. Only before their first hours of the shift are they taken to be at the office.
 - Between breaks, a relief's page says when to leave their last booth, and when to leave the office in case they've gone back. The walking totals and the highlighted times assume that they waited at that booth.

@@ -78,6 +78,7 @@ The rest is only tested:
 - That of two people who race for an opening or for a relief's route one gets it, and that a claim, a fill or a takeover is saved once through lost replies, crashes and restarts.
 - That someone who leaves gives up their lanes and hours on the coming sheets.
 - Who may see what. Scenes that differ only in an email address are compared, to check that collectors, reliefs and visitors are sent the same in each.
+- That a press claims the break and time that were picked. A test draws changes to the collector's breaks while the page is open (src/picking.tests).
 - All that the page shows, including when it tells a relief to set out.
 
 ## Where things are

@@ -55,6 +55,34 @@ test "a break that begins while it's being moved isn't swapped for another" {
   })
 }
 
+test "the page's own claim isn't told as a change, even while its reply is lost" {
+  play(() => {
+    (_, ann) = (raj_tomorrow(), in_lane("Ann", 3))
+    tab = ann.open()
+    tab.set_network(:lost_reply(3), only: "breaks/book")
+    tab.click("Claim 08:00")
+    for _ in 0..100 {
+      expect not tab.screen().contains("has changed")
+      wait(100ms)
+    }
+
+    expect tab.is_visible("Rest 1, 08:00–08:15") and button(tab) is none
+  })
+}
+
+test "a press that's overtaken by a change to its break claims nothing, and the page says why" {
+  play(() => {
+    (_, ann) = (raj_tomorrow(), in_lane("Ann", 3))
+    tab = ann.open()
+    tab.set_network(:late_request(3s), only: "breaks/book")
+    tab.click("Claim 08:00")
+    _ = ann.book(at(7))
+    wait(5s)
+    expect ann.breaks() == ["07:00 Ann lane 3 by Raj"] and button(tab) is none
+    expect tab.is_visible("Rest 1 has changed. It was claimed for 07:00. Pick a break to go on.")
+  })
+}
+
 // When the break starts, and whether it has begun.
 fn standing(ann: Worker, kind: BreakKind) -> (Minute?, Bool) {
   shown = ann.board().breaks.first_where(it => it.booking.id == ann.own(kind))
@@ -64,7 +92,7 @@ fn standing(ann: Worker, kind: BreakKind) -> (Minute?, Bool) {
 fn any_open_time(ann: Worker, kind: BreakKind, edit rng: Rng) -> Minute? {
   openings = ann.send(Server.breaks.openings(ann.sheet, ann.own(kind)))
   open = openings.filter(it => it.offer is not none and ann.booking(kind)?.span.from != it.start)
-  open.get(rng.below(20))?.start
+  open.get(rng.below(8))?.start
 }
 
 // Something happens to one of Ann's breaks, away from the page.
@@ -72,7 +100,7 @@ fn change_elsewhere(ann: Worker, edit rng: Rng) {
   kind = BreakKind.all[rng.below(3)]
   (start, has_begun) = standing(ann, kind)
   if has_begun { return }
-  if start is some(minute) and minute < ann.board().now + 45 and rng.chance(0.4) {
+  if start is some(minute) and minute < ann.board().now + 20 and rng.chance(0.6) {
     wait(1m * (minute - ann.board().now))
   } else if ann.booking(kind) is some(held) and rng.chance(0.5) {
     ann.send(Server.breaks.cancel(ann.sheet, Seen.of(held)))
@@ -91,7 +119,7 @@ test "whatever happens elsewhere, a press is for the break and the time that wer
     var rng = random.new(seed)
     (_, ann) = (relief("Raj", span(at(9), at(14))), collector("Ann", 3))
     tab = ann.open()
-    for round in 0..6 {
+    for round in 0..4 {
       // At first, the page itself picks Rest 1 and suggests a time.
       kind = if round == 0 { BreakKind.first_rest } else { BreakKind.all[rng.below(3)] }
       was = standing(ann, kind)

@@ -79,7 +79,7 @@ view Verdict(board: Board, id: BreakId, picker: picker, selected: Opening) {
     (title, time) = (id.kind.title, board.timeline.clock(start))
     relief = await Server.breaks.book(board.id, id, @decision.seen, start)
     toasts.show("{title} is confirmed for {time}. {relief} will cover it.", kind: :success)
-    if picker.id?.collector == id.collector { picker.finish() }
+    picker.finish_claim(id)
   }
 
   if selected.offer is some(offer) and @held?.from != selected.start {

@@ -20,3 +20,4 @@
 .facts { display: grid; flex: 1; line-height: 1.25 }
 .facts small { color: var(--muted-foreground) }
 .facts .relief { color: var(--relief); font-weight: 600 }
+.alert { max-width: none; margin: 0 }

@@ -27,6 +27,9 @@ pub view CollectorPanel(board: Board, collector: Str, picker: picker) {
       <h2>"Pick a lane for this shift"</h2>
       <LaneButtons board={board} collector={collector}/>
     }
+    if picker.news is some(news) {
+      <p class="alert warning" role="alert">"{news} Pick a break to go on."</p>
+    }
   </section>
 }
 

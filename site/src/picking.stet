@@ -9,13 +9,16 @@ pub fn held_by(board: Board, collector: Str, kind: BreakKind) -> BoardBreak? {
   board.breaks.first_where(it => it.booking.id == BreakId { collector, kind })
 }
 
+// A break, with the time that it had on the sheet when it was picked.
+data Pick { id: BreakId, held: Minute? }
+
+// The page offers a break by itself only at first. After a claim, a double click would claim the
+// next one too, and after a change elsewhere, a press that was meant for the last one would.
+type Stage = unasked | picked(Pick) | interrupted(news: Text) | finished
+
 // `collector` is whose breaks are being chosen.
 pub helper picker(board: Board, collector: Text) {
-  var asked_for: BreakKind? = none
-
-  // After a claim, the next break isn't offered until it's asked for, or a double click would
-  // claim that too.
-  var is_finished = false
+  var stage = Stage.unasked
 
   // The time that's selected. It never changes by itself, so a press claims the time that was read.
   pub var start: Minute? = none
@@ -25,10 +28,21 @@ pub helper picker(board: Board, collector: Text) {
 
   pub live lane = board.lanes.first_where(lane => lane.collector?.id == collector)
 
-  // Unless they ask for another, it's the first break that they haven't claimed.
-  pub live kind: BreakKind? = if board.is_open and @lane is not none and not @is_finished {
-    movable(board, collector, @asked_for)
-      else BreakKind.all.first_where(kind => held_by(board, collector, kind) is none)
+  // Until they ask for a break or a time is selected, it's the first that they haven't claimed.
+  live pick: Pick? = match @stage {
+    :unasked =>
+      BreakKind.all.map(kind => pick_of(board, collector, kind)).first_where(it => it.held is none)
+    :picked(pick) if pick.id.collector == collector => pick
+    else => none
+  }
+
+  live change = if @pick is some(pick) { change_to(board, pick) } else { none }
+
+  // Says why the break that was being picked no longer is.
+  pub live news: Text? = if @stage is :interrupted(news) { news } else { none }
+
+  pub live kind: BreakKind? = if board.is_open and @lane is not none and @change is none {
+    @pick?.id.kind
   } else {
     none
   }
@@ -49,7 +63,14 @@ pub helper picker(board: Board, collector: Text) {
   task forget_the_break {
     restart on collector
 
-    (@asked_for, @is_finished) = (none, false)
+    @stage = :unasked
+  }
+
+  // The break has to be picked again, even if it goes back to how it was.
+  task interrupt {
+    run while @change is not none
+
+    @stage = :interrupted(@change else return)
   }
 
   task forget_the_time {
@@ -64,10 +85,39 @@ pub helper picker(board: Board, collector: Text) {
     go_to(@suggestion)
   }
 
-  pub fn ask_for(kind: BreakKind) { (@asked_for, @is_finished) = (kind, false) }
-  pub fn finish() { @is_finished = true }
-  pub fn select(start: Minute) { @start = start }
-  pub fn go_to(start: Minute?) { (@start, @scroll_target) = (start, start) }
+  pub fn ask_for(kind: BreakKind) { @stage = :picked(pick_of(board, collector, kind)) }
+  pub fn finish() { @stage = :finished }
+
+  // They may have gone on to another break or collector while the claim was on its way.
+  pub fn finish_claim(id: BreakId) {
+    if id.collector == collector and (@id is none or @id == id) { finish() }
+  }
+
+  pub fn select(start: Minute?) {
+    if @pick is some(pick) { (@stage, @start) = (:picked(pick), start) }
+  }
+
+  pub fn go_to(start: Minute?) {
+    select(start)
+    @scroll_target = start
+  }
+}
+
+fn pick_of(board: Board, collector: Str, kind: BreakKind) -> Pick {
+  Pick { id: BreakId { collector, kind }, held: held_by(board, collector, kind)?.booking.span.from }
+}
+
+// Says what has become of a break since it was picked, if anything has.
+fn change_to(board: Board, pick: Pick) -> Text? {
+  (title, shown) = (pick.id.kind.title, held_by(board, pick.id.collector, pick.id.kind))
+  if shown?.progress is some(:under_way | :over) {
+    return "{title} has begun, so it can't be moved."
+  }
+
+  if shown?.booking.span.from == pick.held { return none }
+  start = shown?.booking.span.from else return "{title} has changed. It was given back or canceled."
+  how = if pick.held is none { "claimed for" } else { "moved to" }
+  "{title} has changed. It was {how} {board.timeline.clock(start)}."
 }
 
 // Finds the highlighted time that's nearest the window's middle. A break isn't sent to where it is
@@ -80,11 +130,6 @@ fn suggested(openings: [Opening], window: Window?, held: Minute?) -> Minute? {
   })
 
   (try ranked.min()).3
-}
-
-fn movable(board: Board, collector: Str, asked_for: BreakKind?) -> BreakKind? {
-  kind = try asked_for
-  if held_by(board, collector, kind)?.progress is some(:under_way | :over) { none } else { kind }
 }
 
 pub fn cost_of(extra_walk: Int) -> Text {
