@@ -1,8 +1,9 @@
 // What a phone shows of a relief's notices, and what "Got it" removes.
+import random
 import test_tabs { BoundingBox, BrowserTab, css }
 import server/scenarios { wait }
 import ./crew {
-  at, collector, in_lane, morning, raj_tomorrow, relief, supervisor, tomorrow, Worker,
+  at, collector, in_lane, morning, raj_tomorrow, relief, supervisor, tomorrow, worker, Worker,
 }
 import ./filling
 import ./filling { is_inside }
@@ -10,6 +11,7 @@ import ./history { news }
 import ./hours
 import ./main { play }
 import ./sheet { span }
+import ./takeovers
 
 with scenarios, test_tabs
 
@@ -69,4 +71,53 @@ test "a new notice comes first, with the next stop in sight, and a long one can 
     tab.click("Got it")
     expect news(raj) == [copy filled] and in_sight(tab, raj) == [filled]
   })
+}
+
+test "whatever their number and length, the newest notice is in sight, and none goes unseen" {
+  set_time_limit(5m)
+  var rng = random.new(each(0..3))
+  play(() => {
+    ((raj, sue), mo) = (after_a_fill(), worker("Mo", :relief))
+    ann = collector("Ann" + "e".repeat(rng.below(40)), 3)
+    _ = ann.book(at(13))
+    tab = on_a_phone(raj)
+
+    // Each of these has other words, and the two takeovers list 15 stops.
+    var takeovers: List<(Text, Text)> = [(copy mo.id, copy raj.id), (copy raj.id, copy mo.id)]
+    for arrival in 0..12 {
+      if rng.chance(0.2) and takeovers.pop() is some((from, to)) {
+        _ = sue.send(Server.takeovers.confirm(tomorrow(), from, to))
+      } else if rng.chance(0.5) {
+        _ = ann.book(at(12) + 5 * arrival)
+      } else {
+        sue.send(
+          Server.hours.withdraw(morning(), raj.id, span(at(10) + arrival, at(10) + arrival + 1))
+        )
+      }
+
+      // Ten are unread by the first look.
+      if arrival < 8 { continue }
+      wait(2s)
+      expect in_sight(tab, raj).first() == news(raj).last()
+      if rng.chance(0.5) { look_further(tab) }
+      if rng.chance(0.5) { dismiss(tab, raj) }
+    }
+
+    while not news(raj).is_empty() { dismiss(tab, raj) }
+    expect tab.count(css(".notices")) == 0
+  })
+}
+
+fn look_further(tab: BrowserTab) {
+  if tab.count(css(".notices .older")) > 0 { tab.click(css(".notices .older")) }
+}
+
+// Presses "Got it", which has to remove just the notices that are in sight. The others are counted.
+fn dismiss(tab: BrowserTab, raj: Worker) {
+  (unread, seen) = (news(raj), in_sight(tab, raj))
+  signs = tab.texts(css(".notices .older, .notices .newer"))
+  expect signs.sum(sign => sign.cut(' ').0.to_int() else 0) == unread.size - seen.size
+  expect not seen.is_empty() and is_in_sight(tab, tab.bounding_box(css(".stop")))
+  tab.click("Got it")
+  expect news(raj) == unread.filter(text => not seen.has(text))
 }
