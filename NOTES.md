@@ -56,6 +56,7 @@ None.
 - A supervisor can make one sheet's caps the usual ones for that shift on weekdays, or on weekends. Sheets that haven't ended take them, unless they have caps of their own or too many breaks already. The supervisor is told of the latter, and those are tried again the next time.
 - Usual caps keep their times on a night when the clocks change. One that covers part of a repeated hour runs from the first of those times to the last.
 - Everyone can read a sheet's latest 40 changes, and who made each. Old sheets and their history are never deleted. If a supervisor changes your lane, hours or break, or if cover of yours is moved, reassigned or canceled, a notice stays on your sheet until you dismiss it or that shift ends.
+- Notices are shown newest first, a few at a time, and each is shown whole. Buttons count the older and newer ones and turn to them, and a new notice turns back to the first. "Got it" dismisses just those that are showing.
 - Someone who is disabled or given another role is taken off every sheet that hasn't ended. A new role, or withdrawing an invitation, is refused while they have promised cover.
 - Disabling a relief works at once, and counts as the supervisor reassigning their cover. Each of their breaks that hasn't begun, earliest first, keeps its time and lane, and goes to the relief whom the sheet would pick. If nobody can cover it, it's canceled. Its collector gets a notice either way, and so does a new relief. A break that has begun stays theirs, and enabling them gives nothing back.
 - The question before disabling a relief says how many breaks they have to come. The supervisor then gets a notice of each that was canceled, which the People screen shows too.

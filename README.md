@@ -14,7 +14,7 @@ NOTES.md has the rules, including those on which the spec is silent.
 
 Sign in at http://127.0.0.1:8081, set the time zone under Plaza, and invite collectors and reliefs under People. Nobody can join uninvited. With no mail settings, each invitation's link is printed in the terminal. To try a sheet alone, invite two people and use "Act for", which works before they've accepted.
 
-`stet test` runs the tests, and `stet prove` the proofs. They need Node 22.15 or later. One test of the layout on a phone needs Chromium, and `stet test --scripts` also needs Python 3.
+`stet test` runs the tests, and `stet prove` the proofs. They need Node 22.15 or later. A few tests of the layout on a phone need Chromium, and `stet test --scripts` also needs Python 3.
 
 ## What's proved
 Each shift has its own sheet, with its own copy of the lanes and crossing times. If an admin changes those during the shift, the sheet may keep the old ones. Reliefs then go by the longer of each old and new time, which are the *slower times*.
@@ -74,7 +74,7 @@ The rest is only tested:
 - Shifts and time zones. The times shown are compared with the wall clock around every zone's changes in 2027.
 - That a new zone moves no break, hours or cap, and doesn't bring back a break in a lane that its collector has left.
 - That the usual caps reach the coming sheets, at the same times on the clock.
-- Who gets a notice. The busy shift checks that a relief hears of every stop that they lose.
+- Who gets a notice. The busy shift checks that a relief hears of every stop that they lose. Another test measures which notices a phone shows whole, and checks that "Got it" removes just those (src/notices.tests).
 - That of two people who race for an opening or for a relief's route one gets it, and that a claim, a fill or a takeover is saved once through lost replies, crashes and restarts.
 - That someone who leaves gives up their lanes and hours on the coming sheets.
 - Who may see what. Scenes that differ only in an email address are compared, to check that collectors, reliefs and visitors are sent the same in each.

@@ -240,8 +240,8 @@ test "the supervisor is told how many breaks are to come, and then which were ca
     if each(false, true) { tab.reload() }
     why = "was canceled, since nobody could take it over from Raj. By Sue"
     expect tab.texts(css(".notices li")) == [
-      "Mar 1, morning: Bo's 12:00 break in lane 6 {why}",
       "Mar 2, morning: Ann's 11:00 break in lane 5 {why}",
+      "Mar 1, morning: Bo's 12:00 break in lane 6 {why}",
     ]
   })
 }

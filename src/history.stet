@@ -44,7 +44,7 @@ pub data ShownNotice { key id: Text, sheet_id: SheetId, text: Text, by: Text }
 export query notices(user: User, db: State, now: Now) -> List<ShownNotice> {
   var shown = List<ShownNotice>()
   for (key, notice) in db.notices.all().under(user.id).to_list() {
-    if calendar.shift_time(db.plaza.zone, notice.sheet_id, now).stage() is :ended { continue }
+    if is_past(db, notice, now) { continue }
     (sheet_id, by) = (notice.sheet_id, name_of(db, notice.by))
     shown.push(ShownNotice { id: key.1, sheet_id, text: notice.text, by })
   }
@@ -52,9 +52,13 @@ export query notices(user: User, db: State, now: Now) -> List<ShownNotice> {
   shown
 }
 
-// Removes the user's notices up to the last one that they've read, and keeps any that came since.
-export mutation dismiss(user: User, edit db: State, last_read: Text) {
-  for key in db.notices.all().under(user.id).keys() {
-    if key.1 <= last_read { db.notices.remove(key) }
+// Removes the user's notices that the page has shown, and clears away any that are no longer news.
+export mutation dismiss(user: User, edit db: State, edit tx: Tx, shown: List<Text>) {
+  for (key, notice) in db.notices.all().under(user.id).to_list() {
+    if shown.has(key.1) or is_past(db, notice, tx.now) { db.notices.remove(key) }
   }
+}
+
+fn is_past(db: State, notice: Notice, now: Moment) -> Bool {
+  calendar.shift_time(db.plaza.zone, notice.sheet_id, now).stage() is :ended
 }

@@ -121,3 +121,15 @@ fn dismiss(tab: BrowserTab, raj: Worker) {
   tab.click("Got it")
   expect news(raj) == unread.filter(text => not seen.has(text))
 }
+
+test "a double click dismisses one page of notices, and not the next" {
+  set_time_limit(2m)
+  play(() => {
+    (raj, sue) = after_a_fill()
+    filled = news(raj)
+    sue.send(Server.hours.withdraw(morning(), raj.id, span(at(13), at(14))))
+    raj.open().double_click("Got it")
+    wait(2s)
+    expect news(raj) == filled
+  })
+}
