@@ -1,10 +1,15 @@
-import test_tabs { open_tab }
+import test_tabs { css, open_tab }
 import server/scenarios { TestClient, anonymous, checkpoint }
 import ./account { email_of, mailed_code, signed_in }
+import ./crew { at, morning, relief, supervisor, tomorrow, Worker }
+import ./hours
+import ./hours { hours_shown }
+import ./lanes
 import ./main { play }
 import ./people
 import ./reset
 import ./roles { Role }
+import ./sheet { span }
 
 // Returns someone whom the admin has invited, and their account's id.
 pub fn invited(name: Str, role: Role = :collector) -> (TestClient, Text) {
@@ -70,5 +75,58 @@ test "a supervisor makes a collector a relief, but not a supervisor" with scenar
     expect ann.send(Server.people.set_role(ann_id, :relief)) fails e and e.kind is :forbidden
     sue.send(Server.people.set_role(ann_id, :relief))
     expect ann.send(Server.account.me()).role is :relief
+  })
+}
+
+// ## Inviting someone again
+
+// Returns Zoe's id. She hasn't accepted.
+fn invite_zoe(staff: TestClient, role: Role) -> Text {
+  staff.send(Server.people.invite("Zoe", email_of("zoe"), role))
+  id_of(staff, "zoe")
+}
+
+test "a relief who is sent a new link keeps their role and hours, and the page says so"
+    with scenarios, test_tabs {
+  play(() => {
+    sue = supervisor()
+    zoe = invite_zoe(sue.client, :relief)
+    sheets = [morning(), tomorrow()]
+    for id in sheets {
+      sue.send(Server.hours.sign_up(id, zoe, span(at(10), at(14))))
+    }
+
+    (tab, since) = (sue.client.open_tab("/people"), checkpoint())
+    tab.type("Their name", "Zoe Marsh")
+    tab.type("Their email", email_of("zoe"))
+    tab.click("Invite")
+    for sheet in sheets {
+      expect hours_shown(Worker { ..sue, sheet }) == ["Zoe Marsh 10:00–14:00"]
+    }
+
+    expect tab.is_visible("They'll get an email with a new link, and are still a relief.")
+    expect tab.has_text(css("tr", showing: "Zoe Marsh"), "relief")
+
+    anonymous().send(Server.reset.set_password(mailed_code("zoe", since), "a-password"))
+    expect signed_in("zoe").send(Server.account.me()).role is :relief
+  })
+}
+
+test "a collector who is invited again as a relief keeps their role, lane and breaks"
+    with scenarios, test_tabs {
+  play(() => {
+    (_, sue) = (relief("Raj", span(at(9), at(14))), supervisor())
+    zoe = Worker { ..sue, id: invite_zoe(sue.client, :collector) }
+    sue.send(Server.lanes.take_lane(morning(), zoe.id, 3))
+    _ = zoe.book(at(10))
+
+    tab = sue.client.open_tab("/people")
+    tab.type("Their name", "Zoe")
+    tab.type("Their email", email_of("zoe"))
+    tab.type("Their role", "relief")
+    tab.click("Invite")
+    expect sue.breaks() == ["10:00 Zoe lane 3 by Raj"]
+    expect sue.board().lanes[2].collector?.id == zoe.id
+    expect tab.is_visible("They'll get an email with a new link, and are still a collector.")
   })
 }
