@@ -65,6 +65,8 @@ data Invitation { name: UserName, email: Text, role: Role }
 
 Invitation is backend.Change {
   fn save(self, staff: Staff, edit db: State, edit tx: Tx) {
+    claim identical(db.sheets, (old db).sheets)
+
     member = password_reset.invite(edit tx, @email, members.as_staff(staff), database)
     db.names.put(member.id, @name)
     give_role(staff, edit db, edit tx, member.id, @role)

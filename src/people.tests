@@ -130,3 +130,21 @@ test "a collector who is invited again as a relief keeps their role, lane and br
     expect tab.is_visible("They'll get an email with a new link, and are still a collector.")
   })
 }
+
+test "whoever invites whom again, and as whatever, only their name can change" with scenarios {
+  set_time_limit(2m)
+  (is_admin, had, asked) = (each(false, true), Role.all[each(0..4)], Role.all[each(0..4)])
+  play(() => {
+    admin = signed_in("admin")
+    (staff, zoe) = (if is_admin { copy admin } else { supervisor().client }, invite_zoe(admin, had))
+    before = admin.send(Server.people.list())
+    reply = staff.post_call(Server.people.invite("Zoe Marsh", "Zoe@example.com", asked))
+
+    // Only an admin invites a supervisor or an admin, or anyone as one.
+    may_invite = is_admin or [had, asked].all(it => it is :collector | :relief)
+    expect reply.status() == if may_invite { 200 } else { 403 }
+    name = if may_invite { "Zoe Marsh" } else { "Zoe" }
+    expected = before.map(it => if it.id == zoe { Person { ..it, name } } else { it })
+    expect admin.send(Server.people.list()) == expected
+  })
+}
