@@ -26,6 +26,7 @@ None.
 20. No break is newly given to a relief who has been withdrawn from that time.
 21. No break is newly given to a relief who can't get there from their last break of the shift before.
 22. A press claims or moves only the break and time that the person had in front of them.
+23. Inviting someone again changes no role, lane, hours or break.
 
 ### Who may do what
 | Role | Sees | Does |
@@ -37,6 +38,7 @@ None.
 
 ## Other rules
 - Nobody joins by themselves. A supervisor or an admin invites them.
+- Inviting someone again before they've accepted sends a new link and sets their name. They keep their role, whatever the form has, and the page says which it is. Roles change through the menu, which asks first.
 - The app comes with a ten-lane plaza, and an admin can change its layout and crossing times on the Plaza screen.
 - Morning is 06:00 to 14:00, afternoon is 14:00 to 22:00, and night is 22:00 to 06:00, by the plaza's clock. Each has its own sheet.
 - Each collector gets two 15-minute rests and a 30-minute meal in a shift, in any order.

@@ -83,7 +83,7 @@ test "a claim that races its only relief's dismissal is refused, or else cancele
 test "a relief's invitation isn't withdrawn while they have promised cover" {
   play(() => {
     (ann, sue) = (collector("Ann", 3), supervisor())
-    sue.send(Server.people.invite("Cy", "cy@example.com", :relief))
+    _ = sue.send(Server.people.invite("Cy", "cy@example.com", :relief))
     cy = (sue.send(Server.people.list()).first_where(it => it.name == "Cy") else never).id
     sue.send(Server.hours.sign_up(morning(), cy, span(at(9), at(14))))
     _ = ann.book(at(10))
@@ -124,7 +124,7 @@ test "a collector who leaves gives up their lanes and breaks, on later days too"
 test "withdrawing an invitation frees the lane that was kept for them" {
   play(() => {
     sue = supervisor()
-    sue.send(Server.people.invite("Cy", "cy@example.com", :collector))
+    _ = sue.send(Server.people.invite("Cy", "cy@example.com", :collector))
     cy = (sue.send(Server.people.list()).first_where(it => it.name == "Cy") else never).id
     sue.send(Server.lanes.take_lane(morning(), cy, 5))
     sue.send(Server.people.withdraw(cy))

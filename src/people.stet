@@ -53,10 +53,16 @@ export query list(staff: Staff) -> List<Person> {
   })
 }
 
-// Adds a member, and mails them a link. Until they've used it, inviting them again sends a new one.
+// Adds a member, and mails them a link. Until they've used it, inviting them again sends a new one
+// and sets their name. They then keep their role, which is returned.
 // Checking the mail settings needs a port, which a transaction can't use. So this returns `After`,
 // and Invitation's `save` is the transaction.
-export mutation invite(_: Staff, name: UserName, email: Text, role: Role) -> After<Invitation, ()> {
+export mutation invite(
+  _: Staff,
+  name: UserName,
+  email: Text,
+  role: Role,
+) -> After<Invitation, Role?> {
   account_mail.check_can_send()
   After(Invitation { name, email, role })
 }
@@ -64,12 +70,16 @@ export mutation invite(_: Staff, name: UserName, email: Text, role: Role) -> Aft
 data Invitation { name: UserName, email: Text, role: Role }
 
 Invitation is backend.Change {
-  fn save(self, staff: Staff, edit db: State, edit tx: Tx) {
+  fn save(self, staff: Staff, edit db: State, edit tx: Tx) -> Role? {
     claim identical(db.sheets, (old db).sheets)
 
     member = password_reset.invite(edit tx, @email, members.as_staff(staff), database)
+    check_may_give(staff, @role)
+    is_new = not db.names.has(member.id)
     db.names.put(member.id, @name)
-    give_role(staff, edit db, edit tx, member.id, @role)
+    if not is_new { return roles.with_rank(member.role) }
+    members.set_role(edit tx, member.id, @role.rank(), members.as_staff(staff), database)
+    none
   }
 }
 
@@ -81,14 +91,14 @@ export mutation withdraw(staff: Staff, edit db: State, edit tx: Tx, id: Text) {
 }
 
 export mutation set_role(staff: Staff, edit db: State, edit tx: Tx, id: Text, role: Role) {
-  give_role(staff, edit db, edit tx, id, role)
-}
-
-fn give_role(staff: Staff, edit db: State, edit tx: Tx, id: Str, role: Role) {
-  if role is :supervisor | :admin { roles.check_at_least(staff.role, :admin) }
+  check_may_give(staff, role)
   is_new_role = tx.members.get(id)?.role != role.rank()
   members.set_role(edit tx, id, role.rank(), members.as_staff(staff), database)
   if is_new_role { departures.take_off_sheets(edit db, edit tx) }
+}
+
+fn check_may_give(staff: Staff, role: Role) {
+  if role is :supervisor | :admin { roles.check_at_least(staff.role, :admin) }
 }
 
 // Counts the breaks that disabling this relief would pass on or cancel.

@@ -14,7 +14,7 @@ import ./sheet { span }
 // Returns someone whom the admin has invited, and their account's id.
 pub fn invited(name: Str, role: Role = :collector) -> (TestClient, Text) {
   (admin, since) = (signed_in("admin"), checkpoint())
-  admin.send(Server.people.invite(name, email_of(name), role))
+  _ = admin.send(Server.people.invite(name, email_of(name), role))
   anonymous().send(Server.reset.set_password(mailed_code(name, since), "a-password"))
   (signed_in(name), id_of(admin, name))
 }
@@ -82,7 +82,7 @@ test "a supervisor makes a collector a relief, but not a supervisor" with scenar
 
 // Returns Zoe's id. She hasn't accepted.
 fn invite_zoe(staff: TestClient, role: Role) -> Text {
-  staff.send(Server.people.invite("Zoe", email_of("zoe"), role))
+  _ = staff.send(Server.people.invite("Zoe", email_of("zoe"), role))
   id_of(staff, "zoe")
 }
 
@@ -105,7 +105,8 @@ test "a relief who is sent a new link keeps their role and hours, and the page s
     }
 
     expect tab.is_visible("They'll get an email with a new link, and are still a relief.")
-    expect tab.has_text(css("tr", showing: "Zoe Marsh"), "relief")
+    expect tab.texts(css("tbody tr:last-child td"))[..4]
+      == ["Zoe Marsh", "zoe@example.com", "Relief", "Invited"]
 
     anonymous().send(Server.reset.set_password(mailed_code("zoe", since), "a-password"))
     expect signed_in("zoe").send(Server.account.me()).role is :relief

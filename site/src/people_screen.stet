@@ -67,9 +67,9 @@ view InviteForm(roles: [Role]) {
     class="card invite"
     aria-label="Invite someone"
     on.submit={
-      await Server.people.invite(form)
+      kept = await Server.people.invite(form)
       form.reset()
-      toasts.show("They'll get an email with a link to choose a password.", kind: :success)
+      report_invited(kept)
     }
   >
     <Field label="Their name" name="name" required autocomplete="off"/>
@@ -82,6 +82,17 @@ view InviteForm(roles: [Role]) {
     </label>
     <button class="primary">"Invite"</button>
   </form>
+}
+
+// Someone who had already been invited has `kept` their role, which may not be the one in the form.
+fn report_invited(kept: Role?) {
+  role = kept else return toasts.show(
+    "They'll get an email with a link to choose a password.",
+    kind: :success,
+  )
+
+  still = "{if role is :admin { "an" } else { "a" }} {role.name}"
+  toasts.show("They'll get an email with a new link, and are still {still}.", duration: 20s)
 }
 
 const consequence = "They lose their lanes, their hours and any breaks that haven't begun."
