@@ -13,7 +13,7 @@ pub fn fits(sheet: Sheet, slower: Layout, id: BreakId, wanted: Break, now: Int) 
   can_get_to(sheet, slower, id, wanted, now) and can_go_on(sheet, slower, id, wanted)
 }
 
-// What has to be true of a break as it's given a time, a lane or a relief.
+// What has to be true of a break on its own sheet, as it's given a time, a lane or a relief.
 pub spec fn is_in_reach(
   sheet: Sheet,
   slower: Layout,

@@ -40,6 +40,7 @@ pub spec fn only_passes_on(before: State, after: State, relief: Str, now: Moment
     and every key: SheetKey { passes_on_at(before, after, key, relief, now) }
 }
 
+// The prover won't suppose that a call in a spec function returns, so this says that it does.
 spec fn passes_on_at(before: State, after: State, key: SheetKey, relief: Str, now: Moment) -> Bool {
   was = before.sheets.row(key) else return true
   sheet = after.sheets.row(key) else return true
