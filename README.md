@@ -44,7 +44,7 @@ Of particular actions:
 - The search for a relief finds one if, and only if, the lane and the caps have room for the break, and some relief has the hours, hasn't been withdrawn from them, and has the time to get there and go on (src/cover.stet).
 - Claiming a break saves it at the time that was asked for, or changes nothing if it's refused. A reassignment keeps the break's time and lane, and gives it to the relief who was chosen. Claiming, canceling, reassigning and asking for a handover each leave every other break alone.
 - Confirming "Fill the sheet" adds exactly the breaks that the page sends, each with its time, lane and relief, and changes nothing else on any sheet. If it's refused, nothing is saved. On the finished sheet, each of them obeys the same rules as a break that's claimed by hand, and keeps the gap from its collector's other breaks (src/fill_rules.stet). Making the plan is only tested, and so is that the page sends the one it showed.
-- A stand-in who takes over from a relief gets each of their breaks that hasn't begun, at the same time and in the same lane, with no request to hand it over. The stand-in can get to each, and gains just the relief's hours from now on. The relief keeps just the hours that have passed, or that they need to finish a break and walk back. Nothing else changes on any sheet, and if it's refused, nothing is saved (src/takeover_rules.stet).
+- A stand-in who takes over from a relief gets each of their breaks that hasn't begun, at the same time and in the same lane, with no request to hand it over. The stand-in can get to each, and gains just the relief's hours from now on. The relief keeps just the hours that have passed, or that they need to finish a break and walk back. Nothing else changes on any sheet but which times those two are marked as withdrawn from, and if it's refused, nothing is saved (src/takeover_rules.stet).
 - Changing the windows or the gap changes no sheet, and nor does an invitation. That someone who is invited again keeps their role is only tested.
 - A collector who changes lanes keeps their breaks' times, and nobody else's break on that sheet changes.
 - Disabling a relief changes no break but their coming ones, and nobody else's hours. Each that it changes is canceled, or keeps its time and lane and has another relief who can get there (src/sweeps.stet).
@@ -57,6 +57,7 @@ Of particular actions:
 - They take the present minute, the shift's length and which shift came before from code that's only tested (src/calendar.stet and `State.overruns_into`). "Begun" and "ended" go by the plaza's time zone, so a new zone moves them, as NOTES.md says.
 - A break is held to the plaza's times only when it's given a time, a lane or a relief. If those get longer during its shift, its relief may be late, as NOTES.md says. The mark "Relief may be late" doesn't cover three such cases: a break that follows one its relief can't reach at all, a crossing that grows after they would have had to set out, and a walk back to the office that now overruns their hours, unless that makes them late on the next shift.
 - The rules on changes judge only what each change does. They don't look again at breaks that an earlier release saved, or at those that a new layout or time zone leaves where they are.
+- Hours that a relief kept under an earlier release have no mark, since that release didn't save one.
 - They'd also hold if the server refused every request, or saved nothing for one about lanes, hours or caps. That fair requests are accepted and saved, and that an offered time can be claimed and a plan confirmed, is tested.
 - They trust Stet's store and accounts, and say nothing of a call that panics, which saves nothing. They take each person's role as given, so who may appoint a supervisor or an admin is only tested.
 
@@ -64,7 +65,7 @@ Of particular actions:
 These are checked on every change, which isn't saved if it breaks one: every coming break's relief still works at the plaza as a relief, so a disabled one is left with none; only a supervisor sets someone else's name; and only its reader dismisses a notice.
 
 The rest is only tested:
-- Which relief is picked, how much they walk, and which times the grid lists and highlights. A plain model checks the reliefs, the walking and the open times on generated layouts, hours and caps, before and during the shift, and while the plaza changes (src/model.tests). It also checks which breaks are marked "Relief may be late".
+- Which relief is picked, how much they walk, and which times the grid lists and highlights. A plain model checks the reliefs, the walking and the open times on generated layouts, hours and caps, before and during the shift, while the plaza changes, and with reliefs who are late back from the shift before (src/model.tests). It also checks which breaks are marked "Relief may be late".
 - Which times are highlighted and suggested, and who is short of breaks. The highlights are compared with a plain rule on generated windows and gaps (src/spacing.tests).
 - What's in a plan. On generated sheets, the model checks that nothing left out has an open time, even with the added breaks that matter less out of its way, and that no added break could move nearer its window, to a shorter stretch or to less walking (src/planner.tests). The plan comes from a search, so another may now and then fit more. A script checks that one for 30 lanes and 12 reliefs takes under two seconds.
 - That only a supervisor or an admin can ask for a plan or confirm one, and that a fill is one line in the history and one notice each.

@@ -189,10 +189,7 @@ test "whatever happens, a relief is only offered for times that they still stand
       leaver = if meal.relief == shift.reliefs[0].id { 0 } else { 1 }
       _ = shift.leave(leaver, edit rng) catch refusal { expect refusal.kind is :invalid }
       for _ in 0..3 {
-        _ = shift.make_room(leaver, meal, edit rng) catch refusal {
-          expect refusal.kind is :invalid
-        }
-
+        shift.make_room(leaver, meal, edit rng)
         shift.expect_only_the_willing()
       }
     }
