@@ -2,19 +2,20 @@ import calls { Seen }
 import server/access_test { Customer }
 import server/scenarios { anonymous, TestClient }
 import server/two_worlds
-import ./account { joined, signed_in }
-import ./crew { at, collector, morning, relief, Worker }
-import ./main { play }
-import ./people { invited }
-import ./roles { Role }
-import ./sheet { span }
-import ./lanes
+import ./account
 import ./board
-import ./handovers
-import ./caps
 import ./breaks
-import ./hours
+import ./caps
+import ./crew { collector, relief, Worker }
+import ./handovers
 import ./history
+import ./hours
+import ./lanes
+import ./logins { invited, signed_in }
+import ./main { play }
+import ./people
+import ./roles { Role }
+import ./samples { at, morning, span }
 import ./takeovers
 
 // This fails if a user can see or change what's another's, or use what's only for staff. It finds
@@ -103,7 +104,7 @@ const only_for_admins = """
 // This is called for each of two users, on one server. If the test can't make an export work, it
 // prints a line to add here, and a release waits for that.
 fn set_up_users(name: Str) -> Customer {
-  (user, signed_out, admin) = (joined(name), joined("old-{name}"), signed_in("admin"))
+  (user, signed_out, admin) = (invited(name).0, invited("old-{name}").0, signed_in("admin"))
   expect signed_out.post("/_calls/sign_out", "").status() == 204
   ((supervisor, _), (leaver, leaver_id)) =
     (invited("supervisor-{name}", :supervisor), invited("left-{name}", :supervisor))

@@ -2,11 +2,11 @@
 import calls { Seen }
 import test_tabs { css }
 import server/scenarios { wait }
-import ./crew { at, collector, morning, relief, supervisor, worker }
-import ./main { play }
-import ./sheet { span }
-import ./handovers
 import ./caps
+import ./crew { collector, raj_on_duty, relief, supervisor, worker }
+import ./handovers
+import ./main { play }
+import ./samples { at, morning, span }
 
 with scenarios, test_tabs
 
@@ -37,7 +37,7 @@ test "the grid has each break in its lane, and the route that joins them" {
 
 test "a supervisor's figures add up, and a request leads to its break" {
   play(() => {
-    (raj, ann, jo) = (relief("Raj", span(at(9), at(14))), collector("Ann", 3), collector("Jo", 10))
+    (raj, ann, jo) = (raj_on_duty(), collector("Ann", 3), collector("Jo", 10))
     _ = (
       collector("Bo", 4),
       collector("Cy", 7),

@@ -1,15 +1,14 @@
 import tasks
 import test_tabs { BrowserTab, css }
 import server/scenarios { kill, start, wait }
-import ./crew { at, collector, morning, relief, supervisor, worker, Worker }
-import ./hours { hours_shown }
-import ./main { play }
-import ./sheet { span }
 import ./caps
+import ./crew { collector, hours_shown, raj_on_duty, relief, supervisor, worker }
+import ./hours
+import ./main { play }
+import ./samples { at, morning, span }
+import ./screens { runs }
 
 with scenarios
-
-fn raj_on_duty() -> Worker { relief("Raj", span(at(9), at(14))) }
 
 test "a collector claims a break, moves it and gives it back" {
   play(() => {
@@ -130,24 +129,6 @@ test "a move is saved whole and once, even if the server crashes or its disk fai
 }
 
 // ## Through the page
-
-// Gives the first and the last of each unbroken run of columns that the selector matches.
-pub fn runs(tab: BrowserTab, selector: Str) -> List<Text> {
-  var found = List<(Text, Text)>(), was_matched = false
-  for column in 1..=tab.count(css(".opening")) {
-    cell = css(".own .track > {selector}:nth-child({column}) button")
-    is_matched = tab.count(cell) == 1
-    if is_matched {
-      clock = Text(tab.name_of(cell).first_bytes(5))
-      first = if was_matched and found.pop() is some(run) { run.0 } else { copy clock }
-      found.push((first, clock))
-    }
-
-    was_matched = is_matched
-  }
-
-  found.map(((first, last)) => "{first}–{last}")
-}
 
 test "the grid offers the times that a relief can reach, and highlights the least walking"
     with test_tabs {

@@ -4,19 +4,19 @@ import calls { Seen }
 import random { Rng }
 import server/scenarios { TestClient, wait }
 import ../share/allowance { BreakKind }
-import ./account { signed_in }
+import ./admin { change_plaza }
 import ./board { Board, Booking }
 import ./breaks
 import ./caps
-import ./crew { at, collector, morning, relief, supervisor, Worker }
+import ./crew { collector, news, relief, supervisor, Worker }
 import ./handovers
-import ./history { news }
 import ./hours
 import ./lanes
 import ./layout { Layout }
+import ./logins { signed_in }
 import ./main { play }
-import ./plaza { change_plaza }
-import ./sheet { span }
+import ./plaza
+import ./samples { at, morning, span }
 import ./takeovers
 
 with scenarios

@@ -1,8 +1,6 @@
-fn at(text: Str) -> Moment { time.parse(text) else panic("not a time") }
+import ./samples { sheet_of }
 
-pub fn sheet_of(day: Str, shift: Shift) -> SheetId {
-  SheetId { day: time.Date.parse(day) else panic("not a date"), shift }
-}
+fn at(text: Str) -> Moment { time.parse(text) else panic("not a time") }
 
 test "the small hours belong to the night that began the day before" {
   expect shift_at("UTC", at("2027-03-01T05:59:59Z")) == sheet_of("2027-02-28", :night)

@@ -2,16 +2,15 @@ import random
 import tasks
 import test_tabs { css }
 import server/scenarios { wait }
-import ./account { signed_in }
-import ./calendar { sheet_of }
-import ./crew { at, collector, morning, relief, supervisor, worker, Worker }
-import ./main { play }
-import ./plaza { change_plaza }
-import ./sheet { span }
+import ./admin { change_plaza }
+import ./board { Board }
+import ./breaks
+import ./crew { collector, raj_on_duty, relief, supervisor, Worker, worker }
 import ./hours
 import ./lanes
-import ./breaks
-import ./board { Board }
+import ./logins { signed_in }
+import ./main { play }
+import ./samples { at, morning, sheet_of, span }
 
 with scenarios
 
@@ -55,7 +54,7 @@ test "only a supervisor sets or lifts a cap" {
   play(() => {
     (sue, cap) = (supervisor(), Cap { span: span(at(10), at(11)), limit: 0 })
     sue.send(Server.caps.set(morning(), cap.span, 0))
-    for other in [collector("Ann", 3), relief("Raj", span(at(9), at(14)))] {
+    for other in [collector("Ann", 3), raj_on_duty()] {
       expect other.send(Server.caps.set(morning(), cap.span, 5)) fails e and e.kind is :forbidden
       expect other.send(Server.caps.adjust(morning(), cap, 5)) fails e and e.kind is :forbidden
       expect other.send(Server.caps.lift(morning(), cap)) fails e and e.kind is :forbidden
@@ -125,7 +124,7 @@ test "no button on a cap acts on one that has changed since it was shown" with t
 test "usual caps reach other weekday mornings, but not one that's too full or has its own"
     with test_tabs {
   play(() => {
-    (raj, ann, sue) = (relief("Raj", span(at(9), at(14))), collector("Ann", 3), supervisor())
+    (raj, ann, sue) = (raj_on_duty(), collector("Ann", 3), supervisor())
     [tuesday, wednesday, thursday, friday, saturday] =
       [2, 3, 4, 5, 6].map(day => sheet_of("2027-03-0{day}", :morning)) else never
     for day in [tuesday, wednesday] { raj.send(Server.hours.sign_up(day, raj.id, span(0, 480))) }
@@ -152,7 +151,7 @@ test "usual caps reach other weekday mornings, but not one that's too full or ha
 
 test "a sheet that was too full for the usual caps isn't passed over the next time" {
   play(() => {
-    (raj, ann, sue) = (relief("Raj", span(at(9), at(14))), collector("Ann", 3), supervisor())
+    (raj, ann, sue) = (raj_on_duty(), collector("Ann", 3), supervisor())
     (wednesday, noon) = (sheet_of("2027-03-03", :morning), span(at(12), at(13)))
     raj.send(Server.hours.sign_up(wednesday, raj.id, span(0, 480)))
     ann.send(Server.lanes.take_lane(wednesday, ann.id, 3))

@@ -1,5 +1,6 @@
 import ../share/shifts { Minute }
-import ./sheet { rest, rest_of, sample_sheet, span }
+import ./samples { rest, rest_of, sample_sheet, span }
+import ./sheet
 
 const long_before = -1_000
 

@@ -2,26 +2,24 @@ import calls { Seen }
 import tasks
 import test_tabs { css }
 import server/scenarios { anonymous, wait }
-import ./account { email_of, signed_in }
-import ./calendar { sheet_of }
-import ./crew { at, collector, morning, relief, supervisor, worker }
-import ./history { news }
-import ./hours
-import ./hours { hours_shown }
-import ./lanes
-import ./main { play }
-import ./plaza { change_plaza }
-import ./sheet { span }
-import ./people
-import ./handovers
+import ./account
+import ./admin { change_plaza, set_crossings }
 import ./board
 import ./breaks
+import ./crew { collector, hours_shown, news, raj_on_duty, relief, supervisor, worker }
+import ./handovers
+import ./hours
+import ./lanes
+import ./logins { email_of, signed_in }
+import ./main { play }
+import ./people
+import ./samples { at, morning, sheet_of, span }
 
 with scenarios
 
 test "a relief isn't given another role until their cover is reassigned" {
   play(() => {
-    (raj, ann, sue) = (relief("Raj", span(at(9), at(14))), collector("Ann", 3), supervisor())
+    (raj, ann, sue) = (raj_on_duty(), collector("Ann", 3), supervisor())
     seen = Seen.of(ann.book(at(10)))
     expect sue.send(Server.people.set_role(raj.id, :collector)) fails e
       and e.message.starts_with(
@@ -93,7 +91,7 @@ test "a relief's invitation isn't withdrawn while they have promised cover" {
 
 test "a relief who is disabled during a break gets no other, even if that one is canceled" {
   play(() => {
-    (raj, ann, sue) = (relief("Raj", span(at(9), at(14))), collector("Ann", 5), supervisor())
+    (raj, ann, sue) = (raj_on_duty(), collector("Ann", 5), supervisor())
     seen = Seen.of(ann.book(at(10), kind: :meal))
     wait(58m)
     sue.send(Server.people.set_disabled(raj.id, true))
@@ -106,7 +104,7 @@ test "a relief who is disabled during a break gets no other, even if that one is
 
 test "a collector who leaves gives up their lanes and breaks, on later days too" {
   play(() => {
-    (_, ann, sue) = (relief("Raj", span(at(9), at(14))), collector("Ann", 3), supervisor())
+    (_, ann, sue) = (raj_on_duty(), collector("Ann", 3), supervisor())
     friday = sheet_of("2027-03-05", :night)
     ann.send(Server.lanes.take_lane(friday, ann.id, 1))
     _ = ann.book(at(10))
@@ -135,20 +133,14 @@ test "withdrawing an invitation frees the lane that was kept for them" {
 test "a quicker layout gives a relief who has left no time for another break" {
   play(() => {
     admin = signed_in("admin")
-    change_plaza(admin, plaza => {
-      for edit lane in plaza.layout.lanes { lane.crossing = 10 }
-    })
-
-    (raj, ann, bo) = (relief("Raj", span(at(9), at(14))), collector("Ann", 6), collector("Bo", 5))
+    set_crossings(admin, 10)
+    (raj, ann, bo) = (raj_on_duty(), collector("Ann", 6), collector("Bo", 5))
     _ = ann.book(at(10, minute: 5))
     wait(70m)
     admin.send(Server.people.set_disabled(raj.id, true))
     expect hours_shown(ann) == ["Raj 09:00–11:22"]
 
-    change_plaza(admin, plaza => {
-      for edit lane in plaza.layout.lanes { lane.crossing = 1 }
-    })
-
+    set_crossings(admin, 1)
     expect bo.book(at(10, minute: 30)) fails e and e.message.starts_with("No relief has signed up")
     expect hours_shown(ann) == ["Raj 09:00–10:28"]
   })
@@ -156,7 +148,7 @@ test "a quicker layout gives a relief who has left no time for another break" {
 
 test "a time zone that puts the clock back doesn't bring back people who have left" {
   play(() => {
-    (raj, ann, bo) = (relief("Raj", span(at(9), at(14))), collector("Ann", 3), collector("Bo", 4))
+    (raj, ann, bo) = (raj_on_duty(), collector("Ann", 3), collector("Bo", 4))
     mia = relief("Mia", span(at(12), at(14)))
     wait(5h)
     admin = signed_in("admin")
@@ -203,7 +195,7 @@ test "disabling a relief passes on the breaks that someone else can cover, and c
 
 test "a break that has begun stays with a relief who is disabled" {
   play(() => {
-    (raj, ann, bo) = (relief("Raj", span(at(9), at(14))), collector("Ann", 5), collector("Bo", 6))
+    (raj, ann, bo) = (raj_on_duty(), collector("Ann", 5), collector("Bo", 6))
     _ = (ann.book(at(9, minute: 30)), bo.book(at(12)))
     wait(35m)
     supervisor().send(Server.people.set_disabled(raj.id, true))
@@ -217,7 +209,7 @@ test "a break that has begun stays with a relief who is disabled" {
 test "the supervisor is told how many breaks are to come, and then which were canceled"
     with test_tabs {
   play(() => {
-    (raj, ann, bo) = (relief("Raj", span(at(9), at(14))), collector("Ann", 5), collector("Bo", 6))
+    (raj, ann, bo) = (raj_on_duty(), collector("Ann", 5), collector("Bo", 6))
     _ = (ann.book(at(9, minute: 30)), bo.book(at(12)), ann.book(at(13), kind: :meal))
     tomorrow = sheet_of("2027-03-02", :morning)
     raj.send(Server.hours.sign_up(tomorrow, raj.id, span(at(6), at(14))))

@@ -4,21 +4,21 @@ import random { Rng }
 import server/scenarios { wait }
 import ../share/allowance { BreakKind }
 import ../share/shifts { SheetId }
-import ./account { signed_in }
+import ./admin { change_plaza }
 import ./board { Board }
 import ./breaks
-import ./calendar { sheet_of }
-import ./crew { at, morning, supervisor, worker, Worker }
+import ./crew { news, supervisor, worker, Worker }
 import ./handovers
-import ./history { news }
 import ./hours
 import ./lanes
 import ./layout { Layout, usual_layout }
+import ./logins { signed_in }
 import ./main { play }
 import ./model { Model }
 import ./people
-import ./plaza { change_plaza }
-import ./sheet { Break, span }
+import ./plaza
+import ./samples { at, morning, sheet_of, span }
+import ./sheet { Break }
 
 // The first relief is on duty throughout, and is given most of the breaks.
 fn fill(id: SheetId, reliefs: [Worker], collectors: [Worker], edit rng: Rng) {

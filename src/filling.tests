@@ -4,21 +4,21 @@ import test_tabs { BoundingBox, BrowserTab, css }
 import server/scenarios { kill, start, wait }
 import ../share/allowance { BreakKind }
 import ../share/shifts { Minute }
-import ./account { signed_in }
-import ./calendar { sheet_of }
+import ./admin { change_plaza, set_spacing }
 import ./caps
 import ./crew {
-  at, collector, in_lane, morning, raj_tomorrow, relief, supervisor, tomorrow, Worker,
+  changes, collector, collector_tomorrow, news, raj_on_duty, raj_tomorrow, relief, supervisor,
+  Worker,
 }
 import ./handovers
-import ./history { changes, news }
 import ./hours
 import ./lanes
 import ./layout { Place }
+import ./logins { signed_in }
 import ./main { play }
 import ./people
-import ./plaza { change_plaza, set_spacing }
-import ./sheet { span }
+import ./samples { at, morning, sheet_of, span, tomorrow }
+import ./screens { is_inside }
 
 with scenarios
 
@@ -40,7 +40,12 @@ fn planned(
 test "a fill adds its breaks with the reliefs shown, as one change, with one notice each" {
   play(() => {
     (raj, mo) = (raj_tomorrow(), relief("Mo", span(at(6), at(14)), sheet: tomorrow()))
-    (ann, bo, cy, sue) = (in_lane("Ann", 3), in_lane("Bo", 4), in_lane("Cy", 5), supervisor())
+    (ann, bo, cy, sue) = (
+      collector_tomorrow("Ann", 3),
+      collector_tomorrow("Bo", 4),
+      collector_tomorrow("Cy", 5),
+      supervisor(),
+    )
     before = changes(ann)
     sue.send(Server.filling.confirm(tomorrow(), []))
     sue.send(Server.filling.confirm(tomorrow(), [
@@ -77,7 +82,7 @@ test "if one break can no longer be added as shown, none is" {
     "crossing",
   )
   play(() => {
-    (raj, mo) = (relief("Raj", span(at(9), at(14))), relief("Mo", span(at(12), at(14))))
+    (raj, mo) = (raj_on_duty(), relief("Mo", span(at(12), at(14))))
     (ann, bo, sue, admin) =
       (collector("Ann", 3), collector("Bo", 4), supervisor(), signed_in("admin"))
     plan = [
@@ -142,7 +147,7 @@ test "if one break can no longer be added as shown, none is" {
 
 test "a plan that the server never made is held to the same rules" {
   play(() => {
-    (raj, ann, sue) = (raj_tomorrow(), in_lane("Ann", 3), supervisor())
+    (raj, ann, sue) = (raj_tomorrow(), collector_tomorrow("Ann", 3), supervisor())
     meal = planned(ann, :meal, 3, at(10), raj)
     forged = each(
       meal,
@@ -162,7 +167,7 @@ test "a plan that the server never made is held to the same rules" {
 test "two supervisors and a collector race, and the sheet has one whole plan or none" {
   play(() => {
     simulate(only: [], () => {
-      (raj, ann, sue) = (raj_tomorrow(), in_lane("Ann", 3), supervisor())
+      (raj, ann, sue) = (raj_tomorrow(), collector_tomorrow("Ann", 3), supervisor())
       clients = [copy sue.client, signed_in("admin")]
       plans = [at(7), at(8)].map(from => [
         planned(ann, :first_rest, 3, from, raj),
@@ -184,7 +189,7 @@ test "two supervisors and a collector race, and the sheet has one whole plan or 
 
 test "a fill is saved whole and once, even if the server crashes or its disk fails" {
   play(() => {
-    (raj, ann, sue) = (raj_tomorrow(), in_lane("Ann", 3), supervisor())
+    (raj, ann, sue) = (raj_tomorrow(), collector_tomorrow("Ann", 3), supervisor())
     plan = [planned(ann, :first_rest, 3, at(8), raj), planned(ann, :meal, 3, at(10), raj)]
     (filling, same_call) =
       (Server.filling.confirm(tomorrow(), plan), sue.client.with_header("idempotency-key", "fill"))
@@ -209,7 +214,8 @@ fn plan_rows(tab: BrowserTab) -> List<Text> {
 test "when only two breaks fit, they're the meals, and then nothing can be added" with test_tabs {
   play(() => {
     raj = relief("Raj", span(at(9), at(10, minute: 15)), sheet: tomorrow())
-    (ann, bo, sue) = (in_lane("Ann", 1), in_lane("Bo", 2), supervisor(sheet: tomorrow()))
+    (ann, bo, sue) =
+      (collector_tomorrow("Ann", 1), collector_tomorrow("Bo", 2), supervisor(sheet: tomorrow()))
     (tab, before) = (sue.open(), changes(sue))
     tab.click("Fill the sheet")
     expect plan_rows(tab)
@@ -238,7 +244,7 @@ test "when only two breaks fit, they're the meals, and then nothing can be added
 
 test "a plan that has gone out of date saves nothing, and a fresh one is shown" with test_tabs {
   play(() => {
-    (raj, ann, sue) = (raj_tomorrow(), in_lane("Ann", 3), supervisor(sheet: tomorrow()))
+    (raj, ann, sue) = (raj_tomorrow(), collector_tomorrow("Ann", 3), supervisor(sheet: tomorrow()))
     raj.send(Server.handovers.set_asked(tomorrow(), Seen.of(ann.book(at(8))), true))
     plan = sue.send(Server.filling.plan(tomorrow())).added.map(it => it.booking)
     expect plan.map(it => it.id) == [ann.own(:meal), ann.own(:second_rest)]
@@ -273,7 +279,7 @@ test "in the middle of a shift, only the rest whose window has passed is outside
     with test_tabs {
   play(() => {
     wait(20h)
-    (_, ann, admin) = (raj_tomorrow(), in_lane("Ann", 3), signed_in("admin"))
+    (_, ann, admin) = (raj_tomorrow(), collector_tomorrow("Ann", 3), signed_in("admin"))
     wait(5h)
     expect ann.board().now == at(10)
     tab = admin.open_tab("/")
@@ -292,7 +298,7 @@ test "after a fill of ten lanes with a cap in the rush, nobody is short" with te
   set_time_limit(2m)
   play(() => {
     for name in ["Raj", "Mo", "Zoe"] { _ = relief(name, span(at(6), at(14)), sheet: tomorrow()) }
-    for lane in 1..=10 { _ = in_lane("C{lane}", lane) }
+    for lane in 1..=10 { _ = collector_tomorrow("C{lane}", lane) }
     sue = supervisor(sheet: tomorrow())
     sue.send(Server.caps.set(tomorrow(), span(at(7), at(9)), 1))
     tab = sue.open()
@@ -306,13 +312,6 @@ test "after a fill of ten lanes with a cap in the rush, nobody is short" with te
   })
 }
 
-pub fn is_inside(inner: BoundingBox, outer: BoundingBox) -> Bool {
-  outer.x <= inner.x
-    and inner.x + inner.width <= outer.x + outer.width
-    and outer.y <= inner.y
-    and inner.y + inner.height <= outer.y + outer.height
-}
-
 // With one relief, the breaks that are left out take up room too, and so does a warning.
 test "a phone shows at least six whole breaks of a plan, and the button to confirm" with test_tabs {
   set_time_limit(2m)
@@ -323,7 +322,7 @@ test "a phone shows at least six whole breaks of a plan, and the button to confi
       _ = relief("Zoe Papadopoulos", span(at(6), at(14)), sheet: tomorrow())
     }
 
-    for lane in 1..=10 { _ = in_lane("C{lane} Featherstone", lane) }
+    for lane in 1..=10 { _ = collector_tomorrow("C{lane} Featherstone", lane) }
     sue = supervisor(sheet: tomorrow())
     tab = sue.open()
     tab.resize(390, 844)

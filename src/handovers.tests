@@ -1,16 +1,16 @@
 import test_tabs { css }
 import server/scenarios { wait }
-import ./crew { at, collector, morning, relief, supervisor }
+import ./breaks
+import ./crew { collector, raj_on_duty, relief, supervisor }
 import ./hours
 import ./main { play }
-import ./sheet { span }
-import ./breaks
+import ./samples { at, morning, span }
 
 with scenarios
 
 test "a relief is held to their promise until the supervisor reassigns it" with test_tabs {
   play(() => {
-    (raj, ann) = (relief("Raj", span(at(9), at(14))), collector("Ann", 3))
+    (raj, ann) = (raj_on_duty(), collector("Ann", 3))
     _ = ann.book(at(10))
     _ = (relief("Tom", span(at(12), at(14))), relief("Mia", span(at(9), at(14))))
     block = css(`[data-lane="3"] .break button`)
@@ -39,7 +39,7 @@ test "a relief is held to their promise until the supervisor reassigns it" with 
 
 test "only a supervisor reassigns a break, and only to someone who can get there" {
   play(() => {
-    (raj, ann, jo) = (relief("Raj", span(at(9), at(14))), collector("Ann", 3), collector("Jo", 10))
+    (raj, ann, jo) = (raj_on_duty(), collector("Ann", 3), collector("Jo", 10))
     seen = Seen.of(ann.book(at(10)))
     (mia, sue) = (relief("Mia", span(at(9), at(14))), supervisor())
     _ = jo.book(at(10, minute: 20))
@@ -75,7 +75,7 @@ test "whoever would walk least for a break is the first candidate" {
 
 test "only its own relief asks to hand a break over, whatever the caller says they saw" {
   play(() => {
-    (raj, ann) = (relief("Raj", span(at(9), at(14))), collector("Ann", 3))
+    (raj, ann) = (raj_on_duty(), collector("Ann", 3))
     (booking, mia) = (ann.book(at(10)), relief("Mia", span(at(9), at(14))))
     asking = Server.handovers.set_asked(morning(), Seen.of(booking), true)
     expect mia.send(asking) fails e and e.kind is :forbidden
@@ -105,7 +105,7 @@ test "a request for a handover still stands if the break moves and keeps its rel
 
 test "a supervisor declines a request, and later cancels the break" with test_tabs {
   play(() => {
-    (raj, ann) = (relief("Raj", span(at(9), at(14))), collector("Ann", 3))
+    (raj, ann) = (raj_on_duty(), collector("Ann", 3))
     raj.send(Server.handovers.set_asked(morning(), Seen.of(ann.book(at(10))), true))
     tab = supervisor().open()
     tab.click(css(`[data-lane="3"] .break button`))

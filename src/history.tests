@@ -1,28 +1,20 @@
 import calls { Seen }
 import test_tabs { css }
 import server/scenarios { wait }
-import ./crew { at, collector, morning, relief, supervisor, Worker }
-import ./main { play }
-import ./sheet { span }
-import ./handovers
-import ./caps
 import ./breaks
+import ./caps
+import ./crew { collector, news, raj_on_duty, relief, supervisor }
+import ./handovers
 import ./lanes
+import ./main { play }
 import ./people
+import ./samples { at, morning, span }
 
 with scenarios
 
-pub fn news(worker: Worker) -> List<Text> {
-  worker.send(Server.history.notices()).map(notice => notice.text)
-}
-
-pub fn changes(worker: Worker) -> List<Text> {
-  worker.send(Server.history.recent(worker.sheet)).map(entry => entry.text)
-}
-
 test "the sheet lists what was done and who did it, newest first" with test_tabs {
   play(() => {
-    (raj, ann, sue) = (relief("Raj", span(at(9), at(14))), collector("Ann", 3), supervisor())
+    (raj, ann, sue) = (raj_on_duty(), collector("Ann", 3), supervisor())
     _ = ann.book(at(10))
     wait(5m)
     seen = Seen.of(ann.book(at(11)))
@@ -49,7 +41,7 @@ test "the sheet lists what was done and who did it, newest first" with test_tabs
 
 test "a reassignment is told to the collector and both reliefs, and to nobody else" {
   play(() => {
-    (raj, ann, bo) = (relief("Raj", span(at(9), at(14))), collector("Ann", 3), collector("Bo", 4))
+    (raj, ann, bo) = (raj_on_duty(), collector("Ann", 3), collector("Bo", 4))
     seen = Seen.of(ann.book(at(10)))
     (mia, sue) = (relief("Mia", span(at(9), at(14))), supervisor())
     sue.send(Server.handovers.reassign(morning(), seen, mia.id))
@@ -93,7 +85,7 @@ test "a change of lanes tells both reliefs who has the break now" {
 
 test "a collector is told of a canceled break until they've read it" with test_tabs {
   play(() => {
-    (raj, ann, sue) = (relief("Raj", span(at(9), at(14))), collector("Ann", 3), supervisor())
+    (raj, ann, sue) = (raj_on_duty(), collector("Ann", 3), supervisor())
     sue.send(Server.breaks.cancel(morning(), Seen.of(ann.book(at(10)))))
     tab = ann.open()
     expect tab.texts(css(".notices li")) == ["Ann's 10:00 break in lane 3 was canceled. By Sue"]

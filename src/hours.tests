@@ -1,8 +1,8 @@
 import test_tabs { css }
 import server/scenarios
-import ./crew { at, collector, morning, relief, supervisor, Worker }
+import ./crew { collector, hours_shown, relief, supervisor }
 import ./main { play }
-import ./sheet { span }
+import ./samples { at, morning, span }
 
 type Change { is_added: Bool, from: Int, length: Int } where 0 <= from <= 12, 1 <= length <= 6
 
@@ -18,13 +18,6 @@ test "hours are the minutes that were added and not removed, in as few spans as 
     for minute in 0..20 { expect spans.any(it => it.has(minute)) == is_on[minute] }
     for i in 1..spans.size { expect spans[i - 1].to < spans[i].from }
   }
-}
-
-pub fn hours_shown(viewer: Worker) -> List<Text> {
-  board = viewer.board()
-  board.rounds.flat_map(
-    round => round.hours.map(it => "{round.relief.name} {board.timeline.times(it)}")
-  )
 }
 
 test "hours can't be in the past, or run beyond the shift" with scenarios {

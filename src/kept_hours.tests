@@ -4,24 +4,23 @@ import calls { Seen }
 import random { Rng }
 import server/scenarios { TestClient, wait }
 import ../share/shifts { Span }
-import ./account { signed_in }
+import ./admin { change_plaza, set_crossings, set_walk }
 import ./board { Booking }
 import ./breaks
-import ./crew { at, collector, morning, relief, supervisor, worker, Worker }
+import ./crew { collector, hours_shown, raj_on_duty, relief, supervisor, Worker, worker }
 import ./handovers
 import ./hours
-import ./hours { hours_shown }
+import ./logins { signed_in }
 import ./main { play }
 import ./people
-import ./plaza { change_plaza }
-import ./sheet { span }
+import ./samples { at, morning, span }
 import ./takeovers
 
 with scenarios
 
 // Returns Raj, Ann and her meal at 09:58, as its drawer swap begins.
 fn as_meal_begins() -> (Worker, Worker, Seen<Booking>) {
-  (raj, ann) = (relief("Raj", span(at(9), at(14))), collector("Ann", 3))
+  (raj, ann) = (raj_on_duty(), collector("Ann", 3))
   meal = Seen.of(ann.book(at(10), kind: :meal))
   wait(58m)
   (raj, ann, meal)
@@ -91,7 +90,7 @@ test "a canceled break's hours stay withdrawn, even if the walk to a later one n
     raj.send(Server.hours.withdraw(morning(), raj.id, span(at(9), at(14))))
     raj.send(Server.hours.sign_up(morning(), raj.id, span(at(10, minute: 36), at(14))))
     _ = collector("Jo", 10).book(at(10, minute: 55))
-    change_plaza(signed_in("admin"), plaza => { plaza.layout.lanes[5].crossing = 9 })
+    set_walk(9)
 
     sue.send(Server.breaks.cancel(morning(), meal))
     expect hours_shown(sue) == ["Raj 09:00–14:00"]
@@ -148,12 +147,6 @@ fn Shift.make_room(edit self, relief: Int, begun: Booking, edit rng: Rng) {
     3 => change_plaza(@admin, plaza => { plaza.zone = "Atlantic/Azores" })  // an hour back
     else => @admin.send(Server.breaks.cancel(morning(), Seen.of(begun)))
   }
-}
-
-fn set_crossings(admin: TestClient, minutes: Int) {
-  change_plaza(admin, plaza => {
-    for edit lane in plaza.layout.lanes { lane.crossing = minutes }
-  })
 }
 
 fn Shift.expect_only_the_willing(self) {

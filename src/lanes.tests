@@ -1,10 +1,9 @@
 import test_tabs { css }
 import server/scenarios { anonymous, wait }
-import ./calendar { sheet_of }
-import ./crew { at, collector, morning, relief, supervisor, worker, Worker }
-import ./main { play }
-import ./sheet { span }
 import ./board
+import ./crew { collector, raj_on_duty, relief, supervisor, Worker, worker }
+import ./main { play }
+import ./samples { at, morning, sheet_of, span }
 
 with scenarios
 
@@ -54,7 +53,7 @@ test "a sheet can be changed from 14 days before its shift until that ends" {
 
 test "breaks follow a collector to a new lane, unless one can't be covered there" {
   play(() => {
-    (_, ann, bo) = (relief("Raj", span(at(9), at(14))), collector("Ann", 3), collector("Bo", 4))
+    (_, ann, bo) = (raj_on_duty(), collector("Ann", 3), collector("Bo", 4))
     _ = (ann.book(at(10)), bo.book(at(12), kind: :meal), bo.book(at(10, minute: 20)))
     expect bo.send(Server.lanes.take_lane(morning(), bo.id, 10)) fails e
       and e.message.starts_with("The 10:20 break can't be covered in lane 10")
@@ -100,7 +99,7 @@ test "the sheet follows the clock, and leads to other shifts" with test_tabs {
 test "a collector moves to another lane and then leaves, which keeps only the break they took"
     with test_tabs {
   play(() => {
-    (_, ann) = (relief("Raj", span(at(9), at(14))), collector("Ann", 3))
+    (_, ann) = (raj_on_duty(), collector("Ann", 3))
     _ = (ann.book(at(9, minute: 15)), ann.book(at(12), kind: :meal))
     wait(40m)
     tab = ann.open()

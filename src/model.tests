@@ -4,11 +4,12 @@ import random { Rng }
 import ../share/allowance { BreakId, BreakKind, Cap }
 import ../share/shifts { longest_shift, Span }
 import ../share/spacing { Spacing, Window }
-import ./cover
 import ./cover { Offer }
 import ./layout { Lane, Layout }
+import ./open_sheet { OpenSheet }
 import ./rounds
-import ./sheet { Break, Sheet, span }
+import ./samples { opened, span }
+import ./sheet { Break, Sheet }
 import ./slower_times { held_up_until, may_be_late }
 
 pub const shift_length = 240
@@ -302,6 +303,33 @@ pub fn any_model(edit rng: Rng) -> Model {
   }
 
   model
+}
+
+// A sheet on which some breaks are claimed, with its model. It may be under way, and have kept an
+// older layout, and some of its collectors may have changed lanes.
+pub fn any_sheet(edit rng: Rng) -> (OpenSheet, Model) {
+  var model = any_model(edit rng), sheet = Sheet(model.layout)
+  for relief, spans in model.hours { sheet.set_hours(relief, spans) }
+  sheet.set_caps(model.caps)
+  lanes = model.layout.lanes.size
+  for lane in 1..=lanes {
+    if rng.chance(0.85) { sheet.post("{lane}", lane) }
+  }
+
+  for _ in 0..rng.below(20) {
+    id = BreakId { collector: "{1 + rng.below(lanes)}", kind: BreakKind.all[rng.below(3)] }
+    lane = if rng.chance(0.2) { 1 + rng.below(lanes) } else { sheet.posts.get(id.collector) else 1 }
+    start = 5 * rng.below(40)
+    time = span(start, start + id.kind.minutes)
+    offer = model.best_offer(id, lane, time, -1) else continue
+    model.breaks[id] = Break { lane, span: time, relief: offer.relief }
+    sheet.book(id, model.breaks[id])
+  }
+
+  if rng.chance(0.3) { model.plaza = any_layout(edit rng) }
+  now = if rng.chance(0.5) { -60 } else { rng.below(150) }
+  model.back_at = any_overruns(edit rng)
+  (opened(sheet, model.plaza, shift_length, now, overruns: model.back_at), model)
 }
 
 // Each round lets some time pass, compares every time for one break, and books one that's open.

@@ -3,14 +3,13 @@ import random
 import test_tabs { BoundingBox, BrowserTab, css }
 import server/scenarios { wait }
 import ./crew {
-  at, collector, in_lane, morning, raj_tomorrow, relief, supervisor, tomorrow, worker, Worker,
+  collector, collector_tomorrow, news, raj_tomorrow, relief, supervisor, Worker, worker,
 }
 import ./filling
-import ./filling { is_inside }
-import ./history { news }
 import ./hours
 import ./main { play }
-import ./sheet { span }
+import ./samples { at, morning, span, tomorrow }
+import ./screens { is_inside }
 import ./takeovers
 
 with scenarios, test_tabs
@@ -20,7 +19,7 @@ fn after_a_fill() -> (Worker, Worker) {
   raj = Worker { ..raj_tomorrow(), sheet: morning() }
   raj.send(Server.hours.sign_up(morning(), raj.id, span(at(9), at(14))))
   _ = relief("Zoe", span(at(6), at(14)), sheet: tomorrow())
-  for lane in 1..=10 { _ = in_lane("C{lane}", lane) }
+  for lane in 1..=10 { _ = collector_tomorrow("C{lane}", lane) }
   sue = supervisor()
   plan = sue.send(Server.filling.plan(tomorrow())).added.map(it => it.booking)
   sue.send(Server.filling.confirm(tomorrow(), plan))

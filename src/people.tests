@@ -1,28 +1,15 @@
 import test_tabs { css, open_tab }
-import server/scenarios { TestClient, anonymous, checkpoint }
-import ./account { email_of, mailed_code, signed_in }
-import ./crew { at, morning, relief, supervisor, tomorrow, Worker }
+import server/scenarios { anonymous, checkpoint, TestClient }
+import ./account
+import ./crew { hours_shown, raj_on_duty, supervisor, Worker }
 import ./hours
-import ./hours { hours_shown }
 import ./lanes
+import ./logins { account_id, email_of, invited, mailed_code, signed_in }
 import ./main { play }
 import ./people
 import ./reset
 import ./roles { Role }
-import ./sheet { span }
-
-// Returns someone whom the admin has invited, and their account's id.
-pub fn invited(name: Str, role: Role = :collector) -> (TestClient, Text) {
-  (admin, since) = (signed_in("admin"), checkpoint())
-  _ = admin.send(Server.people.invite(name, email_of(name), role))
-  anonymous().send(Server.reset.set_password(mailed_code(name, since), "a-password"))
-  (signed_in(name), id_of(admin, name))
-}
-
-fn id_of(staff: TestClient, name: Str) -> Text {
-  everyone = staff.send(Server.people.list())
-  copy (everyone.first_where(it => it.email == email_of(name)) else panic("not listed")).id
-}
+import ./samples { at, morning, span, tomorrow }
 
 test "an admin invites a supervisor, demotes them, and disables them" with scenarios, test_tabs {
   play(() => {
@@ -62,7 +49,7 @@ test "a supervisor can't appoint another, or change their equals or an admin" wi
 test "an admin can disable another, even the first, but not themselves" with scenarios {
   play(() => {
     ((ann, ann_id), first) = (invited("ann", :admin), signed_in("admin"))
-    ann.send(Server.people.set_disabled(id_of(ann, "admin"), true))
+    ann.send(Server.people.set_disabled(account_id(ann, "admin"), true))
     expect first.send(Server.people.list()) fails e and e.kind is :signed_out
     expect ann.send(Server.people.set_disabled(ann_id, true)) fails e and e.kind is :forbidden
   })
@@ -83,7 +70,7 @@ test "a supervisor makes a collector a relief, but not a supervisor" with scenar
 // Returns Zoe's id. She hasn't accepted.
 fn invite_zoe(staff: TestClient, role: Role) -> Text {
   _ = staff.send(Server.people.invite("Zoe", email_of("zoe"), role))
-  id_of(staff, "zoe")
+  account_id(staff, "zoe")
 }
 
 test "a relief who is sent a new link keeps their role and hours, and the page says so"
@@ -116,7 +103,7 @@ test "a relief who is sent a new link keeps their role and hours, and the page s
 test "a collector who is invited again as a relief keeps their role, lane and breaks"
     with scenarios, test_tabs {
   play(() => {
-    (_, sue) = (relief("Raj", span(at(9), at(14))), supervisor())
+    (_, sue) = (raj_on_duty(), supervisor())
     zoe = Worker { ..sue, id: invite_zoe(sue.client, :collector) }
     sue.send(Server.lanes.take_lane(morning(), zoe.id, 3))
     _ = zoe.book(at(10))

@@ -6,9 +6,9 @@ import server/scenarios { wait }
 import ../share/allowance { BreakKind }
 import ../share/shifts { Minute }
 import ./breaks
-import ./crew { at, collector, in_lane, raj_tomorrow, relief, supervisor, tomorrow, Worker }
+import ./crew { collector, collector_tomorrow, raj_on_duty, raj_tomorrow, supervisor, Worker }
 import ./main { play }
-import ./sheet { span }
+import ./samples { at, tomorrow }
 
 with scenarios, test_tabs
 
@@ -17,7 +17,7 @@ fn button(tab: BrowserTab) -> Text? { tab.texts(css(".bar .primary")).first() }
 
 test "the page stays on the break that was picked, and says if that one is claimed elsewhere" {
   play(() => {
-    (_, ann) = (raj_tomorrow(), in_lane("Ann", 3))
+    (_, ann) = (raj_tomorrow(), collector_tomorrow("Ann", 3))
     tab = supervisor(sheet: tomorrow()).open()
     tab.type("Act for", ann.id)
     tab.type("Start time", "{at(8, minute: 30)}")
@@ -39,7 +39,7 @@ test "the page stays on the break that was picked, and says if that one is claim
 
 test "a break that begins while it's being moved isn't swapped for another" {
   play(() => {
-    (_, ann) = (relief("Raj", span(at(9), at(14))), collector("Ann", 3))
+    (_, ann) = (raj_on_duty(), collector("Ann", 3))
     _ = ann.book(at(9, minute: 30))
     tab = ann.open()
     tab.click("Move Rest 1")
@@ -57,7 +57,7 @@ test "a break that begins while it's being moved isn't swapped for another" {
 
 test "the page's own claim isn't told as a change, even while its reply is lost" {
   play(() => {
-    (_, ann) = (raj_tomorrow(), in_lane("Ann", 3))
+    (_, ann) = (raj_tomorrow(), collector_tomorrow("Ann", 3))
     tab = ann.open()
     tab.set_network(:lost_reply(3), only: "breaks/book")
     tab.click("Claim 08:00")
@@ -72,7 +72,7 @@ test "the page's own claim isn't told as a change, even while its reply is lost"
 
 test "a press that's overtaken by a change to its break claims nothing, and the page says why" {
   play(() => {
-    (_, ann) = (raj_tomorrow(), in_lane("Ann", 3))
+    (_, ann) = (raj_tomorrow(), collector_tomorrow("Ann", 3))
     tab = ann.open()
     tab.set_network(:late_request(3s), only: "breaks/book")
     tab.click("Claim 08:00")
@@ -117,7 +117,7 @@ test "whatever happens elsewhere, a press is for the break and the time that wer
   set_time_limit(5m)
   play(() => {
     var rng = random.new(seed)
-    (_, ann) = (relief("Raj", span(at(9), at(14))), collector("Ann", 3))
+    (_, ann) = (raj_on_duty(), collector("Ann", 3))
     tab = ann.open()
     for round in 0..4 {
       // At first, the page itself picks Rest 1 and suggests a time.

@@ -4,50 +4,11 @@ import ../share/allowance { BreakId, BreakKind, Cap }
 import ../share/shifts { Minute, Timeline }
 import ../share/spacing { usual_spacing }
 import ./board { Booking }
-import ./calendar { ShiftTime }
 import ./cover
-import ./crew { tomorrow }
 import ./layout { Layout, Place, usual_layout }
-import ./model { any_layout, any_model, any_overruns, any_spacing, Model, shift_length }
-import ./sheet { Break, Sheet, span }
-
-fn opened(
-  sheet: Sheet,
-  plaza: Layout,
-  length: Minute,
-  now: Int,
-  overruns: Map<Text, Int> = Map(),
-) -> OpenSheet {
-  time = ShiftTime { timeline: Timeline { shift: :morning, length }, now }
-  OpenSheet { id: tomorrow(), time, sheet, slower: sheet.layout.slowed_to(plaza), overruns }
-}
-
-// A sheet on which some breaks are claimed, with its model. It may be under way, and have kept an
-// older layout, and some of its collectors may have changed lanes.
-pub fn any_sheet(edit rng: Rng) -> (OpenSheet, Model) {
-  var model = any_model(edit rng), sheet = Sheet(model.layout)
-  for relief, spans in model.hours { sheet.set_hours(relief, spans) }
-  sheet.set_caps(model.caps)
-  lanes = model.layout.lanes.size
-  for lane in 1..=lanes {
-    if rng.chance(0.85) { sheet.post("{lane}", lane) }
-  }
-
-  for _ in 0..rng.below(20) {
-    id = BreakId { collector: "{1 + rng.below(lanes)}", kind: BreakKind.all[rng.below(3)] }
-    lane = if rng.chance(0.2) { 1 + rng.below(lanes) } else { sheet.posts.get(id.collector) else 1 }
-    start = 5 * rng.below(40)
-    time = span(start, start + id.kind.minutes)
-    offer = model.best_offer(id, lane, time, -1) else continue
-    model.breaks[id] = Break { lane, span: time, relief: offer.relief }
-    sheet.book(id, model.breaks[id])
-  }
-
-  if rng.chance(0.3) { model.plaza = any_layout(edit rng) }
-  now = if rng.chance(0.5) { -60 } else { rng.below(150) }
-  model.back_at = any_overruns(edit rng)
-  (opened(sheet, model.plaza, shift_length, now, overruns: model.back_at), model)
-}
+import ./model { any_sheet, any_spacing, Model, shift_length }
+import ./samples { opened, span }
+import ./sheet { Break, Sheet }
 
 fn keeps_the_gap(model: Model, id: BreakId, time: Span, gap: Int) -> Bool {
   model.breaks.all((other, held) => {

@@ -3,19 +3,19 @@ import random
 import test_tabs { css, open_blank_tab }
 import server/scenarios { TestClient, wait }
 import ../share/shifts { Timeline }
-import ./account { sign_in_by_form, signed_in }
-import ./calendar { sheet_of }
-import ./crew { at, collector, morning, relief, worker, Worker }
-import ./layout { Lane }
-import ./main { play }
-import ./people
-import ./people { invited }
-import ./sheet { span }
+import ./admin { change_plaza }
+import ./board { Board }
+import ./breaks
+import ./calendar
+import ./caps
+import ./crew { collector, raj_on_duty, relief, worker }
 import ./hours
 import ./lanes
-import ./breaks
-import ./board { Board }
-import ./caps
+import ./layout { Lane }
+import ./logins { invited, sign_in_by_form, signed_in }
+import ./main { play }
+import ./people
+import ./samples { at, morning, sheet_of, span }
 
 test "a collector sees each lane, and the walk to it" with scenarios, test_tabs {
   play(() => {
@@ -25,20 +25,6 @@ test "a collector sees each lane, and the walk to it" with scenarios, test_tabs 
     expect tab.texts(css(".crossing")).join(",")
       == "2 min,1 min,1 min,1 min,1 min,4 min,1 min,1 min,1 min,1 min"
   })
-}
-
-pub fn change_plaza(admin: TestClient, make_edit: fn(edit Details)) {
-  saved = admin.send(Server.plaza.show())
-  var changed = copy saved
-  make_edit(edit changed)
-  _ = admin.send(Server.plaza.change(Edit.of(saved, changed)))
-}
-
-pub fn set_spacing(admin: TestClient, make_edit: fn(edit Spacing)) {
-  saved = admin.send(Server.plaza.spacing())
-  var changed = copy saved
-  make_edit(edit changed)
-  _ = admin.send(Server.plaza.change_spacing(Edit.of(saved, changed)))
 }
 
 test "an admin adds a lane and lengthens a crossing" with scenarios, test_tabs {
@@ -69,8 +55,7 @@ test "only an admin changes the plaza, and only to a real time zone" with scenar
 test "a longer crossing applies to sheets that are in use, but never strands a break"
     with scenarios, test_tabs {
   play(() => {
-    (raj, ann, admin) =
-      (relief("Raj", span(at(9), at(14))), collector("Ann", 3), signed_in("admin"))
+    (raj, ann, admin) = (raj_on_duty(), collector("Ann", 3), signed_in("admin"))
     (tomorrow, rest) = (sheet_of("2027-03-02", :morning), ann.own(:first_rest))
     raj.send(Server.hours.sign_up(tomorrow, raj.id, span(at(9), at(14))))
     ann.send(Server.lanes.take_lane(tomorrow, ann.id, 3))
@@ -99,7 +84,7 @@ test "a longer crossing applies to sheets that are in use, but never strands a b
 
 test "a shift keeps its layout if a relief would already have had to set out" with scenarios {
   play(() => {
-    (_, jo, admin) = (relief("Raj", span(at(9), at(14))), collector("Jo", 10), signed_in("admin"))
+    (_, jo, admin) = (raj_on_duty(), collector("Jo", 10), signed_in("admin"))
     _ = jo.book(at(10))
     wait(44m)
 
@@ -118,7 +103,7 @@ test "a shift keeps its layout if a relief would already have had to set out" wi
 
 test "removing the far lanes doesn't bring a relief who is out there any closer" with scenarios {
   play(() => {
-    (_, jo, ann) = (relief("Raj", span(at(9), at(14))), collector("Jo", 10), collector("Ann", 1))
+    (_, jo, ann) = (raj_on_duty(), collector("Jo", 10), collector("Ann", 1))
     _ = jo.book(at(10))
     wait(57m)
 
@@ -138,27 +123,22 @@ test "unless a crossing or a swap is quicker, a new layout opens no earlier time
       raj.send(Server.hours.withdraw(morning(), raj.id, span(at(9), at(9, minute: 35))))
     }
 
-    was = earliest_offer(ann)
+    was = ann.first_open() else panic("Raj is free")
     change_plaza(signed_in("admin"), plaza => {
       plaza.layout.lanes.extend([Lane {}, Lane {}])
       plaza.layout.lanes.truncate(lane_count)
     })
 
-    expect earliest_offer(ann) >= was
+    expect ann.first_open() is some(start) and start >= was
 
     // A relief who hasn't started is at the office, so then the shift takes any of these.
     if starts == at(11) or lane_count > 10 { expect ann.board().lanes.size == lane_count }
   })
 }
 
-fn earliest_offer(ann: Worker) -> Int {
-  openings = ann.send(Server.breaks.openings(morning(), ann.own(:first_rest)))
-  openings.first_where(it => it.offer is not none)?.start else panic("Raj is free")
-}
-
 test "a new time for the drawer swap doesn't begin a break, or undo its beginning" with scenarios {
   play(() => {
-    (_, ann, admin) = (relief("Raj", span(at(9), at(14))), collector("Ann", 3), signed_in("admin"))
+    (_, ann, admin) = (raj_on_duty(), collector("Ann", 3), signed_in("admin"))
     _ = ann.book(at(10))
 
     // The swaps are from 09:58 to 10:00, and from 10:15 to 10:17.
@@ -188,8 +168,7 @@ test "an admin is prompted to set the time zone, and shifts then go by it"
 test "a new time zone doesn't bring back a break whose relief or collector has moved on"
     with scenarios {
   play(() => {
-    (raj, ann, admin) =
-      (relief("Raj", span(at(9), at(14))), collector("Ann", 3), signed_in("admin"))
+    (raj, ann, admin) = (raj_on_duty(), collector("Ann", 3), signed_in("admin"))
     _ = ann.book(at(10))
     wait(90m)
     admin.send(
@@ -207,8 +186,7 @@ test "a new time zone doesn't bring back a break whose relief or collector has m
 
 test "a new time zone keeps each break at its time on the clock, or is refused" with scenarios {
   play(() => {
-    (raj, ann, admin) =
-      (relief("Raj", span(at(9), at(14))), collector("Ann", 3), signed_in("admin"))
+    (raj, ann, admin) = (raj_on_duty(), collector("Ann", 3), signed_in("admin"))
     _ = ann.book(at(10))
 
     // Chicago's clocks skip from 02:00 to 03:00 that night, so it's 420 minutes long.

@@ -1,9 +1,9 @@
 import test_tabs { css, in_row }
 import server/scenarios { wait }
-import ./crew { at, collector, morning, relief }
-import ./main { play }
-import ./sheet { rest, rest_of, sample_sheet, span }
+import ./crew { collector, raj_on_duty }
 import ./lanes
+import ./main { play }
+import ./samples { at, morning, rest, rest_of, sample_sheet, span }
 
 test "a route leaves each place just in time, and ends at the office" {
   var sheet = sample_sheet()
@@ -26,7 +26,7 @@ test "a relief goes back to the office between two spans of hours" {
 test "a relief's page says where to be next, and lists the whole route" with scenarios, test_tabs {
   set_time_limit(2m)
   play(() => {
-    (raj, ann, jo) = (relief("Raj", span(at(9), at(14))), collector("Ann", 3), collector("Jo", 10))
+    (raj, ann, jo) = (raj_on_duty(), collector("Ann", 3), collector("Jo", 10))
     tab = raj.open()
     expect tab.is_visible("Nothing to cover for now")
     _ = (jo.book(at(11), kind: :meal), ann.book(at(9, minute: 30)))
@@ -52,7 +52,7 @@ test "a relief's page says where to be next, and lists the whole route" with sce
 
 test "a relief who has gone back to the office is told when to leave it" with scenarios, test_tabs {
   play(() => {
-    (raj, jo) = (relief("Raj", span(at(9), at(14))), collector("Jo", 10))
+    (raj, jo) = (raj_on_duty(), collector("Jo", 10))
     _ = jo.book(at(10))
     wait(2h)
     expect raj.board().rounds[0].legs.last()?.arrives == at(10, minute: 31)
@@ -69,7 +69,7 @@ test "wherever the route has left a relief, their page says when to set out from
     with scenarios, test_tabs {
   (first, second, is_claimed_late) = (each(1, 5, 10), each(1, 6, 10), each(false, true))
   play(() => {
-    (raj, ann) = (relief("Raj", span(at(9), at(14))), collector("Ann", first))
+    (raj, ann) = (raj_on_duty(), collector("Ann", first))
     _ = ann.book(at(10))
     wait(1h)
     ann.send(Server.lanes.take_lane(morning(), ann.id, second))

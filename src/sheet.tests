@@ -1,22 +1,6 @@
 // These use the usual layout, where a swap takes 2 minutes. From the office, lanes 1 to 10 are 2,
 // 3, 4, 5, 6, 10, 11, 12, 13 and 14 minutes away.
-import ../share/shifts { Minute }
-
-pub fn span(from: Minute, to: Minute) -> Span { Span { from, to } }
-pub fn rest_of(collector: Str) -> BreakId { BreakId { collector, kind: :first_rest } }
-pub fn meal_of(collector: Str) -> BreakId { BreakId { collector, kind: :meal } }
-
-pub fn rest(lane: Place, start: Minute, relief: Str = "raj") -> Break {
-  Break { lane, span: span(start, start + 15), relief }
-}
-
-// Raj is on duty for the first four hours, and covers Ann's rest in lane 3 from minute 60 to 75.
-pub fn sample_sheet() -> Sheet {
-  var sheet = Sheet(layout.usual_layout())
-  sheet.set_hours("raj", [span(0, 240)])
-  sheet.book(rest_of("ann"), rest(3, 60))
-  sheet
-}
+import ./samples { meal_of, rest, rest_of, sample_sheet, span }
 
 test "a break next door fits where one at the far end doesn't" {
   var sheet = sample_sheet()

@@ -3,39 +3,15 @@
 import calls { Seen }
 import test_tabs { css }
 import server/scenarios { wait }
-import ./account { signed_in }
+import ./admin { change_plaza, set_walk }
 import ./breaks
-import ./crew { at, collector, morning, relief, supervisor, Worker }
+import ./crew { collector, hours_shown, mid_shift, relief, supervisor, with_late_meal, Worker }
 import ./handovers
 import ./hours
-import ./hours { hours_shown }
-import ./main { play }
-import ./plaza { change_plaza }
 import ./lanes
-import ./sheet { span }
-
-// Returns Raj, Ann and Bo at 10:00. He has covered her rest at 07:00 and Bo's at 07:25, and those
-// two keep the morning on its layout.
-fn mid_shift() -> (Worker, Worker, Worker) {
-  // In this zone, a scene starts at 06:00.
-  change_plaza(signed_in("admin"), plaza => { plaza.zone = "America/Sao_Paulo" })
-  (raj, ann, bo) = (relief("Raj", span(at(6), at(14))), collector("Ann", 5), collector("Bo", 6))
-  _ = (ann.book(at(7)), bo.book(at(7, minute: 25)))
-  wait(4h)
-  (raj, ann, bo)
-}
-
-fn set_walk(minutes: Int) {
-  change_plaza(signed_in("admin"), plaza => { plaza.layout.lanes[5].crossing = minutes })
-}
-
-// Ann's meal at 11:00 and Bo's at 11:40 are confirmed before the walk goes up to 15 minutes.
-pub fn with_late_meal() -> (Worker, Worker, Worker) {
-  (raj, ann, bo) = mid_shift()
-  _ = (ann.book(at(11), kind: :meal), bo.book(at(11, minute: 40), kind: :meal))
-  set_walk(15)
-  (raj, ann, bo)
-}
+import ./logins { signed_in }
+import ./main { play }
+import ./samples { at, morning, span }
 
 fn marked(viewer: Worker) -> List<Text> {
   board = viewer.board()

@@ -6,15 +6,19 @@ import server/scenarios { kill, start, TestClient, wait }
 import ../share/allowance { BreakKind }
 import ../share/shifts { Minute, Span }
 import ../share/spacing { Elapsed, Gap, longest_stretch, Spacing, usual_spacing, Window }
-import ./account { signed_in }
-import ./breaks { Opening, runs }
+import ./admin { change_plaza, set_spacing }
+import ./breaks { Opening }
 import ./caps
-import ./crew { at, collector, in_lane, raj_tomorrow, relief, supervisor, tomorrow, Worker }
+import ./crew {
+  collector, collector_tomorrow, raj_on_duty, raj_tomorrow, relief, supervisor, Worker,
+}
 import ./hours
+import ./logins { signed_in }
 import ./main { play }
-import ./plaza { change_plaza, set_spacing }
 import ./model { any_spacing }
-import ./sheet { span }
+import ./plaza
+import ./samples { at, span, tomorrow }
+import ./screens { runs }
 
 with scenarios
 
@@ -25,7 +29,7 @@ test "windows and the gap go in steps of five minutes, within their limits" {
 
 test "an admin changes a window and the gap, which alters no break" with test_tabs {
   play(() => {
-    (_, ann, admin) = (relief("Raj", span(at(9), at(14))), collector("Ann", 3), signed_in("admin"))
+    (_, ann, admin) = (raj_on_duty(), collector("Ann", 3), signed_in("admin"))
     _ = (ann.book(at(10)), ann.book(at(11), kind: :meal))
     (before, tab) = (ann.board().breaks, admin.open_tab("/plaza"))
     expect tab.texts(css("fieldset option:checked"))
@@ -79,7 +83,7 @@ test "the server refuses a window that runs backward, whatever the page sends" {
 test "the highlights are in the window and keep the gap, and other times can still be claimed"
     with test_tabs {
   play(() => {
-    (_, ann) = (raj_tomorrow(), in_lane("Ann", 3))
+    (_, ann) = (raj_tomorrow(), collector_tomorrow("Ann", 3))
     tab = ann.open()
     expect runs(tab, ".best") == ["07:00–09:00"] and tab.is_visible("Claim 08:00")
     expect tab.texts(css(".window")) == ["Rest 1 window, 07:00–09:00"]
@@ -114,8 +118,8 @@ test "less walking outside the window isn't highlighted" with test_tabs {
   play(() => {
     _ = relief("Raj", span(at(6), at(11)), sheet: tomorrow())
     _ = relief("Mo", span(at(11), at(14)), sheet: tomorrow())
-    _ = in_lane("Ann", 3).book(at(12), kind: :second_rest)
-    tab = in_lane("Bo", 4).open()
+    _ = collector_tomorrow("Ann", 3).book(at(12), kind: :second_rest)
+    tab = collector_tomorrow("Bo", 4).open()
     expect runs(tab, ".best") == ["07:00–09:00"]
     expect tab.count(css(".best [data-tip$='10 min of extra walking']")) == 25
     tab.click("12:20, 2 min of extra walking")
@@ -127,7 +131,7 @@ test "less walking outside the window isn't highlighted" with test_tabs {
 
 test "if no time in the window is open, those that keep the gap are highlighted" with test_tabs {
   play(() => {
-    (_, ann) = (raj_tomorrow(), in_lane("Ann", 3))
+    (_, ann) = (raj_tomorrow(), collector_tomorrow("Ann", 3))
     _ = ann.book(at(10), kind: :meal)
     supervisor().send(Server.caps.set(tomorrow(), span(at(7), at(9, minute: 15)), 0))
     tab = ann.open()
@@ -140,7 +144,8 @@ test "if no time in the window is open, those that keep the gap are highlighted"
 test "if no open time keeps the gap, all of them are highlighted, whatever their window"
     with test_tabs {
   play(() => {
-    (raj, ann) = (relief("Raj", span(at(8), at(10)), sheet: tomorrow()), in_lane("Ann", 3))
+    (raj, ann) =
+      (relief("Raj", span(at(8), at(10)), sheet: tomorrow()), collector_tomorrow("Ann", 3))
     _ = ann.book(at(8, minute: 40), kind: :meal)
     tab = ann.open()
     expect tab.is_visible(
@@ -160,7 +165,7 @@ test "if no open time keeps the gap, all of them are highlighted, whatever their
 test "a tie goes to the earlier time, and a break that's moving keeps no gap from itself"
     with test_tabs {
   play(() => {
-    (_, ann, admin) = (raj_tomorrow(), in_lane("Ann", 3), signed_in("admin"))
+    (_, ann, admin) = (raj_tomorrow(), collector_tomorrow("Ann", 3), signed_in("admin"))
     set_spacing(admin, spacing => { spacing.first_rest = Window { from: 60, to: 75 } })
     tab = ann.open()
     tab.click("Claim 07:05")
@@ -204,7 +209,8 @@ test "the highlights are the plain rule's, whatever the windows and the gap" (se
       _ = relief(name, span(from, from + 60 + rng.below(120)), sheet: tomorrow())
     }
 
-    (admin, crew) = (signed_in("admin"), [in_lane("Ann", 3), in_lane("Jo", 8)])
+    (admin, crew) =
+      (signed_in("admin"), [collector_tomorrow("Ann", 3), collector_tomorrow("Jo", 8)])
     for _ in 0..10 {
       (spacing, ann, kind) =
         (any_spacing(edit rng), crew[rng.below(2)], BreakKind.all[rng.below(3)])
@@ -243,10 +249,10 @@ test "the supervisor sees who is short of breaks, longest stretch first" with te
     (_, tab) = (raj_tomorrow(), supervisor(sheet: tomorrow()).open())
     expect tab.is_visible("Nobody is short.")
 
-    book_each(in_lane("Ann", 3), [at(6, minute: 30), at(7), at(8)])
-    book_each(in_lane("Bo", 4), [at(9), at(11)])
-    book_each(in_lane("Cy", 5), [at(8, minute: 30), at(10), at(12, minute: 15)])
-    di = in_lane("Di", 6)
+    book_each(collector_tomorrow("Ann", 3), [at(6, minute: 30), at(7), at(8)])
+    book_each(collector_tomorrow("Bo", 4), [at(9), at(11)])
+    book_each(collector_tomorrow("Cy", 5), [at(8, minute: 30), at(10), at(12, minute: 15)])
+    di = collector_tomorrow("Di", 6)
     wait(2s)
     expect short_list(tab) == [
       "Lane 6, Di: All three unclaimed, 8 h",
@@ -259,8 +265,8 @@ test "the supervisor sees who is short of breaks, longest stretch first" with te
 
 test "just four hours isn't short, and a tie goes by lane" with test_tabs {
   play(() => {
-    _ = (raj_tomorrow(), in_lane("Al", 10), in_lane("Zoe", 2))
-    (ann, sue) = (in_lane("Ann", 3), supervisor(sheet: tomorrow()))
+    _ = (raj_tomorrow(), collector_tomorrow("Al", 10), collector_tomorrow("Zoe", 2))
+    (ann, sue) = (collector_tomorrow("Ann", 3), supervisor(sheet: tomorrow()))
     book_each(ann, [at(10), at(11), at(13)])
     tied: List<Text> = [
       "Lane 2, Zoe: All three unclaimed, 8 h",

@@ -1,7 +1,8 @@
 // These tests break each rule in `State.rules` on purpose. The mutations never do, so nothing else
 // would notice if a rule were weakened or removed.
 import ../share/allowance { BreakId }
-import ./sheet { Break, meal_of, Refusal, rest, rest_of, sample_sheet, span }
+import ./samples { meal_of, rest, rest_of, sample_sheet, span }
+import ./sheet { Break, Refusal }
 
 const today: SheetKey = (time.date(Moment.epoch()), 0)
 

@@ -3,21 +3,21 @@ import random
 import tasks
 import test_tabs { css, role }
 import server/scenarios { kill, start, wait }
-import ./account { signed_in }
+import ./account
 import ./board { Board }
-import ./calendar { sheet_of }
-import ./crew { at, in_lane, raj_tomorrow, relief, supervisor, tomorrow, worker, Worker }
+import ./crew {
+  changes, collector_tomorrow, hours_shown, news, raj_tomorrow, relief, supervisor, with_late_meal,
+  Worker, worker,
+}
 import ./filling
 import ./handovers
-import ./history { changes, news }
 import ./hours
-import ./hours { hours_shown }
 import ./lanes
+import ./logins { signed_in }
 import ./main { play }
+import ./model { any_sheet }
 import ./people
-import ./planner { any_sheet }
-import ./sheet { span }
-import ./slower_times { with_late_meal }
+import ./samples { at, sheet_of, span, tomorrow }
 
 with scenarios
 
@@ -28,8 +28,8 @@ fn cast() -> Cast {
   Cast {
     raj: raj_tomorrow(),
     mo: worker("Mo", :relief, sheet: tomorrow()),
-    ann: in_lane("Ann", 3),
-    bo: in_lane("Bo", 4),
+    ann: collector_tomorrow("Ann", 3),
+    bo: collector_tomorrow("Bo", 4),
     sue: supervisor(sheet: tomorrow()),
   }
 }
@@ -154,7 +154,7 @@ test "on a filled sheet, the stand-in has the very same route, and the other rel
   play(() => {
     Cast { raj, mo, sue, .. } = cast()
     zoe = relief("Zoe", span(at(6), at(14)), sheet: tomorrow())
-    for lane in [1, 2, 5, 6, 7, 8, 9, 10] { _ = in_lane("C{lane}", lane) }
+    for lane in [1, 2, 5, 6, 7, 8, 9, 10] { _ = collector_tomorrow("C{lane}", lane) }
     plan = sue.send(Server.filling.plan(tomorrow())).added.map(it => it.booking)
     sue.send(Server.filling.confirm(tomorrow(), plan))
     ([rajs, zoes], heard) = (sue.board().rounds, news(zoe)) else panic("not two reliefs")

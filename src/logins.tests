@@ -1,0 +1,47 @@
+// Test helpers that invite people and sign them in. `Server.FILE.NAME(…)` makes the call that the
+// page would. A client's `send` sends it and returns the result, or fails as it would on the page.
+// `post_call` returns the whole reply.
+import test_tabs { BrowserTab }
+import server/scenarios {
+  anonymous, as_user, becomes_true, checkpoint, Checkpoint, last_as_reply, TestClient,
+}
+import ./account
+import ./people
+import ./reset
+import ./roles { Role }
+
+// Gives ann@example.com for Ann Kowalski.
+pub fn email_of(name: Str) -> Text { "{name.cut(' ').0.lower_ascii()}@example.com" }
+
+// Returns someone whom the admin has invited, and their account's id.
+pub fn invited(name: Str, role: Role = :collector) -> (TestClient, Text) {
+  (admin, since) = (signed_in("admin"), checkpoint())
+  _ = admin.send(Server.people.invite(name, email_of(name), role))
+  anonymous().send(Server.reset.set_password(mailed_code(name, since), "a-password"))
+  (signed_in(name), account_id(admin, name))
+}
+
+pub fn account_id(staff: TestClient, name: Str) -> Text {
+  everyone = staff.send(Server.people.list())
+  copy (everyone.first_where(it => it.email == email_of(name)) else panic("not listed")).id
+}
+
+// Returns the code at the end of the link in the newest mail to them.
+pub fn mailed_code(name: Str, since: Checkpoint) -> Text {
+  to_them: Text = "MAIL {email_of(name)}"
+  expect becomes_true(20s, () => not since.outgoing_calls(to_them).is_empty())
+  line = copy last_as_reply(since.outgoing_calls(to_them)).body.lines()[0]
+  Text(line.cut('#').1 else panic("the mail starts with a link"))
+}
+
+// The settings in `play` add an admin, who is `signed_in("admin")`.
+pub fn signed_in(name: Str) -> TestClient {
+  signing_in = Server.account.sign_in(email_of(name), "a-password")
+  as_user(name.cut(' ').0).with_login(anonymous().post_call(signing_in))
+}
+
+pub fn sign_in_by_form(tab: BrowserTab, name: Str, password: Str) {
+  tab.type("Email", "{name}@example.com")
+  tab.type("Password", password)
+  tab.click("Sign in")
+}
