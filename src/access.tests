@@ -49,7 +49,7 @@ test "only staff can tell what a member's email address is" with scenarios {
 }
 
 // Someone who is on the sheet is also named by the board, the history, notices and refusals.
-test "nor can anyone tell it from the sheet, or from what they're refused" with scenarios {
+test "nobody can tell a member's email address from the sheet, or from a refusal" with scenarios {
   set_time_limit(5m)
   role = each(Role.collector, Role.relief)
   two_worlds.run(play, worlds => {
@@ -69,7 +69,7 @@ test "nor can anyone tell it from the sheet, or from what they're refused" with 
     }
 
     _ = (bo.board(), bo.send(Server.history.recent(morning())))
-    _ = bo.send(Server.breaks.openings(morning(), bo.own(:second_rest)))
+    _ = bo.openings(:second_rest)
   })
 }
 

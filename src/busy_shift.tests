@@ -64,8 +64,7 @@ fn claim_a_break(ann: Worker, edit rng: Rng) {
     return
   }
 
-  open =
-    ann.send(Server.breaks.openings(morning(), ann.own(kind))).filter(it => it.offer is not none)
+  open = ann.openings(kind).filter(it => it.offer is not none)
   opening = open.get(rng.below(3)) else return
   expect opening.offer?.relief == ann.send(ann.claiming(opening.start, kind: kind))
 }

@@ -4,7 +4,6 @@ import test_tabs { css }
 import server/scenarios { wait }
 import ./admin { change_plaza }
 import ./board { Board }
-import ./breaks
 import ./crew { collector, raj_on_duty, relief, supervisor, Worker, worker }
 import ./hours
 import ./lanes
@@ -18,7 +17,7 @@ fn two_reliefs() -> List<Worker> {
   ["Raj", "Mia"].map(name => relief(name, span(at(9), at(14))))
 }
 
-fn caps_on(sue: Worker, id: SheetId) -> List<Cap> { sue.send(Server.board.show(id)).caps }
+fn caps_on(sue: Worker, id: SheetId) -> List<Cap> { sue.on(id).board().caps }
 
 fn make_usual_from(sue: Worker, id: SheetId) -> List<time.Date> {
   sue.send(Server.caps.make_usual(id, Seen.of(caps_on(sue, id))))
@@ -129,7 +128,7 @@ test "usual caps reach other weekday mornings, but not one that's too full or ha
       [2, 3, 4, 5, 6].map(day => sheet_of("2027-03-0{day}", :morning)) else never
     for day in [tuesday, wednesday] { raj.send(Server.hours.sign_up(day, raj.id, span(0, 480))) }
     ann.send(Server.lanes.take_lane(wednesday, ann.id, 3))
-    _ = ann.send(Server.breaks.book(wednesday, ann.own(:meal), Seen.of(none), at(12)))
+    _ = ann.on(wednesday).book(at(12), kind: :meal)
     sue.send(Server.caps.set(thursday, span(at(7), at(9)), 2))
     sue.send(Server.caps.set(morning(), span(at(12), at(13)), 0))
 
@@ -143,7 +142,7 @@ test "usual caps reach other weekday mornings, but not one that's too full or ha
     // A collector's first mark on a new sheet saves it with those caps.
     ann.send(Server.lanes.take_lane(friday, ann.id, 3))
     days = [tuesday, wednesday, thursday, friday, saturday, sheet_of("2027-03-02", :night)]
-    expect days.map(day => sue.send(Server.board.show(day)).caps.first()?.limit)
+    expect days.map(day => sue.on(day).board().caps.first()?.limit)
       == [some(0), none, some(2), some(0), none, none]
     expect ann.send(Server.caps.make_usual(saturday, Seen.of([]))) fails e and e.kind is :forbidden
   })
@@ -155,7 +154,7 @@ test "a sheet that was too full for the usual caps isn't passed over the next ti
     (wednesday, noon) = (sheet_of("2027-03-03", :morning), span(at(12), at(13)))
     raj.send(Server.hours.sign_up(wednesday, raj.id, span(0, 480)))
     ann.send(Server.lanes.take_lane(wednesday, ann.id, 3))
-    _ = ann.send(Server.breaks.book(wednesday, ann.own(:meal), Seen.of(none), at(12)))
+    _ = ann.on(wednesday).book(at(12), kind: :meal)
     sue.send(Server.caps.set(morning(), noon, 0))
     expect make_usual_from(sue, morning()) == [wednesday.day]
 
@@ -184,15 +183,14 @@ test "a coming sheet has the usual caps or its own, or else the supervisor is to
         1 => ann.send(Server.lanes.leave(day, ann.id))
         2 | 3 => {
           ann.send(Server.lanes.take_lane(day, ann.id, 3))
-          meal = Server.breaks.book(day, ann.own(:meal), Seen.of(none), at(12))
-          _ = ann.send(meal) catch _ { continue }
+          _ = ann.on(day).book(at(12), kind: :meal) catch _ { continue }
         }
         else => {
           (limit, earlier) = (rng.below(3), days.map(it => caps_on(sue, it)))
           sue.send(Server.caps.set(morning(), span(at(12), at(13)), limit))
           told = make_usual_from(sue, morning())
           for i, it in days {
-            board = sue.send(Server.board.show(it))
+            board = sue.on(it).board()
             is_too_full = not has_own.has(it.day) and board.breaks.size > limit
             expect told.has(it.day) == is_too_full
             is_left = has_own.has(it.day) or is_too_full
@@ -211,7 +209,7 @@ test "a usual cap keeps its time on a night when the clocks change" {
     sue.send(Server.caps.set(saturday, span(360, 480), 0))
     _ = make_usual_from(sue, saturday)
 
-    board = sue.send(Server.board.show(sheet_of(each("2027-03-13", "2027-11-06"), :night)))
+    board = sue.on(sheet_of(each("2027-03-13", "2027-11-06"), :night)).board()
     expect board.caps.map(cap => board.timeline.times(cap.span)) == ["04:00–06:00"]
     expect board.has_usual_caps
   })
@@ -244,7 +242,7 @@ test "usual caps cover the same times on the clock, whichever night they come fr
     (source, target) = (sheet_of(saturdays[first], :night), sheet_of(saturdays[1 - first], :night))
     if rng.chance(0.5) { ann.send(Server.lanes.take_lane(target, ann.id, 1)) }
 
-    quarters = sue.send(Server.board.show(source)).timeline.length / 15
+    quarters = sue.on(source).board().timeline.length / 15
     for _ in 0..2 {
       for _ in 0..3 {
         from = rng.below(quarters)
@@ -253,7 +251,7 @@ test "usual caps cover the same times on the clock, whichever night they come fr
       }
 
       expect make_usual_from(sue, source).is_empty()
-      (made, taken) = (sue.send(Server.board.show(source)), sue.send(Server.board.show(target)))
+      (made, taken) = (sue.on(source).board(), sue.on(target).board())
       expect made.has_usual_caps and taken.has_usual_caps
       expect taken.caps.all(cap => cap.span.to <= taken.timeline.length)
       expect Set.of(taken.caps.map(cap => cap.span)).size == taken.caps.size

@@ -46,7 +46,7 @@ test "a relief who is free right now gets time to come from anywhere" {
   expect offer_at(sample_sheet(), 4, 100, now: 88).relief == "raj"
 }
 
-test "a relief who is still in the next booth needs no such notice" {
+test "a relief who is still in the next booth needs no time to come from anywhere" {
   expect offer_at(sample_sheet(), 4, 80, now: 76).relief == "raj"
   expect offer_at(sample_sheet(), 4, 80, now: 77) fails Refusal.too_soon
 }

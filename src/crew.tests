@@ -45,6 +45,9 @@ pub fn collector_tomorrow(name: Str, lane: Place) -> Worker {
   collector(name, lane, sheet: tomorrow())
 }
 
+// The same person, making their calls about another sheet.
+pub fn Worker.on(self, sheet: SheetId) -> Worker { Worker { ..self, sheet } }
+
 pub fn Worker.send<T: Owned>(self, call: ExportCall<T>) -> T { @client.send(call) }
 
 pub fn Worker.open(self) -> BrowserTab {

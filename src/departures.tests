@@ -4,16 +4,17 @@ import test_tabs { css }
 import server/scenarios { anonymous, wait }
 import ./account
 import ./admin { change_plaza, set_crossings }
-import ./board
 import ./breaks
-import ./crew { collector, hours_shown, news, raj_on_duty, relief, supervisor, worker }
+import ./crew {
+  collector, collector_tomorrow, hours_shown, news, raj_on_duty, raj_tomorrow, relief, supervisor,
+}
 import ./handovers
 import ./hours
 import ./lanes
 import ./logins { email_of, signed_in }
 import ./main { play }
 import ./people
-import ./samples { at, morning, sheet_of, span }
+import ./samples { afternoon, at, morning, sheet_of, span, tomorrow }
 
 with scenarios
 
@@ -115,7 +116,7 @@ test "a collector who leaves gives up their lanes and breaks, on later days too"
 
     sue.send(Server.people.set_disabled(ann.id, true))
     expect sue.breaks().is_empty()
-    expect sue.send(Server.board.show(friday)).lanes.all(lane => lane.collector is none)
+    expect sue.on(friday).board().lanes.all(lane => lane.collector is none)
   })
 }
 
@@ -156,25 +157,20 @@ test "a time zone that puts the clock back doesn't bring back people who have le
 
     // The morning had ended, and now has three hours to run. Mia goes on as a collector.
     admin.send(Server.people.set_role(mia.id, :collector))
-    afternoon = sheet_of("2027-03-01", :afternoon)
-    mia.send(Server.lanes.take_lane(afternoon, mia.id, 1))
+    mia.send(Server.lanes.take_lane(afternoon(), mia.id, 1))
     change_plaza(admin, plaza => { plaza.zone = "America/Sao_Paulo" })
     expect ann.book(at(13)) fails e and e.message.starts_with("No relief has signed up")
     expect hours_shown(ann) == ["Raj 09:00–11:00"]
     expect ann.board().lanes.filter_map(lane => lane.collector?.name) == ["Ann"]
-    expect ann.send(Server.board.show(afternoon)).lanes[0].collector?.name == "Mia"
+    expect ann.on(afternoon()).board().lanes[0].collector?.name == "Mia"
   })
 }
 
 test "disabling a relief passes on the breaks that someone else can cover, and cancels the rest" {
   play(() => {
-    (raj, mo, ann) = (worker("Raj", :relief), worker("Mo", :relief), worker("Ann", :collector))
-    (sue, tomorrow) = (supervisor(), sheet_of("2027-03-02", :morning))
-    raj.send(Server.hours.sign_up(tomorrow, raj.id, span(at(6), at(14))))
-    ann.send(Server.lanes.take_lane(tomorrow, ann.id, 5))
-    _ = ann.send(Server.breaks.book(tomorrow, ann.own(:first_rest), Seen.of(none), at(8)))
-    _ = ann.send(Server.breaks.book(tomorrow, ann.own(:meal), Seen.of(none), at(11)))
-    mo.send(Server.hours.sign_up(tomorrow, mo.id, span(at(6), at(10))))
+    (raj, ann, sue) = (raj_tomorrow(), collector_tomorrow("Ann", 5), supervisor(sheet: tomorrow()))
+    _ = (ann.book(at(8)), ann.book(at(11), kind: :meal))
+    mo = relief("Mo", span(at(6), at(10)), sheet: tomorrow())
     expect sue.send(Server.people.set_role(raj.id, :collector)) fails e and e.kind is :invalid
 
     sue.send(Server.people.set_disabled(raj.id, true))
@@ -187,7 +183,7 @@ test "disabling a relief passes on the breaks that someone else can cover, and c
     expect news(mo) == [reassigned] and news(sue) == [canceled]
 
     sue.send(Server.people.set_disabled(raj.id, false))
-    board = sue.send(Server.board.show(tomorrow))
+    board = sue.board()
     expect board.breaks.map(it => (it.booking.span.from, it.relief)) == [(at(8), "Mo")]
     expect board.rounds.map(round => round.relief.name) == ["Mo"]
   })
@@ -211,10 +207,9 @@ test "the supervisor is told how many breaks are to come, and then which were ca
   play(() => {
     (raj, ann, bo) = (raj_on_duty(), collector("Ann", 5), collector("Bo", 6))
     _ = (ann.book(at(9, minute: 30)), bo.book(at(12)), ann.book(at(13), kind: :meal))
-    tomorrow = sheet_of("2027-03-02", :morning)
-    raj.send(Server.hours.sign_up(tomorrow, raj.id, span(at(6), at(14))))
-    ann.send(Server.lanes.take_lane(tomorrow, ann.id, 5))
-    _ = ann.send(Server.breaks.book(tomorrow, ann.own(:meal), Seen.of(none), at(11)))
+    raj.send(Server.hours.sign_up(tomorrow(), raj.id, span(at(6), at(14))))
+    ann.send(Server.lanes.take_lane(tomorrow(), ann.id, 5))
+    _ = ann.on(tomorrow()).book(at(11), kind: :meal)
     _ = relief("Mo", span(at(12, minute: 30), at(14)))
     wait(35m)
 

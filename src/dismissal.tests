@@ -6,8 +6,7 @@ import ../share/allowance { BreakKind }
 import ../share/shifts { SheetId }
 import ./admin { change_plaza }
 import ./board { Board }
-import ./breaks
-import ./crew { news, supervisor, worker, Worker }
+import ./crew { news, supervisor, Worker, worker }
 import ./handovers
 import ./hours
 import ./lanes
@@ -17,7 +16,7 @@ import ./main { play }
 import ./model { Model }
 import ./people
 import ./plaza
-import ./samples { at, morning, sheet_of, span }
+import ./samples { at, morning, span, tomorrow }
 import ./sheet { Break }
 
 // The first relief is on duty throughout, and is given most of the breaks.
@@ -35,14 +34,14 @@ fn fill(id: SheetId, reliefs: [Worker], collectors: [Worker], edit rng: Rng) {
       }
     }
 
-    for ann in collectors {
-      open = ann.send(Server.breaks.openings(id, ann.own(kind))).filter(it => it.offer is not none)
+    for ann in collectors.map(it => it.on(id)) {
+      open = ann.openings(kind).filter(it => it.offer is not none)
       opening = rng.choice(open) else continue
-      _ = ann.send(Server.breaks.book(id, ann.own(kind), Seen.of(none), opening.start))
+      _ = ann.book(opening.start, kind: kind)
     }
   }
 
-  for shown in reliefs[0].send(Server.board.show(id)).breaks.filter(_ => rng.chance(0.2)) {
+  for shown in reliefs[0].on(id).board().breaks.filter(_ => rng.chance(0.2)) {
     raj = reliefs.first_where(it => it.id == shown.booking.relief) else never
     raj.send(Server.handovers.set_asked(id, Seen.of(shown.booking), true))
   }
@@ -76,7 +75,7 @@ test "whatever a relief has promised, disabling them passes it on or cancels it,
     var rng = random.new(seed)
     reliefs = ["Raj", "Mo", "Zoe"].map(name => worker(name, :relief))
     collectors = [1, 2, 3, 4].map(number => worker("C{number}", :collector))
-    (sue, sheets) = (supervisor(), [morning(), sheet_of("2027-03-02", :morning)])
+    (sue, sheets) = (supervisor(), [morning(), tomorrow()])
     fill(sheets[0], reliefs, collectors, edit rng)
     wait(1m * rng.below(120))
     if rng.chance(0.5) {
@@ -89,7 +88,7 @@ test "whatever a relief has promised, disabling them passes it on or cancels it,
     fill(sheets[1], reliefs, collectors, edit rng)
     (plaza, everyone) =
       (sue.send(Server.plaza.show()).layout, collectors + reliefs[1..] + [copy sue])
-    before = sheets.map(id => sue.send(Server.board.show(id)))
+    before = sheets.map(id => sue.on(id).board())
     var notices = Map.of(everyone, it => (it.id, news(it).size))
 
     sue.send(Server.people.set_disabled(reliefs[0].id, true))
@@ -100,7 +99,7 @@ test "whatever a relief has promised, disabling them passes it on or cancels it,
         notices[model.breaks.get(id)?.relief else sue.id] += 1
       }
 
-      now = model_of(sue.send(Server.board.show(was.id)), plaza)
+      now = model_of(sue.on(was.id).board(), plaza)
       expect now.breaks == model.breaks
       expect now.hours.filter((relief, _) => relief != reliefs[0].id) == model.hours
     }

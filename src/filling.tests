@@ -67,7 +67,7 @@ test "a fill adds its breaks with the reliefs shown, as one change, with one not
   })
 }
 
-test "if one break can no longer be added as shown, none is" {
+test "if one break of a plan can no longer be added as shown, none is" {
   cause = each(
     "claimed",
     "lane",
@@ -145,7 +145,7 @@ test "if one break can no longer be added as shown, none is" {
   })
 }
 
-test "a plan that the server never made is held to the same rules" {
+test "a plan that the server never made is held to the rules of a claim by hand" {
   play(() => {
     (raj, ann, sue) = (raj_tomorrow(), collector_tomorrow("Ann", 3), supervisor())
     meal = planned(ann, :meal, 3, at(10), raj)

@@ -103,7 +103,7 @@ test "a request for a handover still stands if the break moves and keeps its rel
   })
 }
 
-test "a supervisor declines a request, and later cancels the break" with test_tabs {
+test "a supervisor declines a request for a handover, and later cancels the break" with test_tabs {
   play(() => {
     (raj, ann) = (raj_on_duty(), collector("Ann", 3))
     raj.send(Server.handovers.set_asked(morning(), Seen.of(ann.book(at(10))), true))

@@ -32,7 +32,7 @@ test "after a takeover, a new break goes to the stand-in, until the relief is si
     _ = sue.send(Server.takeovers.confirm(morning(), raj.id, mo.id))
     sue.send(Server.breaks.cancel(morning(), meal))
 
-    openings = ann.send(Server.breaks.openings(morning(), ann.own(:first_rest)))
+    openings = ann.openings()
     expect openings.first_where(it => it.start == at(10, minute: 15))?.offer?.relief == "Mo"
     rest = Seen.of(ann.book(at(10, minute: 15)))
     expect ann.breaks() == ["10:15 Ann lane 3 by Mo"]
@@ -152,7 +152,7 @@ fn Shift.make_room(edit self, relief: Int, begun: Booking, edit rng: Rng) {
 fn Shift.expect_only_the_willing(self) {
   ann = @collectors[0]
   swap = ann.board().swap
-  for opening in ann.send(Server.breaks.openings(morning(), ann.own(:first_rest))) {
+  for opening in ann.openings() {
     offer = opening.offer else continue
     is_willing = @is_willing[if offer.relief == "Raj" { 0 } else { 1 }]
     for minute in opening.start - swap..opening.start + 15 + swap { expect is_willing[minute] }
@@ -175,7 +175,7 @@ test "whatever happens, a relief is only offered for times that they still stand
     // In each round a meal begins, and its relief leaves.
     if rng.chance(0.3) { set_crossings(shift.admin, 5) }
     for ann in copy shift.collectors[1..] {
-      openings = ann.send(Server.breaks.openings(morning(), ann.own(:meal)))
+      openings = ann.openings(:meal)
       soonest = openings.first_where(it => it.offer is not none and it.start < at(12)) else break
       meal = ann.book(soonest.start, kind: :meal)
       wait(1m * (meal.span.from - 2 - ann.board().now + rng.below(10)))

@@ -3,7 +3,7 @@
 // `post_call` returns the whole reply.
 import test_tabs { BrowserTab }
 import server/scenarios {
-  anonymous, as_user, becomes_true, checkpoint, Checkpoint, last_as_reply, TestClient,
+  anonymous, as_user, becomes_true, Checkpoint, checkpoint, last_as_reply, TestClient,
 }
 import ./account
 import ./people

@@ -16,7 +16,7 @@ with scenarios, test_tabs
 
 // Returns Raj and Sue. He works today too, and has the notice from her filling tomorrow's sheet.
 fn after_a_fill() -> (Worker, Worker) {
-  raj = Worker { ..raj_tomorrow(), sheet: morning() }
+  raj = raj_tomorrow().on(morning())
   raj.send(Server.hours.sign_up(morning(), raj.id, span(at(9), at(14))))
   _ = relief("Zoe", span(at(6), at(14)), sheet: tomorrow())
   for lane in 1..=10 { _ = collector_tomorrow("C{lane}", lane) }
@@ -72,7 +72,7 @@ test "a new notice comes first, with the next stop in sight, and a long one can 
   })
 }
 
-test "whatever their number and length, the newest notice is in sight, and none goes unseen" {
+test "however many or long the notices are, the newest is in sight, and none goes unseen" {
   set_time_limit(5m)
   var rng = random.new(each(0..3))
   play(() => {

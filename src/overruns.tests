@@ -23,7 +23,7 @@ import ./takeovers
 // Returns Raj and Bo, who is in lane 1 in the afternoon, at 12:00. Raj's hours then begin at
 // `from`.
 fn at_noon(from: Minute = 0) -> (Worker, Worker) {
-  raj = Worker { ..raj_on_duty(), sheet: afternoon() }
+  raj = raj_on_duty().on(afternoon())
   _ = collector("Ann", 10).book(at(13, minute: 25), kind: :second_rest)
   raj.send(Server.hours.sign_up(afternoon(), raj.id, span(from, 480)))
   bo = collector("Bo", 1, sheet: afternoon())
@@ -45,7 +45,8 @@ test "a time is closed until its relief can get there from the shift before" wit
   })
 }
 
-test "it stays closed once the shift before has ended" with scenarios {
+test "a time stays closed for a relief who is walking back, once the shift before has ended"
+    with scenarios {
   play(() => {
     (_, bo) = at_noon(from: 5)
     set_walk(15)
@@ -55,7 +56,7 @@ test "it stays closed once the shift before has ended" with scenarios {
   })
 }
 
-test "a break that was confirmed earlier stays, and is marked until the walk is set back"
+test "a confirmed break whose relief can't be back from the shift before stays, and is marked"
     with scenarios, test_tabs {
   play(() => {
     (raj, bo) = at_noon()
@@ -74,7 +75,8 @@ test "a break that was confirmed earlier stays, and is marked until the walk is 
   })
 }
 
-test "a change of lanes waits for the relief too" with scenarios {
+test "a change of lanes waits for a relief who is walking back from the shift before"
+    with scenarios {
   play(() => {
     (_, bo) = at_noon()
     _ = bo.book(10)
@@ -85,7 +87,8 @@ test "a change of lanes waits for the relief too" with scenarios {
   })
 }
 
-test "so do a reassignment, a takeover and disabling the relief who had the break" with scenarios {
+test "no reassignment, takeover or disabling gives a break to a relief who is still walking back"
+    with scenarios {
   play(() => {
     ((raj, bo), sue) = (at_noon(), supervisor())
     set_walk(15)
@@ -101,7 +104,8 @@ test "so do a reassignment, a takeover and disabling the relief who had the brea
   })
 }
 
-test "so does a fill, even if it was planned before the walk got longer" with scenarios {
+test "a fill waits for a relief who is walking back, even if it was planned before the walk grew"
+    with scenarios {
   play(() => {
     ((raj, _), sue) = (at_noon(), supervisor())
     raj.send(Server.hours.withdraw(afternoon(), raj.id, span(25, 480)))
@@ -140,7 +144,7 @@ test "a night runs over into the next day's morning, however long it is" {
   expect db.overruns_into(morning, Moment.epoch()).get("raj") == 7
 }
 
-test "a far stop counts until the relief's next break has begun" {
+test "a far stop counts toward the walk back until the relief's next break has begun" {
   var sheet = Sheet(layout.usual_layout()), plaza = layout.usual_layout()
   sheet.set_hours("raj", [span(0, 480)])
   sheet.book(rest_of("ann"), rest(10, 425))

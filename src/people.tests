@@ -88,7 +88,7 @@ test "a relief who is sent a new link keeps their role and hours, and the page s
     tab.type("Their email", email_of("zoe"))
     tab.click("Invite")
     for sheet in sheets {
-      expect hours_shown(Worker { ..sue, sheet }) == ["Zoe Marsh 10:00–14:00"]
+      expect hours_shown(sue.on(sheet)) == ["Zoe Marsh 10:00–14:00"]
     }
 
     expect tab.is_visible("They'll get an email with a new link, and are still a relief.")

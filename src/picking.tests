@@ -90,7 +90,7 @@ fn standing(ann: Worker, kind: BreakKind) -> (Minute?, Bool) {
 }
 
 fn any_open_time(ann: Worker, kind: BreakKind, edit rng: Rng) -> Minute? {
-  openings = ann.send(Server.breaks.openings(ann.sheet, ann.own(kind)))
+  openings = ann.openings(kind)
   open = openings.filter(it => it.offer is not none and ann.booking(kind)?.span.from != it.start)
   open.get(rng.below(8))?.start
 }

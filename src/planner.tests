@@ -148,7 +148,7 @@ test "with ten lanes and three reliefs, all 30 breaks are in their windows" {
   expect added.size == 30 and count_outside(added) == 0
 }
 
-test "with a cap of 1 in the rush too, at most 4 are outside, and nobody waits over four hours" {
+test "three reliefs and a cap of 1 leave at most 4 breaks outside windows, and no long stretch" {
   added = bookings(usual_plan(all_lanes, 3, span(0, 480), caps: rush_cap()))
   expect added.size == 30 and count_outside(added) <= 4
   for lane in all_lanes {
@@ -156,7 +156,7 @@ test "with a cap of 1 in the rush too, at most 4 are outside, and nobody waits o
   }
 }
 
-test "with two reliefs and that cap, there are at least 28, and everyone has a meal and a rest" {
+test "two reliefs and a cap of 1 give at least 28 breaks, with a meal and a rest for everyone" {
   added = bookings(usual_plan(all_lanes, 2, span(0, 480), caps: rush_cap()))
   expect added.size >= 28
   for lane in all_lanes {

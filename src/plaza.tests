@@ -15,7 +15,7 @@ import ./layout { Lane }
 import ./logins { invited, sign_in_by_form, signed_in }
 import ./main { play }
 import ./people
-import ./samples { at, morning, sheet_of, span }
+import ./samples { at, morning, sheet_of, span, tomorrow }
 
 test "a collector sees each lane, and the walk to it" with scenarios, test_tabs {
   play(() => {
@@ -56,10 +56,9 @@ test "a longer crossing applies to sheets that are in use, but never strands a b
     with scenarios, test_tabs {
   play(() => {
     (raj, ann, admin) = (raj_on_duty(), collector("Ann", 3), signed_in("admin"))
-    (tomorrow, rest) = (sheet_of("2027-03-02", :morning), ann.own(:first_rest))
-    raj.send(Server.hours.sign_up(tomorrow, raj.id, span(at(9), at(14))))
-    ann.send(Server.lanes.take_lane(tomorrow, ann.id, 3))
-    _ = ann.send(Server.breaks.book(tomorrow, rest, Seen.of(none), at(9, minute: 15)))
+    raj.send(Server.hours.sign_up(tomorrow(), raj.id, span(at(9), at(14))))
+    ann.send(Server.lanes.take_lane(tomorrow(), ann.id, 3))
+    _ = ann.on(tomorrow()).book(at(9, minute: 15))
     _ = ann.book(at(9, minute: 15))
 
     change_plaza(admin, plaza => { plaza.layout.lanes[0].crossing = 10 })
@@ -68,16 +67,16 @@ test "a longer crossing applies to sheets that are in use, but never strands a b
     // Today, Raj would have had to set out at 09:00 sharp, which has just passed.
     change_plaza(admin, plaza => { plaza.layout.lanes[0].crossing = 11 })
     expect ann.board().has_old_layout and ann.board().rounds[0].walking == 26
-    expect ann.send(Server.board.show(tomorrow)).rounds[0].walking == 26
+    expect ann.on(tomorrow()).board().rounds[0].walking == 26
     expect change_plaza(admin, plaza => { plaza.layout.lanes[0].crossing = 12 }) fails e
       and e.message
         == "Morning of 2027-03-02: Raj could no longer make Ann's 09:15 break in lane 3. Change that sheet first."
     expect admin.send(Server.plaza.show()).layout.lanes[0].crossing == 11
 
     // Today's break is in the way too, but its shift is under way, and keeps the old layout.
-    ann.send(Server.lanes.leave(tomorrow, ann.id))
+    ann.send(Server.lanes.leave(tomorrow(), ann.id))
     change_plaza(admin, plaza => { plaza.layout.lanes[0].crossing = 12 })
-    expect ann.send(Server.board.show(tomorrow)).lanes[0].crossing == 12
+    expect ann.on(tomorrow()).board().lanes[0].crossing == 12
     expect ann.open().is_visible("This shift keeps the layout that its breaks were planned for.")
   })
 }
@@ -193,13 +192,13 @@ test "a new time zone keeps each break at its time on the clock, or is refused" 
     night = sheet_of("2027-03-13", :night)
     raj.send(Server.hours.sign_up(night, raj.id, span(0, 480)))
     ann.send(Server.lanes.take_lane(night, ann.id, 3))
-    _ = ann.send(Server.breaks.book(night, ann.own(:first_rest), Seen.of(none), 120))
-    _ = ann.send(Server.breaks.book(night, ann.own(:second_rest), Seen.of(none), 450))
+    _ = ann.on(night).book(120)
+    _ = ann.on(night).book(450, kind: :second_rest)
     expect change_plaza(admin, plaza => { plaza.zone = "America/Chicago" }) fails e
       and e.message
         == "Night of 2027-03-13: The clocks change during that shift, so Ann's 05:30 break would move. Change that sheet first."
 
-    late = ann.send(Server.board.show(night)).breaks[1].booking
+    late = ann.on(night).board().breaks[1].booking
     ann.send(Server.breaks.cancel(night, Seen.of(late)))
     raj.send(Server.hours.withdraw(night, raj.id, span(240, 480)))
     change_plaza(admin, plaza => { plaza.zone = "America/Chicago" })
@@ -261,7 +260,7 @@ test "a new time zone is taken exactly when it leaves every time on a sheet as i
     raj.send(Server.hours.sign_up(night, raj.id, span(from, from + 30)))
     if rng.chance(0.5) {
       ann.send(Server.lanes.take_lane(night, ann.id, 1))
-      _ = ann.send(Server.breaks.book(night, ann.own(:first_rest), Seen.of(none), from + 5))
+      _ = ann.on(night).book(from + 5)
     }
 
     was = admin.send(Server.board.show(night))

@@ -9,7 +9,7 @@ test "a break next door fits where one at the far end doesn't" {
   sheet.book(rest_of("bo"), rest(4, 80))
 }
 
-test "the relief also needs time to get to the break after a new one" {
+test "a relief needs time to get to the break after a new one" {
   var sheet = sample_sheet()
   expect sheet.book(rest_of("jo"), rest(10, 32)) fails Refusal.relief_busy(_)
   sheet.book(rest_of("jo"), rest(10, 31))

@@ -4,7 +4,6 @@ import calls { Seen }
 import test_tabs { css }
 import server/scenarios { wait }
 import ./admin { change_plaza, set_walk }
-import ./breaks
 import ./crew { collector, hours_shown, mid_shift, relief, supervisor, with_late_meal, Worker }
 import ./handovers
 import ./hours
@@ -24,7 +23,7 @@ test "a new break has to fit a crossing that has got longer" with scenarios {
     set_walk(15)
     _ = ann.book(at(11), kind: :meal)
 
-    openings = bo.send(Server.breaks.openings(morning(), bo.own(:meal)))
+    openings = bo.openings(:meal)
     first = openings.first_where(it => it.start > at(11) and it.offer is not none)
     expect first?.start == at(11, minute: 50)
     expect bo.book(at(11, minute: each(40, 45)), kind: :meal) fails e
@@ -33,18 +32,18 @@ test "a new break has to fit a crossing that has got longer" with scenarios {
   })
 }
 
-test "so does the way back to the office, and the way from wherever the relief is now"
+test "a new break has to fit the slower walks from anywhere, and back to the office"
     with scenarios {
   play(() => {
     (_, _, bo) = mid_shift()
     set_walk(15)
-    openings = bo.send(Server.breaks.openings(morning(), bo.own(:second_rest)))
+    openings = bo.openings(:second_rest)
     starts = openings.filter(it => it.offer is not none).map(it => it.start)
     expect starts.first() == at(10, minute: 25) and starts.last() == at(13, minute: 20)
   })
 }
 
-test "a change of lanes has to fit it too" with scenarios {
+test "a change of lanes has to fit a crossing that has got longer" with scenarios {
   play(() => {
     (_, ann, _) = mid_shift()
     cy = collector("Cy", 4)
@@ -171,7 +170,7 @@ test "a break that no longer fits stays, and is marked until it's moved" with sc
   })
 }
 
-test "the mark also goes if the walk is set back, or the break before goes, or it begins"
+test "a break's late mark goes if the walk is set back, or the break before goes, or it begins"
     with scenarios {
   play(() => {
     (raj, ann, bo) = with_late_meal()
@@ -202,7 +201,7 @@ test "a break is marked if its relief's hours begin too late for the walk" with 
   })
 }
 
-test "everyone sees the mark, and the supervisor sees those breaks together"
+test "everyone sees that a relief may be late, and the supervisor sees those breaks together"
     with scenarios, test_tabs {
   play(() => {
     (raj, ann, bo) = with_late_meal()

@@ -58,7 +58,7 @@ test "an admin changes a window and the gap, which alters no break" with test_ta
   })
 }
 
-test "a supervisor can't change them" with test_tabs {
+test "a supervisor can't change the windows or the gap" with test_tabs {
   play(() => {
     sue = supervisor().client
     expect not sue.open_tab("/plaza").is_visible("Save the windows")
@@ -162,7 +162,7 @@ test "if no open time keeps the gap, all of them are highlighted, whatever their
   })
 }
 
-test "a tie goes to the earlier time, and a break that's moving keeps no gap from itself"
+test "the earlier time is suggested on a tie, and a break that's moving keeps no gap from itself"
     with test_tabs {
   play(() => {
     (_, ann, admin) = (raj_tomorrow(), collector_tomorrow("Ann", 3), signed_in("admin"))
@@ -216,8 +216,7 @@ test "the highlights are the plain rule's, whatever the windows and the gap" (se
         (any_spacing(edit rng), crew[rng.below(2)], BreakKind.all[rng.below(3)])
       set_spacing(admin, saved => { saved = spacing })
       others = BreakKind.all.filter(it => it != kind).filter_map(it => ann.booking(kind: it)?.span)
-      open = ann.send(Server.breaks.openings(tomorrow(), ann.own(kind)))
-        .filter(it => it.offer is not none)
+      open = ann.openings(kind).filter(it => it.offer is not none)
       expect open.filter(it => it.offer?.is_best == true).map(it => Int(it.start))
         == plain_highlights(open, kind, others, spacing)
       if rng.choice(open) is some(opening) { _ = ann.book(opening.start, kind: kind) }
@@ -263,7 +262,7 @@ test "the supervisor sees who is short of breaks, longest stretch first" with te
   })
 }
 
-test "just four hours isn't short, and a tie goes by lane" with test_tabs {
+test "a stretch of just four hours isn't short of breaks, and a tie goes by lane" with test_tabs {
   play(() => {
     _ = (raj_tomorrow(), collector_tomorrow("Al", 10), collector_tomorrow("Zoe", 2))
     (ann, sue) = (collector_tomorrow("Ann", 3), supervisor(sheet: tomorrow()))

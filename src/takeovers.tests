@@ -80,7 +80,7 @@ test "a stand-in gets the hours and every break, as one change, with one notice 
   })
 }
 
-test "the hours are added to the stand-in's own, and a gap in them stays" {
+test "a takeover adds the relief's hours to the stand-in's own, and a gap in them stays" {
   play(() => {
     Cast { raj, mo, ann, bo, sue } = cast()
     for gap in [span(at(9), at(9, minute: 30)), span(at(12), at(14))] {
@@ -101,7 +101,7 @@ test "the hours are added to the stand-in's own, and a gap in them stays" {
   })
 }
 
-test "a relief who is in a break keeps it, and the hours to finish it and walk back" {
+test "a relief who is taken over in a break keeps it, and the hours to finish it and walk back" {
   play(() => {
     Cast { raj, mo, ann, sue, .. } = in_mid_shift()
     expect sue.send(taking_over(raj, mo)) == 2
@@ -185,7 +185,7 @@ fn everything(sue: Worker, others: [Worker]) -> (Board, List<Text>, List<List<Te
   (sue.board(), changes(sue), others.map(news))
 }
 
-test "a clash with one of the stand-in's own breaks stops all of it, until that's mended" {
+test "a clash with one of the stand-in's own breaks stops a takeover, until that's mended" {
   play(() => {
     Cast { raj, mo, ann, bo, sue } = with_three_breaks()
     mo.send(Server.hours.sign_up(tomorrow(), mo.id, span(at(10), at(12))))
@@ -202,7 +202,7 @@ test "a clash with one of the stand-in's own breaks stops all of it, until that'
 }
 
 // From the far end of the plaza, Mo needs 9 minutes to reach lane 4, and has to be there by 10:58.
-test "so does a break that's too soon for the stand-in, until it has begun" {
+test "a break that's too soon for the stand-in stops a takeover, until it has begun" {
   minute = each(48, 49, 57, 58)
   play(() => {
     Cast { raj, mo, ann, bo, sue } = in_mid_shift()
@@ -225,7 +225,7 @@ test "so does a break that's too soon for the stand-in, until it has begun" {
   })
 }
 
-test "and so does a break that no longer fits the plaza's times" {
+test "a break that no longer fits the plaza's times stops a takeover" {
   play(() => {
     ((raj, ann, bo), mo, sue) = (with_late_meal(), worker("Mo", :relief), supervisor())
     before = everything(sue, [raj, mo, ann, bo])
@@ -298,7 +298,7 @@ test "the supervisor is told how many breaks will pass, and confirming goes by t
   play(() => {
     Cast { raj, mo, ann, bo, sue } = with_three_breaks()
     raj.send(Server.handovers.set_asked(tomorrow(), Seen.of(ann.booking() else never), true))
-    next_day = Worker { ..ann, sheet: sheet_of("2027-03-03", :morning) }
+    next_day = ann.on(sheet_of("2027-03-03", :morning))
     raj.send(Server.hours.sign_up(next_day.sheet, raj.id, span(at(6), at(14))))
     ann.send(Server.lanes.take_lane(next_day.sheet, ann.id, 3))
     _ = next_day.book(at(8))
@@ -325,7 +325,8 @@ test "the supervisor is told how many breaks will pass, and confirming goes by t
   })
 }
 
-test "only a supervisor has the button, and only other working reliefs are listed" with test_tabs {
+test "only a supervisor has the stand-in button, and only other working reliefs are listed"
+    with test_tabs {
   play(() => {
     Cast { raj, mo, ann, sue, .. } = cast()
     _ = relief("Al", span(at(6), at(7)), sheet: tomorrow())
@@ -367,7 +368,7 @@ test "the page says why a relief can't take over, and when there's nobody to pic
   })
 }
 
-test "the question goes once someone else has taken over, though a break is being finished"
+test "the stand-in dialog closes once someone has taken over, though a break is being finished"
     with test_tabs {
   play(() => {
     Cast { raj, mo, .. } = in_mid_shift()
@@ -384,7 +385,8 @@ test "the question goes once someone else has taken over, though a break is bein
   })
 }
 
-test "a refusal in mid-shift says who is left with a break that begins" with test_tabs {
+test "a takeover that's refused in mid-shift says who is left with a break that begins"
+    with test_tabs {
   play(() => {
     Cast { mo, .. } = in_mid_shift()
     wait(50m)
