@@ -2,10 +2,12 @@ import tasks
 import test_tabs { BrowserTab, css }
 import server/scenarios { kill, start, wait }
 import ./caps
-import ./crew { collector, hours_shown, raj_on_duty, relief, supervisor, worker }
+import ./crew {
+  collector, collector_tomorrow, hours_shown, raj_on_duty, raj_tomorrow, relief, supervisor, worker,
+}
 import ./hours
 import ./main { play }
-import ./samples { at, morning, span }
+import ./samples { at, morning, span, tomorrow }
 import ./screens { runs }
 
 with scenarios
@@ -36,6 +38,24 @@ test "each mistaken claim is explained" {
     expect jo.book(each(at(11, minute: 1), 470, 600)) fails e and e.message.contains("five-minute")
     expect jo.book(at(10, minute: 20)) fails e
       and e.message == "Raj can't make both this and Ann's 10:00 break in lane 3."
+  })
+}
+
+test "a time at which every relief is busy or too far away says so, and names none of them" {
+  play(() => {
+    _ = (raj_tomorrow(), collector_tomorrow("Ann", 3).book(at(8)))
+    _ = relief("Mo", span(at(6), at(14)), sheet: tomorrow())
+    _ = collector_tomorrow("Bo", 4).book(at(8))
+    jo = collector_tomorrow("Jo", 10)
+    expect jo.breaks() == ["08:00 Ann lane 3 by Raj", "08:00 Bo lane 4 by Mo"]
+
+    openings = Map.of(jo.openings(), it => (it.start, it))
+    reason = "Every relief on duty is covering another break then, or is too far away."
+    for start in [at(8, minute: 20), at(8, minute: 25)] {
+      expect openings[start] == Opening { start, reason }
+    }
+
+    expect openings[at(8, minute: 30)].offer?.extra_walk == 18
   })
 }
 

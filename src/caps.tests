@@ -4,12 +4,14 @@ import test_tabs { css }
 import server/scenarios { wait }
 import ./admin { change_plaza }
 import ./board { Board }
-import ./crew { collector, raj_on_duty, relief, supervisor, Worker, worker }
+import ./crew {
+  collector, collector_tomorrow, raj_on_duty, raj_tomorrow, relief, supervisor, Worker, worker,
+}
 import ./hours
 import ./lanes
 import ./logins { signed_in }
 import ./main { play }
-import ./samples { at, morning, sheet_of, span }
+import ./samples { at, morning, sheet_of, span, tomorrow }
 
 with scenarios
 
@@ -34,6 +36,21 @@ test "a cap holds for every minute of the rush, and for none outside it" {
 
     // Her own break doesn't count against her when she moves it.
     _ = ann.book(at(10, minute: 55), kind: :meal)
+  })
+}
+
+test "a shift has up to eight caps, and one that's replaced doesn't count twice" {
+  play(() => {
+    (_, _, sue) = (raj_tomorrow(), collector_tomorrow("Ann", 3), supervisor(sheet: tomorrow()))
+    var caps = List.filled_by(8, i => Cap { span: span(at(6 + i), at(7 + i)), limit: 2 })
+    for cap in caps { sue.send(Server.caps.set(tomorrow(), cap.span, cap.limit)) }
+
+    sue.send(Server.caps.set(tomorrow(), span(at(7), at(8)), 1))
+    caps[1].limit = 1
+    expect sue.board().caps == caps
+    expect sue.send(Server.caps.set(tomorrow(), span(at(7), at(9)), 1)) fails e
+      and e.message == "A shift can have up to 8 caps."
+    expect sue.board().caps == caps
   })
 }
 

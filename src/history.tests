@@ -3,7 +3,7 @@ import test_tabs { css }
 import server/scenarios { wait }
 import ./breaks
 import ./caps
-import ./crew { collector, news, raj_on_duty, relief, supervisor }
+import ./crew { collector, collector_tomorrow, news, raj_on_duty, raj_tomorrow, relief, supervisor }
 import ./handovers
 import ./lanes
 import ./main { play }
@@ -36,6 +36,18 @@ test "the sheet lists what was done and who did it, newest first" with test_tabs
     expect tab.texts(css(".history small"))[0] == "Sue, Mon 09:05"
     tab.click("Next shift")
     expect tab.is_visible("Nobody has written on this sheet yet.")
+  })
+}
+
+test "the latest changes are the newest 40" with test_tabs {
+  play(() => {
+    (_, ann) = (raj_tomorrow(), collector_tomorrow("Ann", 3))
+    for moves in 0..=44 { _ = ann.book(at(8) + 5 * moves) }
+
+    lines = ann.open().texts(css(".history span"))
+    expect lines.size == 40
+    expect lines[0] == "Ann's 11:40 break in lane 3 was moved from 11:35, and is covered by Raj."
+    expect lines[39] == "Ann's 08:25 break in lane 3 was moved from 08:20, and is covered by Raj."
   })
 }
 

@@ -7,7 +7,7 @@ import ../share/shifts { Span }
 import ./admin { change_plaza, set_crossings, set_walk }
 import ./board { Booking }
 import ./breaks
-import ./crew { collector, hours_shown, raj_on_duty, relief, supervisor, Worker, worker }
+import ./crew { changes, collector, hours_shown, raj_on_duty, relief, supervisor, Worker, worker }
 import ./handovers
 import ./hours
 import ./logins { signed_in }
@@ -66,6 +66,37 @@ test "a relief who hasn't withdrawn keeps all their hours when a break that has 
     supervisor().send(Server.breaks.cancel(morning(), meal))
     _ = ann.book(at(10, minute: 15))
     expect ann.breaks() == ["10:15 Ann lane 3 by Raj"] and hours_shown(ann) == ["Raj 09:00–14:00"]
+  })
+}
+
+test "a relief who is in a break withdraws only from the hours that they don't need to finish it" {
+  play(() => {
+    (raj, _, _) = as_meal_begins()
+    wait(7m)
+    expect raj.send(
+      Server.hours.withdraw(morning(), raj.id, span(at(10), at(10, minute: 30)))
+    ) fails e and e.message == "Those hours have passed, or are needed to finish a break."
+    expect hours_shown(raj) == ["Raj 09:00–14:00"]
+
+    raj.send(Server.hours.withdraw(morning(), raj.id, span(at(10), at(10, minute: 45))))
+    expect hours_shown(raj) == ["Raj 09:00–10:36", "Raj 10:45–14:00"]
+    expect changes(raj)[0] == "Raj withdrew from 10:36–10:45."
+  })
+}
+
+test "a relief who has withdrawn during a break is signed up again by standing in for another" {
+  play(() => {
+    (raj, ann) = (raj_on_duty(), collector("Ann", 3))
+    _ = ann.book(at(10), kind: :meal)
+    (mo, bo, sue) = (relief("Mo", span(at(9), at(14))), collector("Bo", 4), supervisor())
+    wait(65m)
+    raj.send(Server.hours.withdraw(morning(), raj.id, span(at(10, minute: 5), at(14))))
+    expect bo.openings().first_where(it => it.start == at(10, minute: 35))?.offer?.relief == "Mo"
+
+    _ = sue.send(Server.takeovers.confirm(morning(), mo.id, raj.id))
+    expect hours_shown(sue) == ["Raj 09:00–14:00", "Mo 09:00–10:05"]
+    _ = bo.book(at(10, minute: 35))
+    expect bo.breaks() == ["10:00 Ann lane 3 by Raj", "10:35 Bo lane 4 by Raj"]
   })
 }
 

@@ -1,7 +1,7 @@
 import test_tabs { css, open_tab }
 import server/scenarios { anonymous, checkpoint, TestClient }
 import ./account
-import ./crew { hours_shown, raj_on_duty, supervisor, Worker }
+import ./crew { hours_shown, raj_on_duty, raj_tomorrow, supervisor, Worker }
 import ./hours
 import ./lanes
 import ./logins { account_id, email_of, invited, mailed_code, signed_in }
@@ -116,6 +116,33 @@ test "a collector who is invited again as a relief keeps their role, lane and br
     expect sue.breaks() == ["10:00 Zoe lane 3 by Raj"]
     expect sue.board().lanes[2].collector?.id == zoe.id
     expect tab.is_visible("They'll get an email with a new link, and are still a collector.")
+  })
+}
+
+test "someone whose invitation was withdrawn is invited afresh, with the role on the form"
+    with scenarios, test_tabs {
+  play(() => {
+    sue = supervisor()
+    sue.send(Server.people.withdraw(invite_zoe(sue.client, :relief)))
+
+    tab = sue.client.open_tab("/people")
+    tab.type("Their name", "Zoe")
+    tab.type("Their email", email_of("zoe"))
+    tab.click("Invite")
+    expect tab.is_visible("They'll get an email with a link to choose a password.")
+    zoes = sue.send(Server.people.list()).filter(it => it.name == "Zoe")
+    expect zoes.map(it => it.role) == [Role.collector]
+  })
+}
+
+test "someone who has accepted can't be invited again, and keeps their name and role"
+    with scenarios {
+  play(() => {
+    (raj, sue) = (raj_tomorrow(), supervisor())
+    expect sue.send(Server.people.invite("Raj Patel", email_of("raj"), :collector)) fails e
+      and e.message == "That name or email address already has an account."
+    me = raj.send(Server.account.me())
+    expect me.name == "Raj" and me.role is :relief
   })
 }
 

@@ -37,6 +37,26 @@ test "the page stays on the break that was picked, and says if that one is claim
   })
 }
 
+test "a break that's moved or canceled while it's being moved says so, and offers no button" {
+  is_canceled = each(false, true)
+  play(() => {
+    (_, ann, sue) = (raj_tomorrow(), collector_tomorrow("Ann", 3), supervisor())
+    (rest, tab) = (Seen.of(ann.book(at(8))), ann.open())
+    tab.click("Move Rest 1")
+    expect button(tab) is not none
+    if is_canceled {
+      sue.send(Server.breaks.cancel(tomorrow(), rest))
+    } else {
+      _ = sue.send(ann.claiming(at(9)))
+    }
+
+    wait(2s)
+    how = if is_canceled { "given back or canceled" } else { "moved to 09:00" }
+    expect tab.is_visible("Rest 1 has changed. It was {how}. Pick a break to go on.")
+    expect button(tab) is none
+  })
+}
+
 test "a break that begins while it's being moved isn't swapped for another" {
   play(() => {
     (_, ann) = (raj_on_duty(), collector("Ann", 3))

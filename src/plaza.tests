@@ -8,7 +8,7 @@ import ./board { Board }
 import ./breaks
 import ./calendar
 import ./caps
-import ./crew { collector, raj_on_duty, relief, worker }
+import ./crew { collector, collector_tomorrow, raj_on_duty, relief, worker }
 import ./hours
 import ./lanes
 import ./layout { Lane }
@@ -78,6 +78,20 @@ test "a longer crossing applies to sheets that are in use, but never strands a b
     change_plaza(admin, plaza => { plaza.layout.lanes[0].crossing = 12 })
     expect ann.on(tomorrow()).board().lanes[0].crossing == 12
     expect ann.open().is_visible("This shift keeps the layout that its breaks were planned for.")
+  })
+}
+
+test "a lane isn't removed while a collector has it on a coming sheet" with scenarios, test_tabs {
+  play(() => {
+    (ann, tab) = (collector_tomorrow("Ann", 10), signed_in("admin").open_tab("/plaza"))
+    tab.click("Remove the last lane")
+    tab.click("Save the plaza")
+    expect tab.is_visible("Morning of 2027-03-02: Lane 10 is in use. Change that sheet first.")
+    expect ann.board().lanes.size == 10
+
+    ann.send(Server.lanes.take_lane(tomorrow(), ann.id, 9))
+    tab.click("Save the plaza")
+    expect tab.is_visible("The plaza has been saved.") and ann.board().lanes.size == 9
   })
 }
 
