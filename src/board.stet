@@ -5,14 +5,12 @@ import ../share/shifts { SheetId, Span, step, Timeline }
 import ../share/spacing { Spacing }
 import ./account
 import ./calendar { Stage }
+import ./cover
 import ./hours
 import ./layout { Layout, office, Place }
-import ./open_sheet
 import ./open_sheet { OpenSheet }
-import ./rounds
 import ./rounds { Leg }
 import ./sheet { Break, Sheet }
-import ./slower_times { held_up_until, may_be_late }
 import ./state { State }
 
 // `now` is the minute of the shift by the server's clock, since a booth's own may be wrong.
@@ -145,9 +143,7 @@ fn breaks_of(db: State, open: OpenSheet) -> List<BoardBreak> {
     relief: account.name_of(db, held.relief),
     progress: progress_of(open, held),
     is_handover_asked: held.is_handover_asked and not open.has_begun(id),
-    may_be_late: not open.has_begun(id)
-      and (may_be_late(open.sheet, open.slower, id, held)
-        or held_up_until(open.overruns, open.slower, held) is not none),
+    may_be_late: cover.may_be_late(open, id, held),
   })
 
   shown.sorted_by(it => (it.booking.span.from, it.booking.lane))

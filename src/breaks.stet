@@ -10,10 +10,9 @@ import ./board { Booking }
 import ./cover
 import ./hours
 import ./layout { Place }
-import ./open_sheet
 import ./open_sheet { keeps_other_breaks, OpenSheet, saved_break }
+import ./reach_rules { is_in_reach }
 import ./sheet { Break }
-import ./slower_rules { is_back_in_time, is_in_reach }
 import ./state { State }
 import ./wording
 
@@ -59,9 +58,7 @@ export query openings(
 fn rank_of(offer: ShownOffer) -> (Int, Int) { (Int(offer.spread), offer.extra_walk) }
 
 fn opening(db: State, open: OpenSheet, id: BreakId, lane: Place, span: Span) -> Opening {
-  offer = cover.best_offer(
-    open.sheet, open.slower, open.overruns, id, lane, span, open.time.now,
-  ) catch refusal {
+  offer = cover.best_offer(open, id, lane, span) catch refusal {
     return Opening { start: span.from, reason: wording.explain(db, open, refusal) }
   }
 
@@ -134,17 +131,15 @@ export mutation book(
 // already and asked to hand it over, that request stands.
 fn book_best(edit open: OpenSheet, id: BreakId, lane: Place, span: Span) -> Text {
   claim if succeeds {
-    open.sheet.breaks.get(id) is some(held)
-      and is_in_reach(open.sheet, open.slower, id, held, open.time.now)
-      and is_back_in_time(open.overruns, open.slower, held)
+    open.sheet.breaks.get(id) is some(held) and is_in_reach(open, id, held)
   }
 
-  offer = cover.best_offer(open.sheet, open.slower, open.overruns, id, lane, span, open.time.now)
+  offer = cover.best_offer(open, id, lane, span)
   is_handover_asked = open.sheet.breaks.get(id) is some(held)
     and held.relief == offer.relief
     and held.is_handover_asked
   wanted = Break { lane, span, relief: offer.relief, is_handover_asked }
-  cover.confirm(edit open.sheet, open.slower, open.overruns, id, wanted, open.time.now)
+  cover.confirm(edit open, id, wanted)
   offer.relief
 }
 

@@ -1,11 +1,11 @@
 import ../share/shifts { Minute }
-import ./samples { rest, rest_of, sample_sheet, span }
+import ./samples { opened, rest, rest_of, sample_sheet, span }
 import ./sheet
 
 const long_before = -1_000
 
 fn offer_at(sheet: Sheet, lane: Place, start: Minute, now: Int = long_before) -> Offer {
-  best_offer(sheet, sheet.layout, Map(), rest_of("bo"), lane, span(start, start + 15), now)
+  best_offer(opened(sheet, sheet.layout, 480, now), rest_of("bo"), lane, span(start, start + 15))
 }
 
 test "a lane that's on the relief's way costs no extra walking" {

@@ -6,7 +6,6 @@ import ./account { name_of }
 import ./cover
 import ./history
 import ./hours
-import ./open_sheet
 import ./open_sheet { OpenSheet }
 import ./state { State }
 import ./sweeps { is_unfinished, only_passes_on, passing_on_adds_up }
@@ -56,17 +55,7 @@ fn pass_on(edit db: State, edit tx: Tx, sheet_id: SheetId, id: BreakId, relief: 
   var open = open_sheet.to_read(db, sheet_id, tx.now)
   held = copy open.sheet.breaks[id]
   if held.relief != relief or open.has_begun(id) { panic("coming_cover has just listed it") }
-  (lane, span, now) = (held.lane, held.span, open.time.now)
-  offer = cover.best_relief(
-    open.sheet,
-    open.slower,
-    open.overruns,
-    id,
-    lane,
-    span,
-    now,
-    passed_over: held.relief,
-  ) catch _ {
+  offer = cover.best_relief(open, id, held.lane, held.span, passed_over: held.relief) catch _ {
     reason = "nobody could take it over from {name_of(db, held.relief)}"
     news = "{wording.describe(db, open, id)} was canceled, since {reason}."
     open.sheet.cancel(id)
@@ -75,14 +64,7 @@ fn pass_on(edit db: State, edit tx: Tx, sheet_id: SheetId, id: BreakId, relief: 
     return
   }
 
-  cover.confirm(
-    edit open.sheet,
-    open.slower,
-    open.overruns,
-    id,
-    held.given_to(offer.relief),
-    now,
-  ) catch _ {
+  cover.confirm(edit open, id, held.given_to(offer.relief)) catch _ {
     panic("it has both room and cover")
   }
 

@@ -2,8 +2,8 @@
 import ../share/allowance { BreakId }
 import ./board { Booking }
 import ./open_sheet { OpenSheet }
+import ./reach_rules { is_in_reach }
 import ./sheet { Break, Sheet, waits_its_turn }
-import ./slower_rules { is_back_in_time, is_in_reach }
 
 // Each break that was shown is new, and is there as it was shown. Nothing else has changed.
 pub spec fn adds_exactly(was: Sheet, sheet: Sheet, shown: [Booking]) -> Bool {
@@ -34,8 +34,7 @@ pub spec fn could_be_claimed(was: OpenSheet, sheet: Sheet, id: BreakId, held: Br
     and to <= was.time.timeline.length
     and was.time.now < from - was.sheet.layout.swap
     and waits_its_turn(sheet, was.slower, id, held)
-    and is_in_reach(sheet, was.slower, id, held, was.time.now)
-    and is_back_in_time(was.overruns, was.slower, held)
+    and is_in_reach(was.with_sheet(sheet), id, held)
 }
 
 pub spec fn keeps_gap(sheet: Sheet, id: BreakId, held: Break, gap: Int) -> Bool {

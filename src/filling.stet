@@ -10,11 +10,10 @@ import ./cover
 import ./fill_rules { adds_exactly, adds_fairly, could_be_claimed, keeps_gap }
 import ./history
 import ./layout { Place }
-import ./open_sheet
 import ./open_sheet { OpenSheet, saved_break }
 import ./planner
+import ./reach_rules { is_in_reach, stays_in_reach }
 import ./sheet { Break }
-import ./slower_rules { is_in_reach, stays_in_reach }
 import ./state { key_of, State }
 import ./wording
 
@@ -94,13 +93,12 @@ fn add_all(db: State, edit open: OpenSheet, shown: [Booking]) {
     invariant adds_exactly((old open).sheet, open.sheet, shown[..done])
     invariant adds_fairly(old open, open.sheet, db.plaza.spacing.gap)
 
-    spec before = open.sheet
+    spec before = open
     add(db, edit open, booking)
-    prove every id, held in before.breaks {
-      (old open).sheet.breaks.has(id)
-        or is_in_reach(open.sheet, open.slower, id, held, open.time.now)
+    prove every id, held in before.sheet.breaks {
+      (old open).sheet.breaks.has(id) or is_in_reach(open, id, held)
     } by {
-      stays_in_reach(before, open.sheet, open.slower, id, open.time.now)
+      stays_in_reach(before, open.sheet, id)
     }
   }
 }
@@ -142,8 +140,8 @@ fn add(db: State, edit open: OpenSheet, booking: Booking) {
 }
 
 fn book(edit open: OpenSheet, id: BreakId, wanted: Break) {
-  cover.check_time(open.sheet, open.slower, id, wanted.lane, wanted.span, open.time.now)
-  cover.confirm(edit open.sheet, open.slower, open.overruns, id, wanted, open.time.now)
+  cover.check_time(open, id, wanted.lane, wanted.span)
+  cover.confirm(edit open, id, wanted)
 }
 
 fn out_of_date(reason: Str) -> calls.CallError {

@@ -8,7 +8,6 @@ import ./access
 import ./account { name_of }
 import ./board { Booking, Named }
 import ./cover
-import ./open_sheet
 import ./open_sheet { keeps_other_breaks, OpenSheet, saved_break }
 import ./sheet { Break }
 import ./sheet_changes { leaves_lead_time }
@@ -36,9 +35,7 @@ export query candidates(
 
 fn candidate(db: State, open: OpenSheet, id: BreakId, wanted: Break) -> Candidate {
   relief = board.named(db, wanted.relief)
-  offer = cover.offer(
-    open.sheet, open.slower, open.overruns, id, wanted, open.time.now,
-  ) catch refusal {
+  offer = cover.offer(open, id, wanted) catch refusal {
     return Candidate { relief, reason: wording.explain(db, open, refusal) }
   }
 
@@ -95,14 +92,7 @@ export mutation reassign(
 
   var open = open_sheet.to_change(db, sheet_id, tx.now)
   (id, held) = (seen.value.id, coming_break(open, seen))
-  cover.confirm(
-    edit open.sheet,
-    open.slower,
-    open.overruns,
-    id,
-    held.given_to(relief),
-    open.time.now,
-  ) catch refusal {
+  cover.confirm(edit open, id, held.given_to(relief)) catch refusal {
     fail wording.refused(db, open, refusal)
   }
 

@@ -7,11 +7,10 @@ import ./access
 import ./account { name_of }
 import ./cover
 import ./layout { Place }
-import ./open_sheet
 import ./open_sheet { OpenSheet, saved_break }
+import ./reach_rules { is_in_reach, stays_in_reach }
 import ./sheet { Break }
 import ./sheet_changes { keeps_breaks_with_collectors, keeps_others_requests }
-import ./slower_rules { is_back_in_time, is_in_reach, stays_in_reach }
 import ./state { key_of, State }
 import ./wording
 
@@ -119,27 +118,21 @@ fn rebook(edit open: OpenSheet, id: BreakId, wanted: Break) {
   }
 
   claim every other, held in (old open).sheet.breaks {
-    if is_in_reach((old open).sheet, open.slower, other, held, open.time.now) {
-      is_in_reach(open.sheet, open.slower, other, held, open.time.now)
-    }
+    if is_in_reach(old open, other, held) { is_in_reach(open, other, held) }
   }
 
   open.sheet.check_turns(open.slower, id, wanted)
-  offer = cover.offer(open.sheet, open.slower, open.overruns, id, wanted, open.time.now) catch _ {
-    cover.best_offer(
-      open.sheet, open.slower, open.overruns, id, wanted.lane, wanted.span, open.time.now,
-    )
+  offer = cover.offer(open, id, wanted) catch _ {
+    cover.best_offer(open, id, wanted.lane, wanted.span)
   }
 
   covered = if offer.relief == wanted.relief { wanted } else { wanted.given_to(offer.relief) }
-  cover.confirm(edit open.sheet, open.slower, open.overruns, id, covered, open.time.now)
+  cover.confirm(edit open, id, covered)
 
   prove every other, held in (old open).sheet.breaks {
-    if is_in_reach((old open).sheet, open.slower, other, held, open.time.now) {
-      is_in_reach(open.sheet, open.slower, other, held, open.time.now)
-    }
+    if is_in_reach(old open, other, held) { is_in_reach(open, other, held) }
   } by {
-    stays_in_reach((old open).sheet, open.sheet, open.slower, other, open.time.now)
+    stays_in_reach(old open, open.sheet, other)
   }
 }
 
@@ -148,6 +141,5 @@ spec fn is_rebooked(open: OpenSheet, id: BreakId, lane: Place, was: Break) -> Bo
     and moved.lane == lane
     and moved.span == was.span
     and moved.is_handover_asked == (moved.relief == was.relief and was.is_handover_asked)
-    and is_in_reach(open.sheet, open.slower, id, moved, open.time.now)
-    and is_back_in_time(open.overruns, open.slower, moved)
+    and is_in_reach(open, id, moved)
 }

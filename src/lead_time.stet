@@ -4,7 +4,7 @@ import ../share/allowance { BreakId }
 import ./layout { Layout, no_walk_is_quicker, office, Place }
 import ./rounds
 import ./sheet { Break, has_cover, Sheet }
-import ./slower_rules { has_made_stop, is_in_reach }
+import ./slower_rules { fits, has_made_stop }
 
 // A relief sets out from the office when their first hours begin, and from a booth when a break
 // there is over. At any other time they could be anywhere. Part of the minute `now` has passed.
@@ -39,7 +39,8 @@ pub proof fn no_relief_is_caught_out(
   slower = sheet.layout.slowed_to(plaza)
 
   require place <= sheet.layout.lanes.size
-  require has_cover(sheet, id, wanted) and is_in_reach(sheet, slower, id, wanted, now)
+  require has_cover(sheet, id, wanted) and fits(sheet, slower, id, wanted, now)
+  require has_lead_time(sheet, slower, id, wanted, now)
 
   claim if is_on_course(sheet, sheet.layout, wanted.relief, place, now) {
     is_in_time(sheet.layout, place, now, wanted)

@@ -7,10 +7,11 @@ import ../share/spacing { Spacing, Window }
 import ./cover { Offer }
 import ./layout { Lane, Layout }
 import ./open_sheet { OpenSheet }
+import ./overruns { held_up_until }
 import ./rounds
 import ./samples { opened, span }
 import ./sheet { Break, Sheet }
-import ./slower_times { held_up_until, may_be_late }
+import ./slower_times { misses_last_walk }
 
 pub const shift_length = 240
 const reliefs: List<Text> = ["mia", "raj", "zoe"]
@@ -345,16 +346,13 @@ test "the times offered, their reliefs and their walking are the model's" (seed:
     now += rng.below(20)
     if rng.chance(0.2) { model.plaza = any_layout(edit rng) }
     if rng.chance(0.2) { model.back_at = any_overruns(edit rng) }
-    (slower, overruns) = (sheet.layout.slowed_to(model.plaza), copy model.back_at)
+    was = opened(sheet, model.plaza, shift_length, now, overruns: model.back_at)
     id = BreakId { collector: "{rng.below(5)}", kind: BreakKind.all[rng.below(3)] }
     lane = 1 + rng.below(model.layout.lanes.size)
     var open = List<Break>()
     for start in 0..=shift_length - id.kind.minutes by 5 {
       time = span(start, start + id.kind.minutes)
-      found: Offer? = some(cover.best_offer(sheet, slower, overruns, id, lane, time, now)) catch _ {
-        none
-      }
-
+      found: Offer? = some(cover.best_offer(was, id, lane, time)) catch _ { none }
       expect found == model.best_offer(id, lane, time, now)
       if found is some(offer) { open.push(Break { lane, span: time, relief: offer.relief }) }
     }
@@ -367,9 +365,14 @@ test "the times offered, their reliefs and their walking are the model's" (seed:
       model.breaks.swap_remove(id)
     }
 
+    (after, slower) = (OpenSheet { ..was, sheet }, was.slower)
     for held_id, held in model.breaks {
-      expect may_be_late(sheet, slower, held_id, held) != model.slowed().makes_walk(held, -1)
-      expect (held_up_until(overruns, slower, held) is not none) == model.slowed().is_held_up(held)
+      (is_too_far, is_held_up) =
+        (not model.slowed().makes_walk(held, -1), model.slowed().is_held_up(held))
+      expect misses_last_walk(sheet, slower, held_id, held) == is_too_far
+      expect (held_up_until(was.overruns, slower, held) is not none) == is_held_up
+      is_coming = now < held.span.from - model.layout.swap
+      expect cover.may_be_late(after, held_id, held) == (is_coming and (is_too_far or is_held_up))
     }
 
     for relief in reliefs {

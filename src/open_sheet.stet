@@ -53,6 +53,9 @@ pub fn unfinished(db: State, now: Moment) -> List<SheetId> {
   saved.filter(id => calendar.shift_time(db.plaza.zone, id, now).stage() != :ended)
 }
 
+// For a claim that holds a changed sheet to the times that applied when it was opened.
+pub spec fn OpenSheet.with_sheet(self, sheet: Sheet) -> OpenSheet { OpenSheet { ..self, sheet } }
+
 pub fn OpenSheet.has_begun(self, id: BreakId) -> Bool {
   @sheet.breaks.get(id) is some(held) and held.has_begun(@sheet.layout, @time.now)
 }

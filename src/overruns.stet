@@ -2,6 +2,7 @@
 // shift's sheet, they can't leave the office until they're back there.
 import ./calendar { ShiftTime }
 import ./layout { Layout, office }
+import ./reach_rules { is_back_in_time }
 import ./sheet { Break, Sheet }
 
 // By relief, the minute of a shift at which they can be back from the one before. It has only those
@@ -39,6 +40,14 @@ pub fn left_by(sheet: Sheet, time: ShiftTime, plaza: Layout) -> Overruns {
   }
 
   overruns
+}
+
+// Says when the break's relief can be back from the shift before, if that's too late for it.
+pub fn held_up_until(overruns: Overruns, slower: Layout, held: Break) -> Int? {
+  claim (result is none) == is_back_in_time(overruns, slower, held)
+
+  is_back = try overruns.get(held.relief)
+  if is_back + slower.walk(office, held.lane) > held.arrival(slower) { is_back } else { none }
 }
 
 spec fn allows_for(

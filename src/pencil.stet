@@ -74,25 +74,14 @@ fn need_of(
   unclaimed: [BreakId],
   reliefs: [Text],
 ) -> Need {
-  (sheet, lane, now) = (open.sheet, open.sheet.posts[id.collector], open.time.now)
-  claimed = sheet.siblings(id)
+  (lane, claimed) = (open.sheet.posts[id.collector], open.sheet.siblings(id))
   var can_cover = reliefs.map(_ => [false; columns])
   for start in open.time.timeline.marks(step) {
     span = span_from(open, id, start) else continue
     if claimed.any((_, held) => not spacing.keeps_gap(held.span, span)) { continue }
-    cover.check_time(sheet, open.slower, id, lane, span, now) catch _ { continue }
+    cover.check_time(open, id, lane, span) catch _ { continue }
     for i, relief in reliefs {
-      _ = cover.offer(
-        sheet,
-        open.slower,
-        open.overruns,
-        id,
-        Break { lane, span, relief },
-        now,
-      ) catch _ {
-        continue
-      }
-
+      _ = cover.offer(open, id, Break { lane, span, relief }) catch _ { continue }
       can_cover[i][start / step] = true
     }
   }

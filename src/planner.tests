@@ -61,7 +61,7 @@ fn check_plan(seed: u32) {
   spacing = any_spacing(edit rng, latest: shift_length)
   pencil = plan(open, spacing)
   var model = copy before
-  var sheet = copy open.sheet
+  var filled = copy open
   var added = List<BreakId>()
   var missed = List<BreakId>()
   for index, need in pencil.needs {
@@ -72,15 +72,15 @@ fn check_plan(seed: u32) {
 
     // Each could be claimed by hand with its relief, after the ones before it.
     wanted = Break { lane: it.lane, span: it.span, relief: it.relief }
-    expect not model.breaks.has(it.id) and sheet.posts[it.id.collector] == it.lane
+    expect not model.breaks.has(it.id) and open.sheet.posts[it.id.collector] == it.lane
     expect model.allows(it.id, wanted, open.time.now)
-    cover.check_time(sheet, open.slower, it.id, it.lane, it.span, open.time.now)
-    cover.confirm(edit sheet, open.slower, open.overruns, it.id, wanted, open.time.now)
+    cover.check_time(filled, it.id, it.lane, it.span)
+    cover.confirm(edit filled, it.id, wanted)
     model.breaks[it.id] = wanted
     added.push(it.id)
   }
 
-  for collector, _ in sheet.posts {
+  for collector, _ in open.sheet.posts {
     for kind in BreakKind.all {
       expect model.breaks.has(BreakId { collector, kind })
         != missed.has(BreakId { collector, kind })
@@ -90,7 +90,7 @@ fn check_plan(seed: u32) {
   for id in added {
     held = model.breaks[id]
     expect keeps_the_gap(model, id, held.span, spacing.gap)
-    walk = cover.offer(sheet, open.slower, open.overruns, id, held, open.time.now).extra_walk
+    walk = cover.offer(filled, id, held).extra_walk
     own = drawbacks(model, id, held.span, spacing)
     for (time, extra_walk) in open_times(model, open, id, spacing.gap) {
       expect (own, walk) <= (drawbacks(model, id, time, spacing), extra_walk)

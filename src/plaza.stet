@@ -11,7 +11,6 @@ import ./calendar
 import ./cover
 import ./departures
 import ./layout { Layout }
-import ./open_sheet
 import ./open_sheet { OpenSheet }
 import ./state { Plaza, PlazaName, State }
 import ./sweeps { is_unfinished, only_lays_out }
@@ -118,6 +117,7 @@ fn lay_out(edit db: State, edit tx: Tx, id: SheetId) {
     fail calls.invalid("{wording.shift_name(id)}: {reason} Change that sheet first.")
   }
 
+  open.slower = open.sheet.layout  // Its times are now the same as the plaza's.
   if comes_too_late(was, open) { return }
   open.save(edit db, edit tx, "The plaza's layout was changed.")
 }
@@ -134,9 +134,7 @@ fn comes_too_late(was: OpenSheet, open: OpenSheet) -> Bool {
   for id, held in open.sheet.breaks {
     if progress_of(open, held) != progress_of(was, held) { return true }
     if open.has_begun(id) { continue }
-    cover.check_lead_time(open.sheet, open.sheet.layout, id, held, open.time.now) catch _ {
-      return true
-    }
+    cover.check_lead_time(open, id, held) catch _ { return true }
   }
 
   false

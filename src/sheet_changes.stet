@@ -3,8 +3,9 @@ import ../share/allowance { BreakId }
 import ./layout { Layout }
 import ./lead_time { has_lead_time }
 import ./overruns { Overruns }
+import ./reach_rules { is_back_in_time, is_still_signed_up }
 import ./sheet { Break, Sheet }
-import ./slower_rules { fits, is_back_in_time, is_still_signed_up }
+import ./slower_rules { fits }
 
 pub fn keeps_others_lanes(person: Str, was: Sheet?, now: Sheet?) -> Bool {
   agree_except(person, was?.posts else Map(), now?.posts else Map())

@@ -4,40 +4,11 @@
 import ../share/allowance { BreakId }
 import ../share/shifts { longest_shift }
 import ./layout { Layout, office }
-import ./lead_time { has_lead_time }
-import ./overruns { Overruns }
 import ./rounds
 import ./sheet { Break, Sheet }
 
 pub fn fits(sheet: Sheet, slower: Layout, id: BreakId, wanted: Break, now: Int) -> Bool {
   can_get_to(sheet, slower, id, wanted, now) and can_go_on(sheet, slower, id, wanted)
-}
-
-// What has to be true of a break on its own sheet, as it's given a time, a lane or a relief.
-pub spec fn is_in_reach(
-  sheet: Sheet,
-  slower: Layout,
-  id: BreakId,
-  wanted: Break,
-  now: Int,
-) -> Bool {
-  fits(sheet, slower, id, wanted, now)
-    and has_lead_time(sheet, slower, id, wanted, now)
-    and is_still_signed_up(sheet, slower, wanted, now)
-}
-
-// Its relief hasn't been withdrawn from any minute that's left of the trip there and back.
-pub fn is_still_signed_up(sheet: Sheet, slower: Layout, wanted: Break, now: Int) -> Bool {
-  margin = slower.swap + slower.walk(office, wanted.lane)
-  sheet.withdrawn_from(wanted.relief).all(span => {
-    span.to <= now or span.to + margin <= wanted.span.from or wanted.span.to + margin <= span.from
-  })
-}
-
-// Its relief can be back at the office from the shift before, and still get there.
-pub fn is_back_in_time(overruns: Overruns, slower: Layout, wanted: Break) -> Bool {
-  is_back = overruns.get(wanted.relief) else return true
-  is_back <= wanted.span.from - slower.swap - slower.walk(office, wanted.lane)
 }
 
 // Its relief can come from each of their earlier stops, and from the office as those hours begin.
@@ -78,8 +49,8 @@ pub fn has_made_stop(sheet: Sheet, id: BreakId, wanted: Break, from: Int, now: I
   }
 }
 
-// The opposite of "Relief may be late". By a break's start, its previous stop has begun.
-pub spec fn is_on_time(sheet: Sheet, slower: Layout, id: BreakId, held: Break) -> Bool {
+// Its relief can come from their previous stop, which has begun by the time that this one starts.
+pub spec fn can_make_last_walk(sheet: Sheet, slower: Layout, id: BreakId, held: Break) -> Bool {
   can_get_to(sheet, slower, id, held, held.span.from)
 }
 
@@ -115,7 +86,8 @@ pub spec fn keeps_what_fits(
   every id, held in sheet.breaks {
     if held.relief == relief and now < held.span.from - sheet.layout.swap {
       (can_get_to(sheet, slower, id, held, now) or not can_get_to(was, slower, id, held, now))
-        and (is_on_time(sheet, slower, id, held) or not is_on_time(was, slower, id, held))
+        and (can_make_last_walk(sheet, slower, id, held)
+          or not can_make_last_walk(was, slower, id, held))
         and (can_go_on(sheet, slower, id, held) or not can_go_on(was, slower, id, held))
     }
   }
@@ -134,7 +106,7 @@ fn has_stop(sheet: Sheet, id: BreakId, relief: Str, from: Int, to: Int) -> Bool 
 }
 
 // Apart from `id`, the relief keeps their hours and their breaks, and any that they gain fit.
-spec fn only_gains_stops(
+pub spec fn only_gains_stops(
   was: Sheet,
   sheet: Sheet,
   slower: Layout,
@@ -155,17 +127,17 @@ spec fn only_gains_stops(
     }
 }
 
-// So a mutation may confirm several breaks in turn, and test each just once.
-pub proof fn stays_in_reach(was: Sheet, sheet: Sheet, slower: Layout, id: BreakId, now: Int) {
+// A break that fits still does when its relief gains others that fit.
+pub proof fn still_fits(was: Sheet, sheet: Sheet, slower: Layout, id: BreakId, now: Int) {
   claim if sheet.breaks.get(id) is some(held)
       and only_gains_stops(was, sheet, slower, id, held.relief, now)
-      and is_in_reach(was, slower, id, held, now) {
-    is_in_reach(sheet, slower, id, held, now)
+      and fits(was, slower, id, held, now) {
+    fits(sheet, slower, id, held, now)
   }
 
   if sheet.breaks.get(id) is some(held)
       and only_gains_stops(was, sheet, slower, id, held.relief, now)
-      and is_in_reach(was, slower, id, held, now) {
+      and fits(was, slower, id, held, now) {
     prove every other, stop in sheet.breaks {
       other == id or stop.relief != held.relief or can_come_from(sheet, slower, stop, id, held, now)
     } by {

@@ -3,33 +3,25 @@
 import ../share/allowance { BreakId }
 import ./layout { Layout, office }
 import ./open_sheet { OpenSheet }
-import ./overruns { Overruns }
 import ./rounds
 import ./sheet { Break, Refusal, Sheet }
 import ./slower_rules {
-  can_get_to, can_go_on, fits, has_made_stop, is_back_in_time, is_on_time, keeps_what_fits,
+  can_get_to, can_go_on, can_make_last_walk, fits, has_made_stop, keeps_what_fits,
 }
 
-pub fn check_fit(sheet: Sheet, slower: Layout, id: BreakId, wanted: Break, now: Int) {
-  claim succeeds == fits(sheet, slower, id, wanted, now)
+pub fn check_fit(open: OpenSheet, id: BreakId, wanted: Break) {
+  claim succeeds == fits(open.sheet, open.slower, id, wanted, open.time.now)
 
-  if obstacle_before(sheet, slower, id, wanted, now) is some(refusal) { fail refusal }
+  (sheet, slower) = (open.sheet, open.slower)
+  if obstacle_before(sheet, slower, id, wanted, open.time.now) is some(refusal) { fail refusal }
   if obstacle_after(sheet, slower, id, wanted) is some(refusal) { fail refusal }
 }
 
 // Whether its relief would be late for a break even if they had made the one before it.
-pub fn may_be_late(sheet: Sheet, slower: Layout, id: BreakId, held: Break) -> Bool {
-  claim result != is_on_time(sheet, slower, id, held)
+pub fn misses_last_walk(sheet: Sheet, slower: Layout, id: BreakId, held: Break) -> Bool {
+  claim result != can_make_last_walk(sheet, slower, id, held)
 
   obstacle_before(sheet, slower, id, held, held.span.from) is not none
-}
-
-// Says when the break's relief can be back from the shift before, if that's too late for it.
-pub fn held_up_until(overruns: Overruns, slower: Layout, held: Break) -> Int? {
-  claim (result is none) == is_back_in_time(overruns, slower, held)
-
-  is_back = try overruns.get(held.relief)
-  if is_back + slower.walk(office, held.lane) > held.arrival(slower) { is_back } else { none }
 }
 
 // Fails if new hours leave a relief too little time to get to a coming break, or to go on from one,
@@ -49,7 +41,7 @@ pub fn check_still_fit(was: Sheet, open: OpenSheet, relief: Str) {
 fn troubles(sheet: Sheet, slower: Layout, id: BreakId, held: Break, now: Int) -> [Bool; 3] {
   [
     obstacle_before(sheet, slower, id, held, now) is not none,
-    may_be_late(sheet, slower, id, held),
+    misses_last_walk(sheet, slower, id, held),
     obstacle_after(sheet, slower, id, held) is not none,
   ]
 }

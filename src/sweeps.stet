@@ -4,10 +4,10 @@ import time
 import ../share/allowance { BreakId }
 import ../share/shifts { SheetId }
 import ./calendar
-import ./layout { Layout }
-import ./overruns { grow_with_coming_breaks, Overruns }
+import ./open_sheet { OpenSheet }
+import ./overruns { grow_with_coming_breaks }
+import ./reach_rules { is_in_reach, stays_in_reach }
 import ./sheet { Break, Sheet }
-import ./slower_rules { is_back_in_time, is_in_reach, stays_in_reach }
 import ./state { id_of, key_of, SheetKey, State }
 
 // Breaks may have been given back, and hours and caps changed. No break has lost its collector.
@@ -44,42 +44,36 @@ pub spec fn only_passes_on(before: State, after: State, relief: Str, now: Moment
 spec fn passes_on_at(before: State, after: State, key: SheetKey, relief: Str, now: Moment) -> Bool {
   was = before.sheets.row(key) else return true
   sheet = after.sheets.row(key) else return true
-  slower = was.layout.slowed_to(before.plaza.layout)
   identical(sheet, was)
-    or (before.overruns_into(key, now) returns _
-      and is_passed_on(
-        was,
-        sheet,
-        slower,
-        before.overruns_into(key, now),
-        relief,
-        before.time_of(key, now).now,
-      ))
+    or (opened(before, key, was, now) returns _
+      and is_passed_on(opened(before, key, was, now), sheet, relief))
+}
+
+fn opened(db: State, key: SheetKey, sheet: Sheet, now: Moment) -> OpenSheet {
+  OpenSheet {
+    id: id_of(key),
+    time: db.time_of(key, now),
+    sheet,
+    slower: sheet.layout.slowed_to(db.plaza.layout),
+    overruns: db.overruns_into(key, now),
+  }
 }
 
 // The only breaks that have changed are this relief's coming ones. Each is gone, or has kept its
 // time and lane, and has another relief who can get there. Nobody else's hours have changed.
-pub spec fn is_passed_on(
-  was: Sheet,
-  sheet: Sheet,
-  slower: Layout,
-  overruns: Overruns,
-  relief: Str,
-  minute: Int,
-) -> Bool {
-  identical(sheet.layout, was.layout)
-    and identical(sheet.posts, was.posts)
-    and (every other: Text { other == relief or sheet.has_same_hours(was, other) })
+pub spec fn is_passed_on(was: OpenSheet, sheet: Sheet, relief: Str) -> Bool {
+  identical(sheet.layout, was.sheet.layout)
+    and identical(sheet.posts, was.sheet.posts)
+    and (every other: Text { other == relief or sheet.has_same_hours(was.sheet, other) })
     and every id: BreakId {
-      sheet.breaks.get(id) == was.breaks.get(id)
-        or (was.breaks.get(id) is some(held)
+      sheet.breaks.get(id) == was.sheet.breaks.get(id)
+        or (was.sheet.breaks.get(id) is some(held)
           and held.relief == relief
-          and minute < held.span.from - was.layout.swap
+          and was.time.now < held.span.from - was.sheet.layout.swap
           and if sheet.breaks.get(id) is some(passed) {
             passed.relief != relief
               and passed == Break { lane: held.lane, span: held.span, relief: passed.relief }
-              and is_in_reach(sheet, slower, id, passed, minute)
-              and is_back_in_time(overruns, slower, passed)
+              and is_in_reach(was.with_sheet(sheet), id, passed)
           })
     }
 }
@@ -99,19 +93,10 @@ pub proof fn passing_on_adds_up(
     if first.sheets.row(key) is some(a)
         and second.sheets.row(key) is some(b)
         and third.sheets.row(key) is some(c)
-        and first.overruns_into(key, now) returns earlier
-        and second.overruns_into(key, now) returns later {
+        and opened(first, key, a, now) returns earlier
+        and opened(second, key, b, now) returns later {
       overruns_only_grow(first, second, relief, key, now)
-      adds_up_on_sheet(
-        a,
-        b,
-        c,
-        a.layout.slowed_to(first.plaza.layout),
-        earlier,
-        later,
-        relief,
-        first.time_of(key, now).now,
-      )
+      adds_up_on_sheet(earlier, later, c, relief)
     }
   }
 }
@@ -134,31 +119,21 @@ proof fn overruns_only_grow(first: State, second: State, relief: Str, key: Sheet
   }
 }
 
-proof fn adds_up_on_sheet(
-  a: Sheet,
-  b: Sheet,
-  c: Sheet,
-  slower: Layout,
-  earlier: Overruns,
-  later: Overruns,
-  relief: Str,
-  minute: Int,
-) {
-  require every other, is_back in earlier {
-    other == relief or (later.get(other) is some(until) and is_back <= until)
+proof fn adds_up_on_sheet(first: OpenSheet, second: OpenSheet, third: Sheet, relief: Str) {
+  require identical(second.slower, first.slower) and second.time.now == first.time.now
+  require every other, is_back in first.overruns {
+    other == relief or (second.overruns.get(other) is some(until) and is_back <= until)
   }
 
-  claim if is_passed_on(a, b, slower, earlier, relief, minute)
-      and is_passed_on(b, c, slower, later, relief, minute) {
-    is_passed_on(a, c, slower, earlier, relief, minute)
+  claim if is_passed_on(first, second.sheet, relief) and is_passed_on(second, third, relief) {
+    is_passed_on(first, third, relief)
   }
 
-  if is_passed_on(a, b, slower, earlier, relief, minute)
-      and is_passed_on(b, c, slower, later, relief, minute) {
-    prove every id, held in c.breaks {
-      a.breaks.get(id) == held or is_in_reach(c, slower, id, held, minute)
+  if is_passed_on(first, second.sheet, relief) and is_passed_on(second, third, relief) {
+    prove every id, held in third.breaks {
+      first.sheet.breaks.get(id) == held or is_in_reach(first.with_sheet(third), id, held)
     } by {
-      stays_in_reach(b, c, slower, id, minute)
+      stays_in_reach(first.with_sheet(second.sheet), third, id)
     }
   }
 }

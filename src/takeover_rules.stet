@@ -3,8 +3,8 @@ import ../share/allowance { BreakId }
 import ../share/shifts { longest_shift }
 import ./hours { has_given_up, is_needed_at, is_on }
 import ./open_sheet { OpenSheet }
+import ./reach_rules { is_in_reach }
 import ./sheet { Break, Sheet }
-import ./slower_rules { is_back_in_time, is_in_reach }
 
 pub spec fn is_taken_over(was: OpenSheet, sheet: Sheet, relief: Str, stand_in: Str) -> Bool {
   sheet.differs_only_in_hours_and_breaks(was.sheet)
@@ -45,9 +45,7 @@ pub spec fn passes_hours(was: OpenSheet, sheet: Sheet, relief: Str, stand_in: St
 // Each break that has passed is held to the finished sheet, and not just to those before it.
 pub spec fn can_make_new_stops(was: OpenSheet, sheet: Sheet) -> Bool {
   every id, held in sheet.breaks {
-    was.sheet.breaks.get(id) == held
-      or (is_in_reach(sheet, was.slower, id, held, was.time.now)
-        and is_back_in_time(was.overruns, was.slower, held))
+    was.sheet.breaks.get(id) == held or is_in_reach(was.with_sheet(sheet), id, held)
   }
 }
 

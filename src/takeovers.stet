@@ -9,13 +9,11 @@ import ./board { Named }
 import ./cover
 import ./dismissal { coming_cover }
 import ./history
-import ./hours
 import ./hours { is_needed_at }
-import ./open_sheet
 import ./open_sheet { OpenSheet }
+import ./reach_rules { is_in_reach, stays_in_reach }
 import ./roles { Role }
 import ./sheet { Refusal }
-import ./slower_rules { is_in_reach, stays_in_reach }
 import ./state { database, key_of, State }
 import ./takeover_rules { can_make_new_stops, is_taken_over, passes_breaks }
 import ./wording
@@ -104,12 +102,12 @@ fn taken_over(db: State, was: OpenSheet, relief: Str, stand_in: Str) -> OpenShee
     is_needed_at(open, relief, minute) == is_needed_at(was, relief, minute)
   }
 
-  spec passed = open.sheet
+  spec passed = open
   hours.end_hours(edit open, relief) catch _ { panic("they have no cover left to come") }
   prove every id, held in open.sheet.breaks {
-    was.sheet.breaks.get(id) == held or is_in_reach(open.sheet, was.slower, id, held, was.time.now)
+    was.sheet.breaks.get(id) == held or is_in_reach(open, id, held)
   } by {
-    stays_in_reach(passed, open.sheet, was.slower, id, was.time.now)
+    stays_in_reach(passed, open.sheet, id)
   }
 
   prove open.sheet.hours_of(relief) != was.sheet.hours_of(relief)
@@ -140,25 +138,17 @@ fn pass_breaks(db: State, edit open: OpenSheet, relief: Str, stand_in: Str) {
 
     invariant can_make_new_stops(old open, open.sheet)
 
-    spec before = open.sheet
+    spec before = open
     wanted = open.sheet.breaks[id].given_to(stand_in)
-    cover.confirm(
-      edit open.sheet,
-      open.slower,
-      open.overruns,
-      id,
-      wanted,
-      open.time.now,
-    ) catch refusal {
+    cover.confirm(edit open, id, wanted) catch refusal {
       problem = "{name_of(db, stand_in)} can't take over {wording.describe(db, open, id)}."
       fail calls.invalid("{problem} {why_not(db, open, refusal)}")
     }
 
     prove every other, held in open.sheet.breaks {
-      (old open).sheet.breaks.get(other) == held
-        or is_in_reach(open.sheet, open.slower, other, held, open.time.now)
+      (old open).sheet.breaks.get(other) == held or is_in_reach(open, other, held)
     } by {
-      stays_in_reach(before, open.sheet, open.slower, other, open.time.now)
+      stays_in_reach(before, open.sheet, other)
     }
   }
 }
