@@ -10,7 +10,6 @@ import ./board { Booking, Named }
 import ./cover
 import ./open_sheet { keeps_other_breaks, OpenSheet, saved_break }
 import ./sheet { Break }
-import ./sheet_changes { leaves_lead_time }
 import ./state { key_of, State }
 import ./wording
 
@@ -96,12 +95,6 @@ export mutation reassign(
     fail wording.refused(db, open, refusal)
   }
 
-  prove leaves_lead_time(
-    db.plaza.layout,
-    open.time.now,
-    db.sheets.row(key_of(sheet_id)),
-    open.sheet,
-  )
   open.save(edit db, edit tx, wording.reassigned(db, open, id, held.relief), tell: [id.collector])
 }
 

@@ -1,11 +1,7 @@
 // Tests of how a sheet has changed, for `State.rules`. A sheet is none until it's first saved.
 import ../share/allowance { BreakId }
 import ./layout { Layout }
-import ./lead_time { has_lead_time }
-import ./overruns { Overruns }
-import ./reach_rules { is_back_in_time, is_still_signed_up }
 import ./sheet { Break, Sheet }
-import ./slower_rules { fits }
 
 pub fn keeps_others_lanes(person: Str, was: Sheet?, now: Sheet?) -> Bool {
   agree_except(person, was?.posts else Map(), now?.posts else Map())
@@ -72,42 +68,23 @@ pub fn keeps_breaks_with_collectors(minute: Int, was: Sheet?, now: Sheet?) -> Bo
   })
 }
 
-pub fn leaves_lead_time(plaza: Layout, minute: Int, was: Sheet?, now: Sheet?) -> Bool {
+// Tests each break that has a new time, lane or relief. `obeys` is also given the changed sheet, and
+// its slower times.
+pub fn all_new_stops(
+  plaza: Layout,
+  was: Sheet?,
+  now: Sheet?,
+  obeys: fn(Sheet, Layout, BreakId, Break) -> Bool,
+) -> Bool {
   (before, after) = (breaks_of(was), now else return true)
   slower = after.layout.slowed_to(plaza)
   after.breaks.all((id, held) => {
     (before.get(id) is some(earlier) and is_same_stop(earlier, held))
-      or has_lead_time(after, slower, id, held, minute)
+      or obeys(after, slower, id, held)
   })
 }
 
-pub fn fits_slower_times(plaza: Layout, minute: Int, was: Sheet?, now: Sheet?) -> Bool {
-  (before, after) = (breaks_of(was), now else return true)
-  slower = after.layout.slowed_to(plaza)
-  after.breaks.all((id, held) => {
-    (before.get(id) is some(earlier) and is_same_stop(earlier, held))
-      or fits(after, slower, id, held, minute)
-  })
-}
-
-pub fn spares_the_withdrawn(plaza: Layout, minute: Int, was: Sheet?, now: Sheet?) -> Bool {
-  (before, after) = (breaks_of(was), now else return true)
-  slower = after.layout.slowed_to(plaza)
-  after.breaks.all((id, held) => {
-    (before.get(id) is some(earlier) and is_same_stop(earlier, held))
-      or is_still_signed_up(after, slower, held, minute)
-  })
-}
-
-pub fn waits_for_overruns(plaza: Layout, overruns: Overruns, was: Sheet?, now: Sheet?) -> Bool {
-  (before, after) = (breaks_of(was), now else return true)
-  slower = after.layout.slowed_to(plaza)
-  after.breaks.all((id, held) => {
-    (before.get(id) is some(earlier) and is_same_stop(earlier, held))
-      or is_back_in_time(overruns, slower, held)
-  })
-}
-
+// The code has its own `Break.is_same_stop`. They're kept apart so that one slip can't change both.
 fn is_same_stop(a: Break, b: Break) -> Bool {
   a.lane == b.lane and a.span == b.span and a.relief == b.relief
 }

@@ -6,7 +6,37 @@ import ./sheet { Break, Refusal }
 
 const today: SheetKey = (time.date(Moment.epoch()), 0)
 
-const relief_rule = "a coming break's relief works here as one"
+// Returns the rule that a change breaks, if any, when it's made at this minute of the morning. The
+// sheets call the reliefs "raj" and "mia", and the rules are shown their accounts' ids instead.
+fn broken_rule(before: State, after: State, user: Str, role: Role, minute: Int) -> Text? {
+  var tx = saved_state.fake_tx(user, Moment.epoch() + 6h + 1m * minute, role.rank())
+  var ids = Map<Text, Text>()
+  for name in ["raj", "mia"] { ids[name] = hire_relief(edit tx, name) }
+  if ids.get(user) is some(id) { saved_state.act_as(edit tx, id) }
+  saved_state.run_rules(with_ids(before, ids), with_ids(after, ids), edit tx)
+  tx.broken_rule.map(broken => "{broken.text()}")
+}
+
+fn hire_relief(edit tx: saved_state.Tx, name: Str) -> Text {
+  id = members.add_account(edit tx, "{name}@example.com", members.no_password(), database).id
+  members.set_role(edit tx, id, Role.relief.rank(), members.allowed_by_app(), database)
+  id
+}
+
+fn with_ids(named: State, ids: Map<Text, Text>) -> State {
+  var current = copy named
+  for (key, was) in named.sheets.all().to_list() {
+    var sheet = Sheet(was.layout)
+    sheet.set_caps(was.caps)
+    for collector, lane in was.posts { sheet.post(collector, lane) }
+    for relief, spans in was.hours { sheet.set_hours(ids[relief], spans) }
+    for relief, spans in was.withdrawn { sheet.set_withdrawn(ids[relief], spans) }
+    for id, held in was.breaks { sheet.book(id, Break { ..held, relief: ids[held.relief] }) }
+    current.sheets.put(key, sheet)
+  }
+
+  current
+}
 
 // The State begins with the sample sheet, on which Ann has lane 3, Di has lane 5 and Mia is a
 // second relief.
@@ -29,12 +59,8 @@ fn is_allowed(user_id: Str, role: Role, minute: Int = 0, make_edit: fn(edit Stat
   })
 
   var after = copy before
-  var tx = saved_state.fake_tx(user_id, Moment.epoch() + 6h + 1m * minute, role.rank())
   make_edit(edit after)
-  saved_state.run_rules(before, after, edit tx)
-
-  // Raj and Mia have no accounts, so the last rule may be broken. It has a test of its own.
-  tx.broken_rule is none or tx.broken_rule?.text() == relief_rule
+  broken_rule(before, after, user_id, role, minute) is none
 }
 
 test "only a supervisor can set someone else's name" {
@@ -242,8 +268,7 @@ test "a coming break's relief works here as one, even if the change touches no s
   (departure, minute) =
     (each(Departure.stays, :is_disabled, :changes_role, :is_removed), each(57, 58))
   var tx = saved_state.fake_tx("admin", Moment.epoch() + 6h + 1m * minute, Role.admin.rank())
-  raj = members.add_account(edit tx, "raj@example.com", members.no_password(), database).id
-  members.set_role(edit tx, raj, Role.relief.rank(), members.allowed_by_app(), database)
+  raj = hire_relief(edit tx, "raj")
 
   var current = State {}, sheet = Sheet(layout.usual_layout())
   sheet.set_hours(raj, [span(0, 240)])
@@ -259,7 +284,8 @@ test "a coming break's relief works here as one, even if the change touches no s
 
   saved_state.run_rules(current, current, edit tx)
   is_fine = departure is :stays or (day, minute) == (0, 58)
-  expect tx.broken_rule?.text() == if is_fine { none } else { relief_rule }
+  rule = "a coming break's relief works here as one"
+  expect tx.broken_rule?.text() == if is_fine { none } else { rule }
 }
 
 test "a new break leaves its relief time to get back from the shift before" {
@@ -276,8 +302,7 @@ test "a new break leaves its relief time to get back from the shift before" {
   sheet.set_hours(relief, [span(0, 480)])
   sheet.book(rest_of("bo"), rest(1, start, relief: relief))
   after.sheets.put((today.0, 1), sheet)
-  var tx = saved_state.fake_tx("sue", Moment.epoch() + 12h, Role.supervisor.rank())
-  saved_state.run_rules(before, after, edit tx)
-  broken = "a new break's relief can be back from the shift before"
-  expect tx.broken_rule?.text() == if is_in_reach { relief_rule } else { broken }
+  rule = "a new break's relief can be back from the shift before"
+  expect broken_rule(before, after, "sue", :supervisor, 360)
+    == if is_in_reach { none } else { rule }
 }
