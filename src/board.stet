@@ -6,7 +6,7 @@ import ../share/spacing { Spacing }
 import ./account
 import ./calendar { Stage }
 import ./cover
-import ./hours
+import ./duty
 import ./layout { Layout, office, Place }
 import ./open_sheet { OpenSheet }
 import ./rounds { Leg }
@@ -130,7 +130,7 @@ fn round_of(db: State, open: OpenSheet, walked: Layout, relief: Str) -> Round {
   Round {
     relief: named(db, relief),
     hours: open.sheet.hours_of(relief),
-    has_hours_to_come: hours.has_any_to_come(open, relief),
+    has_hours_to_come: duty.has_any_to_come(open, relief),
     legs: rounds.legs(open.sheet, walked, relief, is_back: is_back else 0),
     walking: rounds.walking(open.sheet, walked, relief),
   }

@@ -8,7 +8,7 @@ import ./access
 import ./account { name_of }
 import ./board { Booking }
 import ./cover
-import ./hours
+import ./duty
 import ./layout { Place }
 import ./open_sheet { keeps_other_breaks, OpenSheet, saved_break }
 import ./reach_rules { is_in_reach }
@@ -165,7 +165,7 @@ export mutation cancel(
   news = "{wording.describe(db, open, id)} was canceled."
   (relief, had_begun) = (seen.value.relief, open.has_begun(id))
   open.sheet.cancel(id)
-  if had_begun { hours.drop_kept(edit open, relief) }
+  if had_begun { duty.end_withdrawn(edit open, relief) }
   open.save(edit db, edit tx, news, tell: [id.collector])
 }
 

@@ -5,7 +5,7 @@ import server/backend { Tx }
 import ../share/shifts { SheetId }
 import ./access
 import ./account { name_of }
-import ./hours
+import ./duty
 import ./lanes
 import ./open_sheet
 import ./state { key_of, State }
@@ -43,7 +43,7 @@ fn take_off_sheet(edit db: State, edit tx: Tx, id: SheetId, person: Str) {
   spec was = open.sheet
   if not access.works_as(tx, person, :collector) { lanes.take_off(edit open, person) }
   if not access.works_as(tx, person, :relief) {
-    hours.end_hours(edit open, person) catch refusal {
+    duty.end_hours(edit open, person) catch refusal {
       fail calls.invalid("{wording.shift_name(id)}: {wording.explain(db, open, refusal)}")
     }
   }

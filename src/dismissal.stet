@@ -4,8 +4,8 @@ import ../share/allowance { BreakId }
 import ../share/shifts { SheetId }
 import ./account { name_of }
 import ./cover
+import ./duty
 import ./history
-import ./hours
 import ./open_sheet { OpenSheet }
 import ./state { State }
 import ./sweeps { is_unfinished, only_passes_on, passing_on_adds_up }
@@ -18,7 +18,7 @@ pub fn dismiss(edit db: State, edit tx: Tx, relief: Str) {
   for sheet_id in open_sheet.unfinished(db, tx.now) {
     invariant only_passes_on(old db, db, relief, tx.now)
 
-    for id in coming_cover(open_sheet.to_read(db, sheet_id, tx.now), relief) {
+    for id in open_sheet.to_read(db, sheet_id, tx.now).coming_cover(relief) {
       invariant only_passes_on(old db, db, relief, tx.now)
 
       spec before = db
@@ -27,24 +27,14 @@ pub fn dismiss(edit db: State, edit tx: Tx, relief: Str) {
     }
 
     spec before = db
-    end_hours(edit db, edit tx, sheet_id, relief)
+    take_off_duty(edit db, edit tx, sheet_id, relief)
     proof passing_on_adds_up(old db, before, db, relief, tx.now)
   }
 }
 
 pub fn breaks_to_come(db: State, relief: Str, now: Moment) -> Int {
   sheets = open_sheet.unfinished(db, now)
-  sheets.sum(id => coming_cover(open_sheet.to_read(db, id, now), relief).size)
-}
-
-// Lists the relief's breaks that haven't begun, earliest first.
-pub fn coming_cover(open: OpenSheet, relief: Str) -> List<BreakId> {
-  claim every id: BreakId {
-    result.has(id) == (open.sheet.breaks.get(id)?.relief == relief and not open.has_begun(id))
-  }
-
-  coming = open.sheet.breaks.filter((id, held) => held.relief == relief and not open.has_begun(id))
-  coming.keys().sorted_by(id => coming[id].span.from)
+  sheets.sum(id => open_sheet.to_read(db, id, now).coming_cover(relief).size)
 }
 
 // Gives the break to whichever other relief the sheet would pick, or else cancels it.
@@ -71,11 +61,12 @@ fn pass_on(edit db: State, edit tx: Tx, sheet_id: SheetId, id: BreakId, relief: 
   open.save(edit db, edit tx, wording.reassigned(db, open, id, held.relief), tell: [id.collector])
 }
 
-fn end_hours(edit db: State, edit tx: Tx, sheet_id: SheetId, relief: Str) {
+// Ends the hours of a relief whose coming breaks have all been passed on.
+fn take_off_duty(edit db: State, edit tx: Tx, sheet_id: SheetId, relief: Str) {
   proved require is_unfinished(db, sheet_id, tx.now)
   claim only_passes_on(old db, db, relief, old tx.now)
 
   var open = open_sheet.to_read(db, sheet_id, tx.now)
-  hours.end_hours(edit open, relief) catch _ { panic("they have no cover left to come") }
+  duty.end_hours(edit open, relief) catch _ { panic("they have no cover left to come") }
   open.save(edit db, edit tx, "{name_of(db, relief)} was taken off the sheet.", tell: [relief])
 }

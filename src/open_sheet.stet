@@ -60,6 +60,16 @@ pub fn OpenSheet.has_begun(self, id: BreakId) -> Bool {
   @sheet.breaks.get(id) is some(held) and held.has_begun(@sheet.layout, @time.now)
 }
 
+// Lists the relief's breaks that haven't begun, earliest first.
+pub fn OpenSheet.coming_cover(self, relief: Str) -> List<BreakId> {
+  claim every id: BreakId {
+    result.has(id) == (@sheet.breaks.get(id)?.relief == relief and not @has_begun(id))
+  }
+
+  coming = @sheet.breaks.filter((id, held) => held.relief == relief and not @has_begun(id))
+  coming.keys().sorted_by(id => coming[id].span.from)
+}
+
 // `news` says what was done, for the sheet's history, the people in `tell` and the reliefs of any
 // break that has moved or gone. The caller has other words for those in `except`. If nothing has
 // changed, nothing is said.

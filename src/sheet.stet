@@ -36,8 +36,8 @@ pub type Sheet {
   pub readonly caps: List<Cap> = [],
   pub readonly breaks: Map<BreakId, Break> = Map(),
 
-  // By relief, the times that they've been withdrawn from, but had to keep among their hours to
-  // finish a break. No other break may use them.
+  // By relief, the times that they've been withdrawn from, but that stay among their hours so that
+  // they can finish a break. No other break may use them.
   pub readonly withdrawn: Map<Text, List<Span>> = Map(),
 }
   claim every _, lane in @posts { 1 <= lane <= @layout.lanes.size }

@@ -68,8 +68,8 @@ pub fn keeps_breaks_with_collectors(minute: Int, was: Sheet?, now: Sheet?) -> Bo
   })
 }
 
-// Tests each break that has a new time, lane or relief. `obeys` is also given the changed sheet, and
-// its slower times.
+// Tests each break that has a new time, lane or relief. `obeys` is also given the changed sheet,
+// and its slower times.
 pub fn all_new_stops(
   plaza: Layout,
   was: Sheet?,

@@ -1,10 +1,11 @@
 // What a takeover has to do to a sheet, in the words of NOTES.md. Claims are made of these.
 import ../share/allowance { BreakId }
 import ../share/shifts { longest_shift }
-import ./hours { has_given_up, is_needed_at, is_on }
+import ./duty_rules { has_given_up, is_needed_at }
 import ./open_sheet { OpenSheet }
 import ./reach_rules { is_in_reach }
 import ./sheet { Break, Sheet }
+import ./spans { is_on }
 
 pub spec fn is_taken_over(was: OpenSheet, sheet: Sheet, relief: Str, stand_in: Str) -> Bool {
   sheet.differs_only_in_hours_and_breaks(was.sheet)

@@ -7,9 +7,9 @@ import ./access
 import ./account { name_of }
 import ./board { Named }
 import ./cover
-import ./dismissal { coming_cover }
+import ./duty
+import ./duty_rules { is_needed_at }
 import ./history
-import ./hours { is_needed_at }
 import ./open_sheet { OpenSheet }
 import ./reach_rules { is_in_reach, stays_in_reach }
 import ./roles { Role }
@@ -32,8 +32,8 @@ export query preview(_: Staff, now: Now, sheet_id: SheetId, relief: Text) -> Pre
     .list().items
     .filter(it => it.role == Role.relief.rank() and not it.disabled and it.id != relief)
   Preview {
-    hours: hours.from_now_on(open, relief),
-    breaks: coming_cover(open, relief).size,
+    hours: duty.from_now_on(open, relief),
+    breaks: open.coming_cover(relief).size,
     stand_ins: others.map(it => tried(db, open, relief, it.id)).sorted_by(it => it.relief.name[..]),
   }
 }
@@ -69,8 +69,8 @@ export mutation confirm(
   was = open_sheet.to_change(db, sheet_id, tx.now)
   open = taken_over(db, was, relief, stand_in)
 
-  passed = coming_cover(was, relief)
-  times = hours.from_now_on(was, relief).map(span => was.time.timeline.times(span)).join(" and ")
+  passed = was.coming_cover(relief)
+  times = duty.from_now_on(was, relief).map(span => was.time.timeline.times(span)).join(" and ")
   headline = "{name_of(db, stand_in)} is standing in for {name_of(db, relief)}, {times}."
   open.save(edit db, edit tx, "{headline} {count_of(passed)} passed.", except: [relief, stand_in])
   tell_reliefs(edit db, edit tx, open, relief, stand_in, headline, passed)
@@ -88,12 +88,12 @@ fn taken_over(db: State, was: OpenSheet, relief: Str, stand_in: Str) -> OpenShee
   }
 
   if stand_in == relief { fail calls.invalid("A relief can't be their own stand-in.") }
-  if not hours.has_any_to_come(was, relief) {
+  if not duty.has_any_to_come(was, relief) {
     fail calls.invalid("{name_of(db, relief)} has no hours left to take over.")
   }
 
   var open = copy was
-  hours.add_hours(edit open, stand_in, hours.from_now_on(was, relief)) catch _ {
+  duty.add_hours(edit open, stand_in, duty.from_now_on(was, relief)) catch _ {
     panic("more hours strand no break")
   }
 
@@ -103,7 +103,7 @@ fn taken_over(db: State, was: OpenSheet, relief: Str, stand_in: Str) -> OpenShee
   }
 
   spec passed = open
-  hours.end_hours(edit open, relief) catch _ { panic("they have no cover left to come") }
+  duty.end_hours(edit open, relief) catch _ { panic("they have no cover left to come") }
   prove every id, held in open.sheet.breaks {
     was.sheet.breaks.get(id) == held or is_in_reach(open, id, held)
   } by {
@@ -124,7 +124,7 @@ fn pass_breaks(db: State, edit open: OpenSheet, relief: Str, stand_in: Str) {
       and can_make_new_stops(old open, open.sheet)
   }
 
-  coming = coming_cover(open, relief)
+  coming = open.coming_cover(relief)
   for done, id in coming {
     invariant identical(open, OpenSheet { ..old open, sheet: open.sheet })
     invariant open.sheet.differs_only_in_breaks((old open).sheet)
@@ -185,7 +185,7 @@ fn tell_reliefs(
   history.notify(edit db, edit tx, open.id, stand_in, news)
 
   // They may have a break to finish.
-  kept = hours.from_now_on(open, relief).last()
+  kept = duty.from_now_on(open, relief).last()
   ending = if kept is some(span) { " Your hours end at {timeline.clock(span.to)}." } else { "" }
   history.notify(edit db, edit tx, open.id, relief, news + ending)
 }

@@ -1,5 +1,5 @@
-// A relief who leaves during a break keeps the hours to finish it and walk back, and those are good
-// for nothing else.
+// A relief who leaves during a break stays on to finish it and walk back. Those hours are marked as
+// withdrawn, and are good for nothing else.
 import calls { Seen }
 import random { Rng }
 import server/scenarios { TestClient, wait }
@@ -100,7 +100,7 @@ test "a relief who has withdrawn during a break is signed up again by standing i
   })
 }
 
-test "signing up again frees the hours that were kept, and no others" {
+test "signing up again frees the withdrawn hours that it covers, and no others" {
   play(() => {
     (raj, _, _) = as_meal_begins()
     bo = collector("Bo", 4)
@@ -130,7 +130,7 @@ test "a canceled break's hours stay withdrawn, even if the walk to a later one n
 }
 
 // `is_willing` has the minutes that each relief has been signed up for and not withdrawn from. It
-// goes by the calls that were accepted, whatever hours the sheet has kept.
+// goes by the calls that were accepted, whatever hours the sheet still shows.
 data Shift {
   admin: TestClient,
   collectors: List<Worker>,
@@ -165,7 +165,7 @@ fn Shift.leave(edit self, relief: Int, edit rng: Rng) {
   @note(relief, times, board.now, false)
 }
 
-// Anything that might make room in the hours that they kept.
+// Anything that might make room in their withdrawn hours.
 fn Shift.make_room(edit self, relief: Int, begun: Booking, edit rng: Rng) {
   match rng.below(6) {
     0 | 1 => {
