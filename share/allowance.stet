@@ -10,6 +10,11 @@ pub table BreakKind | title: Str | minutes: Int {
 // A collector has at most one break of each kind on a sheet, so this names it.
 pub data BreakId { collector: Text, kind: BreakKind }
 
+// As in "No breaks" or "3 breaks", to begin a sentence.
+pub fn count_of(breaks: Int) -> Text {
+  if breaks == 0 { "No breaks" } else { breaks.with_noun("break", "breaks") }
+}
+
 pub type Limit = Int where 0 <= it <= 30, "Enter a number from 0 to 30."
 
 // No more than `limit` collectors may be away at any minute of `span`.

@@ -9,6 +9,7 @@ import ./account { name_of }
 import ./board { Booking }
 import ./cover
 import ./duty
+import ./history { News }
 import ./layout { Place }
 import ./open_sheet { keeps_other_breaks, OpenSheet, saved_break }
 import ./reach_rules { is_in_reach }
@@ -122,8 +123,8 @@ export mutation book(
     "confirmed"
   }
 
-  news = "{wording.describe(db, open, id)} was {how}, and is covered by {name_of(db, relief)}."
-  open.save(edit db, edit tx, news, tell: [id.collector])
+  line = "{wording.describe(db, open, id)} was {how}, and is covered by {name_of(db, relief)}."
+  open.save(edit db, edit tx, News(line, tell: [id.collector]))
   name_of(db, relief)
 }
 
@@ -162,11 +163,11 @@ export mutation cancel(
   seen.check_unchanged(Booking(id, held))
   if open.has_begun(id) and not access.is_supervisor(user) { fail calls.invalid(wording.has_begun) }
 
-  news = "{wording.describe(db, open, id)} was canceled."
+  line = "{wording.describe(db, open, id)} was canceled."
   (relief, had_begun) = (seen.value.relief, open.has_begun(id))
   open.sheet.cancel(id)
   if had_begun { duty.end_withdrawn(edit open, relief) }
-  open.save(edit db, edit tx, news, tell: [id.collector])
+  open.save(edit db, edit tx, News(line, tell: [id.collector]))
 }
 
 pub fn span_from(open: OpenSheet, id: BreakId, start: Minute) -> Span? {

@@ -4,7 +4,7 @@ import time
 import server/backend { Staff, Tx }
 import ../share/allowance { Cap, Limit }
 import ../share/shifts { SheetId, Span }
-import ./open_sheet
+import ./history { News }
 import ./open_sheet { OpenSheet }
 import ./state { State, UsualCaps }
 import ./sweeps { only_trims }
@@ -49,7 +49,7 @@ fn put(edit db: State, edit tx: Tx, edit open: OpenSheet, added: Cap) {
   caps.push(added)
   caps.sort_by(cap => cap.span.from)
   open.sheet.set_caps(caps) catch refusal { fail wording.refused(db, open, refusal) }
-  open.save(edit db, edit tx, "{added.text()} {open.time.timeline.times(added.span)}.")
+  open.save(edit db, edit tx, News("{added.text()} {open.time.timeline.times(added.span)}."))
 }
 
 export mutation lift(_: Staff, edit db: State, edit tx: Tx, sheet_id: SheetId, seen: Cap) {
@@ -57,7 +57,7 @@ export mutation lift(_: Staff, edit db: State, edit tx: Tx, sheet_id: SheetId, s
   check_still_set(open, seen)
   caps = open.sheet.caps.filter(cap => cap != seen)
   open.sheet.set_caps(caps) catch refusal { fail wording.refused(db, open, refusal) }
-  open.save(edit db, edit tx, "The cap for {open.time.timeline.times(seen.span)} was lifted.")
+  open.save(edit db, edit tx, News("The cap for {open.time.timeline.times(seen.span)} was lifted."))
 }
 
 fn check_still_set(open: OpenSheet, seen: Cap) {
@@ -89,7 +89,7 @@ export mutation make_usual(
       continue
     }
 
-    open.save(edit db, edit tx, "The caps are now the usual ones for a {id.kind_name()}.")
+    open.save(edit db, edit tx, News("The caps are now the usual ones for a {id.kind_name()}."))
   }
 
   db.usual_caps.put(sheet_id.kind_name(), usual)

@@ -6,6 +6,7 @@ import ../share/shifts { SheetId }
 import ./access
 import ./account { name_of }
 import ./duty
+import ./history { News }
 import ./lanes
 import ./open_sheet
 import ./state { key_of, State }
@@ -49,5 +50,6 @@ fn take_off_sheet(edit db: State, edit tx: Tx, id: SheetId, person: Str) {
   }
 
   prove is_trimmed(was, open.sheet, db.time_of(key_of(id), tx.now).now)
-  open.save(edit db, edit tx, "{name_of(db, person)} was taken off the sheet.", tell: [person])
+  line = "{name_of(db, person)} was taken off the sheet."
+  open.save(edit db, edit tx, News(line, tell: [person]))
 }

@@ -5,7 +5,7 @@ import ../share/shifts { SheetId }
 import ./account { name_of }
 import ./cover
 import ./duty
-import ./history
+import ./history { News }
 import ./open_sheet { OpenSheet }
 import ./state { State }
 import ./sweeps { is_unfinished, only_passes_on, passing_on_adds_up }
@@ -47,10 +47,11 @@ fn pass_on(edit db: State, edit tx: Tx, sheet_id: SheetId, id: BreakId, relief: 
   if held.relief != relief or open.has_begun(id) { panic("coming_cover has just listed it") }
   offer = cover.best_relief(open, id, held.lane, held.span, passed_over: held.relief) catch _ {
     reason = "nobody could take it over from {name_of(db, held.relief)}"
-    news = "{wording.describe(db, open, id)} was canceled, since {reason}."
+    line = "{wording.describe(db, open, id)} was canceled, since {reason}."
+    var news = News(line, tell: [id.collector])
+    news.tell_in_words(tx.user_id, line)  // The supervisor couldn't know which would be canceled.
     open.sheet.cancel(id)
-    open.save(edit db, edit tx, news, tell: [id.collector])
-    history.notify(edit db, edit tx, sheet_id, copy tx.user_id, news)
+    open.save(edit db, edit tx, news)
     return
   }
 
@@ -58,7 +59,8 @@ fn pass_on(edit db: State, edit tx: Tx, sheet_id: SheetId, id: BreakId, relief: 
     panic("it has both room and cover")
   }
 
-  open.save(edit db, edit tx, wording.reassigned(db, open, id, held.relief), tell: [id.collector])
+  line = wording.reassigned(db, open, id, held.relief)
+  open.save(edit db, edit tx, News(line, tell: [id.collector]))
 }
 
 // Ends the hours of a relief whose coming breaks have all been passed on.
@@ -68,5 +70,6 @@ fn take_off_duty(edit db: State, edit tx: Tx, sheet_id: SheetId, relief: Str) {
 
   var open = open_sheet.to_read(db, sheet_id, tx.now)
   duty.end_hours(edit open, relief) catch _ { panic("they have no cover left to come") }
-  open.save(edit db, edit tx, "{name_of(db, relief)} was taken off the sheet.", tell: [relief])
+  line = "{name_of(db, relief)} was taken off the sheet."
+  open.save(edit db, edit tx, News(line, tell: [relief]))
 }

@@ -8,7 +8,7 @@ import ./board { Booking }
 import ./breaks { span_from }
 import ./cover
 import ./fill_rules { adds_exactly, adds_fairly, could_be_claimed, keeps_gap }
-import ./history
+import ./history { News }
 import ./layout { Place }
 import ./open_sheet { OpenSheet, saved_break }
 import ./planner
@@ -72,13 +72,8 @@ export mutation confirm(
   prove open.sheet.breaks.has(shown[0].id) and not was.sheet.breaks.has(shown[0].id)
   prove open.sheet != open_sheet.to_read(db, open.id, tx.now).sheet
 
-  open.save(
-    edit db,
-    edit tx,
-    "The sheet was filled with {shown.size.with_noun("break", "breaks")}.",
-  )
+  open.save(edit db, edit tx, news_of(db, open, shown))
   prove identical(db.sheets.row(key_of(sheet_id)), some(open.sheet))
-  tell_everyone(edit db, edit tx, open, shown)
 }
 
 fn add_all(db: State, edit open: OpenSheet, shown: [Booking]) {
@@ -149,25 +144,16 @@ fn out_of_date(reason: Str) -> calls.CallError {
     .with_code("out_of_date")
 }
 
-// Gives each collector and relief one notice, with their new times in order.
-fn tell_everyone(edit db: State, edit tx: Tx, open: OpenSheet, added: [Booking]) {
-  claim identical(db, State { ..old db, notices: db.notices })
-
-  var times = Map<Text, List<Text>>()
+// Each collector and relief is told their new times, in order.
+fn news_of(db: State, open: OpenSheet, added: [Booking]) -> News {
+  var times = List<(Text, Text)>()
   for it in added.sorted_by(it => it.span.from) {
     clock = open.time.timeline.clock(it.span.from)
-    times.get_or_insert(it.id.collector, [])
-      .push("{it.id.kind.title} at {clock} with {name_of(db, it.relief)}")
-    times.get_or_insert(it.relief, []).push("{clock} in lane {it.lane}")
+    times.push((it.id.collector, "{it.id.kind.title} at {clock} with {name_of(db, it.relief)}"))
+    times.push((it.relief, "{clock} in lane {it.lane}"))
   }
 
-  for person, own in times {
-    history.notify(
-      edit db,
-      edit tx,
-      open.id,
-      person,
-      "The sheet was filled. New for you: {own.join(", ")}.",
-    )
-  }
+  var news = News("The sheet was filled with {added.size.with_noun("break", "breaks")}.")
+  news.tell_lists("The sheet was filled. New for you:", times)
+  news
 }

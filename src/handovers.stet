@@ -8,6 +8,7 @@ import ./access
 import ./account { name_of }
 import ./board { Booking, Named }
 import ./cover
+import ./history { News }
 import ./open_sheet { keeps_other_breaks, OpenSheet, saved_break }
 import ./sheet { Break }
 import ./state { key_of, State }
@@ -69,8 +70,8 @@ export mutation set_asked(
   }
 
   verb = if is_asked { "asked to hand over" } else { "is still covering" }
-  news = "{name_of(db, held.relief)} {verb} {wording.describe(db, open, seen.value.id)}."
-  open.save(edit db, edit tx, news, tell: [held.relief])
+  line = "{name_of(db, held.relief)} {verb} {wording.describe(db, open, seen.value.id)}."
+  open.save(edit db, edit tx, News(line, tell: [held.relief]))
 }
 
 export mutation reassign(
@@ -95,7 +96,8 @@ export mutation reassign(
     fail wording.refused(db, open, refusal)
   }
 
-  open.save(edit db, edit tx, wording.reassigned(db, open, id, held.relief), tell: [id.collector])
+  line = wording.reassigned(db, open, id, held.relief)
+  open.save(edit db, edit tx, News(line, tell: [id.collector]))
 }
 
 // Returns the break that was seen, provided that it hasn't changed or begun.

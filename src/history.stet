@@ -7,22 +7,37 @@ import ./state { Entry, key_of, Notice, State }
 
 const shown_entries = 40
 
-// `tell` has the people whom this affects. Whoever did it isn't told.
-pub fn record(edit db: State, edit tx: Tx, sheet_id: SheetId, text: Str, tell: [Text]) {
-  (day, shift) = key_of(sheet_id)
-  id = tx.new_id()
-  db.history.insert((day, shift, id), Entry { text, by: tx.user_id, at: tx.now })
-  for person in tell {
-    if person != tx.user_id {
-      db.notices.put((person, id), Notice { sheet_id, text, by: tx.user_id })
-    }
-  }
+// All that's said about one change: a line for the sheet's history, and at most one notice for each
+// person. A notice that has no words of its own repeats the line.
+pub type News { line: Text, notices: Map<Text, Text?> }
+
+pub fn News.new(line: Str, tell: [Text] = []) -> News {
+  News { line, notices: Map.of(tell, person => (person, none)) }
 }
 
-// Leaves a notice for one person, with no entry in the history.
-pub fn notify(edit db: State, edit tx: Tx, sheet_id: SheetId, person: Str, text: Str) {
+// Tells someone the line, unless they're the one who made the change, or have words of their own.
+pub fn News.tell(edit self, person: Str) {
+  if not @notices.has(person) { @notices[person] = none }
+}
+
+// Tells someone these words instead, even if they made the change.
+pub fn News.tell_in_words(edit self, person: Str, words: Text) { @notices[person] = some(words) }
+
+// Each item is for one person. Everyone who has any is told `opening`, and then theirs in order.
+pub fn News.tell_lists(edit self, opening: Str, items: [(Text, Text)]) {
+  var lists = Map<Text, List<Text>>()
+  for (person, item) in items { lists.get_or_insert(person, []).push(item) }
+  for person, own in lists { @tell_in_words(person, "{opening} {own.join(", ")}.") }
+}
+
+pub fn record(edit db: State, edit tx: Tx, sheet_id: SheetId, news: News) {
+  (day, shift) = key_of(sheet_id)
   id = tx.new_id()
-  db.notices.put((person, id), Notice { sheet_id, text, by: tx.user_id })
+  db.history.insert((day, shift, id), Entry { text: news.line, by: tx.user_id, at: tx.now })
+  for person, words in news.notices {
+    if words is none and person == tx.user_id { continue }
+    db.notices.put((person, id), Notice { sheet_id, text: words else news.line, by: tx.user_id })
+  }
 }
 
 pub data ShownEntry { key id: Text, text: Text, by: Text, time: Text }

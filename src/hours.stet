@@ -6,6 +6,7 @@ import ./access
 import ./account { name_of }
 import ./duty
 import ./duty_rules { has_given_up }
+import ./history { News }
 import ./open_sheet
 import ./slower_rules { keeps_what_fits }
 import ./spans { part_from }
@@ -33,8 +34,8 @@ export mutation sign_up(
     fail wording.refused(db, open, refusal)
   }
 
-  news = "{name_of(db, relief)} signed up for {open.time.timeline.times(added)}."
-  open.save(edit db, edit tx, news, tell: [relief])
+  line = "{name_of(db, relief)} signed up for {open.time.timeline.times(added)}."
+  open.save(edit db, edit tx, News(line, tell: [relief]))
 }
 
 export mutation withdraw(
@@ -67,6 +68,6 @@ export mutation withdraw(
   }
 
   prove has_given_up(open.sheet, relief, max(span.from, open.time.now), span.to)
-  news = "{name_of(db, relief)} withdrew from {open.time.timeline.times(removed)}."
-  open.save(edit db, edit tx, news, tell: [relief])
+  line = "{name_of(db, relief)} withdrew from {open.time.timeline.times(removed)}."
+  open.save(edit db, edit tx, News(line, tell: [relief]))
 }

@@ -6,6 +6,7 @@ import ../share/shifts { SheetId }
 import ./access
 import ./account { name_of }
 import ./cover
+import ./history { News }
 import ./layout { Place }
 import ./open_sheet { OpenSheet, saved_break }
 import ./reach_rules { is_in_reach, stays_in_reach }
@@ -60,18 +61,18 @@ export mutation take_lane(
 
   prove keeps_breaks_with_collectors(open.time.now, db.sheets.row(key_of(sheet_id)), open.sheet)
   prove keeps_others_requests(user.id, db.sheets.row(key_of(sheet_id)), open.sheet)
-  open.save(edit db, edit tx, lane_news(db, open, collector, lane), tell: [collector])
+  open.save(edit db, edit tx, lane_news(db, open, collector, lane))
 }
 
 // A break may have another relief in the new lane, so this names each one.
-fn lane_news(db: State, open: OpenSheet, collector: Str, lane: Place) -> Text {
-  var news = "{name_of(db, collector)} took lane {lane}."
+fn lane_news(db: State, open: OpenSheet, collector: Str, lane: Place) -> News {
+  var line = "{name_of(db, collector)} took lane {lane}."
   for held in coming_breaks(open, collector).values().sorted_by(it => it.span.from) {
     clock = open.time.timeline.clock(held.span.from)
-    news.add(" {name_of(db, held.relief)} covers the {clock} break there.")
+    line.add(" {name_of(db, held.relief)} covers the {clock} break there.")
   }
 
-  news
+  News(line, tell: [collector])
 }
 
 export mutation leave(user: User, edit db: State, edit tx: Tx, sheet_id: SheetId, collector: Text) {
@@ -79,8 +80,8 @@ export mutation leave(user: User, edit db: State, edit tx: Tx, sheet_id: SheetId
   var open = open_sheet.to_change(db, sheet_id, tx.now)
   lane = copy (open.sheet.posts.get(collector) else return)
   take_off(edit open, collector)
-  news = "{name_of(db, collector)} left lane {lane}, and has no more breaks there."
-  open.save(edit db, edit tx, news, tell: [collector])
+  line = "{name_of(db, collector)} left lane {lane}, and has no more breaks there."
+  open.save(edit db, edit tx, News(line, tell: [collector]))
 }
 
 // Frees the collector's lane, and gives back their breaks that haven't begun.

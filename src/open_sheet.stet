@@ -4,7 +4,7 @@ import server/backend { Tx }
 import ../share/allowance { BreakId }
 import ../share/shifts { SheetId }
 import ./calendar { ShiftTime }
-import ./history
+import ./history { News }
 import ./layout { Layout }
 import ./overruns { Overruns }
 import ./sheet { Break, Sheet }
@@ -70,17 +70,9 @@ pub fn OpenSheet.coming_cover(self, relief: Str) -> List<BreakId> {
   coming.keys().sorted_by(id => coming[id].span.from)
 }
 
-// `news` says what was done, for the sheet's history, the people in `tell` and the reliefs of any
-// break that has moved or gone. The caller has other words for those in `except`. If nothing has
-// changed, nothing is said.
-pub fn OpenSheet.save(
-  self,
-  edit db: State,
-  edit tx: Tx,
-  news: Str,
-  tell: [Text] = [],
-  except: [Text] = [],
-) {
+// Saves the sheet and records the news. The reliefs of any break that has moved or gone are told it
+// too. If nothing has changed, nothing is said.
+pub fn OpenSheet.save(self, edit db: State, edit tx: Tx, take news: News) {
   claim identical(db.plaza, (old db).plaza) and keeps_history(old db, db)
   claim db.sheets.differs_only_at((old db).sheets, key_of(@id))
   claim identical(db.sheets, (old db).sheets) or identical(db.sheets.row(key_of(@id)), some(@sheet))
@@ -91,8 +83,8 @@ pub fn OpenSheet.save(
   was = to_read(db, @id, tx.now)
   if @sheet == was.sheet { return }
   db.sheets.put(key_of(@id), @sheet)
-  reliefs = rerouted(was.sheet, @sheet).filter(relief => not except.has(relief))
-  history.record(edit db, edit tx, @id, news, tell + reliefs)
+  for relief in rerouted(was.sheet, @sheet) { news.tell(relief) }
+  history.record(edit db, edit tx, @id, news)
 }
 
 // Lists the old and the new relief of each break that's no longer the stop that it was.

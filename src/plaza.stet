@@ -10,6 +10,7 @@ import ./board { progress_of }
 import ./calendar
 import ./cover
 import ./departures
+import ./history { News }
 import ./layout { Layout }
 import ./open_sheet { OpenSheet }
 import ./state { Plaza, PlazaName, State }
@@ -119,7 +120,7 @@ fn lay_out(edit db: State, edit tx: Tx, id: SheetId) {
 
   open.slower = open.sheet.layout  // Its times are now the same as the plaza's.
   if comes_too_late(was, open) { return }
-  open.save(edit db, edit tx, "The plaza's layout was changed.")
+  open.save(edit db, edit tx, News("The plaza's layout was changed."))
 }
 
 // A layout can fit the plan and still come too late for a shift that's under way. A relief may

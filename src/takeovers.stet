@@ -1,7 +1,7 @@
 // A stand-in takes over the rest of a relief's shift: their hours, and every break that's to come.
 import calls
 import server/backend { Now, Staff, Tx }
-import ../share/allowance { BreakId }
+import ../share/allowance { BreakId, count_of }
 import ../share/shifts { SheetId, Span }
 import ./access
 import ./account { name_of }
@@ -9,7 +9,7 @@ import ./board { Named }
 import ./cover
 import ./duty
 import ./duty_rules { is_needed_at }
-import ./history
+import ./history { News }
 import ./open_sheet { OpenSheet }
 import ./reach_rules { is_in_reach, stays_in_reach }
 import ./roles { Role }
@@ -69,13 +69,8 @@ export mutation confirm(
   was = open_sheet.to_change(db, sheet_id, tx.now)
   open = taken_over(db, was, relief, stand_in)
 
-  passed = was.coming_cover(relief)
-  times = duty.from_now_on(was, relief).map(span => was.time.timeline.times(span)).join(" and ")
-  headline = "{name_of(db, stand_in)} is standing in for {name_of(db, relief)}, {times}."
-  open.save(edit db, edit tx, "{headline} {count_of(passed)} passed.", except: [relief, stand_in])
-  tell_reliefs(edit db, edit tx, open, relief, stand_in, headline, passed)
-  tell_collectors(edit db, edit tx, open, relief, stand_in, passed)
-  passed.size
+  open.save(edit db, edit tx, news_of(db, was, open, relief, stand_in))
+  was.coming_cover(relief).size
 }
 
 // Returns the sheet as the takeover would leave it. Every break needs a relief who can get there,
@@ -162,58 +157,27 @@ fn why_not(db: State, open: OpenSheet, refusal: Refusal) -> Text {
   wording.explain(db, open, refusal)
 }
 
-fn count_of(passed: [BreakId]) -> Text {
-  if passed.is_empty() { "No breaks" } else { passed.size.with_noun("break", "breaks") }
-}
+// Both reliefs are told of every break that passed, and each collector of their own.
+fn news_of(db: State, was: OpenSheet, open: OpenSheet, relief: Str, stand_in: Str) -> News {
+  (timeline, passed) = (was.time.timeline, was.coming_cover(relief))
+  change = "{name_of(db, stand_in)} is standing in for {name_of(db, relief)}"
+  times = duty.from_now_on(was, relief).map(span => timeline.times(span)).join(" and ")
+  headline = "{change}, {times}. {count_of(passed.size)} passed"
+  var news = News("{headline}."), stops = List<Text>(), own_breaks = List<(Text, Text)>()
+  for id in passed {
+    held = open.sheet.breaks[id]
+    clock = timeline.clock(held.span.from)
+    stops.push("{clock} in lane {held.lane}")
+    own_breaks.push((id.collector, "{id.kind.title} at {clock}"))
+  }
 
-fn tell_reliefs(
-  edit db: State,
-  edit tx: Tx,
-  open: OpenSheet,
-  relief: Str,
-  stand_in: Str,
-  headline: Str,
-  passed: [BreakId],
-) {
-  claim identical(db, State { ..old db, notices: db.notices })
-
-  timeline = open.time.timeline
-  stops = passed
-    .map(id => open.sheet.breaks[id])
-    .map(held => "{timeline.clock(held.span.from)} in lane {held.lane}")
-  news = "{headline} {count_of(passed)} passed{if stops.is_empty() { "" } else { ": " }}{stops.join(", ")}."
-  history.notify(edit db, edit tx, open.id, stand_in, news)
+  route = if stops.is_empty() { "{headline}." } else { "{headline}: {stops.join(", ")}." }
+  news.tell_in_words(stand_in, route)
 
   // They may have a break to finish.
-  kept = duty.from_now_on(open, relief).last()
-  ending = if kept is some(span) { " Your hours end at {timeline.clock(span.to)}." } else { "" }
-  history.notify(edit db, edit tx, open.id, relief, news + ending)
-}
-
-fn tell_collectors(
-  edit db: State,
-  edit tx: Tx,
-  open: OpenSheet,
-  relief: Str,
-  stand_in: Str,
-  passed: [BreakId],
-) {
-  claim identical(db, State { ..old db, notices: db.notices })
-
-  var times = Map<Text, List<Text>>()
-  for id in passed {
-    clock = open.time.timeline.clock(open.sheet.breaks[id].span.from)
-    times.get_or_insert(id.collector, []).push("{id.kind.title} at {clock}")
-  }
-
-  change = "{name_of(db, stand_in)} is standing in for {name_of(db, relief)}"
-  for collector, own in times {
-    history.notify(
-      edit db,
-      edit tx,
-      open.id,
-      collector,
-      "{change}, and covers your {own.join(", ")}.",
-    )
-  }
+  left = duty.from_now_on(open, relief).last()
+  ending = if left is some(span) { " Your hours end at {timeline.clock(span.to)}." } else { "" }
+  news.tell_in_words(relief, route + ending)
+  news.tell_lists("{change}, and covers your", own_breaks)
+  news
 }

@@ -2,6 +2,7 @@
 import icons { Icon }
 import widgets/dialog
 import widgets/toasts
+import ../../share/allowance { count_of }
 import ../../src/board { Board, Named }
 import ../../src/takeovers
 import ./grid_rounds { color_of }
@@ -90,8 +91,4 @@ view Question(board: Board, relief: Named, on.close) {
       </div>
     </div>
   </dialog.Dialog>
-}
-
-fn count_of(breaks: Int) -> Text {
-  if breaks == 0 { "No breaks" } else { breaks.with_noun("break", "breaks") }
 }
