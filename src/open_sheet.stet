@@ -76,6 +76,7 @@ pub fn OpenSheet.save(self, edit db: State, edit tx: Tx, take news: News) {
   claim identical(db.plaza, (old db).plaza) and keeps_history(old db, db)
   claim db.sheets.differs_only_at((old db).sheets, key_of(@id))
   claim identical(db.sheets, (old db).sheets) or identical(db.sheets.row(key_of(@id)), some(@sheet))
+  claim every id: BreakId { saved_break(db, @id, id) == @sheet.breaks.get(id) }
   claim if db.sheets.row(key_of(@id)) is some(saved) {
     every relief: Text { saved.has_same_hours(@sheet, relief) }
   }

@@ -40,16 +40,22 @@ pub spec fn only_passes_on(before: State, after: State, relief: Str, now: Moment
     and every key: SheetKey { passes_on_at(before, after, key, relief, now) }
 }
 
-// The prover won't suppose that a call in a spec function returns, so this says that it does.
+// The prover won't suppose that calls in a spec function return, so this says that they do.
 spec fn passes_on_at(before: State, after: State, key: SheetKey, relief: Str, now: Moment) -> Bool {
   was = before.sheets.row(key) else return true
   sheet = after.sheets.row(key) else return true
   identical(sheet, was)
-    or (opened(before, key, was, now) returns _
+    or (before.overruns_into(key, now) returns _
+      and opened(before, key, was, now) returns _
       and is_passed_on(opened(before, key, was, now), sheet, relief))
 }
 
+// What `open_sheet.to_read` gives for a saved sheet. Only claims call this.
 fn opened(db: State, key: SheetKey, sheet: Sheet, now: Moment) -> OpenSheet {
+  claim identical(result.sheet, sheet) and identical(result.time, db.time_of(key, now))
+  claim identical(result.slower, sheet.layout.slowed_to(db.plaza.layout))
+  claim identical(result.overruns, db.overruns_into(key, now))
+
   OpenSheet {
     id: id_of(key),
     time: db.time_of(key, now),

@@ -68,8 +68,13 @@ export mutation confirm(
   access.check_works_as(tx, stand_in, :relief)
   was = open_sheet.to_change(db, sheet_id, tx.now)
   open = taken_over(db, was, relief, stand_in)
+  prove identical(open.slower, open.sheet.layout.slowed_to(db.plaza.layout))
+  prove every id, held in open.sheet.breaks {
+    was.sheet.breaks.get(id) == held or is_in_reach(open, id, held)
+  }
 
   open.save(edit db, edit tx, news_of(db, was, open, relief, stand_in))
+  prove identical(db.sheets.row(key_of(sheet_id)), some(open.sheet))
   was.coming_cover(relief).size
 }
 
