@@ -33,7 +33,6 @@ None.
 
 ### Breaks
 - Morning is 06:00 to 14:00, afternoon is 14:00 to 22:00, and night is 22:00 to 06:00, by the plaza's clock. Each has its own sheet.
-- Each collector gets two 15-minute rests and a 30-minute meal in a shift, in any order.
 - Breaks are claimed up to 14 days ahead.
 - A collector counts as away from the start of a break to its end. They're still in the booth during the drawer swaps.
 - When every time is closed, the page says "No time is open for this break.", or "No other time" for a move, and points to the list that says why each is.
@@ -60,16 +59,15 @@ None.
 - Notices are shown newest first, a few at a time, and each is shown whole. Buttons count the older and newer ones and turn to them, and a new notice turns back to the first. "Got it" dismisses just those that are showing.
 
 ### People
-- Nobody joins by themselves. A supervisor or an admin invites them.
+- Any admin can demote or disable another.
 - Inviting someone again before they've accepted sends a new link and sets their name. They keep their role, whatever the form has, and the page says which it is. Roles change through the menu, which asks first. A supervisor who sends the role of supervisor or admin is refused, even when inviting someone again.
 - Someone who is disabled or given another role is taken off every sheet that hasn't ended. A new role, or withdrawing an invitation, is refused while they have promised cover.
 - Disabling a relief works at once, and counts as the supervisor reassigning their cover. Each of their breaks that hasn't begun, earliest first, keeps its time and lane, and goes to the relief whom the sheet would pick. If nobody can cover it, it's canceled. Its collector gets a notice either way, and so does a new relief. A break that has begun stays theirs, and enabling them gives nothing back.
 - The question before disabling a relief says how many breaks they have to come. The supervisor then gets a notice of each that was canceled, which the People screen shows too.
 
 ### The plaza
-- The app comes with a ten-lane plaza, and an admin can change its layout and crossing times on the Plaza screen.
 - A new layout applies to every sheet that hasn't ended, and is refused if it would strand a break or remove a lane that's in use. The shift that's under way keeps its old layout instead. It also does if the new one would leave a relief too little time from where they may be right now, remove a lane while a relief is on duty, or change whether a break has begun or is over.
-- The plaza is on UTC until an admin sets its time zone. Changing that keeps the breaks, hours and caps on the sheets that haven't ended at the same times on the clock. It's refused if a night's change of the clocks would move any of them, or if it would bring back a break whose relief has left or whose collector has left that lane.
+- Changing the plaza's time zone keeps the breaks, hours and caps on the sheets that haven't ended at the same times on the clock. It's refused if a night's change of the clocks would move any of them, or if it would bring back a break whose relief has left or whose collector has left that lane.
 - "Begun" and "ended" follow a new time zone at once. So a shift may reopen, a break that was over may be coming again, or one may suddenly be close.
 - When the clocks go back, a time that comes twice is marked the second time, as in "01:15 (2nd)".
 

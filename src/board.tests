@@ -1,10 +1,11 @@
 // What the sheet shows, compared with answers that were worked out by hand.
 import calls { Seen }
-import test_tabs { css }
+import test_tabs { css, open_tab }
 import server/scenarios { wait }
 import ./caps
 import ./crew { collector, raj_on_duty, relief, supervisor, worker }
 import ./handovers
+import ./logins { email_of, sign_in_by_form }
 import ./main { play }
 import ./samples { at, morning, span }
 
@@ -76,5 +77,30 @@ test "a supervisor sets up a shift for people who radio in" {
     tab.click("Claim 09:15")
     expect ann.breaks() == ["09:15 Ann lane 3 by Raj"]
     expect not ann.open().is_visible("Act for") and not raj.open().is_visible("Set cap")
+  })
+}
+
+test "the example in README.md leads from signing in to a confirmed break" {
+  play(() => {
+    tab = open_tab("/")
+    sign_in_by_form(tab, "admin", "a-password")
+    tab.click("People")
+    for (name, role) in [("Raj", "relief"), ("Ann", "collector")] {
+      tab.type("Their name", name)
+      tab.type("Their email", email_of(name))
+      tab.type("Their role", role)
+      tab.click("Invite")
+    }
+
+    tab.click("Sheet")
+    for _ in 0..3 { tab.click("Next shift") }
+    expect tab.has_text(css("h1"), "Morning shift") and tab.is_visible("Not started")
+    tab.type("Act for", "Raj")
+    tab.click("Sign up")
+    expect tab.texts(css(".hours li span")) == ["06:00–14:00"]
+    tab.type("Act for", "Ann")
+    tab.click("Lane 3")
+    tab.click("Claim 08:00")
+    expect tab.is_visible("Rest 1 is confirmed for 08:00. Raj will cover it.")
   })
 }
