@@ -9,23 +9,26 @@ fn is_by_admin(tx: saved_state.Tx) -> Bool { tx.role >= Role.admin.rank() }
 // People change only what's theirs, unless they're a supervisor.
 fn check_own_things(before: State, after: State, edit tx: saved_state.Tx) {
   (user, is_supervisor) = (copy tx.user_id, is_by_supervisor(tx))
-  (sheets, earlier) = (after.sheets, before.sheets)
 
-  own_lane = sheets.all_changes(earlier, (_, was, now) => keeps_others_lanes(user, was, now))
+  own_lane =
+    after.sheets.all_changes(before.sheets, (_, was, now) => keeps_others_lanes(user, was, now))
   kept_lanes = tx.keeps_rule("collectors change only their own lane", own_lane or is_supervisor)
   proved require kept_lanes
 
-  own_hours = sheets.all_changes(earlier, (_, was, now) => keeps_others_hours(user, was, now))
+  own_hours =
+    after.sheets.all_changes(before.sheets, (_, was, now) => keeps_others_hours(user, was, now))
   kept_hours = tx.keeps_rule("reliefs change only their own hours", own_hours or is_supervisor)
   proved require kept_hours
 
   // No sheet has a break without cover, so this also holds a relief to what they've promised.
-  own_breaks = sheets.all_changes(earlier, (_, was, now) => keeps_others_breaks(user, was, now))
+  own_breaks =
+    after.sheets.all_changes(before.sheets, (_, was, now) => keeps_others_breaks(user, was, now))
   kept_breaks =
     tx.keeps_rule("collectors change only their own breaks", own_breaks or is_supervisor)
   proved require kept_breaks
 
-  own_requests = sheets.all_changes(earlier, (_, was, now) => keeps_others_requests(user, was, now))
+  own_requests =
+    after.sheets.all_changes(before.sheets, (_, was, now) => keeps_others_requests(user, was, now))
   kept_requests =
     tx.keeps_rule("a request for a handover is up to its relief", own_requests or is_supervisor)
   proved require kept_requests
